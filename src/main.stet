@@ -9,11 +9,13 @@ import server/config
 import server/http
 import server/saved_state
 import ./access
+import ./api/entries
 import ./api/walks
 import ./state { database }
 
 fn add_routes(edit router: http.Router<Text>) {
   walks.add_routes(edit router)
+  entries.add_routes(edit router)
   router.health("/healthz", () => true)
 }
 

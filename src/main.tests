@@ -1,5 +1,5 @@
 // These tests run the real server on a simulated network, disk and clock.
-import server/scenarios { TestClient, anonymous, as_user, kill, start }
+import server/scenarios { Reply, TestClient, anonymous, as_user, kill, start }
 
 with scenarios
 
@@ -40,5 +40,26 @@ test "a route with a dead end is refused" {
   with_server(() => {
     reply = coordinator().post("/walks", plan("hills").replace(`"from":"tarn"`, `"from":"ridge"`))
     expect reply.status() == 400 and reply.text_at("error") == "no_way_on"
+  })
+}
+
+fn register(badges: [Int]) -> Reply {
+  walkers = badges.map(badge => "\{\"badge\":{badge},\"name\":\"Walker {badge}\"}")
+  coordinator().post("/walks/hills/walkers", "\{\"walkers\":[{walkers.join(",")}]}")
+}
+
+test "a badge is only given to one person" {
+  with_server(() => {
+    expect register([1]).status() == 404
+    _ = coordinator().post("/walks", plan("hills"))
+    expect register([1, 2]).status() == 204
+    expect register([2, 3]).status() == 204  // It's the same person again.
+
+    clash = `{"walkers":[{"badge":4,"name":"Ann"},{"badge":1,"name":"Bo"}]}`
+    expect coordinator().post("/walks/hills/walkers", clash).text_at("error") == "badge_taken"
+    expect coordinator().put("/walks/hills/walkers/4/entry", `{"name":"Ann"}`).status() == 404
+
+    expect coordinator().put("/walks/hills/walkers/1/entry", `{"name":"Bo"}`).status() == 204
+    expect coordinator().post("/walks/hills/walkers", clash).status() == 204
   })
 }

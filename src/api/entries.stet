@@ -1,0 +1,55 @@
+// Registering walkers.
+import error
+import json { Json }
+import server/http { Request, Response }
+import server/verbs { Verbs }
+import ../access { Coordinator }
+import ../state { database, State }
+import ../walker { Badge, Entry, PersonName, PhoneNumber, Walker }
+
+pub fn add_routes(edit router: http.Router<Text>) {
+  router.write("POST /walks/:walk/walkers", register)
+  router.write("PUT /walks/:walk/walkers/:badge/entry", correct)
+}
+
+data NewWalker { badge: Badge, name: PersonName, phone: PhoneNumber? = none }
+type NewWalkers = List<NewWalker> where it.size <= 1000, "must have at most 1000 walkers"
+data Registration is Json { walkers: NewWalkers }
+
+// A badge that's given to two people would hide one of them, so that refuses the whole list.
+fn register(coordinator: Coordinator, request: Request, walk: Str, body: Registration) -> Response {
+  database.write(request, coordinator, (state, _) => {
+    _ = error.found(state.walks.get(walk))
+    for NewWalker { badge, name, phone } in body.walkers {
+      var walker = state.walker_or_new(walk, badge)
+        else fail error.conflict("this walk is full", code: "too_many_walkers")
+
+      entry = Entry { name, phone }
+      if walker.entry is some(holder) and holder != entry {
+        fail error.conflict("badge {badge} is someone else's", code: "badge_taken")
+      }
+
+      walker.entry = entry
+      state.walkers.put((walk, badge), walker)
+    }
+
+    http.empty(204)
+  })
+}
+
+data Correction is Json { name: PersonName, phone: PhoneNumber? = none }
+
+fn correct(
+  coordinator: Coordinator,
+  request: Request,
+  walk: Str,
+  badge: Badge,
+  body: Correction,
+) -> Response {
+  database.write(request, coordinator, (state, _) => {
+    var walker = error.found(state.walkers.get((walk, badge)))
+    walker.entry = Entry { name: body.name, phone: body.phone }
+    state.walkers.put((walk, badge), walker)
+    http.empty(204)
+  })
+}
