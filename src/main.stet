@@ -10,12 +10,14 @@ import server/http
 import server/saved_state
 import ./access
 import ./api/entries
+import ./api/phones
 import ./api/walks
-import ./state { database }
+import ./state { coordinator_role, database }
 
 fn add_routes(edit router: http.Router<Text>) {
   walks.add_routes(edit router)
   entries.add_routes(edit router)
+  phones.add_routes(edit router)
   router.health("/healthz", () => true)
 }
 
@@ -24,7 +26,7 @@ fn main() {
   host = settings.host("HOST") else "127.0.0.1"
   port = settings.port("PORT") else 8080
   coordinator_token = config.token_from_env("COORDINATOR_TOKEN", "coordinator")
-  http_config = http.Config { max_body: 1 << 20, staff_role: access.coordinator_role }
+  http_config = http.Config { max_body: 1 << 20, staff_role: coordinator_role }
 
   // Check the settings first, since opening the data may upgrade it, and that can't be undone.
   http_config.validate(host)

@@ -63,3 +63,24 @@ test "a badge is only given to one person" {
     expect coordinator().post("/walks/hills/walkers", clash).status() == 204
   })
 }
+
+fn issue_key(checkpoint: Str, walk: Str = "hills") -> Reply {
+  coordinator().post("/walks/{walk}/checkpoints/{checkpoint}/phones", "\{\"label\":\"{walk}\"}")
+}
+
+test "a phone's key signs it in as a marshal, until it's revoked" {
+  with_server(() => {
+    for name in ["hills", "coast"] { _ = coordinator().post("/walks", plan(name)) }
+    expect issue_key("pub").status() == 404
+
+    issued = issue_key("mill")
+    (id, mill) = (issued.text_at("id"), as_user("mill").with_login(issued, token_at: "key"))
+    expect mill.get("/walks/hills/phones").status() == 403
+    expect coordinator().get("/walks/hills/phones").text_at("phones.0.checkpoint") == "mill"
+    expect coordinator().get("/walks/coast/phones").int_at("phones.size") == 0
+
+    expect coordinator().delete("/walks/coast/phones/{id}").status() == 404
+    expect coordinator().delete("/walks/hills/phones/{id}").status() == 204
+    expect mill.get("/walks/hills/phones").status() == 401
+  })
+}

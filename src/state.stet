@@ -1,15 +1,29 @@
 // The stored data, and the rules that every change to it has to pass.
+import error
 import server/saved_state { Tx }
 import server/store
+import ./phone { Phone }
 import ./walk { Walk }
 import ./walker { Badge, Walker }
 
 pub const max_walkers = 20_000  // in one walk
 
-// Apart from the walks themselves, each row's key begins with its walk's name.
+pub const marshal_role = 0
+pub const coordinator_role = 1
+
+pub data PhoneIndexes { walk: store.Index<Text>, key_hash: store.Index<Text> }
+
+pub PhoneIndexes is store.Indexes<Text, Phone> {
+  fn add_keys(edit self, _id: Text, phone: Phone) {
+    @walk.add(phone.walk)
+    @key_hash.add_unique(phone.key_hash)
+  }
+}
+
 pub type State {
-  pub walks: store.Table<Text, Walk> = store.Table(),
-  pub walkers: store.Table<(Text, Int), Walker> = store.Table(),
+  pub walks: store.Table<Text, Walk> = store.Table(),  // by name
+  pub walkers: store.Table<(Text, Int), Walker> = store.Table(),  // by walk and badge
+  pub phones: store.Table<Text, Phone, store.InMemory, PhoneIndexes> = store.Table(),  // by id
 }
 
 pub State is store.Tables
@@ -23,9 +37,16 @@ pub fn State.walker_or_new(self, walk: Str, badge: Badge) -> Walker? {
 }
 
 pub State is saved_state.Stored {
+  // A key may be revoked while a request that used it is under way.
+  fn check_caller(self, user: saved_state.AppUser, _now: Moment) {
+    if user.key_hash is not none and not @phones.has(user.id) {
+      fail error.new(401, code: "key_revoked")
+    }
+  }
+
   fn rules(before: State, after: State, edit tx: Tx) {
     // A new table won't compile until it's listed here.
-    State { walks, walkers } = after
+    State { walks, walkers, phones: _ } = after
 
     // Other rows name a checkpoint by its position in the route.
     walks_are_fixed = walks.all_old_rows(before.walks, _ => false)
