@@ -1,4 +1,8 @@
-// What's known about one badge.
+// What has been reported about one badge, and what that says about its wearer. A status is never
+// stored. It's worked out from the times in the reports, so they may arrive in any order.
+import ./route { Checkpoint }
+
+pub const max_reports = 200  // about one badge
 
 pub type Badge = Int where 1 <= it <= 999_999_999
 
@@ -6,4 +10,99 @@ pub type PersonName = Text where 1 <= it.size <= 200
 pub type PhoneNumber = Text where 1 <= it.size <= 40
 pub data Entry { name: PersonName, phone: PhoneNumber? = none }
 
-pub data Walker { entry: Entry? = none }
+pub data Sighting { checkpoint: Checkpoint, at: Moment }
+pub type Report = seen(Sighting) | withdrew(Moment)
+
+// A badge that's scanned is tracked even if it has no entry, since someone may be wearing it.
+pub data Walker {
+  entry: Entry? = none,
+  sightings: List<Sighting> = [],
+  withdrawals: List<Moment> = [],
+}
+
+pub fn Walker.has(self, report: Report) -> Bool {
+  match report {
+    :seen(sighting) => @sightings.has(sighting)
+    :withdrew(at) => @withdrawals.has(at)
+  }
+}
+
+pub type Receipt = recorded | repeated | too_many_reports
+
+pub fn Walker.record(edit self, report: Report) -> Receipt {
+  claim if result is :recorded { @has(report) } else { self == old self }
+  claim (result is :repeated) == (old self).has(report)
+  claim every other: Report {
+    if other != report { @has(other) == (old self).has(other) }
+  }
+
+  if @has(report) { return :repeated }
+  if @sightings.size + @withdrawals.size >= max_reports { return :too_many_reports }
+  match report {
+    :seen(sighting) => @sightings.push(sighting)
+    :withdrew(at) => @withdrawals.push(at)
+  }
+
+  :recorded
+}
+
+// Of two sightings at the same time, the one nearer the start counts as the later. That's the
+// cautious reading, since it leaves the walker with further to go.
+fn Sighting.order(self) -> (Int, Int) { (@at.micros(), -@checkpoint) }
+
+pub fn Walker.last_sighting(self) -> Sighting? {
+  claim (result is none) == @sightings.is_empty()
+  claim if result is some(last) {
+    @sightings.has(last) and every other in @sightings {
+      other.at < last.at or (other.at == last.at and other.checkpoint >= last.checkpoint)
+    }
+  }
+
+  try @sightings.max_by(sighting => sighting.order())
+}
+
+pub type Status = not_started | out | finished | withdrawn
+
+// Any report shows that they set out, even if the start missed them.
+pub fn Walker.has_started(self) -> Bool { @sightings.size + @withdrawals.size > 0 }
+
+// They were seen at the finish, and later than anywhere else.
+pub spec fn Walker.has_finished(self, finish: Checkpoint) -> Bool {
+  any last in @sightings {
+    last.checkpoint == finish and every other in @sightings {
+      other.at < last.at or (other.at == last.at and other.checkpoint >= finish)
+    }
+  }
+}
+
+// They withdrew, and haven't been seen since.
+pub spec fn Walker.has_withdrawn(self) -> Bool {
+  any at in @withdrawals {
+    every sighting in @sightings { sighting.at <= at }
+  }
+}
+
+pub fn Walker.status(self, finish: Checkpoint) -> Status {
+  claim (result is :out | :finished | :withdrawn) == @has_started()
+  claim (result is :finished) == @has_finished(finish)
+  claim (result is :withdrawn) == (@has_withdrawn() and not @has_finished(finish))
+
+  if not @has_started() { return :not_started }
+  last = @last_sighting() else return :withdrawn
+  if last.checkpoint == finish { return :finished }
+  if @withdrawals.any(at => at >= last.at) { :withdrawn } else { :out }
+}
+
+pub data Tally { starters: Int, finished: Int, withdrawn: Int, still_out: Int, not_started: Int }
+
+pub fn tally(walkers: [Walker], finish: Checkpoint) -> Tally {
+  claim result.starters == result.finished + result.withdrawn + result.still_out
+
+  Tally {
+    starters: walkers.count(walker => walker.has_started()),
+    finished: walkers.count(walker => walker.status(finish) is :finished),
+    withdrawn: walkers.count(walker => walker.status(finish) is :withdrawn),
+    still_out: walkers.count(walker => walker.status(finish) is :out),
+    not_started: walkers.count(walker => walker.status(finish) is :not_started),
+  }
+}

@@ -1,0 +1,42 @@
+// A route and walkers for tests.
+import ./route { Checkpoint, Route, Stretch, start }
+import ./walk { Timing, Walk }
+import ./walker { Entry, Sighting, Walker }
+
+pub const mill: Checkpoint = 1
+pub const ridge: Checkpoint = 2
+pub const tarn: Checkpoint = 3
+pub const bridge: Checkpoint = 4
+pub const finish: Checkpoint = 5
+
+// start ─2 km─ mill ─4 km─ ridge ─2 km─ tarn ─2 km─ bridge ─1 km─ finish
+//                └────────────────2 km────────────────┘
+pub fn hills() -> Walk {
+  route = Route {
+    names: ["start", "mill", "ridge", "tarn", "bridge", "finish"],
+    stretches: [
+      Stretch { from: start, to: mill, meters: 2000 },
+      Stretch { from: mill, to: ridge, meters: 4000 },
+      Stretch { from: ridge, to: tarn, meters: 2000 },
+      Stretch { from: tarn, to: bridge, meters: 2000 },
+      Stretch { from: mill, to: bridge, meters: 2000 },
+      Stretch { from: bridge, to: finish, meters: 1000 },
+    ],
+  }
+
+  Walk { route, timing: Timing {} }
+}
+
+pub fn minute(n: Int) -> Moment { Moment.from_seconds(1_800_000_000) + 1m * n }
+
+// Returns a registered walker who was seen at these checkpoints, at these minutes.
+pub fn seen(sightings: [(Checkpoint, Int)]) -> Walker {
+  Walker {
+    entry: Entry { name: "Ann" },
+    sightings: sightings.map(((checkpoint, n)) => Sighting { checkpoint, at: minute(n) }),
+  }
+}
+
+pub fn withdrew(take walker: Walker, n: Int) -> Walker {
+  Walker { ..walker, withdrawals: [minute(n)] }
+}
