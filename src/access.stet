@@ -1,9 +1,11 @@
 // Who is calling, and what they may do.
 import codec
+import error
 import server/auth
 import server/config
 import server/http
-import ./state { coordinator_role, database, marshal_role }
+import ./route { Checkpoint }
+import ./state { coordinator_role, database, marshal_role, State }
 
 // A handler that takes one of these is only for the coordinator.
 pub type Coordinator = http.Staff<Text>
@@ -18,4 +20,26 @@ pub fn sign_in(coordinator_token: config.Tokens, request: http.SignInRequest) ->
     (id, _) = database.state().phones.find(it => it.key_hash, codec.hex(hash)) else return :unknown
     :found(id, marshal_role)
   })
+}
+
+// Returns the checkpoint that a path names, if the caller may see it and act for it.
+pub fn checkpoint_for(
+  state: State,
+  caller: http.SignedIn<Text>,
+  walk: Str,
+  name: Str,
+) -> Checkpoint {
+  claim if succeeds and caller.role != coordinator_role {
+    state.phones.row(caller.id) is some(phone) and phone.walk == walk and phone.checkpoint == result
+  }
+
+  found = state.walks.get(walk)?.route.find(name)
+  if caller.role == coordinator_role { return error.found(found) }
+  if state.phones.get(caller.id) is some(phone)
+      and phone.walk == walk
+      and found == phone.checkpoint {
+    return phone.checkpoint
+  }
+
+  fail error.forbidden("this key is for another checkpoint", code: "wrong_checkpoint")
 }

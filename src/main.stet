@@ -9,8 +9,10 @@ import server/config
 import server/http
 import server/saved_state
 import ./access
+import ./api/board
 import ./api/entries
 import ./api/phones
+import ./api/reports
 import ./api/walks
 import ./state { coordinator_role, database }
 
@@ -18,6 +20,8 @@ fn add_routes(edit router: http.Router<Text>) {
   walks.add_routes(edit router)
   entries.add_routes(edit router)
   phones.add_routes(edit router)
+  reports.add_routes(edit router)
+  board.add_routes(edit router)
   router.health("/healthz", () => true)
 }
 

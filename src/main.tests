@@ -1,4 +1,6 @@
 // These tests run the real server on a simulated network, disk and clock.
+import json
+import tasks
 import server/scenarios { Reply, TestClient, anonymous, as_user, kill, start }
 
 with scenarios
@@ -82,5 +84,100 @@ test "a phone's key signs it in as a marshal, until it's revoked" {
     expect coordinator().delete("/walks/coast/phones/{id}").status() == 404
     expect coordinator().delete("/walks/hills/phones/{id}").status() == 204
     expect mill.get("/walks/hills/phones").status() == 401
+  })
+}
+
+data Marshal { client: TestClient, path: Text }
+
+fn marshal_at(checkpoint: Str, walk: Str = "hills") -> Marshal {
+  client = as_user("{walk}-{checkpoint}").with_login(issue_key(checkpoint, walk), token_at: "key")
+  Marshal { client, path: "/walks/{walk}/checkpoints/{checkpoint}" }
+}
+
+// Runs a scene in which the walk "hills" has these walkers.
+fn with_walk(badges: [Int], scene: fn()) {
+  with_server(() => {
+    expect coordinator().post("/walks", plan("hills")).status() == 201
+    expect register(badges).status() == 204
+    scene()
+  })
+}
+
+// Uploads a list of "sightings" or "withdrawals", all at one time.
+fn Marshal.report(self, list: Str, badges: [Int], at: Moment) -> Reply {
+  scans = badges.map(badge => json.object().put("badge", badge).put("at", at).finish())
+  @client.post("{@path}/reports", "\{\"{list}\":[{scans.join(",")}]}")
+}
+
+fn Marshal.scan(self, badges: [Int], ago: Duration = 0s) {
+  reply = @report("sightings", badges, Clock.now() - ago)
+  expect reply.int_at("recorded") == badges.size
+}
+
+// Returns the starters, the finishers, the withdrawals and those who are still out.
+fn counts() -> List<Int> {
+  reply = coordinator().get("/walks/hills")
+  ["starters", "finished", "withdrawn", "still_out"].map(name => reply.int_at("counts.{name}"))
+}
+
+test "the counts follow the reports, whenever they arrive" {
+  with_walk([1, 2, 3, 4], () => {
+    marshal_at("finish").scan([1])
+    expect counts() == [1, 1, 0, 0]
+
+    _ = marshal_at("mill").report("withdrawals", [2], Clock.now() - 30m)
+    marshal_at("start").scan([1, 2, 3, 99], ago: 1h)  // Nobody registered 99.
+    expect counts() == [4, 1, 1, 2]
+
+    marshal_at("bridge").scan([2])  // They carried on after all.
+    call = json.object().put("at", Clock.now()).finish()
+    expect coordinator().post("/walks/hills/walkers/3/withdrawals", call).status() == 204
+    expect coordinator().post("/walks/hills/walkers/5/withdrawals", call).status() == 404
+    expect counts() == [4, 1, 1, 2]
+  })
+}
+
+test "a marshal only reports for their own checkpoint" {
+  with_walk([1], () => {
+    _ = coordinator().post("/walks", plan("coast"))
+    for stranger in [marshal_at("mill"), marshal_at("finish", walk: "coast")] {
+      expect Marshal { ..stranger, path: "/walks/hills/checkpoints/finish" }.report(
+        "sightings",
+        [1],
+        Clock.now(),
+      ).status() == 403
+    }
+
+    expect counts() == [0, 0, 0, 0]
+  })
+}
+
+test "a report from the future is refused, and the rest of its upload is kept" {
+  with_walk([1, 2], () => {
+    (near, far) = (Clock.now() + 1m, Clock.now() + 3m)
+    body = "\{\"sightings\":[\{\"badge\":1,\"at\":\"{far}\"},\{\"badge\":2,\"at\":\"{near}\"}]}"
+    reply = marshal_at("mill").client.post("/walks/hills/checkpoints/mill/reports", body)
+    expect reply.int_at("refused.0.badge") == 1 and reply.text_at("refused.0.reason") == "in_future"
+    expect counts() == [1, 0, 0, 1]
+    expect coordinator().get("/walks/hills/phones").json_at("phones.0.last_heard") == "null"
+  })
+}
+
+// This runs many times, each with a different crash, power loss or fault of the disk.
+test "when phones upload at once and anything fails, nothing that was accepted is lost or doubled" {
+  with_walk([1], () => {
+    names = ["start", "mill", "finish"]
+    (phones, began) = (names.map(name => marshal_at(name)), Clock.now() - 1h)
+    first = simulate(() => tasks.map_index(3, i => {
+      phones[i].report("sightings", [1, 10 + i], began + 10m * i)
+    }))
+
+    for i, phone in phones {
+      again = phone.report("sightings", [1, 10 + i], began + 10m * i)
+      expect again.status() == 200
+      if first[i].end is :status(200) { expect again.int_at("repeated") == 2 }
+    }
+
+    expect counts() == [4, 2, 0, 2]
   })
 }

@@ -30,6 +30,8 @@ pub State is store.Tables
 
 pub const database = saved_state.Database<State>.new()
 
+pub fn State.walkers_in(self, walk: Str) -> List<Walker> { @walkers.all().under(walk).values() }
+
 // Returns a badge's row, or a blank one if it's new. Returns none if the walk has no room for it.
 pub fn State.walker_or_new(self, walk: Str, badge: Badge) -> Walker? {
   if @walkers.get((walk, badge)) is some(known) { return known }

@@ -13,6 +13,13 @@ pub data Entry { name: PersonName, phone: PhoneNumber? = none }
 pub data Sighting { checkpoint: Checkpoint, at: Moment }
 pub type Report = seen(Sighting) | withdrew(Moment)
 
+pub fn Report.at(self) -> Moment {
+  match self {
+    :seen(sighting) => sighting.at
+    :withdrew(at) => at
+  }
+}
+
 // A badge that's scanned is tracked even if it has no entry, since someone may be wearing it.
 pub data Walker {
   entry: Entry? = none,
