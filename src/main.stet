@@ -10,6 +10,7 @@ import server/http
 import server/saved_state
 import ./access
 import ./api/board
+import ./api/corrections
 import ./api/entries
 import ./api/phones
 import ./api/reports
@@ -21,6 +22,7 @@ fn add_routes(edit router: http.Router<Text>) {
   entries.add_routes(edit router)
   phones.add_routes(edit router)
   reports.add_routes(edit router)
+  corrections.add_routes(edit router)
   board.add_routes(edit router)
   router.health("/healthz", () => true)
 }

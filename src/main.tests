@@ -181,3 +181,41 @@ test "when phones upload at once and anything fails, nothing that was accepted i
     expect counts() == [4, 2, 0, 2]
   })
 }
+
+fn strike_sighting(badge: Int, checkpoint: Str, at: Moment) -> Reply {
+  body = json.object().put("kind", "sighting").put("checkpoint", checkpoint).put("at", at).finish()
+  coordinator().post("/walks/hills/walkers/{badge}/strikes", body)
+}
+
+fn set_no_show(badge: Int, is_no_show: Bool) -> Reply {
+  body = json.object().put("is_no_show", is_no_show).finish()
+  coordinator().put("/walks/hills/walkers/{badge}/no-show", body)
+}
+
+test "a report that's struck stops counting, even if it's uploaded again" {
+  with_walk([1], () => {
+    (finish, now) = (marshal_at("finish"), Clock.now())
+    marshal_at("start").scan([1], ago: 1h)
+    _ = finish.report("sightings", [1], now)
+    _ = finish.report("withdrawals", [1], now)
+    expect strike_sighting(1, "mill", now).status() == 404
+    expect strike_sighting(1, "finish", now).status() == 204
+    expect finish.report("sightings", [1], now).int_at("repeated") == 1
+    expect counts() == [1, 0, 1, 0]
+
+    body = json.object().put("kind", "withdrawal").put("at", now).finish()
+    expect coordinator().post("/walks/hills/walkers/1/strikes", body).status() == 204
+    expect counts() == [1, 0, 0, 1]
+  })
+}
+
+test "a no-show is out on the route if the start's upload then shows them leaving" {
+  with_walk([1, 2, 3], () => {
+    for badge in [1, 2, 3] { expect set_no_show(badge, true).status() == 204 }
+    expect set_no_show(3, false).status() == 204
+    marshal_at("start").scan([1], ago: 1h)
+    expect counts() == [1, 0, 0, 1]
+    expect coordinator().get("/walks/hills").int_at("counts.no_shows") == 1
+    expect set_no_show(1, true).text_at("error") == "has_started"
+  })
+}

@@ -56,5 +56,13 @@ pub State is saved_state.Stored {
 
     nobody_is_removed = walkers.all_changes(before.walkers, (_, _, now) => now is not none)
     tx.guard_rule("a walker is never removed", nobody_is_removed)
+
+    reports_are_kept = walkers.all_changes(before.walkers, (_, was, now) => {
+      (some(earlier), some(later)) = (was, now) else return true
+      later.accounts_for(earlier)
+        and (later.struck == earlier.struck or tx.role == coordinator_role)
+    })
+
+    tx.guard_rule("a report is kept unless the coordinator strikes it", reports_are_kept)
   }
 }

@@ -25,6 +25,8 @@ pub data Walker {
   entry: Entry? = none,
   sightings: List<Sighting> = [],
   withdrawals: List<Moment> = [],
+  struck: List<Report> = [],  // These are kept so that uploading one again doesn't bring it back.
+  is_no_show: Bool = false,   // This is only the coordinator's belief, so any report overrides it.
 }
 
 pub fn Walker.has(self, report: Report) -> Bool {
@@ -34,16 +36,22 @@ pub fn Walker.has(self, report: Report) -> Bool {
   }
 }
 
+// Returns whether each report that an earlier version had is still here, or has been struck.
+pub fn Walker.accounts_for(self, earlier: Walker) -> Bool {
+  earlier.sightings.all(sighting => @sightings.has(sighting) or @struck.has(:seen(sighting)))
+    and earlier.withdrawals.all(at => @withdrawals.has(at) or @struck.has(:withdrew(at)))
+}
+
 pub type Receipt = recorded | repeated | too_many_reports
 
 pub fn Walker.record(edit self, report: Report) -> Receipt {
   claim if result is :recorded { @has(report) } else { self == old self }
-  claim (result is :repeated) == (old self).has(report)
+  claim (result is :repeated) == ((old self).has(report) or @struck.has(report))
   claim every other: Report {
     if other != report { @has(other) == (old self).has(other) }
   }
 
-  if @has(report) { return :repeated }
+  if @has(report) or @struck.has(report) { return :repeated }
   if @sightings.size + @withdrawals.size >= max_reports { return :too_many_reports }
   match report {
     :seen(sighting) => @sightings.push(sighting)
@@ -51,6 +59,23 @@ pub fn Walker.record(edit self, report: Report) -> Receipt {
   }
 
   :recorded
+}
+
+// Sets aside a report that was a mistake. Returns false if there has never been such a report.
+pub fn Walker.strike(edit self, report: Report) -> Bool {
+  claim not @has(report) and result == @struck.has(report)
+  claim every other: Report {
+    if other != report { @has(other) == (old self).has(other) }
+  }
+
+  if not @has(report) { return @struck.has(report) }
+  match report {
+    :seen(sighting) => @sightings.retain(each => each != sighting)
+    :withdrew(at) => @withdrawals.retain(each => each != at)
+  }
+
+  @struck.push(report)
+  true
 }
 
 // Of two sightings at the same time, the one nearer the start counts as the later. That's the
@@ -68,7 +93,8 @@ pub fn Walker.last_sighting(self) -> Sighting? {
   try @sightings.max_by(sighting => sighting.order())
 }
 
-pub type Status = not_started | out | finished | withdrawn
+// A badge is `struck_off` if nobody registered it, and every report about it has been struck.
+pub type Status = not_started | no_show | struck_off | out | finished | withdrawn
 
 // Any report shows that they set out, even if the start missed them.
 pub fn Walker.has_started(self) -> Bool { @sightings.size + @withdrawals.size > 0 }
@@ -93,14 +119,25 @@ pub fn Walker.status(self, finish: Checkpoint) -> Status {
   claim (result is :out | :finished | :withdrawn) == @has_started()
   claim (result is :finished) == @has_finished(finish)
   claim (result is :withdrawn) == (@has_withdrawn() and not @has_finished(finish))
+  claim (result is :not_started) == (not @has_started() and @entry is not none and not @is_no_show)
 
-  if not @has_started() { return :not_started }
+  if not @has_started() {
+    return if @entry is none { :struck_off } else if @is_no_show { :no_show } else { :not_started }
+  }
+
   last = @last_sighting() else return :withdrawn
   if last.checkpoint == finish { return :finished }
   if @withdrawals.any(at => at >= last.at) { :withdrawn } else { :out }
 }
 
-pub data Tally { starters: Int, finished: Int, withdrawn: Int, still_out: Int, not_started: Int }
+pub data Tally {
+  starters: Int,
+  finished: Int,
+  withdrawn: Int,
+  still_out: Int,
+  not_started: Int,
+  no_shows: Int,
+}
 
 pub fn tally(walkers: [Walker], finish: Checkpoint) -> Tally {
   claim result.starters == result.finished + result.withdrawn + result.still_out
@@ -111,5 +148,6 @@ pub fn tally(walkers: [Walker], finish: Checkpoint) -> Tally {
     withdrawn: walkers.count(walker => walker.status(finish) is :withdrawn),
     still_out: walkers.count(walker => walker.status(finish) is :out),
     not_started: walkers.count(walker => walker.status(finish) is :not_started),
+    no_shows: walkers.count(walker => walker.status(finish) is :no_show),
   }
 }

@@ -33,5 +33,19 @@ test "each walker is counted once" {
     withdrew(seen([]), 5),
   ]
   expect tally(walkers, finish)
-    == Tally { starters: 4, finished: 1, withdrawn: 1, still_out: 2, not_started: 1 }
+    == Tally { starters: 4, finished: 1, withdrawn: 1, still_out: 2, not_started: 1, no_shows: 0 }
+}
+
+test "any sighting overrides a no-show" {
+  expect Walker { ..seen([]), is_no_show: true }.status(finish) == :no_show
+  expect Walker { ..seen([(start, 0)]), is_no_show: true }.status(finish) == :out
+}
+
+test "a mistyped badge is struck off for good" {
+  var walker = Walker {}
+  typo = Report.seen(Sighting { checkpoint: mill, at: minute(30) })
+  expect not walker.strike(typo)
+  expect walker.record(typo) == :recorded and walker.status(finish) == :out
+  expect walker.strike(typo) and walker.strike(typo)
+  expect walker.record(typo) == :repeated and walker.status(finish) == :struck_off
 }

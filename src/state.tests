@@ -1,0 +1,40 @@
+// These tests break each rule in `State.rules` on purpose. The routes never do, so nothing else
+// would notice if a rule were weakened or removed.
+import ./route { start }
+import ./samples { hills, minute, seen, withdrew }
+
+const key = ("hills", 1)
+
+// Returns whether the rules allow this edit to a walk whose one walker started and then withdrew.
+fn is_allowed(role: Int, make_edit: fn(edit State)) -> Bool {
+  var before = State {}
+  before.walks.insert("hills", hills())
+  before.walkers.insert(key, withdrew(seen([(start, 0)]), 10))
+
+  var after = copy before, tx = saved_state.fake_tx("someone", minute(20), role)
+  make_edit(edit after)
+  saved_state.run_rules(before, after, edit tx)
+  tx.broken_rule is none
+}
+
+fn may_edit_walker(role: Int, make_edit: fn(edit Walker)) -> Bool {
+  is_allowed(role, state => { _ = state.walkers.update(key, make_edit) })
+}
+
+test "a walk is never changed or removed" {
+  expect is_allowed(coordinator_role, state => state.walks.insert("coast", hills()))
+  expect not is_allowed(coordinator_role, state => state.walks.remove("hills"))
+}
+
+test "a walker is never removed" {
+  expect not is_allowed(coordinator_role, state => state.walkers.remove(key))
+}
+
+test "a report is kept unless the coordinator strikes it" {
+  expect not may_edit_walker(coordinator_role, walker => walker.sightings.clear())
+  expect not may_edit_walker(coordinator_role, walker => walker.withdrawals.clear())
+
+  role = each(marshal_role, coordinator_role)
+  may_strike = may_edit_walker(role, walker => { _ = walker.strike(:withdrew(minute(10))) })
+  expect may_strike == (role == coordinator_role)
+}
