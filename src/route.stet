@@ -64,6 +64,8 @@ pub fn Route.new(names: [Name], named_stretches: [NamedStretch]) -> Route {
 
 pub fn Route.finish(self) -> Checkpoint { @names.size - 1 }
 
+pub fn Route.checkpoints(self) -> List<Checkpoint> { List.filled_by(@names.size, at => at) }
+
 pub fn Route.find(self, name: Str) -> Checkpoint? { try @names.find_where(each => each == name) }
 
 // Returns the position of the stretch that joins two checkpoints directly.

@@ -82,6 +82,9 @@ pub fn Walker.strike(edit self, report: Report) -> Bool {
 // cautious reading, since it leaves the walker with further to go.
 fn Sighting.order(self) -> (Int, Int) { (@at.micros(), -@checkpoint) }
 
+// Returns their sightings, from first to last.
+pub fn Walker.trail(self) -> List<Sighting> { @sightings.sorted_by(sighting => sighting.order()) }
+
 pub fn Walker.last_sighting(self) -> Sighting? {
   claim (result is none) == @sightings.is_empty()
   claim if result is some(last) {

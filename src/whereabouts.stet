@@ -1,0 +1,86 @@
+// Where a walker has been, and where they could still go.
+import ./route { Checkpoint, Route, max_checkpoints, start }
+import ./walker { Sighting, Walker }
+import ./ways { Ways, is_way }
+
+// The walker has since been seen further along.
+spec fn is_settled(sighting: Sighting, walker: Walker, route: Route) -> Bool {
+  any other in walker.sightings {
+    other.at > sighting.at and is_way(route.stretches, sighting.checkpoint, other.checkpoint)
+  }
+}
+
+// The walker isn't accounted for, and could reach the checkpoint. One who hasn't been seen at all
+// could be anywhere, since the start may have missed them.
+pub spec fn is_to_come(walker: Walker, route: Route, checkpoint: Checkpoint) -> Bool {
+  if not walker.has_started() { return walker.entry is not none and not walker.is_no_show }
+  if walker.has_finished(route.finish()) or walker.has_withdrawn() { return false }
+  any sighting in walker.sightings {
+    not is_settled(sighting, walker, route)
+      and is_way(route.stretches, sighting.checkpoint, checkpoint)
+  }
+}
+
+// Returns the sightings that a walker may be walking on from. That's usually just their last one.
+// But if sightings conflict, as when they're on two branches, there's no telling which is a
+// mistake, so both count.
+pub fn unsettled(walker: Walker, ways: Ways) -> List<Sighting> {
+  claim every sighting: Sighting {
+    result.has(sighting)
+      == (walker.sightings.has(sighting) and not is_settled(sighting, walker, ways.route))
+  }
+
+  walker.sightings.filter(sighting => not walker.sightings.any(other => {
+    other.at > sighting.at and ways.leads(sighting.checkpoint, other.checkpoint)
+  }))
+}
+
+// Returns whether each checkpoint has to wait for this walker.
+pub fn awaited_at(walker: Walker, ways: Ways) -> [Bool; max_checkpoints] {
+  claim every checkpoint: Checkpoint {
+    result[checkpoint] == is_to_come(walker, ways.route, checkpoint)
+  }
+
+  status = walker.status(ways.route.finish())
+  if status is not :out { return [status is :not_started; max_checkpoints] }
+
+  origins = unsettled(walker, ways)
+  var is_awaited = [false; max_checkpoints]
+  for checkpoint in 0..max_checkpoints {
+    invariant every done in 0..checkpoint {
+      is_awaited[done] == is_to_come(walker, ways.route, done)
+    }
+
+    is_awaited[checkpoint] = origins.any(origin => ways.leads(origin.checkpoint, checkpoint))
+  }
+
+  is_awaited
+}
+
+// Once a walker is seen beyond everywhere that they were seen before, only the checkpoints ahead of
+// them wait for them, whichever scans they missed on the way.
+pub proof fn later_sighting_settles(
+  walker: Walker,
+  route: Route,
+  last: Sighting,
+  other: Checkpoint,
+) {
+  require walker.sightings.has(last)
+  require every earlier in walker.sightings {
+    earlier == last
+      or (earlier.at < last.at and is_way(route.stretches, earlier.checkpoint, last.checkpoint))
+  }
+
+  claim if is_to_come(walker, route, other) { is_way(route.stretches, last.checkpoint, other) }
+  claim if other <= last.checkpoint { not is_to_come(walker, route, other) }
+}
+
+// Returns the checkpoints that a walker must have passed, but wasn't scanned at.
+pub fn missed_scans(walker: Walker, ways: Ways) -> List<Checkpoint> {
+  stops = [start] + walker.trail().map(sighting => sighting.checkpoint)
+  ways.route.checkpoints().filter(checkpoint => {
+    if walker.sightings.any(sighting => sighting.checkpoint == checkpoint) { return false }
+    if checkpoint == start { return stops.size > 1 }
+    any i in 1..stops.size { ways.must_pass(stops[i - 1], checkpoint, stops[i]) }
+  })
+}
