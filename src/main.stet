@@ -10,6 +10,7 @@ import server/http
 import server/saved_state
 import ./access
 import ./api/board
+import ./api/checkpoints
 import ./api/corrections
 import ./api/entries
 import ./api/phones
@@ -23,6 +24,7 @@ fn add_routes(edit router: http.Router<Text>) {
   phones.add_routes(edit router)
   reports.add_routes(edit router)
   corrections.add_routes(edit router)
+  checkpoints.add_routes(edit router)
   board.add_routes(edit router)
   router.health("/healthz", () => true)
 }

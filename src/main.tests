@@ -1,7 +1,7 @@
 // These tests run the real server on a simulated network, disk and clock.
 import json
 import tasks
-import server/scenarios { Reply, TestClient, anonymous, as_user, kill, start }
+import server/scenarios { Reply, TestClient, anonymous, as_user, kill, start, wait }
 
 with scenarios
 
@@ -217,5 +217,88 @@ test "a no-show is out on the route if the start's upload then shows them leavin
     expect counts() == [1, 0, 0, 1]
     expect coordinator().get("/walks/hills").int_at("counts.no_shows") == 1
     expect set_no_show(1, true).text_at("error") == "has_started"
+  })
+}
+
+fn Marshal.look(self) -> Reply { @client.get(@path) }
+
+fn Marshal.close(self) -> Reply { @client.post("{@path}/close", "") }
+
+test "the start closes first, once every entrant is accounted for and its phones have uploaded" {
+  with_walk([1, 2], () => {
+    (gate, mill) = (marshal_at("start"), marshal_at("mill"))
+    gate.scan([1], ago: 1h)
+    mill.scan([1])
+    expect mill.close().text_at("error") == "walkers_to_come"  // The start may have missed 2.
+
+    _ = set_no_show(2, true)
+    expect mill.close().text_at("error") == "start_is_open"
+
+    wait(11m)
+    expect gate.look().text_at("open_because") == "phone_is_silent"
+    gate.scan([])
+    expect gate.close().status() == 204
+    expect mill.look().text_at("standing") == "may_close"
+    expect mill.close().status() == 204
+
+    wait(1h)
+    expect gate.close().status() == 204 and mill.look().text_at("standing") == "closed"
+  })
+}
+
+test "the long loop closes once the last walker is seen beyond it" {
+  with_walk([1], () => {
+    (gate, ridge) = (marshal_at("start"), marshal_at("ridge"))
+    gate.scan([1], ago: 1h)
+    _ = gate.close()
+    marshal_at("mill").scan([1], ago: 30m)
+    expect ridge.look().int_at("still_to_come") == 1 and ridge.close().status() == 409
+
+    marshal_at("bridge").scan([1])
+    expect ridge.look().int_at("still_to_come") == 0 and ridge.close().status() == 204
+  })
+}
+
+test "a closed checkpoint is needed again if a walker who withdrew carries on" {
+  with_walk([1], () => {
+    (gate, ridge) = (marshal_at("start"), marshal_at("ridge"))
+    _ = gate.report("withdrawals", [1], Clock.now() - 1h)
+    _ = gate.close()
+    retrying = Marshal { ..ridge, client: ridge.client.with_header("idempotency-key", "once") }
+    expect retrying.close().status() == 204
+
+    marshal_at("mill").scan([1])
+    expect coordinator().get("/walks/hills").text_at("checkpoints.2.standing") == "needed_again"
+    expect retrying.close().status() == 409
+    expect ridge.client.post("{ridge.path}/reopen", "").status() == 204
+    expect ridge.look().text_at("standing") == "open"
+  })
+}
+
+test "a checkpoint that closes just as a new walker is seen before it isn't left cleared" {
+  with_walk([], () => {
+    (mill, ridge) = (marshal_at("mill"), marshal_at("ridge"))
+    expect coordinator().post("/walks/hills/checkpoints/start/close", "").status() == 204
+    (closing, _) = simulate(only: [], () => tasks.all(() => ridge.close(), () => mill.scan([7])))
+    standing = ridge.look().text_at("standing")
+    expect (closing.status(), standing) is (204, "needed_again") | (409, "open")
+  })
+}
+
+test "a checkpoint is offline unless all of its phones have been heard in the last ten minutes" {
+  with_walk([], () => {
+    expect coordinator().get("/walks/hills/checkpoints/mill").json_at("is_offline") == "true"
+    (first, second) = (marshal_at("mill"), marshal_at("mill"))
+    first.scan([])
+    expect first.look().json_at("is_offline") == "true"
+
+    second.scan([])
+    wait(9m)
+    second.scan([])
+    expect first.look().json_at("is_offline") == "false"
+
+    wait(2m)
+    Marshal { ..first, client: coordinator() }.scan([7])
+    expect first.look().json_at("is_offline") == "true"
   })
 }

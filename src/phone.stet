@@ -11,3 +11,8 @@ pub data Phone {
   key_hash: Text,
   last_heard: Moment? = none,
 }
+
+pub fn Phone.is_silent(self, now: Moment, limit: Duration) -> Bool {
+  heard = @last_heard else return true
+  now - heard > limit
+}

@@ -3,8 +3,11 @@ import error
 import server/saved_state { Tx }
 import server/store
 import ./phone { Phone }
+import ./picture { Picture }
+import ./route { Checkpoint }
 import ./walk { Walk }
 import ./walker { Badge, Walker }
+import ./whereabouts { is_to_come }
 
 pub const max_walkers = 20_000  // in one walk
 
@@ -24,13 +27,53 @@ pub type State {
   pub walks: store.Table<Text, Walk> = store.Table(),  // by name
   pub walkers: store.Table<(Text, Int), Walker> = store.Table(),  // by walk and badge
   pub phones: store.Table<Text, Phone, store.InMemory, PhoneIndexes> = store.Table(),  // by id
+
+  // When each checkpoint closed, by walk and position. It's private, so only `close` adds to it.
+  closings: store.Table<(Text, Int), Moment> = store.Table(),
 }
 
 pub State is store.Tables
 
 pub const database = saved_state.Database<State>.new()
 
-pub fn State.walkers_in(self, walk: Str) -> List<Walker> { @walkers.all().under(walk).values() }
+// Fails with 404 if there's no such walk.
+pub fn State.picture(self, name: Str, now: Moment) -> Picture {
+  claim if succeeds { @walks.row(name)?.route == result.ways.route }
+  claim if succeeds {
+    every badge: Int {
+      if @walkers.row((name, badge)) is some(walker) { result.walkers.has(walker) }
+    }
+  }
+
+  walk = error.found(@walks.get(name))
+  walkers = @walkers.all().under(name).values()
+  phones = @phones.all_with_key(it => it.walk, name).values()
+  closed = walk.route.checkpoints().filter(checkpoint => @closings.has((name, checkpoint)))
+  Picture(walk, walkers, phones, closed, now)
+}
+
+// Fails with 409 unless the checkpoint is cleared to close.
+pub fn State.close(edit self, name: Str, checkpoint: Checkpoint, now: Moment) {
+  claim if succeeds {
+    @walks.row(name) is some(walk) and every badge: Int {
+      if @walkers.row((name, badge)) is some(walker) {
+        not is_to_come(walker, walk.route, checkpoint)
+      }
+    }
+  }
+
+  picture = @picture(name, now)
+  if picture.standing(checkpoint) is :closed { return }
+  if picture.obstacle(checkpoint) is some(obstacle) {
+    fail error.conflict("{obstacle.reason}", code: "{obstacle}")
+  }
+
+  @closings.put((name, checkpoint), now)
+}
+
+pub fn State.reopen(edit self, walk: Str, checkpoint: Checkpoint) {
+  @closings.remove((walk, checkpoint))
+}
 
 // Returns a badge's row, or a blank one if it's new. Returns none if the walk has no room for it.
 pub fn State.walker_or_new(self, walk: Str, badge: Badge) -> Walker? {
@@ -48,7 +91,7 @@ pub State is saved_state.Stored {
 
   fn rules(before: State, after: State, edit tx: Tx) {
     // A new table won't compile until it's listed here.
-    State { walks, walkers, phones: _ } = after
+    State { walks, walkers, phones: _, closings: _ } = after
 
     // Other rows name a checkpoint by its position in the route.
     walks_are_fixed = walks.all_old_rows(before.walks, _ => false)

@@ -1,0 +1,59 @@
+// What a marshal sees of their checkpoint, and closing it.
+import json { Json }
+import server/http { Request, Response, SignedIn }
+import server/rules
+import server/verbs { Verbs }
+import ../access
+import ../picture { Obstacle, Picture, Standing }
+import ../route { Checkpoint }
+import ../state { database }
+
+pub fn add_routes(edit router: http.Router<Text>) {
+  router.read("GET /walks/:walk/checkpoints/:checkpoint", show)
+  router.write("POST /walks/:walk/checkpoints/:checkpoint/close", close)
+  router.write("POST /walks/:walk/checkpoints/:checkpoint/reopen", reopen)
+}
+
+pub data CheckpointView {
+  name: Text,
+  standing: Standing,
+  open_because: Obstacle?,
+  still_to_come: Int,
+  is_offline: Bool,
+}
+
+pub CheckpointView is Json { writes_null = true }
+
+pub fn view(picture: Picture, checkpoint: Checkpoint) -> CheckpointView {
+  standing = picture.standing(checkpoint)
+  CheckpointView {
+    name: picture.ways.route.names[checkpoint],
+    standing,
+    open_because: if standing is :open { picture.obstacle(checkpoint) } else { none },
+    still_to_come: picture.to_come[checkpoint],
+    is_offline: picture.is_offline(checkpoint),
+  }
+}
+
+fn show(caller: SignedIn<Text>, request: Request, walk: Str, checkpoint: Str) -> CheckpointView {
+  now = Clock.now()
+  database.read(request, state => {
+    here = access.checkpoint_for(state, caller, walk, checkpoint)
+    view(state.picture(walk, now), here)
+  })
+}
+
+// A repeat is checked afresh, since an earlier "yes" may no longer be true.
+fn close(caller: SignedIn<Text>, request: Request, walk: Str, checkpoint: Str) -> Response {
+  database.write(request, rules.caller(caller).ignore_idempotency_key(), (state, tx) => {
+    state.close(walk, access.checkpoint_for(state, caller, walk, checkpoint), tx.now)
+    http.empty(204)
+  })
+}
+
+fn reopen(caller: SignedIn<Text>, request: Request, walk: Str, checkpoint: Str) -> Response {
+  database.write(request, caller, (state, _) => {
+    state.reopen(walk, access.checkpoint_for(state, caller, walk, checkpoint))
+    http.empty(204)
+  })
+}

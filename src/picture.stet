@@ -1,0 +1,94 @@
+// A whole walk at one moment, and what that means for each checkpoint.
+import ./phone { Phone }
+import ./route { Checkpoint, max_checkpoints, start }
+import ./walk { Timing, Walk }
+import ./walker { Walker }
+import ./ways { Ways }
+import ./whereabouts { awaited_at, is_to_come }
+
+pub type Picture {
+  pub readonly ways: Ways,
+  pub readonly timing: Timing,
+  pub readonly walkers: List<Walker>,
+  pub readonly phones: List<Phone>,
+  pub readonly closed: List<Checkpoint>,
+  pub readonly now: Moment,
+  pub readonly to_come: [Int; max_checkpoints],
+}
+  claim every checkpoint: Checkpoint {
+    @to_come[checkpoint] == @walkers.count(walker => is_to_come(walker, @ways.route, checkpoint))
+  }
+
+pub fn Picture.new(
+  walk: Walk,
+  take walkers: List<Walker>,
+  take phones: List<Phone>,
+  take closed: List<Checkpoint>,
+  now: Moment,
+) -> Picture {
+  claim result.ways.route == walk.route and result.walkers == old walkers
+
+  ways = Ways(walk.route)
+  awaited = walkers.map(walker => awaited_at(walker, ways))
+  var to_come = [0; max_checkpoints]
+  for checkpoint in 0..max_checkpoints {
+    invariant every done in 0..checkpoint {
+      to_come[done] == walkers.count(walker => is_to_come(walker, ways.route, done))
+    }
+
+    to_come[checkpoint] = awaited.count(is_awaited => is_awaited[checkpoint])
+  }
+
+  Picture { ways, timing: walk.timing, walkers, phones, closed, now, to_come }
+}
+
+// One silent phone is enough, since it may be holding scans that the others don't have.
+fn Picture.has_silent_phone(self, checkpoint: Checkpoint) -> Bool {
+  @phones.any(phone => {
+    phone.checkpoint == checkpoint and phone.is_silent(@now, 1m * @timing.offline_minutes)
+  })
+}
+
+// Returns whether a walker could have passed the checkpoint without it being reported yet.
+pub fn Picture.is_offline(self, checkpoint: Checkpoint) -> Bool {
+  @closed.has(checkpoint)
+    or not @phones.any(phone => phone.checkpoint == checkpoint)
+    or @has_silent_phone(checkpoint)
+}
+
+pub table Obstacle | reason: Literal {
+  walkers_to_come  | "someone who could still reach this checkpoint is unaccounted for"
+  start_is_open    | "more walkers could set out until the start has closed"
+  phone_is_silent  | "a phone at the start may be holding scans of walkers who have set out"
+}
+
+// Returns why a checkpoint may not close, or none if it's cleared to.
+pub fn Picture.obstacle(self, checkpoint: Checkpoint) -> Obstacle? {
+  claim (result == :walkers_to_come)
+    == @walkers.any(walker => is_to_come(walker, @ways.route, checkpoint))
+  claim if checkpoint != start and @to_come[checkpoint] == 0 {
+    (result is none) == @closed.has(start)
+  }
+
+  if @to_come[checkpoint] > 0 { return :walkers_to_come }
+  if checkpoint == start {
+    return if @has_silent_phone(start) { :phone_is_silent } else { none }
+  }
+
+  if @closed.has(start) { none } else { :start_is_open }
+}
+
+// A closed checkpoint is `needed_again` if a later report shows that someone could still reach it.
+pub type Standing = open | may_close | closed | needed_again
+
+pub fn Picture.standing(self, checkpoint: Checkpoint) -> Standing {
+  claim if result is :may_close | :closed {
+    every walker in @walkers { not is_to_come(walker, @ways.route, checkpoint) }
+  }
+
+  if @closed.has(checkpoint) {
+    if @to_come[checkpoint] == 0 { :closed } else { :needed_again }
+  } else {
+    if @obstacle(checkpoint) is none { :may_close } else { :open }
+  }
+}
