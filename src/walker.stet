@@ -133,6 +133,13 @@ pub fn Walker.status(self, finish: Checkpoint) -> Status {
   if @withdrawals.any(at => at >= last.at) { :withdrawn } else { :out }
 }
 
+// Returns their last sighting if they're still out, and otherwise none.
+pub fn Walker.walking_from(self, finish: Checkpoint) -> Sighting? {
+  claim (result is not none) == (@status(finish) is :out)
+
+  if @status(finish) is :out { @last_sighting() } else { none }
+}
+
 pub data Tally {
   starters: Int,
   finished: Int,

@@ -1,0 +1,44 @@
+import ./route { start }
+import ./samples { hills, mill, ridge, seen, withdrew }
+
+// Returns walkers who took these minutes on the first stretch, which is planned to take 30.
+fn arrived(minutes: [Int]) -> List<Walker> { minutes.map(n => seen([(start, 0), (mill, n)])) }
+
+fn on_the_way(count: Size) -> List<Walker> { List.filled(count, seen([(start, 0)])) }
+
+fn usual_to_mill(walkers: [Walker]) -> Duration { Pace(hills(), walkers).usual[0] }
+
+test "a stretch takes the planned time until three have walked it, and then their median" {
+  expect usual_to_mill([]) == 30m and usual_to_mill(arrived([50, 50])) == 30m
+  expect usual_to_mill(arrived([80, 20, 25])) == 25m
+}
+
+test "a few runners don't set the pace for a crowd that's still walking" {
+  expect usual_to_mill(arrived([10, 11, 12]) + on_the_way(4)) == 30m
+  expect usual_to_mill(arrived([10, 11, 12]) + on_the_way(3)) == 11m
+  expect usual_to_mill(arrived([10, 11, 12]) + List.filled(4, withdrew(seen([(start, 0)]), 5)))
+    == 11m
+}
+
+test "slow ground counts as soon as it's known" {
+  expect usual_to_mill(arrived([50, 55, 60]) + on_the_way(100)) == 55m
+}
+
+test "impossible times are left out, and very long ones are capped" {
+  expect usual_to_mill(arrived([1, 2, 7, 7, 40, 41, 42])) == 41m
+  expect usual_to_mill(arrived([500, 500_000, 500_000_000])) == 90m
+}
+
+test "a walker's own pace carries over to the ground ahead" {
+  others = List.filled(3, seen([(start, 0), (mill, 25), (ridge, 105)]))
+  pace = Pace(hills(), others)
+  expect pace.times_for(seen([(start, 0)]))[1] == 80m
+  expect pace.times_for(seen([(start, 0), (mill, 45)]))[1] == 120m  // (45 + 15) / (25 + 15)
+  expect pace.times_for(seen([(start, 0), (mill, 15)]))[1] == 60m
+}
+
+test "a rest between two scans, or a missed scan, doesn't count as slow walking" {
+  pace = Pace(hills(), [])
+  expect pace.times_for(seen([(start, -60), (start, 0), (mill, 30), (mill, 70)]))[1] == 60m
+  expect pace.times_for(seen([(start, 0), (ridge, 90)]))[2] == 30m
+}
