@@ -302,3 +302,20 @@ test "a checkpoint is offline unless all of its phones have been heard in the la
     expect first.look().json_at("is_offline") == "true"
   })
 }
+
+test "the board counts walkers on each stretch, and a marshal sees when the rest are due" {
+  with_walk([1, 2, 3, 4, 5], () => {
+    mill = marshal_at("mill")
+    marshal_at("start").scan([1, 2, 3], ago: 45m)
+    mill.scan([1, 2, 3], ago: 5m)
+    marshal_at("start").scan([4], ago: 10m)
+
+    board = coordinator().get("/walks/hills")
+    expect board.int_at("stretches.0.usual_seconds") == 40 * 60
+    expect board.json_at("stretches.0.walkers") == `{"at_least":1,"at_most":1}`
+    expect board.text_at("stretches.2.to") == "bridge"
+    expect board.json_at("stretches.2.walkers") == `{"at_least":0,"at_most":3}`
+    expect mill.look().int_at("still_to_come") == 2
+    expect mill.look().is_time_near("expected.latest", 30m)
+  })
+}

@@ -42,6 +42,8 @@ pub fn Picture.new(
   Picture { ways, timing: walk.timing, walkers, phones, closed, now, to_come }
 }
 
+pub fn Picture.walk(self) -> Walk { Walk { route: @ways.route, timing: @timing } }
+
 // One silent phone is enough, since it may be holding scans that the others don't have.
 fn Picture.has_silent_phone(self, checkpoint: Checkpoint) -> Bool {
   @phones.any(phone => {

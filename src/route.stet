@@ -20,7 +20,8 @@ pub type Meters = Int where 1 <= it <= 100_000
 // Every stretch leads down the list of checkpoints, so a route can't go round in a circle.
 pub data Stretch { from: Checkpoint, to: Checkpoint, meters: Meters } where from < to
 
-// The first checkpoint is the start, and the last is the finish.
+// The first checkpoint is the start, and the last is the finish. Stretches are in the order of the
+// checkpoints that they lead from.
 pub data Route { names: List<Name>, stretches: List<Stretch> }
   where 2 <= names.size <= max_checkpoints
 
@@ -54,6 +55,7 @@ pub fn Route.new(names: [Name], named_stretches: [NamedStretch]) -> Route {
     route.stretches.push(Stretch { from, to, meters: named.meters })
   }
 
+  route.stretches.sort_by(stretch => stretch.from)
   for at in 0..route.finish() {
     if not route.stretches.any(stretch => stretch.to == at + 1) { fail BadRoute.no_way_in }
     if not route.stretches.any(stretch => stretch.from == at) { fail BadRoute.no_way_on }

@@ -14,6 +14,10 @@ test "a route may fork and join again" {
   expect route.find_stretch(1, 3) == 2 and route.find_stretch(1, 2) is none
 }
 
+test "stretches may be given in any order" {
+  expect route_of("a b c", "b>c a>b") == route_of("a b c", "a>b b>c")
+}
+
 expect route_of("a", "") fails :wrong_size
 expect route_of("a b", "a>b ".repeat(101)) fails :wrong_size
 expect route_of("a b a", "a>b") fails :repeated_name

@@ -1,4 +1,5 @@
 // A route and walkers for tests.
+import ./picture { Picture }
 import ./route { Checkpoint, Route, Stretch, start }
 import ./walk { Timing, Walk }
 import ./walker { Entry, Sighting, Walker }
@@ -17,9 +18,9 @@ pub fn hills() -> Walk {
     stretches: [
       Stretch { from: start, to: mill, meters: 2000 },
       Stretch { from: mill, to: ridge, meters: 4000 },
+      Stretch { from: mill, to: bridge, meters: 2000 },
       Stretch { from: ridge, to: tarn, meters: 2000 },
       Stretch { from: tarn, to: bridge, meters: 2000 },
-      Stretch { from: mill, to: bridge, meters: 2000 },
       Stretch { from: bridge, to: finish, meters: 1000 },
     ],
   }
@@ -39,4 +40,9 @@ pub fn seen(sightings: [(Checkpoint, Int)]) -> Walker {
 
 pub fn withdrew(take walker: Walker, n: Int) -> Walker {
   Walker { ..walker, withdrawals: [minute(n)] }
+}
+
+// Returns the hills at this minute, with no phones and nothing closed.
+pub fn picture_at(n: Int, take walkers: List<Walker>) -> Picture {
+  Picture(hills(), walkers, [], [], minute(n))
 }

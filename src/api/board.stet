@@ -3,22 +3,42 @@ import json { Json }
 import server/http { Request }
 import server/verbs { Verbs }
 import ../access { Coordinator }
+import ../forecast { Headcount, outlook }
+import ../pace { Pace }
 import ../state { database }
 import ../walker { Tally, tally }
 import ./checkpoints { CheckpointView }
 
 pub fn add_routes(edit router: http.Router<Text>) { router.read("GET /walks/:walk", show) }
 
-data Board is Json { counts: Tally, checkpoints: List<CheckpointView> }
+data StretchView { from: Text, to: Text, meters: Int, usual_seconds: Int, walkers: Headcount }
+
+data Board is Json {
+  counts: Tally,
+  checkpoints: List<CheckpointView>,
+  stretches: List<StretchView>,
+}
 
 fn show(_: Coordinator, request: Request, walk: Str) -> Board {
   now = Clock.now()
   database.read(request, state => {
     picture = state.picture(walk, now)
     route = picture.ways.route
+    pace = Pace(picture.walk(), picture.walkers)
+    ahead = outlook(picture, pace)
+    stretches = List.filled_by(route.stretches.size, at => StretchView {
+      from: route.names[route.stretches[at].from],
+      to: route.names[route.stretches[at].to],
+      meters: route.stretches[at].meters,
+      usual_seconds: pace.usual[at].seconds(),
+      walkers: ahead.headcounts[at],
+    })
+
     Board {
       counts: tally(picture.walkers, route.finish()),
-      checkpoints: route.checkpoints().map(checkpoint => checkpoints.view(picture, checkpoint)),
+      checkpoints: route.checkpoints()
+        .map(checkpoint => checkpoints.view(picture, ahead, checkpoint)),
+      stretches,
     }
   })
 }

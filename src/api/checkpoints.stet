@@ -4,6 +4,8 @@ import server/http { Request, Response, SignedIn }
 import server/rules
 import server/verbs { Verbs }
 import ../access
+import ../forecast { Outlook, Window, outlook }
+import ../pace { Pace }
 import ../picture { Obstacle, Picture, Standing }
 import ../route { Checkpoint }
 import ../state { database }
@@ -19,18 +21,20 @@ pub data CheckpointView {
   standing: Standing,
   open_because: Obstacle?,
   still_to_come: Int,
+  expected: Window?,
   is_offline: Bool,
 }
 
 pub CheckpointView is Json { writes_null = true }
 
-pub fn view(picture: Picture, checkpoint: Checkpoint) -> CheckpointView {
+pub fn view(picture: Picture, ahead: Outlook, checkpoint: Checkpoint) -> CheckpointView {
   standing = picture.standing(checkpoint)
   CheckpointView {
     name: picture.ways.route.names[checkpoint],
     standing,
     open_because: if standing is :open { picture.obstacle(checkpoint) } else { none },
     still_to_come: picture.to_come[checkpoint],
+    expected: ahead.arrivals[checkpoint],
     is_offline: picture.is_offline(checkpoint),
   }
 }
@@ -39,7 +43,8 @@ fn show(caller: SignedIn<Text>, request: Request, walk: Str, checkpoint: Str) ->
   now = Clock.now()
   database.read(request, state => {
     here = access.checkpoint_for(state, caller, walk, checkpoint)
-    view(state.picture(walk, now), here)
+    picture = state.picture(walk, now)
+    view(picture, outlook(picture, Pace(picture.walk(), picture.walkers)), here)
   })
 }
 
