@@ -15,6 +15,7 @@ import ./api/corrections
 import ./api/entries
 import ./api/phones
 import ./api/reports
+import ./api/walkers
 import ./api/walks
 import ./state { coordinator_role, database }
 
@@ -26,6 +27,7 @@ fn add_routes(edit router: http.Router<Text>) {
   corrections.add_routes(edit router)
   checkpoints.add_routes(edit router)
   board.add_routes(edit router)
+  walkers.add_routes(edit router)
   router.health("/healthz", () => true)
 }
 

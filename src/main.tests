@@ -319,3 +319,33 @@ test "the board counts walkers on each stretch, and a marshal sees when the rest
     expect mill.look().is_time_near("expected.latest", 30m)
   })
 }
+
+fn overdue_badges() -> List<Int> {
+  reply = coordinator().get("/walks/hills/overdue")
+  List.filled_by(reply.int_at("overdue.size"), i => reply.int_at("overdue.{i}.badge"))
+}
+
+test "walkers are overdue beside an offline checkpoint, until its phone uploads" {
+  with_walk([1, 2, 3], () => {
+    (gate, mill) = (marshal_at("start"), marshal_at("mill"))
+    gate.scan([2], ago: 5m)
+    gate.scan([1])
+    wait(54m)
+    expect overdue_badges() == []
+
+    wait(7m)
+    expect overdue_badges() == [2, 1]  // Whoever has been overdue the longest is first.
+    reply = coordinator().get("/walks/hills/overdue")
+    expect reply.text_at("overdue.0.name") == "Walker 2"
+    expect reply.text_at("overdue.0.last_sightings.0.checkpoint") == "start"
+    expect reply.json_at("overdue.0.offline_checkpoints").contains(`"mill"`)
+
+    mill.scan([1], ago: 30m)
+    expect overdue_badges() == [2]
+    flagged = coordinator().get("/walks/hills/overdue").json_at("overdue.0.offline_checkpoints")
+    expect flagged == `["start","ridge","tarn","bridge","finish"]`
+
+    marshal_at("bridge").scan([2])  // The mill missed them.
+    expect overdue_badges() == []
+  })
+}

@@ -84,9 +84,11 @@ pub fn Pace.times_for(self, walker: Walker) -> List<Duration> {
     others += @usual[crossing.stretch]
   }
 
-  thousandths = own * 1000 / others
   List.filled_by(@usual.size, at => {
     planned = planned_time(@walk.route.stretches[at], @walk.timing)
-    (@usual[at] * thousandths / 1000).clamp(shortest(planned), longest(planned))
+    scaled = @usual[at].ms().mul_div(own.ms(), others.ms(), :half_even)
+      else panic("no crossing is more than twelve times its usual time")
+
+    Duration.from_ms(scaled).clamp(shortest(planned), longest(planned))
   })
 }

@@ -10,8 +10,9 @@ pub type Picture {
   pub readonly ways: Ways,
   pub readonly timing: Timing,
   pub readonly walkers: List<Walker>,
-  pub readonly phones: List<Phone>,
-  pub readonly closed: List<Checkpoint>,
+  closed: List<Checkpoint>,
+  silent: List<Checkpoint>,                // These have a phone that hasn't been heard lately.
+  pub readonly offline: List<Checkpoint>,  // A walker could pass these without it being reported.
   pub readonly now: Moment,
   pub readonly to_come: [Int; max_checkpoints],
 }
@@ -22,7 +23,7 @@ pub type Picture {
 pub fn Picture.new(
   walk: Walk,
   take walkers: List<Walker>,
-  take phones: List<Phone>,
+  phones: [Phone],
   take closed: List<Checkpoint>,
   now: Moment,
 ) -> Picture {
@@ -39,24 +40,21 @@ pub fn Picture.new(
     to_come[checkpoint] = awaited.count(is_awaited => is_awaited[checkpoint])
   }
 
-  Picture { ways, timing: walk.timing, walkers, phones, closed, now, to_come }
+  // One silent phone is enough, since it may be holding scans that the others don't have.
+  silent = walk.route.checkpoints().filter(checkpoint => phones.any(phone => {
+    phone.checkpoint == checkpoint and phone.is_silent(now, 1m * walk.timing.offline_minutes)
+  }))
+
+  offline = walk.route.checkpoints().filter(checkpoint => {
+    closed.has(checkpoint)
+      or silent.has(checkpoint)
+      or not phones.any(phone => phone.checkpoint == checkpoint)
+  })
+
+  Picture { ways, timing: walk.timing, walkers, closed, silent, offline, now, to_come }
 }
 
 pub fn Picture.walk(self) -> Walk { Walk { route: @ways.route, timing: @timing } }
-
-// One silent phone is enough, since it may be holding scans that the others don't have.
-fn Picture.has_silent_phone(self, checkpoint: Checkpoint) -> Bool {
-  @phones.any(phone => {
-    phone.checkpoint == checkpoint and phone.is_silent(@now, 1m * @timing.offline_minutes)
-  })
-}
-
-// Returns whether a walker could have passed the checkpoint without it being reported yet.
-pub fn Picture.is_offline(self, checkpoint: Checkpoint) -> Bool {
-  @closed.has(checkpoint)
-    or not @phones.any(phone => phone.checkpoint == checkpoint)
-    or @has_silent_phone(checkpoint)
-}
 
 pub table Obstacle | reason: Literal {
   walkers_to_come  | "someone who could still reach this checkpoint is unaccounted for"
@@ -74,7 +72,7 @@ pub fn Picture.obstacle(self, checkpoint: Checkpoint) -> Obstacle? {
 
   if @to_come[checkpoint] > 0 { return :walkers_to_come }
   if checkpoint == start {
-    return if @has_silent_phone(start) { :phone_is_silent } else { none }
+    return if @silent.has(start) { :phone_is_silent } else { none }
   }
 
   if @closed.has(start) { none } else { :start_is_open }

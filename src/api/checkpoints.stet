@@ -35,7 +35,7 @@ pub fn view(picture: Picture, ahead: Outlook, checkpoint: Checkpoint) -> Checkpo
     open_because: if standing is :open { picture.obstacle(checkpoint) } else { none },
     still_to_come: picture.to_come[checkpoint],
     expected: ahead.arrivals[checkpoint],
-    is_offline: picture.is_offline(checkpoint),
+    is_offline: picture.offline.has(checkpoint),
   }
 }
 

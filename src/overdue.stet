@@ -1,0 +1,74 @@
+// Who is overdue.
+import ./pace { Pace, planned_time }
+import ./picture { Picture }
+import ./route { Checkpoint }
+import ./walk { Walk }
+import ./walker { Sighting, Walker }
+import ./whereabouts { awaited_at, is_to_come }
+
+// Even on the slowest ground and at the slowest pace that's believed, this is too long for any way
+// on from the sighting: four and a half times its planned time, and the grace period.
+spec fn is_surely_late(last: Sighting, walk: Walk, now: Moment) -> Bool {
+  late_by = now.micros() - last.at.micros() - walk.timing.grace_minutes * 60_000_000
+  late_by > 0 and every stretch in walk.route.stretches {
+    if stretch.from == last.checkpoint {
+      2 * late_by > 9 * stretch.meters * walk.timing.minutes_per_km * 60_000
+    }
+  }
+}
+
+// Returns how long a walker may go unseen after this sighting. At a fork they may take any way
+// without telling anyone, so they get the time for the slowest.
+pub fn allowance(walker: Walker, last: Sighting, pace: Pace) -> Duration {
+  claim result >= 1m * pace.walk.timing.grace_minutes
+  claim every now: Moment {
+    if is_surely_late(last, pace.walk, now) { now - last.at > result }
+  }
+
+  times = pace.times_for(walker)
+  var slowest = 0s
+  for at, stretch in pace.walk.route.stretches {
+    invariant slowest >= 0s
+    invariant slowest == 0s or any way in pace.walk.route.stretches {
+      way.from == last.checkpoint and slowest <= planned_time(way, pace.walk.timing) * 3
+    }
+
+    if stretch.from == last.checkpoint { slowest = max(slowest, times[at]) }
+  }
+
+  slowest * 3 / 2 + 1m * pace.walk.timing.grace_minutes
+}
+
+// `offline` has the checkpoints whose silence might explain it. Those are the ones that the walker
+// could still reach, and the one where they were last seen, at which they may have withdrawn.
+pub data Alarm { last: Sighting, since: Moment, offline: List<Checkpoint> }
+
+// Returns none unless the walker is overdue. An offline checkpoint never holds back an alarm, since
+// a walker can be in trouble just as well while a phone has no signal.
+pub fn alarm(walker: Walker, picture: Picture, pace: Pace) -> Alarm? {
+  claim if walker.walking_from(picture.ways.route.finish()) is some(last) {
+    if is_surely_late(last, pace.walk, picture.now) { result is not none }
+  }
+
+  claim if result is some(raised) {
+    walker.status(picture.ways.route.finish()) is :out and raised.last == walker.last_sighting()
+  }
+
+  claim if result is some(raised) {
+    every checkpoint: Checkpoint {
+      raised.offline.has(checkpoint)
+        == (picture.offline.has(checkpoint)
+          and (checkpoint == raised.last.checkpoint
+            or is_to_come(walker, picture.ways.route, checkpoint)))
+    }
+  }
+
+  last = try walker.walking_from(picture.ways.route.finish())
+  allowed = allowance(walker, last, pace)
+  if picture.now - last.at <= allowed { return none }
+
+  is_awaited = awaited_at(walker, picture.ways)
+  offline =
+    picture.offline.filter(checkpoint => checkpoint == last.checkpoint or is_awaited[checkpoint])
+  Alarm { last, since: last.at + allowed, offline }
+}

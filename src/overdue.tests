@@ -1,0 +1,48 @@
+import ./phone { Phone }
+import ./route { start }
+import ./samples { bridge, finish, hills, mill, minute, picture_at, ridge, seen, tarn, withdrew }
+
+fn is_overdue(now: Int, walker: Walker, others: [Walker] = []) -> Bool {
+  alarm(walker, picture_at(now, [walker]), Pace(hills(), others)) is not none
+}
+
+// Returns whether this is the last minute at which the walker isn't overdue.
+fn has_until(deadline: Int, walker: Walker, others: [Walker] = []) -> Bool {
+  not is_overdue(deadline, walker, others) and is_overdue(deadline + 1, walker, others)
+}
+
+test "a walker has half as long again as expected, and the grace period" {
+  expect has_until(45 + 15, seen([(start, 0)]))
+}
+
+test "at a fork they have the time for the longer way" {
+  expect has_until(30 + 90 + 15, seen([(start, 0), (mill, 30)]))
+}
+
+test "a slow walker has longer, and so does everyone on slow ground" {
+  expect has_until(75 + 180 + 15, seen([(start, 0), (mill, 75)]))
+  expect has_until(90 + 15, seen([(start, 0)]), List.filled(3, seen([(start, 0), (mill, 60)])))
+}
+
+test "only someone who is still out can be overdue" {
+  for walker in [seen([]), seen([(finish, 90)]), withdrew(seen([(start, 0)]), 5)] {
+    expect not is_overdue(9999, walker)
+  }
+}
+
+test "a sighting with a wrong date neither hides a walker nor puts off their alarm for long" {
+  expect is_overdue(0, seen([(start, -30_000_000)]))
+  expect has_until(210 + 15, seen([(start, -30_000_000), (mill, 0)]))
+}
+
+test "the checkpoints that are flagged are those offline at their last sighting or ahead of it" {
+  walker = seen([(start, 0), (ridge, 90)])
+  phones = [start, tarn, bridge, finish].map(checkpoint => {
+    last_heard = minute(if checkpoint == tarn { 189 } else { 190 })
+    Phone { walk: "hills", checkpoint, label: "phone", key_hash: "", last_heard }
+  })
+
+  picture = Picture(hills(), [walker], phones, [finish], minute(200))
+  expect picture.offline == [mill, ridge, tarn, finish]
+  expect alarm(walker, picture, Pace(hills(), []))?.offline == [ridge, tarn, finish]
+}
