@@ -3,7 +3,7 @@
 import ./pace { Pace }
 import ./picture { Picture }
 import ./route { max_checkpoints }
-import ./walker { Walker }
+import ./walker { Sighting, Walker }
 import ./whereabouts { unsettled }
 
 // When a walker is expected by the quickest way, and by the slowest.
@@ -20,7 +20,7 @@ fn widen(edit window: Window?, other: Window) {
 }
 
 // `stretches` has the positions of those that the walker may be on.
-pub data Forecast { stretches: List<Size>, arrivals: Arrivals }
+pub data Forecast { last: Sighting, stretches: List<Size>, arrivals: Arrivals }
 
 // Returns none unless the walker is still out.
 pub fn forecast(walker: Walker, picture: Picture, pace: Pace) -> Forecast? {
@@ -59,7 +59,7 @@ pub fn forecast(walker: Walker, picture: Picture, pace: Pace) -> Forecast? {
     }
   }
 
-  Forecast { stretches, arrivals }
+  Forecast { last, stretches, arrivals }
 }
 
 // `at_least` counts the walkers for whom a stretch is the only possible one, and `at_most` counts

@@ -349,3 +349,47 @@ test "walkers are overdue beside an offline checkpoint, until its phone uploads"
     expect overdue_badges() == []
   })
 }
+
+test "the coordinator sees one walker's trail, missed scans and way ahead" {
+  with_walk([1], () => {
+    marshal_at("start").scan([1], ago: 90m)
+    marshal_at("ridge").scan([1])
+    reply = coordinator().get("/walks/hills/walkers/1")
+    expect reply.text_at("status") == "out" and reply.json_at("phone") == "null"
+    expect reply.json_at("missed_scans") == `["mill"]`
+    expect reply.json_at("possible_stretches") == `[{"from":"ridge","to":"tarn"}]`
+    expect reply.text_at("expected.2.checkpoint") == "finish"
+    expect reply.is_time_near("expected.2.latest", 75m) and reply.is_time_near("overdue_after", 1h)
+  })
+}
+
+test "a sighting can be struck by the time that's shown for it" {
+  with_walk([1], () => {
+    _ = marshal_at("mill").client.post(
+      "/walks/hills/checkpoints/mill/reports",
+      `{"sightings":[{"badge":1,"at":"2027-03-01T09:30:00.123456+01:00"}]}`,
+    )
+
+    shown = coordinator().get("/walks/hills/walkers/1").text_at("sightings.0.at")
+    body = json.object().put("kind", "sighting").put("checkpoint", "mill").put("at", shown).finish()
+    expect coordinator().post("/walks/hills/walkers/1/strikes", body).status() == 204
+  })
+}
+
+fn listed(query: Str) -> List<Int> {
+  reply = coordinator().get("/walks/hills/walkers?{query}")
+  List.filled_by(reply.int_at("walkers.size"), i => reply.int_at("walkers.{i}.badge"))
+}
+
+test "the coordinator can list who is keeping a checkpoint open" {
+  with_walk([1, 2, 3, 10], () => {
+    marshal_at("mill").scan([1, 10], ago: 30m)
+    marshal_at("bridge").scan([1, 2])
+    expect listed("awaited_at=ridge") == [3, 10]
+    expect listed("status=not_started") == [3]
+    expect coordinator().get("/walks/hills/walkers?awaited_at=pub").status() == 400
+
+    next = coordinator().get("/walks/hills/walkers?status=out&limit=2").text_at("next")
+    expect listed("status=out&limit=2") == [1, 2] and listed("status=out&cursor={next}") == [10]
+  })
+}
