@@ -1,6 +1,8 @@
 // These tests run the real server on a simulated network, disk and clock.
 import json
 import tasks
+import server/access_test { Customer }
+import server/request_search
 import server/scenarios { Reply, TestClient, anonymous, as_user, kill, start, wait }
 
 with scenarios
@@ -182,9 +184,9 @@ test "when phones upload at once and anything fails, nothing that was accepted i
   })
 }
 
-fn strike_sighting(badge: Int, checkpoint: Str, at: Moment) -> Reply {
+fn strike_sighting(badge: Int, checkpoint: Str, at: Moment, walk: Str = "hills") -> Reply {
   body = json.object().put("kind", "sighting").put("checkpoint", checkpoint).put("at", at).finish()
-  coordinator().post("/walks/hills/walkers/{badge}/strikes", body)
+  coordinator().post("/walks/{walk}/walkers/{badge}/strikes", body)
 }
 
 fn set_no_show(badge: Int, is_no_show: Bool) -> Reply {
@@ -391,5 +393,63 @@ test "the coordinator can list who is keeping a checkpoint open" {
 
     next = coordinator().get("/walks/hills/walkers?status=out&limit=2").text_at("next")
     expect listed("status=out&limit=2") == [1, 2] and listed("status=out&cursor={next}") == [10]
+  })
+}
+
+// To the next two tests, a customer is one walk and its marshals. They find each route by
+// themselves, and this sends the requests that they couldn't make up.
+fn set_up_walk(name: Str) -> Customer {
+  (boss, path) = (coordinator(), "/walks/{name}")
+  _ = boss.post("/walks", plan(name).replace("]}", `],"timing":{"grace_minutes":5}}`))
+  entrants = [1, 2].map(badge => {
+    json.object().put("badge", badge).put("name", name).put("phone", "555 0100").finish()
+  })
+
+  _ = boss.post("{path}/walkers", "\{\"walkers\":[{entrants.join(",")}]}")
+
+  (gate, mill) = (marshal_at("start", name), marshal_at("mill", name))
+  earlier = Clock.now() - 2h
+  gate.scan([1, 3], ago: 3h)
+  _ = mill.report("sightings", [1], earlier)
+  _ = strike_sighting(1, "mill", earlier, name)
+  _ = boss.post("{path}/walkers/3/withdrawals", json.object().put("at", earlier).finish())
+  mistake = json.object().put("kind", "withdrawal").put("at", earlier).finish()
+  _ = boss.post("{path}/walkers/3/strikes", mistake)
+  _ = boss.get("{path}/walkers?awaited_at=mill")
+  _ = boss.put("{path}/walkers/2/no-show", `{"is_no_show":true}`)
+  _ = gate.close()
+
+  spare = issue_key("start", name)
+  revoke = boss.new_request("DELETE", "{path}/phones/{spare.text_at("id")}", "")
+  Customer {
+    people: [gate.client, mill.client],
+    staff: [boss],
+    staff_only: [
+      "/walks",
+      "/walks/:walk",
+      "/walks/:walk/overdue",
+      "/walks/:walk/phones/*",
+      "/walks/:walk/walkers/*",
+      "/walks/:walk/checkpoints/:checkpoint/phones",
+    ],
+    leavers: [(as_user("{name}-spare").with_login(spare, token_at: "key"), revoke)],
+  }
+}
+
+test "marshals can't use the coordinator's routes, or another walk's" {
+  set_time_limit(5m)
+  access_test.run(with_server, set_up_walk)
+}
+
+test "no sequence of requests breaks a rule or causes a panic" (seed: request_search.Seed) {
+  request_search.run(with_server, seed, set_up_walk)
+}
+
+test "a marshal can't see, close or reopen another checkpoint" {
+  with_walk([], () => {
+    mill = marshal_at("mill")
+    stranger = Marshal { ..mill, path: "/walks/hills/checkpoints/start" }
+    expect stranger.look().status() == 403 and stranger.close().status() == 403
+    expect mill.client.post("{stranger.path}/reopen", "").status() == 403
   })
 }
