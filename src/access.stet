@@ -29,12 +29,12 @@ pub fn checkpoint_for(
   walk: Str,
   name: Str,
 ) -> Checkpoint {
-  claim if succeeds and caller.role != coordinator_role {
+  claim if succeeds and caller.role < coordinator_role {
     state.phones.row(caller.id) is some(phone) and phone.walk == walk and phone.checkpoint == result
   }
 
   found = state.walks.get(walk)?.route.find(name)
-  if caller.role == coordinator_role { return error.found(found) }
+  if caller.role >= coordinator_role { return error.found(found) }
   if state.phones.get(caller.id) is some(phone)
       and phone.walk == walk
       and found == phone.checkpoint {

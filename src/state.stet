@@ -95,17 +95,21 @@ pub State is saved_state.Stored {
 
     // Other rows name a checkpoint by its position in the route.
     walks_are_fixed = walks.all_old_rows(before.walks, _ => false)
-    tx.guard_rule("a walk is never changed or removed", walks_are_fixed)
+    kept_walks_are_fixed = tx.keeps_rule("a walk is never changed or removed", walks_are_fixed)
+    proved require kept_walks_are_fixed
 
     nobody_is_removed = walkers.all_changes(before.walkers, (_, _, now) => now is not none)
-    tx.guard_rule("a walker is never removed", nobody_is_removed)
+    kept_nobody_is_removed = tx.keeps_rule("a walker is never removed", nobody_is_removed)
+    proved require kept_nobody_is_removed
 
     reports_are_kept = walkers.all_changes(before.walkers, (_, was, now) => {
       (some(earlier), some(later)) = (was, now) else return true
       later.accounts_for(earlier)
-        and (later.struck == earlier.struck or tx.role == coordinator_role)
+        and (later.struck == earlier.struck or tx.role >= coordinator_role)
     })
 
-    tx.guard_rule("a report is kept unless the coordinator strikes it", reports_are_kept)
+    kept_reports_are_kept =
+      tx.keeps_rule("a report is kept unless the coordinator strikes it", reports_are_kept)
+    proved require kept_reports_are_kept
   }
 }
