@@ -1,5 +1,5 @@
 import ./route { start }
-import ./samples { hills, mill, ridge, seen, withdrew }
+import ./samples { bridge, hills, mill, ridge, seen, withdrew }
 
 // Returns walkers who took these minutes on the first stretch, which is planned to take 30.
 fn arrived(minutes: [Int]) -> List<Walker> { minutes.map(n => seen([(start, 0), (mill, n)])) }
@@ -41,4 +41,10 @@ test "a rest between two scans, or a missed scan, doesn't count as slow walking"
   pace = Pace(hills(), [])
   expect pace.times_for(seen([(start, -60), (start, 0), (mill, 30), (mill, 70)]))[1] == 60m
   expect pace.times_for(seen([(start, 0), (ridge, 90)]))[2] == 30m
+}
+
+test "walking the long loop unseen isn't taken for walking the short one slowly" {
+  (short, long) = (seen([(mill, 0), (bridge, 40)]), seen([(mill, 0), (bridge, 120)]))
+  pace = Pace(hills(), List.filled(3, short) + List.filled(9, long))
+  expect pace.usual[2] == 40m and pace.times_for(long) == pace.usual
 }
