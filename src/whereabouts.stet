@@ -75,6 +75,16 @@ pub proof fn later_sighting_settles(
   claim if other <= last.checkpoint { not is_to_come(walker, route, other) }
 }
 
+// The harm to rule out: a checkpoint ahead of someone's latest sighting stops waiting for them,
+// though they've neither withdrawn nor been seen at the finish.
+pub proof fn nobody_is_left_behind(walker: Walker, ways: Ways, last: Sighting, ahead: Checkpoint) {
+  require walker.sightings.has(last) and every other in walker.sightings { other.at <= last.at }
+  require every at in walker.withdrawals { at < last.at }
+  require last.checkpoint < ways.route.finish()
+    and is_way(ways.route.stretches, last.checkpoint, ahead)
+  claim awaited_at(walker, ways)[ahead]
+}
+
 // Returns the checkpoints that a walker must have passed, but wasn't scanned at.
 pub fn missed_scans(walker: Walker, ways: Ways) -> List<Checkpoint> {
   stops = [start] + walker.trail().map(sighting => sighting.checkpoint)
