@@ -28,6 +28,11 @@ pub fn Picture.new(
   now: Moment,
 ) -> Picture {
   claim result.ways.route == walk.route and result.walkers == old walkers
+  claim every phone in phones {
+    if phone.checkpoint < walk.route.names.size and not result.offline.has(phone.checkpoint) {
+      phone.last_heard is some(heard) and now - heard <= 1m * walk.timing.offline_minutes
+    }
+  }
 
   ways = Ways(walk.route)
   awaited = walkers.map(walker => awaited_at(walker, ways))

@@ -66,7 +66,18 @@ pub fn Route.new(names: [Name], named_stretches: [NamedStretch]) -> Route {
 
 pub fn Route.finish(self) -> Checkpoint { @names.size - 1 }
 
-pub fn Route.checkpoints(self) -> List<Checkpoint> { List.filled_by(@names.size, at => at) }
+pub fn Route.checkpoints(self) -> List<Checkpoint> {
+  claim every checkpoint: Checkpoint { result.has(checkpoint) == (checkpoint < @names.size) }
+
+  var all = List<Checkpoint>()
+  for at in 0..@names.size {
+    invariant every checkpoint: Checkpoint { all.has(checkpoint) == (checkpoint < at) }
+
+    all.push(at)
+  }
+
+  all
+}
 
 pub fn Route.find(self, name: Str) -> Checkpoint? { try @names.find_where(each => each == name) }
 

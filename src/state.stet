@@ -39,6 +39,7 @@ pub const database = saved_state.Database<State>.new()
 // Fails with 404 if there's no such walk.
 pub fn State.picture(self, name: Str, now: Moment) -> Picture {
   claim if succeeds { @walks.row(name)?.route == result.ways.route }
+  claim if succeeds { result.walkers.size == @walkers.count_in(:under(name)) }
   claim if succeeds {
     every badge: Int {
       if @walkers.row((name, badge)) is some(walker) { result.walkers.has(walker) }

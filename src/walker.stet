@@ -151,6 +151,13 @@ pub data Tally {
 
 pub fn tally(walkers: [Walker], finish: Checkpoint) -> Tally {
   claim result.starters == result.finished + result.withdrawn + result.still_out
+  claim result.finished == walkers.count(walker => walker.has_finished(finish))
+  claim result.still_out == walkers.count(walker => {
+    walker.has_started() and not walker.has_finished(finish) and not walker.has_withdrawn()
+  })
+
+  claim result.starters
+    == walkers.count(walker => walker.sightings != [] or walker.withdrawals != [])
 
   Tally {
     starters: walkers.count(walker => walker.has_started()),
