@@ -22,3 +22,42 @@ SPEC.md leaves these open. Each says what the service does for now.
 6. A marshal acts only for their own checkpoint. Only the coordinator sees names and phone numbers.
 
 ## Other rules
+**Who is where**
+- Any sighting or withdrawal makes a walker a starter, even if the start missed them.
+- A badge that nobody registered is tracked like any other, with no name. If all of its reports are
+  struck, its status is `struck_off`, and it isn't counted.
+- A walker has finished if their latest sighting is at the finish, even if they also withdrew. A
+  sighting elsewhere at that time or later puts them back out.
+- A withdrawal stands until there's a sighting with a later time. It isn't a sighting itself.
+- An entrant who hasn't been seen is `not_started`. They're never overdue, but every checkpoint waits
+  for them until the coordinator marks them as a no-show. Any report overrides that mark, and someone
+  who has been reported can't be given it.
+- A sighting is only settled by one that's both later and further along. If sightings conflict, the
+  checkpoints ahead of each of them wait.
+- A scan is listed as missed only if every way between the walker's sightings passes that checkpoint.
+
+**Closing**
+- The start closes first, since more walkers could set out until then. It can't close while one of
+  its phones is silent. Revoke the key of a phone that's lost or no longer in use.
+- A closed checkpoint still takes uploads, and walkers can still be registered. If someone could then
+  reach it, it's `needed_again` until they're accounted for or it's reopened.
+
+**Pace**
+- A stretch's usual time is the planned time until three have walked it, and then their median. While
+  more are still on it than have come out, it's never quicker than planned.
+- A walker's expected time is the usual time, scaled by their own times against the usual ones, with
+  15 minutes added to both. It's always between a quarter of the planned time and three times it.
+- A time under a quarter of the planned time is ignored. So is one that's nearer to the time of another
+  way between the same checkpoints, if that way is at least half as long again.
+- A walker may be past a checkpoint unseen once three quarters of their expected time to it has gone.
+
+**Uploads and setting up**
+- A report dated over 2 minutes ahead is refused, and its upload doesn't count as hearing from that
+  phone. The rest of the upload is kept. An upload that's malformed is refused whole.
+- What the coordinator enters for a checkpoint doesn't bring it online.
+- A struck report stays struck if it's uploaded again. To put it back, enter it with another time.
+- Registering a badge under different details refuses the whole list.
+- A route has one start and one finish, and no circles. A place that's passed twice, such as a start
+  that's also the finish, is two checkpoints.
+- A walk's route and timing can't be changed, and a walk can't be deleted. One token is the
+  coordinator of every walk.
