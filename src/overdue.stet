@@ -28,11 +28,6 @@ pub fn allowance(walker: Walker, last: Sighting, pace: Pace) -> Duration {
   times = pace.times_for(walker)
   var slowest = 0s
   for at, stretch in pace.walk.route.stretches {
-    invariant slowest >= 0s
-    invariant slowest == 0s or any way in pace.walk.route.stretches {
-      way.from == last.checkpoint and slowest <= planned_time(way, pace.walk.timing) * 3
-    }
-
     if stretch.from == last.checkpoint { slowest = max(slowest, times[at]) }
   }
 

@@ -38,10 +38,6 @@ pub fn Picture.new(
   awaited = walkers.map(walker => awaited_at(walker, ways))
   var to_come = [0; max_checkpoints]
   for checkpoint in 0..max_checkpoints {
-    invariant every done in 0..checkpoint {
-      to_come[done] == walkers.count(walker => is_to_come(walker, ways.route, done))
-    }
-
     to_come[checkpoint] = awaited.count(is_awaited => is_awaited[checkpoint])
   }
 

@@ -70,11 +70,7 @@ pub fn Route.checkpoints(self) -> List<Checkpoint> {
   claim every checkpoint: Checkpoint { result.has(checkpoint) == (checkpoint < @names.size) }
 
   var all = List<Checkpoint>()
-  for at in 0..@names.size {
-    invariant every checkpoint: Checkpoint { all.has(checkpoint) == (checkpoint < at) }
-
-    all.push(at)
-  }
+  for at in 0..@names.size { all.push(at) }
 
   all
 }

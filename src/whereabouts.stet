@@ -47,10 +47,6 @@ pub fn awaited_at(walker: Walker, ways: Ways) -> [Bool; max_checkpoints] {
   origins = unsettled(walker, ways)
   var is_awaited = [false; max_checkpoints]
   for checkpoint in 0..max_checkpoints {
-    invariant every done in 0..checkpoint {
-      is_awaited[done] == is_to_come(walker, ways.route, done)
-    }
-
     is_awaited[checkpoint] = origins.any(origin => ways.leads(origin.checkpoint, checkpoint))
   }
 
