@@ -305,6 +305,33 @@ test "a checkpoint is offline unless all of its phones have been heard in the la
   })
 }
 
+test "another walk's phones and closings don't bring a checkpoint online or take it offline" {
+  with_walk([], () => {
+    _ = coordinator().post("/walks", plan("hills-2"))
+    for name in ["start", "mill"] { marshal_at(name).scan([]) }
+    marshal_at("ridge", walk: "hills-2").scan([])
+    _ = marshal_at("mill", walk: "hills-2")  // This one never uploads.
+    expect coordinator().post("/walks/hills-2/checkpoints/start/close", "").status() == 204
+    expect online_checkpoints("hills") == ["start", "mill"]
+    expect online_checkpoints("hills-2") == ["ridge"]
+
+    expect coordinator().post("/walks/hills/checkpoints/start/close", "").status() == 204
+    expect online_checkpoints("hills") == ["mill"]
+  })
+}
+
+fn online_checkpoints(walk: Str) -> List<Text> {
+  board = coordinator().get("/walks/{walk}")
+  var names = List<Text>()
+  for at in 0..board.int_at("checkpoints.size") {
+    if board.json_at("checkpoints.{at}.is_offline") == "false" {
+      names.push(board.text_at("checkpoints.{at}.name"))
+    }
+  }
+
+  names
+}
+
 test "the board counts walkers on each stretch, and a marshal sees when the rest are due" {
   with_walk([1, 2, 3, 4, 5], () => {
     mill = marshal_at("mill")

@@ -12,6 +12,11 @@ pub data Phone {
   last_heard: Moment? = none,
 }
 
+// It has uploaded within this many minutes. Claims use this, and the code uses `is_silent`.
+pub spec fn Phone.was_heard_within(self, minutes: Int, now: Moment) -> Bool {
+  @last_heard is some(heard) and now.micros() - heard.micros() <= minutes * 60_000_000
+}
+
 pub fn Phone.is_silent(self, now: Moment, limit: Duration) -> Bool {
   heard = @last_heard else return true
   now - heard > limit

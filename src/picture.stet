@@ -10,8 +10,8 @@ pub type Picture {
   pub readonly ways: Ways,
   pub readonly timing: Timing,
   pub readonly walkers: List<Walker>,
-  closed: List<Checkpoint>,
-  silent: List<Checkpoint>,                // These have a phone that hasn't been heard lately.
+  pub readonly closed: List<Checkpoint>,
+  pub readonly silent: List<Checkpoint>,   // These have a phone that hasn't been heard lately.
   pub readonly offline: List<Checkpoint>,  // A walker could pass these without it being reported.
   pub readonly now: Moment,
   pub readonly to_come: [Int; max_checkpoints],
@@ -28,10 +28,27 @@ pub fn Picture.new(
   now: Moment,
 ) -> Picture {
   claim result.ways.route == walk.route and result.walkers == old walkers
+  claim result.timing == walk.timing and result.closed == old closed and result.now == now
   claim every phone in phones {
     if phone.checkpoint < walk.route.names.size and not result.offline.has(phone.checkpoint) {
       phone.last_heard is some(heard) and now - heard <= 1m * walk.timing.offline_minutes
     }
+  }
+
+  claim every checkpoint: Checkpoint {
+    result.silent.has(checkpoint)
+      == (checkpoint < walk.route.names.size and any phone in phones {
+        phone.checkpoint == checkpoint
+          and not phone.was_heard_within(walk.timing.offline_minutes, now)
+      })
+  }
+
+  claim every checkpoint: Checkpoint {
+    result.offline.has(checkpoint)
+      == (checkpoint < walk.route.names.size
+        and (result.closed.has(checkpoint)
+          or result.silent.has(checkpoint)
+          or every phone in phones { phone.checkpoint != checkpoint }))
   }
 
   ways = Ways(walk.route)

@@ -36,13 +36,55 @@ pub State is store.Tables
 
 pub const database = saved_state.Database<State>.new()
 
+spec fn State.has_phone(self, name: Str, checkpoint: Checkpoint) -> Bool {
+  any id: Text {
+    @phones.row(id) is some(phone) and phone.walk == name and phone.checkpoint == checkpoint
+  }
+}
+
+// One of this checkpoint's phones hasn't uploaded within the walk's own offline time.
+spec fn State.has_silent_phone(self, name: Str, checkpoint: Checkpoint, now: Moment) -> Bool {
+  @walks.row(name) is some(walk) and any id: Text {
+    @phones.row(id) is some(phone)
+      and phone.walk == name
+      and phone.checkpoint == checkpoint
+      and not phone.was_heard_within(walk.timing.offline_minutes, now)
+  }
+}
+
+spec fn State.is_closed(self, name: Str, checkpoint: Checkpoint) -> Bool {
+  @closings.row((name, checkpoint)) is not none
+}
+
+// What "offline" means, in terms of the stored rows.
+pub spec fn State.is_offline(self, name: Str, checkpoint: Checkpoint, now: Moment) -> Bool {
+  @is_closed(name, checkpoint)
+    or not @has_phone(name, checkpoint)
+    or @has_silent_phone(name, checkpoint, now)
+}
+
 // Fails with 404 if there's no such walk.
 pub fn State.picture(self, name: Str, now: Moment) -> Picture {
+  claim fails == (@walks.row(name) is none)
   claim if succeeds { @walks.row(name)?.route == result.ways.route }
+  claim if succeeds {
+    @walks.row(name)?.timing == result.timing and result.now == now
+  }
+
   claim if succeeds { result.walkers.size == @walkers.count_in(:under(name)) }
   claim if succeeds {
     every badge: Int {
       if @walkers.row((name, badge)) is some(walker) { result.walkers.has(walker) }
+    }
+  }
+
+  claim if succeeds {
+    every checkpoint: Checkpoint {
+      if checkpoint < result.ways.route.names.size {
+        result.closed.has(checkpoint) == @is_closed(name, checkpoint)
+          and result.silent.has(checkpoint) == @has_silent_phone(name, checkpoint, now)
+          and result.offline.has(checkpoint) == @is_offline(name, checkpoint, now)
+      }
     }
   }
 
