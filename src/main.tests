@@ -248,6 +248,21 @@ test "the start closes first, once every entrant is accounted for and its phones
   })
 }
 
+test "one silent phone at the start keeps every checkpoint open, until its key is revoked" {
+  with_walk([], () => {
+    (gate, mill, lost) = (marshal_at("start"), marshal_at("mill"), issue_key("start"))
+    gate.scan([])
+    for client in [gate.client, coordinator()] {
+      expect Marshal { ..gate, client }.close().text_at("error") == "phone_is_silent"
+    }
+
+    expect mill.close().text_at("error") == "start_is_open"
+
+    _ = coordinator().delete("/walks/hills/phones/{lost.text_at("id")}")
+    expect gate.close().status() == 204 and mill.close().status() == 204
+  })
+}
+
 test "the long loop closes once the last walker is seen beyond it" {
   with_walk([1], () => {
     (gate, ridge) = (marshal_at("start"), marshal_at("ridge"))

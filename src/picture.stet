@@ -88,6 +88,10 @@ pub fn Picture.obstacle(self, checkpoint: Checkpoint) -> Obstacle? {
     (result is none) == @closed.has(start)
   }
 
+  claim if checkpoint == start and @to_come[start] == 0 {
+    (result is none) == not @silent.has(start)
+  }
+
   if @to_come[checkpoint] > 0 { return :walkers_to_come }
   if checkpoint == start {
     return if @silent.has(start) { :phone_is_silent } else { none }
@@ -103,6 +107,12 @@ pub fn Picture.standing(self, checkpoint: Checkpoint) -> Standing {
   claim if result is :may_close | :closed {
     every walker in @walkers { not is_to_come(walker, @ways.route, checkpoint) }
   }
+
+  claim (result is :closed | :needed_again) == @closed.has(checkpoint)
+  claim (result is :may_close)
+    == (not @closed.has(checkpoint)
+      and @to_come[checkpoint] == 0
+      and if checkpoint == start { not @silent.has(start) } else { @closed.has(start) })
 
   if @closed.has(checkpoint) {
     if @to_come[checkpoint] == 0 { :closed } else { :needed_again }

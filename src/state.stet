@@ -4,7 +4,7 @@ import server/saved_state { Tx }
 import server/store
 import ./phone { Phone }
 import ./picture { Picture }
-import ./route { Checkpoint }
+import ./route { Checkpoint, start }
 import ./walk { Walk }
 import ./walker { Badge, Walker }
 import ./whereabouts { is_to_come }
@@ -63,6 +63,39 @@ pub spec fn State.is_offline(self, name: Str, checkpoint: Checkpoint, now: Momen
     or @has_silent_phone(name, checkpoint, now)
 }
 
+// No stored walker who could still reach the checkpoint is unaccounted for.
+pub spec fn State.awaits_nobody(self, name: Str, checkpoint: Checkpoint) -> Bool {
+  @walks.row(name) is some(walk) and every badge: Int {
+    if @walkers.row((name, badge)) is some(walker) {
+      not is_to_come(walker, walk.route, checkpoint)
+    }
+  }
+}
+
+// Nobody else can set out, or has done so on a phone that's gone silent. The start waits for its
+// phones, and every other checkpoint waits for the start.
+pub spec fn State.knows_its_starters(self, name: Str, checkpoint: Checkpoint, now: Moment) -> Bool {
+  if checkpoint == start {
+    not @has_silent_phone(name, start, now)
+  } else {
+    @is_closed(name, start)
+  }
+}
+
+// Returns the walk's walkers, in the order of their badges.
+fn State.walkers_in(self, name: Str) -> List<Walker> {
+  claim result.size == @walkers.count_in(:under(name))
+  claim every badge: Int {
+    if @walkers.row((name, badge)) is some(walker) { result.has(walker) }
+  }
+
+  claim every walker in result {
+    any badge: Int { @walkers.row((name, badge)) == walker }
+  }
+
+  @walkers.keys_in(:under(name)).map(key => @walkers.get(key) else panic("its key was just listed"))
+}
+
 // Fails with 404 if there's no such walk.
 pub fn State.picture(self, name: Str, now: Moment) -> Picture {
   claim fails == (@walks.row(name) is none)
@@ -79,6 +112,12 @@ pub fn State.picture(self, name: Str, now: Moment) -> Picture {
   }
 
   claim if succeeds {
+    every walker in result.walkers {
+      any badge: Int { @walkers.row((name, badge)) == walker }
+    }
+  }
+
+  claim if succeeds {
     every checkpoint: Checkpoint {
       if checkpoint < result.ways.route.names.size {
         result.closed.has(checkpoint) == @is_closed(name, checkpoint)
@@ -89,7 +128,7 @@ pub fn State.picture(self, name: Str, now: Moment) -> Picture {
   }
 
   walk = error.found(@walks.get(name))
-  walkers = @walkers.all().under(name).values()
+  walkers = @walkers_in(name)
   phones = @phones.all_with_key(it => it.walk, name).values()
   closed = walk.route.checkpoints().filter(checkpoint => @closings.has((name, checkpoint)))
   Picture(walk, walkers, phones, closed, now)
@@ -98,11 +137,17 @@ pub fn State.picture(self, name: Str, now: Moment) -> Picture {
 // Fails with 409 unless the checkpoint is cleared to close.
 pub fn State.close(edit self, name: Str, checkpoint: Checkpoint, now: Moment) {
   claim if succeeds {
-    @walks.row(name) is some(walk) and every badge: Int {
-      if @walkers.row((name, badge)) is some(walker) {
-        not is_to_come(walker, walk.route, checkpoint)
-      }
-    }
+    @awaits_nobody(name, checkpoint) and @is_closed(name, checkpoint)
+  }
+
+  claim if succeeds and not (old self).is_closed(name, checkpoint) {
+    (old self).knows_its_starters(name, checkpoint, now)
+  }
+
+  // Nothing else holds it up.
+  claim if (old self).awaits_nobody(name, checkpoint)
+      and (old self).knows_its_starters(name, checkpoint, now) {
+    succeeds
   }
 
   picture = @picture(name, now)
@@ -134,7 +179,7 @@ pub State is saved_state.Stored {
 
   fn rules(before: State, after: State, edit tx: Tx) {
     // A new table won't compile until it's listed here.
-    State { walks, walkers, phones: _, closings: _ } = after
+    State { walks, walkers, phones, closings } = after
 
     // Other rows name a checkpoint by its position in the route.
     walks_are_fixed = walks.all_old_rows(before.walks, _ => false)
@@ -154,5 +199,20 @@ pub State is saved_state.Stored {
     kept_reports_are_kept =
       tx.keeps_rule("a report is kept unless the coordinator strikes it", reports_are_kept)
     proved require kept_reports_are_kept
+
+    start_closes_first = closings.all_changes(before.closings, ((name, checkpoint), was, now) => {
+      if was is not none or now is none { return true }
+      if checkpoint != start { return closings.has((name, start)) }
+      limit = 1m * (walks.get(name) else return false).timing.offline_minutes
+      phones.all_with_key(it => it.walk, name).values().all(phone => {
+        phone.checkpoint != start or not phone.is_silent(tx.now, limit)
+      })
+    })
+
+    kept_start_closes_first = tx.keeps_rule(
+      "the start closes first, and not while a phone there is silent",
+      start_closes_first,
+    )
+    proved require kept_start_closes_first
   }
 }

@@ -1,7 +1,7 @@
 // These tests break each rule in `State.rules` on purpose. The routes never do, so nothing else
 // would notice if a rule were weakened or removed.
 import ./route { start }
-import ./samples { hills, minute, seen, withdrew }
+import ./samples { hills, mill, minute, seen, withdrew }
 
 const key = ("hills", 1)
 
@@ -37,4 +37,28 @@ test "a report is kept unless the coordinator strikes it" {
   role = each(marshal_role, coordinator_role)
   may_strike = may_edit_walker(role, walker => { _ = walker.strike(:withdrew(minute(10))) })
   expect may_strike == (role == coordinator_role)
+}
+
+// Returns whether the start may close at minute 20, with a phone that was last heard at this one.
+fn may_close_start(walk: Str, checkpoint: Checkpoint, heard: Int) -> Bool {
+  is_allowed(coordinator_role, state => {
+    phone = Phone { walk, checkpoint, label: "Bo", key_hash: "", last_heard: minute(heard) }
+    state.phones.insert("bo", phone)
+    state.closings.put(("hills", start), minute(20))
+  })
+}
+
+test "the start closes first, and not while a phone there is silent" {
+  expect may_close_start("hills", start, heard: 10)
+  expect not may_close_start("hills", start, heard: 9)
+  expect may_close_start("hills", mill, heard: 9) and may_close_start("coast", start, heard: 9)
+
+  first = each("hills", "coast")
+  may_close_mill = is_allowed(coordinator_role, state => {
+    if first == "coast" { state.walks.insert("coast", hills()) }
+    state.closings.put((first, start), minute(20))
+    state.closings.put(("hills", mill), minute(20))
+  })
+
+  expect may_close_mill == (first == "hills")
 }
