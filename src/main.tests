@@ -394,6 +394,39 @@ test "walkers are overdue beside an offline checkpoint, until its phone uploads"
   })
 }
 
+fn overdue_after(badge: Int) -> Moment {
+  shown = coordinator().get("/walks/hills/walkers/{badge}").json_at("overdue_after")
+  json.decode<Moment>(shown)
+}
+
+test "each walker joins the overdue list at their own time, with their last three sightings" {
+  with_walk([1, 2], () => {
+    (gate, now) = (marshal_at("start"), Clock.now())
+    for ago in [3h, 75m, 2h] { _ = gate.report("sightings", [1], now - ago) }
+    _ = gate.report("sightings", [2], now - 30m)
+    _ = marshal_at("mill").report("sightings", [1, 2], now)
+
+    // 2 has kept to the plan, and 1 is taking twice as long.
+    expect overdue_after(2) == now + 90m + 15m and overdue_after(1) == now + 180m + 15m
+    var due = List<Int>()
+    for badge in [2, 1] {
+      wait(overdue_after(badge) - Clock.now() - 1s)
+      expect overdue_badges() == due
+
+      wait(2s)
+      due.push(badge)
+      expect overdue_badges() == due
+    }
+
+    reply = coordinator().get("/walks/hills/overdue")
+    expect reply.json_at("overdue.1.overdue_since") == json.encode(now + 195m)
+    expect reply.int_at("overdue.1.last_sightings.size") == 3
+    for i, ago in [0s, 75m, 2h] {
+      expect reply.json_at("overdue.1.last_sightings.{i}.at") == json.encode(now - ago)
+    }
+  })
+}
+
 test "the coordinator sees one walker's trail, missed scans and way ahead" {
   with_walk([1], () => {
     marshal_at("start").scan([1], ago: 90m)

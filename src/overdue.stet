@@ -8,7 +8,7 @@ import ./whereabouts { awaited_at, is_to_come }
 
 // Even on the slowest ground and at the slowest pace that's believed, this is too long for any way
 // on from the sighting: four and a half times its planned time, and the grace period.
-spec fn is_surely_late(last: Sighting, walk: Walk, now: Moment) -> Bool {
+pub spec fn is_surely_late(last: Sighting, walk: Walk, now: Moment) -> Bool {
   late_by = now.micros() - last.at.micros() - walk.timing.grace_minutes * 60_000_000
   late_by > 0 and every stretch in walk.route.stretches {
     if stretch.from == last.checkpoint {
@@ -19,10 +19,21 @@ spec fn is_surely_late(last: Sighting, walk: Walk, now: Moment) -> Bool {
 
 // Returns how long a walker may go unseen after this sighting. At a fork they may take any way
 // without telling anyone, so they get the time for the slowest.
-pub fn allowance(walker: Walker, last: Sighting, pace: Pace) -> Duration {
+fn allowance(walker: Walker, last: Sighting, pace: Pace) -> Duration {
   claim result >= 1m * pace.walk.timing.grace_minutes
   claim every now: Moment {
     if is_surely_late(last, pace.walk, now) { now - last.at > result }
+  }
+
+  // It's one and a half times the longest that they're expected to take, and the grace period.
+  spec expected = pace.times_for(walker)
+  spec grace = 1m * pace.walk.timing.grace_minutes
+  claim every at, stretch in pace.walk.route.stretches {
+    if stretch.from == last.checkpoint { result >= expected[at] * 3 / 2 + grace }
+  }
+
+  claim result == grace or any at, stretch in pace.walk.route.stretches {
+    stretch.from == last.checkpoint and result == expected[at] * 3 / 2 + grace
   }
 
   times = pace.times_for(walker)
@@ -34,6 +45,17 @@ pub fn allowance(walker: Walker, last: Sighting, pace: Pace) -> Duration {
   slowest * 3 / 2 + 1m * pace.walk.timing.grace_minutes
 }
 
+// Returns the last moment at which a walker isn't overdue, or none unless they're still out.
+pub fn overdue_after(walker: Walker, pace: Pace) -> Moment? {
+  claim (result is not none) == (walker.status(pace.walk.route.finish()) is :out)
+  claim if result is some(deadline) {
+    walker.last_sighting() is some(last) and deadline == last.at + allowance(walker, last, pace)
+  }
+
+  last = try walker.walking_from(pace.walk.route.finish())
+  last.at + allowance(walker, last, pace)
+}
+
 // `offline` has the checkpoints whose silence might explain it. Those are the ones that the walker
 // could still reach, and the one where they were last seen, at which they may have withdrawn.
 pub data Alarm { last: Sighting, since: Moment, offline: List<Checkpoint> }
@@ -41,6 +63,13 @@ pub data Alarm { last: Sighting, since: Moment, offline: List<Checkpoint> }
 // Returns none unless the walker is overdue. An offline checkpoint never holds back an alarm, since
 // a walker can be in trouble just as well while a phone has no signal.
 pub fn alarm(walker: Walker, picture: Picture, pace: Pace) -> Alarm? {
+  claim if pace.walk.route == picture.ways.route {
+    match overdue_after(walker, pace) {
+      some(deadline) if picture.now > deadline => result?.since == deadline
+      else => result is none
+    }
+  }
+
   claim if walker.walking_from(picture.ways.route.finish()) is some(last) {
     if is_surely_late(last, pace.walk, picture.now) { result is not none }
   }

@@ -1,17 +1,20 @@
 // What the coordinator sees of individual walkers.
+part proofs/overdue
+
 import error
 import json { Json }
 import server/http { Request }
 import server/verbs { Verbs }
 import ../access { Coordinator }
 import ../forecast { Window, forecast }
-import ../overdue { Alarm, alarm, allowance }
+import ../overdue { Alarm, alarm, is_surely_late, overdue_after }
 import ../pace { Pace }
-import ../route { Route }
-import ../state { database }
+import ../picture { Picture }
+import ../route { Checkpoint, Route }
+import ../state { database, State }
 import ../walker { Badge, Sighting, Status, Walker }
 import ../ways { Ways }
-import ../whereabouts { awaited_at, missed_scans }
+import ../whereabouts { awaited_at, is_to_come, missed_scans }
 
 pub fn add_routes(edit router: http.Router<Text>) {
   router.read("GET /walks/:walk/overdue", list_overdue)
@@ -37,7 +40,18 @@ data OverdueWalker {
 OverdueWalker is Json { writes_null = true }
 data OverdueList is Json { overdue: List<OverdueWalker> }
 
+// It has the alarm's time, and the names of just the checkpoints that the alarm flags.
+spec fn OverdueWalker.shows(self, raised: Alarm, route: Route) -> Bool {
+  @overdue_since == raised.since
+    and @offline_checkpoints.size == raised.offline.size
+    and every at, checkpoint in raised.offline {
+      route.names.get(checkpoint) is some(name) and name == @offline_checkpoints[at]
+    }
+}
+
 fn overdue_view(badge: Int, walker: Walker, raised: Alarm, route: Route) -> OverdueWalker {
+  claim result.badge == badge and result.shows(raised, route)
+
   OverdueWalker {
     badge,
     name: walker.entry?.name,
@@ -51,19 +65,60 @@ fn overdue_view(badge: Int, walker: Walker, raised: Alarm, route: Route) -> Over
 // This isn't in pages, so that nobody is missed for being on the second one.
 fn list_overdue(_: Coordinator, request: Request, walk: Str) -> OverdueList {
   now = Clock.now()
-  database.read(request, state => {
-    picture = state.picture(walk, now)
-    pace = Pace(picture.walk(), picture.walkers)
-    var found = List<OverdueWalker>()
-    for row in state.walkers.all().under(walk) {
-      ((_, badge), walker) = (row.key(), row.value())
-      raised = alarm(walker, picture, pace) else continue
-      found.push(overdue_view(badge, walker, raised, picture.ways.route))
+  database.read(request, state => overdue_list(state, walk, now))
+}
+
+fn overdue_list(state: State, walk: Str, now: Moment) -> OverdueList {
+  claim fails == (state.walks.row(walk) is none)
+  claim if succeeds {
+    state.picture(walk, now) returns picture
+      and result.overdue
+        == gather_overdue(state, walk, picture, Pace(picture.walk(), picture.walkers))
+  }
+
+  picture = state.picture(walk, now)
+  pace = Pace(picture.walk(), picture.walkers)
+  OverdueList { overdue: gather_overdue(state, walk, picture, pace) }
+}
+
+// Returns just the stored walkers who have an alarm, with the longest overdue first.
+fn gather_overdue(state: State, walk: Str, picture: Picture, pace: Pace) -> List<OverdueWalker> {
+  claim every badge: Int {
+    if state.walkers.row((walk, badge)) is some(walker) {
+      alarm(walker, picture, pace) returns _
+        and (alarm(walker, picture, pace) is none or result.any(listed => listed.badge == badge))
+    }
+  }
+
+  claim every listed in result {
+    state.walkers.row((walk, listed.badge)) is some(walker)
+      and alarm(walker, picture, pace) is some(raised)
+      and listed.shows(raised, picture.ways.route)
+  }
+
+  var found = List<OverdueWalker>()
+  for row in state.walkers.all().under(walk) {
+    invariant every badge: Int {
+      if state.walkers.row((walk, badge)) is some(walker)
+          and _rest.rows_left().get((walk, badge)) is none {
+        alarm(walker, picture, pace) returns _
+          and (alarm(walker, picture, pace) is none or found.any(listed => listed.badge == badge))
+      }
     }
 
-    found.sort_by(each => each.overdue_since)
-    OverdueList { overdue: found }
-  })
+    invariant every listed in found {
+      state.walkers.row((walk, listed.badge)) is some(walker)
+        and alarm(walker, picture, pace) is some(raised)
+        and listed.shows(raised, picture.ways.route)
+    }
+
+    ((_, badge), walker) = (row.key(), row.value())
+    raised = alarm(walker, picture, pace) else continue
+    found.push(overdue_view(badge, walker, raised, picture.ways.route))
+  }
+
+  found.sort_by(each => each.overdue_since)
+  found
 }
 
 type PageSize = Int where 1 <= it <= 1000
@@ -127,33 +182,41 @@ WalkerView is Json { writes_null = true }
 
 fn show(_: Coordinator, request: Request, walk: Str, badge: Badge) -> WalkerView {
   now = Clock.now()
-  database.read(request, state => {
-    walker = error.found(state.walkers.get((walk, badge)))
-    picture = state.picture(walk, now)
-    route = picture.ways.route
-    var view = WalkerView {
-      badge,
-      name: walker.entry?.name,
-      phone: walker.entry?.phone,
-      status: walker.status(route.finish()),
-      sightings: walker.trail().map(sighting => sighting_view(sighting, route)),
-      withdrawals: walker.withdrawals.sorted(),
-      missed_scans: missed_scans(walker, picture.ways).map(missed => Text(route.names[missed])),
-    }
+  database.read(request, state => walker_view(state, walk, badge, now))
+}
 
-    pace = Pace(picture.walk(), picture.walkers)
-    ahead = forecast(walker, picture, pace) else return view
-    view.overdue_after = ahead.last.at + allowance(walker, ahead.last, pace)
-    view.possible_stretches = ahead.stretches.map(at => StretchEnds {
-      from: route.names[route.stretches[at].from],
-      to: route.names[route.stretches[at].to],
-    })
+fn walker_view(state: State, walk: Str, badge: Badge, now: Moment) -> WalkerView {
+  claim if succeeds {
+    state.walkers.row((walk, badge)) is some(walker)
+      and state.picture(walk, now) returns picture
+      and result.overdue_after == overdue_after(walker, Pace(picture.walk(), picture.walkers))
+  }
 
-    for checkpoint, name in route.names {
-      some(Window { earliest, latest }) = ahead.arrivals[checkpoint] else continue
-      view.expected.push(Arrival { checkpoint: name, earliest, latest })
-    }
+  walker = error.found(state.walkers.get((walk, badge)))
+  picture = state.picture(walk, now)
+  route = picture.ways.route
+  var view = WalkerView {
+    badge,
+    name: walker.entry?.name,
+    phone: walker.entry?.phone,
+    status: walker.status(route.finish()),
+    sightings: walker.trail().map(sighting => sighting_view(sighting, route)),
+    withdrawals: walker.withdrawals.sorted(),
+    missed_scans: missed_scans(walker, picture.ways).map(missed => Text(route.names[missed])),
+  }
 
-    view
+  pace = Pace(picture.walk(), picture.walkers)
+  view.overdue_after = overdue_after(walker, pace)
+  ahead = forecast(walker, picture, pace) else return view
+  view.possible_stretches = ahead.stretches.map(at => StretchEnds {
+    from: route.names[route.stretches[at].from],
+    to: route.names[route.stretches[at].to],
   })
+
+  for checkpoint, name in route.names {
+    some(Window { earliest, latest }) = ahead.arrivals[checkpoint] else continue
+    view.expected.push(Arrival { checkpoint: name, earliest, latest })
+  }
+
+  view
 }

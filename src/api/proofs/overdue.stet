@@ -1,0 +1,44 @@
+// What the overdue list's reply says about the stored data. Nothing calls these.
+part of walkers
+
+// The overdue list has everyone who is past the `overdue_after` on their own page, and nobody
+// sooner.
+pub proof fn overdue_on_time(state: State, walk: Str, badge: Badge, now: Moment) {
+  claim if overdue_list(state, walk, now) returns list {
+    if walker_view(state, walk, badge, now) returns view {
+      list.overdue.any(listed => listed.badge == badge)
+        == (view.overdue_after is some(deadline) and now > deadline)
+    }
+  }
+}
+
+// The harm to rule out: someone who is still out has gone quiet for far too long, and isn't listed.
+pub proof fn nobody_quiet_is_left_off(state: State, walk: Str, badge: Int, now: Moment) {
+  claim if overdue_list(state, walk, now) returns list
+      and state.walks.row(walk) is some(plan)
+      and state.walkers.row((walk, badge)) is some(walker)
+      and walker.walking_from(plan.route.finish()) is some(last)
+      and is_surely_late(last, plan, now) {
+    list.overdue.any(listed => listed.badge == badge)
+  }
+}
+
+// Each offline checkpoint that a listed walker could still reach, or was last seen at, is flagged.
+pub proof fn offline_is_flagged(
+  state: State,
+  walk: Str,
+  now: Moment,
+  listed: OverdueWalker,
+  checkpoint: Checkpoint,
+) {
+  claim if overdue_list(state, walk, now) returns list
+      and list.overdue.has(listed)
+      and state.walks.row(walk) is some(plan)
+      and state.walkers.row((walk, listed.badge)) is some(walker)
+      and plan.route.names.get(checkpoint) is some(name)
+      and state.is_offline(walk, checkpoint, now)
+      and (is_to_come(walker, plan.route, checkpoint)
+        or walker.last_sighting()?.checkpoint == checkpoint) {
+    listed.offline_checkpoints.has(name)
+  }
+}
