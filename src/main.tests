@@ -40,6 +40,30 @@ test "only the coordinator sets up a walk, and it outlasts a crash" {
   })
 }
 
+fn timed_plan(name: Str, pace: Int, grace: Int, offline: Int) -> Text {
+  timing = json.object()
+    .put("minutes_per_km", pace)
+    .put("grace_minutes", grace)
+    .put("offline_minutes", offline)
+    .finish()
+  plan(name).replace("]}", "],\"timing\":{timing}}")
+}
+
+test "a timing that's out of range is refused" {
+  with_server(() => {
+    for (pace, grace, offline) in [
+      (2, 1, 1),
+      (61, 1, 1),
+      (3, 0, 1),
+      (3, 241, 1),
+      (3, 1, 0),
+      (3, 1, 241),
+    ] {
+      expect coordinator().post("/walks", timed_plan("hills", pace, grace, offline)).status() == 400
+    }
+  })
+}
+
 test "a route with a dead end is refused" {
   with_server(() => {
     reply = coordinator().post("/walks", plan("hills").replace(`"from":"tarn"`, `"from":"ridge"`))
@@ -427,6 +451,58 @@ test "each walker joins the overdue list at their own time, with their last thre
   })
 }
 
+test "a walk's own pace and grace period set its arrivals and alarms" {
+  (pace, grace) = each((3, 240), (22, 7), (60, 1))
+  with_server(() => {
+    expect coordinator().post("/walks", timed_plan("hills", pace, grace, offline: 33)).status()
+      == 201
+    _ = coordinator().post("/walks", plan("coast"))
+    kill()
+    start([])
+
+    (mill, now, to_mill) = (marshal_at("mill"), Clock.now(), 2m * pace)
+    _ = marshal_at("start").report("sightings", [1], now)
+    expect coordinator().get("/walks/hills").int_at("stretches.0.usual_seconds")
+      == to_mill.seconds()
+    expect coordinator().get("/walks/coast").int_at("stretches.0.usual_seconds") == 30 * 60
+    expect mill.look().json_at("expected.latest") == json.encode(now + to_mill)
+    expect overdue_after(1) == now + 3m * pace + 1m * grace
+
+    wait(3m * pace + 1m * grace - 10s)
+    expect overdue_badges() == []
+    wait(11s)
+    expect overdue_badges() == [1]
+  })
+}
+
+test "a walk's own offline time decides when a checkpoint is flagged, and whether the start may close" {
+  offline = each(1, 33, 240)
+  with_server(() => {
+    expect coordinator().post("/walks", timed_plan("hills", pace: 22, grace: 7, offline)).status()
+      == 201
+    gate = marshal_at("start")
+    gate.scan([1], ago: 5h)
+    everywhere = `["start","mill","ridge","tarn","bridge","finish"]`
+
+    wait(1m * offline - 5s)
+    expect online_checkpoints("hills") == ["start"]
+      and gate.look().text_at("standing") == "may_close"
+    expect first_flags() == everywhere.replace(`"start",`, "")
+
+    wait(6s)
+    expect online_checkpoints("hills") == [] and first_flags() == everywhere
+    expect gate.close().text_at("error") == "phone_is_silent"
+
+    gate.scan([])
+    wait(1m * offline - 5s)
+    expect gate.close().status() == 204
+  })
+}
+
+fn first_flags() -> Text {
+  coordinator().get("/walks/hills/overdue").json_at("overdue.0.offline_checkpoints")
+}
+
 test "the coordinator sees one walker's trail, missed scans and way ahead" {
   with_walk([1], () => {
     marshal_at("start").scan([1], ago: 90m)
@@ -475,7 +551,7 @@ test "the coordinator can list who is keeping a checkpoint open" {
 // themselves, and this sends the requests that they couldn't make up.
 fn set_up_walk(name: Str) -> Customer {
   (boss, path) = (coordinator(), "/walks/{name}")
-  _ = boss.post("/walks", plan(name).replace("]}", `],"timing":{"grace_minutes":5}}`))
+  _ = boss.post("/walks", timed_plan(name, pace: 12, grace: 5, offline: 20))
   entrants = [1, 2].map(badge => {
     json.object().put("badge", badge).put("name", name).put("phone", "555 0100").finish()
   })

@@ -48,3 +48,24 @@ test "walking the long loop unseen isn't taken for walking the short one slowly"
   pace = Pace(hills(), List.filled(3, short) + List.filled(9, long))
   expect pace.usual[2] == 40m and pace.times_for(long) == pace.usual
 }
+
+test "the planned pace sets what's believed of a walker, and where their time is capped" {
+  minutes_per_km = each(4, 40)
+  walk = Walk { ..hills(), timing: Timing { minutes_per_km } }
+  planned = 2 * minutes_per_km
+  for (took, usual) in [
+    (planned / 4 - 1, planned),
+    (planned / 4, planned / 4),
+    (9999, 3 * planned),
+  ] {
+    expect Pace(walk, arrived([took, took, took])).usual[0] == 1m * usual
+  }
+
+  // From the mill to the bridge is 2 km, or 8 km by the ridge.
+  for (took, usual) in [
+    (5 * minutes_per_km, 5 * minutes_per_km),
+    (5 * minutes_per_km + 1, planned),
+  ] {
+    expect Pace(walk, List.filled(3, seen([(mill, 0), (bridge, took)]))).usual[2] == 1m * usual
+  }
+}
