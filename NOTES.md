@@ -2,6 +2,12 @@
 
 ## Open questions
 SPEC.md leaves these open. Each says what the service does for now.
+- **Which half of rule 5 gives way at a limit?** A walk has room for 20,000 badges, and a badge for 200
+  reports. Past that, either a report that was accepted has to go, or the order of uploads decides
+  which is refused. For now what was accepted stays, so **the first half of rule 5 doesn't hold there.**
+  Only the phone is told of the refusal, and it still counts as heard. So a checkpoint can be cleared
+  ahead of someone whose sighting was refused. At a full badge, the coordinator can strike a report,
+  and the phone can send again. A full walk stays full. Keeping both halves means having no limits.
 - **Does "could still reach it" include turning back?** No. A checkpoint waits for those who could
   reach it by walking on. So it can close while a walker who passed it is overdue further along.
 - **Must a walker say which loop they are on?** No. After a fork they could be on any branch until
@@ -18,7 +24,7 @@ SPEC.md leaves these open. Each says what the service does for now.
 4. Nobody who has gone quiet is left off the overdue list, and an offline checkpoint is flagged
    beside them.
 5. An upload that's late, repeated or out of order gives the same picture as one that's on time, and
-   a report that was accepted is never lost.
+   a report that was accepted is never lost. (See the first open question.)
 6. A marshal acts only for their own checkpoint. Only the coordinator sees names and phone numbers.
 
 ## Other rules

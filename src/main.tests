@@ -246,6 +246,80 @@ test "a no-show is out on the route if the start's upload then shows them leavin
   })
 }
 
+// Sends one report from each of two phones, in the given order, when there's room for just one.
+// Returns which was kept, having checked that the other phone was told, and that repeats agree.
+fn race_for_last_place(order: Order, reason: Str, send: concurrent fn(Int) -> Reply) -> Int {
+  replies: List<Reply> = match order {
+    :forward => [send(0), send(1)]
+    :backward => [send(1), send(0)].reversed()
+    :at_once => simulate(only: [], () => tasks.map_index(2, i => send(i)))
+  }
+
+  kept = if replies[0].int_at("recorded") == 1 { 0 } else { 1 }
+  expect (order, kept) is (:forward, 0) | (:backward, 1) | (:at_once, _)
+  expect replies[kept].int_at("recorded") == 1 and send(kept).int_at("repeated") == 1
+  for refused in [replies[1 - kept], send(1 - kept)] {
+    expect refused.int_at("recorded") == 0 and refused.text_at("refused.0.reason") == reason
+  }
+
+  kept
+}
+
+type Order = forward | backward | at_once
+
+// The next two tests show where the order of uploads does matter: see NOTES.md's open questions.
+test "a badge's 200th report is the first to come, and the other gets in once there's room" {
+  order = each(Order.all)
+  with_walk([1], () => {
+    (gate, mill, now) = (marshal_at("start"), marshal_at("mill"), Clock.now())
+    scans =
+      List.filled_by(199, n => json.object().put("badge", 1).put("at", now - 1h - 1s * n).finish())
+    filled = gate.client.post("{gate.path}/reports", "\{\"sightings\":[{scans.join(",")}]}")
+    expect filled.int_at("recorded") == 199
+
+    // They dropped out at the start, and then walked to the mill after all.
+    phones = [(gate, "withdrawals", now - 50m), (mill, "sightings", now)]
+    kept = race_for_last_place(
+      order,
+      "too_many_reports",
+      i => phones[i].0.report(phones[i].1, [1], phones[i].2),
+    )
+    expect counts() == if kept == 0 { [1, 0, 1, 0] } else { [1, 0, 0, 1] }
+
+    expect strike_sighting(1, "start", now - 1h).status() == 204
+    (phone, list, at) = phones[1 - kept]
+    expect phone.report(list, [1], at).int_at("recorded") == 1
+    page = coordinator().get("/walks/hills/walkers/1")
+    expect page.int_at("sightings.size") == 199 and page.int_at("withdrawals.size") == 1
+    expect counts() == [1, 0, 0, 1] and page.text_at("sightings.198.checkpoint") == "mill"
+  })
+}
+
+test "a walk's 20,000th badge is the first to come, and a full walk still takes known badges" {
+  set_time_limit(2m)
+  order = each(Order.forward, :backward)
+  with_walk([], () => {
+    for badges in List.filled_by(19_999, n => n + 1).chunks(1000) {
+      expect register(badges).status() == 204
+    }
+
+    (phones, now) = ([marshal_at("mill"), marshal_at("finish")], Clock.now())
+    kept = race_for_last_place(
+      order,
+      "too_many_walkers",
+      i => phones[i].report("sightings", [30_000 + i], now),
+    )
+    expect listed("status=out") == if kept == 0 { [30_000] } else { List<Int>() }
+    expect listed("status=finished") == if kept == 1 { [30_001] } else { List<Int>() }
+
+    mixed = phones[0].report("sightings", [40_000, 19_999], now)
+    expect mixed.int_at("recorded") == 1 and mixed.int_at("refused.0.badge") == 40_000
+
+    _ = coordinator().post("/walks", plan("hills-2"))
+    marshal_at("mill", walk: "hills-2").scan([40_000])
+  })
+}
+
 fn Marshal.look(self) -> Reply { @client.get(@path) }
 
 fn Marshal.close(self) -> Reply { @client.post("{@path}/close", "") }

@@ -47,6 +47,8 @@ pub type Receipt = recorded | repeated | too_many_reports
 pub fn Walker.record(edit self, report: Report) -> Receipt {
   claim if result is :recorded { @has(report) } else { self == old self }
   claim (result is :repeated) == ((old self).has(report) or @struck.has(report))
+  claim if result is :too_many_reports { @sightings.size + @withdrawals.size >= 200 }
+  claim self == Walker { ..old self, sightings: @sightings, withdrawals: @withdrawals }
   claim every other: Report {
     if other != report { @has(other) == (old self).has(other) }
   }

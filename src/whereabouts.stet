@@ -1,6 +1,8 @@
 // Where a walker has been, and where they could still go.
+part proofs/upload_order
+
 import ./route { Checkpoint, Route, max_checkpoints, start }
-import ./walker { Sighting, Walker }
+import ./walker { Report, Sighting, Walker }
 import ./ways { Ways, is_way }
 
 // The walker has since been seen further along.

@@ -5,6 +5,7 @@ import server/http { Request, Response, SignedIn }
 import server/verbs { Verbs }
 import ../access
 import ../access { Coordinator }
+import ../route { Checkpoint }
 import ../state { database, State }
 import ../walker { Badge, Report, Sighting }
 
@@ -18,7 +19,30 @@ pub fn add_routes(edit router: http.Router<Text>) {
 
 type Outcome = recorded | repeated | in_future | too_many_walkers | too_many_reports
 
+// The report is stored, or was and has been struck.
+spec fn is_kept(state: State, walk: Str, badge: Badge, report: Report) -> Bool {
+  state.walkers.row((walk, badge)) is some(walker)
+    and (walker.has(report) or walker.struck.has(report))
+}
+
 fn save(edit state: State, walk: Str, badge: Badge, report: Report, now: Moment) -> Outcome {
+  claim if result is :recorded | :repeated { is_kept(state, walk, badge, report) }
+  claim every other_badge: Badge, other: Report {
+    if is_kept(old state, walk, other_badge, other) { is_kept(state, walk, other_badge, other) }
+  }
+
+  // A report is only refused if it's from the future, or is new and a limit has been reached.
+  claim (result is :in_future) == (report.at() > now + 2m)
+  claim if result is :too_many_walkers {
+    state.walkers.row((walk, badge)) is none and state.walkers.count_in(:under(walk)) >= 20_000
+  }
+
+  claim if result is :too_many_reports {
+    not is_kept(state, walk, badge, report)
+      and state.walkers.row((walk, badge)) is some(walker)
+      and walker.sightings.size + walker.withdrawals.size >= 200
+  }
+
   if report.at() > now + clock_tolerance { return :in_future }
   var walker = state.walker_or_new(walk, badge) else return :too_many_walkers
   match walker.record(report) {
@@ -38,7 +62,49 @@ data Upload is Json { sightings: Scans = [], withdrawals: Scans = [] }
 data Refusal { badge: Badge, at: Moment, reason: Outcome }
 data Uploaded is Json { recorded: Int = 0, repeated: Int = 0, refused: List<Refusal> = [] }
 
+spec fn Uploaded.refuses(self, badge: Badge, at: Moment) -> Bool {
+  any refusal in @refused { refusal.badge == badge and refusal.at == at }
+}
+
 // A report that's refused doesn't hold up the others, since each may be someone's last sighting.
+fn save_upload(
+  edit state: State,
+  walk: Str,
+  here: Checkpoint,
+  body: Upload,
+  now: Moment,
+) -> Uploaded {
+  // Nothing is dropped without the phone being told.
+  claim every scan in body.sightings {
+    is_kept(state, walk, scan.badge, :seen(Sighting { checkpoint: here, at: scan.at }))
+      or result.refuses(scan.badge, scan.at)
+  }
+
+  claim every scan in body.withdrawals {
+    is_kept(state, walk, scan.badge, :withdrew(scan.at)) or result.refuses(scan.badge, scan.at)
+  }
+
+  reports = body.sightings.map(
+    scan => (scan.badge, Report.seen(Sighting { checkpoint: here, at: scan.at }))
+  ) + body.withdrawals.map(scan => (scan.badge, Report.withdrew(scan.at)))
+
+  var reply = Uploaded {}
+  for done, (badge, report) in reports {
+    invariant every i in 0..done {
+      is_kept(state, walk, reports[i].0, reports[i].1)
+        or reply.refuses(reports[i].0, reports[i].1.at())
+    }
+
+    match save(edit state, walk, badge, report, now) {
+      :recorded => reply.recorded += 1
+      :repeated => reply.repeated += 1
+      reason => reply.refused.push(Refusal { badge, at: report.at(), reason })
+    }
+  }
+
+  reply
+}
+
 fn upload(
   caller: SignedIn<Text>,
   request: Request,
@@ -48,18 +114,7 @@ fn upload(
 ) -> Response {
   database.write(request, caller, (state, tx) => {
     here = access.checkpoint_for(state, caller, walk, checkpoint)
-    reports = body.sightings.map(
-      scan => (scan.badge, Report.seen(Sighting { checkpoint: here, at: scan.at }))
-    ) + body.withdrawals.map(scan => (scan.badge, Report.withdrew(scan.at)))
-
-    var reply = Uploaded {}
-    for (badge, report) in reports {
-      match save(edit state, walk, badge, report, tx.now) {
-        :recorded => reply.recorded += 1
-        :repeated => reply.repeated += 1
-        reason => reply.refused.push(Refusal { badge, at: report.at(), reason })
-      }
-    }
+    reply = save_upload(edit state, walk, here, body, tx.now)
 
     // A phone whose scans aren't getting in is as good as offline. The coordinator has no phone, so
     // what they enter from a radio call doesn't count as contact either.

@@ -1,0 +1,65 @@
+// Proves that the order of a walker's reports doesn't matter. Nothing calls this code.
+part of whereabouts
+
+// Returns the walker once these reports have come in, or none if one of them is refused.
+fn after_reports(walker: Walker, reports: [Report]) -> Walker? {
+  claim if result is some(later) {
+    later.entry == walker.entry and later.is_no_show == walker.is_no_show and every report: Report {
+      later.has(report)
+        == (walker.has(report) or (reports.has(report) and not walker.struck.has(report)))
+    }
+  }
+
+  var later = copy walker
+  for done, next in reports {
+    invariant later.entry == walker.entry
+      and later.is_no_show == walker.is_no_show
+      and later.struck == walker.struck
+    invariant every report: Report {
+      later.has(report)
+        == (walker.has(report) or (reports[..done].has(report) and not walker.struck.has(report)))
+    }
+
+    if later.record(next) is :too_many_reports { return none }
+  }
+
+  later
+}
+
+// The same reports, in any order and with any repeats, give the same status and last sighting, and
+// keep the same checkpoints waiting. That's unless one is refused: see NOTES.md's open questions.
+pub proof fn order_is_ignored(walker: Walker, on_time: [Report], late: [Report], route: Route) {
+  require every report: Report { on_time.has(report) == late.has(report) }
+  claim if after_reports(walker, on_time) is some(a) and after_reports(walker, late) is some(b) {
+    are_alike(a, b, route)
+  }
+
+  if after_reports(walker, on_time) is some(a) and after_reports(walker, late) is some(b) {
+    prove every sighting: Sighting { a.has(:seen(sighting)) == b.has(:seen(sighting)) }
+    prove every at: Moment { a.has(:withdrew(at)) == b.has(:withdrew(at)) }
+    only_members_matter(a, b, route)
+  }
+}
+
+spec fn are_alike(a: Walker, b: Walker, route: Route) -> Bool {
+  a.status(route.finish()) == b.status(route.finish())
+    and a.last_sighting() == b.last_sighting()
+    and every checkpoint: Checkpoint {
+      is_to_come(a, route, checkpoint) == is_to_come(b, route, checkpoint)
+    }
+}
+
+proof fn only_members_matter(a: Walker, b: Walker, route: Route) {
+  require a.entry == b.entry and a.is_no_show == b.is_no_show
+  require every sighting: Sighting { a.sightings.has(sighting) == b.sightings.has(sighting) }
+  require every at: Moment { a.withdrawals.has(at) == b.withdrawals.has(at) }
+  claim are_alike(a, b, route)
+
+  prove a.has_started() == b.has_started()
+  prove a.has_finished(route.finish()) == b.has_finished(route.finish())
+  prove a.has_withdrawn() == b.has_withdrawn()
+  prove a.last_sighting() == b.last_sighting()
+  prove every sighting: Sighting {
+    is_settled(sighting, a, route) == is_settled(sighting, b, route)
+  }
+}
