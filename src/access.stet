@@ -22,22 +22,16 @@ pub fn sign_in(coordinator_token: config.Tokens, request: http.SignInRequest) ->
   })
 }
 
-// Returns the checkpoint that a path names, if the caller may see it and act for it.
-pub fn checkpoint_for(
-  state: State,
-  caller: http.SignedIn<Text>,
-  walk: Str,
-  name: Str,
-) -> Checkpoint {
-  claim if succeeds and caller.role < coordinator_role {
-    state.phones.row(caller.id) is some(phone) and phone.walk == walk and phone.checkpoint == result
+// Returns the checkpoint that a path names, if the caller may see it and act for it. In a change,
+// pass `tx`'s id and role, since those are what `State.rules` is proved for.
+pub fn checkpoint_for(state: State, id: Str, role: Int, walk: Str, name: Str) -> Checkpoint {
+  claim if succeeds and role < coordinator_role {
+    state.phones.row(id) is some(phone) and phone.walk == walk and phone.checkpoint == result
   }
 
   found = state.walks.get(walk)?.route.find(name)
-  if caller.role >= coordinator_role { return error.found(found) }
-  if state.phones.get(caller.id) is some(phone)
-      and phone.walk == walk
-      and found == phone.checkpoint {
+  if role >= coordinator_role { return error.found(found) }
+  if state.phones.get(id) is some(phone) and phone.walk == walk and found == phone.checkpoint {
     return phone.checkpoint
   }
 

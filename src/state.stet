@@ -169,6 +169,35 @@ pub fn State.walker_or_new(self, walk: Str, badge: Badge) -> Walker? {
   if @walkers.count_under(walk) < max_walkers { Walker {} } else { none }
 }
 
+// Returns whether a change is one that this phone may make. It may add reports to its own walk,
+// with sightings only at its own checkpoint, close or reopen that checkpoint, and be heard from.
+fn is_own_work(before: State, after: State, id: Str) -> Bool {
+  State { walks, walkers, phones, closings } = after
+  own = before.phones.get(id) else return false
+
+  only_reports = walkers.all_changes(before.walkers, ((name, _), was, now) => {
+    (earlier, later) = (was else Walker {}, now else return false)
+    name == own.walk
+      and later.entry == earlier.entry
+      and later.is_no_show == earlier.is_no_show
+      and later.sightings.all(
+        each => each.checkpoint == own.checkpoint or earlier.sightings.has(each)
+      )
+  })
+
+  only_contact = phones.all_changes(before.phones, (changed, _, now) => {
+    changed == id and now is some(phone) and phone == Phone { ..own, last_heard: phone.last_heard }
+  })
+
+  only_reports
+    and only_contact
+    and walks.all_changes(before.walks, (_, _, _) => false)
+    and closings.all_changes(
+      before.closings,
+      ((name, checkpoint), _, _) => name == own.walk and checkpoint == own.checkpoint,
+    )
+}
+
 pub State is saved_state.Stored {
   // A key may be revoked while a request that used it is under way.
   fn check_caller(self, user: saved_state.AppUser, _now: Moment) {
@@ -214,5 +243,10 @@ pub State is saved_state.Stored {
       start_closes_first,
     )
     proved require kept_start_closes_first
+
+    stays_at_post = tx.role >= coordinator_role or is_own_work(before, after, tx.user_id)
+    kept_stays_at_post =
+      tx.keeps_rule("a marshal acts only for their own checkpoint", stays_at_post)
+    proved require kept_stays_at_post
   }
 }

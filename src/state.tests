@@ -1,15 +1,23 @@
 // These tests break each rule in `State.rules` on purpose. The routes never do, so nothing else
 // would notice if a rule were weakened or removed.
 import ./route { start }
-import ./samples { hills, mill, minute, seen, withdrew }
+import ./samples { hills, mill, minute, ridge, seen, withdrew }
+import ./walker { Entry, Sighting }
 
 const key = ("hills", 1)
 
 // Returns whether the rules allow this edit to a walk whose one walker started and then withdrew.
+// The caller's phone is at the mill.
 fn is_allowed(role: Int, make_edit: fn(edit State)) -> Bool {
   var before = State {}
   before.walks.insert("hills", hills())
   before.walkers.insert(key, withdrew(seen([(start, 0)]), 10))
+  before.phones.insert("someone", Phone {
+    walk: "hills",
+    checkpoint: mill,
+    label: "Cy",
+    key_hash: "cy",
+  })
 
   var after = copy before, tx = saved_state.fake_tx("someone", minute(20), role)
   make_edit(edit after)
@@ -61,4 +69,46 @@ test "the start closes first, and not while a phone there is silent" {
   })
 
   expect may_close_mill == (first == "hills")
+}
+
+fn is_only_for_coordinator(make_edit: fn(edit State)) -> Bool {
+  is_allowed(coordinator_role, make_edit) and not is_allowed(marshal_role, make_edit)
+}
+
+test "a marshal acts only for their own checkpoint" {
+  checkpoint = each(mill, ridge)
+  sighting = Sighting { checkpoint, at: minute(15) }
+  expect may_edit_walker(marshal_role, walker => walker.sightings.push(sighting))
+    == (checkpoint == mill)
+  expect is_allowed(marshal_role, state => {
+    _ = state.phones.update("someone", phone => { phone.last_heard = minute(20) })
+  })
+
+  expect is_only_for_coordinator(state => state.walks.insert("coast", hills()))
+  expect is_only_for_coordinator(state => state.walkers.insert(("coast", 1), Walker {
+    withdrawals: [minute(15)],
+  }))
+
+  expect is_only_for_coordinator(state => state.walkers.insert(("hills", 2), Walker {
+    entry: Entry { name: "Bo" },
+  }))
+
+  expect is_only_for_coordinator(state => {
+    _ = state.walkers.update(key, walker => { walker.is_no_show = true })
+  })
+
+  expect is_only_for_coordinator(state => state.closings.put(("hills", start), minute(20)))
+  expect is_only_for_coordinator(state => state.phones.remove("someone"))
+  expect is_only_for_coordinator(state => {
+    _ = state.phones.update("someone", phone => { phone.checkpoint = ridge })
+  })
+
+  expect is_only_for_coordinator(state => {
+    state.phones.insert("bo", Phone {
+      walk: "hills",
+      checkpoint: mill,
+      label: "Cy",
+      key_hash: "bo",
+    })
+  })
 }

@@ -42,7 +42,7 @@ pub fn view(picture: Picture, ahead: Outlook, checkpoint: Checkpoint) -> Checkpo
 fn show(caller: SignedIn<Text>, request: Request, walk: Str, checkpoint: Str) -> CheckpointView {
   now = Clock.now()
   database.read(request, state => {
-    here = access.checkpoint_for(state, caller, walk, checkpoint)
+    here = access.checkpoint_for(state, caller.id, caller.role, walk, checkpoint)
     picture = state.picture(walk, now)
     view(picture, outlook(picture, Pace(picture.walk(), picture.walkers)), here)
   })
@@ -51,14 +51,15 @@ fn show(caller: SignedIn<Text>, request: Request, walk: Str, checkpoint: Str) ->
 // A repeat is checked afresh, since an earlier "yes" may no longer be true.
 fn close(caller: SignedIn<Text>, request: Request, walk: Str, checkpoint: Str) -> Response {
   database.write(request, rules.caller(caller).ignore_idempotency_key(), (state, tx) => {
-    state.close(walk, access.checkpoint_for(state, caller, walk, checkpoint), tx.now)
+    here = access.checkpoint_for(state, tx.user_id, tx.role, walk, checkpoint)
+    state.close(walk, here, tx.now)
     http.empty(204)
   })
 }
 
 fn reopen(caller: SignedIn<Text>, request: Request, walk: Str, checkpoint: Str) -> Response {
-  database.write(request, caller, (state, _) => {
-    state.reopen(walk, access.checkpoint_for(state, caller, walk, checkpoint))
+  database.write(request, caller, (state, tx) => {
+    state.reopen(walk, access.checkpoint_for(state, tx.user_id, tx.role, walk, checkpoint))
     http.empty(204)
   })
 }

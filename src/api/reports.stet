@@ -113,7 +113,7 @@ fn upload(
   body: Upload,
 ) -> Response {
   database.write(request, caller, (state, tx) => {
-    here = access.checkpoint_for(state, caller, walk, checkpoint)
+    here = access.checkpoint_for(state, tx.user_id, tx.role, walk, checkpoint)
     reply = save_upload(edit state, walk, here, body, tx.now)
 
     // A phone whose scans aren't getting in is as good as offline. The coordinator has no phone, so
