@@ -4,6 +4,7 @@ import tasks
 import server/access_test { Customer }
 import server/request_search
 import server/scenarios { Reply, TestClient, anonymous, as_user, kill, start, wait }
+import server/two_worlds
 
 with scenarios
 
@@ -618,6 +619,50 @@ test "the coordinator can list who is keeping a checkpoint open" {
 
     next = coordinator().get("/walks/hills/walkers?status=out&limit=2").text_at("next")
     expect listed("status=out&limit=2") == [1, 2] and listed("status=out&cursor={next}") == [10]
+  })
+}
+
+// Registers badges 1 to 4, all with these details.
+fn register_as(name: Str, phone: Str?) -> Reply {
+  entrants = [1, 2, 3, 4].map(
+    badge => json.object().put("badge", badge).put("name", name).put("phone", phone).finish()
+  )
+  coordinator().post("/walks/hills/walkers", "\{\"walkers\":[{entrants.join(",")}]}")
+}
+
+test "nothing that a marshal is sent depends on walkers' names or phone numbers" {
+  set_time_limit(5m)
+  two_worlds.run(with_server, worlds => {
+    _ = coordinator().post("/walks", plan("hills"))
+    (gate, mill, finish) = (marshal_at("start"), marshal_at("mill"), marshal_at("finish"))
+    registered = worlds.secretly_either(
+      owner: coordinator(),
+      outsiders: [gate.client, mill.client],
+      () => register_as("Ann Archer", "555 0100"),
+      () => register_as("Zbigniew", none),
+    )
+
+    expect registered.status() == 204
+    gate.scan([1, 2, 3, 99], ago: 3h)
+    finish.scan([2])
+    left = Clock.now() - 1h
+    for outcome in ["recorded", "repeated"] {
+      expect mill.report("withdrawals", [3], left).int_at(outcome) == 1
+    }
+
+    expect mill.report("sightings", [1], Clock.now() + 1h).int_at("refused.size") == 1
+    expect gate.close().status() == 409
+    expect gate.look().int_at("still_to_come") == 1
+
+    _ = set_no_show(4, true)
+    expect gate.close().status() == 204 and mill.close().status() == 409
+    worlds.also_get([
+      gate.path,
+      mill.path,
+      "/walks/hills/overdue",
+      "/walks/hills/walkers/1",
+      "/walks/hills/walkers?awaited_at=mill",
+    ])
   })
 }
 
