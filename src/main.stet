@@ -17,6 +17,7 @@ import ./api/phones
 import ./api/reports
 import ./api/walkers
 import ./api/walks
+import ./privacy
 import ./state { coordinator_role, database }
 
 fn add_routes(edit router: http.Router<Text>) {

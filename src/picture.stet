@@ -9,7 +9,7 @@ import ./whereabouts { awaited_at, is_to_come }
 pub type Picture {
   pub readonly ways: Ways,
   pub readonly timing: Timing,
-  pub readonly walkers: List<Walker>,
+  pub readonly walkers: List<Walker>,  // `State.picture` leaves out their names and phone numbers.
   pub readonly closed: List<Checkpoint>,
   pub readonly silent: List<Checkpoint>,   // These have a phone that hasn't been heard lately.
   pub readonly offline: List<Checkpoint>,  // A walker could pass these without it being reported.

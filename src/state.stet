@@ -1,4 +1,6 @@
 // The stored data, and the rules that every change to it has to pass.
+part proofs/renaming
+
 import error
 import server/saved_state { Tx }
 import server/store
@@ -82,18 +84,27 @@ pub spec fn State.knows_its_starters(self, name: Str, checkpoint: Checkpoint, no
   }
 }
 
-// Returns the walk's walkers, in the order of their badges.
+// Returns the walk's walkers, in the order of their badges. Marshals' replies are made from these,
+// so their names and phone numbers are left out.
 fn State.walkers_in(self, name: Str) -> List<Walker> {
   claim result.size == @walkers.count_in(:under(name))
+  claim @walkers.keys_in(:under(name)) returns _
+    and every at, key in @walkers.keys_in(:under(name)) {
+      @walkers.row(key) is some(stored) and result[at] == stored.unnamed()
+    }
+
   claim every badge: Int {
-    if @walkers.row((name, badge)) is some(walker) { result.has(walker) }
+    if @walkers.row((name, badge)) is some(walker) { result.has(walker.unnamed()) }
   }
 
   claim every walker in result {
-    any badge: Int { @walkers.row((name, badge)) == walker }
+    any badge: Int {
+      @walkers.row((name, badge)) is some(stored) and stored.unnamed() == walker
+    }
   }
 
-  @walkers.keys_in(:under(name)).map(key => @walkers.get(key) else panic("its key was just listed"))
+  @walkers.keys_in(:under(name))
+    .map(key => (@walkers.get(key) else panic("its key was just listed")).unnamed())
 }
 
 // Fails with 404 if there's no such walk.
@@ -107,13 +118,15 @@ pub fn State.picture(self, name: Str, now: Moment) -> Picture {
   claim if succeeds { result.walkers.size == @walkers.count_in(:under(name)) }
   claim if succeeds {
     every badge: Int {
-      if @walkers.row((name, badge)) is some(walker) { result.walkers.has(walker) }
+      if @walkers.row((name, badge)) is some(walker) { result.walkers.has(walker.unnamed()) }
     }
   }
 
   claim if succeeds {
     every walker in result.walkers {
-      any badge: Int { @walkers.row((name, badge)) == walker }
+      any badge: Int {
+        @walkers.row((name, badge)) is some(stored) and stored.unnamed() == walker
+      }
     }
   }
 

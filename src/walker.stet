@@ -29,6 +29,11 @@ pub data Walker {
   is_no_show: Bool = false,   // This is only the coordinator's belief, so any report overrides it.
 }
 
+// Returns the walker with nothing left of their entry but that they have one.
+pub fn Walker.unnamed(take self) -> Walker {
+  Walker { ..self, entry: if @entry is none { none } else { Entry { name: "?" } } }
+}
+
 pub fn Walker.has(self, report: Report) -> Bool {
   match report {
     :seen(sighting) => @sightings.has(sighting)

@@ -8,7 +8,7 @@ import ../forecast { Outlook, Window, outlook }
 import ../pace { Pace }
 import ../picture { Obstacle, Picture, Standing }
 import ../route { Checkpoint }
-import ../state { database }
+import ../state { database, State }
 
 pub fn add_routes(edit router: http.Router<Text>) {
   router.read("GET /walks/:walk/checkpoints/:checkpoint", show)
@@ -43,9 +43,14 @@ fn show(caller: SignedIn<Text>, request: Request, walk: Str, checkpoint: Str) ->
   now = Clock.now()
   database.read(request, state => {
     here = access.checkpoint_for(state, caller.id, caller.role, walk, checkpoint)
-    picture = state.picture(walk, now)
-    view(picture, outlook(picture, Pace(picture.walk(), picture.walkers)), here)
+    look_at(state, walk, here, now)
   })
+}
+
+// privacy.stet's proof covers this, so put anything more that a marshal is to see here.
+pub fn look_at(state: State, walk: Str, here: Checkpoint, now: Moment) -> CheckpointView {
+  picture = state.picture(walk, now)
+  view(picture, outlook(picture, Pace(picture.walk(), picture.walkers)), here)
 }
 
 // A repeat is checked afresh, since an earlier "yes" may no longer be true.

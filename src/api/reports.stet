@@ -17,15 +17,15 @@ pub fn add_routes(edit router: http.Router<Text>) {
   router.write("POST /walks/:walk/walkers/:badge/withdrawals", withdraw)
 }
 
-type Outcome = recorded | repeated | in_future | too_many_walkers | too_many_reports
+pub type Outcome = recorded | repeated | in_future | too_many_walkers | too_many_reports
 
 // The report is stored, or was and has been struck.
-spec fn is_kept(state: State, walk: Str, badge: Badge, report: Report) -> Bool {
+pub spec fn is_kept(state: State, walk: Str, badge: Badge, report: Report) -> Bool {
   state.walkers.row((walk, badge)) is some(walker)
     and (walker.has(report) or walker.struck.has(report))
 }
 
-fn save(edit state: State, walk: Str, badge: Badge, report: Report, now: Moment) -> Outcome {
+pub fn save(edit state: State, walk: Str, badge: Badge, report: Report, now: Moment) -> Outcome {
   claim if result is :recorded | :repeated { is_kept(state, walk, badge, report) }
   claim every other_badge: Badge, other: Report {
     if is_kept(old state, walk, other_badge, other) { is_kept(state, walk, other_badge, other) }
