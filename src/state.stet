@@ -54,7 +54,7 @@ spec fn State.has_silent_phone(self, name: Str, checkpoint: Checkpoint, now: Mom
   }
 }
 
-spec fn State.is_closed(self, name: Str, checkpoint: Checkpoint) -> Bool {
+pub spec fn State.is_closed(self, name: Str, checkpoint: Checkpoint) -> Bool {
   @closings.row((name, checkpoint)) is not none
 }
 
@@ -86,7 +86,7 @@ pub spec fn State.knows_its_starters(self, name: Str, checkpoint: Checkpoint, no
 
 // Returns the walk's walkers, in the order of their badges. Marshals' replies are made from these,
 // so their names and phone numbers are left out.
-fn State.walkers_in(self, name: Str) -> List<Walker> {
+pub fn State.walkers_in(self, name: Str) -> List<Walker> {
   claim result.size == @walkers.count_in(:under(name))
   claim @walkers.keys_in(:under(name)) returns _
     and every at, key in @walkers.keys_in(:under(name)) {
@@ -116,6 +116,7 @@ pub fn State.picture(self, name: Str, now: Moment) -> Picture {
   }
 
   claim if succeeds { result.walkers.size == @walkers.count_in(:under(name)) }
+  claim if succeeds { result.walkers == @walkers_in(name) }
   claim if succeeds {
     every badge: Int {
       if @walkers.row((name, badge)) is some(walker) { result.walkers.has(walker.unnamed()) }

@@ -31,6 +31,9 @@ pub data Walker {
 
 // Returns the walker with nothing left of their entry but that they have one.
 pub fn Walker.unnamed(take self) -> Walker {
+  claim Walker { ..result, entry: old @entry } == old self
+  claim (result.entry is none) == ((old @entry) is none)
+
   Walker { ..self, entry: if @entry is none { none } else { Entry { name: "?" } } }
 }
 

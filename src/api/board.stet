@@ -5,7 +5,7 @@ import server/verbs { Verbs }
 import ../access { Coordinator }
 import ../forecast { Headcount, outlook }
 import ../pace { Pace }
-import ../state { database }
+import ../state { database, State }
 import ../walker { Tally, tally }
 import ./checkpoints { CheckpointView }
 
@@ -21,24 +21,32 @@ data Board is Json {
 
 fn show(_: Coordinator, request: Request, walk: Str) -> Board {
   now = Clock.now()
-  database.read(request, state => {
-    picture = state.picture(walk, now)
-    route = picture.ways.route
-    pace = Pace(picture.walk(), picture.walkers)
-    ahead = outlook(picture, pace)
-    stretches = List.filled_by(route.stretches.size, at => StretchView {
-      from: route.names[route.stretches[at].from],
-      to: route.names[route.stretches[at].to],
-      meters: route.stretches[at].meters,
-      usual_seconds: pace.usual[at].seconds(),
-      walkers: ahead.headcounts[at],
-    })
+  database.read(request, state => board(state, walk, now))
+}
 
-    Board {
-      counts: tally(picture.walkers, route.finish()),
-      checkpoints: route.checkpoints()
-        .map(checkpoint => checkpoints.view(picture, ahead, checkpoint)),
-      stretches,
-    }
+fn board(state: State, walk: Str, now: Moment) -> Board {
+  claim fails == (state.walks.row(walk) is none)
+  claim if succeeds {
+    state.walks.row(walk) is some(plan)
+      and result.counts == tally(state.walkers_in(walk), plan.route.finish())
+  }
+
+  picture = state.picture(walk, now)
+  route = picture.ways.route
+  pace = Pace(picture.walk(), picture.walkers)
+  ahead = outlook(picture, pace)
+  stretches = List.filled_by(route.stretches.size, at => StretchView {
+    from: route.names[route.stretches[at].from],
+    to: route.names[route.stretches[at].to],
+    meters: route.stretches[at].meters,
+    usual_seconds: pace.usual[at].seconds(),
+    walkers: ahead.headcounts[at],
   })
+
+  Board {
+    counts: tally(picture.walkers, route.finish()),
+    checkpoints: route.checkpoints()
+      .map(checkpoint => checkpoints.view(picture, ahead, checkpoint)),
+    stretches,
+  }
 }

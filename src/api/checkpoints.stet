@@ -9,6 +9,7 @@ import ../pace { Pace }
 import ../picture { Obstacle, Picture, Standing }
 import ../route { Checkpoint }
 import ../state { database, State }
+import ../whereabouts { is_to_come }
 
 pub fn add_routes(edit router: http.Router<Text>) {
   router.read("GET /walks/:walk/checkpoints/:checkpoint", show)
@@ -49,6 +50,24 @@ fn show(caller: SignedIn<Text>, request: Request, walk: Str, checkpoint: Str) ->
 
 // privacy.stet's proof covers this, so put anything more that a marshal is to see here.
 pub fn look_at(state: State, walk: Str, here: Checkpoint, now: Moment) -> CheckpointView {
+  claim fails == (state.walks.row(walk) is none)
+  claim if succeeds {
+    state.walks.row(walk) is some(plan)
+      and result.still_to_come
+        == state.walkers_in(walk).count(walker => is_to_come(walker, plan.route, here))
+  }
+
+  claim if succeeds { result.is_offline == state.is_offline(walk, here, now) }
+  claim if succeeds {
+    match result.standing {
+      :may_close => state.awaits_nobody(walk, here) and state.knows_its_starters(walk, here, now)
+      :closed => state.awaits_nobody(walk, here) and state.is_closed(walk, here)
+      :needed_again => not state.awaits_nobody(walk, here) and state.is_closed(walk, here)
+      :open => not state.is_closed(walk, here)
+        and not (state.awaits_nobody(walk, here) and state.knows_its_starters(walk, here, now))
+    }
+  }
+
   picture = state.picture(walk, now)
   view(picture, outlook(picture, Pace(picture.walk(), picture.walkers)), here)
 }

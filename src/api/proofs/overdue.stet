@@ -41,4 +41,18 @@ pub proof fn offline_is_flagged(
         or walker.last_sighting()?.checkpoint == checkpoint) {
     listed.offline_checkpoints.has(name)
   }
+
+  // The picture has it as offline, so the walker's alarm does, and the reply shows the alarm.
+  if overdue_list(state, walk, now) returns list
+      and list.overdue.has(listed)
+      and state.picture(walk, now) returns picture
+      and state.walkers.row((walk, listed.badge)) is some(walker)
+      and checkpoint < picture.ways.route.names.size {
+    prove picture.offline.has(checkpoint) == state.is_offline(walk, checkpoint, now)
+    prove alarm(walker, picture, Pace(picture.walk(), picture.walkers)) is some(raised)
+      and listed.shows(raised, picture.ways.route)
+      and if raised.offline.has(checkpoint) {
+        listed.offline_checkpoints.has(picture.ways.route.names[checkpoint])
+      }
+  }
 }
