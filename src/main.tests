@@ -179,6 +179,33 @@ test "a marshal only reports for their own checkpoint" {
   })
 }
 
+test "an upload that meets the revoking of its key is either kept or refused, and the next is refused" {
+  with_walk([1, 2], () => {
+    mill = marshal_at("mill")
+    id = coordinator().get("/walks/hills/phones").text_at("phones.0.id")
+    (revoked, upload) = simulate(
+      only: [],
+      () => tasks.all(
+        () => coordinator().delete("/walks/hills/phones/{id}"),
+        () => mill.report("sightings", [1], Clock.now()),
+      ),
+    )
+
+    expect revoked.status() == 204 and mill.report("sightings", [2], Clock.now()).status() == 401
+    expect (upload.status(), counts()[0]) is (200, 1) | (401, 0)
+    expect coordinator().get("/walks/hills/phones").int_at("phones.size") == 0
+  })
+}
+
+test "a walk has room for 1,000 phones, whatever other walks have" {
+  with_server(() => {
+    for name in ["hills", "hills-2"] { _ = coordinator().post("/walks", plan(name)) }
+    for _ in 0..1000 { expect issue_key("mill").status() == 201 }
+    expect issue_key("start").text_at("error") == "too_many_phones"
+    expect issue_key("start", walk: "hills-2").status() == 201
+  })
+}
+
 test "a report from the future is refused, and the rest of its upload is kept" {
   with_walk([1, 2], () => {
     (near, far) = (Clock.now() + 1m, Clock.now() + 3m)
@@ -681,13 +708,13 @@ fn set_up_walk(name: Str) -> Customer {
   earlier = Clock.now() - 2h
   gate.scan([1, 3], ago: 3h)
   _ = mill.report("sightings", [1], earlier)
-  _ = strike_sighting(1, "mill", earlier, name)
+  expect strike_sighting(1, "mill", earlier, name).status() == 204
   _ = boss.post("{path}/walkers/3/withdrawals", json.object().put("at", earlier).finish())
   mistake = json.object().put("kind", "withdrawal").put("at", earlier).finish()
-  _ = boss.post("{path}/walkers/3/strikes", mistake)
+  expect boss.post("{path}/walkers/3/strikes", mistake).status() == 204
   _ = boss.get("{path}/walkers?awaited_at=mill")
   _ = boss.put("{path}/walkers/2/no-show", `{"is_no_show":true}`)
-  _ = gate.close()
+  expect gate.close().status() == 204
 
   spare = issue_key("start", name)
   revoke = boss.new_request("DELETE", "{path}/phones/{spare.text_at("id")}", "")
