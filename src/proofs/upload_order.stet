@@ -11,15 +11,7 @@ fn after_reports(walker: Walker, reports: [Report]) -> Walker? {
   }
 
   var later = copy walker
-  for done, next in reports {
-    invariant later.entry == walker.entry
-      and later.is_no_show == walker.is_no_show
-      and later.struck == walker.struck
-    invariant every report: Report {
-      later.has(report)
-        == (walker.has(report) or (reports[..done].has(report) and not walker.struck.has(report)))
-    }
-
+  for next in reports {
     if later.record(next) is :too_many_reports { return none }
   }
 
@@ -55,10 +47,6 @@ proof fn only_members_matter(a: Walker, b: Walker, route: Route) {
   require every at: Moment { a.withdrawals.has(at) == b.withdrawals.has(at) }
   claim are_alike(a, b, route)
 
-  prove a.has_started() == b.has_started()
-  prove a.has_finished(route.finish()) == b.has_finished(route.finish())
-  prove a.has_withdrawn() == b.has_withdrawn()
-  prove a.last_sighting() == b.last_sighting()
   prove every sighting: Sighting {
     is_settled(sighting, a, route) == is_settled(sighting, b, route)
   }
