@@ -72,7 +72,11 @@ pub fn Picture.new(
   Picture { ways, timing: walk.timing, walkers, closed, silent, offline, now, to_come }
 }
 
-pub fn Picture.walk(self) -> Walk { Walk { route: @ways.route, timing: @timing } }
+pub fn Picture.walk(self) -> Walk {
+  claim result.route == @ways.route and result.timing == @timing
+
+  Walk { route: @ways.route, timing: @timing }
+}
 
 pub table Obstacle | reason: Literal {
   walkers_to_come  | "someone who could still reach this checkpoint is unaccounted for"

@@ -25,22 +25,29 @@ pub spec fn is_kept(state: State, walk: Str, badge: Badge, report: Report) -> Bo
     and (walker.has(report) or walker.struck.has(report))
 }
 
+// There's no room for another report about this badge.
+pub spec fn is_full(state: State, walk: Str, badge: Badge) -> Bool {
+  match state.walkers.row((walk, badge)) {
+    some(walker) => walker.sightings.size + walker.withdrawals.size >= 200
+    none => state.walkers.count_in(:under(walk)) >= 20_000
+  }
+}
+
 pub fn save(edit state: State, walk: Str, badge: Badge, report: Report, now: Moment) -> Outcome {
   claim if result is :recorded | :repeated { is_kept(state, walk, badge, report) }
   claim every other_badge: Badge, other: Report {
     if is_kept(old state, walk, other_badge, other) { is_kept(state, walk, other_badge, other) }
   }
 
-  // A report is only refused if it's from the future, or is new and a limit has been reached.
   claim (result is :in_future) == (report.at() > now + 2m)
-  claim if result is :too_many_walkers {
-    state.walkers.row((walk, badge)) is none and state.walkers.count_in(:under(walk)) >= 20_000
+  claim if result is :too_many_walkers | :too_many_reports {
+    is_full(state, walk, badge)
+      and not is_kept(state, walk, badge, report)
+      and (result is :too_many_walkers) == (state.walkers.row((walk, badge)) is none)
   }
 
-  claim if result is :too_many_reports {
-    not is_kept(state, walk, badge, report)
-      and state.walkers.row((walk, badge)) is some(walker)
-      and walker.sightings.size + walker.withdrawals.size >= 200
+  claim every other_badge: Badge {
+    if is_full(old state, walk, other_badge) { is_full(state, walk, other_badge) }
   }
 
   if report.at() > now + clock_tolerance { return :in_future }
@@ -84,6 +91,11 @@ fn save_upload(
     is_kept(state, walk, scan.badge, :withdrew(scan.at)) or result.refuses(scan.badge, scan.at)
   }
 
+  // And nothing is refused without cause.
+  claim every refusal in result.refused {
+    refusal.at > now + 2m or is_full(state, walk, refusal.badge)
+  }
+
   reports = body.sightings.map(
     scan => (scan.badge, Report.seen(Sighting { checkpoint: here, at: scan.at }))
   ) + body.withdrawals.map(scan => (scan.badge, Report.withdrew(scan.at)))
@@ -93,6 +105,10 @@ fn save_upload(
     invariant every i in 0..done {
       is_kept(state, walk, reports[i].0, reports[i].1)
         or reply.refuses(reports[i].0, reports[i].1.at())
+    }
+
+    invariant every refusal in reply.refused {
+      refusal.at > now + 2m or is_full(state, walk, refusal.badge)
     }
 
     match save(edit state, walk, badge, report, now) {

@@ -23,6 +23,17 @@ pub proof fn nobody_quiet_is_left_off(state: State, walk: Str, badge: Int, now: 
   }
 }
 
+// The opposite harm: a search is started for someone who is safe, or who has only just been seen.
+pub proof fn nobody_is_listed_early(state: State, walk: Str, now: Moment, listed: OverdueWalker) {
+  claim if overdue_list(state, walk, now) returns list and list.overdue.has(listed) {
+    state.walks.row(walk) is some(plan)
+      and state.walkers.row((walk, listed.badge)) is some(walker)
+      and not walker.has_finished(plan.route.finish())
+      and not walker.has_withdrawn()
+      and every sighting in walker.sightings { now - sighting.at > 1m * plan.timing.grace_minutes }
+  }
+}
+
 // Each offline checkpoint that a listed walker could still reach, or was last seen at, is flagged.
 pub proof fn offline_is_flagged(
   state: State,
