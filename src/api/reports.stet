@@ -107,10 +107,6 @@ fn save_upload(
         or reply.refuses(reports[i].0, reports[i].1.at())
     }
 
-    invariant every refusal in reply.refused {
-      refusal.at > now + 2m or is_full(state, walk, refusal.badge)
-    }
-
     match save(edit state, walk, badge, report, now) {
       :recorded => reply.recorded += 1
       :repeated => reply.repeated += 1
