@@ -26,9 +26,15 @@ fn add_routes(edit router: http.Router<Text>) {
   phones.add_routes(edit router)
   reports.add_routes(edit router)
   corrections.add_routes(edit router)
-  checkpoints.add_routes(edit router)
-  board.add_routes(edit router)
-  walkers.add_routes(edit router)
+
+  // These work out a whole walk, which for the largest takes a second or two. Under the usual limit
+  // of 250 ms, some would be refused when every marshal looks at once.
+  router.with(http.Options { cpu: 10s }, group => {
+    checkpoints.add_routes(edit group)
+    board.add_routes(edit group)
+    walkers.add_routes(edit group)
+  })
+
   router.health("/healthz", () => true)
 }
 

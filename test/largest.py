@@ -29,9 +29,9 @@ def start():
     return server
 
 
-def call(label, path, body=None, status=200):
+def call(label, path, body=None, status=200, token=TOKEN):
     data = None if body is None else json.dumps(body).encode()
-    headers = {"authorization": f"Bearer {TOKEN}", "content-type": "application/json"}
+    headers = {"authorization": f"Bearer {token}", "content-type": "application/json"}
     began = time.monotonic()
     try:
         reply = urllib.request.urlopen(urllib.request.Request(os.environ["URL"] + path, data, headers))
@@ -43,10 +43,15 @@ def call(label, path, body=None, status=200):
     return json.loads(text) if text else None
 
 
-def upload(checkpoint, badges, scan=0):
+def upload(checkpoint, badges, scan=0, token=TOKEN):
     times = (BEGAN + timedelta(minutes=15 * checkpoint + scan, seconds=badge % 59) for badge in badges)
     sightings = [{"badge": badge, "at": at.isoformat()} for badge, at in zip(badges, times)]
-    return call("upload", f"{WALK}/checkpoints/{NAMES[checkpoint]}/reports", {"sightings": sightings})
+    path = f"{WALK}/checkpoints/{NAMES[checkpoint]}/reports"
+    return call("upload", path, {"sightings": sightings}, token=token)
+
+
+def issue_key(checkpoint):
+    return call("phone", f"{WALK}/checkpoints/{NAMES[checkpoint]}/phones", {"label": "Bo"}, 201)["key"]
 
 
 def fill():
@@ -59,9 +64,11 @@ def fill():
         call("register", f"{WALK}/walkers", {"walkers": walkers}, 204)
 
     for checkpoint in range(49):
+        # The start has no phone, so it's flagged below. A marshal's upload has more rules to pass.
+        token = issue_key(checkpoint) if checkpoint > 0 else TOKEN
         for badges in batches:
             for scan in range(SCANS):
-                assert upload(checkpoint, badges, scan)["recorded"] == BATCH
+                assert upload(checkpoint, badges, scan, token)["recorded"] == BATCH
 
         # This is the longest reply: everyone is overdue, with every checkpoint flagged.
         if checkpoint == 0:
