@@ -577,6 +577,38 @@ test "a walk's own pace and grace period set its arrivals and alarms" {
   })
 }
 
+// Sets up "hills" with a route of its own. Its checkpoints are start, farm, ridge, bridge and
+// finish.
+fn set_up_route(stretches: [(Str, Str, Int)]) {
+  listed_stretches = stretches.map(((from, to, meters)) => {
+    json.object().put("from", from).put("to", to).put("meters", meters).finish()
+  })
+
+  names = `["start","farm","ridge","bridge","finish"]`
+  body =
+    "\{\"name\":\"hills\",\"checkpoints\":{names},\"stretches\":[{listed_stretches.join(",")}]}"
+  expect coordinator().post("/walks", body).status() == 201
+}
+
+test "taking the longest of three ways unseen doesn't put off a walker's alarm" {
+  with_server(() => {
+    // To the bridge it's 2 km directly, 2.2 km by the farm, or 8 km by the ridge.
+    set_up_route([
+      ("start", "bridge", 2000),
+      ("start", "farm", 1000),
+      ("farm", "bridge", 1200),
+      ("start", "ridge", 4000),
+      ("ridge", "bridge", 4000),
+      ("bridge", "finish", 4000),
+    ])
+
+    // They kept to the plan by the ridge, and have now been two hours on a stretch of one.
+    marshal_at("start").scan([1], ago: 4h)
+    marshal_at("bridge").scan([1], ago: 2h)
+    expect overdue_badges() == [1]
+  })
+}
+
 test "a walk's own offline time decides when a checkpoint is flagged, and whether the start may close" {
   offline = each(1, 33, 240)
   with_server(() => {
