@@ -1,5 +1,5 @@
 import ./route { start }
-import ./samples { bridge, hills, mill, ridge, seen, withdrew }
+import ./samples { Spot, all_paths, bridge, hills, mill, ridge, seen, walk_of, withdrew }
 
 // Returns walkers who took these minutes on the first stretch, which is planned to take 30.
 fn arrived(minutes: [Int]) -> List<Walker> { minutes.map(n => seen([(start, 0), (mill, n)])) }
@@ -67,5 +67,70 @@ test "the planned pace sets what's believed of a walker, and where their time is
     (5 * minutes_per_km + 1, planned),
   ] {
     expect Pace(walk, List.filled(3, seen([(mill, 0), (bridge, took)]))).usual[2] == 1m * usual
+  }
+}
+
+// A stretch takes a whole number of these at the planned pace: 400 m, or 6 minutes.
+type Length = Int where 1 <= it <= 20
+
+fn measured_walk(pairs: [(Spot, Spot)], lengths: [Length; 15]) -> Walk {
+  var walk = walk_of(pairs)
+  for at in 0..walk.route.stretches.size { walk.route.stretches[at].meters = 400 * lengths[at] }
+
+  walk
+}
+
+// Returns the planned minutes of every way between a stretch's ends, including its own.
+fn minutes_by_each_way(ends: Stretch, walk: Walk) -> List<Int> {
+  all_paths(walk.route, ends.from, ends.to).map(path => {
+    walk.route.stretches.sum(stretch => {
+      is_on_path = any i in 1..path.size { path[i - 1] == stretch.from and path[i] == stretch.to }
+      if is_on_path { stretch.meters * 15 / 1000 } else { 0 }
+    })
+  })
+}
+
+// The harm to rule out: people keep to the plan, and a missed scan makes them look like stragglers.
+test "keeping to the plan unseen, by any way, never puts anyone's times far from the plan" (
+  pairs: List<(Spot, Spot)>,
+  lengths: [Length; 15],
+) {
+  walk = measured_walk(pairs, lengths)
+  for ends in walk.route.stretches {
+    for minutes in minutes_by_each_way(ends, walk) {
+      walker = seen([(ends.from, 0), (ends.to, minutes)])
+      for crowd in [1, 3] {
+        times = Pace(walk, List.filled(crowd, walker)).times_for(walker)
+        for at, stretch in walk.route.stretches {
+          expect times[at] < planned_time(stretch, walk.timing) * 3 / 2
+        }
+      }
+    }
+  }
+}
+
+type Took = Int where 1 <= it <= 400
+
+test "a time is learned unless it's impossible, or nearer to that of a very different way" (
+  pairs: List<(Spot, Spot)>,
+  lengths: [Length; 15],
+  times: List<Took>,
+) {
+  walk = measured_walk(pairs, lengths)
+  for at, ends in walk.route.stretches {
+    (planned, ways) = (ends.meters * 15 / 1000, minutes_by_each_way(ends, walk))
+    halfway = ways.map(other => (planned + other) / 2)
+    for took in times.map(n => Int(n))
+        + halfway
+        + halfway.map(n => n - 1)
+        + halfway.map(n => n + 1) {
+      is_other_way = ways.any(other => {
+        2 * other >= 3 * planned and (took - other).abs() < (took - planned).abs()
+      })
+
+      usual = if 4 * took < planned or is_other_way { planned } else { min(took, 3 * planned) }
+      expect Pace(walk, List.filled(3, seen([(ends.from, 0), (ends.to, took)]))).usual[at]
+        == 1m * usual
+    }
   }
 }

@@ -3,42 +3,11 @@
 import ./forecast { outlook }
 import ./overdue { alarm }
 import ./pace { Pace }
-import ./route { Name, NamedStretch, Route }
-import ./samples { minute }
+import ./samples { Spot, all_paths, minute, walk_of }
 import ./walker { Entry, Report, Sighting, tally }
 import ./whereabouts { missed_scans }
 
-const names: List<Name> = ["a", "b", "c", "d", "e", "f"]
-
-type Spot = Int where 0 <= it < 6
 type SmallCount = Int where 0 <= it <= 90
-
-// Joins these pairs, and adds a stretch from the start or to the finish wherever one is needed.
-fn walk_of(pairs: [(Spot, Spot)]) -> Walk {
-  var joined =
-    Set.of(pairs.filter(((a, b)) => a != b).map(((a, b)) => (Int(min(a, b)), Int(max(a, b)))))
-  for spot in 1..6 {
-    if not joined.any(((_, to)) => to == spot) { joined.add((0, spot)) }
-  }
-
-  for spot in 0..5 {
-    if not joined.any(((from, _)) => from == spot) { joined.add((spot, 5)) }
-  }
-
-  stretches =
-    joined.map(((from, to)) => NamedStretch { from: names[from], to: names[to], meters: 1000 })
-  Walk { route: Route(names, stretches), timing: Timing {} }
-}
-
-fn all_paths(route: Route, from: Int, to: Int) -> List<List<Int>> {
-  if from == to { return [[to]] }
-  var paths = List<List<Int>>()
-  for stretch in route.stretches.filter(stretch => stretch.from == from) {
-    for rest in all_paths(route, stretch.to, to) { paths.push([from] + rest) }
-  }
-
-  paths
-}
 
 test "the ways agree with a list of every path" (pairs: List<(Spot, Spot)>) {
   route = walk_of(pairs).route

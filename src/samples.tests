@@ -1,6 +1,6 @@
-// A route and walkers for tests.
+// Routes and walkers for tests.
 import ./picture { Picture }
-import ./route { Checkpoint, Route, Stretch, start }
+import ./route { Checkpoint, Name, NamedStretch, Route, Stretch, start }
 import ./walk { Timing, Walk }
 import ./walker { Entry, Sighting, Walker }
 
@@ -45,4 +45,35 @@ pub fn withdrew(take walker: Walker, n: Int) -> Walker {
 // Returns the hills at this minute, with no phones and nothing closed.
 pub fn picture_at(n: Int, take walkers: List<Walker>) -> Picture {
   Picture(hills(), walkers, [], [], minute(n))
+}
+
+const names: List<Name> = ["a", "b", "c", "d", "e", "f"]
+
+pub type Spot = Int where 0 <= it < 6
+
+// Joins these pairs, and adds a stretch from the start or to the finish wherever one is needed.
+pub fn walk_of(pairs: [(Spot, Spot)]) -> Walk {
+  var joined =
+    Set.of(pairs.filter(((a, b)) => a != b).map(((a, b)) => (Int(min(a, b)), Int(max(a, b)))))
+  for spot in 1..6 {
+    if not joined.any(((_, to)) => to == spot) { joined.add((0, spot)) }
+  }
+
+  for spot in 0..5 {
+    if not joined.any(((from, _)) => from == spot) { joined.add((spot, 5)) }
+  }
+
+  stretches =
+    joined.map(((from, to)) => NamedStretch { from: names[from], to: names[to], meters: 1000 })
+  Walk { route: Route(names, stretches), timing: Timing {} }
+}
+
+pub fn all_paths(route: Route, from: Int, to: Int) -> List<List<Int>> {
+  if from == to { return [[to]] }
+  var paths = List<List<Int>>()
+  for stretch in route.stretches.filter(stretch => stretch.from == from) {
+    for rest in all_paths(route, stretch.to, to) { paths.push([from] + rest) }
+  }
+
+  paths
 }
