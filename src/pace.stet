@@ -1,5 +1,5 @@
 // How long each stretch takes: as planned, for the walkers in general, and for one of them.
-import ./route { Stretch, max_checkpoints }
+import ./route { Route, Stretch }
 import ./walk { Timing, Walk }
 import ./walker { Walker }
 
@@ -20,45 +20,54 @@ pub fn planned_time(stretch: Stretch, timing: Timing) -> Duration {
 fn shortest(planned: Duration) -> Duration { planned / 4 }
 fn longest(planned: Duration) -> Duration { planned * 3 }
 
-// Returns the planned time of the quickest other way between a stretch's ends, if there is one.
-fn detour_time(direct: Stretch, walk: Walk) -> Duration? {
-  var quickest: [Duration?; max_checkpoints] = [none; max_checkpoints]
-  quickest[direct.from] = 0s
-  for stretch in walk.route.stretches {
-    if stretch == direct { continue }
-    so_far = quickest[stretch.from] else continue
-    through = so_far + planned_time(stretch, walk.timing)
-    quickest[stretch.to] = min(through, quickest[stretch.to] else through)
+// Returns the lengths of the ways between a stretch's ends. There can be millions of ways, so this
+// keeps just the shortest of those that are the same whole percentage of the stretch's own length,
+// and the shortest of those that are at least half as long again.
+fn way_lengths(direct: Stretch, route: Route) -> List<Int> {
+  var reached = List.filled(route.names.size, Map<Int, Int>())  // by checkpoint and percentage
+  reached[direct.from][0] = 0
+  for stretch in route.stretches {
+    if stretch.to > direct.to { continue }
+    for so_far in reached[stretch.from].values() {
+      meters = so_far + stretch.meters
+      edit kept = reached[stretch.to].get_or_insert(min(100 * meters / direct.meters, 150), meters)
+      kept = min(kept, meters)
+    }
   }
 
-  quickest[direct.to]
+  reached[direct.to].values()
 }
 
-// Returns whether a time between sightings at a stretch's ends shows how long it took to walk. One
-// that's too short comes from a wrong clock or a lift in a car. One that's more like a much longer
-// loop's comes from taking that loop unseen, as everyone on it does while its checkpoint is
+// The times between sightings at a stretch's ends that show how long it took to walk.
+data Believable { least: Duration, most: Duration? = none }
+
+fn Believable.has(self, time: Duration) -> Bool { @least <= time <= (@most else time) }
+
+// A time that's too short comes from a wrong clock or a lift in a car. One that's more like a much
+// longer way's comes from taking that way unseen, as everyone on it does while its checkpoint is
 // offline.
-fn is_believable(time: Duration, planned: Duration, detour: Duration?) -> Bool {
-  if detour is some(loop_time)
-      and loop_time >= planned * 3 / 2
-      and time > (planned + loop_time) / 2 {
-    return false
+fn believable_times(direct: Stretch, walk: Walk) -> Believable {
+  planned = planned_time(direct, walk.timing)
+  var times = Believable { least: shortest(planned) }
+  for meters in way_lengths(direct, walk.route) {
+    halfway = (planned + planned / direct.meters * meters) / 2
+    if 2 * meters >= 3 * direct.meters { times.most = min(times.most else halfway, halfway) }
   }
 
-  time >= shortest(planned)
+  times
 }
 
 data Crossing { stretch: Size, time: Duration }
 
 // Returns the stretches on which a walker was seen at one end and then at the other.
-fn crossings(walker: Walker, walk: Walk, detours: [Duration?]) -> List<Crossing> {
+fn crossings(walker: Walker, walk: Walk, believable: [Believable]) -> List<Crossing> {
   trail = walker.trail()
   var found = List<Crossing>()
   for i in 1..trail.size {
     (from, to) = (trail[i - 1], trail[i])
     stretch = walk.route.find_stretch(from.checkpoint, to.checkpoint) else continue
     (time, planned) = (to.at - from.at, planned_time(walk.route.stretches[stretch], walk.timing))
-    if is_believable(time, planned, detours[stretch]) {
+    if believable[stretch].has(time) {
       found.push(Crossing { stretch, time: min(time, longest(planned)) })
     }
   }
@@ -74,11 +83,11 @@ fn usual_time(times: [Duration], still_on_it: Int, planned: Duration) -> Duratio
   if still_on_it > times.size { max(median, planned) } else { median }
 }
 
-// `usual` and `detours` have a time for each of the route's stretches.
+// `usual` and `believable` have an item for each of the route's stretches.
 pub type Pace {
   pub readonly walk: Walk,
   pub readonly usual: List<Duration>,
-  detours: List<Duration?>,
+  believable: List<Believable>,
 }
   claim @usual.size == @walk.route.stretches.size
 
@@ -86,11 +95,14 @@ pub fn Pace.new(take walk: Walk, walkers: [Walker]) -> Pace {
   claim result.walk == old walk
 
   Walk { route, timing } = walk
-  detours = route.stretches.map(stretch => detour_time(stretch, walk))
+  believable = route.stretches.map(stretch => believable_times(stretch, walk))
   var times = List.filled(route.stretches.size, List<Duration>())
   var leaving = List.filled(route.names.size, 0)
   for walker in walkers {
-    for crossing in crossings(walker, walk, detours) { times[crossing.stretch].push(crossing.time) }
+    for crossing in crossings(walker, walk, believable) {
+      times[crossing.stretch].push(crossing.time)
+    }
+
     if walker.walking_from(route.finish()) is some(last) { leaving[last.checkpoint] += 1 }
   }
 
@@ -99,7 +111,7 @@ pub fn Pace.new(take walk: Walk, walkers: [Walker]) -> Pace {
     usual_time(times[at], leaving[stretch.from], planned_time(stretch, timing))
   })
 
-  Pace { walk, usual, detours }
+  Pace { walk, usual, believable }
 }
 
 // Returns how long this walker is expected to take on each stretch. That's its usual time, scaled
@@ -111,7 +123,7 @@ pub fn Pace.times_for(self, walker: Walker) -> List<Duration> {
   }
 
   var own = starting_credit, others = starting_credit
-  for crossing in crossings(walker, @walk, @detours) {
+  for crossing in crossings(walker, @walk, @believable) {
     own += crossing.time
     others += @usual[crossing.stretch]
   }

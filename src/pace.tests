@@ -134,3 +134,24 @@ test "a time is learned unless it's impossible, or nearer to that of a very diff
     }
   }
 }
+
+test "a long way is found among millions" {
+  // There are 24 forks in a row, whose ways are from 24 km to over 80 km in all, and a direct 30
+  // km.
+  var stretches: List<Stretch> = [Stretch { from: 0, to: 48, meters: 30_000 }]
+  for fork in 0..24 {
+    stretches.push(Stretch { from: 2 * fork, to: 2 * fork + 2, meters: 1000 })
+    stretches.push(Stretch { from: 2 * fork, to: 2 * fork + 1, meters: 1000 })
+    stretches.push(Stretch { from: 2 * fork + 1, to: 2 * fork + 2, meters: 100 + 199 * fork })
+  }
+
+  walk = Walk {
+    route: Route { names: List.filled_by(49, n => "c{n}"), stretches },
+    timing: Timing {},
+  }
+
+  // The direct way takes 450 minutes, and a way of 45 km takes 675.
+  for (took, usual) in [(560, 560), (570, 450)] {
+    expect Pace(walk, List.filled(3, seen([(0, 0), (48, took)]))).usual[0] == 1m * usual
+  }
+}
