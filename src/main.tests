@@ -609,6 +609,26 @@ test "taking the longest of three ways unseen doesn't put off a walker's alarm" 
   })
 }
 
+test "others taking a short cut unseen don't make a walker on the long way overdue" {
+  with_server(() => {
+    // To the bridge it's 8 km directly, 3 km by the farm, or 7.5 km by the farm and the ridge.
+    set_up_route([
+      ("start", "bridge", 8000),
+      ("start", "farm", 1500),
+      ("farm", "bridge", 1500),
+      ("farm", "ridge", 3000),
+      ("ridge", "bridge", 3000),
+      ("bridge", "finish", 4000),
+    ])
+
+    // Three kept to the plan by the farm. The fourth has half an hour of the long way left.
+    marshal_at("start").scan([1, 2, 3, 4], ago: 90m)
+    marshal_at("bridge").scan([1, 2, 3], ago: 45m)
+    expect overdue_badges() == []
+    expect coordinator().get("/walks/hills").int_at("stretches.0.usual_seconds") == 120 * 60
+  })
+}
+
 test "a walk's own offline time decides when a checkpoint is flagged, and whether the start may close" {
   offline = each(1, 33, 240)
   with_server(() => {
