@@ -90,7 +90,8 @@ fn minutes_by_each_way(ends: Stretch, walk: Walk) -> List<Int> {
   })
 }
 
-// The harm to rule out: people keep to the plan, and a missed scan makes them look like stragglers.
+// The harm to rule out: people keep to the plan, and a missed scan makes them look like stragglers
+// or runners.
 test "keeping to the plan unseen, by any way, never puts anyone's times far from the plan" (
   pairs: List<(Spot, Spot)>,
   lengths: [Length; 15],
@@ -102,7 +103,8 @@ test "keeping to the plan unseen, by any way, never puts anyone's times far from
       for crowd in [1, 3] {
         times = Pace(walk, List.filled(crowd, walker)).times_for(walker)
         for at, stretch in walk.route.stretches {
-          expect times[at] < planned_time(stretch, walk.timing) * 3 / 2
+          planned = planned_time(stretch, walk.timing)
+          expect planned * 2 / 3 < times[at] < planned * 3 / 2
         }
       }
     }
@@ -125,7 +127,8 @@ test "a time is learned unless it's impossible, or nearer to that of a very diff
         + halfway.map(n => n - 1)
         + halfway.map(n => n + 1) {
       is_other_way = ways.any(other => {
-        2 * other >= 3 * planned and (took - other).abs() < (took - planned).abs()
+        2 * max(other, planned) >= 3 * min(other, planned)
+          and (took - other).abs() < (took - planned).abs()
       })
 
       usual = if 4 * took < planned or is_other_way { planned } else { min(took, 3 * planned) }
