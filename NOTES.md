@@ -54,7 +54,7 @@ SPEC.md leaves these open. Each says what the service does for now.
 - A walker's expected time is the usual time, scaled by their own times against the usual ones, with
   15 minutes added to both. It's always between a quarter of the planned time and three times it.
 - A time under a quarter of the planned time is ignored. So is one that's nearer to the time of another
-  way between the same checkpoints, if that way is at least half as long again.
+  way between the same checkpoints, if either way is at least half as long again as the other.
 - A walker may be past a checkpoint unseen once three quarters of their expected time to it has gone.
 
 **Uploads and setting up**

@@ -44,14 +44,15 @@ data Believable { least: Duration, most: Duration? = none }
 fn Believable.has(self, time: Duration) -> Bool { @least <= time <= (@most else time) }
 
 // A time that's too short comes from a wrong clock or a lift in a car. One that's more like a much
-// longer way's comes from taking that way unseen, as everyone on it does while its checkpoint is
-// offline.
+// longer or shorter way's comes from taking that way unseen, as everyone on it does while its
+// checkpoint is offline.
 fn believable_times(direct: Stretch, walk: Walk) -> Believable {
   planned = planned_time(direct, walk.timing)
   var times = Believable { least: shortest(planned) }
   for meters in way_lengths(direct, walk.route) {
     halfway = (planned + planned / direct.meters * meters) / 2
     if 2 * meters >= 3 * direct.meters { times.most = min(times.most else halfway, halfway) }
+    if 2 * direct.meters >= 3 * meters { times.least = max(times.least, halfway) }
   }
 
   times
