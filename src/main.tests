@@ -274,6 +274,30 @@ test "a no-show is out on the route if the start's upload then shows them leavin
   })
 }
 
+test "a late entrant is waited for, even if their badge was once marked as a no-show" {
+  is_by_list = each(true, false)
+  with_walk([], () => {
+    // Badge 9 is scanned by mistake before it's anyone's, and the coordinator tidies up.
+    (mill, now) = (marshal_at("mill"), Clock.now())
+    _ = mill.report("sightings", [9], now)
+    expect strike_sighting(9, "mill", now).status() == 204 and set_no_show(9, true).status() == 204
+    expect coordinator().post("/walks/hills/checkpoints/start/close", "").status() == 204
+
+    entered = if is_by_list {
+      register([9])
+    } else {
+      coordinator().put("/walks/hills/walkers/9/entry", `{"name":"Ann"}`)
+    }
+
+    expect entered.status() == 204 and listed("status=not_started") == [9]
+    expect mill.close().text_at("error") == "walkers_to_come"
+
+    // A mark that's made for the entrant stands, even if the same list is sent again.
+    expect register([10]).status() == 204 and set_no_show(10, true).status() == 204
+    expect register([10]).status() == 204 and listed("status=no_show") == [10]
+  })
+}
+
 // Sends one report from each of two phones, in the given order, when there's room for just one.
 // Returns which was kept, having checked that the other phone was told, and that repeats agree.
 fn race_for_last_place(order: Order, reason: Str, send: concurrent fn(Int) -> Reply) -> Int {
