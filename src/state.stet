@@ -243,6 +243,15 @@ pub State is saved_state.Stored {
       tx.keeps_rule("a report is kept unless the coordinator strikes it", reports_are_kept)
     proved require kept_reports_are_kept
 
+    entrants_are_expected = walkers.all_changes(before.walkers, (_, was, now) => {
+      later = now else return true
+      was?.entry is not none or later.entry is none or not later.is_no_show
+    })
+
+    kept_entrants_are_expected =
+      tx.keeps_rule("a new entrant is never a no-show", entrants_are_expected)
+    proved require kept_entrants_are_expected
+
     start_closes_first = closings.all_changes(before.closings, ((name, checkpoint), was, now) => {
       if was is not none or now is none { return true }
       if checkpoint != start { return closings.has((name, start)) }

@@ -47,6 +47,15 @@ test "a report is kept unless the coordinator strikes it" {
   expect may_strike == (role == coordinator_role)
 }
 
+test "a new entrant is never a no-show" {
+  is_no_show = each(true, false)
+  may_enter = is_allowed(coordinator_role, state => {
+    state.walkers.insert(("hills", 2), Walker { ..seen([]), is_no_show })
+  })
+
+  expect may_enter == not is_no_show
+}
+
 // Returns whether the start may close at minute 20, with a phone that was last heard at this one.
 fn may_close_start(walk: Str, checkpoint: Checkpoint, heard: Int) -> Bool {
   is_allowed(coordinator_role, state => {
