@@ -37,6 +37,12 @@ pub fn Walker.unnamed(take self) -> Walker {
   Walker { ..self, entry: if @entry is none { none } else { Entry { name: "?" } } }
 }
 
+// A no-show mark on a badge that was nobody's says nothing about the person who's now given it.
+pub fn Walker.enter(edit self, take entry: Entry) {
+  if @entry is none { @is_no_show = false }
+  @entry = entry
+}
+
 pub fn Walker.has(self, report: Report) -> Bool {
   match report {
     :seen(sighting) => @sightings.has(sighting)

@@ -29,7 +29,7 @@ fn register(coordinator: Coordinator, request: Request, walk: Str, body: Registr
         fail error.conflict("badge {badge} is someone else's", code: "badge_taken")
       }
 
-      walker.entry = entry
+      walker.enter(entry)
       state.walkers.put((walk, badge), walker)
     }
 
@@ -48,7 +48,7 @@ fn correct(
 ) -> Response {
   database.write(request, coordinator, (state, _) => {
     var walker = error.found(state.walkers.get((walk, badge)))
-    walker.entry = Entry { name: body.name, phone: body.phone }
+    walker.enter(Entry { name: body.name, phone: body.phone })
     state.walkers.put((walk, badge), walker)
     http.empty(204)
   })
