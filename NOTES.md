@@ -2,12 +2,30 @@
 
 ## Open questions
 SPEC.md leaves these open. Each says what the service does for now.
+- **Should a refused sighting hold up closing?** For now it doesn't, so **rule 2 covers only the reports
+  that were accepted.** A phone whose clock is 3 minutes fast has its scans refused, and only it is
+  told. If one was of a no-show, an unregistered badge or someone who had withdrawn, every checkpoint
+  can close with them on the route. The phone's next empty upload also counts as heard, so its
+  checkpoint isn't flagged. The alternative is to keep refusals, and hold the checkpoints from there
+  on open until the coordinator has dealt with each.
 - **Which half of rule 5 gives way at a limit?** A walk has room for 20,000 badges, and a badge for 200
   reports. Past that, either a report that was accepted has to go, or the order of uploads decides
   which is refused. For now what was accepted stays, so **the first half of rule 5 doesn't hold there.**
-  Only the phone is told of the refusal, and it still counts as heard. So a checkpoint can be cleared
-  ahead of someone whose sighting was refused. At a full badge, the coordinator can strike a report,
-  and the phone can send again. A full walk stays full. Keeping both halves means having no limits.
+  Such a refusal holds up no closing either, and its upload counts as heard. At a full badge, the
+  coordinator can strike a report, and the phone can send again. A full walk stays full. Keeping both
+  halves means having no limits.
+- **May a marshal withdraw a walker who is somewhere else?** Yes, any badge in their walk, and nothing
+  records who did. So a mistyped badge takes someone off the overdue list and lets the finish close.
+  The alternative is to record where each withdrawal was made, and doubt one that's off the walker's way.
+- **Must the start's phones upload just before it closes?** No, only within the offline time. A scan of
+  a no-show or an unregistered badge may still be on one, and the checkpoints that closed meanwhile are
+  `needed_again` only once it's uploaded.
+- **Does reopening the start reopen the rest?** No. They stay `closed`, and closing one again succeeds,
+  until someone new is registered or seen.
+- **Can a no-show's badge go to someone else?** Changing its entry counts as a correction, so the mark
+  stays, and nobody waits for the new wearer until they're seen or the coordinator lifts it.
+- **Is an entrant who was never seen ever overdue?** No. So if the start misses someone who is then hurt
+  on the first stretch, they only show as `not_started`, and keep every checkpoint open.
 - **Does "could still reach it" include turning back?** No. A checkpoint waits for those who could
   reach it by walking on. So it can close while a walker who passed it is overdue further along.
 - **Must a walker say which loop they are on?** No. After a fork they could be on any branch until
@@ -24,7 +42,7 @@ SPEC.md leaves these open. Each says what the service does for now.
 4. Nobody who has gone quiet is left off the overdue list, and an offline checkpoint is flagged
    beside them.
 5. An upload that's late, repeated or out of order gives the same picture as one that's on time, and
-   a report that was accepted is never lost. (See the first open question.)
+   a report that was accepted is never lost. (See the first two open questions.)
 6. A marshal acts only for their own checkpoint. Only the coordinator sees names and phone numbers.
 
 ## Other rules
@@ -37,9 +55,10 @@ SPEC.md leaves these open. Each says what the service does for now.
 - A withdrawal stands until there's a sighting with a later time. It isn't a sighting itself.
 - An entrant who hasn't been seen is `not_started`. They're never overdue, but every checkpoint waits
   for them until the coordinator marks them as a no-show. Any report overrides that mark, and someone
-  who has been reported can't be given it.
+  who has been reported can't be given it. A mark on a badge that's nobody's is dropped when the badge
+  is registered.
 - A sighting is only settled by one that's both later and further along. If sightings conflict, the
-  checkpoints ahead of each of them wait.
+  checkpoints ahead of each of them wait, but arrivals and the alarm go by the latest alone.
 - A scan is listed as missed only if every way between the walker's sightings passes that checkpoint.
 
 **Closing**
@@ -54,12 +73,14 @@ SPEC.md leaves these open. Each says what the service does for now.
 - A walker's expected time is the usual time, scaled by their own times against the usual ones, with
   15 minutes added to both. It's always between a quarter of the planned time and three times it.
 - A time under a quarter of the planned time is ignored. So is one that's nearer to the time of another
-  way between the same checkpoints, if either way is at least half as long again as the other.
+  way between the same checkpoints, if either way is at least half as long again as the other. Ways
+  that differ by under 1% of the stretch's length may count as one.
 - A walker may be past a checkpoint unseen once three quarters of their expected time to it has gone.
 
 **Uploads and setting up**
 - A report dated over 2 minutes ahead is refused, and its upload doesn't count as hearing from that
   phone. The rest of the upload is kept. An upload that's malformed is refused whole.
+- A report that was refused as too far ahead is accepted, with the same time, if it's sent late enough.
 - What the coordinator enters for a checkpoint doesn't bring it online.
 - A struck report stays struck if it's uploaded again. To put it back, enter it with another time.
 - Registering a badge under different details refuses the whole list.
