@@ -826,3 +826,63 @@ test "a marshal can't see, close or reopen another checkpoint" {
     expect mill.client.post("{stranger.path}/reopen", "").status() == 403
   })
 }
+
+// Runs a scene on README.md's route, with a phone at each checkpoint that has just been heard.
+//
+// start ─2 km─ mill ─4 km─ ridge ─3 km─ finish
+//                └─────────2 km──────────┘
+fn with_phones(badges: [Int], scene: fn([Marshal; 4])) {
+  with_server(() => {
+    short_plan = """
+      \{"name":"hills","checkpoints":["start","mill","ridge","finish"],"stretches":[
+        \{"from":"start","to":"mill","meters":2000},\{"from":"mill","to":"finish","meters":2000},
+        \{"from":"mill","to":"ridge","meters":4000},\{"from":"ridge","to":"finish","meters":3000}]}
+      """
+    expect coordinator().post("/walks", short_plan).status() == 201
+    expect register(badges).status() == 204
+
+    phones = [marshal_at("start"), marshal_at("mill"), marshal_at("ridge"), marshal_at("finish")]
+    for phone in phones { phone.check_in() }
+    scene(phones)
+  })
+}
+
+fn Marshal.check_in(self) {
+  expect @client.post("{@path}/reports", "\{}").status() == 200
+}
+
+// Uploads sightings that are all refused for being dated too far ahead.
+fn Marshal.scan_early(self, badges: [Int], at: Moment) {
+  expect @report("sightings", badges, at).int_at("refused.size") == badges.size
+}
+
+test "a no-show whose scan was refused keeps every checkpoint open, even after a restart" {
+  with_phones([7], phones => {
+    (gate, early) = (phones[0], Clock.now() + 10m)
+    expect set_no_show(7, true).status() == 204
+    gate.scan_early([7], early)
+    gate.check_in()
+    kill()
+    start([])
+
+    for phone in phones {
+      refused = phone.close()
+      expect refused.status() == 409 and refused.text_at("error") == "scan_was_refused"
+    }
+
+    view = gate.look()
+    expect view.text_at("standing") == "open" and view.text_at("open_because") == "scan_was_refused"
+    expect online_checkpoints("hills") == ["mill", "ridge", "finish"] and counts() == [0, 0, 0, 0]
+  })
+}
+
+test "a refused scan makes closed checkpoints needed again, from there on" {
+  with_phones([], phones => {
+    for phone in phones { expect phone.close().status() == 204 }
+    phones[2].scan_early([9], Clock.now() + 10m)
+    expect phones.map(phone => phone.look().text_at("standing"))
+      == ["closed", "closed", "needed_again", "needed_again"]
+    expect phones.map(phone => phone.look().int_at("still_to_come")) == [0, 0, 0, 0]
+    expect phones.map(phone => phone.close().status()) == [204, 204, 409, 409]
+  })
+}
