@@ -1,4 +1,6 @@
 // Taking sightings and withdrawals.
+part proofs/refusals
+
 import error
 import json { Json }
 import server/http { Request, Response, SignedIn }
@@ -8,6 +10,7 @@ import ../access { Coordinator }
 import ../route { Checkpoint }
 import ../state { database, State }
 import ../walker { Badge, Report, Sighting }
+import ../ways { is_way }
 
 // How far a phone's clock may be ahead. A report from the future would put off a walker's alarm.
 const clock_tolerance = 2m
