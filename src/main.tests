@@ -338,9 +338,13 @@ test "a badge's 200th report is the first to come, and the other gets in once th
     )
     expect counts() == if kept == 0 { [1, 0, 1, 0] } else { [1, 0, 0, 1] }
 
+    // A refused sighting stands, and a refused withdrawal doesn't.
+    expect online_checkpoints("hills") == if kept == 0 { ["start"] } else { ["start", "mill"] }
+
     expect strike_sighting(1, "start", now - 1h).status() == 204
     (phone, list, at) = phones[1 - kept]
     expect phone.report(list, [1], at).int_at("recorded") == 1
+    expect online_checkpoints("hills") == ["start", "mill"]
     page = coordinator().get("/walks/hills/walkers/1")
     expect page.int_at("sightings.size") == 199 and page.int_at("withdrawals.size") == 1
     expect counts() == [1, 0, 0, 1] and page.text_at("sightings.198.checkpoint") == "mill"
@@ -363,6 +367,7 @@ test "a walk's 20,000th badge is the first to come, and a full walk still takes 
     )
     expect listed("status=out") == if kept == 0 { [30_000] } else { List<Int>() }
     expect listed("status=finished") == if kept == 1 { [30_001] } else { List<Int>() }
+    expect online_checkpoints("hills") == [if kept == 0 { "mill" } else { "finish" }]
 
     mixed = phones[0].report("sightings", [40_000, 19_999], now)
     expect mixed.int_at("recorded") == 1 and mixed.int_at("refused.0.badge") == 40_000

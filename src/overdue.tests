@@ -42,7 +42,7 @@ test "the checkpoints that are flagged are those offline at their last sighting 
     Phone { walk: "hills", checkpoint, label: "phone", key_hash: "", last_heard }
   })
 
-  picture = Picture(hills(), [walker], phones, [finish], minute(200))
+  picture = Picture(hills(), [walker], phones, [finish], [], minute(200))
   expect picture.offline == [mill, ridge, tarn, finish]
   expect alarm(walker, picture, Pace(hills(), []))?.offline == [ridge, tarn, finish]
 }

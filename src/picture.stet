@@ -11,6 +11,7 @@ pub type Picture {
   pub readonly timing: Timing,
   pub readonly walkers: List<Walker>,  // `State.picture` leaves out their names and phone numbers.
   pub readonly closed: List<Checkpoint>,
+  pub readonly refused: List<Checkpoint>,  // A refused scan stands against each of these.
   pub readonly silent: List<Checkpoint>,   // These have a phone that hasn't been heard lately.
   pub readonly offline: List<Checkpoint>,  // A walker could pass these without it being reported.
   pub readonly now: Moment,
@@ -25,10 +26,12 @@ pub fn Picture.new(
   take walkers: List<Walker>,
   phones: [Phone],
   take closed: List<Checkpoint>,
+  take refused: List<Checkpoint>,
   now: Moment,
 ) -> Picture {
   claim result.ways.route == walk.route and result.walkers == old walkers
-  claim result.timing == walk.timing and result.closed == old closed and result.now == now
+  claim result.timing == walk.timing and result.now == now
+  claim result.closed == old closed and result.refused == old refused
   claim every phone in phones {
     if phone.checkpoint < walk.route.names.size and not result.offline.has(phone.checkpoint) {
       phone.last_heard is some(heard) and now - heard <= 1m * walk.timing.offline_minutes
@@ -47,6 +50,7 @@ pub fn Picture.new(
     result.offline.has(checkpoint)
       == (checkpoint < walk.route.names.size
         and (result.closed.has(checkpoint)
+          or result.refused.has(checkpoint)
           or result.silent.has(checkpoint)
           or every phone in phones { phone.checkpoint != checkpoint }))
   }
@@ -65,11 +69,12 @@ pub fn Picture.new(
 
   offline = walk.route.checkpoints().filter(checkpoint => {
     closed.has(checkpoint)
+      or refused.has(checkpoint)
       or silent.has(checkpoint)
       or not phones.any(phone => phone.checkpoint == checkpoint)
   })
 
-  Picture { ways, timing: walk.timing, walkers, closed, silent, offline, now, to_come }
+  Picture { ways, timing: walk.timing, walkers, closed, refused, silent, offline, now, to_come }
 }
 
 pub fn Picture.walk(self) -> Walk {
@@ -78,8 +83,14 @@ pub fn Picture.walk(self) -> Walk {
   Walk { route: @ways.route, timing: @timing }
 }
 
+// Returns whether a refused scan stands at this checkpoint, or at one that leads to it.
+pub fn Picture.is_held(self, checkpoint: Checkpoint) -> Bool {
+  @refused.any(origin => @ways.is_or_leads_to(origin, checkpoint))
+}
+
 pub table Obstacle | reason: Literal {
   walkers_to_come  | "someone who could still reach this checkpoint is unaccounted for"
+  scan_was_refused | "a scan was refused here, or at a checkpoint that leads here"
   start_is_open    | "more walkers could set out until the start has closed"
   phone_is_silent  | "a phone at the start may be holding scans of walkers who have set out"
 }
@@ -88,15 +99,14 @@ pub table Obstacle | reason: Literal {
 pub fn Picture.obstacle(self, checkpoint: Checkpoint) -> Obstacle? {
   claim (result == :walkers_to_come)
     == @walkers.any(walker => is_to_come(walker, @ways.route, checkpoint))
-  claim if checkpoint != start and @to_come[checkpoint] == 0 {
-    (result is none) == @closed.has(start)
-  }
-
-  claim if checkpoint == start and @to_come[start] == 0 {
-    (result is none) == not @silent.has(start)
+  claim (result == :scan_was_refused) == (@to_come[checkpoint] == 0 and @is_held(checkpoint))
+  claim if @to_come[checkpoint] == 0 and not @is_held(checkpoint) {
+    (result is none)
+      == if checkpoint == start { not @silent.has(start) } else { @closed.has(start) }
   }
 
   if @to_come[checkpoint] > 0 { return :walkers_to_come }
+  if @is_held(checkpoint) { return :scan_was_refused }
   if checkpoint == start {
     return if @silent.has(start) { :phone_is_silent } else { none }
   }
@@ -104,22 +114,25 @@ pub fn Picture.obstacle(self, checkpoint: Checkpoint) -> Obstacle? {
   if @closed.has(start) { none } else { :start_is_open }
 }
 
-// A closed checkpoint is `needed_again` if a later report shows that someone could still reach it.
+// A closed checkpoint is `needed_again` if a later report, even one that was refused, shows that
+// someone could still reach it.
 pub type Standing = open | may_close | closed | needed_again
 
 pub fn Picture.standing(self, checkpoint: Checkpoint) -> Standing {
   claim if result is :may_close | :closed {
-    every walker in @walkers { not is_to_come(walker, @ways.route, checkpoint) }
+    not @is_held(checkpoint)
+      and every walker in @walkers { not is_to_come(walker, @ways.route, checkpoint) }
   }
 
   claim (result is :closed | :needed_again) == @closed.has(checkpoint)
   claim (result is :may_close)
     == (not @closed.has(checkpoint)
       and @to_come[checkpoint] == 0
+      and not @is_held(checkpoint)
       and if checkpoint == start { not @silent.has(start) } else { @closed.has(start) })
 
   if @closed.has(checkpoint) {
-    if @to_come[checkpoint] == 0 { :closed } else { :needed_again }
+    if @to_come[checkpoint] == 0 and not @is_held(checkpoint) { :closed } else { :needed_again }
   } else {
     if @obstacle(checkpoint) is none { :may_close } else { :open }
   }

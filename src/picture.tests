@@ -45,7 +45,7 @@ test "no checkpoint is cleared ahead of anyone, whichever scans are missing" (
     }
   }
 
-  picture = Picture(walk, [walker], [], [start], minute(clock + 24 * 60))
+  picture = Picture(walk, [walker], [], [start], [], minute(clock + 24 * 60))
   for ahead in path[passed.size..] { expect picture.standing(ahead) == :open }
   expect missed_scans(walker, picture.ways).all(missed => passed.has(missed))
   if passed.size < path.size and walker.has_started() {
@@ -69,7 +69,7 @@ fn picture_of(walk: Walk, scans: [Scan]) -> Picture {
     _ = walkers[scan.badge].record(report)
   }
 
-  Picture(walk, walkers, [], [], minute(160))
+  Picture(walk, walkers, [], [], [], minute(160))
 }
 
 test "late and repeated uploads give the same picture" (

@@ -44,7 +44,7 @@ pub fn withdrew(take walker: Walker, n: Int) -> Walker {
 
 // Returns the hills at this minute, with no phones and nothing closed.
 pub fn picture_at(n: Int, take walkers: List<Walker>) -> Picture {
-  Picture(hills(), walkers, [], [], minute(n))
+  Picture(hills(), walkers, [], [], [], minute(n))
 }
 
 const names: List<Name> = ["a", "b", "c", "d", "e", "f"]

@@ -6,9 +6,11 @@ import server/saved_state { Tx }
 import server/store
 import ./phone { Phone }
 import ./picture { Picture }
+import ./refusals { Refusals }
 import ./route { Checkpoint, start }
 import ./walk { Walk }
-import ./walker { Badge, Walker }
+import ./walker { Badge, Sighting, Walker }
+import ./ways { is_at_or_beyond }
 import ./whereabouts { is_to_come }
 
 pub const max_walkers = 20_000  // in one walk
@@ -29,6 +31,7 @@ pub type State {
   pub walks: store.Table<Text, Walk> = store.Table(),  // by name
   pub walkers: store.Table<(Text, Int), Walker> = store.Table(),  // by walk and badge
   pub phones: store.Table<Text, Phone, store.InMemory, PhoneIndexes> = store.Table(),  // by id
+  pub refusals: store.Table<(Text, Int), Refusals> = store.Table(),  // by walk and checkpoint
 
   // When each checkpoint closed, by walk and position. It's private, so only `close` adds to it.
   closings: store.Table<(Text, Int), Moment> = store.Table(),
@@ -58,9 +61,16 @@ pub spec fn State.is_closed(self, name: Str, checkpoint: Checkpoint) -> Bool {
   @closings.row((name, checkpoint)) is not none
 }
 
+// A refused scan stands against the checkpoint.
+pub spec fn State.has_refusal(self, name: Str, checkpoint: Checkpoint) -> Bool {
+  @refusals.row((name, checkpoint)) is some(refusals)
+    and (refusals.listed != [] or refusals.has_more)
+}
+
 // What "offline" means, in terms of the stored rows.
 pub spec fn State.is_offline(self, name: Str, checkpoint: Checkpoint, now: Moment) -> Bool {
   @is_closed(name, checkpoint)
+    or @has_refusal(name, checkpoint)
     or not @has_phone(name, checkpoint)
     or @has_silent_phone(name, checkpoint, now)
 }
@@ -72,6 +82,20 @@ pub spec fn State.awaits_nobody(self, name: Str, checkpoint: Checkpoint) -> Bool
       not is_to_come(walker, walk.route, checkpoint)
     }
   }
+}
+
+// No refused scan stands at the checkpoint, or at one that leads to it.
+pub spec fn State.awaits_no_scan(self, name: Str, checkpoint: Checkpoint) -> Bool {
+  @walks.row(name) is some(walk) and every origin: Checkpoint {
+    if origin < walk.route.names.size
+        and is_at_or_beyond(walk.route.stretches, origin, checkpoint) {
+      not @has_refusal(name, origin)
+    }
+  }
+}
+
+pub spec fn State.awaits_nothing(self, name: Str, checkpoint: Checkpoint) -> Bool {
+  @awaits_nobody(name, checkpoint) and @awaits_no_scan(name, checkpoint)
 }
 
 // Nobody else can set out, or has done so on a phone that's gone silent. The start waits for its
@@ -105,6 +129,10 @@ pub fn State.walkers_in(self, name: Str) -> List<Walker> {
 
   @walkers.keys_in(:under(name))
     .map(key => (@walkers.get(key) else panic("its key was just listed")).unnamed())
+}
+
+pub fn State.refusals_at(self, walk: Str, checkpoint: Checkpoint) -> Refusals {
+  @refusals.get((walk, checkpoint)) else Refusals {}
 }
 
 // Fails with 404 if there's no such walk.
@@ -141,17 +169,26 @@ pub fn State.picture(self, name: Str, now: Moment) -> Picture {
     }
   }
 
+  claim if succeeds {
+    every checkpoint: Checkpoint {
+      result.refused.has(checkpoint)
+        == (checkpoint < result.ways.route.names.size and @has_refusal(name, checkpoint))
+    }
+  }
+
   walk = error.found(@walks.get(name))
   walkers = @walkers_in(name)
   phones = @phones.all_with_key(it => it.walk, name).values()
   closed = walk.route.checkpoints().filter(checkpoint => @closings.has((name, checkpoint)))
-  Picture(walk, walkers, phones, closed, now)
+  refused =
+    walk.route.checkpoints().filter(checkpoint => not @refusals_at(name, checkpoint).is_empty())
+  Picture(walk, walkers, phones, closed, refused, now)
 }
 
 // Fails with 409 unless the checkpoint is cleared to close.
 pub fn State.close(edit self, name: Str, checkpoint: Checkpoint, now: Moment) {
   claim if succeeds {
-    @awaits_nobody(name, checkpoint) and @is_closed(name, checkpoint)
+    @awaits_nothing(name, checkpoint) and @is_closed(name, checkpoint)
   }
 
   claim if succeeds and not (old self).is_closed(name, checkpoint) {
@@ -159,7 +196,7 @@ pub fn State.close(edit self, name: Str, checkpoint: Checkpoint, now: Moment) {
   }
 
   // Nothing else holds it up.
-  claim if (old self).awaits_nobody(name, checkpoint)
+  claim if (old self).awaits_nothing(name, checkpoint)
       and (old self).knows_its_starters(name, checkpoint, now) {
     succeeds
   }
@@ -184,9 +221,10 @@ pub fn State.walker_or_new(self, walk: Str, badge: Badge) -> Walker? {
 }
 
 // Returns whether a change is one that this phone may make. It may add reports to its own walk,
-// with sightings only at its own checkpoint, close or reopen that checkpoint, and be heard from.
+// with sightings and refusals only at its own checkpoint, close or reopen that checkpoint, and be
+// heard from.
 fn is_own_work(before: State, after: State, id: Str) -> Bool {
-  State { walks, walkers, phones, closings } = after
+  State { walks, walkers, phones, refusals, closings } = after
   own = before.phones.get(id) else return false
 
   only_reports = walkers.all_changes(before.walkers, ((name, _), was, now) => {
@@ -206,6 +244,10 @@ fn is_own_work(before: State, after: State, id: Str) -> Bool {
   only_reports
     and only_contact
     and walks.all_changes(before.walks, (_, _, _) => false)
+    and refusals.all_changes(
+      before.refusals,
+      ((name, checkpoint), _, _) => name == own.walk and checkpoint == own.checkpoint,
+    )
     and closings.all_changes(
       before.closings,
       ((name, checkpoint), _, _) => name == own.walk and checkpoint == own.checkpoint,
@@ -222,7 +264,7 @@ pub State is saved_state.Stored {
 
   fn rules(before: State, after: State, edit tx: Tx) {
     // A new table won't compile until it's listed here.
-    State { walks, walkers, phones, closings } = after
+    State { walks, walkers, phones, refusals, closings } = after
 
     // Other rows name a checkpoint by its position in the route.
     walks_are_fixed = walks.all_old_rows(before.walks, _ => false)
@@ -242,6 +284,22 @@ pub State is saved_state.Stored {
     kept_reports_are_kept =
       tx.keeps_rule("a report is kept unless the coordinator strikes it", reports_are_kept)
     proved require kept_reports_are_kept
+
+    refusals_stand = refusals.all_changes(before.refusals, ((name, checkpoint), was, now) => {
+      (earlier, later) = (was else return true, now else Refusals {})
+      (later.has_more or not earlier.has_more) and earlier.listed.all(refusal => {
+        later.lists(refusal.badge, refusal.at)
+          or (walkers.get((name, refusal.badge)) is some(walker)
+            and Checkpoint.of(checkpoint) is some(here)
+            and walker.has_taken(:seen(Sighting { checkpoint: here, at: refusal.at })))
+      })
+    })
+
+    kept_refusals_stand = tx.keeps_rule(
+      "a refused scan stands until it's accepted or the coordinator dismisses it",
+      tx.role >= coordinator_role or refusals_stand,
+    )
+    proved require kept_refusals_stand
 
     entrants_are_expected = walkers.all_changes(before.walkers, (_, was, now) => {
       later = now else return true

@@ -1,5 +1,6 @@
 // These tests break each rule in `State.rules` on purpose. The routes never do, so nothing else
 // would notice if a rule were weakened or removed.
+import ./refusals { Refusal }
 import ./route { start }
 import ./samples { hills, mill, minute, ridge, seen, withdrew }
 import ./walker { Entry, Sighting }
@@ -7,7 +8,7 @@ import ./walker { Entry, Sighting }
 const key = ("hills", 1)
 
 // Returns whether the rules allow this edit to a walk whose one walker started and then withdrew.
-// The caller's phone is at the mill.
+// The caller's phone is at the mill, where their scan was refused, along with too many to list.
 fn is_allowed(role: Int, make_edit: fn(edit State)) -> Bool {
   var before = State {}
   before.walks.insert("hills", hills())
@@ -17,6 +18,11 @@ fn is_allowed(role: Int, make_edit: fn(edit State)) -> Bool {
     checkpoint: mill,
     label: "Cy",
     key_hash: "cy",
+  })
+
+  before.refusals.insert(("hills", mill), Refusals {
+    listed: [Refusal { badge: 1, at: minute(25), reason: :in_future }],
+    has_more: true,
   })
 
   var after = copy before, tx = saved_state.fake_tx("someone", minute(20), role)
@@ -84,6 +90,23 @@ fn is_only_for_coordinator(make_edit: fn(edit State)) -> Bool {
   is_allowed(coordinator_role, make_edit) and not is_allowed(marshal_role, make_edit)
 }
 
+test "a refused scan stands until it's accepted or the coordinator dismisses it" {
+  expect is_only_for_coordinator(state => state.refusals.remove(("hills", mill)))
+  expect is_only_for_coordinator(state => {
+    _ = state.refusals.update(("hills", mill), refusals => { refusals.has_more = false })
+  })
+
+  (badge, n) = (each(1, 2), each(24, 25))
+  may_end = is_allowed(marshal_role, state => {
+    var walker = state.walkers.get(("hills", badge)) else Walker {}
+    walker.sightings.push(Sighting { checkpoint: mill, at: minute(n) })
+    state.walkers.put(("hills", badge), walker)
+    _ = state.refusals.update(("hills", mill), refusals => refusals.listed.clear())
+  })
+
+  expect may_end == (badge == 1 and n == 25)
+}
+
 test "a marshal acts only for their own checkpoint" {
   checkpoint = each(mill, ridge)
   sighting = Sighting { checkpoint, at: minute(15) }
@@ -107,6 +130,10 @@ test "a marshal acts only for their own checkpoint" {
   })
 
   expect is_only_for_coordinator(state => state.closings.put(("hills", start), minute(20)))
+  expect is_only_for_coordinator(state => state.refusals.put(("hills", ridge), Refusals {
+    has_more: true,
+  }))
+
   expect is_only_for_coordinator(state => state.phones.remove("someone"))
   expect is_only_for_coordinator(state => {
     _ = state.phones.update("someone", phone => { phone.checkpoint = ridge })

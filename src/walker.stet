@@ -50,6 +50,9 @@ pub fn Walker.has(self, report: Report) -> Bool {
   }
 }
 
+// Returns whether the report was accepted, even if it has since been struck.
+pub fn Walker.has_taken(self, report: Report) -> Bool { @has(report) or @struck.has(report) }
+
 // Returns whether each report that an earlier version had is still here, or has been struck.
 pub fn Walker.accounts_for(self, earlier: Walker) -> Bool {
   earlier.sightings.all(sighting => @sightings.has(sighting) or @struck.has(:seen(sighting)))
@@ -67,7 +70,7 @@ pub fn Walker.record(edit self, report: Report) -> Receipt {
     if other != report { @has(other) == (old self).has(other) }
   }
 
-  if @has(report) or @struck.has(report) { return :repeated }
+  if @has_taken(report) { return :repeated }
   if @sightings.size + @withdrawals.size >= max_reports { return :too_many_reports }
   match report {
     :seen(sighting) => @sightings.push(sighting)

@@ -11,6 +11,11 @@ pub spec fn is_way(stretches: [Stretch], from: Checkpoint, to: Checkpoint) -> Bo
   }
 }
 
+// `to` is `from` itself, or can be reached from it.
+pub spec fn is_at_or_beyond(stretches: [Stretch], from: Checkpoint, to: Checkpoint) -> Bool {
+  from == to or is_way(stretches, from, to)
+}
+
 // A route, with the answer for each pair of checkpoints worked out in advance.
 pub type Ways { pub readonly route: Route, onward: [[Bool; max_checkpoints]; max_checkpoints] }
   claim every from: Checkpoint, to: Checkpoint {
@@ -45,6 +50,12 @@ pub fn Ways.leads(self, from: Checkpoint, to: Checkpoint) -> Bool {
   claim result == is_way(@route.stretches, from, to)
 
   @onward[from][to]
+}
+
+pub fn Ways.is_or_leads_to(self, from: Checkpoint, to: Checkpoint) -> Bool {
+  claim result == is_at_or_beyond(@route.stretches, from, to)
+
+  from == to or @leads(from, to)
 }
 
 // Returns whether every way from `from` to `to` goes through `middle`. It does if it's on one of

@@ -60,11 +60,11 @@ pub fn look_at(state: State, walk: Str, here: Checkpoint, now: Moment) -> Checkp
   claim if succeeds { result.is_offline == state.is_offline(walk, here, now) }
   claim if succeeds {
     match result.standing {
-      :may_close => state.awaits_nobody(walk, here) and state.knows_its_starters(walk, here, now)
-      :closed => state.awaits_nobody(walk, here) and state.is_closed(walk, here)
-      :needed_again => not state.awaits_nobody(walk, here) and state.is_closed(walk, here)
+      :may_close => state.awaits_nothing(walk, here) and state.knows_its_starters(walk, here, now)
+      :closed => state.awaits_nothing(walk, here) and state.is_closed(walk, here)
+      :needed_again => not state.awaits_nothing(walk, here) and state.is_closed(walk, here)
       :open => not state.is_closed(walk, here)
-        and not (state.awaits_nobody(walk, here) and state.knows_its_starters(walk, here, now))
+        and not (state.awaits_nothing(walk, here) and state.knows_its_starters(walk, here, now))
     }
   }
 

@@ -7,6 +7,7 @@ import server/http { Request, Response, SignedIn }
 import server/verbs { Verbs }
 import ../access
 import ../access { Coordinator }
+import ../refusals { Reason, Refusal }
 import ../route { Checkpoint }
 import ../state { database, State }
 import ../walker { Badge, Report, Sighting }
@@ -20,7 +21,7 @@ pub fn add_routes(edit router: http.Router<Text>) {
   router.write("POST /walks/:walk/walkers/:badge/withdrawals", withdraw)
 }
 
-pub type Outcome = recorded | repeated | in_future | too_many_walkers | too_many_reports
+pub type Outcome = recorded | repeated | refused(Reason)
 
 // The report is stored, or was and has been struck.
 pub spec fn is_kept(state: State, walk: Str, badge: Badge, report: Report) -> Bool {
@@ -36,40 +37,55 @@ pub spec fn is_full(state: State, walk: Str, badge: Badge) -> Bool {
   }
 }
 
-pub fn save(edit state: State, walk: Str, badge: Badge, report: Report, now: Moment) -> Outcome {
+fn try_to_keep(edit state: State, walk: Str, badge: Badge, report: Report, now: Moment) -> Outcome {
   claim if result is :recorded | :repeated { is_kept(state, walk, badge, report) }
   claim every other_badge: Badge, other: Report {
     if is_kept(old state, walk, other_badge, other) { is_kept(state, walk, other_badge, other) }
   }
 
-  claim (result is :in_future) == (report.at() > now + 2m)
-  claim if result is :too_many_walkers | :too_many_reports {
+  claim (result is :refused(:in_future)) == (report.at() > now + 2m)
+  claim if result is :refused(:too_many_walkers | :too_many_reports) {
     is_full(state, walk, badge)
       and not is_kept(state, walk, badge, report)
-      and (result is :too_many_walkers) == (state.walkers.row((walk, badge)) is none)
+      and (result is :refused(:too_many_walkers)) == (state.walkers.row((walk, badge)) is none)
   }
 
   claim every other_badge: Badge {
     if is_full(old state, walk, other_badge) { is_full(state, walk, other_badge) }
   }
 
-  if report.at() > now + clock_tolerance { return :in_future }
-  var walker = state.walker_or_new(walk, badge) else return :too_many_walkers
+  if report.at() > now + clock_tolerance { return :refused(:in_future) }
+  var walker = state.walker_or_new(walk, badge) else return :refused(:too_many_walkers)
   match walker.record(report) {
     :recorded => {
       state.walkers.put((walk, badge), walker)
       :recorded
     }
     :repeated => :repeated
-    :too_many_reports => :too_many_reports
+    :too_many_reports => :refused(:too_many_reports)
   }
+}
+
+// A sighting that's refused stands against its checkpoint. A withdrawal needn't, since without it
+// the walker is still waited for.
+pub fn save(edit state: State, walk: Str, badge: Badge, report: Report, now: Moment) -> Outcome {
+  outcome = try_to_keep(edit state, walk, badge, report, now)
+  :seen(Sighting { checkpoint, at }) = report else return outcome
+  if outcome is :refused(reason) {
+    var refusals = state.refusals_at(walk, checkpoint)
+    refusals.add(Refusal { badge, at, reason })
+    state.refusals.put((walk, checkpoint), refusals)
+  } else {
+    _ = state.refusals.update((walk, checkpoint), refusals => refusals.remove(badge, at))
+  }
+
+  outcome
 }
 
 data Scan { badge: Badge, at: Moment }
 type Scans = List<Scan> where it.size <= 1000, "must have at most 1000 reports"
 data Upload is Json { sightings: Scans = [], withdrawals: Scans = [] }
 
-data Refusal { badge: Badge, at: Moment, reason: Outcome }
 data Uploaded is Json { recorded: Int = 0, repeated: Int = 0, refused: List<Refusal> = [] }
 
 spec fn Uploaded.refuses(self, badge: Badge, at: Moment) -> Bool {
@@ -113,7 +129,7 @@ fn save_upload(
     match save(edit state, walk, badge, report, now) {
       :recorded => reply.recorded += 1
       :repeated => reply.repeated += 1
-      reason => reply.refused.push(Refusal { badge, at: report.at(), reason })
+      :refused(reason) => reply.refused.push(Refusal { badge, at: report.at(), reason })
     }
   }
 
@@ -155,7 +171,7 @@ fn withdraw(
     _ = error.found(state.walkers.get((walk, badge)))
     match save(edit state, walk, badge, :withdrew(body.at), tx.now) {
       :recorded | :repeated => http.empty(204)
-      reason => fail error.conflict(code: "{reason}")
+      :refused(reason) => fail error.conflict(code: "{reason}")
     }
   })
 }
