@@ -14,6 +14,7 @@ import ./api/checkpoints
 import ./api/corrections
 import ./api/entries
 import ./api/phones
+import ./api/refusals
 import ./api/reports
 import ./api/walkers
 import ./api/walks
@@ -25,6 +26,7 @@ fn add_routes(edit router: http.Router<Text>) {
   entries.add_routes(edit router)
   phones.add_routes(edit router)
   reports.add_routes(edit router)
+  refusals.add_routes(edit router)
   corrections.add_routes(edit router)
 
   // These work out a whole walk, which for the largest takes a second or two. Under the usual limit

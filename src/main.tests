@@ -132,8 +132,12 @@ fn with_walk(badges: [Int], scene: fn()) {
 
 // Uploads a list of "sightings" or "withdrawals", all at one time.
 fn Marshal.report(self, list: Str, badges: [Int], at: Moment) -> Reply {
+  @client.post("{@path}/reports", scans_json(list, badges, at))
+}
+
+fn scans_json(list: Str, badges: [Int], at: Moment) -> Text {
   scans = badges.map(badge => json.object().put("badge", badge).put("at", at).finish())
-  @client.post("{@path}/reports", "\{\"{list}\":[{scans.join(",")}]}")
+  "\{\"{list}\":[{scans.join(",")}]}"
 }
 
 fn Marshal.scan(self, badges: [Int], ago: Duration = 0s) {
@@ -340,6 +344,9 @@ test "a badge's 200th report is the first to come, and the other gets in once th
 
     // A refused sighting stands, and a refused withdrawal doesn't.
     expect online_checkpoints("hills") == if kept == 0 { ["start"] } else { ["start", "mill"] }
+    if kept == 0 {
+      expect mill.refusals().text_at("refusals.0.reason") == "too_many_reports"
+    }
 
     expect strike_sighting(1, "start", now - 1h).status() == 204
     (phone, list, at) = phones[1 - kept]
@@ -797,6 +804,10 @@ fn set_up_walk(name: Str) -> Customer {
   _ = boss.put("{path}/walkers/2/no-show", `{"is_no_show":true}`)
   expect gate.close().status() == 204
 
+  early = Clock.now() + 1h
+  mill.scan_early([1, 2], early)
+  mill.dismiss([2], early)
+
   spare = issue_key("start", name)
   revoke = boss.new_request("DELETE", "{path}/phones/{spare.text_at("id")}", "")
   Customer {
@@ -809,6 +820,8 @@ fn set_up_walk(name: Str) -> Customer {
       "/walks/:walk/phones/*",
       "/walks/:walk/walkers/*",
       "/walks/:walk/checkpoints/:checkpoint/phones",
+      "/walks/:walk/checkpoints/:checkpoint/refusals",
+      "/walks/:walk/checkpoints/:checkpoint/dismissals",
     ],
     leavers: [(as_user("{name}-spare").with_login(spare, token_at: "key"), revoke)],
   }
@@ -861,7 +874,19 @@ fn Marshal.scan_early(self, badges: [Int], at: Moment) {
   expect @report("sightings", badges, at).int_at("refused.size") == badges.size
 }
 
-test "a no-show whose scan was refused keeps every checkpoint open, even after a restart" {
+// The next three are what the coordinator does about this marshal's checkpoint.
+fn Marshal.refusals(self) -> Reply { coordinator().get("{@path}/refusals") }
+
+fn Marshal.refused_badges(self) -> List<Int> {
+  json.parse(@refusals().body).at("refusals").items().map(refusal => refusal.at("badge").int())
+}
+
+fn Marshal.dismiss(self, badges: [Int], at: Moment) {
+  expect coordinator().post("{@path}/dismissals", scans_json("sightings", badges, at)).status()
+    == 204
+}
+
+test "a no-show whose scan was refused keeps every checkpoint open, until it's dismissed" {
   with_phones([7], phones => {
     (gate, early) = (phones[0], Clock.now() + 10m)
     expect set_no_show(7, true).status() == 204
@@ -878,6 +903,16 @@ test "a no-show whose scan was refused keeps every checkpoint open, even after a
     view = gate.look()
     expect view.text_at("standing") == "open" and view.text_at("open_because") == "scan_was_refused"
     expect online_checkpoints("hills") == ["mill", "ridge", "finish"] and counts() == [0, 0, 0, 0]
+
+    refusal = json.object().put("badge", 7).put("at", early).put("reason", "in_future").finish()
+    expect gate.refusals().body == "\{\"refusals\":[{refusal}],\"has_more\":false}"
+    expect gate.client.get("{gate.path}/refusals").status() == 403
+    expect gate.client.post("{gate.path}/dismissals", scans_json("sightings", [7], early)).status()
+      == 403
+
+    gate.dismiss([7], early)
+    expect gate.look().json_at("is_offline") == "false"
+    for phone in phones { expect phone.close().status() == 204 }
   })
 }
 
@@ -889,5 +924,89 @@ test "a refused scan makes closed checkpoints needed again, from there on" {
       == ["closed", "closed", "needed_again", "needed_again"]
     expect phones.map(phone => phone.look().int_at("still_to_come")) == [0, 0, 0, 0]
     expect phones.map(phone => phone.close().status()) == [204, 204, 409, 409]
+  })
+}
+
+test "a refused scan is listed once, and ends when it's accepted" {
+  with_phones([], phones => {
+    (mill, early) = (phones[1], Clock.now() + 2m + 6s)
+    for _ in 0..2 { mill.scan_early([7], early) }
+    expect mill.refused_badges() == [7]
+
+    wait(10s)
+    expect mill.report("sightings", [7], early).int_at("recorded") == 1
+    expect mill.refused_badges() == [] and mill.look().json_at("is_offline") == "false"
+    expect listed("status=out") == [7]
+  })
+}
+
+test "a checkpoint lists 1,000 refusals, and any more stand until they're dismissed too" {
+  with_phones([], phones => {
+    (mill, early, thousand) = (phones[1], Clock.now() + 1h, List.filled_by(1000, n => n + 1))
+    expect phones[0].close().status() == 204
+    for _ in 0..2 { mill.scan_early(thousand, early) }
+    expect mill.refusals().json_at("has_more") == "false"
+
+    mill.scan_early([1001], early)
+    expect mill.refused_badges() == thousand and mill.refusals().json_at("has_more") == "true"
+
+    mill.dismiss(thousand, early)
+    expect coordinator().post("{mill.path}/dismissals", "\{}").status() == 204
+    expect mill.refused_badges() == [] and mill.close().status() == 409
+    expect coordinator().post("{mill.path}/dismissals", `{"more":true}`).status() == 204
+    expect mill.close().status() == 204
+  })
+}
+
+test "a scan that's refused again keeps its place, and shows the latest reason" {
+  with_phones([], phones => {
+    (mill, early) = (phones[1], Clock.now() + 3m)
+    for n in 0..200 { mill.scan([7], ago: 1m * n) }
+    mill.scan_early([7, 3], early)
+    wait(2m)
+    expect mill.report("sightings", [7], early).int_at("refused.size") == 1
+    expect mill.refused_badges() == [7, 3]
+    expect mill.refusals().text_at("refusals.0.reason") == "too_many_reports"
+  })
+}
+
+test "a refusal can be dismissed by the time that's shown for it" {
+  at = each(
+    "2027-03-01T12:30:00.123456789+01:00",
+    "9999-12-31T23:59:59Z",
+    "9999-12-31T23:59:59-23:59",
+  )
+  with_phones([], phones => {
+    mill = phones[1]
+    sent =
+      mill.client.post("{mill.path}/reports", "\{\"sightings\":[\{\"badge\":7,\"at\":\"{at}\"}]}")
+    expect sent.int_at("refused.size") == 1
+
+    shown = mill.refusals().json_at("refusals.0.at")
+    body = "\{\"sightings\":[\{\"badge\":7,\"at\":{shown}}]}"
+    expect coordinator().post("{mill.path}/dismissals", body).status() == 204
+    expect mill.refused_badges() == []
+  })
+}
+
+test "refusals that meet a dismissal and a closing all stand, whatever fails" {
+  with_phones([], phones => {
+    (mill, second, finish, early) = (phones[1], marshal_at("mill"), phones[3], Clock.now() + 24h)
+    expect phones[0].close().status() == 204
+    mill.scan_early([1], early)
+    replies = simulate(() => tasks.map_index(4, i => match i {
+      0 => coordinator().post("{mill.path}/dismissals", scans_json("sightings", [1], early))
+      1 => finish.close()
+      2 => mill.report("sightings", [2], early)
+      else => second.report("sightings", [3], early)
+    }))
+
+    standing = mill.refused_badges()
+    if replies[0].end is :status(204) { expect not standing.has(1) }
+    for badge in [2, 3] {
+      if replies[badge].end is :status(200) { expect standing.has(badge) }
+    }
+
+    expect (finish.look().text_at("standing") is "open" | "needed_again") == (standing != [])
   })
 }

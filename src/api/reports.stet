@@ -82,8 +82,8 @@ pub fn save(edit state: State, walk: Str, badge: Badge, report: Report, now: Mom
   outcome
 }
 
-data Scan { badge: Badge, at: Moment }
-type Scans = List<Scan> where it.size <= 1000, "must have at most 1000 reports"
+pub data Scan { badge: Badge, at: Moment }
+pub type Scans = List<Scan> where it.size <= 1000, "must have at most 1000 reports"
 data Upload is Json { sightings: Scans = [], withdrawals: Scans = [] }
 
 data Uploaded is Json { recorded: Int = 0, repeated: Int = 0, refused: List<Refusal> = [] }
