@@ -1010,3 +1010,56 @@ test "refusals that meet a dismissal and a closing all stand, whatever fails" {
     expect (finish.look().text_at("standing") is "open" | "needed_again") == (standing != [])
   })
 }
+
+// There are few badges and times, so steps often name the same scan. Both times are too far ahead
+// until the scene has waited.
+type Post = Int where 0 <= it < 4
+data Tried { post: Post, is_seven: Bool, is_later: Bool }
+type Step = by_phone(Tried) | by_radio(Tried) | withdrawal(Tried) | dismissal(Tried) | five_minutes
+type Steps = List<Step> where it.size <= 12
+
+test "the refusals that stand, and what they hold up, agree with a plain list" (steps: Steps) {
+  with_phones([], phones => {
+    began = Clock.now()
+    for phone in phones { expect phone.close().status() == 204 }
+    var standing = List<(Int, Int, Moment)>()
+    for step in steps {
+      :by_phone(tried) | :by_radio(tried) | :withdrawal(tried) | :dismissal(tried) = step else {
+        wait(5m)
+        continue
+      }
+
+      (phone, badge) = (phones[tried.post], if tried.is_seven { 7 } else { 8 })
+      at = began + if tried.is_later { 10m } else { 5m }
+      scan = (Int(tried.post), badge, at)
+      match step {
+        :withdrawal(_) => expect phone.report("withdrawals", [badge], at).status() == 200
+        :dismissal(_) => {
+          phone.dismiss([badge], at)
+          standing.retain(each => each != scan)
+        }
+        else => {
+          sender = if step is :by_phone(_) {
+            phone
+          } else {
+            Marshal { ..phone, client: coordinator() }
+          }
+
+          expect sender.report("sightings", [badge], at).status() == 200
+          if at > Clock.now() + 2m {
+            standing.push_unique(scan)
+          } else {
+            standing.retain(each => each != scan)
+          }
+        }
+      }
+    }
+
+    // On this route, each checkpoint leads to all that are listed after it.
+    for post, phone in phones {
+      expect phone.refused_badges() == standing.filter(scan => scan.0 == post).map(scan => scan.1)
+      is_held = standing.any(scan => scan.0 <= post) or phone.look().int_at("still_to_come") > 0
+      expect phone.close().status() == if is_held { 409 } else { 204 }
+    }
+  })
+}

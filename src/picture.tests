@@ -91,3 +91,24 @@ test "late and repeated uploads give the same picture" (
   expect late.to_come[5] == out
   expect headcounts.sum(count => count.at_least) <= out <= headcounts.sum(count => count.at_most)
 }
+
+test "a refused scan holds up just the checkpoints on a path from it" (
+  pairs: List<(Spot, Spot)>,
+  origin: Spot,
+  is_closed: Bool,
+) {
+  walk = walk_of(pairs)
+  closed = if is_closed { walk.route.checkpoints() } else { List<Checkpoint>() }
+  (before, after) = (
+    Picture(walk, [], [], closed, [], minute(0)),
+    Picture(walk, [], [], closed, [origin], minute(0)),
+  )
+  for checkpoint in 0..6 {
+    if all_paths(walk.route, origin, checkpoint).is_empty() {
+      expect after.standing(checkpoint) == before.standing(checkpoint)
+    } else {
+      expect after.obstacle(checkpoint) == :scan_was_refused
+      expect after.standing(checkpoint) == if is_closed { :needed_again } else { :open }
+    }
+  }
+}
