@@ -7,7 +7,7 @@ import server/store
 import ./phone { Phone }
 import ./picture { Picture }
 import ./refusals { Refusals }
-import ./route { Checkpoint, start }
+import ./route { Checkpoint, Route, start }
 import ./walk { Walk }
 import ./walker { Badge, Sighting, Walker }
 import ./ways { is_at_or_beyond }
@@ -131,8 +131,29 @@ pub fn State.walkers_in(self, name: Str) -> List<Walker> {
     .map(key => (@walkers.get(key) else panic("its key was just listed")).unnamed())
 }
 
+fn State.phones_in(self, name: Str) -> List<Phone> {
+  claim every phone in result {
+    phone.walk == name and any id: Text { @phones.row(id) == phone }
+  }
+
+  claim every id: Text {
+    if @phones.row(id) is some(phone) and phone.walk == name { result.has(phone) }
+  }
+
+  @phones.all_with_key(it => it.walk, name).values()
+}
+
 pub fn State.refusals_at(self, walk: Str, checkpoint: Checkpoint) -> Refusals {
   @refusals.get((walk, checkpoint)) else Refusals {}
+}
+
+// Returns the checkpoints that a refused scan stands against.
+fn State.with_refusals(self, name: Str, route: Route) -> List<Checkpoint> {
+  claim every checkpoint: Checkpoint {
+    result.has(checkpoint) == (checkpoint < route.names.size and @has_refusal(name, checkpoint))
+  }
+
+  route.checkpoints().filter(checkpoint => not @refusals_at(name, checkpoint).is_empty())
 }
 
 // Fails with 404 if there's no such walk.
@@ -163,6 +184,7 @@ pub fn State.picture(self, name: Str, now: Moment) -> Picture {
     every checkpoint: Checkpoint {
       if checkpoint < result.ways.route.names.size {
         result.closed.has(checkpoint) == @is_closed(name, checkpoint)
+          and result.refused.has(checkpoint) == @has_refusal(name, checkpoint)
           and result.silent.has(checkpoint) == @has_silent_phone(name, checkpoint, now)
           and result.offline.has(checkpoint) == @is_offline(name, checkpoint, now)
       }
@@ -170,19 +192,14 @@ pub fn State.picture(self, name: Str, now: Moment) -> Picture {
   }
 
   claim if succeeds {
-    every checkpoint: Checkpoint {
-      result.refused.has(checkpoint)
-        == (checkpoint < result.ways.route.names.size and @has_refusal(name, checkpoint))
-    }
+    every checkpoint in result.refused { checkpoint < result.ways.route.names.size }
   }
 
   walk = error.found(@walks.get(name))
   walkers = @walkers_in(name)
-  phones = @phones.all_with_key(it => it.walk, name).values()
+  phones = @phones_in(name)
   closed = walk.route.checkpoints().filter(checkpoint => @closings.has((name, checkpoint)))
-  refused =
-    walk.route.checkpoints().filter(checkpoint => not @refusals_at(name, checkpoint).is_empty())
-  Picture(walk, walkers, phones, closed, refused, now)
+  Picture(walk, walkers, phones, closed, @with_refusals(name, walk.route), now)
 }
 
 // Fails with 409 unless the checkpoint is cleared to close.

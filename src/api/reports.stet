@@ -37,6 +37,16 @@ pub spec fn is_full(state: State, walk: Str, badge: Badge) -> Bool {
   }
 }
 
+// A refusal stands for this sighting, by name or as one of those that there was no room to list.
+spec fn stands(state: State, walk: Str, badge: Badge, sighting: Sighting) -> Bool {
+  state.refusals.row((walk, sighting.checkpoint)) is some(refusals)
+    and (refusals.has_more or refusals.lists(badge, sighting.at))
+}
+
+spec fn is_kept_or_stands(state: State, walk: Str, badge: Badge, sighting: Sighting) -> Bool {
+  is_kept(state, walk, badge, :seen(sighting)) or stands(state, walk, badge, sighting)
+}
+
 fn try_to_keep(edit state: State, walk: Str, badge: Badge, report: Report, now: Moment) -> Outcome {
   claim if result is :recorded | :repeated { is_kept(state, walk, badge, report) }
   claim every other_badge: Badge, other: Report {
@@ -69,6 +79,21 @@ fn try_to_keep(edit state: State, walk: Str, badge: Badge, report: Report, now: 
 // A sighting that's refused stands against its checkpoint. A withdrawal needn't, since without it
 // the walker is still waited for.
 pub fn save(edit state: State, walk: Str, badge: Badge, report: Report, now: Moment) -> Outcome {
+  claim match report {
+    :seen(sighting) => if result is :refused(_) {
+      stands(state, walk, badge, sighting)
+    } else {
+      not state.refusals_at(walk, sighting.checkpoint).lists(badge, sighting.at)
+    }
+    else => identical(state.refusals, old state.refusals)
+  }
+
+  claim every other_badge: Badge, other: Sighting {
+    if is_kept_or_stands(old state, walk, other_badge, other) {
+      is_kept_or_stands(state, walk, other_badge, other)
+    }
+  }
+
   outcome = try_to_keep(edit state, walk, badge, report, now)
   :seen(Sighting { checkpoint, at }) = report else return outcome
   if outcome is :refused(reason) {
@@ -110,6 +135,17 @@ fn save_upload(
     is_kept(state, walk, scan.badge, :withdrew(scan.at)) or result.refuses(scan.badge, scan.at)
   }
 
+  // No sighting is forgotten, from this upload or an earlier one.
+  claim every scan in body.sightings {
+    is_kept_or_stands(state, walk, scan.badge, Sighting { checkpoint: here, at: scan.at })
+  }
+
+  claim every badge: Badge, sighting: Sighting {
+    if is_kept_or_stands(old state, walk, badge, sighting) {
+      is_kept_or_stands(state, walk, badge, sighting)
+    }
+  }
+
   // And nothing is refused without cause.
   claim every refusal in result.refused {
     refusal.at > now + 2m or is_full(state, walk, refusal.badge)
@@ -124,6 +160,10 @@ fn save_upload(
     invariant every i in 0..done {
       is_kept(state, walk, reports[i].0, reports[i].1)
         or reply.refuses(reports[i].0, reports[i].1.at())
+    }
+
+    invariant every i in 0..done {
+      if reports[i].1 is :seen(sighting) { is_kept_or_stands(state, walk, reports[i].0, sighting) }
     }
 
     match save(edit state, walk, badge, report, now) {
