@@ -2,18 +2,14 @@
 
 ## Open questions
 SPEC.md leaves these open. Each says what the service does for now.
-- **Should a refused sighting hold up closing?** For now it doesn't, so **rule 2 covers only the reports
-  that were accepted.** A phone whose clock is 3 minutes fast has its scans refused, and only it is
-  told. If one was of a no-show, an unregistered badge or someone who had withdrawn, every checkpoint
-  can close with them on the route. The phone's next empty upload also counts as heard, so its
-  checkpoint isn't flagged. The alternative is to keep refusals, and hold the checkpoints from there
-  on open until the coordinator has dealt with each.
+- **Should an upload that's refused whole hold anything open?** For now it doesn't. One that's
+  malformed or too large, or has the wrong key, names no sighting that could be listed or accepted
+  later. It doesn't count as hearing from its phone, but the phone's next good upload does.
 - **Which half of rule 5 gives way at a limit?** A walk has room for 20,000 badges, and a badge for 200
   reports. Past that, either a report that was accepted has to go, or the order of uploads decides
   which is refused. For now what was accepted stays, so **the first half of rule 5 doesn't hold there.**
-  Such a refusal holds up no closing either, and its upload counts as heard. At a full badge, the
-  coordinator can strike a report, and the phone can send again. A full walk stays full. Keeping both
-  halves means having no limits.
+  At a full badge, the coordinator can strike a report, and the phone can send again. A full walk stays
+  full. Keeping both halves means having no limits.
 - **May a marshal withdraw a walker who is somewhere else?** Yes, any badge in their walk, and nothing
   records who did. So a mistyped badge takes someone off the overdue list and lets the finish close.
   The alternative is to record where each withdrawal was made, and doubt one that's off the walker's way.
@@ -32,8 +28,9 @@ SPEC.md leaves these open. Each says what the service does for now.
   they're seen again, and they're overdue only once they are late for every one.
 - **What is "overdue"?** Unseen for one and a half times the expected time to the next checkpoint,
   plus the walk's grace period, which is 15 minutes unless it's set.
-- **What is "offline"?** A checkpoint that's closed, has no phone, or has any phone that hasn't
-  uploaded for 10 minutes (unless that's set). So an idle phone has to send empty uploads.
+- **What is "offline"?** A checkpoint that's closed, has a refusal standing, has no phone, or has any
+  phone that hasn't uploaded for 10 minutes (unless that's set). So an idle phone has to send empty
+  uploads.
 
 ## Rules that must always hold
 1. Starters always equal finishers plus withdrawals plus people still out.
@@ -42,8 +39,10 @@ SPEC.md leaves these open. Each says what the service does for now.
 4. Nobody who has gone quiet is left off the overdue list, and an offline checkpoint is flagged
    beside them.
 5. An upload that's late, repeated or out of order gives the same picture as one that's on time, and
-   a report that was accepted is never lost. (See the first two open questions.)
+   a report that was accepted is never lost. (See the question on limits.)
 6. A marshal acts only for their own checkpoint. Only the coordinator sees names and phone numbers.
+7. No checkpoint is cleared to close while a refused scan stands there or at one that leads to it, and
+   only accepting that scan or the coordinator's dismissal ends it.
 
 ## Other rules
 **Who is where**
@@ -66,6 +65,15 @@ SPEC.md leaves these open. Each says what the service does for now.
   its phones is silent. Revoke the key of a phone that's lost or no longer in use.
 - A closed checkpoint still takes uploads, and walkers can still be registered. If someone could then
   reach it, it's `needed_again` until they're accounted for or it's reopened.
+
+**Refused scans**
+- A sighting that's refused, for any reason and from any caller, stands against its checkpoint. If it's
+  refused again after a dismissal, it stands again. A refused withdrawal doesn't stand.
+- While one stands, its checkpoint is offline, and neither that nor any beyond it can close. Any that
+  were closed are `needed_again`. It changes no count of walkers.
+- A sighting that's refused again keeps its place in the list, and shows the latest reason.
+- A checkpoint lists 1,000. Any more set `has_more`, which stands until it's dismissed, even if those
+  sightings are accepted meanwhile.
 
 **Pace**
 - A stretch's usual time is the planned time until three have walked it, and then their median. While
