@@ -1063,3 +1063,43 @@ test "the refusals that stand, and what they hold up, agree with a plain list" (
     }
   })
 }
+
+fn withdraw_by_call(badge: Int, at: Moment) -> Reply {
+  coordinator()
+    .post("/walks/hills/walkers/{badge}/withdrawals", json.object().put("at", at).finish())
+}
+
+test "a withdrawal from behind a walker leaves them overdue, in any order of uploads" {
+  picks = [each(0..4), each(0..3), each(0..2), 0]
+  with_phones([], phones => {
+    ([gate, mill, ridge, finish], now) = (phones, Clock.now())
+    var uploads: List<(Marshal, Str, Duration)> = [
+      (gate, "sightings", 5h),
+      (mill, "sightings", 4h),
+      (ridge, "sightings", 3h),
+      (mill, "withdrawals", 0s),
+    ]
+    for pick in picks {
+      (phone, list, ago) = uploads.remove(pick)
+      expect phone.report(list, [7], now - ago).int_at("recorded") == 1
+    }
+
+    expect listed("status=out") == [7] and overdue_badges() == [7]
+    expect gate.close().status() == 204 and finish.close().status() == 409
+
+    expect withdraw_by_call(7, now).status() == 204
+    page = coordinator().get("/walks/hills/walkers/7")
+    expect page.text_at("status") == "withdrawn"
+      and page.json_at("withdrawals") == json.encode([now])
+    expect finish.close().status() == 204
+  })
+}
+
+test "a walker who was last seen at the mill can be withdrawn there or further on" {
+  post = each(0..4)
+  with_phones([], phones => {
+    phones[1].scan([7], ago: 4h)
+    expect phones[post].report("withdrawals", [7], Clock.now()).int_at("recorded") == 1
+    expect listed(if post == 0 { "status=out" } else { "status=withdrawn" }) == [7]
+  })
+}
