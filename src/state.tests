@@ -7,11 +7,17 @@ import ./walker { Entry, Sighting }
 
 const key = ("hills", 1)
 
+// Returns a state with just this walk, named "hills".
+pub fn state_of(walk: Walk) -> State {
+  var state = State {}
+  state.walks.insert("hills", walk)
+  state
+}
+
 // Returns whether the rules allow this edit to a walk whose one walker started and then withdrew.
 // The caller's phone is at the mill, where their scan was refused, along with too many to list.
 fn is_allowed(role: Int, make_edit: fn(edit State)) -> Bool {
-  var before = State {}
-  before.walks.insert("hills", hills())
+  var before = state_of(hills())
   before.walkers.insert(key, withdrew(seen([(start, 0)]), 10))
   before.phones.insert("someone", Phone {
     walk: "hills",

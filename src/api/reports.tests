@@ -1,0 +1,55 @@
+import ../overdue { alarm }
+import ../pace { Pace }
+import ../route { start }
+import ../samples { Spot, all_paths, minute, walk_of }
+import ../state { state_of }
+import ../walker { tally }
+
+// There are few times to choose from, so ties are common.
+type Minute = Int where 0 <= it < 3
+type Heard = seen(Spot, Minute) | withdrew(Spot, Minute) | called(Minute)
+type History = List<Heard> where it.size > 0
+
+const now = minute(24 * 60)
+
+fn scan_at(n: Int) -> Scans { [Scan { badge: 7, at: minute(n) }] }
+
+test "on any route, a walker is only withdrawn by a call, or on a path from their latest sighting" (
+  pairs: List<(Spot, Spot)>,
+  history: History,
+) {
+  walk = walk_of(pairs)
+  var state = state_of(walk), sightings = List<(Int, Int)>()
+  for heard in history {
+    match heard {
+      :seen(spot, n) => {
+        _ = save_upload(edit state, "hills", spot, Upload { sightings: scan_at(n) }, now)
+        sightings.push((spot, n))
+      }
+      :withdrew(spot, n) => {
+        _ = save_upload(edit state, "hills", spot, Upload { withdrawals: scan_at(n) }, now)
+      }
+      :called(n) => { _ = save(edit state, "hills", 7, :withdrew(minute(n)), now) }
+    }
+  }
+
+  latest = sightings.filter(((_, n)) => sightings.all(other => other.1 <= n))
+  has_finished = latest != [] and latest.all(((spot, _)) => spot == 5)
+  has_withdrawn = history.any(heard => match heard {
+    :seen(_, _) => false
+    :withdrew(spot, n) =>
+      latest.all(last => last.1 <= n and all_paths(walk.route, last.0, spot) != [])
+    :called(n) => latest.all(last => last.1 <= n)
+  })
+
+  is_out = not has_finished and not has_withdrawn
+  state.close("hills", start, now)
+  picture = state.picture("hills", now)
+  expect (alarm(picture.walkers[0], picture, Pace(walk, picture.walkers)) is not none) == is_out
+  expect picture.standing(5) == if is_out { :open } else { :may_close }
+
+  counts = tally(picture.walkers, 5)
+  expect counts.starters == 1
+    and (counts.still_out == 1) == is_out
+    and (counts.finished == 1) == has_finished
+}
