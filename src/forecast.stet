@@ -25,7 +25,7 @@ pub data Forecast { last: Sighting, stretches: List<Size>, arrivals: Arrivals }
 // Returns none unless the walker is still out.
 pub fn forecast(walker: Walker, picture: Picture, pace: Pace) -> Forecast? {
   route = pace.walk.route
-  last = try walker.walking_from(route.finish())
+  last = try walker.walking_from(picture.ways)
   times = pace.times_for(walker)
 
   // Stretches are in the order of their starts, so the ways in come before the ways on.

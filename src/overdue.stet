@@ -4,6 +4,7 @@ import ./picture { Picture }
 import ./route { Checkpoint }
 import ./walk { Walk }
 import ./walker { Sighting, Walker }
+import ./ways { Ways }
 import ./whereabouts { awaited_at, is_to_come }
 
 // Even on the slowest ground and at the slowest pace that's believed, this is too long for any way
@@ -46,13 +47,13 @@ fn allowance(walker: Walker, last: Sighting, pace: Pace) -> Duration {
 }
 
 // Returns the last moment at which a walker isn't overdue, or none unless they're still out.
-pub fn overdue_after(walker: Walker, pace: Pace) -> Moment? {
-  claim (result is not none) == (walker.status(pace.walk.route.finish()) is :out)
+pub fn overdue_after(walker: Walker, ways: Ways, pace: Pace) -> Moment? {
+  claim (result is not none) == (walker.status(ways) is :out)
   claim if result is some(deadline) {
     walker.last_sighting() is some(last) and deadline == last.at + allowance(walker, last, pace)
   }
 
-  last = try walker.walking_from(pace.walk.route.finish())
+  last = try walker.walking_from(ways)
   last.at + allowance(walker, last, pace)
 }
 
@@ -64,18 +65,18 @@ pub data Alarm { last: Sighting, since: Moment, offline: List<Checkpoint> }
 // a walker can be in trouble just as well while a phone has no signal.
 pub fn alarm(walker: Walker, picture: Picture, pace: Pace) -> Alarm? {
   claim if pace.walk.route == picture.ways.route {
-    match overdue_after(walker, pace) {
+    match overdue_after(walker, picture.ways, pace) {
       some(deadline) if picture.now > deadline => result?.since == deadline
       else => result is none
     }
   }
 
-  claim if walker.walking_from(picture.ways.route.finish()) is some(last) {
+  claim if walker.walking_from(picture.ways) is some(last) {
     if is_surely_late(last, pace.walk, picture.now) { result is not none }
   }
 
   claim if result is some(raised) {
-    walker.status(picture.ways.route.finish()) is :out and raised.last == walker.last_sighting()
+    walker.status(picture.ways) is :out and raised.last == walker.last_sighting()
   }
 
   claim if result is some(raised) {
@@ -87,7 +88,7 @@ pub fn alarm(walker: Walker, picture: Picture, pace: Pace) -> Alarm? {
     }
   }
 
-  last = try walker.walking_from(picture.ways.route.finish())
+  last = try walker.walking_from(picture.ways)
   allowed = allowance(walker, last, pace)
   if picture.now - last.at <= allowed { return none }
 

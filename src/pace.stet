@@ -2,6 +2,7 @@
 import ./route { Route, Stretch }
 import ./walk { Timing, Walk }
 import ./walker { Walker }
+import ./ways { Ways }
 
 // A stretch's usual time isn't taken from fewer walkers than this.
 const min_crossings = 3
@@ -96,6 +97,7 @@ pub fn Pace.new(take walk: Walk, walkers: [Walker]) -> Pace {
   claim result.walk == old walk
 
   Walk { route, timing } = walk
+  ways = Ways(route)
   believable = route.stretches.map(stretch => believable_times(stretch, walk))
   var times = List.filled(route.stretches.size, List<Duration>())
   var leaving = List.filled(route.names.size, 0)
@@ -104,7 +106,7 @@ pub fn Pace.new(take walk: Walk, walkers: [Walker]) -> Pace {
       times[crossing.stretch].push(crossing.time)
     }
 
-    if walker.walking_from(route.finish()) is some(last) { leaving[last.checkpoint] += 1 }
+    if walker.walking_from(ways) is some(last) { leaving[last.checkpoint] += 1 }
   }
 
   usual = List.filled_by(route.stretches.size, at => {

@@ -4,7 +4,7 @@ import ./forecast { outlook }
 import ./overdue { alarm }
 import ./pace { Pace }
 import ./samples { Spot, all_paths, minute, walk_of }
-import ./walker { Entry, Report, Sighting, tally }
+import ./walker { Entry, Report, Sighting, Withdrawal, tally }
 import ./whereabouts { missed_scans }
 
 type SmallCount = Int where 0 <= it <= 90
@@ -53,17 +53,23 @@ test "no checkpoint is cleared ahead of anyone, whichever scans are missing" (
   }
 }
 
-// With no checkpoint, it's a withdrawal. There are few times to choose from, so ties are common.
-data Scan { badge: Spot, checkpoint: Spot?, half_hour: Spot, delay: SmallCount }
+// With no checkpoint, it's a withdrawal by a call. There are few times, so ties are common.
+data Scan {
+  badge: Spot,
+  checkpoint: Spot?,
+  is_withdrawal: Bool,
+  half_hour: Spot,
+  delay: SmallCount,
+}
 
 fn picture_of(walk: Walk, scans: [Scan]) -> Picture {
   var walkers = List.filled(6, Walker {})
   for scan in scans {
     at = minute(30 * scan.half_hour)
-    report: Report = if scan.checkpoint is some(checkpoint) {
+    report: Report = if scan.checkpoint is some(checkpoint) and not scan.is_withdrawal {
       :seen(Sighting { checkpoint, at })
     } else {
-      :withdrew(at)
+      :withdrew(Withdrawal { checkpoint: scan.checkpoint.map(spot => Checkpoint(spot)), at })
     }
 
     _ = walkers[scan.badge].record(report)
@@ -80,14 +86,16 @@ test "late and repeated uploads give the same picture" (
   on_time = picture_of(walk, scans.sorted_by(scan => scan.half_hour))
   late = picture_of(walk, scans.sorted_by(scan => scan.delay) + scans)
   (pace, late_pace) = (Pace(walk, on_time.walkers), Pace(walk, late.walkers))
-  expect tally(late.walkers, 5) == tally(on_time.walkers, 5) and late.to_come == on_time.to_come
+  expect tally(late.walkers, late.ways) == tally(on_time.walkers, on_time.ways)
+    and late.to_come == on_time.to_come
   expect outlook(late, late_pace) == outlook(on_time, pace)
   for i, walker in on_time.walkers {
     expect alarm(late.walkers[i], late, late_pace) == alarm(walker, on_time, pace)
   }
 
   // Everyone who is out is awaited at the finish, and is counted on some stretch.
-  (out, headcounts) = (tally(late.walkers, 5).still_out, outlook(late, late_pace).headcounts)
+  (out, headcounts) =
+    (tally(late.walkers, late.ways).still_out, outlook(late, late_pace).headcounts)
   expect late.to_come[5] == out
   expect headcounts.sum(count => count.at_least) <= out <= headcounts.sum(count => count.at_most)
 }

@@ -2,7 +2,7 @@
 import ./picture { Picture }
 import ./route { Checkpoint, Name, NamedStretch, Route, Stretch, start }
 import ./walk { Timing, Walk }
-import ./walker { Entry, Sighting, Walker }
+import ./walker { Entry, Sighting, Walker, Withdrawal }
 
 pub const mill: Checkpoint = 1
 pub const ridge: Checkpoint = 2
@@ -38,8 +38,8 @@ pub fn seen(sightings: [(Checkpoint, Int)]) -> Walker {
   }
 }
 
-pub fn withdrew(take walker: Walker, n: Int) -> Walker {
-  Walker { ..walker, withdrawals: [minute(n)] }
+pub fn withdrew(take walker: Walker, n: Int, checkpoint: Checkpoint? = none) -> Walker {
+  Walker { ..walker, withdrawals: [Withdrawal { checkpoint, at: minute(n) }] }
 }
 
 // Returns the hills at this minute, with no phones and nothing closed.

@@ -237,9 +237,8 @@ pub fn State.walker_or_new(self, walk: Str, badge: Badge) -> Walker? {
   if @walkers.count_under(walk) < max_walkers { Walker {} } else { none }
 }
 
-// Returns whether a change is one that this phone may make. It may add reports to its own walk,
-// with sightings and refusals only at its own checkpoint, close or reopen that checkpoint, and be
-// heard from.
+// Returns whether a change is one that this phone may make. It may add reports and refusals at
+// its own checkpoint, close or reopen that checkpoint, and be heard from.
 fn is_own_work(before: State, after: State, id: Str) -> Bool {
   State { walks, walkers, phones, refusals, closings } = after
   own = before.phones.get(id) else return false
@@ -251,6 +250,9 @@ fn is_own_work(before: State, after: State, id: Str) -> Bool {
       and later.is_no_show == earlier.is_no_show
       and later.sightings.all(
         each => each.checkpoint == own.checkpoint or earlier.sightings.has(each)
+      )
+      and later.withdrawals.all(
+        each => each.checkpoint == own.checkpoint or earlier.withdrawals.has(each)
       )
   })
 

@@ -3,7 +3,7 @@
 import ./refusals { Refusal }
 import ./route { start }
 import ./samples { hills, mill, minute, ridge, seen, withdrew }
-import ./walker { Entry, Sighting }
+import ./walker { Entry, Sighting, Withdrawal }
 
 const key = ("hills", 1)
 
@@ -118,13 +118,23 @@ test "a marshal acts only for their own checkpoint" {
   sighting = Sighting { checkpoint, at: minute(15) }
   expect may_edit_walker(marshal_role, walker => walker.sightings.push(sighting))
     == (checkpoint == mill)
+  expect may_edit_walker(marshal_role, walker => walker.withdrawals.push(Withdrawal {
+    checkpoint,
+    at: minute(15),
+  })) == (checkpoint == mill)
+
+  expect not may_edit_walker(marshal_role, walker => walker.withdrawals.push(Withdrawal {
+    checkpoint: none,
+    at: minute(15),
+  }))
+
   expect is_allowed(marshal_role, state => {
     _ = state.phones.update("someone", phone => { phone.last_heard = minute(20) })
   })
 
   expect is_only_for_coordinator(state => state.walks.insert("coast", hills()))
   expect is_only_for_coordinator(state => state.walkers.insert(("coast", 1), Walker {
-    withdrawals: [minute(15)],
+    withdrawals: [Withdrawal { checkpoint: mill, at: minute(15) }],
   }))
 
   expect is_only_for_coordinator(state => state.walkers.insert(("hills", 2), Walker {

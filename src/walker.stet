@@ -1,6 +1,8 @@
 // What has been reported about one badge, and what that says about its wearer. A status is never
 // stored. It's worked out from the times in the reports, so they may arrive in any order.
-import ./route { Checkpoint }
+import server/store
+import ./route { Checkpoint, Route }
+import ./ways { Ways, is_at_or_beyond }
 
 pub const max_reports = 200  // about one badge
 
@@ -11,12 +13,26 @@ pub type PhoneNumber = Text where 1 <= it.size <= 40
 pub data Entry { name: PersonName, phone: PhoneNumber? = none }
 
 pub data Sighting { checkpoint: Checkpoint, at: Moment }
-pub type Report = seen(Sighting) | withdrew(Moment)
+
+// It has no checkpoint if the coordinator took it by a call, or it was saved before they were kept.
+pub data Withdrawal { checkpoint: Checkpoint?, at: Moment }
+
+pub type Report = seen(Sighting) | withdrew(Withdrawal)
 
 pub fn Report.at(self) -> Moment {
   match self {
     :seen(sighting) => sighting.at
-    :withdrew(at) => at
+    :withdrew(withdrawal) => withdrawal.at
+  }
+}
+
+// What the coordinator sets aside: one sighting, or every withdrawal with this time.
+pub type Strike = seen(Sighting) | withdrew(Moment)
+
+pub fn Report.struck_by(self) -> Strike {
+  match self {
+    :seen(sighting) => :seen(sighting)
+    :withdrew(withdrawal) => :withdrew(withdrawal.at)
   }
 }
 
@@ -24,10 +40,35 @@ pub fn Report.at(self) -> Moment {
 pub data Walker {
   entry: Entry? = none,
   sightings: List<Sighting> = [],
-  withdrawals: List<Moment> = [],
-  struck: List<Report> = [],  // These are kept so that uploading one again doesn't bring it back.
+  withdrawals: List<Withdrawal> = [],
+  struck: List<Strike> = [],  // These are kept so that uploading one again doesn't bring it back.
   is_no_show: Bool = false,   // This is only the coordinator's belief, so any report overrides it.
 }
+
+pub Walker is store.Row {
+  version = 2
+
+  fn upgrade(take old: WalkerV1) -> Walker {
+    Walker {
+      entry: old.entry,
+      sightings: old.sightings,
+      withdrawals: old.withdrawals.map(at => Withdrawal { checkpoint: none, at }),
+      struck: old.struck,
+      is_no_show: old.is_no_show,
+    }
+  }
+}
+
+// A walker as they were saved before withdrawals had a checkpoint.
+data WalkerV1 {
+  entry: Entry? = none,
+  sightings: List<Sighting> = [],
+  withdrawals: List<Moment> = [],
+  struck: List<Strike> = [],
+  is_no_show: Bool = false,
+}
+
+pub WalkerV1 is store.Row
 
 // Returns the walker with nothing left of their entry but that they have one.
 pub fn Walker.unnamed(take self) -> Walker {
@@ -46,24 +87,26 @@ pub fn Walker.enter(edit self, take entry: Entry) {
 pub fn Walker.has(self, report: Report) -> Bool {
   match report {
     :seen(sighting) => @sightings.has(sighting)
-    :withdrew(at) => @withdrawals.has(at)
+    :withdrew(withdrawal) => @withdrawals.has(withdrawal)
   }
 }
 
 // Returns whether the report was accepted, even if it has since been struck.
-pub fn Walker.has_taken(self, report: Report) -> Bool { @has(report) or @struck.has(report) }
+pub fn Walker.has_taken(self, report: Report) -> Bool {
+  @has(report) or @struck.has(report.struck_by())
+}
 
 // Returns whether each report that an earlier version had is still here, or has been struck.
 pub fn Walker.accounts_for(self, earlier: Walker) -> Bool {
-  earlier.sightings.all(sighting => @sightings.has(sighting) or @struck.has(:seen(sighting)))
-    and earlier.withdrawals.all(at => @withdrawals.has(at) or @struck.has(:withdrew(at)))
+  earlier.sightings.all(sighting => @has_taken(:seen(sighting)))
+    and earlier.withdrawals.all(withdrawal => @has_taken(:withdrew(withdrawal)))
 }
 
 pub type Receipt = recorded | repeated | too_many_reports
 
 pub fn Walker.record(edit self, report: Report) -> Receipt {
   claim if result is :recorded { @has(report) } else { self == old self }
-  claim (result is :repeated) == ((old self).has(report) or @struck.has(report))
+  claim (result is :repeated) == ((old self).has(report) or @struck.has(report.struck_by()))
   claim if result is :too_many_reports { @sightings.size + @withdrawals.size >= 200 }
   claim self == Walker { ..old self, sightings: @sightings, withdrawals: @withdrawals }
   claim every other: Report {
@@ -74,26 +117,31 @@ pub fn Walker.record(edit self, report: Report) -> Receipt {
   if @sightings.size + @withdrawals.size >= max_reports { return :too_many_reports }
   match report {
     :seen(sighting) => @sightings.push(sighting)
-    :withdrew(at) => @withdrawals.push(at)
+    :withdrew(withdrawal) => @withdrawals.push(withdrawal)
   }
 
   :recorded
 }
 
-// Sets aside a report that was a mistake. Returns false if there has never been such a report.
-pub fn Walker.strike(edit self, report: Report) -> Bool {
-  claim not @has(report) and result == @struck.has(report)
-  claim every other: Report {
-    if other != report { @has(other) == (old self).has(other) }
+// Sets aside what was reported by mistake. Returns false if there has never been such a report.
+pub fn Walker.strike(edit self, strike: Strike) -> Bool {
+  claim result == @struck.has(strike)
+  claim every report: Report {
+    @has(report) == ((old self).has(report) and report.struck_by() != strike)
   }
 
-  if not @has(report) { return @struck.has(report) }
-  match report {
+  is_reported = match strike {
+    :seen(sighting) => @sightings.has(sighting)
+    :withdrew(at) => @withdrawals.any(each => each.at == at)
+  }
+
+  if not is_reported { return @struck.has(strike) }
+  match strike {
     :seen(sighting) => @sightings.retain(each => each != sighting)
-    :withdrew(at) => @withdrawals.retain(each => each != at)
+    :withdrew(at) => @withdrawals.retain(each => each.at != at)
   }
 
-  @struck.push(report)
+  @struck.push(strike)
   true
 }
 
@@ -130,17 +178,34 @@ pub spec fn Walker.has_finished(self, finish: Checkpoint) -> Bool {
   }
 }
 
-// They withdrew, and haven't been seen since.
-pub spec fn Walker.has_withdrawn(self) -> Bool {
-  any at in @withdrawals {
-    every sighting in @sightings { sighting.at <= at }
+// They withdrew, and haven't been seen since. If that was at a checkpoint, they could have walked
+// there from their latest sighting, or from each of those that tie for the latest.
+pub spec fn Walker.has_withdrawn(self, route: Route) -> Bool {
+  any withdrawal in @withdrawals {
+    every sighting in @sightings {
+      sighting.at <= withdrawal.at
+        and if withdrawal.checkpoint is some(there) and @is_latest(sighting) {
+          is_at_or_beyond(route.stretches, sighting.checkpoint, there)
+        }
+    }
   }
 }
 
-pub fn Walker.status(self, finish: Checkpoint) -> Status {
+pub spec fn Walker.is_latest(self, sighting: Sighting) -> Bool {
+  @sightings.has(sighting) and every other in @sightings { other.at <= sighting.at }
+}
+
+// One that's made off the way from a sighting is likely to be of someone else's badge, mistyped.
+fn Withdrawal.can_follow(self, sighting: Sighting, ways: Ways) -> Bool {
+  @at >= sighting.at
+    and ways.is_or_leads_to(sighting.checkpoint, @checkpoint else sighting.checkpoint)
+}
+
+pub fn Walker.status(self, ways: Ways) -> Status {
   claim (result is :out | :finished | :withdrawn) == @has_started()
-  claim (result is :finished) == @has_finished(finish)
-  claim (result is :withdrawn) == (@has_withdrawn() and not @has_finished(finish))
+  claim (result is :finished) == @has_finished(ways.route.finish())
+  claim (result is :withdrawn)
+    == (@has_withdrawn(ways.route) and not @has_finished(ways.route.finish()))
   claim (result is :not_started) == (not @has_started() and @entry is not none and not @is_no_show)
 
   if not @has_started() {
@@ -148,15 +213,20 @@ pub fn Walker.status(self, finish: Checkpoint) -> Status {
   }
 
   last = @last_sighting() else return :withdrawn
-  if last.checkpoint == finish { return :finished }
-  if @withdrawals.any(at => at >= last.at) { :withdrawn } else { :out }
+  if last.checkpoint == ways.route.finish() { return :finished }
+  if @withdrawals.is_empty() { return :out }
+
+  latest = @sightings.filter(sighting => sighting.at == last.at)
+  has_left =
+    @withdrawals.any(withdrawal => latest.all(sighting => withdrawal.can_follow(sighting, ways)))
+  if has_left { :withdrawn } else { :out }
 }
 
 // Returns their last sighting if they're still out, and otherwise none.
-pub fn Walker.walking_from(self, finish: Checkpoint) -> Sighting? {
-  claim (result is not none) == (@status(finish) is :out)
+pub fn Walker.walking_from(self, ways: Ways) -> Sighting? {
+  claim (result is not none) == (@status(ways) is :out)
 
-  if @status(finish) is :out { @last_sighting() } else { none }
+  if @status(ways) is :out { @last_sighting() } else { none }
 }
 
 pub data Tally {
@@ -168,11 +238,14 @@ pub data Tally {
   no_shows: Int,
 }
 
-pub fn tally(walkers: [Walker], finish: Checkpoint) -> Tally {
+pub fn tally(walkers: [Walker], ways: Ways) -> Tally {
+  spec finish = ways.route.finish()
   claim result.starters == result.finished + result.withdrawn + result.still_out
   claim result.finished == walkers.count(walker => walker.has_finished(finish))
   claim result.still_out == walkers.count(walker => {
-    walker.has_started() and not walker.has_finished(finish) and not walker.has_withdrawn()
+    walker.has_started()
+      and not walker.has_finished(finish)
+      and not walker.has_withdrawn(ways.route)
   })
 
   claim result.starters
@@ -180,10 +253,10 @@ pub fn tally(walkers: [Walker], finish: Checkpoint) -> Tally {
 
   Tally {
     starters: walkers.count(walker => walker.has_started()),
-    finished: walkers.count(walker => walker.status(finish) is :finished),
-    withdrawn: walkers.count(walker => walker.status(finish) is :withdrawn),
-    still_out: walkers.count(walker => walker.status(finish) is :out),
-    not_started: walkers.count(walker => walker.status(finish) is :not_started),
-    no_shows: walkers.count(walker => walker.status(finish) is :no_show),
+    finished: walkers.count(walker => walker.status(ways) is :finished),
+    withdrawn: walkers.count(walker => walker.status(ways) is :withdrawn),
+    still_out: walkers.count(walker => walker.status(ways) is :out),
+    not_started: walkers.count(walker => walker.status(ways) is :not_started),
+    no_shows: walkers.count(walker => walker.status(ways) is :no_show),
   }
 }

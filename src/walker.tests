@@ -1,27 +1,54 @@
 import ./route { start }
-import ./samples { bridge, finish, mill, minute, seen, withdrew }
+import ./samples { bridge, finish, hills, mill, minute, ridge, seen, withdrew }
 
-expect seen([]).status(finish) == :not_started
-expect seen([(mill, 30)]).status(finish) == :out
-expect seen([(finish, 90), (start, 0)]).status(finish) == :finished
+const hill_ways = Ways(hills().route)
+
+fn left(n: Int, checkpoint: Checkpoint? = none) -> Report {
+  :withdrew(Withdrawal { checkpoint, at: minute(n) })
+}
+
+expect seen([]).status(hill_ways) == :not_started
+expect seen([(mill, 30)]).status(hill_ways) == :out
+expect seen([(finish, 90), (start, 0)]).status(hill_ways) == :finished
 
 test "a scan at the finish doesn't count if they are seen on the route then or later" {
-  expect seen([(finish, 20), (mill, 30)]).status(finish) == :out
-  expect seen([(bridge, 30), (finish, 30)]).status(finish) == :out
+  expect seen([(finish, 20), (mill, 30)]).status(hill_ways) == :out
+  expect seen([(bridge, 30), (finish, 30)]).status(hill_ways) == :out
 }
 
 test "a withdrawal stands until they are seen again" {
-  expect withdrew(seen([]), 10).status(finish) == :withdrawn
-  expect withdrew(seen([(mill, 30)]), 30).status(finish) == :withdrawn
-  expect withdrew(seen([(mill, 30)]), 29).status(finish) == :out
-  expect withdrew(seen([(finish, 90)]), each(30, 100)).status(finish) == :finished
+  expect withdrew(seen([]), 10).status(hill_ways) == :withdrawn
+  expect withdrew(seen([(mill, 30)]), 30).status(hill_ways) == :withdrawn
+  expect withdrew(seen([(mill, 30)]), 29).status(hill_ways) == :out
+  expect withdrew(seen([(finish, 90)]), each(30, 100)).status(hill_ways) == :finished
+}
+
+test "if two sightings tie for the latest, a withdrawal has to be on the way from both" {
+  walker = seen([(mill, 30), (ridge, 30)])
+  expect withdrew(walker, 40, mill).status(hill_ways) == :out
+  expect withdrew(walker, 40, each(ridge, bridge)).status(hill_ways) == :withdrawn
+}
+
+test "each checkpoint's withdrawal is a report of its own, and one strike covers all with its time" {
+  var walker = seen([(start, 0)])
+  for report in [left(10, mill), left(10, ridge), left(10), left(11, mill)] {
+    expect walker.record(report) == :recorded and walker.record(report) == :repeated
+  }
+
+  expect walker.strike(:withdrew(minute(10)))
+  for report in [left(10, mill), left(10, bridge), left(10)] {
+    expect walker.record(report) == :repeated
+  }
+
+  expect walker
+    == Walker { ..withdrew(seen([(start, 0)]), 11, mill), struck: [:withdrew(minute(10))] }
 }
 
 test "a badge takes 200 reports, and a repeat uses none of them" {
   var walker = Walker {}
-  for n in 0..200 { expect walker.record(:withdrew(minute(n))) == :recorded }
-  expect walker.record(:withdrew(minute(0))) == :repeated
-  expect walker.record(:withdrew(minute(200))) == :too_many_reports
+  for n in 0..200 { expect walker.record(left(n)) == :recorded }
+  expect walker.record(left(0)) == :repeated
+  expect walker.record(left(200)) == :too_many_reports
 }
 
 test "each walker is counted once" {
@@ -32,20 +59,33 @@ test "each walker is counted once" {
     seen([(finish, 9)]),
     withdrew(seen([]), 5),
   ]
-  expect tally(walkers, finish)
+  expect tally(walkers, hill_ways)
     == Tally { starters: 4, finished: 1, withdrawn: 1, still_out: 2, not_started: 1, no_shows: 0 }
 }
 
 test "any sighting overrides a no-show" {
-  expect Walker { ..seen([]), is_no_show: true }.status(finish) == :no_show
-  expect Walker { ..seen([(start, 0)]), is_no_show: true }.status(finish) == :out
+  expect Walker { ..seen([]), is_no_show: true }.status(hill_ways) == :no_show
+  expect Walker { ..seen([(start, 0)]), is_no_show: true }.status(hill_ways) == :out
 }
 
 test "a mistyped badge is struck off for good" {
   var walker = Walker {}
   typo = Report.seen(Sighting { checkpoint: mill, at: minute(30) })
-  expect not walker.strike(typo)
-  expect walker.record(typo) == :recorded and walker.status(finish) == :out
-  expect walker.strike(typo) and walker.strike(typo)
-  expect walker.record(typo) == :repeated and walker.status(finish) == :struck_off
+  expect not walker.strike(typo.struck_by())
+  expect walker.record(typo) == :recorded and walker.status(hill_ways) == :out
+  expect walker.strike(typo.struck_by()) and walker.strike(typo.struck_by())
+  expect walker.record(typo) == :repeated and walker.status(hill_ways) == :struck_off
+}
+
+test "a walker who was saved before withdrawals had a checkpoint is the same as before" (
+  saved: WalkerV1,
+) {
+  walker = Walker.upgrade(saved)
+  expect (walker.entry, walker.sightings, walker.struck, walker.is_no_show)
+    == (saved.entry, saved.sightings, saved.struck, saved.is_no_show)
+  expect walker.withdrawals.map(withdrawal => withdrawal.at) == saved.withdrawals
+
+  had_withdrawn = saved.withdrawals.any(at => saved.sightings.all(sighting => sighting.at <= at))
+  status = walker.status(hill_ways)
+  expect status is :finished or (status is :withdrawn) == had_withdrawn
 }

@@ -2,7 +2,7 @@
 part proofs/upload_order
 
 import ./route { Checkpoint, Route, max_checkpoints, start }
-import ./walker { Report, Sighting, Walker }
+import ./walker { Report, Sighting, Walker, Withdrawal }
 import ./ways { Ways, is_way }
 
 // The walker has since been seen further along.
@@ -16,7 +16,7 @@ spec fn is_settled(sighting: Sighting, walker: Walker, route: Route) -> Bool {
 // could be anywhere, since the start may have missed them.
 pub spec fn is_to_come(walker: Walker, route: Route, checkpoint: Checkpoint) -> Bool {
   if not walker.has_started() { return walker.entry is not none and not walker.is_no_show }
-  if walker.has_finished(route.finish()) or walker.has_withdrawn() { return false }
+  if walker.has_finished(route.finish()) or walker.has_withdrawn(route) { return false }
   any sighting in walker.sightings {
     not is_settled(sighting, walker, route)
       and is_way(route.stretches, sighting.checkpoint, checkpoint)
@@ -43,7 +43,7 @@ pub fn awaited_at(walker: Walker, ways: Ways) -> [Bool; max_checkpoints] {
     result[checkpoint] == is_to_come(walker, ways.route, checkpoint)
   }
 
-  status = walker.status(ways.route.finish())
+  status = walker.status(ways)
   if status is not :out { return [status is :not_started; max_checkpoints] }
 
   origins = unsettled(walker, ways)
@@ -77,7 +77,7 @@ pub proof fn later_sighting_settles(
 // though they've neither withdrawn nor been seen at the finish.
 pub proof fn nobody_is_left_behind(walker: Walker, ways: Ways, last: Sighting, ahead: Checkpoint) {
   require walker.sightings.has(last) and every other in walker.sightings { other.at <= last.at }
-  require every at in walker.withdrawals { at < last.at }
+  require every withdrawal in walker.withdrawals { withdrawal.at < last.at }
   require last.checkpoint < ways.route.finish()
     and is_way(ways.route.stretches, last.checkpoint, ahead)
   claim awaited_at(walker, ways)[ahead]

@@ -7,6 +7,7 @@ import ../forecast { Headcount, outlook }
 import ../pace { Pace }
 import ../state { database, State }
 import ../walker { Tally, tally }
+import ../ways { Ways }
 import ./checkpoints { CheckpointView }
 
 pub fn add_routes(edit router: http.Router<Text>) { router.read("GET /walks/:walk", show) }
@@ -28,7 +29,7 @@ fn board(state: State, walk: Str, now: Moment) -> Board {
   claim fails == (state.walks.row(walk) is none)
   claim if succeeds {
     state.walks.row(walk) is some(plan)
-      and result.counts == tally(state.walkers_in(walk), plan.route.finish())
+      and result.counts == tally(state.walkers_in(walk), Ways(plan.route))
   }
 
   picture = state.picture(walk, now)
@@ -44,7 +45,7 @@ fn board(state: State, walk: Str, now: Moment) -> Board {
   })
 
   Board {
-    counts: tally(picture.walkers, route.finish()),
+    counts: tally(picture.walkers, picture.ways),
     checkpoints: route.checkpoints()
       .map(checkpoint => checkpoints.view(picture, ahead, checkpoint)),
     stretches,

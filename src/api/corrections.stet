@@ -5,7 +5,7 @@ import server/http { Request, Response }
 import server/verbs { Verbs }
 import ../access { Coordinator }
 import ../state { database }
-import ../walker { Badge, Report, Sighting }
+import ../walker { Badge, Sighting, Strike }
 
 pub fn add_routes(edit router: http.Router<Text>) {
   router.write("POST /walks/:walk/walkers/:badge/strikes", strike)
@@ -25,7 +25,7 @@ fn strike(
   mistake: Mistake,
 ) -> Response {
   database.write(request, coordinator, (state, _) => {
-    report: Report = match mistake {
+    wrong: Strike = match mistake {
       :sighting(WrongSighting { checkpoint: name, at }) => {
         checkpoint = error.found(state.walks.get(walk)?.route.find(name))
         :seen(Sighting { checkpoint, at })
@@ -34,7 +34,7 @@ fn strike(
     }
 
     var walker = error.found(state.walkers.get((walk, badge)))
-    if not walker.strike(report) { fail error.not_found() }
+    if not walker.strike(wrong) { fail error.not_found() }
     state.walkers.put((walk, badge), walker)
     http.empty(204)
   })

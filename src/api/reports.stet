@@ -10,7 +10,7 @@ import ../access { Coordinator }
 import ../refusals { Reason, Refusal }
 import ../route { Checkpoint }
 import ../state { database, State }
-import ../walker { Badge, Report, Sighting }
+import ../walker { Badge, Report, Sighting, Withdrawal }
 import ../ways { is_way }
 
 // How far a phone's clock may be ahead. A report from the future would put off a walker's alarm.
@@ -26,7 +26,7 @@ pub type Outcome = recorded | repeated | refused(Reason)
 // The report is stored, or was and has been struck.
 pub spec fn is_kept(state: State, walk: Str, badge: Badge, report: Report) -> Bool {
   state.walkers.row((walk, badge)) is some(walker)
-    and (walker.has(report) or walker.struck.has(report))
+    and (walker.has(report) or walker.struck.has(report.struck_by()))
 }
 
 // There's no room for another report about this badge.
@@ -132,7 +132,8 @@ fn save_upload(
   }
 
   claim every scan in body.withdrawals {
-    is_kept(state, walk, scan.badge, :withdrew(scan.at)) or result.refuses(scan.badge, scan.at)
+    is_kept(state, walk, scan.badge, :withdrew(Withdrawal { checkpoint: here, at: scan.at }))
+      or result.refuses(scan.badge, scan.at)
   }
 
   // No sighting is forgotten, from this upload or an earlier one.
@@ -153,7 +154,10 @@ fn save_upload(
 
   reports = body.sightings.map(
     scan => (scan.badge, Report.seen(Sighting { checkpoint: here, at: scan.at }))
-  ) + body.withdrawals.map(scan => (scan.badge, Report.withdrew(scan.at)))
+  )
+    + body.withdrawals.map(
+      scan => (scan.badge, Report.withdrew(Withdrawal { checkpoint: here, at: scan.at }))
+    )
 
   var reply = Uploaded {}
   for done, (badge, report) in reports {
@@ -197,7 +201,7 @@ fn upload(
   })
 }
 
-data Withdrawal is Json { at: Moment }
+data Call is Json { at: Moment }
 
 // This is for a walker who drops out between checkpoints, and calls to say so.
 fn withdraw(
@@ -205,11 +209,17 @@ fn withdraw(
   request: Request,
   walk: Str,
   badge: Badge,
-  body: Withdrawal,
+  body: Call,
 ) -> Response {
   database.write(request, coordinator, (state, tx) => {
     _ = error.found(state.walkers.get((walk, badge)))
-    match save(edit state, walk, badge, :withdrew(body.at), tx.now) {
+    match save(
+      edit state,
+      walk,
+      badge,
+      :withdrew(Withdrawal { checkpoint: none, at: body.at }),
+      tx.now,
+    ) {
       :recorded | :repeated => http.empty(204)
       :refused(reason) => fail error.conflict(code: "{reason}")
     }

@@ -29,7 +29,15 @@ test "on any route, a walker is only withdrawn by a call, or on a path from thei
       :withdrew(spot, n) => {
         _ = save_upload(edit state, "hills", spot, Upload { withdrawals: scan_at(n) }, now)
       }
-      :called(n) => { _ = save(edit state, "hills", 7, :withdrew(minute(n)), now) }
+      :called(n) => {
+        _ = save(
+          edit state,
+          "hills",
+          7,
+          :withdrew(Withdrawal { checkpoint: none, at: minute(n) }),
+          now,
+        )
+      }
     }
   }
 
@@ -48,7 +56,7 @@ test "on any route, a walker is only withdrawn by a call, or on a path from thei
   expect (alarm(picture.walkers[0], picture, Pace(walk, picture.walkers)) is not none) == is_out
   expect picture.standing(5) == if is_out { :open } else { :may_close }
 
-  counts = tally(picture.walkers, 5)
+  counts = tally(picture.walkers, picture.ways)
   expect counts.starters == 1
     and (counts.still_out == 1) == is_out
     and (counts.finished == 1) == has_finished

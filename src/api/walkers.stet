@@ -151,7 +151,7 @@ fn list(_: Coordinator, request: Request, walk: Str, wanted: Wanted) -> WalkerLi
     page = state.walkers.all()
       .under(walk)
       .page(wanted.cursor, wanted.limit, ((_, badge), walker) => {
-        status = walker.status(ways.route.finish())
+        status = walker.status(ways)
         if wanted.status is some(only) and status != only { return none }
         if waiting is some(checkpoint) and not awaited_at(walker, ways)[checkpoint] { return none }
         last_sighting = walker.last_sighting().map(last => sighting_view(last, ways.route))
@@ -189,7 +189,8 @@ fn walker_view(state: State, walk: Str, badge: Badge, now: Moment) -> WalkerView
   claim if succeeds {
     state.walkers.row((walk, badge)) is some(walker)
       and state.picture(walk, now) returns picture
-      and result.overdue_after == overdue_after(walker, Pace(picture.walk(), picture.walkers))
+      and result.overdue_after
+        == overdue_after(walker, picture.ways, Pace(picture.walk(), picture.walkers))
   }
 
   walker = error.found(state.walkers.get((walk, badge)))
@@ -199,14 +200,14 @@ fn walker_view(state: State, walk: Str, badge: Badge, now: Moment) -> WalkerView
     badge,
     name: walker.entry?.name,
     phone: walker.entry?.phone,
-    status: walker.status(route.finish()),
+    status: walker.status(picture.ways),
     sightings: walker.trail().map(sighting => sighting_view(sighting, route)),
-    withdrawals: walker.withdrawals.sorted(),
+    withdrawals: Set.of(walker.withdrawals.map(withdrawal => withdrawal.at)).keys().sorted(),
     missed_scans: missed_scans(walker, picture.ways).map(missed => Text(route.names[missed])),
   }
 
   pace = Pace(picture.walk(), picture.walkers)
-  view.overdue_after = overdue_after(walker, pace)
+  view.overdue_after = overdue_after(walker, picture.ways, pace)
   ahead = forecast(walker, picture, pace) else return view
   view.possible_stretches = ahead.stretches.map(at => StretchEnds {
     from: route.names[route.stretches[at].from],

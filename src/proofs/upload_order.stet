@@ -6,7 +6,8 @@ fn after_reports(walker: Walker, reports: [Report]) -> Walker? {
   claim if result is some(later) {
     later.entry == walker.entry and later.is_no_show == walker.is_no_show and every report: Report {
       later.has(report)
-        == (walker.has(report) or (reports.has(report) and not walker.struck.has(report)))
+        == (walker.has(report)
+          or (reports.has(report) and not walker.struck.has(report.struck_by())))
     }
   }
 
@@ -20,34 +21,34 @@ fn after_reports(walker: Walker, reports: [Report]) -> Walker? {
 
 // The same reports, in any order and with any repeats, give the same status and last sighting, and
 // keep the same checkpoints waiting. That's unless one is refused: see NOTES.md's open questions.
-pub proof fn order_is_ignored(walker: Walker, on_time: [Report], late: [Report], route: Route) {
+pub proof fn order_is_ignored(walker: Walker, on_time: [Report], late: [Report], ways: Ways) {
   require every report: Report { on_time.has(report) == late.has(report) }
   claim if after_reports(walker, on_time) is some(a) and after_reports(walker, late) is some(b) {
-    are_alike(a, b, route)
+    are_alike(a, b, ways)
   }
 
   if after_reports(walker, on_time) is some(a) and after_reports(walker, late) is some(b) {
     prove every sighting: Sighting { a.has(:seen(sighting)) == b.has(:seen(sighting)) }
-    prove every at: Moment { a.has(:withdrew(at)) == b.has(:withdrew(at)) }
-    only_members_matter(a, b, route)
+    prove every each: Withdrawal { a.has(:withdrew(each)) == b.has(:withdrew(each)) }
+    only_members_matter(a, b, ways)
   }
 }
 
-spec fn are_alike(a: Walker, b: Walker, route: Route) -> Bool {
-  a.status(route.finish()) == b.status(route.finish())
+spec fn are_alike(a: Walker, b: Walker, ways: Ways) -> Bool {
+  a.status(ways) == b.status(ways)
     and a.last_sighting() == b.last_sighting()
     and every checkpoint: Checkpoint {
-      is_to_come(a, route, checkpoint) == is_to_come(b, route, checkpoint)
+      is_to_come(a, ways.route, checkpoint) == is_to_come(b, ways.route, checkpoint)
     }
 }
 
-proof fn only_members_matter(a: Walker, b: Walker, route: Route) {
+proof fn only_members_matter(a: Walker, b: Walker, ways: Ways) {
   require a.entry == b.entry and a.is_no_show == b.is_no_show
   require every sighting: Sighting { a.sightings.has(sighting) == b.sightings.has(sighting) }
-  require every at: Moment { a.withdrawals.has(at) == b.withdrawals.has(at) }
-  claim are_alike(a, b, route)
+  require every each: Withdrawal { a.withdrawals.has(each) == b.withdrawals.has(each) }
+  claim are_alike(a, b, ways)
 
   prove every sighting: Sighting {
-    is_settled(sighting, a, route) == is_settled(sighting, b, route)
+    is_settled(sighting, a, ways.route) == is_settled(sighting, b, ways.route)
   }
 }

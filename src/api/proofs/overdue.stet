@@ -17,7 +17,7 @@ pub proof fn nobody_quiet_is_left_off(state: State, walk: Str, badge: Int, now: 
   claim if overdue_list(state, walk, now) returns list
       and state.walks.row(walk) is some(plan)
       and state.walkers.row((walk, badge)) is some(walker)
-      and walker.walking_from(plan.route.finish()) is some(last)
+      and walker.walking_from(Ways(plan.route)) is some(last)
       and is_surely_late(last, plan, now) {
     list.overdue.any(listed => listed.badge == badge)
   }
@@ -29,7 +29,7 @@ pub proof fn nobody_is_listed_early(state: State, walk: Str, now: Moment, listed
     state.walks.row(walk) is some(plan)
       and state.walkers.row((walk, listed.badge)) is some(walker)
       and not walker.has_finished(plan.route.finish())
-      and not walker.has_withdrawn()
+      and not walker.has_withdrawn(plan.route)
       and every sighting in walker.sightings { now - sighting.at > 1m * plan.timing.grace_minutes }
   }
 }
