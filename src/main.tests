@@ -1069,6 +1069,13 @@ fn withdraw_by_call(badge: Int, at: Moment) -> Reply {
     .post("/walks/hills/walkers/{badge}/withdrawals", json.object().put("at", at).finish())
 }
 
+fn withdrawals_json(withdrawals: [(Str, Moment)]) -> Text {
+  items = withdrawals.map(
+    ((checkpoint, at)) => json.object().put("checkpoint", checkpoint).put("at", at).finish()
+  )
+  "[{items.join(",")}]"
+}
+
 test "a withdrawal from behind a walker leaves them overdue, in any order of uploads" {
   picks = [each(0..4), each(0..3), each(0..2), 0]
   with_phones([], phones => {
@@ -1087,6 +1094,11 @@ test "a withdrawal from behind a walker leaves them overdue, in any order of upl
     expect listed("status=out") == [7] and overdue_badges() == [7]
     expect gate.close().status() == 204 and finish.close().status() == 409
 
+    shown = withdrawals_json([("mill", now)])
+    expect coordinator().get("/walks/hills/overdue").json_at("overdue.0.checkpoint_withdrawals")
+      == shown
+    expect coordinator().get("/walks/hills/walkers/7").json_at("checkpoint_withdrawals") == shown
+
     expect withdraw_by_call(7, now).status() == 204
     page = coordinator().get("/walks/hills/walkers/7")
     expect page.text_at("status") == "withdrawn"
@@ -1101,5 +1113,28 @@ test "a walker who was last seen at the mill can be withdrawn there or further o
     phones[1].scan([7], ago: 4h)
     expect phones[post].report("withdrawals", [7], Clock.now()).int_at("recorded") == 1
     expect listed(if post == 0 { "status=out" } else { "status=withdrawn" }) == [7]
+  })
+}
+
+test "a walker's withdrawals are shown by time and then route order, and are struck by their time" {
+  with_phones([7], phones => {
+    ([gate, mill, _, finish], now) = (phones, Clock.now())
+    earlier = now - 1h
+    for (phone, at) in [(finish, now), (gate, now), (mill, earlier)] {
+      expect phone.report("withdrawals", [7], at).int_at("recorded") == 1
+    }
+
+    expect withdraw_by_call(7, now).status() == 204
+    page = coordinator().get("/walks/hills/walkers/7")
+    expect page.json_at("withdrawals") == json.encode([earlier, now])
+    expect page.json_at("checkpoint_withdrawals")
+      == withdrawals_json([("mill", earlier), ("start", now), ("finish", now)])
+
+    mistake = json.object().put("kind", "withdrawal").put("at", now).finish()
+    expect coordinator().post("/walks/hills/walkers/7/strikes", mistake).status() == 204
+    expect mill.report("withdrawals", [7], now).int_at("repeated") == 1
+    after = coordinator().get("/walks/hills/walkers/7")
+    expect after.json_at("withdrawals") == json.encode([earlier])
+    expect after.json_at("checkpoint_withdrawals") == withdrawals_json([("mill", earlier)])
   })
 }

@@ -28,6 +28,16 @@ fn sighting_view(sighting: Sighting, route: Route) -> SightingView {
   SightingView { checkpoint: route.names[sighting.checkpoint], at: sighting.at }
 }
 
+data WithdrawalView { checkpoint: Text, at: Moment }
+
+// Returns those that were made at a checkpoint, whether or not they count, by time and then place.
+fn checkpoint_withdrawals(walker: Walker, route: Route) -> List<WithdrawalView> {
+  walker.withdrawals
+    .filter_map(withdrawal => (withdrawal.at, try withdrawal.checkpoint))
+    .sorted()
+    .map(((at, checkpoint)) => WithdrawalView { checkpoint: route.names[checkpoint], at })
+}
+
 data OverdueWalker {
   badge: Int,
   name: Text?,
@@ -35,6 +45,7 @@ data OverdueWalker {
   overdue_since: Moment,
   last_sightings: List<SightingView>,  // up to three, with the latest first
   offline_checkpoints: List<Text>,
+  checkpoint_withdrawals: List<WithdrawalView>,
 }
 
 OverdueWalker is Json { writes_null = true }
@@ -59,6 +70,7 @@ fn overdue_view(badge: Int, walker: Walker, raised: Alarm, route: Route) -> Over
     overdue_since: raised.since,
     last_sightings: walker.trail().last_items(3).reversed().map(each => sighting_view(each, route)),
     offline_checkpoints: raised.offline.map(checkpoint => Text(route.names[checkpoint])),
+    checkpoint_withdrawals: checkpoint_withdrawals(walker, route),
   }
 }
 
@@ -171,7 +183,8 @@ data WalkerView {
   phone: Text?,
   status: Status,
   sightings: List<SightingView>,
-  withdrawals: List<Moment>,
+  withdrawals: List<Moment>,  // with each time once
+  checkpoint_withdrawals: List<WithdrawalView>,
   missed_scans: List<Text>,
   possible_stretches: List<StretchEnds> = [],
   expected: List<Arrival> = [],
@@ -203,6 +216,7 @@ fn walker_view(state: State, walk: Str, badge: Badge, now: Moment) -> WalkerView
     status: walker.status(picture.ways),
     sightings: walker.trail().map(sighting => sighting_view(sighting, route)),
     withdrawals: Set.of(walker.withdrawals.map(withdrawal => withdrawal.at)).keys().sorted(),
+    checkpoint_withdrawals: checkpoint_withdrawals(walker, route),
     missed_scans: missed_scans(walker, picture.ways).map(missed => Text(route.names[missed])),
   }
 
