@@ -14,6 +14,7 @@ from concurrent.futures import ThreadPoolExecutor
 from datetime import datetime, timedelta, timezone
 
 WALKERS, BATCH = 20_000, 1000
+BATCHES = [range(first, first + BATCH) for first in range(1, WALKERS, BATCH)]
 SCANS = int(os.environ.get("SCANS", "1"))
 TOKEN = "a-long-token-for-this-test"
 NAMES = [f"checkpoint-{n:021}" for n in range(50)]
@@ -54,19 +55,21 @@ def issue_key(checkpoint):
     return call("phone", f"{WALK}/checkpoints/{NAMES[checkpoint]}/phones", {"label": "Bo"}, 201)["key"]
 
 
-def fill():
+def set_up():
     pairs = [(n, n + step) for step in (1, 2, 3) for n in range(50 - step)][:100]
     stretches = [{"from": NAMES[a], "to": NAMES[b], "meters": 1000} for a, b in pairs]
     call("create", "/walks", {"name": "big", "checkpoints": NAMES, "stretches": stretches}, 201)
-    batches = [range(first, first + BATCH) for first in range(1, WALKERS, BATCH)]
-    for badges in batches:
+    for badges in BATCHES:
         walkers = [{"badge": badge, "name": "n" * 200, "phone": "5" * 40} for badge in badges]
         call("register", f"{WALK}/walkers", {"walkers": walkers}, 204)
 
+
+def fill():
+    set_up()
     for checkpoint in range(49):
         # The start has no phone, so it's flagged below. A marshal's upload has more rules to pass.
         token = issue_key(checkpoint) if checkpoint > 0 else TOKEN
-        for badges in batches:
+        for badges in BATCHES:
             for scan in range(SCANS):
                 assert upload(checkpoint, badges, scan, token)["recorded"] == BATCH
 
@@ -88,21 +91,55 @@ def check():
         assert [view["still_to_come"] for view in views] == [0] * 49 + [WALKERS]
     assert len(call("walker", f"{WALK}/walkers/{WALKERS}")["sightings"]) == 49 * SCANS
     assert call("list", f"{WALK}/walkers?awaited_at={NAMES[1]}&limit=1000")["walkers"] == []
-    call("close", f"{WALK}/checkpoints/{NAMES[0]}/close", {}, 204)
+
+    # The badge that didn't fit holds the start open until it's dismissed.
+    gate = f"{WALK}/checkpoints/{NAMES[0]}"
+    assert call("close", f"{gate}/close", {}, 409)["error"] == "scan_was_refused"
+    [refusal] = call("refusals", f"{gate}/refusals")["refusals"]
+    assert refusal.pop("reason") == "too_many_walkers"
+    call("dismiss", f"{gate}/dismissals", {"sightings": [refusal]}, 204)
+    call("close", f"{gate}/close", {}, 204)
     call("close", f"{WALK}/checkpoints/{NAMES[49]}/close", {}, 409)
 
 
-server = start()
-try:
-    fill()
-    server.kill()
-    server.wait()
-    server = start()
-    check()
-    server.terminate()
-    assert server.wait(30) == 0, "the server didn't stop cleanly"
-finally:
-    server.kill()
+def refuse_and_dismiss():
+    """Overfills each checkpoint's list of refusals, takes a full upload beside it, and empties it."""
+    early = (BEGAN + timedelta(days=3)).isoformat()
+    sightings = [{"badge": badge, "at": early} for badge in range(1, BATCH + 2)]
+    paths = [f"{WALK}/checkpoints/{name}" for name in NAMES]
+    keys = [issue_key(checkpoint) for checkpoint in range(50)]
+    for path, key in zip(paths, keys):
+        for batch in (sightings[:BATCH], sightings[1:]):
+            assert len(call("refuse", f"{path}/reports", {"sightings": batch}, token=key)["refused"]) == BATCH
 
-for label, seconds in slowest.items():
-    print(f"{label}: {seconds:.2f} s at most")
+    assert upload(1, range(1, BATCH + 1), token=keys[1])["repeated"] == BATCH
+    assert call("board", WALK)["checkpoints"][0]["standing"] == "needed_again"
+    assert call("close", f"{paths[48]}/close", {}, 409)["error"] == "scan_was_refused"
+    for path in paths:
+        standing = call("refusals", f"{path}/refusals")
+        assert len(standing["refusals"]) == BATCH and standing["has_more"]
+        call("dismiss", f"{path}/dismissals", {"sightings": sightings[:BATCH], "more": True}, 204)
+
+    call("close", f"{paths[48]}/close", {}, 204)
+
+
+def run(before_kill, *after_restart):
+    server = start()
+    try:
+        before_kill()
+        server.kill()
+        server.wait()
+        server = start()
+        for step in after_restart:
+            step()
+        server.terminate()
+        assert server.wait(30) == 0, "the server didn't stop cleanly"
+    finally:
+        server.kill()
+
+    for label, seconds in slowest.items():
+        print(f"{label}: {seconds:.2f} s at most")
+
+
+if __name__ == "__main__":
+    run(fill, check, refuse_and_dismiss)

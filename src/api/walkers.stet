@@ -17,7 +17,12 @@ import ../ways { Ways }
 import ../whereabouts { awaited_at, is_to_come, missed_scans }
 
 pub fn add_routes(edit router: http.Router<Text>) {
-  router.read("GET /walks/:walk/overdue", list_overdue)
+  // The longest list is about 350 MB, and under the usual limit the coordinator would get none of
+  // it.
+  router.with(
+    http.Options { memory: 2 << 30 },
+    group => group.read("GET /walks/:walk/overdue", list_overdue),
+  )
   router.read("GET /walks/:walk/walkers", list)
   router.read("GET /walks/:walk/walkers/:badge", show)
 }
