@@ -83,6 +83,28 @@ pub proof fn nobody_is_left_behind(walker: Walker, ways: Ways, last: Sighting, a
   claim awaited_at(walker, ways)[ahead]
 }
 
+// The harm to rule out: a mistyped badge, withdrawn somewhere that its wearer can't have walked to,
+// gets them counted as safe. By `order_is_ignored`, it doesn't matter which report came first.
+pub proof fn stray_withdrawal_hides_nobody(
+  before: Walker,
+  stray: Withdrawal,
+  last: Sighting,
+  ways: Ways,
+  after: Walker,
+) {
+  require before.is_latest(last)
+  require stray.checkpoint is some(there)
+    and there != last.checkpoint
+    and not is_way(ways.route.stretches, last.checkpoint, there)
+  require after.sightings == before.sightings and after.withdrawals == before.withdrawals + [stray]
+  claim after.status(ways) == before.status(ways)
+  claim every checkpoint: Checkpoint {
+    is_to_come(after, ways.route, checkpoint) == is_to_come(before, ways.route, checkpoint)
+  }
+
+  prove after.has_withdrawn(ways.route) == before.has_withdrawn(ways.route)
+}
+
 // Returns the checkpoints that a walker must have passed, but wasn't scanned at.
 pub fn missed_scans(walker: Walker, ways: Ways) -> List<Checkpoint> {
   stops = [start] + walker.trail().map(sighting => sighting.checkpoint)

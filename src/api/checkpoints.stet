@@ -9,6 +9,7 @@ import ../pace { Pace }
 import ../picture { Obstacle, Picture, Standing }
 import ../route { Checkpoint }
 import ../state { database, State }
+import ../walker { Walker }
 import ../whereabouts { is_to_come }
 
 pub fn add_routes(edit router: http.Router<Text>) {
@@ -69,6 +70,15 @@ pub fn look_at(state: State, walk: Str, here: Checkpoint, now: Moment) -> Checkp
   }
 
   picture = state.picture(walk, now)
+  prove (picture.to_come[here] == 0)
+    == every walker in picture.walkers { not is_to_come(walker, picture.ways.route, here) }
+  prove every walker: Walker {
+    is_to_come(walker.unnamed(), picture.ways.route, here)
+      == is_to_come(walker, picture.ways.route, here)
+  }
+
+  prove (picture.to_come[here] == 0) == state.awaits_nobody(walk, here)
+  prove picture.is_held(here) == not state.awaits_no_scan(walk, here)
   view(picture, outlook(picture, Pace(picture.walk(), picture.walkers)), here)
 }
 
