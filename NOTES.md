@@ -10,9 +10,10 @@ SPEC.md leaves these open. Each says what the service does for now.
   which is refused. For now what was accepted stays, so **the first half of rule 5 doesn't hold there.**
   At a full badge, the coordinator can strike a report, and the phone can send again. A full walk stays
   full. Keeping both halves means having no limits.
-- **May a marshal withdraw a walker who is somewhere else?** Yes, any badge in their walk, and nothing
-  records who did. So a mistyped badge takes someone off the overdue list and lets the finish close.
-  The alternative is to record where each withdrawal was made, and doubt one that's off the walker's way.
+- **Which sighting is the latest, if two checkpoints saw a walker at the same time?** For a withdrawal,
+  both are. It counts only if it's on the way from each, which errs towards an alarm.
+- **Does a strike cover a withdrawal with that time that's uploaded afterwards, from another checkpoint?**
+  Yes, and it's answered as `repeated`. Otherwise a late upload would give a different picture.
 - **Must the start's phones upload just before it closes?** No, only within the offline time. A scan of
   a no-show or an unregistered badge may still be on one, and the checkpoints that closed meanwhile are
   `needed_again` only once it's uploaded.
@@ -43,6 +44,9 @@ SPEC.md leaves these open. Each says what the service does for now.
 6. A marshal acts only for their own checkpoint. Only the coordinator sees names and phone numbers.
 7. No checkpoint is cleared to close while a refused scan stands there or at one that leads to it, and
    only accepting that scan or the coordinator's dismissal ends it.
+8. A withdrawal made off the way from a walker's latest sighting never takes them off the overdue list
+   or lets a checkpoint close, whichever was uploaded first.
+9. Walks already saved still open, with the same counts.
 
 ## Other rules
 **Who is where**
@@ -52,6 +56,10 @@ SPEC.md leaves these open. Each says what the service does for now.
 - A walker has finished if their latest sighting is at the finish, even if they also withdrew. A
   sighting elsewhere at that time or later puts them back out.
 - A withdrawal stands until there's a sighting with a later time. It isn't a sighting itself.
+- One that's uploaded to a checkpoint, even by the coordinator, counts only if the walker has no
+  sighting, or their latest is there or at a checkpoint that leads there. Otherwise it's kept and
+  shown, but doesn't change their status. One with no checkpoint needs no such check: that's one from
+  the coordinator's own route, or one that was saved before checkpoints were recorded.
 - An entrant who hasn't been seen is `not_started`. They're never overdue, but every checkpoint waits
   for them until the coordinator marks them as a no-show. Any report overrides that mark, and someone
   who has been reported can't be given it. A mark on a badge that's nobody's is dropped when the badge
@@ -90,6 +98,8 @@ SPEC.md leaves these open. Each says what the service does for now.
   phone. The rest of the upload is kept. An upload that's malformed is refused whole.
 - A report that was refused as too far ahead is accepted, with the same time, if it's sent late enough.
 - What the coordinator enters for a checkpoint doesn't bring it online.
+- A withdrawal with the same badge and time from another checkpoint, or by the coordinator's route, is a
+  new report. Striking a withdrawal strikes all of that badge's at that time.
 - A struck report stays struck if it's uploaded again. To put it back, enter it with another time.
 - Registering a badge under different details refuses the whole list.
 - A route has one start and one finish, and no circles. A place that's passed twice, such as a start
