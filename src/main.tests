@@ -1138,3 +1138,20 @@ test "a walker's withdrawals are shown by time and then route order, and are str
     expect after.json_at("checkpoint_withdrawals") == withdrawals_json([("mill", earlier)])
   })
 }
+
+test "a no-show's badge is waited for once it's handed on, but not for a new phone number" {
+  with_phones([], phones => {
+    entry = "/walks/hills/walkers/7/entry"
+    expect coordinator()
+        .post("/walks/hills/walkers", `{"walkers":[{"badge":7,"name":"Ann"}]}`)
+        .status()
+      == 204
+    expect set_no_show(7, true).status() == 204
+    expect coordinator().put(entry, `{"name":"Ann","phone":"555 0100"}`).status() == 204
+    expect listed("status=no_show") == [7]
+
+    expect coordinator().put(entry, `{"name":"Bea","phone":"555 0100"}`).status() == 204
+    expect listed("status=not_started") == [7]
+    for phone in phones { expect phone.close().status() == 409 }
+  })
+}
