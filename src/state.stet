@@ -320,9 +320,10 @@ pub State is saved_state.Stored {
     )
     proved require kept_refusals_stand
 
+    // Whoever a badge is newly given to is an entrant, even if it was someone else's before.
     entrants_are_expected = walkers.all_changes(before.walkers, (_, was, now) => {
       later = now else return true
-      was?.entry is not none or later.entry is none or not later.is_no_show
+      was?.entry?.name == later.entry?.name or not later.is_no_show
     })
 
     kept_entrants_are_expected =

@@ -66,6 +66,14 @@ test "a new entrant is never a no-show" {
   })
 
   expect may_enter == not is_no_show
+
+  name = each("Ann", "Bea")
+  may_correct = may_edit_walker(coordinator_role, walker => {
+    walker.entry = Entry { name, phone: "555 0100" }
+    walker.is_no_show = is_no_show
+  })
+
+  expect may_correct == (name == "Ann" or not is_no_show)
 }
 
 // Returns whether the start may close at minute 20, with a phone that was last heard at this one.
