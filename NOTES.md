@@ -19,8 +19,9 @@ SPEC.md leaves these open. Each says what the service does for now.
   `needed_again` only once it's uploaded.
 - **Does reopening the start reopen the rest?** No. They stay `closed`, and closing one again succeeds,
   until someone new is registered or seen.
-- **Can a no-show's badge go to someone else?** Changing its entry counts as a correction, so the mark
-  stays, and nobody waits for the new wearer until they're seen or the coordinator lifts it.
+- **Can a badge that has reports go to someone else?** Its reports stay when its name is changed, since
+  that may only mend a spelling. So if it had withdrawn or finished, nobody waits for the new wearer
+  until they're seen, or the coordinator strikes those reports.
 - **Is an entrant who was never seen ever overdue?** No. So if the start misses someone who is then hurt
   on the first stretch, they only show as `not_started`, and keep every checkpoint open.
 - **Does "could still reach it" include turning back?** No. A checkpoint waits for those who could
@@ -62,8 +63,8 @@ SPEC.md leaves these open. Each says what the service does for now.
   the coordinator's own route, or one that was saved before checkpoints were recorded.
 - An entrant who hasn't been seen is `not_started`. They're never overdue, but every checkpoint waits
   for them until the coordinator marks them as a no-show. Any report overrides that mark, and someone
-  who has been reported can't be given it. A mark on a badge that's nobody's is dropped when the badge
-  is registered.
+  who has been reported can't be given it. The mark is lifted when the badge is first registered, or
+  its name is changed in any way, but not when only its phone number is.
 - A sighting is only settled by one that's both later and further along. If sightings conflict, the
   checkpoints ahead of each of them wait, but arrivals and the alarm go by the latest alone.
 - A scan is listed as missed only if every way between the walker's sightings passes that checkpoint.

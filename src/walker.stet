@@ -78,9 +78,9 @@ pub fn Walker.unnamed(take self) -> Walker {
   Walker { ..self, entry: if @entry is none { none } else { Entry { name: "?" } } }
 }
 
-// A no-show mark on a badge that was nobody's says nothing about the person who's now given it.
+// A badge's no-show mark says nothing about someone who's newly given it.
 pub fn Walker.enter(edit self, take entry: Entry) {
-  if @entry is none { @is_no_show = false }
+  if @entry?.name != entry.name { @is_no_show = false }
   @entry = entry
 }
 
