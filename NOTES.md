@@ -2,37 +2,16 @@
 
 ## Open questions
 SPEC.md leaves these open. Each says what the service does for now.
-- **Should an upload that's refused whole hold anything open?** For now it doesn't. One that's
-  malformed or too large, or has the wrong key, names no sighting that could be listed or accepted
-  later. It doesn't count as hearing from its phone, but the phone's next good upload does.
-- **Which half of rule 5 gives way at a limit?** A walk has room for 20,000 badges, and a badge for 200
-  reports. Past that, either a report that was accepted has to go, or the order of uploads decides
-  which is refused. For now what was accepted stays, so **the first half of rule 5 doesn't hold there.**
-  At a full badge, the coordinator can strike a report, and the phone can send again. A full walk stays
-  full. Keeping both halves means having no limits.
+- **Should an upload that's refused whole hold anything open?** For now it doesn't. If it's malformed
+  or too large, or has the wrong key, its sightings are never read, and only the phone is told. It
+  doesn't count as hearing from that phone, but the next good upload does, even an empty one.
 - **Which sighting is the latest, if two checkpoints saw a walker at the same time?** For a withdrawal,
   both are. It counts only if it's on the way from each, which errs towards an alarm.
 - **Does a strike cover a withdrawal with that time that's uploaded afterwards, from another checkpoint?**
   Yes, and it's answered as `repeated`. Otherwise a late upload would give a different picture.
-- **Must the start's phones upload just before it closes?** No, only within the offline time. A scan of
-  a no-show or an unregistered badge may still be on one, and the checkpoints that closed meanwhile are
-  `needed_again` only once it's uploaded.
-- **Does reopening the start reopen the rest?** No. They stay `closed`, and closing one again succeeds,
-  until someone new is registered or seen.
 - **Can a badge that has reports go to someone else?** Its reports stay when its name is changed, since
   that may only mend a spelling. So if it had withdrawn or finished, nobody waits for the new wearer
   until they're seen, or the coordinator strikes those reports.
-- **Is an entrant who was never seen ever overdue?** No. So if the start misses someone who is then hurt
-  on the first stretch, they only show as `not_started`, and keep every checkpoint open.
-- **Does "could still reach it" include turning back?** No. A checkpoint waits for those who could
-  reach it by walking on. So it can close while a walker who passed it is overdue further along.
-- **Must a walker say which loop they are on?** No. After a fork they could be on any branch until
-  they're seen again, and they're overdue only once they are late for every one.
-- **What is "overdue"?** Unseen for one and a half times the expected time to the next checkpoint,
-  plus the walk's grace period, which is 15 minutes unless it's set.
-- **What is "offline"?** A checkpoint that's closed, has a refusal standing, has no phone, or has any
-  phone that hasn't uploaded for 10 minutes (unless that's set). So an idle phone has to send empty
-  uploads.
 
 ## Rules that must always hold
 1. Starters always equal finishers plus withdrawals plus people still out.
@@ -41,7 +20,8 @@ SPEC.md leaves these open. Each says what the service does for now.
 4. Nobody who has gone quiet is left off the overdue list, and an offline checkpoint is flagged
    beside them.
 5. An upload that's late, repeated or out of order gives the same picture as one that's on time, and
-   a report that was accepted is never lost. (See the question on limits.)
+   a report that was accepted is never lost. At a limit, what was accepted stays, so there the order
+   of uploads decides which report is refused.
 6. A marshal acts only for their own checkpoint. Only the coordinator sees names and phone numbers.
 7. No checkpoint is cleared to close while a refused scan stands there or at one that leads to it, and
    only accepting that scan or the coordinator's dismissal ends it.
@@ -61,23 +41,38 @@ SPEC.md leaves these open. Each says what the service does for now.
   sighting, or their latest is there or at a checkpoint that leads there. Otherwise it's kept and
   shown, but doesn't change their status. One with no checkpoint needs no such check: that's one from
   the coordinator's own route, or one that was saved before checkpoints were recorded.
-- An entrant who hasn't been seen is `not_started`. They're never overdue, but every checkpoint waits
-  for them until the coordinator marks them as a no-show. Any report overrides that mark, and someone
-  who has been reported can't be given it. The mark is lifted when the badge is first registered, or
-  its name is changed in any way, but not when only its phone number is.
+- An entrant who hasn't been seen is `not_started`. They're never overdue, even if the start missed
+  them, but every checkpoint waits for them until the coordinator marks them as a no-show. Any report
+  overrides that mark, and someone who has been reported can't be given it. The mark is lifted when the
+  badge is first registered, or its name is changed in any way, but not when only its phone number is.
+- Walkers declare no loop. After a fork they could be on any branch until they're seen again, and
+  they're overdue only once they are late for every one.
 - A sighting is only settled by one that's both later and further along. If sightings conflict, the
   checkpoints ahead of each of them wait, but arrivals and the alarm go by the latest alone.
 - A scan is listed as missed only if every way between the walker's sightings passes that checkpoint.
 
+**Overdue and offline**
+- A walker is overdue once they've been unseen for one and a half times the expected time to the next
+  checkpoint, plus the walk's grace period, which is 15 minutes unless it's set.
+- A checkpoint is offline if it's closed, has a refusal standing, has no phone, or has any phone that
+  hasn't uploaded for 10 minutes (unless that's set). So an idle phone has to send empty uploads.
+
 **Closing**
+- Turning back holds no checkpoint open. One waits for those who could reach it by walking on, so it
+  can close while a walker who passed it is overdue further along.
 - The start closes first, since more walkers could set out until then. It can't close while one of
   its phones is silent. Revoke the key of a phone that's lost or no longer in use.
+- The start may close once its phones were heard within the offline time. A scan may still be on one,
+  and the checkpoints that close meanwhile are `needed_again` only once it's uploaded.
+- Reopening the start leaves the others `closed`, and closing one again succeeds, until someone new is
+  registered or scanned.
 - A closed checkpoint still takes uploads, and walkers can still be registered. If someone could then
   reach it, it's `needed_again` until they're accounted for or it's reopened.
 
 **Refused scans**
 - A sighting that's refused, for any reason and from any caller, stands against its checkpoint. If it's
-  refused again after a dismissal, it stands again. A refused withdrawal doesn't stand.
+  refused again after a dismissal, it stands again, unless the upload only repeats an idempotency key.
+  A refused withdrawal doesn't stand.
 - While one stands, its checkpoint is offline, and neither that nor any beyond it can close. Any that
   were closed are `needed_again`. It changes no count of walkers.
 - A sighting that's refused again keeps its place in the list, and shows the latest reason.
@@ -98,6 +93,8 @@ SPEC.md leaves these open. Each says what the service does for now.
 - A report dated over 2 minutes ahead is refused, and its upload doesn't count as hearing from that
   phone. The rest of the upload is kept. An upload that's malformed is refused whole.
 - A report that was refused as too far ahead is accepted, with the same time, if it's sent late enough.
+- At a full badge, the coordinator can strike a report, and the phone can send again. A full walk stays
+  full. An upload counts as heard even if some of it is refused for those reasons.
 - What the coordinator enters for a checkpoint doesn't bring it online.
 - A withdrawal with the same badge and time from another checkpoint, or by the coordinator's route, is a
   new report. Striking a withdrawal strikes all of that badge's at that time.

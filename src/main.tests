@@ -323,7 +323,7 @@ fn race_for_last_place(order: Order, reason: Str, send: concurrent fn(Int) -> Re
 
 type Order = forward | backward | at_once
 
-// The next two tests show where the order of uploads does matter: see NOTES.md's open questions.
+// The next two tests show where the order of uploads does matter: see rule 5 in NOTES.md.
 test "a badge's 200th report is the first to come, and the other gets in once there's room" {
   order = each(Order.all)
   with_walk([1], () => {

@@ -20,7 +20,7 @@ fn after_reports(walker: Walker, reports: [Report]) -> Walker? {
 }
 
 // The same reports, in any order and with any repeats, give the same status and last sighting, and
-// keep the same checkpoints waiting. That's unless one is refused: see NOTES.md's open questions.
+// keep the same checkpoints waiting. That's unless one is refused: see rule 5 in NOTES.md.
 pub proof fn order_is_ignored(walker: Walker, on_time: [Report], late: [Report], ways: Ways) {
   require every report: Report { on_time.has(report) == late.has(report) }
   claim if after_reports(walker, on_time) is some(a) and after_reports(walker, late) is some(b) {
