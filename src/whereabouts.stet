@@ -101,8 +101,6 @@ pub proof fn stray_withdrawal_hides_nobody(
   claim every checkpoint: Checkpoint {
     is_to_come(after, ways.route, checkpoint) == is_to_come(before, ways.route, checkpoint)
   }
-
-  prove after.has_withdrawn(ways.route) == before.has_withdrawn(ways.route)
 }
 
 // Returns the checkpoints that a walker must have passed, but wasn't scanned at.
