@@ -77,7 +77,7 @@ fn try_to_keep(edit state: State, walk: Str, badge: Badge, report: Report, now: 
 }
 
 // A sighting that's refused stands against its checkpoint. A withdrawal needn't, since without it
-// the walker is still waited for.
+// nobody more is counted as safe.
 pub fn save(edit state: State, walk: Str, badge: Badge, report: Report, now: Moment) -> Outcome {
   claim match report {
     :seen(sighting) => if result is :refused(_) {
