@@ -2,16 +2,12 @@
 
 ## Open questions
 SPEC.md leaves these open. Each says what the service does for now.
-- **Should an upload that's refused whole hold anything open?** For now it doesn't. If it's malformed
-  or too large, or has the wrong key, its sightings are never read, and only the phone is told. It
-  doesn't count as hearing from that phone, but the next good upload does, even an empty one.
-- **Which sighting is the latest, if two checkpoints saw a walker at the same time?** For a withdrawal,
-  both are. It counts only if it's on the way from each, which errs towards an alarm.
-- **Does a strike cover a withdrawal with that time that's uploaded afterwards, from another checkpoint?**
-  Yes, and it's answered as `repeated`. Otherwise a late upload would give a different picture.
-- **Can a badge that has reports go to someone else?** Its reports stay when its name is changed, since
-  that may only mend a spelling. So if it had withdrawn or finished, nobody waits for the new wearer
-  until they're seen, or the coordinator strikes those reports.
+- **Should a switch to an unknown loop count once that loop is added?** For now it doesn't, since the
+  sighting is taken without it. It counts if it's uploaded again, or late, after the loop is added. So
+  rules 5 and 11 hold among uploads that find the same loops. Add a loop before marshals offer it.
+- **Should a badge that goes to someone else keep its loop?** For now it does, with its switches, since
+  correcting an entry leaves the loop. Registering again changes only the registered loop, which any
+  switch outranks, so then it takes a call to change their choice.
 
 ## Rules that must always hold
 1. Starters always equal finishers plus withdrawals plus people still out.
@@ -28,6 +24,10 @@ SPEC.md leaves these open. Each says what the service does for now.
 8. A withdrawal made off the way from a walker's latest sighting never takes them off the overdue list
    or lets a checkpoint close, whichever was uploaded first.
 9. Walks already saved still open, with the same counts.
+10. Loops and switches never change anyone's status, whom a checkpoint waits for, or whether it may
+    close. Nobody becomes overdue later than they would with no loop.
+11. Uploads that are late, repeated or out of order give the same choices.
+12. The stretches' `likely` counts plus `unplaced` equal `still_out`.
 
 ## Other rules
 **Who is where**
@@ -41,19 +41,41 @@ SPEC.md leaves these open. Each says what the service does for now.
   sighting, or their latest is there or at a checkpoint that leads there. Otherwise it's kept and
   shown, but doesn't change their status. One with no checkpoint needs no such check: that's one from
   the coordinator's own route, or one that was saved before checkpoints were recorded.
+- If sightings tie for the latest, a checkpoint's withdrawal has to be on the way from each.
 - An entrant who hasn't been seen is `not_started`. They're never overdue, even if the start missed
   them, but every checkpoint waits for them until the coordinator marks them as a no-show. Any report
   overrides that mark, and someone who has been reported can't be given it. The mark is lifted when the
   badge is first registered, or its name is changed in any way, but not when only its phone number is.
-- Walkers declare no loop. After a fork they could be on any branch until they're seen again, and
-  they're overdue only once they are late for every one.
+- A badge keeps its reports when its name is changed. So if it had withdrawn or finished, nobody waits
+  for a new wearer until they're seen, or the coordinator strikes those reports.
+- After a fork a walker could be on any branch until they're seen again, whatever loop they chose.
 - A sighting is only settled by one that's both later and further along. If sightings conflict, the
   checkpoints ahead of each of them wait, but arrivals and the alarm go by the latest alone.
 - A scan is listed as missed only if every way between the walker's sightings passes that checkpoint.
 
+**Loops**
+- A loop is a way from the start to the finish. It can be added at any time, but not changed or removed.
+- A walker's choice is the loop of their latest switch by time, or with no switch, the registered one.
+  If the latest switches tie and disagree, or the latest is a call for no loop, they have none.
+- They follow their choice while their last sighting is on it, or they have no sighting. Of sightings
+  that tie for the last, the one nearest the start decides that, as it does their alarm.
+- Registering the same name and phone again changes the registered loop, if one is given.
+- A sighting's switch is refused or struck with it. A repeat of the sighting adds any switch that it now
+  carries, even at a full badge. Once it has carried two loops, they disagree until it's struck.
+- A sighting whose `loop` names no loop is taken without it. `unknown_loops` has every such name in the
+  upload, even that of a sighting that's refused.
+- A call replaces that badge's previous call, even one with a later time. It isn't a report, so it
+  starts nobody, and takes none of the badge's 200 places. Leaving out its `loop` is the same as null.
+- Someone who is out and follows a loop is expected only at its checkpoints, timed along it. Their
+  likely stretch is its next. That moves on while the checkpoint at its end is offline and their expected
+  time there has passed, but never beyond the last stretch. Nobody else has one.
+- A checkpoint's `likely_to_come` is those it waits for who follow a loop through it, or follow none.
+- Loops have no say in paces, possible stretches, `at_least`, `at_most`, missed scans or offline flags.
+
 **Overdue and offline**
 - A walker is overdue once they've been unseen for one and a half times the expected time to the next
-  checkpoint, plus the walk's grace period, which is 15 minutes unless it's set.
+  checkpoint, plus the walk's grace period, which is 15 minutes unless it's set. That's by their loop's
+  next stretch if they follow one, and otherwise by the slowest way on.
 - A checkpoint is offline if it's closed, has a refusal standing, has no phone, or has any phone that
   hasn't uploaded for 10 minutes (unless that's set). So an idle phone has to send empty uploads.
 
@@ -91,13 +113,16 @@ SPEC.md leaves these open. Each says what the service does for now.
 
 **Uploads and setting up**
 - A report dated over 2 minutes ahead is refused, and its upload doesn't count as hearing from that
-  phone. The rest of the upload is kept. An upload that's malformed is refused whole.
+  phone. The rest of the upload is kept.
+- An upload that's malformed or too large, or has the wrong key, is refused whole. It holds nothing
+  open, and doesn't count as hearing from that phone, but the next good one does, even an empty one.
 - A report that was refused as too far ahead is accepted, with the same time, if it's sent late enough.
 - At a full badge, the coordinator can strike a report, and the phone can send again. A full walk stays
   full. An upload counts as heard even if some of it is refused for those reasons.
 - What the coordinator enters for a checkpoint doesn't bring it online.
 - A withdrawal with the same badge and time from another checkpoint, or by the coordinator's route, is a
-  new report. Striking a withdrawal strikes all of that badge's at that time.
+  new report. Striking a withdrawal strikes all of that badge's at that time, including any that's
+  uploaded afterwards from another checkpoint, which is answered as `repeated`.
 - A struck report stays struck if it's uploaded again. To put it back, enter it with another time.
 - Registering a badge under different details refuses the whole list.
 - A route has one start and one finish, and no circles. A place that's passed twice, such as a start
