@@ -13,6 +13,7 @@ import ./api/board
 import ./api/checkpoints
 import ./api/corrections
 import ./api/entries
+import ./api/loops
 import ./api/phones
 import ./api/refusals
 import ./api/reports
@@ -23,6 +24,7 @@ import ./state { coordinator_role, database }
 
 fn add_routes(edit router: http.Router<Text>) {
   walks.add_routes(edit router)
+  loops.add_routes(edit router)
   entries.add_routes(edit router)
   phones.add_routes(edit router)
   reports.add_routes(edit router)

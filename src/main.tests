@@ -749,6 +749,7 @@ test "nothing that a marshal is sent depends on walkers' names or phone numbers"
   set_time_limit(5m)
   two_worlds.run(with_server, worlds => {
     _ = coordinator().post("/walks", plan("hills"))
+    _ = put_loop("short", "start mill bridge finish")
     (gate, mill, finish) = (marshal_at("start"), marshal_at("mill"), marshal_at("finish"))
     registered = worlds.secretly_either(
       owner: coordinator(),
@@ -769,6 +770,10 @@ test "nothing that a marshal is sent depends on walkers' names or phone numbers"
     expect gate.close().status() == 409
     expect gate.look().int_at("still_to_come") == 1
 
+    for outsider in [gate, mill] {
+      expect outsider.client.put("/walks/hills/loops/short", `{"checkpoints":[]}`).status() == 403
+    }
+
     _ = set_no_show(4, true)
     expect gate.close().status() == 204 and mill.close().status() == 409
     worlds.also_get([
@@ -786,6 +791,7 @@ test "nothing that a marshal is sent depends on walkers' names or phone numbers"
 fn set_up_walk(name: Str) -> Customer {
   (boss, path) = (coordinator(), "/walks/{name}")
   _ = boss.post("/walks", timed_plan(name, pace: 12, grace: 5, offline: 20))
+  _ = boss.put("{path}/loops/{name}", `{"checkpoints":["start","mill","bridge","finish"]}`)
   entrants = [1, 2].map(badge => {
     json.object().put("badge", badge).put("name", name).put("phone", "555 0100").finish()
   })
@@ -817,6 +823,7 @@ fn set_up_walk(name: Str) -> Customer {
       "/walks",
       "/walks/:walk",
       "/walks/:walk/overdue",
+      "/walks/:walk/loops/*",
       "/walks/:walk/phones/*",
       "/walks/:walk/walkers/*",
       "/walks/:walk/checkpoints/:checkpoint/phones",
@@ -1153,5 +1160,57 @@ test "a no-show's badge is waited for once it's handed on, but not for a new pho
     expect coordinator().put(entry, `{"name":"Bea","phone":"555 0100"}`).status() == 204
     expect listed("status=not_started") == [7]
     for phone in phones { expect phone.close().status() == 409 }
+  })
+}
+
+fn put_loop(name: Str, stops: Str) -> Reply {
+  checkpoints = stops.words().map(stop => Text(stop))
+  coordinator()
+    .put("/walks/hills/loops/{name}", json.object().put("checkpoints", checkpoints).finish())
+}
+
+// Runs a scene as `with_phones` does, with a short loop and a long one.
+fn with_loops(scene: fn([Marshal; 4])) {
+  with_phones([], phones => {
+    expect put_loop("short", "start mill finish").status() == 204
+    expect put_loop("long", "start mill ridge finish").status() == 204
+    scene(phones)
+  })
+}
+
+fn refusal_of(reply: Reply) -> Text { "{reply.status()} {reply.text_at("error")}" }
+
+test "the coordinator adds up to 20 loops, each a way from the start to the finish" {
+  with_loops(phones => {
+    expect put_loop("short", "start mill finish").status() == 204
+    expect refusal_of(put_loop("short", "start mill ridge finish")) == "409 taken"
+    for stops in [
+      "start ridge finish", "mill finish", "start mill", "start barn finish", "", "Start",
+    ] {
+      expect refusal_of(put_loop("new", stops)) == "400 bad_loop"
+    }
+
+    expect put_loop("New", "start mill finish").status() == 400
+    body = `{"checkpoints":["start","mill","finish"]}`
+    expect phones[1].client.put("/walks/hills/loops/new", body).status() == 403
+    expect coordinator().put("/walks/coast/loops/new", body).status() == 404
+
+    kill()
+    start([])
+    long = `{"name":"long","checkpoints":["start","mill","ridge","finish"]}`
+    short = `{"name":"short","checkpoints":["start","mill","finish"]}`
+    for view in [coordinator().get("/walks/hills"), phones[1].look()] {
+      expect view.json_at("loops") == "[{long},{short}]"
+    }
+
+    for n in 0..18 {
+      expect put_loop("new-{n}", "start mill finish").status() == 204
+    }
+
+    expect refusal_of(put_loop("new", "start mill finish")) == "409 too_many_loops"
+    expect put_loop("short", "start mill finish").status() == 204
+
+    _ = coordinator().post("/walks", plan("coast"))
+    expect coordinator().get("/walks/coast").json_at("loops") == "[]"
   })
 }

@@ -1,4 +1,5 @@
 // A whole walk at one moment, and what that means for each checkpoint.
+import ./loops { Loops }
 import ./phone { Phone }
 import ./route { Checkpoint, max_checkpoints, start }
 import ./walk { Timing, Walk }
@@ -9,6 +10,7 @@ import ./whereabouts { awaited_at, is_to_come }
 pub type Picture {
   pub readonly ways: Ways,
   pub readonly timing: Timing,
+  pub readonly loops: Loops,
   pub readonly walkers: List<Walker>,  // `State.picture` leaves out their names and phone numbers.
   pub readonly closed: List<Checkpoint>,
   pub readonly refused: List<Checkpoint>,  // A refused scan stands against each of these.
@@ -28,9 +30,10 @@ pub fn Picture.new(
   take closed: List<Checkpoint>,
   take refused: List<Checkpoint>,
   now: Moment,
+  take loops: Loops = Loops {},
 ) -> Picture {
   claim result.ways.route == walk.route and result.walkers == old walkers
-  claim result.timing == walk.timing and result.now == now
+  claim result.timing == walk.timing and result.now == now and result.loops == old loops
   claim result.closed == old closed and result.refused == old refused
   claim every phone in phones {
     if phone.checkpoint < walk.route.names.size and not result.offline.has(phone.checkpoint) {
@@ -74,7 +77,18 @@ pub fn Picture.new(
       or not phones.any(phone => phone.checkpoint == checkpoint)
   })
 
-  Picture { ways, timing: walk.timing, walkers, closed, refused, silent, offline, now, to_come }
+  Picture {
+    ways,
+    timing: walk.timing,
+    loops,
+    walkers,
+    closed,
+    refused,
+    silent,
+    offline,
+    now,
+    to_come,
+  }
 }
 
 pub fn Picture.walk(self) -> Walk {

@@ -1,4 +1,5 @@
 // Routes and walkers for tests.
+import ./loops { Loop, LoopId, Loops }
 import ./picture { Picture }
 import ./route { Checkpoint, Name, NamedStretch, Route, Stretch, start }
 import ./walk { Timing, Walk }
@@ -28,6 +29,18 @@ pub fn hills() -> Walk {
   Walk { route, timing: Timing {} }
 }
 
+pub const short: LoopId = 0
+pub const long: LoopId = 1
+
+pub fn hill_loops() -> Loops {
+  Loops {
+    listed: [
+      Loop { name: "short", checkpoints: [start, mill, bridge, finish] },
+      Loop { name: "long", checkpoints: [start, mill, ridge, tarn, bridge, finish] },
+    ],
+  }
+}
+
 pub fn minute(n: Int) -> Moment { Moment.from_seconds(1_800_000_000) + 1m * n }
 
 // Returns a registered walker who was seen at these checkpoints, at these minutes.
@@ -44,7 +57,7 @@ pub fn withdrew(take walker: Walker, n: Int, checkpoint: Checkpoint? = none) -> 
 
 // Returns the hills at this minute, with no phones and nothing closed.
 pub fn picture_at(n: Int, take walkers: List<Walker>) -> Picture {
-  Picture(hills(), walkers, [], [], [], minute(n))
+  Picture(hills(), walkers, [], [], [], minute(n), hill_loops())
 }
 
 const names: List<Name> = ["a", "b", "c", "d", "e", "f"]

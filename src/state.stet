@@ -4,6 +4,7 @@ part proofs/renaming
 import error
 import server/saved_state { Tx }
 import server/store
+import ./loops { Loops }
 import ./phone { Phone }
 import ./picture { Picture }
 import ./refusals { Refusals }
@@ -32,6 +33,7 @@ pub type State {
   pub walkers: store.Table<(Text, Int), Walker> = store.Table(),  // by walk and badge
   pub phones: store.Table<Text, Phone, store.InMemory, PhoneIndexes> = store.Table(),  // by id
   pub refusals: store.Table<(Text, Int), Refusals> = store.Table(),  // by walk and checkpoint
+  pub loops: store.Table<Text, Loops> = store.Table(),  // by walk
 
   // When each checkpoint closed, by walk and position. It's private, so only `close` adds to it.
   closings: store.Table<(Text, Int), Moment> = store.Table(),
@@ -147,6 +149,8 @@ pub fn State.refusals_at(self, walk: Str, checkpoint: Checkpoint) -> Refusals {
   @refusals.get((walk, checkpoint)) else Refusals {}
 }
 
+pub fn State.loops_in(self, walk: Str) -> Loops { @loops.get(walk) else Loops {} }
+
 // Returns the checkpoints that a refused scan stands against.
 fn State.with_refusals(self, name: Str, route: Route) -> List<Checkpoint> {
   claim every checkpoint: Checkpoint {
@@ -166,6 +170,7 @@ pub fn State.picture(self, name: Str, now: Moment) -> Picture {
 
   claim if succeeds { result.walkers.size == @walkers.count_in(:under(name)) }
   claim if succeeds { result.walkers == @walkers_in(name) }
+  claim if succeeds { result.loops == @loops_in(name) }
   claim if succeeds {
     every badge: Int {
       if @walkers.row((name, badge)) is some(walker) { result.walkers.has(walker.unnamed()) }
@@ -199,7 +204,7 @@ pub fn State.picture(self, name: Str, now: Moment) -> Picture {
   walkers = @walkers_in(name)
   phones = @phones_in(name)
   closed = walk.route.checkpoints().filter(checkpoint => @closings.has((name, checkpoint)))
-  Picture(walk, walkers, phones, closed, @with_refusals(name, walk.route), now)
+  Picture(walk, walkers, phones, closed, @with_refusals(name, walk.route), now, @loops_in(name))
 }
 
 // Fails with 409 unless the checkpoint is cleared to close.
@@ -240,7 +245,7 @@ pub fn State.walker_or_new(self, walk: Str, badge: Badge) -> Walker? {
 // Returns whether a change is one that this phone may make. It may add reports and refusals at
 // its own checkpoint, close or reopen that checkpoint, and be heard from.
 fn is_own_work(before: State, after: State, id: Str) -> Bool {
-  State { walks, walkers, phones, refusals, closings } = after
+  State { walks, walkers, phones, refusals, loops, closings } = after
   own = before.phones.get(id) else return false
 
   only_reports = walkers.all_changes(before.walkers, ((name, _), was, now) => {
@@ -263,6 +268,7 @@ fn is_own_work(before: State, after: State, id: Str) -> Bool {
   only_reports
     and only_contact
     and walks.all_changes(before.walks, (_, _, _) => false)
+    and loops.all_changes(before.loops, (_, _, _) => false)
     and refusals.all_changes(
       before.refusals,
       ((name, checkpoint), _, _) => name == own.walk and checkpoint == own.checkpoint,
@@ -283,12 +289,21 @@ pub State is saved_state.Stored {
 
   fn rules(before: State, after: State, edit tx: Tx) {
     // A new table won't compile until it's listed here.
-    State { walks, walkers, phones, refusals, closings } = after
+    State { walks, walkers, phones, refusals, loops, closings } = after
 
     // Other rows name a checkpoint by its position in the route.
     walks_are_fixed = walks.all_old_rows(before.walks, _ => false)
     kept_walks_are_fixed = tx.keeps_rule("a walk is never changed or removed", walks_are_fixed)
     proved require kept_walks_are_fixed
+
+    // Walkers name a loop by its position in the list.
+    loops_are_fixed = loops.all_changes(before.loops, (_, was, now) => {
+      (earlier, later) = (was else return true, now else return false)
+      later.listed.first_items(earlier.listed.size) == earlier.listed
+    })
+
+    kept_loops_are_fixed = tx.keeps_rule("a loop is never changed or removed", loops_are_fixed)
+    proved require kept_loops_are_fixed
 
     nobody_is_removed = walkers.all_changes(before.walkers, (_, _, now) => now is not none)
     kept_nobody_is_removed = tx.keeps_rule("a walker is never removed", nobody_is_removed)

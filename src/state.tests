@@ -1,8 +1,9 @@
 // These tests break each rule in `State.rules` on purpose. The routes never do, so nothing else
 // would notice if a rule were weakened or removed.
+import ./loops { Loop }
 import ./refusals { Refusal }
 import ./route { start }
-import ./samples { hills, mill, minute, ridge, seen, withdrew }
+import ./samples { hill_loops, hills, mill, minute, ridge, seen, withdrew }
 import ./walker { Entry, Sighting, Withdrawal }
 
 const key = ("hills", 1)
@@ -18,6 +19,7 @@ pub fn state_of(walk: Walk) -> State {
 // The caller's phone is at the mill, where their scan was refused, along with too many to list.
 fn is_allowed(role: Int, make_edit: fn(edit State)) -> Bool {
   var before = state_of(hills())
+  before.loops.insert("hills", hill_loops())
   before.walkers.insert(key, withdrew(seen([(start, 0)]), 10))
   before.phones.insert("someone", Phone {
     walk: "hills",
@@ -44,6 +46,21 @@ fn may_edit_walker(role: Int, make_edit: fn(edit Walker)) -> Bool {
 test "a walk is never changed or removed" {
   expect is_allowed(coordinator_role, state => state.walks.insert("coast", hills()))
   expect not is_allowed(coordinator_role, state => state.walks.remove("hills"))
+}
+
+fn may_edit_loops(role: Int, make_edit: fn(edit List<Loop>)) -> Bool {
+  is_allowed(role, state => {
+    _ = state.loops.update("hills", known => make_edit(edit known.listed))
+  })
+}
+
+test "only the coordinator adds a loop, and it's never changed or removed" {
+  role = each(marshal_role, coordinator_role)
+  expect may_edit_loops(role, listed => listed.push(Loop { ..listed[0], name: "family" }))
+    == (role == coordinator_role)
+  expect not may_edit_loops(role, listed => listed.reverse())
+  expect not may_edit_loops(role, listed => listed.truncate(1))
+  expect not is_allowed(role, state => state.loops.remove("hills"))
 }
 
 test "a walker is never removed" {

@@ -9,6 +9,7 @@ import ../state { database, State }
 import ../walker { Tally, tally }
 import ../ways { Ways }
 import ./checkpoints { CheckpointView }
+import ./loops { LoopView, loop_views }
 
 pub fn add_routes(edit router: http.Router<Text>) { router.read("GET /walks/:walk", show) }
 
@@ -18,6 +19,7 @@ data Board is Json {
   counts: Tally,
   checkpoints: List<CheckpointView>,
   stretches: List<StretchView>,
+  loops: List<LoopView>,
 }
 
 fn show(_: Coordinator, request: Request, walk: Str) -> Board {
@@ -49,5 +51,6 @@ fn board(state: State, walk: Str, now: Moment) -> Board {
     checkpoints: route.checkpoints()
       .map(checkpoint => checkpoints.view(picture, ahead, checkpoint)),
     stretches,
+    loops: loop_views(picture.loops, route),
   }
 }

@@ -11,6 +11,7 @@ import ../route { Checkpoint }
 import ../state { database, State }
 import ../walker { Walker }
 import ../whereabouts { is_to_come }
+import ./loops { LoopView, loop_views }
 
 pub fn add_routes(edit router: http.Router<Text>) {
   router.read("GET /walks/:walk/checkpoints/:checkpoint", show)
@@ -25,6 +26,7 @@ pub data CheckpointView {
   still_to_come: Int,
   expected: Window?,
   is_offline: Bool,
+  loops: List<LoopView>,
 }
 
 pub CheckpointView is Json { writes_null = true }
@@ -38,6 +40,7 @@ pub fn view(picture: Picture, ahead: Outlook, checkpoint: Checkpoint) -> Checkpo
     still_to_come: picture.to_come[checkpoint],
     expected: ahead.arrivals[checkpoint],
     is_offline: picture.offline.has(checkpoint),
+    loops: loop_views(picture.loops, picture.ways.route),
   }
 }
 

@@ -1,0 +1,52 @@
+// Adding loops, and listing them.
+import error
+import json { Json }
+import server/http { Request, Response }
+import server/verbs { Verbs }
+import ../access { Coordinator }
+import ../loops { Loop, Loops }
+import ../route { Name, Route }
+import ../state { database }
+
+pub fn add_routes(edit router: http.Router<Text>) {
+  router.write("PUT /walks/:walk/loops/:name", add)
+}
+
+data NewLoop is Json { checkpoints: List<Text> }
+
+fn add(
+  coordinator: Coordinator,
+  request: Request,
+  walk: Str,
+  name: Str,
+  body: NewLoop,
+) -> Response {
+  database.write(request, coordinator, (state, _) => {
+    route = error.found(state.walks.get(walk)).route
+    loop_name = error.check_field(
+      "name",
+      Name.of(name),
+      "must be 1 to 32 lower-case letters, digits or hyphens",
+    )
+
+    new = Loop.through(loop_name, body.checkpoints, route) else fail error.bad_request(
+      "a loop goes by stretches from the start to the finish",
+      code: "bad_loop",
+    )
+
+    var known = state.loops_in(walk)
+    known.add(new) catch problem { fail error.conflict("{problem.reason}", code: "{problem}") }
+    state.loops.put(walk, known)
+    http.empty(204)
+  })
+}
+
+pub data LoopView { name: Text, checkpoints: List<Text> }
+
+// Returns the loops in the order of their names.
+pub fn loop_views(known: Loops, route: Route) -> List<LoopView> {
+  known.listed.sorted_by(each => each.name[..]).map(each => LoopView {
+    name: each.name,
+    checkpoints: each.checkpoints.map(checkpoint => Text(route.names[checkpoint])),
+  })
+}
