@@ -793,7 +793,12 @@ fn set_up_walk(name: Str) -> Customer {
   _ = boss.post("/walks", timed_plan(name, pace: 12, grace: 5, offline: 20))
   _ = boss.put("{path}/loops/{name}", `{"checkpoints":["start","mill","bridge","finish"]}`)
   entrants = [1, 2].map(badge => {
-    json.object().put("badge", badge).put("name", name).put("phone", "555 0100").finish()
+    json.object()
+      .put("badge", badge)
+      .put("name", name)
+      .put("phone", "555 0100")
+      .put("loop", name)
+      .finish()
   })
 
   _ = boss.post("{path}/walkers", "\{\"walkers\":[{entrants.join(",")}]}")
@@ -806,7 +811,7 @@ fn set_up_walk(name: Str) -> Customer {
   _ = boss.post("{path}/walkers/3/withdrawals", json.object().put("at", earlier).finish())
   mistake = json.object().put("kind", "withdrawal").put("at", earlier).finish()
   expect boss.post("{path}/walkers/3/strikes", mistake).status() == 204
-  _ = boss.get("{path}/walkers?awaited_at=mill")
+  _ = boss.get("{path}/walkers?awaited_at=mill&loop={name}")
   _ = boss.put("{path}/walkers/2/no-show", `{"is_no_show":true}`)
   expect gate.close().status() == 204
 
@@ -1212,5 +1217,48 @@ test "the coordinator adds up to 20 loops, each a way from the start to the fini
 
     _ = coordinator().post("/walks", plan("coast"))
     expect coordinator().get("/walks/coast").json_at("loops") == "[]"
+  })
+}
+
+// Registers each badge under the name Ann, with its loop if it has one.
+fn register_for(entrants: [(Int, Str?)], phone: Str = "555 0100") -> Reply {
+  walkers = entrants.map(((badge, chosen)) => {
+    entrant = json.object().put("badge", badge).put("name", "Ann").put("phone", phone)
+    if chosen is some(name) { entrant.put("loop", name).finish() } else { entrant.finish() }
+  })
+
+  coordinator().post("/walks/hills/walkers", "\{\"walkers\":[{walkers.join(",")}]}")
+}
+
+fn page_of(badge: Int) -> Reply { coordinator().get("/walks/hills/walkers/{badge}") }
+
+fn loop_of(badge: Int) -> Text? { json.parse(page_of(badge).body).at("loop").opt_text() }
+
+test "walkers are registered for a loop and listed by it, and an unknown one refuses the list" {
+  with_loops(phones => {
+    expect refusal_of(register_for([(1, "short"), (2, "medium")])) == "400 unknown_loop"
+    expect listed("") == []
+
+    expect register_for([(1, "short"), (2, "long"), (3, none)]).status() == 204
+    expect loop_of(1) == "short" and page_of(3).json_at("loop") == "null"
+    expect listed("loop=long") == [2] and listed("loop=long&status=out") == []
+    expect coordinator().get("/walks/hills/walkers?loop=medium").status() == 400
+
+    phones[1].scan([2], ago: 5h)
+    expect coordinator().get("/walks/hills/overdue").text_at("overdue.0.loop") == "long"
+  })
+}
+
+test "a registered loop is only changed by registering the same person for another" {
+  with_loops(_ => {
+    for chosen in [some("short"), none] { expect register_for([(7, chosen)]).status() == 204 }
+    expect loop_of(7) == "short"
+
+    correction = `{"name":"Ann","phone":"555 0199"}`
+    expect coordinator().put("/walks/hills/walkers/7/entry", correction).status() == 204
+    expect refusal_of(register_for([(7, "long")])) == "409 badge_taken"
+    expect loop_of(7) == "short"
+
+    expect register_for([(7, "long")], phone: "555 0199").status() == 204 and loop_of(7) == "long"
   })
 }

@@ -253,6 +253,7 @@ fn is_own_work(before: State, after: State, id: Str) -> Bool {
     name == own.walk
       and later.entry == earlier.entry
       and later.is_no_show == earlier.is_no_show
+      and later.loop_history == earlier.loop_history
       and later.sightings.all(
         each => each.checkpoint == own.checkpoint or earlier.sightings.has(each)
       )

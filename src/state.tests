@@ -3,7 +3,7 @@
 import ./loops { Loop }
 import ./refusals { Refusal }
 import ./route { start }
-import ./samples { hill_loops, hills, mill, minute, ridge, seen, withdrew }
+import ./samples { hill_loops, hills, long, mill, minute, ridge, seen, withdrew }
 import ./walker { Entry, Sighting, Withdrawal }
 
 const key = ("hills", 1)
@@ -168,6 +168,10 @@ test "a marshal acts only for their own checkpoint" {
 
   expect is_only_for_coordinator(state => {
     _ = state.walkers.update(key, walker => { walker.is_no_show = true })
+  })
+
+  expect is_only_for_coordinator(state => {
+    _ = state.walkers.update(key, walker => { walker.loop_history.registered = long })
   })
 
   expect is_only_for_coordinator(state => state.closings.put(("hills", start), minute(20)))

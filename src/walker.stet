@@ -1,6 +1,7 @@
 // What has been reported about one badge, and what that says about its wearer. A status is never
 // stored. It's worked out from the times in the reports, so they may arrive in any order.
 import server/store
+import ./choice { LoopHistory }
 import ./route { Checkpoint, Route }
 import ./ways { Ways, is_at_or_beyond }
 
@@ -43,6 +44,7 @@ pub data Walker {
   withdrawals: List<Withdrawal> = [],
   struck: List<Strike> = [],  // These are kept so that uploading one again doesn't bring it back.
   is_no_show: Bool = false,   // This is only the coordinator's belief, so any report overrides it.
+  loop_history: LoopHistory = LoopHistory {},
 }
 
 pub Walker is store.Row {

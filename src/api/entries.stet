@@ -6,13 +6,14 @@ import server/verbs { Verbs }
 import ../access { Coordinator }
 import ../state { database, State }
 import ../walker { Badge, Entry, PersonName, PhoneNumber, Walker }
+import ./loops { loop_named }
 
 pub fn add_routes(edit router: http.Router<Text>) {
   router.write("POST /walks/:walk/walkers", register)
   router.write("PUT /walks/:walk/walkers/:badge/entry", correct)
 }
 
-data NewWalker { badge: Badge, name: PersonName, phone: PhoneNumber? = none }
+data NewWalker { badge: Badge, name: PersonName, phone: PhoneNumber? = none, loop: Text? = none }
 type NewWalkers = List<NewWalker> where it.size <= 1000, "must have at most 1000 walkers"
 data Registration is Json { walkers: NewWalkers }
 
@@ -20,7 +21,8 @@ data Registration is Json { walkers: NewWalkers }
 fn register(coordinator: Coordinator, request: Request, walk: Str, body: Registration) -> Response {
   database.write(request, coordinator, (state, _) => {
     _ = error.found(state.walks.get(walk))
-    for NewWalker { badge, name, phone } in body.walkers {
+    for NewWalker { badge, name, phone, loop: loop_name } in body.walkers {
+      chosen = loop_name.map(given => loop_named(state, walk, given))
       var walker = state.walker_or_new(walk, badge)
         else fail error.conflict("this walk is full", code: "too_many_walkers")
 
@@ -30,6 +32,7 @@ fn register(coordinator: Coordinator, request: Request, walk: Str, body: Registr
       }
 
       walker.enter(entry)
+      if chosen is not none { walker.loop_history.registered = chosen }
       state.walkers.put((walk, badge), walker)
     }
 

@@ -1,12 +1,12 @@
-// Adding loops, and listing them.
+// Adding loops, finding them by name, and listing them.
 import error
 import json { Json }
 import server/http { Request, Response }
 import server/verbs { Verbs }
 import ../access { Coordinator }
-import ../loops { Loop, Loops }
+import ../loops { Loop, LoopId, Loops }
 import ../route { Name, Route }
-import ../state { database }
+import ../state { database, State }
 
 pub fn add_routes(edit router: http.Router<Text>) {
   router.write("PUT /walks/:walk/loops/:name", add)
@@ -39,6 +39,12 @@ fn add(
     state.loops.put(walk, known)
     http.empty(204)
   })
+}
+
+// Fails with 400 if the walk has no such loop.
+pub fn loop_named(state: State, walk: Str, name: Str) -> LoopId {
+  state.loops_in(walk).find(name)
+    else fail error.bad_request("this walk has no such loop", code: "unknown_loop")
 }
 
 pub data LoopView { name: Text, checkpoints: List<Text> }

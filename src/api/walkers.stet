@@ -15,6 +15,7 @@ import ../state { database, State }
 import ../walker { Badge, Sighting, Status, Walker }
 import ../ways { Ways }
 import ../whereabouts { awaited_at, is_to_come, missed_scans }
+import ./loops { loop_named }
 
 pub fn add_routes(edit router: http.Router<Text>) {
   // The longest list is about 350 MB, and under the usual limit the coordinator would get none of
@@ -43,10 +44,15 @@ fn checkpoint_withdrawals(walker: Walker, route: Route) -> List<WithdrawalView> 
     .map(((at, checkpoint)) => WithdrawalView { checkpoint: route.names[checkpoint], at })
 }
 
+fn choice_name(walker: Walker, picture: Picture) -> Text? {
+  Text(picture.loops.listed[try walker.loop_history.choice()].name)
+}
+
 data OverdueWalker {
   badge: Int,
   name: Text?,
   phone: Text?,
+  loop: Text?,
   overdue_since: Moment,
   last_sightings: List<SightingView>,  // up to three, with the latest first
   offline_checkpoints: List<Text>,
@@ -65,13 +71,15 @@ spec fn OverdueWalker.shows(self, raised: Alarm, route: Route) -> Bool {
     }
 }
 
-fn overdue_view(badge: Int, walker: Walker, raised: Alarm, route: Route) -> OverdueWalker {
-  claim result.badge == badge and result.shows(raised, route)
+fn overdue_view(badge: Int, walker: Walker, raised: Alarm, picture: Picture) -> OverdueWalker {
+  claim result.badge == badge and result.shows(raised, picture.ways.route)
 
+  route = picture.ways.route
   OverdueWalker {
     badge,
     name: walker.entry?.name,
     phone: walker.entry?.phone,
+    loop: choice_name(walker, picture),
     overdue_since: raised.since,
     last_sightings: walker.trail().last_items(3).reversed().map(each => sighting_view(each, route)),
     offline_checkpoints: raised.offline.map(checkpoint => Text(route.names[checkpoint])),
@@ -131,7 +139,7 @@ fn gather_overdue(state: State, walk: Str, picture: Picture, pace: Pace) -> List
 
     ((_, badge), walker) = (row.key(), row.value())
     raised = alarm(walker, picture, pace) else continue
-    found.push(overdue_view(badge, walker, raised, picture.ways.route))
+    found.push(overdue_view(badge, walker, raised, picture))
   }
 
   found.sort_by(each => each.overdue_since)
@@ -144,6 +152,7 @@ type PageSize = Int where 1 <= it <= 1000
 data Wanted is http.Query {
   status: Status? = none,
   awaited_at: Text? = none,
+  loop: Text? = none,
   cursor: Text = "",
   limit: PageSize = 200,
 }
@@ -165,12 +174,14 @@ fn list(_: Coordinator, request: Request, walk: Str, wanted: Wanted) -> WalkerLi
       )
     })
 
+    chosen = wanted.loop.map(name => loop_named(state, walk, name))
     page = state.walkers.all()
       .under(walk)
       .page(wanted.cursor, wanted.limit, ((_, badge), walker) => {
         status = walker.status(ways)
         if wanted.status is some(only) and status != only { return none }
         if waiting is some(checkpoint) and not awaited_at(walker, ways)[checkpoint] { return none }
+        if chosen is not none and walker.loop_history.choice() != chosen { return none }
         last_sighting = walker.last_sighting().map(last => sighting_view(last, ways.route))
         ListedWalker { badge, name: walker.entry?.name, status, last_sighting }
       })
@@ -187,6 +198,7 @@ data WalkerView {
   name: Text?,
   phone: Text?,
   status: Status,
+  loop: Text?,
   sightings: List<SightingView>,
   withdrawals: List<Moment>,  // with each time once
   checkpoint_withdrawals: List<WithdrawalView>,
@@ -219,6 +231,7 @@ fn walker_view(state: State, walk: Str, badge: Badge, now: Moment) -> WalkerView
     name: walker.entry?.name,
     phone: walker.entry?.phone,
     status: walker.status(picture.ways),
+    loop: choice_name(walker, picture),
     sightings: walker.trail().map(sighting => sighting_view(sighting, route)),
     withdrawals: Set.of(walker.withdrawals.map(withdrawal => withdrawal.at)).keys().sorted(),
     checkpoint_withdrawals: checkpoint_withdrawals(walker, route),
