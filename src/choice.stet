@@ -1,7 +1,40 @@
-// Which loop a walker has chosen.
+// Which loop a walker has chosen. It's worked out from the times of their switches, so those may
+// arrive in any order.
 import ./loops { LoopId }
+import ./route { Checkpoint }
+import ./walker { Sighting }
+
+// `loop` is none once the sighting has carried two different loops, since those tie and disagree.
+pub data Switch { sighting: Sighting, loop: LoopId? }
 
 // What has been said about one walker's loop.
-pub data LoopHistory { registered: LoopId? = none }
+pub data LoopHistory {
+  registered: LoopId? = none,
+  switches: List<Switch> = [],  // one for each sighting that has carried a loop
+}
 
-pub fn LoopHistory.choice(self) -> LoopId? { @registered }
+// Returns whether that made any difference.
+pub fn LoopHistory.add(edit self, sighting: Sighting, chosen: LoopId) -> Bool {
+  place = @switches.find_where(each => each.sighting == sighting) else {
+    @switches.push(Switch { sighting, loop: chosen })
+    return true
+  }
+
+  disagrees = @switches[place].loop is some(earlier) and earlier != chosen
+  if disagrees { @switches[place].loop = none }
+  disagrees
+}
+
+pub fn LoopHistory.choice(self) -> LoopId? {
+  latest = @switches.max_by(each => each.sighting.at) else return @registered
+  is_disputed =
+    @switches.any(each => each.sighting.at == latest.sighting.at and each.loop != latest.loop)
+  if is_disputed { none } else { latest.loop }
+}
+
+// Returns whether the two are the same, apart from switches that were made at this checkpoint.
+pub fn LoopHistory.differs_only_at(self, here: Checkpoint, other: LoopHistory) -> Bool {
+  @registered == other.registered
+    and @switches.all(each => each.sighting.checkpoint == here or other.switches.has(each))
+    and other.switches.all(each => each.sighting.checkpoint == here or @switches.has(each))
+}

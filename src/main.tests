@@ -761,6 +761,7 @@ test "nothing that a marshal is sent depends on walkers' names or phone numbers"
     expect registered.status() == 204
     gate.scan([1, 2, 3, 99], ago: 3h)
     finish.scan([2])
+    for name in ["short", "medium"] { _ = gate.switch([1, 99], name, Clock.now() - 3h) }
     left = Clock.now() - 1h
     for outcome in ["recorded", "repeated"] {
       expect mill.report("withdrawals", [3], left).int_at(outcome) == 1
@@ -1260,5 +1261,95 @@ test "a registered loop is only changed by registering the same person for anoth
     expect loop_of(7) == "short"
 
     expect register_for([(7, "long")], phone: "555 0199").status() == 204 and loop_of(7) == "long"
+  })
+}
+
+// Uploads sightings that each carry this loop.
+fn Marshal.switch(self, badges: [Int], name: Str, at: Moment) -> Reply {
+  scans =
+    badges.map(badge => json.object().put("badge", badge).put("at", at).put("loop", name).finish())
+  @client.post("{@path}/reports", "\{\"sightings\":[{scans.join(",")}]}")
+}
+
+test "the latest switch counts in either order of upload, until its sighting is struck" {
+  order = each([0, 1], [1, 0])
+  with_loops(phones => {
+    now = Clock.now()
+    uploads = [("long", now - 100m), ("short", now - 70m)]
+    for i in order {
+      expect phones[i].switch([7], uploads[i].0, uploads[i].1).int_at("recorded") == 1
+    }
+
+    for _ in 0..2 {
+      expect loop_of(7) == "short"
+      kill()
+      start([])
+    }
+
+    expect strike_sighting(7, "mill", now - 70m).status() == 204
+    expect loop_of(7) == "long"
+
+    before = page_of(7).body
+    expect phones[1].switch([7], "short", now - 70m).int_at("repeated") == 1
+    expect page_of(7).body == before
+  })
+}
+
+test "a repeated sighting adds its switch, and switches that tie and disagree leave no choice" {
+  with_loops(phones => {
+    (mill, now) = (phones[1], Clock.now())
+    _ = register_for([(7, "long")])
+    expect mill.report("sightings", [7], now - 70m).int_at("recorded") == 1
+    expect loop_of(7) == "long"
+
+    expect mill.switch([7], "short", now - 70m).int_at("repeated") == 1
+    expect loop_of(7) == "short"
+
+    for name in ["long", "short"] {
+      expect mill.switch([7], name, now - 70m).int_at("repeated") == 1
+      expect loop_of(7) is none
+    }
+  })
+}
+
+test "a sighting with an unknown loop is taken without it" {
+  with_loops(phones => {
+    (mill, at) = (phones[1], Clock.now() - 10m)
+    wait(11m)
+    expect mill.switch([8, 9], "medium", at).body
+      == `{"recorded":2,"repeated":0,"refused":[],"unknown_loops":["medium"]}`
+    expect listed("status=out") == [8, 9] and loop_of(8) is none and loop_of(9) is none
+    expect online_checkpoints("hills") == ["mill"]
+
+    scans = ["The long one", "short", "", "medium", ""].map(
+      name => json.object().put("badge", 7).put("at", at).put("loop", name).finish()
+    )
+    mixed = mill.client.post("{mill.path}/reports", "\{\"sightings\":[{scans.join(",")}]}")
+    expect mixed.json_at("unknown_loops") == `["","The long one","medium"]`
+      and loop_of(7) == "short"
+
+    // Once the loop is there, it takes another upload for the switch to count.
+    _ = put_loop("medium", "start mill finish")
+    expect mill.switch([8], "medium", at).json_at("unknown_loops") == "[]"
+    expect listed("loop=medium") == [8]
+  })
+}
+
+test "a switch is refused with its sighting, but needs no room of its own" {
+  with_loops(phones => {
+    (mill, now) = (phones[1], Clock.now())
+    for n in 1..=200 { _ = mill.report("sightings", [7], now - 1m * n) }
+    expect mill.switch([7], "long", now + 1h).text_at("refused.0.reason") == "in_future"
+    expect mill.switch([7], "long", now).text_at("refused.0.reason") == "too_many_reports"
+    expect loop_of(7) is none
+    expect mill.switch([7], "short", now - 1h).int_at("repeated") == 1 and loop_of(7) == "short"
+  })
+}
+
+test "a withdrawal can't carry a loop" {
+  with_loops(phones => {
+    scan = json.object().put("badge", 7).put("at", Clock.now()).put("loop", "short").finish()
+    expect phones[1].client.post("{phones[1].path}/reports", "\{\"withdrawals\":[{scan}]}").status()
+      == 400
   })
 }

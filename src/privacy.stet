@@ -5,6 +5,7 @@ import error
 import ./access
 import ./api/checkpoints
 import ./api/reports
+import ./loops { LoopId }
 import ./route { Checkpoint }
 import ./state { State, renaming_keeps_keys, renaming_keeps_picture }
 import ./walker { Badge, Report }
@@ -86,6 +87,7 @@ pub fn report_tells_nothing(
   badge: Badge,
   report: Report,
   now: Moment,
+  chosen: LoopId?,
 ) -> ProofOnly<Bool> fails nothing {
   proved require a.is_renaming_of(b)
   claim result
@@ -94,8 +96,8 @@ pub fn report_tells_nothing(
   proof renaming_keeps_keys(a, b, walk)
   if a.walkers.keys_in(:under(walk)) != b.walkers.keys_in(:under(walk)) { return proof_only(false) }
 
-  first = reports.save(edit a, walk, badge, report, now)
-  second = reports.save(edit b, walk, badge, report, now)
+  first = reports.save(edit a, walk, badge, report, now, chosen)
+  second = reports.save(edit b, walk, badge, report, now, chosen)
   prove first == second
   proof_only(first == second and a.is_renaming_of(b))
 }

@@ -242,8 +242,8 @@ pub fn State.walker_or_new(self, walk: Str, badge: Badge) -> Walker? {
   if @walkers.count_under(walk) < max_walkers { Walker {} } else { none }
 }
 
-// Returns whether a change is one that this phone may make. It may add reports and refusals at
-// its own checkpoint, close or reopen that checkpoint, and be heard from.
+// Returns whether a change is one that this phone may make. It may add reports, switches and
+// refusals at its own checkpoint, close or reopen that checkpoint, and be heard from.
 fn is_own_work(before: State, after: State, id: Str) -> Bool {
   State { walks, walkers, phones, refusals, loops, closings } = after
   own = before.phones.get(id) else return false
@@ -253,7 +253,7 @@ fn is_own_work(before: State, after: State, id: Str) -> Bool {
     name == own.walk
       and later.entry == earlier.entry
       and later.is_no_show == earlier.is_no_show
-      and later.loop_history == earlier.loop_history
+      and later.loop_history.differs_only_at(own.checkpoint, earlier.loop_history)
       and later.sightings.all(
         each => each.checkpoint == own.checkpoint or earlier.sightings.has(each)
       )

@@ -15,12 +15,15 @@ pub fn state_of(walk: Walk) -> State {
   state
 }
 
-// Returns whether the rules allow this edit to a walk whose one walker started and then withdrew.
-// The caller's phone is at the mill, where their scan was refused, along with too many to list.
+// Returns whether the rules allow this edit to a walk whose one walker started on the long loop and
+// then withdrew. The caller's phone is at the mill, where their scan was refused, along with too
+// many to list.
 fn is_allowed(role: Int, make_edit: fn(edit State)) -> Bool {
   var before = state_of(hills())
   before.loops.insert("hills", hill_loops())
-  before.walkers.insert(key, withdrew(seen([(start, 0)]), 10))
+  var walker = withdrew(seen([(start, 0)]), 10)
+  _ = walker.switch_at(walker.sightings[0], long)
+  before.walkers.insert(key, walker)
   before.phones.insert("someone", Phone {
     walk: "hills",
     checkpoint: mill,
@@ -148,6 +151,9 @@ test "a marshal acts only for their own checkpoint" {
     at: minute(15),
   })) == (checkpoint == mill)
 
+  expect may_edit_walker(marshal_role, walker => { _ = walker.loop_history.add(sighting, long) })
+    == (checkpoint == mill)
+  expect not may_edit_walker(marshal_role, walker => walker.loop_history.switches.clear())
   expect not may_edit_walker(marshal_role, walker => walker.withdrawals.push(Withdrawal {
     checkpoint: none,
     at: minute(15),

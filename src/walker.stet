@@ -2,6 +2,7 @@
 // stored. It's worked out from the times in the reports, so they may arrive in any order.
 import server/store
 import ./choice { LoopHistory }
+import ./loops { LoopId }
 import ./route { Checkpoint, Route }
 import ./ways { Ways, is_at_or_beyond }
 
@@ -125,6 +126,13 @@ pub fn Walker.record(edit self, report: Report) -> Receipt {
   :recorded
 }
 
+// Adds the switch that a sighting carries, unless that was refused or struck. Returns whether it
+// made any difference.
+pub fn Walker.switch_at(edit self, sighting: Sighting, chosen: LoopId) -> Bool {
+  if not @sightings.has(sighting) { return false }
+  @loop_history.add(sighting, chosen)
+}
+
 // Sets aside what was reported by mistake. Returns false if there has never been such a report.
 pub fn Walker.strike(edit self, strike: Strike) -> Bool {
   claim result == @struck.has(strike)
@@ -139,7 +147,10 @@ pub fn Walker.strike(edit self, strike: Strike) -> Bool {
 
   if not is_reported { return @struck.has(strike) }
   match strike {
-    :seen(sighting) => @sightings.retain(each => each != sighting)
+    :seen(sighting) => {
+      @sightings.retain(each => each != sighting)
+      @loop_history.switches.retain(each => each.sighting != sighting)
+    }
     :withdrew(at) => @withdrawals.retain(each => each.at != at)
   }
 

@@ -7,6 +7,7 @@ import server/http { Request, Response, SignedIn }
 import server/verbs { Verbs }
 import ../access
 import ../access { Coordinator }
+import ../loops { LoopId }
 import ../refusals { Reason, Refusal }
 import ../route { Checkpoint }
 import ../state { database, State }
@@ -47,7 +48,14 @@ spec fn is_kept_or_stands(state: State, walk: Str, badge: Badge, sighting: Sight
   is_kept(state, walk, badge, :seen(sighting)) or stands(state, walk, badge, sighting)
 }
 
-fn try_to_keep(edit state: State, walk: Str, badge: Badge, report: Report, now: Moment) -> Outcome {
+fn try_to_keep(
+  edit state: State,
+  walk: Str,
+  badge: Badge,
+  report: Report,
+  now: Moment,
+  chosen: LoopId?,
+) -> Outcome {
   claim if result is :recorded | :repeated { is_kept(state, walk, badge, report) }
   claim every other_badge: Badge, other: Report {
     if is_kept(old state, walk, other_badge, other) { is_kept(state, walk, other_badge, other) }
@@ -66,19 +74,26 @@ fn try_to_keep(edit state: State, walk: Str, badge: Badge, report: Report, now: 
 
   if report.at() > now + clock_tolerance { return :refused(:in_future) }
   var walker = state.walker_or_new(walk, badge) else return :refused(:too_many_walkers)
-  match walker.record(report) {
-    :recorded => {
-      state.walkers.put((walk, badge), walker)
-      :recorded
-    }
+  receipt = walker.record(report)
+  has_switched = report is :seen(sighting) and chosen is some(id) and walker.switch_at(sighting, id)
+  if receipt is :recorded or has_switched { state.walkers.put((walk, badge), walker) }
+  match receipt {
+    :recorded => :recorded
     :repeated => :repeated
     :too_many_reports => :refused(:too_many_reports)
   }
 }
 
 // A sighting that's refused stands against its checkpoint. A withdrawal needn't, since without it
-// nobody more is counted as safe.
-pub fn save(edit state: State, walk: Str, badge: Badge, report: Report, now: Moment) -> Outcome {
+// nobody more is counted as safe. `chosen` is the loop that a sighting switches to, if any.
+pub fn save(
+  edit state: State,
+  walk: Str,
+  badge: Badge,
+  report: Report,
+  now: Moment,
+  chosen: LoopId? = none,
+) -> Outcome {
   claim match report {
     :seen(sighting) => if result is :refused(_) {
       stands(state, walk, badge, sighting)
@@ -94,7 +109,7 @@ pub fn save(edit state: State, walk: Str, badge: Badge, report: Report, now: Mom
     }
   }
 
-  outcome = try_to_keep(edit state, walk, badge, report, now)
+  outcome = try_to_keep(edit state, walk, badge, report, now, chosen)
   :seen(Sighting { checkpoint, at }) = report else return outcome
   if outcome is :refused(reason) {
     var refusals = state.refusals_at(walk, checkpoint)
@@ -109,9 +124,16 @@ pub fn save(edit state: State, walk: Str, badge: Badge, report: Report, now: Mom
 
 pub data Scan { badge: Badge, at: Moment }
 pub type Scans = List<Scan> where it.size <= 1000, "must have at most 1000 reports"
-data Upload is Json { sightings: Scans = [], withdrawals: Scans = [] }
+data LoopScan { badge: Badge, at: Moment, loop: Text? = none }
+type LoopScans = List<LoopScan> where it.size <= 1000, "must have at most 1000 reports"
+data Upload is Json { sightings: LoopScans = [], withdrawals: Scans = [] }
 
-data Uploaded is Json { recorded: Int = 0, repeated: Int = 0, refused: List<Refusal> = [] }
+data Uploaded is Json {
+  recorded: Int = 0,
+  repeated: Int = 0,
+  refused: List<Refusal> = [],
+  unknown_loops: List<Text> = [],
+}
 
 spec fn Uploaded.refuses(self, badge: Badge, at: Moment) -> Bool {
   any refusal in @refused { refusal.badge == badge and refusal.at == at }
@@ -152,15 +174,23 @@ fn save_upload(
     refusal.at > now + 2m or is_full(state, walk, refusal.badge)
   }
 
-  reports = body.sightings.map(
-    scan => (scan.badge, Report.seen(Sighting { checkpoint: here, at: scan.at }))
-  )
-    + body.withdrawals.map(
-      scan => (scan.badge, Report.withdrew(Withdrawal { checkpoint: here, at: scan.at }))
-    )
+  known = state.loops_in(walk)
+  sightings: List<(Badge, Report, LoopId?)> = body.sightings.map(scan => {
+    chosen = if scan.loop is some(name) { known.find(name) } else { none }
+    (scan.badge, :seen(Sighting { checkpoint: here, at: scan.at }), chosen)
+  })
 
-  var reply = Uploaded {}
-  for done, (badge, report) in reports {
+  withdrawals: List<(Badge, Report, LoopId?)> = body.withdrawals.map(
+    scan => (scan.badge, :withdrew(Withdrawal { checkpoint: here, at: scan.at }), none)
+  )
+
+  reports = sightings + withdrawals
+  named = Set.of(body.sightings.filter_map(scan => scan.loop))
+  var reply = Uploaded {
+    unknown_loops: named.keys().filter(name => known.find(name) is none).sorted(),
+  }
+
+  for done, (badge, report, chosen) in reports {
     invariant every i in 0..done {
       is_kept(state, walk, reports[i].0, reports[i].1)
         or reply.refuses(reports[i].0, reports[i].1.at())
@@ -170,7 +200,7 @@ fn save_upload(
       if reports[i].1 is :seen(sighting) { is_kept_or_stands(state, walk, reports[i].0, sighting) }
     }
 
-    match save(edit state, walk, badge, report, now) {
+    match save(edit state, walk, badge, report, now, chosen) {
       :recorded => reply.recorded += 1
       :repeated => reply.repeated += 1
       :refused(reason) => reply.refused.push(Refusal { badge, at: report.at(), reason })

@@ -12,6 +12,7 @@ type History = List<Heard> where it.size > 0
 
 const now = minute(24 * 60)
 
+fn sighting_at(n: Int) -> LoopScans { [LoopScan { badge: 7, at: minute(n) }] }
 fn scan_at(n: Int) -> Scans { [Scan { badge: 7, at: minute(n) }] }
 
 test "on any route, a walker is only withdrawn by a call, or on a path from their latest sighting" (
@@ -23,7 +24,7 @@ test "on any route, a walker is only withdrawn by a call, or on a path from thei
   for heard in history {
     match heard {
       :seen(spot, n) => {
-        _ = save_upload(edit state, "hills", spot, Upload { sightings: scan_at(n) }, now)
+        _ = save_upload(edit state, "hills", spot, Upload { sightings: sighting_at(n) }, now)
         sightings.push((spot, n))
       }
       :withdrew(spot, n) => {
