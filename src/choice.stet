@@ -7,10 +7,14 @@ import ./walker { Sighting }
 // `loop` is none once the sighting has carried two different loops, since those tie and disagree.
 pub data Switch { sighting: Sighting, loop: LoopId? }
 
+// A switch that a walker called in. `loop` is none if they're no longer on any.
+pub data Call { at: Moment, loop: LoopId? }
+
 // What has been said about one walker's loop.
 pub data LoopHistory {
   registered: LoopId? = none,
   switches: List<Switch> = [],  // one for each sighting that has carried a loop
+  call: Call? = none,
 }
 
 // Returns whether that made any difference.
@@ -26,15 +30,17 @@ pub fn LoopHistory.add(edit self, sighting: Sighting, chosen: LoopId) -> Bool {
 }
 
 pub fn LoopHistory.choice(self) -> LoopId? {
-  latest = @switches.max_by(each => each.sighting.at) else return @registered
-  is_disputed =
-    @switches.any(each => each.sighting.at == latest.sighting.at and each.loop != latest.loop)
-  if is_disputed { none } else { latest.loop }
+  var made = @switches.map(each => (each.sighting.at, each.loop))
+  if @call is some(call) { made.push((call.at, call.loop)) }
+
+  (latest, chosen) = made.max_by(((at, _)) => at) else return @registered
+  if made.any(((at, other)) => at == latest and other != chosen) { none } else { chosen }
 }
 
 // Returns whether the two are the same, apart from switches that were made at this checkpoint.
 pub fn LoopHistory.differs_only_at(self, here: Checkpoint, other: LoopHistory) -> Bool {
   @registered == other.registered
+    and @call == other.call
     and @switches.all(each => each.sighting.checkpoint == here or other.switches.has(each))
     and other.switches.all(each => each.sighting.checkpoint == here or @switches.has(each))
 }

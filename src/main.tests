@@ -813,6 +813,10 @@ fn set_up_walk(name: Str) -> Customer {
   mistake = json.object().put("kind", "withdrawal").put("at", earlier).finish()
   expect boss.post("{path}/walkers/3/strikes", mistake).status() == 204
   _ = boss.get("{path}/walkers?awaited_at=mill&loop={name}")
+  _ = boss.put(
+    "{path}/walkers/1/switch",
+    json.object().put("at", earlier).put("loop", name).finish(),
+  )
   _ = boss.put("{path}/walkers/2/no-show", `{"is_no_show":true}`)
   expect gate.close().status() == 204
 
@@ -1309,6 +1313,50 @@ test "a repeated sighting adds its switch, and switches that tie and disagree le
       expect mill.switch([7], name, now - 70m).int_at("repeated") == 1
       expect loop_of(7) is none
     }
+
+    expect switch_by_call(7, "short", now).status() == 204 and loop_of(7) == "short"
+    expect switch_by_call(7, "short", now - 80m).status() == 204 and loop_of(7) is none
+  })
+}
+
+fn switch_by_call(badge: Int, chosen: Str?, at: Moment) -> Reply {
+  body = "\{\"at\":\"{at}\",\"loop\":{chosen.map(name => json.quote(name)) else "null"}}"
+  coordinator().put("/walks/hills/walkers/{badge}/switch", body)
+}
+
+test "a call is refused as a withdrawal is, or for an unknown loop, and isn't a report" {
+  with_loops(phones => {
+    now = Clock.now()
+    _ = register_for([(7, "short")])
+    expect switch_by_call(7, "long", now + 2m).status() == 204
+    expect refusal_of(switch_by_call(8, "short", now)) == refusal_of(withdraw_by_call(8, now))
+    expect refusal_of(switch_by_call(7, "short", now + 3m)) == "409 in_future"
+    expect refusal_of(switch_by_call(7, "medium", now)) == "400 unknown_loop"
+
+    body = json.object().put("at", now).put("loop", "short").finish()
+    expect phones[1].client.put("/walks/hills/walkers/7/switch", body).status() == 403
+    expect listed("loop=long&status=not_started") == [7] and counts() == [0, 0, 0, 0]
+
+    expect set_no_show(7, true).status() == 204 and switch_by_call(7, none, now).status() == 204
+    expect loop_of(7) is none and listed("status=no_show") == [7]
+  })
+}
+
+test "when switches and a call arrive at once and anything fails, none that was accepted is lost" {
+  with_loops(phones => {
+    now = Clock.now()
+    _ = register_for([(7, none)])
+    replies = simulate(() => tasks.map_index(3, i => match i {
+      0 => phones[0].switch([7], "short", now - 1h)
+      1 => phones[1].switch([7], "long", now - 30m)
+      else => switch_by_call(7, "short", now - 45m)
+    }))
+
+    if replies[1].end is :status(200) { expect loop_of(7) == "long" }
+    _ = strike_sighting(7, "mill", now - 30m)
+    if replies[0].end is :status(200) { expect loop_of(7) == "short" }
+    _ = strike_sighting(7, "start", now - 1h)
+    if replies[2].end is :status(204) { expect loop_of(7) == "short" }
   })
 }
 

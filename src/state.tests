@@ -1,5 +1,6 @@
 // These tests break each rule in `State.rules` on purpose. The routes never do, so nothing else
 // would notice if a rule were weakened or removed.
+import ./choice { Call }
 import ./loops { Loop }
 import ./refusals { Refusal }
 import ./route { start }
@@ -178,6 +179,11 @@ test "a marshal acts only for their own checkpoint" {
 
   expect is_only_for_coordinator(state => {
     _ = state.walkers.update(key, walker => { walker.loop_history.registered = long })
+  })
+
+  expect is_only_for_coordinator(state => {
+    call = Call { at: minute(15), loop: long }
+    _ = state.walkers.update(key, walker => { walker.loop_history.call = call })
   })
 
   expect is_only_for_coordinator(state => state.closings.put(("hills", start), minute(20)))

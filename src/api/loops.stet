@@ -1,15 +1,19 @@
-// Adding loops, finding them by name, and listing them.
+// Adding and listing loops, and taking a call from a walker who switches.
 import error
 import json { Json }
 import server/http { Request, Response }
 import server/verbs { Verbs }
 import ../access { Coordinator }
+import ../choice { Call }
 import ../loops { Loop, LoopId, Loops }
 import ../route { Name, Route }
 import ../state { database, State }
+import ../walker { Badge }
+import ./reports { clock_tolerance }
 
 pub fn add_routes(edit router: http.Router<Text>) {
   router.write("PUT /walks/:walk/loops/:name", add)
+  router.write("PUT /walks/:walk/walkers/:badge/switch", switch)
 }
 
 data NewLoop is Json { checkpoints: List<Text> }
@@ -37,6 +41,26 @@ fn add(
     var known = state.loops_in(walk)
     known.add(new) catch problem { fail error.conflict("{problem.reason}", code: "{problem}") }
     state.loops.put(walk, known)
+    http.empty(204)
+  })
+}
+
+data NewCall is Json { at: Moment, loop: Text? = none }
+
+fn switch(
+  coordinator: Coordinator,
+  request: Request,
+  walk: Str,
+  badge: Badge,
+  body: NewCall,
+) -> Response {
+  database.write(request, coordinator, (state, tx) => {
+    var walker = error.found(state.walkers.get((walk, badge)))
+    chosen = body.loop.map(name => loop_named(state, walk, name))
+    if body.at > tx.now + clock_tolerance { fail error.conflict(code: "in_future") }
+
+    walker.loop_history.call = Call { at: body.at, loop: chosen }
+    state.walkers.put((walk, badge), walker)
     http.empty(204)
   })
 }

@@ -15,7 +15,7 @@ import ../walker { Badge, Report, Sighting, Withdrawal }
 import ../ways { is_way }
 
 // How far a phone's clock may be ahead. A report from the future would put off a walker's alarm.
-const clock_tolerance = 2m
+pub const clock_tolerance = 2m
 
 pub fn add_routes(edit router: http.Router<Text>) {
   router.write("POST /walks/:walk/checkpoints/:checkpoint/reports", upload)
