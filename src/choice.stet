@@ -1,8 +1,8 @@
-// Which loop a walker has chosen. It's worked out from the times of their switches, so those may
-// arrive in any order.
-import ./loops { LoopId }
+// Which loop a walker has chosen, and whether they follow it. A choice is worked out from the times
+// of their switches, so those may arrive in any order.
+import ./loops { Loop, LoopId, Loops }
 import ./route { Checkpoint }
-import ./walker { Sighting }
+import ./walker { Sighting, Walker }
 
 // `loop` is none once the sighting has carried two different loops, since those tie and disagree.
 pub data Switch { sighting: Sighting, loop: LoopId? }
@@ -35,6 +35,16 @@ pub fn LoopHistory.choice(self) -> LoopId? {
 
   (latest, chosen) = made.max_by(((at, _)) => at) else return @registered
   if made.any(((at, other)) => at == latest and other != chosen) { none } else { chosen }
+}
+
+// Returns the walker's choice, unless their last sighting is off it.
+pub fn followed_loop(walker: Walker, known: Loops) -> read Loop? {
+  chosen = known.listed[try walker.loop_history.choice()]
+  if walker.last_sighting() is some(last) and not chosen.checkpoints.has(last.checkpoint) {
+    return none
+  }
+
+  chosen
 }
 
 // Returns whether the two are the same, apart from switches that were made at this checkpoint.

@@ -22,6 +22,11 @@ pub fn Loop.through(name: Name, stops: [Text], route: Route) -> Loop? {
   if is_whole_way { Loop { name, checkpoints } } else { none }
 }
 
+// Returns none at the finish, or if the checkpoint isn't on this loop.
+pub fn Loop.next_after(self, checkpoint: Checkpoint) -> Checkpoint? {
+  try @checkpoints.get((try @checkpoints.find(checkpoint)) + 1)
+}
+
 pub data Loops { listed: List<Loop> = [] } where listed.size <= max_loops  // oldest first
 
 pub fn Loops.find(self, name: Str) -> LoopId? { try @listed.find_where(each => each.name == name) }

@@ -1275,6 +1275,14 @@ fn Marshal.switch(self, badges: [Int], name: Str, at: Moment) -> Reply {
   @client.post("{@path}/reports", "\{\"sightings\":[{scans.join(",")}]}")
 }
 
+// Returns none unless they're on the overdue list.
+fn overdue_since(badge: Int) -> Moment? {
+  place = try overdue_badges().find(badge)
+  json.decode<Moment>(
+    coordinator().get("/walks/hills/overdue").json_at("overdue.{place}.overdue_since")
+  )
+}
+
 test "the latest switch counts in either order of upload, until its sighting is struck" {
   order = each([0, 1], [1, 0])
   with_loops(phones => {
@@ -1285,13 +1293,13 @@ test "the latest switch counts in either order of upload, until its sighting is 
     }
 
     for _ in 0..2 {
-      expect loop_of(7) == "short"
+      expect loop_of(7) == "short" and overdue_since(7) == now - 10m
       kill()
       start([])
     }
 
     expect strike_sighting(7, "mill", now - 70m).status() == 204
-    expect loop_of(7) == "long"
+    expect loop_of(7) == "long" and overdue_since(7) == now - 40m
 
     before = page_of(7).body
     expect phones[1].switch([7], "short", now - 70m).int_at("repeated") == 1
@@ -1304,17 +1312,17 @@ test "a repeated sighting adds its switch, and switches that tie and disagree le
     (mill, now) = (phones[1], Clock.now())
     _ = register_for([(7, "long")])
     expect mill.report("sightings", [7], now - 70m).int_at("recorded") == 1
-    expect loop_of(7) == "long"
+    expect loop_of(7) == "long" and overdue_since(7) is none
 
     expect mill.switch([7], "short", now - 70m).int_at("repeated") == 1
-    expect loop_of(7) == "short"
+    expect loop_of(7) == "short" and overdue_since(7) == now - 10m
 
     for name in ["long", "short"] {
       expect mill.switch([7], name, now - 70m).int_at("repeated") == 1
-      expect loop_of(7) is none
+      expect loop_of(7) is none and overdue_since(7) is none
     }
 
-    expect switch_by_call(7, "short", now).status() == 204 and loop_of(7) == "short"
+    expect switch_by_call(7, "short", now).status() == 204 and overdue_since(7) == now - 10m
     expect switch_by_call(7, "short", now - 80m).status() == 204 and loop_of(7) is none
   })
 }
@@ -1399,5 +1407,29 @@ test "a withdrawal can't carry a loop" {
     scan = json.object().put("badge", 7).put("at", Clock.now()).put("loop", "short").finish()
     expect phones[1].client.post("{phones[1].path}/reports", "\{\"withdrawals\":[{scan}]}").status()
       == 400
+  })
+}
+
+test "at a fork, each walker is judged by their own loop" {
+  with_loops(phones => {
+    now = Clock.now()
+    _ = register_for([(1, "short"), (2, "long"), (3, none)])
+    _ = phones[1].report("sightings", [1, 2, 3], now - 70m)
+    expect overdue_badges() == [1] and overdue_since(1) == now - 10m
+    expect [1, 2, 3].map(badge => overdue_after(badge)) == [now - 10m, now + 35m, now + 35m]
+  })
+}
+
+test "a checkpoint off a walker's loop still waits for them, and they may turn up there" {
+  with_loops(phones => {
+    (ridge, now) = (phones[2], Clock.now())
+    _ = register_for([(7, "short")])
+    _ = phones[1].report("sightings", [7], now - 60m)
+    expect phones[0].close().status() == 204
+    expect ridge.look().int_at("still_to_come") == 1
+    expect refusal_of(ridge.close()) == "409 walkers_to_come"
+
+    _ = ridge.report("sightings", [7], now)
+    expect loop_of(7) == "short" and overdue_after(7) == now + 82m + 30s
   })
 }

@@ -1,10 +1,10 @@
 // Who is overdue.
+import ./choice { followed_loop }
 import ./pace { Pace, planned_time }
 import ./picture { Picture }
 import ./route { Checkpoint }
 import ./walk { Walk }
 import ./walker { Sighting, Walker }
-import ./ways { Ways }
 import ./whereabouts { awaited_at, is_to_come }
 
 // Even on the slowest ground and at the slowest pace that's believed, this is too long for any way
@@ -18,9 +18,14 @@ pub spec fn is_surely_late(last: Sighting, walk: Walk, now: Moment) -> Bool {
   }
 }
 
-// Returns how long a walker may go unseen after this sighting. At a fork they may take any way
-// without telling anyone, so they get the time for the slowest.
-fn allowance(walker: Walker, last: Sighting, pace: Pace) -> Duration {
+// Returns the checkpoint that comes after this sighting on the walker's loop, if they follow one.
+fn heading(walker: Walker, last: Sighting, picture: Picture) -> Checkpoint? {
+  (try followed_loop(walker, picture.loops)).next_after(last.checkpoint)
+}
+
+// Returns how long a walker may go unseen after this sighting, on their way to `next`. If that's
+// none they may take any way on, so they get the time for the slowest.
+fn allowance(walker: Walker, last: Sighting, next: Checkpoint?, pace: Pace) -> Duration {
   claim result >= 1m * pace.walk.timing.grace_minutes
   claim every now: Moment {
     if is_surely_late(last, pace.walk, now) { now - last.at > result }
@@ -30,31 +35,38 @@ fn allowance(walker: Walker, last: Sighting, pace: Pace) -> Duration {
   spec expected = pace.times_for(walker)
   spec grace = 1m * pace.walk.timing.grace_minutes
   claim every at, stretch in pace.walk.route.stretches {
-    if stretch.from == last.checkpoint { result >= expected[at] * 3 / 2 + grace }
+    if stretch.from == last.checkpoint and (next is none or next == stretch.to) {
+      result >= expected[at] * 3 / 2 + grace
+    }
   }
 
   claim result == grace or any at, stretch in pace.walk.route.stretches {
-    stretch.from == last.checkpoint and result == expected[at] * 3 / 2 + grace
+    stretch.from == last.checkpoint
+      and (next is none or next == stretch.to)
+      and result == expected[at] * 3 / 2 + grace
   }
 
   times = pace.times_for(walker)
   var slowest = 0s
   for at, stretch in pace.walk.route.stretches {
-    if stretch.from == last.checkpoint { slowest = max(slowest, times[at]) }
+    if stretch.from == last.checkpoint and stretch.to == (next else stretch.to) {
+      slowest = max(slowest, times[at])
+    }
   }
 
   slowest * 3 / 2 + 1m * pace.walk.timing.grace_minutes
 }
 
 // Returns the last moment at which a walker isn't overdue, or none unless they're still out.
-pub fn overdue_after(walker: Walker, ways: Ways, pace: Pace) -> Moment? {
-  claim (result is not none) == (walker.status(ways) is :out)
+pub fn overdue_after(walker: Walker, picture: Picture, pace: Pace) -> Moment? {
+  claim (result is not none) == (walker.status(picture.ways) is :out)
   claim if result is some(deadline) {
-    walker.last_sighting() is some(last) and deadline == last.at + allowance(walker, last, pace)
+    walker.last_sighting() is some(last)
+      and deadline == last.at + allowance(walker, last, heading(walker, last, picture), pace)
   }
 
-  last = try walker.walking_from(ways)
-  last.at + allowance(walker, last, pace)
+  last = try walker.walking_from(picture.ways)
+  last.at + allowance(walker, last, heading(walker, last, picture), pace)
 }
 
 // `offline` has the checkpoints whose silence might explain it. Those are the ones that the walker
@@ -65,7 +77,7 @@ pub data Alarm { last: Sighting, since: Moment, offline: List<Checkpoint> }
 // a walker can be in trouble just as well while a phone has no signal.
 pub fn alarm(walker: Walker, picture: Picture, pace: Pace) -> Alarm? {
   claim if pace.walk.route == picture.ways.route {
-    match overdue_after(walker, picture.ways, pace) {
+    match overdue_after(walker, picture, pace) {
       some(deadline) if picture.now > deadline => result?.since == deadline
       else => result is none
     }
@@ -89,7 +101,7 @@ pub fn alarm(walker: Walker, picture: Picture, pace: Pace) -> Alarm? {
   }
 
   last = try walker.walking_from(picture.ways)
-  allowed = allowance(walker, last, pace)
+  allowed = allowance(walker, last, heading(walker, last, picture), pace)
   if picture.now - last.at <= allowed { return none }
 
   is_awaited = awaited_at(walker, picture.ways)

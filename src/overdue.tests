@@ -1,6 +1,9 @@
 import ./phone { Phone }
 import ./route { start }
-import ./samples { bridge, finish, hills, mill, minute, picture_at, ridge, seen, tarn, withdrew }
+import ./samples {
+  bridge, finish, hills, long, mill, minute, picture_at, registered_for, ridge, seen, short, tarn,
+  withdrew,
+}
 
 fn is_overdue(now: Int, walker: Walker, others: [Walker] = []) -> Bool {
   alarm(walker, picture_at(now, [walker]), Pace(hills(), others)) is not none
@@ -17,6 +20,17 @@ test "a walker has half as long again as expected, and the grace period" {
 
 test "at a fork they have the time for the longer way" {
   expect has_until(30 + 90 + 15, seen([(start, 0), (mill, 30)]))
+}
+
+test "on a loop they have the time for its next stretch, even if another joins two of its stops" {
+  walker = seen([(start, 0), (mill, 30)])
+  expect has_until(30 + 45 + 15, registered_for(short, walker))
+  expect has_until(30 + 90 + 15, registered_for(long, walker))
+}
+
+test "a walker follows their loop again once they're seen back on it" {
+  expect has_until(45 + 15, registered_for(short, seen([(ridge, 0)])))
+  expect has_until(45 + 15, registered_for(short, seen([(ridge, -10), (mill, 0)])))
 }
 
 test "a slow walker has longer, and so does everyone on slow ground" {

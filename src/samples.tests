@@ -1,4 +1,5 @@
 // Routes and walkers for tests.
+import ./choice { LoopHistory }
 import ./loops { Loop, LoopId, Loops }
 import ./picture { Picture }
 import ./route { Checkpoint, Name, NamedStretch, Route, Stretch, start }
@@ -53,6 +54,10 @@ pub fn seen(sightings: [(Checkpoint, Int)]) -> Walker {
 
 pub fn withdrew(take walker: Walker, n: Int, checkpoint: Checkpoint? = none) -> Walker {
   Walker { ..walker, withdrawals: [Withdrawal { checkpoint, at: minute(n) }] }
+}
+
+pub fn registered_for(chosen: LoopId, take walker: Walker) -> Walker {
+  Walker { ..walker, loop_history: LoopHistory { registered: chosen } }
 }
 
 // Returns the hills at this minute, with no phones and nothing closed.

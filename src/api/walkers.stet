@@ -220,7 +220,7 @@ fn walker_view(state: State, walk: Str, badge: Badge, now: Moment) -> WalkerView
     state.walkers.row((walk, badge)) is some(walker)
       and state.picture(walk, now) returns picture
       and result.overdue_after
-        == overdue_after(walker, picture.ways, Pace(picture.walk(), picture.walkers))
+        == overdue_after(walker, picture, Pace(picture.walk(), picture.walkers))
   }
 
   walker = error.found(state.walkers.get((walk, badge)))
@@ -239,7 +239,7 @@ fn walker_view(state: State, walk: Str, badge: Badge, now: Moment) -> WalkerView
   }
 
   pace = Pace(picture.walk(), picture.walkers)
-  view.overdue_after = overdue_after(walker, picture.ways, pace)
+  view.overdue_after = overdue_after(walker, picture, pace)
   ahead = forecast(walker, picture, pace) else return view
   view.possible_stretches = ahead.stretches.map(at => StretchEnds {
     from: route.names[route.stretches[at].from],
