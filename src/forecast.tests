@@ -1,5 +1,7 @@
 import ./route { start }
-import ./samples { bridge, finish, mill, minute, picture_at, ridge, seen, tarn }
+import ./samples {
+  bridge, finish, long, mill, minute, picture_at, registered_for, ridge, seen, tarn,
+}
 
 fn forecast_at(now: Int, walker: Walker) -> Forecast? {
   picture = picture_at(now, [walker])
@@ -44,4 +46,11 @@ test "a walker at a fork is only a maybe on each branch" {
   expect all.headcounts.map(count => count.at_least) == [1, 0, 0, 0, 0, 0]
   expect all.headcounts.map(count => count.at_most) == [1, 1, 1, 0, 0, 0]
   expect all.arrivals[ridge] == between(90, 120)
+}
+
+test "with every checkpoint offline, a walker moves along their loop as each time passes" {
+  (now, from) =
+    each((30, start), (31, mill), (90, mill), (91, ridge), (151, bridge), (9999, bridge))
+  likely = forecast_at(now, registered_for(long, seen([(start, 0)])))?.likely
+  expect likely.map(at => picture_at(now, []).ways.route.stretches[at].from) == from
 }

@@ -518,9 +518,9 @@ test "the board counts walkers on each stretch, and a marshal sees when the rest
 
     board = coordinator().get("/walks/hills")
     expect board.int_at("stretches.0.usual_seconds") == 40 * 60
-    expect board.json_at("stretches.0.walkers") == `{"at_least":1,"at_most":1}`
+    expect board.json_at("stretches.0.walkers") == `{"at_least":1,"at_most":1,"likely":0}`
     expect board.text_at("stretches.2.to") == "bridge"
-    expect board.json_at("stretches.2.walkers") == `{"at_least":0,"at_most":3}`
+    expect board.json_at("stretches.2.walkers") == `{"at_least":0,"at_most":3,"likely":0}`
     expect mill.look().int_at("still_to_come") == 2
     expect mill.look().is_time_near("expected.latest", 30m)
   })
@@ -1300,6 +1300,7 @@ test "the latest switch counts in either order of upload, until its sighting is 
 
     expect strike_sighting(7, "mill", now - 70m).status() == 204
     expect loop_of(7) == "long" and overdue_since(7) == now - 40m
+    expect likely_of(7) == "start to mill"
 
     before = page_of(7).body
     expect phones[1].switch([7], "short", now - 70m).int_at("repeated") == 1
@@ -1410,6 +1411,20 @@ test "a withdrawal can't carry a loop" {
   })
 }
 
+fn arrivals_json(arrivals: [(Str, Moment)]) -> Text {
+  items = arrivals.map(((checkpoint, at)) => {
+    json.object().put("checkpoint", checkpoint).put("earliest", at).put("latest", at).finish()
+  })
+
+  "[{items.join(",")}]"
+}
+
+fn likely_of(badge: Int) -> Text? {
+  page = page_of(badge)
+  if page.json_at("likely_stretch") == "null" { return none }
+  "{page.text_at("likely_stretch.from")} to {page.text_at("likely_stretch.to")}"
+}
+
 test "at a fork, each walker is judged by their own loop" {
   with_loops(phones => {
     now = Clock.now()
@@ -1417,6 +1432,19 @@ test "at a fork, each walker is judged by their own loop" {
     _ = phones[1].report("sightings", [1, 2, 3], now - 70m)
     expect overdue_badges() == [1] and overdue_since(1) == now - 10m
     expect [1, 2, 3].map(badge => overdue_after(badge)) == [now - 10m, now + 35m, now + 35m]
+
+    entry = coordinator().get("/walks/hills/overdue")
+    expect entry.text_at("overdue.0.loop") == "short"
+    expect entry.json_at("overdue.0.likely_stretch") == `{"from":"mill","to":"finish"}`
+    expect page_of(1).json_at("expected") == arrivals_json([("finish", now - 40m)])
+    expect page_of(2).json_at("expected")
+      == arrivals_json([("ridge", now - 10m), ("finish", now + 35m)])
+    expect page_of(1).json_at("possible_stretches") == page_of(3).json_at("possible_stretches")
+
+    // The stretches are from the start, from the mill to the finish and the ridge, and from there.
+    board = coordinator().get("/walks/hills")
+    expect [0, 1, 2, 3].map(at => board.int_at("stretches.{at}.walkers.likely")) == [0, 1, 1, 0]
+    expect board.int_at("unplaced") == 1 and listed("loop=long") == [2]
   })
 }
 
@@ -1426,10 +1454,36 @@ test "a checkpoint off a walker's loop still waits for them, and they may turn u
     _ = register_for([(7, "short")])
     _ = phones[1].report("sightings", [7], now - 60m)
     expect phones[0].close().status() == 204
-    expect ridge.look().int_at("still_to_come") == 1
+    expect ridge.look().int_at("still_to_come") == 1 and ridge.look().json_at("expected") == "null"
     expect refusal_of(ridge.close()) == "409 walkers_to_come"
 
     _ = ridge.report("sightings", [7], now)
     expect loop_of(7) == "short" and overdue_after(7) == now + 82m + 30s
+    expect likely_of(7) is none and coordinator().get("/walks/hills").int_at("unplaced") == 1
+  })
+}
+
+test "a walker is likely to be past an offline checkpoint once they were due there" {
+  with_loops(phones => {
+    now = Clock.now()
+    _ = register_for([(1, "long"), (2, "long")])
+    for (badge, ago) in [(1, 70m), (2, 50m)] {
+      _ = phones[1].report("sightings", [badge], now - ago)
+    }
+
+    expect likely_of(1) == "mill to ridge" and likely_of(2) == "mill to ridge"
+    expect overdue_after(1) == now + 35m and overdue_after(2) == now + 55m
+
+    issued = json.parse(coordinator().get("/walks/hills/phones").body)
+    for name in ["ridge", "finish"] {
+      for phone in issued.at("phones")
+          .items()
+          .filter(each => each.at("checkpoint").text() == name) {
+        expect coordinator().delete("/walks/hills/phones/{phone.at("id").text()}").status() == 204
+      }
+
+      expect likely_of(1) == "ridge to finish" and likely_of(2) == "mill to ridge"
+      expect overdue_after(1) == now + 35m and overdue_after(2) == now + 55m
+    }
   })
 }

@@ -19,6 +19,7 @@ data Board is Json {
   counts: Tally,
   checkpoints: List<CheckpointView>,
   stretches: List<StretchView>,
+  unplaced: Int,
   loops: List<LoopView>,
 }
 
@@ -51,6 +52,7 @@ fn board(state: State, walk: Str, now: Moment) -> Board {
     checkpoints: route.checkpoints()
       .map(checkpoint => checkpoints.view(picture, ahead, checkpoint)),
     stretches,
+    unplaced: ahead.unplaced,
     loops: loop_views(picture.loops, route),
   }
 }

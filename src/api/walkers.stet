@@ -6,7 +6,7 @@ import json { Json }
 import server/http { Request }
 import server/verbs { Verbs }
 import ../access { Coordinator }
-import ../forecast { Window, forecast }
+import ../forecast { Window, forecast, likely_stretch }
 import ../overdue { Alarm, alarm, is_surely_late, overdue_after }
 import ../pace { Pace }
 import ../picture { Picture }
@@ -44,6 +44,15 @@ fn checkpoint_withdrawals(walker: Walker, route: Route) -> List<WithdrawalView> 
     .map(((at, checkpoint)) => WithdrawalView { checkpoint: route.names[checkpoint], at })
 }
 
+data StretchEnds { from: Text, to: Text }
+
+fn stretch_ends(at: Size, route: Route) -> StretchEnds {
+  StretchEnds {
+    from: route.names[route.stretches[at].from],
+    to: route.names[route.stretches[at].to],
+  }
+}
+
 fn choice_name(walker: Walker, picture: Picture) -> Text? {
   Text(picture.loops.listed[try walker.loop_history.choice()].name)
 }
@@ -53,6 +62,7 @@ data OverdueWalker {
   name: Text?,
   phone: Text?,
   loop: Text?,
+  likely_stretch: StretchEnds?,
   overdue_since: Moment,
   last_sightings: List<SightingView>,  // up to three, with the latest first
   offline_checkpoints: List<Text>,
@@ -71,7 +81,13 @@ spec fn OverdueWalker.shows(self, raised: Alarm, route: Route) -> Bool {
     }
 }
 
-fn overdue_view(badge: Int, walker: Walker, raised: Alarm, picture: Picture) -> OverdueWalker {
+fn overdue_view(
+  badge: Int,
+  walker: Walker,
+  raised: Alarm,
+  picture: Picture,
+  pace: Pace,
+) -> OverdueWalker {
   claim result.badge == badge and result.shows(raised, picture.ways.route)
 
   route = picture.ways.route
@@ -80,6 +96,7 @@ fn overdue_view(badge: Int, walker: Walker, raised: Alarm, picture: Picture) -> 
     name: walker.entry?.name,
     phone: walker.entry?.phone,
     loop: choice_name(walker, picture),
+    likely_stretch: likely_stretch(walker, picture, pace).map(at => stretch_ends(at, route)),
     overdue_since: raised.since,
     last_sightings: walker.trail().last_items(3).reversed().map(each => sighting_view(each, route)),
     offline_checkpoints: raised.offline.map(checkpoint => Text(route.names[checkpoint])),
@@ -139,7 +156,7 @@ fn gather_overdue(state: State, walk: Str, picture: Picture, pace: Pace) -> List
 
     ((_, badge), walker) = (row.key(), row.value())
     raised = alarm(walker, picture, pace) else continue
-    found.push(overdue_view(badge, walker, raised, picture))
+    found.push(overdue_view(badge, walker, raised, picture, pace))
   }
 
   found.sort_by(each => each.overdue_since)
@@ -190,7 +207,6 @@ fn list(_: Coordinator, request: Request, walk: Str, wanted: Wanted) -> WalkerLi
   })
 }
 
-data StretchEnds { from: Text, to: Text }
 data Arrival { checkpoint: Text, earliest: Moment, latest: Moment }
 
 data WalkerView {
@@ -204,6 +220,7 @@ data WalkerView {
   checkpoint_withdrawals: List<WithdrawalView>,
   missed_scans: List<Text>,
   possible_stretches: List<StretchEnds> = [],
+  likely_stretch: StretchEnds? = none,
   expected: List<Arrival> = [],
   overdue_after: Moment? = none,
 }
@@ -241,11 +258,8 @@ fn walker_view(state: State, walk: Str, badge: Badge, now: Moment) -> WalkerView
   pace = Pace(picture.walk(), picture.walkers)
   view.overdue_after = overdue_after(walker, picture, pace)
   ahead = forecast(walker, picture, pace) else return view
-  view.possible_stretches = ahead.stretches.map(at => StretchEnds {
-    from: route.names[route.stretches[at].from],
-    to: route.names[route.stretches[at].to],
-  })
-
+  view.possible_stretches = ahead.stretches.map(at => stretch_ends(at, route))
+  view.likely_stretch = ahead.likely.map(at => stretch_ends(at, route))
   for checkpoint, name in route.names {
     some(Window { earliest, latest }) = ahead.arrivals[checkpoint] else continue
     view.expected.push(Arrival { checkpoint: name, earliest, latest })
