@@ -1425,6 +1425,12 @@ fn likely_of(badge: Int) -> Text? {
   "{page.text_at("likely_stretch.from")} to {page.text_at("likely_stretch.to")}"
 }
 
+// Returns how many are still to come, and how many of those are likely to.
+fn Marshal.to_come(self) -> (Int, Int) {
+  view = @look()
+  (view.int_at("still_to_come"), view.int_at("likely_to_come"))
+}
+
 test "at a fork, each walker is judged by their own loop" {
   with_loops(phones => {
     now = Clock.now()
@@ -1441,6 +1447,8 @@ test "at a fork, each walker is judged by their own loop" {
       == arrivals_json([("ridge", now - 10m), ("finish", now + 35m)])
     expect page_of(1).json_at("possible_stretches") == page_of(3).json_at("possible_stretches")
 
+    expect phones[2].to_come() == (3, 2) and phones[3].to_come() == (3, 3)
+
     // The stretches are from the start, from the mill to the finish and the ridge, and from there.
     board = coordinator().get("/walks/hills")
     expect [0, 1, 2, 3].map(at => board.int_at("stretches.{at}.walkers.likely")) == [0, 1, 1, 0]
@@ -1454,7 +1462,7 @@ test "a checkpoint off a walker's loop still waits for them, and they may turn u
     _ = register_for([(7, "short")])
     _ = phones[1].report("sightings", [7], now - 60m)
     expect phones[0].close().status() == 204
-    expect ridge.look().int_at("still_to_come") == 1 and ridge.look().json_at("expected") == "null"
+    expect ridge.to_come() == (1, 0) and ridge.look().json_at("expected") == "null"
     expect refusal_of(ridge.close()) == "409 walkers_to_come"
 
     _ = ridge.report("sightings", [7], now)
@@ -1484,6 +1492,23 @@ test "a walker is likely to be past an offline checkpoint once they were due the
 
       expect likely_of(1) == "ridge to finish" and likely_of(2) == "mill to ridge"
       expect overdue_after(1) == now + 35m and overdue_after(2) == now + 55m
+    }
+  })
+}
+
+test "an entrant who hasn't been seen is awaited everywhere, but only likely along their loop" {
+  with_loops(phones => {
+    ridge = phones[2]
+    for (name, likely) in [("short", 0), ("long", 1)] {
+      _ = register_for([(7, name)])
+      expect ridge.to_come() == (1, likely)
+      expect listed("status=not_started") == [7] and likely_of(7) is none
+    }
+
+    for (chosen, likely) in [(some("short"), 0), (none, 1)] {
+      _ = switch_by_call(7, chosen, Clock.now())
+      expect ridge.to_come() == (1, likely)
+      expect listed("status=not_started") == [7] and likely_of(7) is none
     }
   })
 }

@@ -1,4 +1,5 @@
 // A whole walk at one moment, and what that means for each checkpoint.
+import ./choice { followed_loop }
 import ./loops { Loops }
 import ./phone { Phone }
 import ./route { Checkpoint, max_checkpoints, start }
@@ -18,6 +19,7 @@ pub type Picture {
   pub readonly offline: List<Checkpoint>,  // A walker could pass these without it being reported.
   pub readonly now: Moment,
   pub readonly to_come: [Int; max_checkpoints],
+  pub readonly likely_to_come: [Int; max_checkpoints],  // This has no say in closing.
 }
   claim every checkpoint: Checkpoint {
     @to_come[checkpoint] == @walkers.count(walker => is_to_come(walker, @ways.route, checkpoint))
@@ -65,6 +67,14 @@ pub fn Picture.new(
     to_come[checkpoint] = awaited.count(is_awaited => is_awaited[checkpoint])
   }
 
+  var likely_to_come = to_come
+  for at, walker in walkers {
+    followed = followed_loop(walker, loops) else continue
+    for checkpoint, is_awaited in awaited[at] {
+      if is_awaited and not followed.checkpoints.has(checkpoint) { likely_to_come[checkpoint] -= 1 }
+    }
+  }
+
   // One silent phone is enough, since it may be holding scans that the others don't have.
   silent = walk.route.checkpoints().filter(checkpoint => phones.any(phone => {
     phone.checkpoint == checkpoint and phone.is_silent(now, 1m * walk.timing.offline_minutes)
@@ -88,6 +98,7 @@ pub fn Picture.new(
     offline,
     now,
     to_come,
+    likely_to_come,
   }
 }
 

@@ -24,6 +24,7 @@ pub data CheckpointView {
   standing: Standing,
   open_because: Obstacle?,
   still_to_come: Int,
+  likely_to_come: Int,
   expected: Window?,
   is_offline: Bool,
   loops: List<LoopView>,
@@ -38,6 +39,7 @@ pub fn view(picture: Picture, ahead: Outlook, checkpoint: Checkpoint) -> Checkpo
     standing,
     open_because: if standing is :open { picture.obstacle(checkpoint) } else { none },
     still_to_come: picture.to_come[checkpoint],
+    likely_to_come: picture.likely_to_come[checkpoint],
     expected: ahead.arrivals[checkpoint],
     is_offline: picture.offline.has(checkpoint),
     loops: loop_views(picture.loops, picture.ways.route),
