@@ -1,9 +1,10 @@
 // These walk made-up people round made-up routes, and compare the picture with what really
 // happened.
-import ./forecast { outlook }
-import ./overdue { alarm }
+import ./forecast { Window, forecast, likely_stretch, outlook }
+import ./loops { Loop }
+import ./overdue { alarm, overdue_after }
 import ./pace { Pace }
-import ./samples { Spot, all_paths, minute, walk_of }
+import ./samples { Spot, all_paths, minute, registered_for, walk_of }
 import ./walker { Entry, Report, Sighting, Withdrawal, tally }
 import ./whereabouts { missed_scans }
 
@@ -119,4 +120,126 @@ test "a refused scan holds up just the checkpoints on a path from it" (
       expect after.standing(checkpoint) == if is_closed { :needed_again } else { :open }
     }
   }
+}
+
+// Returns a loop for each of the route's paths. Six checkpoints have at most 16.
+fn every_loop(walk: Walk) -> Loops {
+  paths = all_paths(walk.route, 0, 5)
+  Loops {
+    listed: paths.map(path => Loop { name: "a", checkpoints: path.map(at => Checkpoint(at)) }),
+  }
+}
+
+// Returns the walk with no loops and then with them, where these checkpoints are online.
+fn without_and_with_loops(
+  walk: Walk,
+  scans: [Scan],
+  picks: [SmallCount?; 6],
+  online: [Spot],
+) -> (Picture, Picture) {
+  (known, now) = (every_loop(walk), minute(160))
+  phones = online.map(checkpoint => Phone {
+    walk: "",
+    checkpoint,
+    label: "Bo",
+    key_hash: "",
+    last_heard: now,
+  })
+
+  plain =
+    picture_of(walk, scans).walkers.map(walker => Walker { ..walker, entry: Entry { name: "Ann" } })
+  choosers = List.filled_by(6, i => match picks[i] {
+    some(pick) => registered_for(pick % known.listed.size, plain[i])
+    none => plain[i]
+  })
+
+  (
+    Picture(walk, plain, phones, [start], [], now),
+    Picture(walk, choosers, phones, [start], [], now, known),
+  )
+}
+
+test "loops only bring alarms forward, and change no count, standing, pace, flag or possibility" (
+  pairs: List<(Spot, Spot)>,
+  scans: List<Scan>,
+  picks: [SmallCount?; 6],
+  online: List<Spot>,
+) {
+  walk = walk_of(pairs)
+  (before, after) = without_and_with_loops(walk, scans, picks, online)
+  (pace, new_pace) = (Pace(walk, before.walkers), Pace(walk, after.walkers))
+  counts = tally(after.walkers, after.ways)
+  expect counts == tally(before.walkers, before.ways) and new_pace.usual == pace.usual
+  expect after.to_come == before.to_come and after.offline == before.offline
+  for checkpoint in 0..6 {
+    expect after.standing(checkpoint) == before.standing(checkpoint)
+  }
+
+  for i, walker in after.walkers {
+    plain = before.walkers[i]
+    expect missed_scans(walker, after.ways) == missed_scans(plain, before.ways)
+    expect forecast(walker, after, new_pace)?.stretches == forecast(plain, before, pace)?.stretches
+    raised = alarm(plain, before, pace) else continue
+    expect alarm(walker, after, new_pace) is some(sooner)
+      and sooner.since <= raised.since
+      and sooner.offline == raised.offline
+  }
+
+  (was, ahead) = (outlook(before, pace), outlook(after, new_pace))
+  expect ahead.headcounts.map(count => (count.at_least, count.at_most))
+    == was.headcounts.map(count => (count.at_least, count.at_most))
+  expect ahead.headcounts.sum(count => count.likely) + ahead.unplaced == counts.still_out
+}
+
+test "on any route, a walker's alarm, arrivals and likely stretch agree with a walk along their loop" (
+  pairs: List<(Spot, Spot)>,
+  lengths: [SmallCount; 15],
+  scans: List<Scan>,
+  picks: [SmallCount?; 6],
+  online: List<Spot>,
+) {
+  var walk = walk_of(pairs)
+  for at, edit stretch in walk.route.stretches { stretch.meters = 100 + 100 * lengths[at] }
+
+  (before, after) = without_and_with_loops(walk, scans, picks, online)
+  pace = Pace(walk, after.walkers)
+  var likely_to_come = [0; 6]
+  for i, walker in after.walkers {
+    chosen =
+      picks[i].map(pick => after.loops.listed[pick % after.loops.listed.size].checkpoints) else []
+    is_following = chosen != [] and chosen.has(walker.last_sighting()?.checkpoint else start)
+    for checkpoint in 0..6 {
+      if awaited_at(walker, after.ways)[checkpoint]
+          and (chosen.has(checkpoint) or not is_following) {
+        likely_to_come[checkpoint] += 1
+      }
+    }
+
+    found = forecast(walker, after, pace)
+    expect likely_stretch(walker, after, pace) == found?.likely
+    if not is_following or found is none {
+      expect found == forecast(before.walkers[i], before, pace) and found?.likely is none
+      expect overdue_after(walker, after, pace) == overdue_after(before.walkers[i], before, pace)
+      continue
+    }
+
+    last = walker.last_sighting() else panic("they're out")
+    (stops, times) = (chosen.filter(stop => stop >= last.checkpoint), pace.times_for(walker))
+    legs = List.filled_by(
+      stops.size - 1,
+      n => walk.route.find_stretch(stops[n], stops[n + 1]) else panic("it's a path"),
+    )
+    due = List.filled_by(legs.size, n => last.at + 1us * legs[..=n].sum(leg => times[leg].micros()))
+    expect overdue_after(walker, after, pace) == last.at + times[legs[0]] * 3 / 2 + 15m
+    for checkpoint in 0..6 {
+      expect found?.arrivals[checkpoint]
+        == stops[1..].find(checkpoint).map(n => Window { earliest: due[n], latest: due[n] })
+    }
+
+    var on = 0
+    while on < legs.size - 1 and not online.has(stops[on + 1]) and due[on] < after.now { on += 1 }
+    expect found?.likely == legs[on]
+  }
+
+  expect after.likely_to_come[..6] == likely_to_come[..]
 }
