@@ -1,8 +1,9 @@
 #!/usr/bin/env python3
 """Runs the largest walk through the built server, kills it, and checks that nothing was lost.
 
-The walk has 20,000 walkers, 50 checkpoints and 100 stretches. Everyone is scanned everywhere but
-the finish, long enough ago to be overdue. SCANS is how often each checkpoint scans each walker.
+The walk has 20,000 walkers, 50 checkpoints, 100 stretches and 20 loops. Everyone is scanned everywhere
+but the finish, long enough ago to be overdue, and every scan carries a switch. SCANS is how often each
+checkpoint scans each walker.
 """
 import json
 import os
@@ -18,6 +19,7 @@ BATCHES = [range(first, first + BATCH) for first in range(1, WALKERS, BATCH)]
 SCANS = int(os.environ.get("SCANS", "1"))
 TOKEN = "a-long-token-for-this-test"
 NAMES = [f"checkpoint-{n:021}" for n in range(50)]
+LOOPS = [f"loop-{n:027}" for n in range(20)]
 WALK = "/walks/big"
 BEGAN = datetime.now(timezone.utc) - timedelta(days=2)
 slowest = {}
@@ -30,12 +32,13 @@ def start():
     return server
 
 
-def call(label, path, body=None, status=200, token=TOKEN):
+def call(label, path, body=None, status=200, token=TOKEN, method=None):
     data = None if body is None else json.dumps(body).encode()
     headers = {"authorization": f"Bearer {token}", "content-type": "application/json"}
     began = time.monotonic()
     try:
-        reply = urllib.request.urlopen(urllib.request.Request(os.environ["URL"] + path, data, headers))
+        request = urllib.request.Request(os.environ["URL"] + path, data, headers, method=method)
+        reply = urllib.request.urlopen(request)
     except urllib.error.HTTPError as refusal:
         reply = refusal
     text = reply.read()
@@ -46,7 +49,8 @@ def call(label, path, body=None, status=200, token=TOKEN):
 
 def upload(checkpoint, badges, scan=0, token=TOKEN):
     times = (BEGAN + timedelta(minutes=15 * checkpoint + scan, seconds=badge % 59) for badge in badges)
-    sightings = [{"badge": badge, "at": at.isoformat()} for badge, at in zip(badges, times)]
+    loop = LOOPS[(checkpoint + scan) % len(LOOPS)]
+    sightings = [{"badge": badge, "at": at.isoformat(), "loop": loop} for badge, at in zip(badges, times)]
     path = f"{WALK}/checkpoints/{NAMES[checkpoint]}/reports"
     return call("upload", path, {"sightings": sightings}, token=token)
 
@@ -59,8 +63,10 @@ def set_up():
     pairs = [(n, n + step) for step in (1, 2, 3) for n in range(50 - step)][:100]
     stretches = [{"from": NAMES[a], "to": NAMES[b], "meters": 1000} for a, b in pairs]
     call("create", "/walks", {"name": "big", "checkpoints": NAMES, "stretches": stretches}, 201)
+    for name in LOOPS:
+        call("loop", f"{WALK}/loops/{name}", {"checkpoints": NAMES}, 204, method="PUT")
     for badges in BATCHES:
-        walkers = [{"badge": badge, "name": "n" * 200, "phone": "5" * 40} for badge in badges]
+        walkers = [{"badge": badge, "name": "n" * 200, "phone": "5" * 40, "loop": LOOPS[0]} for badge in badges]
         call("register", f"{WALK}/walkers", {"walkers": walkers}, 204)
 
 
@@ -77,20 +83,26 @@ def fill():
         if checkpoint == 0:
             overdue = call("overdue", f"{WALK}/overdue")["overdue"]
             assert [walker["offline_checkpoints"] for walker in overdue] == [NAMES] * WALKERS
+            assert [walker["likely_stretch"]["to"] for walker in overdue] == [NAMES[49]] * WALKERS
 
     assert upload(0, [WALKERS + 1])["refused"][0]["reason"] == "too_many_walkers"
     call("register", f"{WALK}/walkers", {"walkers": [{"badge": WALKERS + 1, "name": "n"}]}, 409)
 
 
 def check():
-    counts = call("board", WALK)["counts"]
-    assert counts["starters"] == counts["still_out"] == WALKERS
+    board = call("board", WALK)
+    assert board["counts"]["starters"] == board["counts"]["still_out"] == WALKERS
+    assert [stretch["walkers"]["likely"] for stretch in board["stretches"]] == [0] * 99 + [WALKERS]
     assert len(call("overdue", f"{WALK}/overdue")["overdue"]) == WALKERS
     with ThreadPoolExecutor(50) as marshals:
         views = marshals.map(lambda name: call("all marshals", f"{WALK}/checkpoints/{name}"), NAMES)
         assert [view["still_to_come"] for view in views] == [0] * 49 + [WALKERS]
     assert len(call("walker", f"{WALK}/walkers/{WALKERS}")["sightings"]) == 49 * SCANS
     assert call("list", f"{WALK}/walkers?awaited_at={NAMES[1]}&limit=1000")["walkers"] == []
+
+    switch = {"at": datetime.now(timezone.utc).isoformat(), "loop": LOOPS[19]}
+    call("switch", f"{WALK}/walkers/{WALKERS}/switch", switch, 204, method="PUT")
+    assert [each["badge"] for each in call("list", f"{WALK}/walkers?loop={LOOPS[19]}")["walkers"]] == [WALKERS]
 
     # The badge that didn't fit holds the start open until it's dismissed.
     gate = f"{WALK}/checkpoints/{NAMES[0]}"
