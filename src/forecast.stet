@@ -57,6 +57,8 @@ pub data Forecast { last: Sighting, stretches: List<Size>, arrivals: Arrivals, l
 
 // Returns none unless the walker is still out.
 pub fn forecast(walker: Walker, picture: Picture, pace: Pace) -> Forecast? {
+  claim (result is not none) == (walker.status(picture.ways) is :out)
+
   route = pace.walk.route
   last = try walker.walking_from(picture.ways)
   times = pace.times_for(walker)
@@ -113,6 +115,10 @@ pub data Headcount { at_least: Int = 0, at_most: Int = 0, likely: Int = 0 }
 pub data Outlook { headcounts: List<Headcount>, unplaced: Int, arrivals: Arrivals }
 
 pub fn outlook(picture: Picture, pace: Pace) -> Outlook {
+  claim result.headcounts.size == pace.usual.size
+  claim result.headcounts.sum(count => count.likely) + result.unplaced
+    == picture.walkers.count(walker => walker.status(picture.ways) is :out)
+
   var headcounts = List.filled(pace.usual.size, Headcount {}), unplaced = 0
   var arrivals: Arrivals = [none; max_checkpoints]
   for walker in picture.walkers {

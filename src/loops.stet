@@ -24,6 +24,13 @@ pub fn Loop.through(name: Name, stops: [Text], route: Route) -> Loop? {
 
 // Returns none at the finish, or if the checkpoint isn't on this loop.
 pub fn Loop.next_after(self, checkpoint: Checkpoint) -> Checkpoint? {
+  claim match result {
+    some(next) => any i in 1..@checkpoints.size {
+      @checkpoints[i - 1] == checkpoint and @checkpoints[i] == next
+    }
+    none => every i in 1..@checkpoints.size { @checkpoints[i - 1] != checkpoint }
+  }
+
   try @checkpoints.get((try @checkpoints.find(checkpoint)) + 1)
 }
 

@@ -20,6 +20,11 @@ pub spec fn is_surely_late(last: Sighting, walk: Walk, now: Moment) -> Bool {
 
 // Returns the checkpoint that comes after this sighting on the walker's loop, if they follow one.
 fn heading(walker: Walker, last: Sighting, picture: Picture) -> Checkpoint? {
+  claim match followed_loop(walker, picture.loops) {
+    some(followed) => result == followed.next_after(last.checkpoint)
+    none => result is none
+  }
+
   (try followed_loop(walker, picture.loops)).next_after(last.checkpoint)
 }
 
@@ -63,6 +68,11 @@ pub fn overdue_after(walker: Walker, picture: Picture, pace: Pace) -> Moment? {
   claim if result is some(deadline) {
     walker.last_sighting() is some(last)
       and deadline == last.at + allowance(walker, last, heading(walker, last, picture), pace)
+  }
+
+  // The harm to rule out: a loop gives someone longer than they'd have with none.
+  claim if result is some(deadline) and walker.last_sighting() is some(last) {
+    if allowance(walker, last, none, pace) returns longest { deadline <= last.at + longest }
   }
 
   last = try walker.walking_from(picture.ways)

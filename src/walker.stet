@@ -129,6 +129,9 @@ pub fn Walker.record(edit self, report: Report) -> Receipt {
 // Adds the switch that a sighting carries, unless that was refused or struck. Returns whether it
 // made any difference.
 pub fn Walker.switch_at(edit self, sighting: Sighting, chosen: LoopId) -> Bool {
+  claim self == Walker { ..old self, loop_history: @loop_history }
+  claim @loop_history.differs_only_at(sighting.checkpoint, old @loop_history)
+
   if not @sightings.has(sighting) { return false }
   @loop_history.add(sighting, chosen)
 }

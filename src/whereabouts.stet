@@ -103,6 +103,14 @@ pub proof fn stray_withdrawal_hides_nobody(
   }
 }
 
+// The harm to rule out: someone names one loop and walks another, and it stops waiting for them.
+pub proof fn loops_hide_nobody(plain: Walker, chooser: Walker, ways: Ways) {
+  require chooser == Walker { ..plain, loop_history: chooser.loop_history }
+  claim are_alike(plain, chooser, ways)
+
+  only_members_matter(plain, chooser, ways)
+}
+
 // Returns the checkpoints that a walker must have passed, but wasn't scanned at.
 pub fn missed_scans(walker: Walker, ways: Ways) -> List<Checkpoint> {
   stops = [start] + walker.trail().map(sighting => sighting.checkpoint)

@@ -35,6 +35,11 @@ fn board(state: State, walk: Str, now: Moment) -> Board {
       and result.counts == tally(state.walkers_in(walk), Ways(plan.route))
   }
 
+  claim if succeeds {
+    result.stretches.sum(stretch => stretch.walkers.likely) + result.unplaced
+      == result.counts.still_out
+  }
+
   picture = state.picture(walk, now)
   route = picture.ways.route
   pace = Pace(picture.walk(), picture.walkers)
