@@ -107,8 +107,6 @@ pub proof fn stray_withdrawal_hides_nobody(
 pub proof fn loops_hide_nobody(plain: Walker, chooser: Walker, ways: Ways) {
   require chooser == Walker { ..plain, loop_history: chooser.loop_history }
   claim are_alike(plain, chooser, ways)
-
-  only_members_matter(plain, chooser, ways)
 }
 
 // Returns the checkpoints that a walker must have passed, but wasn't scanned at.

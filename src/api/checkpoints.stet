@@ -82,6 +82,7 @@ pub fn look_at(state: State, walk: Str, here: Checkpoint, now: Moment) -> Checkp
       == is_to_come(walker, picture.ways.route, here)
   }
 
+  // So the picture and the stored rows agree on what holds the checkpoint open.
   prove (picture.to_come[here] == 0) == state.awaits_nobody(walk, here)
   prove picture.is_held(here) == not state.awaits_no_scan(walk, here)
   view(picture, outlook(picture, Pace(picture.walk(), picture.walkers)), here)

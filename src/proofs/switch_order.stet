@@ -32,13 +32,10 @@ fn after_uploads(walker: Walker, uploads: [Carried]) -> Walker? {
   claim if result is some(later) { adds_switches(later.loop_history, walker, uploads) }
 
   var later = copy walker
-  for done, next in uploads {
-    invariant later.struck == walker.struck
+  for next in uploads {
     invariant every each: Sighting {
       if walker.struck.has(:seen(each)) { later.sightings.has(each) == walker.sightings.has(each) }
     }
-
-    invariant adds_switches(later.loop_history, walker, uploads[..done])
 
     if later.record(:seen(next.sighting)) is :too_many_reports { return none }
     if next.loop is some(id) { _ = later.switch_at(next.sighting, id) }
