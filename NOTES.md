@@ -1,13 +1,13 @@
 # Notes
 
 ## Open questions
-SPEC.md leaves these open. Each says what the service does for now.
-- **Should a switch to an unknown loop count once that loop is added?** For now it doesn't, since the
-  sighting is taken without it. It counts if it's uploaded again, or late, after the loop is added. So
-  rules 5 and 11 hold among uploads that find the same loops. Add a loop before marshals offer it.
-- **Should a badge that goes to someone else keep its loop?** For now it does, with its switches, since
-  correcting an entry leaves the loop. Registering again changes only the registered loop, which any
-  switch outranks, so then it takes a call to change their choice.
+SPEC.md and the tickets leave these open. Each says what the service does for now.
+- **May a marshal see names and phone numbers in their checkpoint's overdue list?** Its ticket asks for
+  the same fields as the walk's list, but doesn't lift rule 6. So for now a marshal gets `name` and `phone`
+  as null, and asks around by badge. The coordinator gets both.
+- **If two branches saw a walker at the same time, which had their last sighting?** For now it's the one
+  that's listed first in the route, as it is for their alarm and its flags. The other's overdue list has
+  them only if it waits for them.
 
 ## Rules that must always hold
 1. Starters always equal finishers plus withdrawals plus people still out.
@@ -28,6 +28,8 @@ SPEC.md leaves these open. Each says what the service does for now.
     close. Nobody becomes overdue later than they would with no loop.
 11. Uploads that are late, repeated or out of order give the same choices.
 12. The stretches' `likely` counts plus `unplaced` equal `still_out`.
+13. The `total` of the finish's overdue list is always the length of the walk's.
+14. Reading a checkpoint's overdue list changes nothing, and doesn't count as hearing from a phone.
 
 ## Other rules
 **Who is where**
@@ -64,6 +66,10 @@ SPEC.md leaves these open. Each says what the service does for now.
   carries, even at a full badge. Once it has carried two loops, they disagree until it's struck.
 - A sighting whose `loop` names no loop is taken without it. `unknown_loops` has every such name in the
   upload, even that of a sighting that's refused.
+- Adding that loop later doesn't make the switch count, unless it's uploaded again, or late. So rules 5
+  and 11 hold among uploads that find the same loops. Add a loop before marshals offer it.
+- A badge that goes to someone else keeps its loop and its switches. Registering again changes only the
+  registered loop, which any switch outranks, so then it takes a call to change their choice.
 - A call replaces that badge's previous call, even one with a later time. It isn't a report, so it
   starts nobody, and takes none of the badge's 200 places. Leaving out its `loop` is the same as null.
 - Someone who is out and follows a loop is expected only at its checkpoints, timed along it. Their
@@ -78,6 +84,8 @@ SPEC.md leaves these open. Each says what the service does for now.
   next stretch if they follow one, and otherwise by the slowest way on.
 - A checkpoint is offline if it's closed, has a refusal standing, has no phone, or has any phone that
   hasn't uploaded for 10 minutes (unless that's set). So an idle phone has to send empty uploads.
+- A checkpoint's overdue list is the part of the walk's that it waits for, whatever their loop, or whose
+  last sighting was there. It shows the first 100, and answers even if it's closed or offline.
 
 **Closing**
 - Turning back holds no checkpoint open. One waits for those who could reach it by walking on, so it
