@@ -119,3 +119,13 @@ pub fn alarm(walker: Walker, picture: Picture, pace: Pace) -> Alarm? {
     picture.offline.filter(checkpoint => checkpoint == last.checkpoint or is_awaited[checkpoint])
   Alarm { last, since: last.at + allowed, offline }
 }
+
+// Returns each overdue walker's position in the picture, and their alarm. The longest overdue is
+// first, and those who tie are in the picture's order.
+pub fn alarms(picture: Picture, pace: Pace) -> List<(Size, Alarm)> {
+  var found = List<(Size, Alarm)>()
+  for at, walker in picture.walkers { found.push((at, alarm(walker, picture, pace) else continue)) }
+
+  found.sort_by(((_, raised)) => raised.since)
+  found
+}

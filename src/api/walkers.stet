@@ -7,7 +7,7 @@ import server/http { Request }
 import server/verbs { Verbs }
 import ../access { Coordinator }
 import ../forecast { Window, forecast, likely_stretch }
-import ../overdue { Alarm, alarm, is_surely_late, overdue_after }
+import ../overdue { Alarm, alarm, alarms, is_surely_late, overdue_after }
 import ../pace { Pace }
 import ../picture { Picture }
 import ../route { Checkpoint, Route }
@@ -81,6 +81,28 @@ spec fn OverdueWalker.shows(self, raised: Alarm, route: Route) -> Bool {
     }
 }
 
+// It has just the stored walkers who have an alarm.
+spec fn OverdueList.has_just_the_overdue(
+  self,
+  state: State,
+  walk: Str,
+  picture: Picture,
+  pace: Pace,
+) -> Bool {
+  has_all = every badge: Int {
+    if state.walkers.row((walk, badge)) is some(walker) {
+      alarm(walker, picture, pace) returns _
+        and (alarm(walker, picture, pace) is none or @overdue.any(listed => listed.badge == badge))
+    }
+  }
+
+  has_all and every listed in @overdue {
+    state.walkers.row((walk, listed.badge)) is some(walker)
+      and alarm(walker, picture, pace) is some(raised)
+      and listed.shows(raised, picture.ways.route)
+  }
+}
+
 fn overdue_view(
   badge: Int,
   walker: Walker,
@@ -93,14 +115,34 @@ fn overdue_view(
   route = picture.ways.route
   OverdueWalker {
     badge,
-    name: walker.entry?.name,
-    phone: walker.entry?.phone,
+    name: none,
+    phone: none,
     loop: choice_name(walker, picture),
     likely_stretch: likely_stretch(walker, picture, pace).map(at => stretch_ends(at, route)),
     overdue_since: raised.since,
     last_sightings: walker.trail().last_items(3).reversed().map(each => sighting_view(each, route)),
     offline_checkpoints: raised.offline.map(checkpoint => Text(route.names[checkpoint])),
     checkpoint_withdrawals: checkpoint_withdrawals(walker, route),
+  }
+}
+
+// These have no names or phone numbers, since the picture doesn't.
+fn overdue_views(
+  state: State,
+  walk: Str,
+  found: [(Size, Alarm)],
+  picture: Picture,
+  pace: Pace,
+) -> List<OverdueWalker> {
+  keys = state.walkers.keys_in(:under(walk))
+  found.map(((at, raised)) => overdue_view(keys[at].1, picture.walkers[at], raised, picture, pace))
+}
+
+fn add_names(edit entries: List<OverdueWalker>, state: State, walk: Str) {
+  for edit listed in entries {
+    walker = state.walkers.get((walk, listed.badge)) else panic("only stored walkers are listed")
+    listed.name = walker.entry?.name
+    listed.phone = walker.entry?.phone
   }
 }
 
@@ -114,53 +156,14 @@ fn overdue_list(state: State, walk: Str, now: Moment) -> OverdueList {
   claim fails == (state.walks.row(walk) is none)
   claim if succeeds {
     state.picture(walk, now) returns picture
-      and result.overdue
-        == gather_overdue(state, walk, picture, Pace(picture.walk(), picture.walkers))
+      and result.has_just_the_overdue(state, walk, picture, Pace(picture.walk(), picture.walkers))
   }
 
   picture = state.picture(walk, now)
   pace = Pace(picture.walk(), picture.walkers)
-  OverdueList { overdue: gather_overdue(state, walk, picture, pace) }
-}
-
-// Returns just the stored walkers who have an alarm, with the longest overdue first.
-fn gather_overdue(state: State, walk: Str, picture: Picture, pace: Pace) -> List<OverdueWalker> {
-  claim every badge: Int {
-    if state.walkers.row((walk, badge)) is some(walker) {
-      alarm(walker, picture, pace) returns _
-        and (alarm(walker, picture, pace) is none or result.any(listed => listed.badge == badge))
-    }
-  }
-
-  claim every listed in result {
-    state.walkers.row((walk, listed.badge)) is some(walker)
-      and alarm(walker, picture, pace) is some(raised)
-      and listed.shows(raised, picture.ways.route)
-  }
-
-  var found = List<OverdueWalker>()
-  for row in state.walkers.all().under(walk) {
-    invariant every badge: Int {
-      if state.walkers.row((walk, badge)) is some(walker)
-          and _rest.rows_left().get((walk, badge)) is none {
-        alarm(walker, picture, pace) returns _
-          and (alarm(walker, picture, pace) is none or found.any(listed => listed.badge == badge))
-      }
-    }
-
-    invariant every listed in found {
-      state.walkers.row((walk, listed.badge)) is some(walker)
-        and alarm(walker, picture, pace) is some(raised)
-        and listed.shows(raised, picture.ways.route)
-    }
-
-    ((_, badge), walker) = (row.key(), row.value())
-    raised = alarm(walker, picture, pace) else continue
-    found.push(overdue_view(badge, walker, raised, picture, pace))
-  }
-
-  found.sort_by(each => each.overdue_since)
-  found
+  var overdue = overdue_views(state, walk, alarms(picture, pace), picture, pace)
+  add_names(edit overdue, state, walk)
+  OverdueList { overdue }
 }
 
 type PageSize = Int where 1 <= it <= 1000
