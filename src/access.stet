@@ -22,6 +22,9 @@ pub fn sign_in(coordinator_token: config.Tokens, request: http.SignInRequest) ->
   })
 }
 
+// Returns whether a caller may be sent walkers' names and phone numbers.
+pub fn sees_names(role: Int) -> Bool { role >= coordinator_role }
+
 // Returns the checkpoint that a path names, if the caller may see it and act for it. In a change,
 // pass `tx`'s id and role, since those are what `State.rules` is proved for.
 pub fn checkpoint_for(state: State, id: Str, role: Int, walk: Str, name: Str) -> Checkpoint {

@@ -770,6 +770,7 @@ test "nothing that a marshal is sent depends on walkers' names or phone numbers"
     expect mill.report("sightings", [1], Clock.now() + 1h).int_at("refused.size") == 1
     expect gate.close().status() == 409
     expect gate.look().int_at("still_to_come") == 1
+    for outsider in [gate, mill] { expect outsider.overdue_badges() == [1, 99] }
 
     for outsider in [gate, mill] {
       expect outsider.client.put("/walks/hills/loops/short", `{"checkpoints":[]}`).status() == 403
@@ -780,6 +781,8 @@ test "nothing that a marshal is sent depends on walkers' names or phone numbers"
     worlds.also_get([
       gate.path,
       mill.path,
+      "{gate.path}/overdue",
+      "{mill.path}/overdue",
       "/walks/hills/overdue",
       "/walks/hills/walkers/1",
       "/walks/hills/walkers?awaited_at=mill",
@@ -1510,5 +1513,118 @@ test "an entrant who hasn't been seen is awaited everywhere, but only likely alo
       expect ridge.to_come() == (1, likely)
       expect listed("status=not_started") == [7] and likely_of(7) is none
     }
+  })
+}
+
+fn Marshal.overdue(self) -> Reply { @client.get("{@path}/overdue") }
+
+// Returns the badges on a checkpoint's list, which mustn't have been cut short.
+fn Marshal.overdue_badges(self) -> List<Int> {
+  reply = @overdue()
+  expect reply.int_at("overdue.size") == reply.int_at("total")
+  List.filled_by(reply.int_at("total"), i => reply.int_at("overdue.{i}.badge"))
+}
+
+test "a checkpoint lists the overdue walkers that it waits for, or was the last to see" {
+  with_loops(phones => {
+    ([gate, mill, ridge, finish], now) = (phones, Clock.now())
+    for (phone, badge, ago) in [(gate, 1, 70m), (mill, 2, 125m), (ridge, 3, 120m), (mill, 4, 10m)] {
+      _ = phone.report("sightings", [badge], now - ago)
+    }
+
+    expect gate.overdue_badges() == [1] and mill.overdue_badges() == [2, 1]
+    for phone in [ridge, finish] { expect phone.overdue_badges() == [3, 2, 1] }
+
+    sighting = json.object().put("checkpoint", "mill").put("at", now - 125m).finish()
+    expect mill.overdue().json_at("overdue.0.overdue_since") == json.encode(now - 20m)
+    expect mill.overdue().json_at("overdue.0.last_sightings") == "[{sighting}]"
+
+    finish.scan([2])
+    _ = mill.report("withdrawals", [1], now)
+    for _ in 0..2 {
+      for phone in [gate, mill] { expect phone.overdue().body == `{"overdue":[],"total":0}` }
+      for phone in [ridge, finish] { expect phone.overdue_badges() == [3] }
+      kill()
+      start([])
+    }
+  })
+}
+
+test "a checkpoint lists a walker whatever their loop, and only names them to the coordinator" {
+  with_loops(phones => {
+    now = Clock.now()
+    _ = register_for([(7, "short")])
+    _ = phones[1].report("sightings", [7], now - 70m)
+    expect overdue_since(7) == now - 10m
+    expect Marshal { ..phones[0], client: coordinator() }.overdue_badges() == []
+
+    entry = coordinator().get("/walks/hills/overdue").json_at("overdue.0")
+    details = `"name":"Ann","phone":"555 0100"`
+    expect entry.contains(details)
+    for phone in phones[1..] {
+      expect Marshal { ..phone, client: coordinator() }.overdue().json_at("overdue") == "[{entry}]"
+      expect phone.overdue().json_at("overdue")
+        == "[{entry.replace(details, `"name":null,"phone":null`)}]"
+    }
+  })
+}
+
+test "a checkpoint's overdue list refuses callers and unknown names as its view does" {
+  with_loops(phones => {
+    mill = phones[1]
+    expect mill.client.get("/walks/hills/overdue").status() == 403
+    _ = coordinator().post("/walks", plan("coast"))
+
+    issued = issue_key("mill")
+    revoked = as_user("revoked").with_login(issued, token_at: "key")
+    expect Marshal { ..mill, client: revoked }.overdue().status() == 200
+    _ = coordinator().delete("/walks/hills/phones/{issued.text_at("id")}")
+
+    for (client, walk, name, status) in [
+      (mill.client, "hills", "ridge", 403),
+      (mill.client, "hills", "barn", 403),
+      (mill.client, "coast", "mill", 403),
+      (anonymous(), "hills", "mill", 401),
+      (revoked, "hills", "mill", 401),
+      (coordinator(), "hills", "barn", 404),
+      (coordinator(), "moors", "mill", 404),
+    ] {
+      caller = Marshal { client, path: "/walks/{walk}/checkpoints/{name}" }
+      expect caller.overdue().status() == status
+      expect refusal_of(caller.overdue()) == refusal_of(caller.look())
+    }
+  })
+}
+
+test "a checkpoint's overdue list has the first 100 of its own walkers, and counts them all" {
+  with_loops(phones => {
+    for badge in 1..=101 { phones[0].scan([badge], ago: 70m + 1m * badge) }
+    expect overdue_badges().size == 101
+
+    // This one heads the walk's list, but is beyond the mill.
+    for beyond in [List<Int>(), [102]] {
+      phones[2].scan(beyond, ago: 10h)
+      reply = phones[1].overdue()
+      expect reply.int_at("overdue.size") == 100 and reply.int_at("total") == 101
+      for i in 0..100 { expect reply.int_at("overdue.{i}.badge") == 101 - i }
+      expect phones[3].overdue().int_at("total") == 101 + beyond.size
+    }
+  })
+}
+
+test "a closed or offline checkpoint has its overdue list, and reading it isn't being heard" {
+  with_loops(phones => {
+    gate = phones[0]
+    gate.scan([1], ago: 70m)
+    expect gate.close().status() == 204
+    silent = marshal_at("ridge")
+    wait(1m)
+    heard = coordinator().get("/walks/hills/phones").body
+
+    expect gate.overdue_badges() == [1]
+    expect gate.overdue().json_at("overdue.0.offline_checkpoints") == `["start","ridge"]`
+    expect silent.overdue().body == gate.overdue().body
+    expect online_checkpoints("hills") == ["mill", "finish"]
+    expect coordinator().get("/walks/hills/phones").body == heard
   })
 }

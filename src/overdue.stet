@@ -2,7 +2,7 @@
 import ./choice { followed_loop }
 import ./pace { Pace, planned_time }
 import ./picture { Picture }
-import ./route { Checkpoint }
+import ./route { Checkpoint, max_checkpoints }
 import ./walk { Walk }
 import ./walker { Sighting, Walker }
 import ./whereabouts { awaited_at, is_to_come }
@@ -79,9 +79,14 @@ pub fn overdue_after(walker: Walker, picture: Picture, pace: Pace) -> Moment? {
   last.at + allowance(walker, last, heading(walker, last, picture), pace)
 }
 
-// `offline` has the checkpoints whose silence might explain it. Those are the ones that the walker
-// could still reach, and the one where they were last seen, at which they may have withdrawn.
-pub data Alarm { last: Sighting, since: Moment, offline: List<Checkpoint> }
+// A walker is near the checkpoints that they could still reach, and the one where they were last
+// seen, at which they may have withdrawn. `offline` has those whose silence might explain it.
+pub data Alarm {
+  last: Sighting,
+  since: Moment,
+  is_near: [Bool; max_checkpoints],
+  offline: List<Checkpoint>,
+}
 
 // Returns none unless the walker is overdue. An offline checkpoint never holds back an alarm, since
 // a walker can be in trouble just as well while a phone has no signal.
@@ -114,10 +119,10 @@ pub fn alarm(walker: Walker, picture: Picture, pace: Pace) -> Alarm? {
   allowed = allowance(walker, last, heading(walker, last, picture), pace)
   if picture.now - last.at <= allowed { return none }
 
-  is_awaited = awaited_at(walker, picture.ways)
-  offline =
-    picture.offline.filter(checkpoint => checkpoint == last.checkpoint or is_awaited[checkpoint])
-  Alarm { last, since: last.at + allowed, offline }
+  var is_near = awaited_at(walker, picture.ways)
+  is_near[last.checkpoint] = true
+  offline = picture.offline.filter(checkpoint => is_near[checkpoint])
+  Alarm { last, since: last.at + allowed, is_near, offline }
 }
 
 // Returns each overdue walker's position in the picture, and their alarm. The longest overdue is

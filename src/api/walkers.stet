@@ -1,9 +1,9 @@
-// What the coordinator sees of individual walkers.
+// What the coordinator sees of individual walkers, and a marshal of the overdue ones near them.
 part proofs/overdue
 
 import error
 import json { Json }
-import server/http { Request }
+import server/http { Request, SignedIn }
 import server/verbs { Verbs }
 import ../access { Coordinator }
 import ../forecast { Window, forecast, likely_stretch }
@@ -24,6 +24,7 @@ pub fn add_routes(edit router: http.Router<Text>) {
     http.Options { memory: 2 << 30 },
     group => group.read("GET /walks/:walk/overdue", list_overdue),
   )
+  router.read("GET /walks/:walk/checkpoints/:checkpoint/overdue", list_nearby)
   router.read("GET /walks/:walk/walkers", list)
   router.read("GET /walks/:walk/walkers/:badge", show)
 }
@@ -164,6 +165,34 @@ fn overdue_list(state: State, walk: Str, now: Moment) -> OverdueList {
   var overdue = overdue_views(state, walk, alarms(picture, pace), picture, pace)
   add_names(edit overdue, state, walk)
   OverdueList { overdue }
+}
+
+const max_nearby = 100  // in one reply, since a phone's signal is often poor
+
+pub data NearbyList is Json { overdue: List<OverdueWalker>, total: Int }
+
+fn list_nearby(caller: SignedIn<Text>, request: Request, walk: Str, checkpoint: Str) -> NearbyList {
+  now = Clock.now()
+  database.read(request, state => {
+    here = access.checkpoint_for(state, caller.id, caller.role, walk, checkpoint)
+    nearby_list(state, walk, here, caller.role, now)
+  })
+}
+
+// Returns the part of the walk's overdue list that's near this checkpoint.
+pub fn nearby_list(
+  state: State,
+  walk: Str,
+  here: Checkpoint,
+  role: Int,
+  now: Moment,
+) -> NearbyList {
+  picture = state.picture(walk, now)
+  pace = Pace(picture.walk(), picture.walkers)
+  near = alarms(picture, pace).filter(((_, raised)) => raised.is_near[here])
+  var overdue = overdue_views(state, walk, near.first_items(max_nearby), picture, pace)
+  if access.sees_names(role) { add_names(edit overdue, state, walk) }
+  NearbyList { overdue, total: near.size }
 }
 
 type PageSize = Int where 1 <= it <= 1000
