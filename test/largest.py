@@ -59,6 +59,11 @@ def issue_key(checkpoint):
     return call("phone", f"{WALK}/checkpoints/{NAMES[checkpoint]}/phones", {"label": "Bo"}, 201)["key"]
 
 
+def read_nearby_lists():
+    with ThreadPoolExecutor(50) as marshals:
+        return list(marshals.map(lambda name: call("all nearby", f"{WALK}/checkpoints/{name}/overdue"), NAMES))
+
+
 def set_up():
     pairs = [(n, n + step) for step in (1, 2, 3) for n in range(50 - step)][:100]
     stretches = [{"from": NAMES[a], "to": NAMES[b], "meters": 1000} for a, b in pairs]
@@ -84,6 +89,7 @@ def fill():
             overdue = call("overdue", f"{WALK}/overdue")["overdue"]
             assert [walker["offline_checkpoints"] for walker in overdue] == [NAMES] * WALKERS
             assert [walker["likely_stretch"]["to"] for walker in overdue] == [NAMES[49]] * WALKERS
+            assert read_nearby_lists() == [{"overdue": overdue[:100], "total": WALKERS}] * 50
 
     assert upload(0, [WALKERS + 1])["refused"][0]["reason"] == "too_many_walkers"
     call("register", f"{WALK}/walkers", {"walkers": [{"badge": WALKERS + 1, "name": "n"}]}, 409)
@@ -97,6 +103,7 @@ def check():
     with ThreadPoolExecutor(50) as marshals:
         views = marshals.map(lambda name: call("all marshals", f"{WALK}/checkpoints/{name}"), NAMES)
         assert [view["still_to_come"] for view in views] == [0] * 49 + [WALKERS]
+    assert [nearby["total"] for nearby in read_nearby_lists()] == [0] * 48 + [WALKERS] * 2
     assert len(call("walker", f"{WALK}/walkers/{WALKERS}")["sightings"]) == 49 * SCANS
     assert call("list", f"{WALK}/walkers?awaited_at={NAMES[1]}&limit=1000")["walkers"] == []
 
