@@ -115,6 +115,14 @@ pub fn alarm(walker: Walker, picture: Picture, pace: Pace) -> Alarm? {
     }
   }
 
+  claim if result is some(raised) {
+    every checkpoint: Checkpoint {
+      raised.is_near[checkpoint]
+        == (checkpoint == raised.last.checkpoint
+          or is_to_come(walker, picture.ways.route, checkpoint))
+    }
+  }
+
   last = try walker.walking_from(picture.ways)
   allowed = allowance(walker, last, heading(walker, last, picture), pace)
   if picture.now - last.at <= allowed { return none }
@@ -128,9 +136,32 @@ pub fn alarm(walker: Walker, picture: Picture, pace: Pace) -> Alarm? {
 // Returns each overdue walker's position in the picture, and their alarm. The longest overdue is
 // first, and those who tie are in the picture's order.
 pub fn alarms(picture: Picture, pace: Pace) -> List<(Size, Alarm)> {
+  claim every at, walker in picture.walkers {
+    alarm(walker, picture, pace) returns _
+      and (alarm(walker, picture, pace) is none or result.any(each => each.0 == at))
+  }
+
+  claim every each in result {
+    picture.walkers.get(each.0) is some(walker) and alarm(walker, picture, pace) == each.1
+  }
+
   var found = List<(Size, Alarm)>()
-  for at, walker in picture.walkers { found.push((at, alarm(walker, picture, pace) else continue)) }
+  for at, walker in picture.walkers {
+    invariant every done in 0..at {
+      alarm(picture.walkers[done], picture, pace) returns _
+        and (alarm(picture.walkers[done], picture, pace) is none
+          or found.any(each => each.0 == done))
+    }
+
+    found.push((at, alarm(walker, picture, pace) else continue))
+  }
 
   found.sort_by(((_, raised)) => raised.since)
   found
+}
+
+pub proof fn alarm_ignores_names(walker: Walker, picture: Picture, pace: Pace) {
+  claim if alarm(walker.unnamed(), picture, pace) returns raised {
+    alarm(walker, picture, pace) returns _ and alarm(walker, picture, pace) == raised
+  }
 }

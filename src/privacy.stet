@@ -5,9 +5,10 @@ import error
 import ./access
 import ./api/checkpoints
 import ./api/reports
+import ./api/walkers
 import ./loops { LoopId }
 import ./route { Checkpoint }
-import ./state { State, renaming_keeps_keys, renaming_keeps_picture }
+import ./state { State, marshal_role, renaming_keeps_keys, renaming_keeps_picture }
 import ./walker { Badge, Report }
 
 type Outcome<T> = replied(T) | refused(error.Error)
@@ -45,6 +46,23 @@ pub fn view_tells_nothing(
   proof renaming_keeps_picture(a, b, walk, now)
   first = outcome(() => checkpoints.look_at(a, walk, here, now))
   second = outcome(() => checkpoints.look_at(b, walk, here, now))
+  proof_only(identical(first, second))
+}
+
+pub fn nearby_list_tells_nothing(
+  a: State,
+  b: State,
+  walk: Str,
+  here: Checkpoint,
+  now: Moment,
+) -> ProofOnly<Bool> fails nothing {
+  proved require a.is_renaming_of(b)
+  claim result
+
+  proof renaming_keeps_keys(a, b, walk)
+  proof renaming_keeps_picture(a, b, walk, now)
+  first = outcome(() => walkers.nearby_list(a, walk, here, marshal_role, now))
+  second = outcome(() => walkers.nearby_list(b, walk, here, marshal_role, now))
   proof_only(identical(first, second))
 }
 

@@ -7,7 +7,7 @@ import server/http { Request, SignedIn }
 import server/verbs { Verbs }
 import ../access { Coordinator }
 import ../forecast { Window, forecast, likely_stretch }
-import ../overdue { Alarm, alarm, alarms, is_surely_late, overdue_after }
+import ../overdue { Alarm, alarm, alarm_ignores_names, alarms, is_surely_late, overdue_after }
 import ../pace { Pace }
 import ../picture { Picture }
 import ../route { Checkpoint, Route }
@@ -82,6 +82,19 @@ spec fn OverdueWalker.shows(self, raised: Alarm, route: Route) -> Bool {
     }
 }
 
+// It has the badge of the walker at this position in the picture, and shows this alarm.
+spec fn OverdueWalker.is_for(
+  self,
+  found: (Size, Alarm),
+  state: State,
+  walk: Str,
+  picture: Picture,
+) -> Bool {
+  state.walkers.keys_in(:under(walk)).get(found.0) is some(key)
+    and @badge == key.1
+    and @shows(found.1, picture.ways.route)
+}
+
 // It has just the stored walkers who have an alarm.
 spec fn OverdueList.has_just_the_overdue(
   self,
@@ -135,11 +148,19 @@ fn overdue_views(
   picture: Picture,
   pace: Pace,
 ) -> List<OverdueWalker> {
+  claim result.size == found.size
+  claim every i, listed in result { listed.is_for(found[i], state, walk, picture) }
+
   keys = state.walkers.keys_in(:under(walk))
   found.map(((at, raised)) => overdue_view(keys[at].1, picture.walkers[at], raised, picture, pace))
 }
 
 fn add_names(edit entries: List<OverdueWalker>, state: State, walk: Str) {
+  claim entries.size == (old entries).size
+  claim every at, listed in entries {
+    OverdueWalker { ..(old entries)[at], name: listed.name, phone: listed.phone } == listed
+  }
+
   for edit listed in entries {
     walker = state.walkers.get((walk, listed.badge)) else panic("only stored walkers are listed")
     listed.name = walker.entry?.name
@@ -162,8 +183,11 @@ fn overdue_list(state: State, walk: Str, now: Moment) -> OverdueList {
 
   picture = state.picture(walk, now)
   pace = Pace(picture.walk(), picture.walkers)
-  var overdue = overdue_views(state, walk, alarms(picture, pace), picture, pace)
+  found = alarms(picture, pace)
+  var overdue = overdue_views(state, walk, found, picture, pace)
   add_names(edit overdue, state, walk)
+  prove every i, listed in overdue { listed.is_for(found[i], state, walk, picture) }
+  proof alarms_are_of_stored_walkers(state, walk, picture, pace, found, OverdueList { overdue })
   OverdueList { overdue }
 }
 

@@ -67,3 +67,44 @@ pub proof fn offline_is_flagged(
       }
   }
 }
+
+// The picture's walkers are the stored ones without their names, which no alarm depends on.
+proof fn alarms_are_of_stored_walkers(
+  state: State,
+  walk: Str,
+  picture: Picture,
+  pace: Pace,
+  found: [(Size, Alarm)],
+  list: OverdueList,
+) {
+  require state.walkers_in(walk) returns _ and picture.walkers == state.walkers_in(walk)
+  require alarms(picture, pace) returns _ and found == alarms(picture, pace)
+  require list.overdue.size == found.size
+  require every i, listed in list.overdue { listed.is_for(found[i], state, walk, picture) }
+  claim list.has_just_the_overdue(state, walk, picture, pace)
+
+  keys = state.walkers.keys_in(:under(walk))
+  prove every at, key in keys {
+    key.0 == walk
+      and state.walkers.row(key) is some(stored)
+      and alarm(stored, picture, pace) returns _
+      and alarm(stored, picture, pace) == alarm(picture.walkers[at], picture, pace)
+  } by {
+    if state.walkers.row(key) is some(stored) { alarm_ignores_names(stored, picture, pace) }
+  }
+
+  prove every badge: Int {
+    if state.walkers.row((walk, badge)) is not none { keys.has((walk, badge)) }
+  }
+
+  prove every at, key in keys {
+    alarm(picture.walkers[at], picture, pace) is none
+      or list.overdue.any(listed => listed.badge == key.1)
+  }
+
+  prove every listed in list.overdue {
+    state.walkers.row((walk, listed.badge)) is some(walker)
+      and alarm(walker, picture, pace) is some(raised)
+      and listed.shows(raised, picture.ways.route)
+  }
+}
