@@ -38,8 +38,18 @@ pub table BadRoute   | reason: Literal {
   no_way_on          | "every checkpoint but the last needs a stretch that leads on from it"
 }
 
+// Every stretch is on the route, and one leads on from each checkpoint but the finish.
+pub spec fn has_no_dead_end(route: Route) -> Bool {
+  (every stretch in route.stretches { stretch.to <= route.finish() })
+    and every at in 0..route.finish() {
+      any stretch in route.stretches { stretch.from == at }
+    }
+}
+
 // Refuses a route on which some checkpoint isn't on a way from the start to the finish.
 pub fn Route.new(names: [Name], named_stretches: [NamedStretch]) -> Route {
+  claim if succeeds { has_no_dead_end(result) }
+
   if not 2 <= names.size <= max_checkpoints or named_stretches.size > max_stretches {
     fail BadRoute.wrong_size
   }

@@ -1,5 +1,5 @@
 // Which checkpoints can be reached from which.
-import ./route { Checkpoint, Route, Stretch, max_checkpoints }
+import ./route { Checkpoint, Route, Stretch, has_no_dead_end, max_checkpoints }
 
 // One or more stretches lead from one checkpoint to the other.
 pub spec fn is_way(stretches: [Stretch], from: Checkpoint, to: Checkpoint) -> Bool {
@@ -14,6 +14,16 @@ pub spec fn is_way(stretches: [Stretch], from: Checkpoint, to: Checkpoint) -> Bo
 // `to` is `from` itself, or can be reached from it.
 pub spec fn is_at_or_beyond(stretches: [Stretch], from: Checkpoint, to: Checkpoint) -> Bool {
   from == to or is_way(stretches, from, to)
+}
+
+pub proof fn all_lead_to_the_finish(route: Route, from: Checkpoint) {
+  require has_no_dead_end(route) and from <= route.finish()
+  claim is_at_or_beyond(route.stretches, from, route.finish())
+  decreases max_checkpoints - from
+
+  if route.stretches.first_where(stretch => stretch.from == from) is some(next) {
+    all_lead_to_the_finish(route, next.to)
+  }
 }
 
 // A route, with the answer for each pair of checkpoints worked out in advance.

@@ -1,5 +1,5 @@
 // What the coordinator sees of individual walkers, and a marshal of the overdue ones near them.
-part proofs/overdue
+part proofs/nearby, proofs/overdue
 
 import error
 import json { Json }
@@ -10,10 +10,10 @@ import ../forecast { Window, forecast, likely_stretch }
 import ../overdue { Alarm, alarm, alarm_ignores_names, alarms, is_surely_late, overdue_after }
 import ../pace { Pace }
 import ../picture { Picture }
-import ../route { Checkpoint, Route }
+import ../route { Checkpoint, Route, has_no_dead_end }
 import ../state { database, State }
 import ../walker { Badge, Sighting, Status, Walker }
-import ../ways { Ways }
+import ../ways { Ways, all_lead_to_the_finish }
 import ../whereabouts { awaited_at, is_to_come, missed_scans }
 import ./loops { loop_named }
 
@@ -95,6 +95,17 @@ spec fn OverdueWalker.is_for(
     and @shows(found.1, picture.ways.route)
 }
 
+spec fn are_for(
+  entries: [OverdueWalker],
+  found: [(Size, Alarm)],
+  state: State,
+  walk: Str,
+  picture: Picture,
+) -> Bool {
+  entries.size == found.size
+    and every i, listed in entries { listed.is_for(found[i], state, walk, picture) }
+}
+
 // It has just the stored walkers who have an alarm.
 spec fn OverdueList.has_just_the_overdue(
   self,
@@ -148,8 +159,7 @@ fn overdue_views(
   picture: Picture,
   pace: Pace,
 ) -> List<OverdueWalker> {
-  claim result.size == found.size
-  claim every i, listed in result { listed.is_for(found[i], state, walk, picture) }
+  claim are_for(result, found, state, walk, picture)
 
   keys = state.walkers.keys_in(:under(walk))
   found.map(((at, raised)) => overdue_view(keys[at].1, picture.walkers[at], raised, picture, pace))
@@ -181,12 +191,23 @@ fn overdue_list(state: State, walk: Str, now: Moment) -> OverdueList {
       and result.has_just_the_overdue(state, walk, picture, Pace(picture.walk(), picture.walkers))
   }
 
+  claim if succeeds {
+    state.picture(walk, now) returns picture
+      and are_for(
+        result.overdue,
+        alarms(picture, Pace(picture.walk(), picture.walkers)),
+        state,
+        walk,
+        picture,
+      )
+  }
+
   picture = state.picture(walk, now)
   pace = Pace(picture.walk(), picture.walkers)
   found = alarms(picture, pace)
   var overdue = overdue_views(state, walk, found, picture, pace)
   add_names(edit overdue, state, walk)
-  prove every i, listed in overdue { listed.is_for(found[i], state, walk, picture) }
+  prove are_for(overdue, found, state, walk, picture)
   proof alarms_are_of_stored_walkers(state, walk, picture, pace, found, OverdueList { overdue })
   OverdueList { overdue }
 }
@@ -194,6 +215,19 @@ fn overdue_list(state: State, walk: Str, now: Moment) -> OverdueList {
 const max_nearby = 100  // in one reply, since a phone's signal is often poor
 
 pub data NearbyList is Json { overdue: List<OverdueWalker>, total: Int }
+
+// It counts the alarms that are near the checkpoint, and shows the first 100.
+spec fn NearbyList.is_drawn_from(
+  self,
+  found: [(Size, Alarm)],
+  here: Checkpoint,
+  state: State,
+  walk: Str,
+  picture: Picture,
+) -> Bool {
+  near = found.filter(each => each.1.is_near[here])
+  @total == near.size and are_for(@overdue, near[..min(near.size, 100)], state, walk, picture)
+}
 
 fn list_nearby(caller: SignedIn<Text>, request: Request, walk: Str, checkpoint: Str) -> NearbyList {
   now = Clock.now()
@@ -211,6 +245,18 @@ pub fn nearby_list(
   role: Int,
   now: Moment,
 ) -> NearbyList {
+  claim fails == (state.walks.row(walk) is none)
+  claim if succeeds {
+    state.picture(walk, now) returns picture
+      and result.is_drawn_from(
+        alarms(picture, Pace(picture.walk(), picture.walkers)),
+        here,
+        state,
+        walk,
+        picture,
+      )
+  }
+
   picture = state.picture(walk, now)
   pace = Pace(picture.walk(), picture.walkers)
   near = alarms(picture, pace).filter(((_, raised)) => raised.is_near[here])

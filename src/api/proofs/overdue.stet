@@ -79,8 +79,7 @@ proof fn alarms_are_of_stored_walkers(
 ) {
   require state.walkers_in(walk) returns _ and picture.walkers == state.walkers_in(walk)
   require alarms(picture, pace) returns _ and found == alarms(picture, pace)
-  require list.overdue.size == found.size
-  require every i, listed in list.overdue { listed.is_for(found[i], state, walk, picture) }
+  require are_for(list.overdue, found, state, walk, picture)
   claim list.has_just_the_overdue(state, walk, picture, pace)
 
   keys = state.walkers.keys_in(:under(walk))
