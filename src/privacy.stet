@@ -60,6 +60,8 @@ pub fn nearby_list_tells_nothing(
   claim result
 
   proof renaming_keeps_keys(a, b, walk)
+  if a.walkers.keys_in(:under(walk)) != b.walkers.keys_in(:under(walk)) { return proof_only(false) }
+
   proof renaming_keeps_picture(a, b, walk, now)
   first = outcome(() => walkers.nearby_list(a, walk, here, marshal_role, now))
   second = outcome(() => walkers.nearby_list(b, walk, here, marshal_role, now))
