@@ -207,7 +207,6 @@ fn overdue_list(state: State, walk: Str, now: Moment) -> OverdueList {
   found = alarms(picture, pace)
   var overdue = overdue_views(state, walk, found, picture, pace)
   add_names(edit overdue, state, walk)
-  prove are_for(overdue, found, state, walk, picture)
   proof alarms_are_of_stored_walkers(state, walk, picture, pace, found, OverdueList { overdue })
   OverdueList { overdue }
 }

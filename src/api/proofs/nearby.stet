@@ -1,4 +1,4 @@
-// How a checkpoint's overdue list compares with the walk's. Nothing calls these.
+// How a checkpoint's overdue list compares with the walk's.
 part of walkers
 
 // The checkpoint waits for this stored walker, or their last sighting was there.
@@ -92,12 +92,7 @@ proof fn alarm_is_near(
 
   key = state.walkers.keys_in(:under(walk))[found.0]
   prove key == (walk, listed.badge)
-  if state.walkers.row(key) is some(stored) {
-    prove picture.walkers[found.0] == stored.unnamed()
-    prove alarm(stored.unnamed(), picture, pace) returns _
-    alarm_ignores_names(stored, picture, pace)
-    prove alarm(stored, picture, pace) == found.1
-  }
+  if state.walkers.row(key) is some(stored) { alarm_ignores_names(stored, picture, pace) }
 }
 
 // If two lists match item by item, and two filters keep the same places, what's left matches too.

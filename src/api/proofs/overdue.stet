@@ -1,4 +1,4 @@
-// What the overdue list's reply says about the stored data. Nothing calls these.
+// What the overdue list's reply says about the stored data.
 part of walkers
 
 // The overdue list has everyone who is past the `overdue_after` on their own page, and nobody
