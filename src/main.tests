@@ -1628,3 +1628,66 @@ test "a closed or offline checkpoint has its overdue list, and reading it isn't 
     expect coordinator().get("/walks/hills/phones").body == heard
   })
 }
+
+// Uploads one sighting of a badge.
+fn Marshal.saw(self, badge: Int, at: Moment) {
+  expect @report("sightings", [badge], at).int_at("recorded") == 1
+}
+
+fn status_of(badge: Int) -> Text { page_of(badge).text_at("status") }
+
+// Tries to close each checkpoint in turn, and returns "closed" or the refusal for each.
+fn close_each(phones: [Marshal]) -> List<Text> {
+  phones.map(phone => {
+    reply = phone.close()
+    if reply.status() == 204 { Text("closed") } else { refusal_of(reply) }
+  })
+}
+
+const waiting = "409 walkers_to_come"
+
+test "a finish that's too soon is shown, but leaves the walker out until they really finish" {
+  order = each([0, 1], [1, 0])
+  with_loops(phones => {
+    ([gate, _, _, finish], now) = (phones, Clock.now())
+    uploads = [(gate, now - 240m), (finish, now - 239m)]
+    for i in order { uploads[i].0.saw(7, uploads[i].1) }
+
+    page = page_of(7)
+    expect page.text_at("status") == "out" and page.json_at("missed_scans") == "[]"
+    expect [0, 1].map(i => page.text_at("sightings.{i}.checkpoint")) == ["start", "finish"]
+    expect overdue_since(7) == now - 180m
+    expect finish.overdue().text_at("overdue.0.last_sightings.0.checkpoint") == "finish"
+    expect coordinator().get("/walks/hills/walkers").text_at("walkers.0.last_sighting.checkpoint")
+      == "finish"
+
+    for phone in phones { expect phone.overdue_badges() == [7] }
+    expect close_each(phones) == ["closed", waiting, waiting, waiting]
+
+    finish.saw(7, now - 170m)
+    expect status_of(7) == "finished" and page_of(7).json_at("missed_scans") == `["mill"]`
+    expect close_each(phones) == ["closed", "closed", "closed", "closed"]
+  })
+}
+
+test "a finish is believed from a quarter of the shortest way's time, or with no start sighting" {
+  with_loops(phones => {
+    ([gate, _, _, finish], now) = (phones, Clock.now())
+    for badge in [8, 9] { gate.saw(badge, now - 240m) }
+    for (badge, ago) in [(8, 225m), (9, 225m + 1s), (10, 239m)] { finish.saw(badge, now - ago) }
+    expect listed("status=finished") == [8, 10] and listed("status=out") == [9]
+
+    expect strike_sighting(9, "start", now - 240m).status() == 204
+    expect status_of(9) == "finished"
+  })
+}
+
+test "a finish that's too soon doesn't stop a withdrawal on the way from the start" {
+  with_loops(phones => {
+    ([gate, mill, _, finish], now) = (phones, Clock.now())
+    gate.saw(9, now - 240m)
+    finish.saw(9, now - 239m)
+    expect mill.report("withdrawals", [9], now - 200m).int_at("recorded") == 1
+    expect status_of(9) == "withdrawn"
+  })
+}
