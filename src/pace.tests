@@ -1,5 +1,7 @@
 import ./route { start }
-import ./samples { Spot, all_paths, bridge, hills, mill, ridge, seen, walk_of, withdrew }
+import ./samples {
+  Length, Spot, bridge, hills, measured_walk, meters_by_each_way, mill, ridge, seen, withdrew,
+}
 
 // Returns walkers who took these minutes on the first stretch, which is planned to take 30.
 fn arrived(minutes: [Int]) -> List<Walker> { minutes.map(n => seen([(start, 0), (mill, n)])) }
@@ -70,24 +72,9 @@ test "the planned pace sets what's believed of a walker, and where their time is
   }
 }
 
-// A stretch takes a whole number of these at the planned pace: 400 m, or 6 minutes.
-type Length = Int where 1 <= it <= 20
-
-fn measured_walk(pairs: [(Spot, Spot)], lengths: [Length; 15]) -> Walk {
-  var walk = walk_of(pairs)
-  for at in 0..walk.route.stretches.size { walk.route.stretches[at].meters = 400 * lengths[at] }
-
-  walk
-}
-
 // Returns the planned minutes of every way between a stretch's ends, including its own.
 fn minutes_by_each_way(ends: Stretch, walk: Walk) -> List<Int> {
-  all_paths(walk.route, ends.from, ends.to).map(path => {
-    walk.route.stretches.sum(stretch => {
-      is_on_path = any i in 1..path.size { path[i - 1] == stretch.from and path[i] == stretch.to }
-      if is_on_path { stretch.meters * 15 / 1000 } else { 0 }
-    })
-  })
+  meters_by_each_way(walk.route, ends.from, ends.to).map(meters => meters * 15 / 1000)
 }
 
 // The harm to rule out: people keep to the plan, and a missed scan makes them look like stragglers

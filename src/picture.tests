@@ -1,10 +1,9 @@
 // These walk made-up people round made-up routes, and compare the picture with what really
 // happened.
 import ./forecast { Window, forecast, likely_stretch, outlook }
-import ./loops { Loop }
 import ./overdue { alarm, overdue_after }
 import ./pace { Pace }
-import ./samples { Spot, all_paths, minute, registered_for, walk_of }
+import ./samples { Spot, all_paths, every_loop, minute, registered_for, walk_of }
 import ./walker { Entry, Report, Sighting, Withdrawal, tally }
 import ./whereabouts { missed_scans }
 
@@ -119,14 +118,6 @@ test "a refused scan holds up just the checkpoints on a path from it" (
       expect after.obstacle(checkpoint) == :scan_was_refused
       expect after.standing(checkpoint) == if is_closed { :needed_again } else { :open }
     }
-  }
-}
-
-// Returns a loop for each of the route's paths. Six checkpoints have at most 16.
-fn every_loop(walk: Walk) -> Loops {
-  paths = all_paths(walk.route, 0, 5)
-  Loops {
-    listed: paths.map(path => Loop { name: "a", checkpoints: path.map(at => Checkpoint(at)) }),
   }
 }
 

@@ -95,3 +95,39 @@ pub fn all_paths(route: Route, from: Int, to: Int) -> List<List<Int>> {
 
   paths
 }
+
+// Returns a loop for each of the route's paths. Six checkpoints have at most 16.
+pub fn every_loop(walk: Walk) -> Loops {
+  paths = all_paths(walk.route, 0, 5)
+  Loops {
+    listed: List.filled_by(paths.size, n => Loop {
+      name: Name.of("loop-{n}") else panic("it's a name"),
+      checkpoints: paths[n].map(at => Checkpoint(at)),
+    }),
+  }
+}
+
+// A stretch takes a whole number of these at the planned pace: 400 m, or 6 minutes.
+pub type Length = Int where 1 <= it <= 20
+
+pub fn measured_walk(pairs: [(Spot, Spot)], lengths: [Length; 15]) -> Walk {
+  var walk = walk_of(pairs)
+  for at in 0..walk.route.stretches.size { walk.route.stretches[at].meters = 400 * lengths[at] }
+
+  walk
+}
+
+pub fn meters_by_each_way(route: Route, from: Int, to: Int) -> List<Int> {
+  all_paths(route, from, to).map(path => {
+    route.stretches.sum(stretch => {
+      is_on_path = any i in 1..path.size { path[i - 1] == stretch.from and path[i] == stretch.to }
+      if is_on_path { Int(stretch.meters) } else { 0 }
+    })
+  })
+}
+
+// Returns a quarter of the planned time of the shortest path from the start to the finish.
+pub fn too_soon_until(walk: Walk) -> Duration {
+  meters = meters_by_each_way(walk.route, 0, 5).min() else panic("a path leads to the finish")
+  1m * walk.timing.minutes_per_km * meters / 1000 / 4
+}

@@ -1,6 +1,11 @@
-import ../samples { Spot, all_paths, minute, walk_of }
+import ../samples {
+  Length, Spot, all_paths, every_loop, measured_walk, minute, too_soon_until, walk_of,
+}
 import ../state { coordinator_role, marshal_role, state_of }
+import ../walk { MinutesPerKm, Walk }
 import ../walker { Entry, Withdrawal }
+import ./checkpoints { look_at }
+import ./reports { save }
 
 // There are few badges and times to choose from, so conflicts and ties are common. By now,
 // everyone who was last seen at minute 0 is overdue, and most who were seen at 60 aren't.
@@ -71,4 +76,83 @@ test "of two branches that saw a walker at once, the one that's listed first saw
   totals =
     [0, 1, 2, 3, 4, 5].map(here => nearby_list(state, "hills", here, marshal_role, now).total)
   expect totals == [0, 1, 0, 1, 0, 1]
+}
+
+// Its time is counted in thirds of the least time that's believed, so many finishes are too soon,
+// and many only just aren't.
+data Timed { badge: Few, spot: Spot, thirds: Spot, is_withdrawal: Bool, loop: Few? }
+
+fn Timed.is_seen_at(self, spot: Spot) -> Bool { @spot == spot and not @is_withdrawal }
+
+fn Timed.is_too_soon(self, history: [Timed]) -> Bool {
+  starts = history.filter(other => other.badge == @badge and other.is_seen_at(0))
+  @is_seen_at(5) and starts.map(other => other.thirds).min() is some(first) and @thirds < first + 3
+}
+
+fn state_with(walk: Walk, history: [Timed], third: Duration) -> State {
+  var state = state_of(walk)
+  loops = every_loop(walk)
+  state.loops.insert("hills", loops)
+  for timed in history {
+    (checkpoint, at) = (timed.spot, minute(0) + third * timed.thirds)
+    _ = save(
+      edit state,
+      "hills",
+      timed.badge + 1,
+      if timed.is_withdrawal {
+        :withdrew(Withdrawal { checkpoint, at })
+      } else {
+        :seen(Sighting { checkpoint, at })
+      },
+      at,
+      timed.loop.map(pick => pick % loops.listed.size),
+    )
+  }
+
+  state
+}
+
+fn without_sightings(list: NearbyList) -> List<OverdueWalker> {
+  list.overdue.map(listed => OverdueWalker { ..listed, last_sightings: [] })
+}
+
+test "on any route, a finish that's too soon is listed and changes nothing else, and others count" (
+  pairs: List<(Spot, Spot)>,
+  lengths: [Length; 15],
+  minutes_per_km: MinutesPerKm,
+  ends: [Timed; 3],
+  others: List<Timed>,
+  thirds_gone: u8,
+) {
+  // One walker always has a sighting at the start, and two at the finish.
+  history = others + List.filled_by(3, i => {
+    Timed { ..ends[i], badge: 0, spot: if i == 0 { 0 } else { 5 }, is_withdrawal: false }
+  })
+
+  var walk = measured_walk(pairs, lengths)
+  walk.timing.minutes_per_km = minutes_per_km
+  third = too_soon_until(walk) / 3
+  believed = history.filter(timed => not timed.is_too_soon(history))
+  (state, plain) = (state_with(walk, history, third), state_with(walk, believed, third))
+  later = minute(0) + third * Int(thirds_gone)
+
+  for here in walk.route.checkpoints() {
+    expect look_at(state, "hills", here, later) == look_at(plain, "hills", here, later)
+    expect without_sightings(nearby_list(state, "hills", here, marshal_role, later))
+      == without_sightings(nearby_list(plain, "hills", here, marshal_role, later))
+  }
+
+  for badge in Set.of(history.map(timed => timed.badge)) {
+    view = walker_view(state, "hills", badge + 1, later)
+    expect view
+      == WalkerView { ..walker_view(plain, "hills", badge + 1, later), sightings: view.sightings }
+
+    scans = history.filter(timed => timed.badge == badge and not timed.is_withdrawal)
+    expect view.sightings.size == Set.of(scans.map(scan => (scan.spot, scan.thirds))).size
+    expect (view.status is :finished) == scans.any(last => {
+      last.spot == 5
+        and not last.is_too_soon(history)
+        and scans.all(other => other.spot == 5 or other.thirds < last.thirds)
+    })
+  }
 }
