@@ -8,11 +8,14 @@ SPEC.md and the tickets leave these open. Each says what the service does for no
 - **If two branches saw a walker at the same time, which had their last sighting?** For now it's the one
   that's listed first in the route, as it is for their alarm and its flags. The other's overdue list has
   them only if it waits for them.
+- **Does a switch count if it came with a finish that's too soon?** The ticket gives that sighting no say
+  in arrivals or alarms, and a loop moves both. So for now its switch is kept, but counts only if the
+  finish comes to be believed. If the walker did mean to switch, that takes a call.
 
 ## Rules that must always hold
 1. Starters always equal finishers plus withdrawals plus people still out.
 2. A checkpoint is never cleared to close while someone who could still reach it is unaccounted for.
-3. A later sighting settles an earlier missed scan.
+3. A later sighting settles an earlier missed scan, unless it's a finish that's too soon.
 4. Nobody who has gone quiet is left off the overdue list, and an offline checkpoint is flagged
    beside them.
 5. An upload that's late, repeated or out of order gives the same picture as one that's on time, and
@@ -23,19 +26,26 @@ SPEC.md and the tickets leave these open. Each says what the service does for no
    only accepting that scan or the coordinator's dismissal ends it.
 8. A withdrawal made off the way from a walker's latest sighting never takes them off the overdue list
    or lets a checkpoint close, whichever was uploaded first.
-9. Walks already saved still open, with the same counts.
+9. Walks already saved still open, with every report. Statuses are worked out from those by today's rules.
 10. Loops and switches never change anyone's status, whom a checkpoint waits for, or whether it may
     close. Nobody becomes overdue later than they would with no loop.
 11. Uploads that are late, repeated or out of order give the same choices.
 12. The stretches' `likely` counts plus `unplaced` equal `still_out`.
 13. The `total` of the finish's overdue list is always the length of the walk's.
 14. Reading a checkpoint's overdue list changes nothing, and doesn't count as hearing from a phone.
+15. A finish that's too soon never lets a checkpoint close, whichever report was uploaded first.
 
 ## Other rules
 **Who is where**
 - Any sighting or withdrawal makes a walker a starter, even if the start missed them.
 - A badge that nobody registered is tracked like any other, with no name. If all of its reports are
   struck, its status is `struck_off`, and it isn't counted.
+- A finish sighting is too soon if it's dated before the walker's earliest start sighting plus a quarter
+  of the planned time of the shortest way from start to finish. With no start sighting, none is. So a
+  finish counts until the start's is uploaded, and what has closed meanwhile is then `needed_again`.
+- One that's too soon is kept, and is shown in `sightings`, `last_sightings` and `last_sighting`. It
+  settles no earlier sighting, and has no say in status, closing, missed scans, paces, arrivals, alarms or
+  whose overdue list they're on. So where these notes speak of a walker's sightings, it isn't one.
 - A walker has finished if their latest sighting is at the finish, even if they also withdrew. A
   sighting elsewhere at that time or later puts them back out.
 - A withdrawal stands until there's a sighting with a later time. It isn't a sighting itself.

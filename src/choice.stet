@@ -4,7 +4,9 @@ part proofs/switch_order
 
 import ./loops { Loop, LoopId, Loops }
 import ./route { Checkpoint }
+import ./walk { Walk }
 import ./walker { Report, Sighting, Walker }
+import ./ways { Ways }
 
 // `loop` is none once the sighting has carried two different loops, since those tie and disagree.
 pub data Switch { sighting: Sighting, loop: LoopId? }
@@ -19,20 +21,13 @@ pub data LoopHistory {
   call: Call? = none,
 }
 
-pub spec fn LoopHistory.has_switch_at(self, at: Moment) -> Bool {
-  @call?.at == at or any each in @switches { each.sighting.at == at }
+pub spec fn LoopHistory.has_switch(self, sighting: Sighting) -> Bool {
+  any each in @switches { each.sighting == sighting }
 }
 
-// No switch at this time was to anything but this loop.
-pub spec fn LoopHistory.agrees_on(self, at: Moment, id: LoopId) -> Bool {
-  (@call?.at != at or @call?.loop == id)
-    and every each in @switches { each.sighting.at != at or each.loop == id }
-}
-
-pub spec fn LoopHistory.is_latest(self, at: Moment) -> Bool {
-  @has_switch_at(at) and every other: Moment {
-    if @has_switch_at(other) { other <= at }
-  }
+// The sighting has carried no loop but this one.
+pub spec fn LoopHistory.agrees_on(self, sighting: Sighting, id: LoopId) -> Bool {
+  every each in @switches { each.sighting != sighting or each.loop == id }
 }
 
 // Returns whether that made any difference.
@@ -43,12 +38,13 @@ pub fn LoopHistory.add(edit self, sighting: Sighting, chosen: LoopId) -> Bool {
     if other.sighting != sighting { @switches.has(other) == (old @switches).has(other) }
   }
 
-  claim every at: Moment {
-    @has_switch_at(at) == ((old self).has_switch_at(at) or at == sighting.at)
+  claim every other: Sighting {
+    @has_switch(other) == ((old self).has_switch(other) or other == sighting)
   }
 
-  claim every at: Moment, id: LoopId {
-    @agrees_on(at, id) == ((old self).agrees_on(at, id) and (at != sighting.at or id == chosen))
+  claim every other: Sighting, id: LoopId {
+    @agrees_on(other, id)
+      == ((old self).agrees_on(other, id) and (other != sighting or id == chosen))
   }
 
   place = @switches.find_where(each => each.sighting == sighting) else {
@@ -61,35 +57,72 @@ pub fn LoopHistory.add(edit self, sighting: Sighting, chosen: LoopId) -> Bool {
   disagrees
 }
 
-pub fn LoopHistory.choice(self) -> LoopId? {
-  claim if @switches == [] and @call is none {
-    result == @registered
-  } else {
-    any at: Moment {
-      @is_latest(at) and every id: LoopId { (result == id) == @agrees_on(at, id) }
+// They switched at this time, by a call or at a sighting that isn't too soon.
+spec fn has_switch_at(walker: Walker, walk: Walk, at: Moment) -> Bool {
+  walker.loop_history.call?.at == at or any each in walker.loop_history.switches {
+    each.sighting.at == at and not walker.is_too_soon(each.sighting, walk)
+  }
+}
+
+// None of the switches at this time was to anything but this loop.
+spec fn agrees_at(walker: Walker, walk: Walk, at: Moment, id: LoopId) -> Bool {
+  (walker.loop_history.call?.at != at or walker.loop_history.call?.loop == id)
+    and every each in walker.loop_history.switches {
+      each.sighting.at != at or each.loop == id or walker.is_too_soon(each.sighting, walk)
     }
+}
+
+// A finish that's too soon has no say in arrivals or alarms, so its switch doesn't count.
+pub fn chosen_loop(walker: Walker, ways: Ways) -> LoopId? {
+  spec walk = ways.walk()
+  claim if any at: Moment { has_switch_at(walker, walk, at) } {
+    any at: Moment {
+      has_switch_at(walker, walk, at)
+        and (every other: Moment { other <= at or not has_switch_at(walker, walk, other) })
+        and every id: LoopId { (result == id) == agrees_at(walker, walk, at, id) }
+    }
+  } else {
+    result == walker.loop_history.registered
   }
 
-  var made = @switches.map(each => (each.sighting.at, each.loop))
-  if @call is some(call) { made.push((call.at, call.loop)) }
+  LoopHistory { registered, switches, call } = walker.loop_history
+  set_out = walker.set_out()
+  prove every each: Sighting {
+    each.is_believed(set_out, ways) == not walker.is_too_soon(each, walk)
+  }
 
-  (latest, chosen) = made.max_by(((at, _)) => at) else return @registered
+  var made = switches
+    .filter(each => each.sighting.is_believed(set_out, ways))
+    .map(each => (each.sighting.at, each.loop))
+
+  if call is some(called) { made.push((called.at, called.loop)) }
+
+  (latest, chosen) = made.max_by(((at, _)) => at) else return registered
+  prove every at: Moment {
+    has_switch_at(walker, walk, at) == made.any(each => each.0 == at)
+  }
+
+  prove every id: LoopId {
+    agrees_at(walker, walk, latest, id) == made.all(each => each.0 != latest or each.1 == id)
+  }
+
+  prove has_switch_at(walker, walk, latest)
   if made.any(((at, other)) => at == latest and other != chosen) { none } else { chosen }
 }
 
 // Returns the walker's choice, unless their last sighting is off it.
-pub fn followed_loop(walker: Walker, known: Loops) -> read Loop? {
-  claim match walker.loop_history.choice() {
+pub fn followed_loop(walker: Walker, known: Loops, ways: Ways) -> read Loop? {
+  claim match chosen_loop(walker, ways) {
     some(id)
       if known.listed.get(id) is some(way)
         and (walker.sightings == []
-          or walker.last_sighting() is some(last) and way.checkpoints.has(last.checkpoint)) =>
+          or walker.last_sighting(ways) is some(last) and way.checkpoints.has(last.checkpoint)) =>
             result == way
     else => result is none
   }
 
-  chosen = known.listed[try walker.loop_history.choice()]
-  if walker.last_sighting() is some(last) and not chosen.checkpoints.has(last.checkpoint) {
+  chosen = known.listed[try chosen_loop(walker, ways)]
+  if walker.last_sighting(ways) is some(last) and not chosen.checkpoints.has(last.checkpoint) {
     return none
   }
 

@@ -1,4 +1,4 @@
-import ./samples { minute }
+import ./samples { hills, minute }
 import ./walker { Walker }
 
 // There are few of each, so ties and repeats are common.
@@ -40,6 +40,6 @@ test "a walker's choice agrees with a plain list of every switch" (
       else => none
     }
 
-    expect walker.loop_history.choice() == expected.map(id => LoopId(id))
+    expect chosen_loop(walker, Ways(hills())) == expected.map(id => LoopId(id))
   }
 }

@@ -46,7 +46,7 @@ fn likely_among(legs: [Leg], picture: Picture) -> Size? {
 // Returns none unless the walker is still out, and follows a loop. It's the same as their
 // forecast's `likely`, for less work.
 pub fn likely_stretch(walker: Walker, picture: Picture, pace: Pace) -> Size? {
-  followed = try followed_loop(walker, picture.loops)
+  followed = try followed_loop(walker, picture.loops, picture.ways)
   last = try walker.walking_from(picture.ways)
   likely_among(legs_after(last, followed, pace.walk.route, pace.times_for(walker)), picture)
 }
@@ -94,7 +94,7 @@ pub fn forecast(walker: Walker, picture: Picture, pace: Pace) -> Forecast? {
     }
   }
 
-  followed = followed_loop(walker, picture.loops)
+  followed = followed_loop(walker, picture.loops, picture.ways)
     else return Forecast { last, stretches, arrivals, likely: none }
 
   legs = legs_after(last, followed, route, times)

@@ -20,12 +20,12 @@ pub spec fn is_surely_late(last: Sighting, walk: Walk, now: Moment) -> Bool {
 
 // Returns the checkpoint that comes after this sighting on the walker's loop, if they follow one.
 fn heading(walker: Walker, last: Sighting, picture: Picture) -> Checkpoint? {
-  claim match followed_loop(walker, picture.loops) {
+  claim match followed_loop(walker, picture.loops, picture.ways) {
     some(followed) => result == followed.next_after(last.checkpoint)
     none => result is none
   }
 
-  (try followed_loop(walker, picture.loops)).next_after(last.checkpoint)
+  (try followed_loop(walker, picture.loops, picture.ways)).next_after(last.checkpoint)
 }
 
 // Returns how long a walker may go unseen after this sighting, on their way to `next`. If that's
@@ -66,12 +66,12 @@ fn allowance(walker: Walker, last: Sighting, next: Checkpoint?, pace: Pace) -> D
 pub fn overdue_after(walker: Walker, picture: Picture, pace: Pace) -> Moment? {
   claim (result is not none) == (walker.status(picture.ways) is :out)
   claim if result is some(deadline) {
-    walker.last_sighting() is some(last)
+    walker.last_sighting(picture.ways) is some(last)
       and deadline == last.at + allowance(walker, last, heading(walker, last, picture), pace)
   }
 
   // The harm to rule out: a loop gives someone longer than they'd have with none.
-  claim if result is some(deadline) and walker.last_sighting() is some(last) {
+  claim if result is some(deadline) and walker.last_sighting(picture.ways) is some(last) {
     if allowance(walker, last, none, pace) returns longest { deadline <= last.at + longest }
   }
 
@@ -103,7 +103,7 @@ pub fn alarm(walker: Walker, picture: Picture, pace: Pace) -> Alarm? {
   }
 
   claim if result is some(raised) {
-    walker.status(picture.ways) is :out and raised.last == walker.last_sighting()
+    walker.status(picture.ways) is :out and raised.last == walker.last_sighting(picture.ways)
   }
 
   claim if result is some(raised) {
@@ -111,15 +111,14 @@ pub fn alarm(walker: Walker, picture: Picture, pace: Pace) -> Alarm? {
       raised.offline.has(checkpoint)
         == (picture.offline.has(checkpoint)
           and (checkpoint == raised.last.checkpoint
-            or is_to_come(walker, picture.ways.route, checkpoint)))
+            or is_to_come(walker, picture.walk(), checkpoint)))
     }
   }
 
   claim if result is some(raised) {
     every checkpoint: Checkpoint {
       raised.is_near[checkpoint]
-        == (checkpoint == raised.last.checkpoint
-          or is_to_come(walker, picture.ways.route, checkpoint))
+        == (checkpoint == raised.last.checkpoint or is_to_come(walker, picture.walk(), checkpoint))
     }
   }
 

@@ -28,6 +28,15 @@ test "on a loop they have the time for its next stretch, even if another joins t
   expect has_until(30 + 90 + 15, registered_for(long, walker))
 }
 
+test "a switch counts only while its sighting isn't too soon" {
+  var walker = registered_for(short, seen([(finish, 1), (mill, 30)]))
+  _ = walker.switch_at(walker.sightings[0], long)
+  expect has_until(30 + 90 + 15, walker)
+
+  walker.sightings.append(seen([(start, 0)]).sightings)
+  expect has_until(30 + 45 + 15, walker)
+}
+
 test "a walker follows their loop again once they're seen back on it" {
   expect has_until(45 + 15, registered_for(short, seen([(ridge, 0)])))
   expect has_until(45 + 15, registered_for(short, seen([(ridge, -10), (mill, 0)])))

@@ -62,13 +62,13 @@ fn believable_times(direct: Stretch, walk: Walk) -> Believable {
 data Crossing { stretch: Size, time: Duration }
 
 // Returns the stretches on which a walker was seen at one end and then at the other.
-fn crossings(walker: Walker, walk: Walk, believable: [Believable]) -> List<Crossing> {
-  trail = walker.trail()
+fn crossings(walker: Walker, ways: Ways, believable: [Believable]) -> List<Crossing> {
+  trail = walker.trail(ways)
   var found = List<Crossing>()
   for i in 1..trail.size {
     (from, to) = (trail[i - 1], trail[i])
-    stretch = walk.route.find_stretch(from.checkpoint, to.checkpoint) else continue
-    (time, planned) = (to.at - from.at, planned_time(walk.route.stretches[stretch], walk.timing))
+    stretch = ways.route.find_stretch(from.checkpoint, to.checkpoint) else continue
+    (time, planned) = (to.at - from.at, planned_time(ways.route.stretches[stretch], ways.timing))
     if believable[stretch].has(time) {
       found.push(Crossing { stretch, time: min(time, longest(planned)) })
     }
@@ -90,6 +90,7 @@ pub type Pace {
   pub readonly walk: Walk,
   pub readonly usual: List<Duration>,
   believable: List<Believable>,
+  ways: Ways,
 }
   claim @usual.size == @walk.route.stretches.size
 
@@ -97,12 +98,12 @@ pub fn Pace.new(take walk: Walk, walkers: [Walker]) -> Pace {
   claim result.walk == old walk
 
   Walk { route, timing } = walk
-  ways = Ways(route)
+  ways = Ways(walk)
   believable = route.stretches.map(stretch => believable_times(stretch, walk))
   var times = List.filled(route.stretches.size, List<Duration>())
   var leaving = List.filled(route.names.size, 0)
   for walker in walkers {
-    for crossing in crossings(walker, walk, believable) {
+    for crossing in crossings(walker, ways, believable) {
       times[crossing.stretch].push(crossing.time)
     }
 
@@ -114,7 +115,7 @@ pub fn Pace.new(take walk: Walk, walkers: [Walker]) -> Pace {
     usual_time(times[at], leaving[stretch.from], planned_time(stretch, timing))
   })
 
-  Pace { walk, usual, believable }
+  Pace { walk, usual, believable, ways }
 }
 
 // Returns how long this walker is expected to take on each stretch. That's its usual time, scaled
@@ -126,7 +127,7 @@ pub fn Pace.times_for(self, walker: Walker) -> List<Duration> {
   }
 
   var own = starting_credit, others = starting_credit
-  for crossing in crossings(walker, @walk, @believable) {
+  for crossing in crossings(walker, @ways, @believable) {
     own += crossing.time
     others += @usual[crossing.stretch]
   }

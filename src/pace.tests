@@ -1,6 +1,7 @@
 import ./route { start }
 import ./samples {
-  Length, Spot, bridge, hills, measured_walk, meters_by_each_way, mill, ridge, seen, withdrew,
+  Length, Spot, bridge, finish, hills, measured_walk, meters_by_each_way, mill, ridge, seen,
+  withdrew,
 }
 
 // Returns walkers who took these minutes on the first stretch, which is planned to take 30.
@@ -29,6 +30,12 @@ test "slow ground counts as soon as it's known" {
 test "impossible times are left out, and very long ones are capped" {
   expect usual_to_mill(arrived([1, 2, 7, 7, 40, 41, 42])) == 41m
   expect usual_to_mill(arrived([500, 500_000, 500_000_000])) == 90m
+}
+
+test "a finish that's too soon neither hides a time nor gives one" {
+  expect usual_to_mill(List.filled(3, seen([(start, 0), (finish, 1), (mill, 40)]))) == 40m
+  expect Pace(hills(), List.filled(3, seen([(start, 0), (bridge, 8), (finish, 18)]))).usual[5]
+    == 15m
 }
 
 test "a walker's own pace carries over to the ground ahead" {

@@ -3,14 +3,13 @@ import ./choice { followed_loop }
 import ./loops { Loops }
 import ./phone { Phone }
 import ./route { Checkpoint, max_checkpoints, start }
-import ./walk { Timing, Walk }
+import ./walk { Walk }
 import ./walker { Walker }
 import ./ways { Ways }
 import ./whereabouts { awaited_at, is_to_come }
 
 pub type Picture {
   pub readonly ways: Ways,
-  pub readonly timing: Timing,
   pub readonly loops: Loops,
   pub readonly walkers: List<Walker>,  // `State.picture` leaves out their names and phone numbers.
   pub readonly closed: List<Checkpoint>,
@@ -22,7 +21,7 @@ pub type Picture {
   pub readonly likely_to_come: [Int; max_checkpoints],  // This has no say in closing.
 }
   claim every checkpoint: Checkpoint {
-    @to_come[checkpoint] == @walkers.count(walker => is_to_come(walker, @ways.route, checkpoint))
+    @to_come[checkpoint] == @walkers.count(walker => is_to_come(walker, @ways.walk(), checkpoint))
   }
 
 pub fn Picture.new(
@@ -34,8 +33,8 @@ pub fn Picture.new(
   now: Moment,
   take loops: Loops = Loops {},
 ) -> Picture {
-  claim result.ways.route == walk.route and result.walkers == old walkers
-  claim result.timing == walk.timing and result.now == now and result.loops == old loops
+  claim result.walk() == walk and result.walkers == old walkers
+  claim result.now == now and result.loops == old loops
   claim result.closed == old closed and result.refused == old refused
   claim every phone in phones {
     if phone.checkpoint < walk.route.names.size and not result.offline.has(phone.checkpoint) {
@@ -60,7 +59,7 @@ pub fn Picture.new(
           or every phone in phones { phone.checkpoint != checkpoint }))
   }
 
-  ways = Ways(walk.route)
+  ways = Ways(walk)
   awaited = walkers.map(walker => awaited_at(walker, ways))
   var to_come = [0; max_checkpoints]
   for checkpoint in 0..max_checkpoints {
@@ -69,7 +68,7 @@ pub fn Picture.new(
 
   var likely_to_come = to_come
   for at, walker in walkers {
-    followed = followed_loop(walker, loops) else continue
+    followed = followed_loop(walker, loops, ways) else continue
     for checkpoint, is_awaited in awaited[at] {
       if is_awaited and not followed.checkpoints.has(checkpoint) { likely_to_come[checkpoint] -= 1 }
     }
@@ -87,26 +86,10 @@ pub fn Picture.new(
       or not phones.any(phone => phone.checkpoint == checkpoint)
   })
 
-  Picture {
-    ways,
-    timing: walk.timing,
-    loops,
-    walkers,
-    closed,
-    refused,
-    silent,
-    offline,
-    now,
-    to_come,
-    likely_to_come,
-  }
+  Picture { ways, loops, walkers, closed, refused, silent, offline, now, to_come, likely_to_come }
 }
 
-pub fn Picture.walk(self) -> Walk {
-  claim result.route == @ways.route and result.timing == @timing
-
-  Walk { route: @ways.route, timing: @timing }
-}
+pub fn Picture.walk(self) -> Walk { @ways.walk() }
 
 // Returns whether a refused scan stands at this checkpoint, or at one that leads to it.
 pub fn Picture.is_held(self, checkpoint: Checkpoint) -> Bool {
@@ -123,7 +106,7 @@ pub table Obstacle | reason: Literal {
 // Returns why a checkpoint may not close, or none if it's cleared to.
 pub fn Picture.obstacle(self, checkpoint: Checkpoint) -> Obstacle? {
   claim (result == :walkers_to_come)
-    == @walkers.any(walker => is_to_come(walker, @ways.route, checkpoint))
+    == @walkers.any(walker => is_to_come(walker, @ways.walk(), checkpoint))
   claim (result == :scan_was_refused) == (@to_come[checkpoint] == 0 and @is_held(checkpoint))
   claim if @to_come[checkpoint] == 0 and not @is_held(checkpoint) {
     (result is none)
@@ -146,7 +129,7 @@ pub type Standing = open | may_close | closed | needed_again
 pub fn Picture.standing(self, checkpoint: Checkpoint) -> Standing {
   claim if result is :may_close | :closed {
     not @is_held(checkpoint)
-      and every walker in @walkers { not is_to_come(walker, @ways.route, checkpoint) }
+      and every walker in @walkers { not is_to_come(walker, @ways.walk(), checkpoint) }
   }
 
   claim (result is :closed | :needed_again) == @closed.has(checkpoint)

@@ -11,7 +11,7 @@ type SmallCount = Int where 0 <= it <= 90
 
 test "the ways agree with a list of every path" (pairs: List<(Spot, Spot)>) {
   route = walk_of(pairs).route
-  ways = Ways(route)
+  ways = Ways(walk_of(pairs))
   for from in 0..6 {
     for to in 0..6 {
       paths = if from == to { List<List<Int>>() } else { all_paths(route, from, to) }
@@ -198,7 +198,8 @@ test "on any route, a walker's alarm, arrivals and likely stretch agree with a w
   for i, walker in after.walkers {
     chosen =
       picks[i].map(pick => after.loops.listed[pick % after.loops.listed.size].checkpoints) else []
-    is_following = chosen != [] and chosen.has(walker.last_sighting()?.checkpoint else start)
+    is_following =
+      chosen != [] and chosen.has(walker.last_sighting(after.ways)?.checkpoint else start)
     for checkpoint in 0..6 {
       if awaited_at(walker, after.ways)[checkpoint]
           and (chosen.has(checkpoint) or not is_following) {
@@ -214,7 +215,7 @@ test "on any route, a walker's alarm, arrivals and likely stretch agree with a w
       continue
     }
 
-    last = walker.last_sighting() else panic("they're out")
+    last = walker.last_sighting(after.ways) else panic("they're out")
     (stops, times) = (chosen.filter(stop => stop >= last.checkpoint), pace.times_for(walker))
     legs = List.filled_by(
       stops.size - 1,

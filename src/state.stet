@@ -80,9 +80,7 @@ pub spec fn State.is_offline(self, name: Str, checkpoint: Checkpoint, now: Momen
 // No stored walker who could still reach the checkpoint is unaccounted for.
 pub spec fn State.awaits_nobody(self, name: Str, checkpoint: Checkpoint) -> Bool {
   @walks.row(name) is some(walk) and every badge: Int {
-    if @walkers.row((name, badge)) is some(walker) {
-      not is_to_come(walker, walk.route, checkpoint)
-    }
+    if @walkers.row((name, badge)) is some(walker) { not is_to_come(walker, walk, checkpoint) }
   }
 }
 
@@ -163,11 +161,7 @@ fn State.with_refusals(self, name: Str, route: Route) -> List<Checkpoint> {
 // Fails with 404 if there's no such walk.
 pub fn State.picture(self, name: Str, now: Moment) -> Picture {
   claim fails == (@walks.row(name) is none)
-  claim if succeeds { @walks.row(name)?.route == result.ways.route }
-  claim if succeeds {
-    @walks.row(name)?.timing == result.timing and result.now == now
-  }
-
+  claim if succeeds { @walks.row(name) == result.walk() and result.now == now }
   claim if succeeds { result.walkers.size == @walkers.count_in(:under(name)) }
   claim if succeeds { result.walkers == @walkers_in(name) }
   claim if succeeds { result.loops == @loops_in(name) }
@@ -224,6 +218,12 @@ pub fn State.close(edit self, name: Str, checkpoint: Checkpoint, now: Moment) {
   }
 
   picture = @picture(name, now)
+  prove every walker: Walker {
+    is_to_come(walker.unnamed(), picture.walk(), checkpoint)
+      == is_to_come(walker, picture.walk(), checkpoint)
+  }
+
+  prove (picture.to_come[checkpoint] == 0) == @awaits_nobody(name, checkpoint)
   if picture.standing(checkpoint) is :closed { return }
   if picture.obstacle(checkpoint) is some(obstacle) {
     fail error.conflict("{obstacle.reason}", code: "{obstacle}")

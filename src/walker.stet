@@ -3,8 +3,9 @@
 import server/store
 import ./choice { LoopHistory }
 import ./loops { LoopId }
-import ./route { Checkpoint, Route }
-import ./ways { Ways, is_at_or_beyond }
+import ./route { Checkpoint, start }
+import ./walk { Walk }
+import ./ways { Ways, is_at_or_beyond, is_time_to_finish }
 
 pub const max_reports = 200  // about one badge
 
@@ -165,18 +166,79 @@ pub fn Walker.strike(edit self, strike: Strike) -> Bool {
 // cautious reading, since it leaves the walker with further to go.
 fn Sighting.order(self) -> (Int, Int) { (@at.micros(), -@checkpoint) }
 
-// Returns their sightings, from first to last.
-pub fn Walker.trail(self) -> List<Sighting> { @sightings.sorted_by(sighting => sighting.order()) }
+// Returns all of their sightings, from first to last. That includes any that isn't believed, so
+// it's only for showing.
+pub fn Walker.all_sightings(self) -> List<Sighting> {
+  @sightings.sorted_by(sighting => sighting.order())
+}
 
-pub fn Walker.last_sighting(self) -> Sighting? {
-  claim (result is none) == @sightings.is_empty()
-  claim if result is some(last) {
-    @sightings.has(last) and every other in @sightings {
-      other.at < last.at or (other.at == last.at and other.checkpoint >= last.checkpoint)
+// It's at the finish, and sooner after each of their sightings at the start than anyone could walk.
+pub spec fn Walker.is_too_soon(self, sighting: Sighting, walk: Walk) -> Bool {
+  sighting.checkpoint == walk.route.finish()
+    and (any first in @sightings { first.checkpoint == start })
+    and every first in @sightings {
+      if first.checkpoint == start {
+        not is_time_to_finish(walk, start, sighting.at.micros() - first.at.micros())
+      }
     }
+}
+
+pub spec fn Walker.was_seen(self, sighting: Sighting, walk: Walk) -> Bool {
+  @sightings.has(sighting) and not @is_too_soon(sighting, walk)
+}
+
+// Returns the time of their earliest sighting at the start.
+pub fn Walker.set_out(self) -> Moment? {
+  claim match result {
+    some(at) => @sightings.has(Sighting { checkpoint: start, at })
+      and every other in @sightings { other.checkpoint != start or at <= other.at }
+    none => every other in @sightings { other.checkpoint != start }
   }
 
-  try @sightings.max_by(sighting => sighting.order())
+  var earliest: Moment? = none
+  for sighting in @sightings {
+    if sighting.checkpoint == start { earliest = min(sighting.at, earliest else sighting.at) }
+  }
+
+  earliest
+}
+
+// Where the start and the finish share a field, the finish may scan someone who is setting out.
+pub fn Sighting.is_believed(self, set_out: Moment?, ways: Ways) -> Bool {
+  @checkpoint != ways.route.finish()
+    or (@at - (set_out else return true)).micros() >= ways.least_micros
+}
+
+// Returns the sightings that have a say in where they are.
+pub fn Walker.believed(self, ways: Ways) -> List<Sighting> {
+  claim every sighting: Sighting { result.has(sighting) == @was_seen(sighting, ways.walk()) }
+
+  set_out = @set_out()
+  @sightings.filter(sighting => sighting.is_believed(set_out, ways))
+}
+
+// Returns the believed sightings, from first to last.
+pub fn Walker.trail(self, ways: Ways) -> List<Sighting> {
+  @believed(ways).sorted_by(sighting => sighting.order())
+}
+
+// Returns the last that's believed.
+pub fn Walker.last_sighting(self, ways: Ways) -> Sighting? {
+  claim (result is none) == @sightings.is_empty()
+  claim if result is some(last) { @is_last(last, ways.walk()) }
+
+  // Only a finish can be too soon, so for most walkers nothing has to be copied.
+  last = try @sightings.max_by(sighting => sighting.order())
+  if last.checkpoint != ways.route.finish() or last.is_believed(@set_out(), ways) { return last }
+  try @believed(ways).max_by(sighting => sighting.order())
+}
+
+pub spec fn Walker.is_last(self, last: Sighting, walk: Walk) -> Bool {
+  @was_seen(last, walk) and every other in @sightings {
+    other.at < last.at
+      or (other.at == last.at and other.checkpoint >= last.checkpoint)
+      or @is_too_soon(other, walk)
+  }
 }
 
 // A badge is `struck_off` if nobody registered it, and every report about it has been struck.
@@ -185,30 +247,31 @@ pub type Status = not_started | no_show | struck_off | out | finished | withdraw
 // Any report shows that they set out, even if the start missed them.
 pub fn Walker.has_started(self) -> Bool { @sightings.size + @withdrawals.size > 0 }
 
-// They were seen at the finish, and later than anywhere else.
-pub spec fn Walker.has_finished(self, finish: Checkpoint) -> Bool {
+// They were seen at the finish, not too soon, and later than anywhere else.
+pub spec fn Walker.has_finished(self, walk: Walk) -> Bool {
   any last in @sightings {
-    last.checkpoint == finish and every other in @sightings {
-      other.at < last.at or (other.at == last.at and other.checkpoint >= finish)
-    }
+    last.checkpoint == walk.route.finish() and @is_last(last, walk)
   }
 }
 
 // They withdrew, and haven't been seen since. If that was at a checkpoint, they could have walked
 // there from their latest sighting, or from each of those that tie for the latest.
-pub spec fn Walker.has_withdrawn(self, route: Route) -> Bool {
+pub spec fn Walker.has_withdrawn(self, walk: Walk) -> Bool {
   any withdrawal in @withdrawals {
     every sighting in @sightings {
-      sighting.at <= withdrawal.at
-        and if withdrawal.checkpoint is some(there) and @is_latest(sighting) {
-          is_at_or_beyond(route.stretches, sighting.checkpoint, there)
-        }
+      if not @is_too_soon(sighting, walk) {
+        sighting.at <= withdrawal.at
+          and if withdrawal.checkpoint is some(there) and @is_latest(sighting, walk) {
+            is_at_or_beyond(walk.route.stretches, sighting.checkpoint, there)
+          }
+      }
     }
   }
 }
 
-pub spec fn Walker.is_latest(self, sighting: Sighting) -> Bool {
-  @sightings.has(sighting) and every other in @sightings { other.at <= sighting.at }
+pub spec fn Walker.is_latest(self, sighting: Sighting, walk: Walk) -> Bool {
+  @was_seen(sighting, walk)
+    and every other in @sightings { other.at <= sighting.at or @is_too_soon(other, walk) }
 }
 
 // One that's made off the way from a sighting is likely to be of someone else's badge, mistyped.
@@ -219,20 +282,19 @@ fn Withdrawal.can_follow(self, sighting: Sighting, ways: Ways) -> Bool {
 
 pub fn Walker.status(self, ways: Ways) -> Status {
   claim (result is :out | :finished | :withdrawn) == @has_started()
-  claim (result is :finished) == @has_finished(ways.route.finish())
-  claim (result is :withdrawn)
-    == (@has_withdrawn(ways.route) and not @has_finished(ways.route.finish()))
+  claim (result is :finished) == @has_finished(ways.walk())
+  claim (result is :withdrawn) == (@has_withdrawn(ways.walk()) and not @has_finished(ways.walk()))
   claim (result is :not_started) == (not @has_started() and @entry is not none and not @is_no_show)
 
   if not @has_started() {
     return if @entry is none { :struck_off } else if @is_no_show { :no_show } else { :not_started }
   }
 
-  last = @last_sighting() else return :withdrawn
+  last = @last_sighting(ways) else return :withdrawn
   if last.checkpoint == ways.route.finish() { return :finished }
   if @withdrawals.is_empty() { return :out }
 
-  latest = @sightings.filter(sighting => sighting.at == last.at)
+  latest = @believed(ways).filter(sighting => sighting.at == last.at)
   has_left =
     @withdrawals.any(withdrawal => latest.all(sighting => withdrawal.can_follow(sighting, ways)))
   if has_left { :withdrawn } else { :out }
@@ -242,7 +304,7 @@ pub fn Walker.status(self, ways: Ways) -> Status {
 pub fn Walker.walking_from(self, ways: Ways) -> Sighting? {
   claim (result is not none) == (@status(ways) is :out)
 
-  if @status(ways) is :out { @last_sighting() } else { none }
+  if @status(ways) is :out { @last_sighting(ways) } else { none }
 }
 
 pub data Tally {
@@ -255,13 +317,12 @@ pub data Tally {
 }
 
 pub fn tally(walkers: [Walker], ways: Ways) -> Tally {
-  spec finish = ways.route.finish()
   claim result.starters == result.finished + result.withdrawn + result.still_out
-  claim result.finished == walkers.count(walker => walker.has_finished(finish))
+  claim result.finished == walkers.count(walker => walker.has_finished(ways.walk()))
   claim result.still_out == walkers.count(walker => {
     walker.has_started()
-      and not walker.has_finished(finish)
-      and not walker.has_withdrawn(ways.route)
+      and not walker.has_finished(ways.walk())
+      and not walker.has_withdrawn(ways.walk())
   })
 
   claim result.starters

@@ -1,7 +1,7 @@
 import ./route { start }
 import ./samples { bridge, finish, hills, mill, minute, ridge, seen, withdrew }
 
-const hill_ways = Ways(hills().route)
+const hill_ways = Ways(hills())
 
 fn left(n: Int, checkpoint: Checkpoint? = none) -> Report {
   :withdrew(Withdrawal { checkpoint, at: minute(n) })
@@ -14,6 +14,13 @@ expect seen([(finish, 90), (start, 0)]).status(hill_ways) == :finished
 test "a scan at the finish doesn't count if they are seen on the route then or later" {
   expect seen([(finish, 20), (mill, 30)]).status(hill_ways) == :out
   expect seen([(bridge, 30), (finish, 30)]).status(hill_ways) == :out
+}
+
+test "a finish is timed from the earliest start, and by the shortest way" {
+  // That's 5 km, so a quarter of its planned time is 18 minutes and 45 seconds.
+  expect seen([(start, 0), (finish, each(-30_000_000, -1, 0, 18))]).status(hill_ways) == :out
+  expect seen([(start, 10), (start, 0), (finish, 19)]).status(hill_ways) == :finished
+  expect seen([(start, 0), (ridge, 18), (finish, 19)]).status(hill_ways) == :finished
 }
 
 test "a withdrawal stands until they are seen again" {

@@ -1,5 +1,6 @@
-// Which checkpoints can be reached from which.
-import ./route { Checkpoint, Route, Stretch, has_no_dead_end, max_checkpoints }
+// Which checkpoints can be reached from which, and how soon the finish can be.
+import ./route { Checkpoint, Route, Stretch, has_no_dead_end, max_checkpoints, start }
+import ./walk { Timing, Walk }
 
 // One or more stretches lead from one checkpoint to the other.
 pub spec fn is_way(stretches: [Stretch], from: Checkpoint, to: Checkpoint) -> Bool {
@@ -26,15 +27,73 @@ pub proof fn all_lead_to_the_finish(route: Route, from: Checkpoint) {
   }
 }
 
-// A route, with the answer for each pair of checkpoints worked out in advance.
-pub type Ways { pub readonly route: Route, onward: [[Bool; max_checkpoints]; max_checkpoints] }
+// Returns a quarter of a stretch's planned time, in microseconds.
+fn least_micros(stretch: Stretch, timing: Timing) -> Int {
+  stretch.meters * timing.minutes_per_km * 60_000 / 4
+}
+
+// This many microseconds are at least a quarter of the planned time of some way to the finish.
+pub spec fn is_time_to_finish(walk: Walk, from: Checkpoint, micros: Int) -> Bool {
+  decreases max_checkpoints - from
+
+  if micros < 0 { return false }
+  if from == walk.route.finish() { return true }
+  any stretch in walk.route.stretches {
+    stretch.from == from
+      and is_time_to_finish(walk, stretch.to, micros - least_micros(stretch, walk.timing))
+  }
+}
+
+// Returns a quarter of the planned time of the shortest way from the start to the finish.
+fn least_micros_to_finish(walk: Walk) -> Int {
+  claim every micros: Int { is_time_to_finish(walk, start, micros) == (micros >= result) }
+
+  var to_finish: [Size?; max_checkpoints] = [none; max_checkpoints]
+  for from in reverse 0..max_checkpoints {
+    invariant every done in from..max_checkpoints, micros: Int {
+      is_time_to_finish(walk, done, micros) == (to_finish[done] is some(least) and micros >= least)
+    }
+
+    by_each_stretch = walk.route.stretches.filter_map(stretch => {
+      if stretch.from != from { return none }
+      least_micros(stretch, walk.timing) + try to_finish[stretch.to]
+    })
+
+    prove every stretch in walk.route.stretches, micros: Int {
+      if stretch.from == from
+          and is_time_to_finish(walk, stretch.to, micros - least_micros(stretch, walk.timing)) {
+        to_finish[stretch.to] is some(rest)
+          and micros >= least_micros(stretch, walk.timing) + rest
+          and by_each_stretch.has(least_micros(stretch, walk.timing) + rest)
+      }
+    }
+
+    to_finish[from] = if from == walk.route.finish() { 0 } else { by_each_stretch.min() }
+  }
+
+  to_finish[start] else panic("a route has no dead end")
+}
+
+// A walk, with the answers about its ways worked out in advance.
+pub type Ways {
+  pub readonly route: Route,
+  pub readonly timing: Timing,
+  pub readonly least_micros: Int,  // Nobody gets from the start to the finish in less.
+  onward: [[Bool; max_checkpoints]; max_checkpoints],
+}
   claim every from: Checkpoint, to: Checkpoint {
     @onward[from][to] == is_way(@route.stretches, from, to)
   }
 
-pub fn Ways.new(take route: Route) -> Ways {
-  claim result.route == old route
+  claim every micros: Int {
+    is_time_to_finish(Walk { route: @route, timing: @timing }, start, micros)
+      == (micros >= @least_micros)
+  }
 
+pub fn Ways.new(walk: Walk) -> Ways {
+  claim result.walk() == walk
+
+  Walk { route, timing } = walk
   var onward = [[false; max_checkpoints]; max_checkpoints]
   for from in reverse 0..max_checkpoints {
     invariant every done in from..max_checkpoints, to: Checkpoint {
@@ -53,8 +112,10 @@ pub fn Ways.new(take route: Route) -> Ways {
     onward[from] = row
   }
 
-  Ways { route, onward }
+  Ways { route, timing, least_micros: least_micros_to_finish(walk), onward }
 }
+
+pub fn Ways.walk(self) -> Walk { Walk { route: @route, timing: @timing } }
 
 pub fn Ways.leads(self, from: Checkpoint, to: Checkpoint) -> Bool {
   claim result == is_way(@route.stretches, from, to)

@@ -1,25 +1,32 @@
 // Where a walker has been, and where they could still go.
 part proofs/upload_order
 
-import ./route { Checkpoint, Route, max_checkpoints, start }
+import ./route { Checkpoint, max_checkpoints, start }
+import ./walk { Walk }
 import ./walker { Report, Sighting, Walker, Withdrawal }
 import ./ways { Ways, is_way }
 
 // The walker has since been seen further along.
-spec fn is_settled(sighting: Sighting, walker: Walker, route: Route) -> Bool {
+spec fn is_settled(sighting: Sighting, walker: Walker, walk: Walk) -> Bool {
   any other in walker.sightings {
-    other.at > sighting.at and is_way(route.stretches, sighting.checkpoint, other.checkpoint)
+    other.at > sighting.at
+      and is_way(walk.route.stretches, sighting.checkpoint, other.checkpoint)
+      and not walker.is_too_soon(other, walk)
   }
+}
+
+spec fn is_unsettled(sighting: Sighting, walker: Walker, walk: Walk) -> Bool {
+  walker.was_seen(sighting, walk) and not is_settled(sighting, walker, walk)
 }
 
 // The walker isn't accounted for, and could reach the checkpoint. One who hasn't been seen at all
 // could be anywhere, since the start may have missed them.
-pub spec fn is_to_come(walker: Walker, route: Route, checkpoint: Checkpoint) -> Bool {
+pub spec fn is_to_come(walker: Walker, walk: Walk, checkpoint: Checkpoint) -> Bool {
   if not walker.has_started() { return walker.entry is not none and not walker.is_no_show }
-  if walker.has_finished(route.finish()) or walker.has_withdrawn(route) { return false }
+  if walker.has_finished(walk) or walker.has_withdrawn(walk) { return false }
   any sighting in walker.sightings {
-    not is_settled(sighting, walker, route)
-      and is_way(route.stretches, sighting.checkpoint, checkpoint)
+    is_unsettled(sighting, walker, walk)
+      and is_way(walk.route.stretches, sighting.checkpoint, checkpoint)
   }
 }
 
@@ -28,11 +35,11 @@ pub spec fn is_to_come(walker: Walker, route: Route, checkpoint: Checkpoint) -> 
 // mistake, so both count.
 pub fn unsettled(walker: Walker, ways: Ways) -> List<Sighting> {
   claim every sighting: Sighting {
-    result.has(sighting)
-      == (walker.sightings.has(sighting) and not is_settled(sighting, walker, ways.route))
+    result.has(sighting) == is_unsettled(sighting, walker, ways.walk())
   }
 
-  walker.sightings.filter(sighting => not walker.sightings.any(other => {
+  believed = walker.believed(ways)
+  believed.filter(sighting => not believed.any(other => {
     other.at > sighting.at and ways.leads(sighting.checkpoint, other.checkpoint)
   }))
 }
@@ -40,7 +47,7 @@ pub fn unsettled(walker: Walker, ways: Ways) -> List<Sighting> {
 // Returns whether each checkpoint has to wait for this walker.
 pub fn awaited_at(walker: Walker, ways: Ways) -> [Bool; max_checkpoints] {
   claim every checkpoint: Checkpoint {
-    result[checkpoint] == is_to_come(walker, ways.route, checkpoint)
+    result[checkpoint] == is_to_come(walker, ways.walk(), checkpoint)
   }
 
   status = walker.status(ways)
@@ -57,30 +64,36 @@ pub fn awaited_at(walker: Walker, ways: Ways) -> [Bool; max_checkpoints] {
 
 // Once a walker is seen beyond everywhere that they were seen before, only the checkpoints ahead of
 // them wait for them, whichever scans they missed on the way.
-pub proof fn later_sighting_settles(
-  walker: Walker,
-  route: Route,
-  last: Sighting,
-  other: Checkpoint,
-) {
-  require walker.sightings.has(last)
+pub proof fn later_sighting_settles(walker: Walker, walk: Walk, last: Sighting, other: Checkpoint) {
+  require walker.was_seen(last, walk)
   require every earlier in walker.sightings {
     earlier == last
-      or (earlier.at < last.at and is_way(route.stretches, earlier.checkpoint, last.checkpoint))
+      or walker.is_too_soon(earlier, walk)
+      or (earlier.at < last.at
+        and is_way(walk.route.stretches, earlier.checkpoint, last.checkpoint))
   }
 
-  claim if is_to_come(walker, route, other) { is_way(route.stretches, last.checkpoint, other) }
-  claim if other <= last.checkpoint { not is_to_come(walker, route, other) }
+  claim if is_to_come(walker, walk, other) { is_way(walk.route.stretches, last.checkpoint, other) }
+  claim if other <= last.checkpoint { not is_to_come(walker, walk, other) }
 }
 
 // The harm to rule out: a checkpoint ahead of someone's latest sighting stops waiting for them,
 // though they've neither withdrawn nor been seen at the finish.
 pub proof fn nobody_is_left_behind(walker: Walker, ways: Ways, last: Sighting, ahead: Checkpoint) {
-  require walker.sightings.has(last) and every other in walker.sightings { other.at <= last.at }
+  require walker.is_latest(last, ways.walk())
   require every withdrawal in walker.withdrawals { withdrawal.at < last.at }
   require last.checkpoint < ways.route.finish()
     and is_way(ways.route.stretches, last.checkpoint, ahead)
   claim awaited_at(walker, ways)[ahead]
+}
+
+// The harm to rule out: the finish scans someone who is only setting out, and that gets them
+// counted as safe. By `order_is_ignored`, it doesn't matter which report came first.
+pub proof fn early_finish_hides_nobody(before: Walker, early: Sighting, ways: Ways, after: Walker) {
+  require before.is_too_soon(early, ways.walk())
+  require after == Walker { ..before, sightings: after.sightings }
+    and after.sightings == before.sightings + [early]
+  claim are_alike(before, after, ways)
 }
 
 // The harm to rule out: a mistyped badge, withdrawn somewhere that its wearer can't have walked to,
@@ -92,14 +105,14 @@ pub proof fn stray_withdrawal_hides_nobody(
   ways: Ways,
   after: Walker,
 ) {
-  require before.is_latest(last)
+  require before.is_latest(last, ways.walk())
   require stray.checkpoint is some(there)
     and there != last.checkpoint
     and not is_way(ways.route.stretches, last.checkpoint, there)
   require after.sightings == before.sightings and after.withdrawals == before.withdrawals + [stray]
   claim after.status(ways) == before.status(ways)
   claim every checkpoint: Checkpoint {
-    is_to_come(after, ways.route, checkpoint) == is_to_come(before, ways.route, checkpoint)
+    is_to_come(after, ways.walk(), checkpoint) == is_to_come(before, ways.walk(), checkpoint)
   }
 }
 
@@ -111,7 +124,7 @@ pub proof fn loops_hide_nobody(plain: Walker, chooser: Walker, ways: Ways) {
 
 // Returns the checkpoints that a walker must have passed, but wasn't scanned at.
 pub fn missed_scans(walker: Walker, ways: Ways) -> List<Checkpoint> {
-  stops = [start] + walker.trail().map(sighting => sighting.checkpoint)
+  stops = [start] + walker.trail(ways).map(sighting => sighting.checkpoint)
   ways.route.checkpoints().filter(checkpoint => {
     if walker.sightings.any(sighting => sighting.checkpoint == checkpoint) { return false }
     if checkpoint == start { return stops.size > 1 }

@@ -7,7 +7,6 @@ import ../forecast { Headcount, outlook }
 import ../pace { Pace }
 import ../state { database, State }
 import ../walker { Tally, tally }
-import ../ways { Ways }
 import ./checkpoints { CheckpointView }
 import ./loops { LoopView, loop_views }
 
@@ -31,8 +30,8 @@ fn show(_: Coordinator, request: Request, walk: Str) -> Board {
 fn board(state: State, walk: Str, now: Moment) -> Board {
   claim fails == (state.walks.row(walk) is none)
   claim if succeeds {
-    state.walks.row(walk) is some(plan)
-      and result.counts == tally(state.walkers_in(walk), Ways(plan.route))
+    state.picture(walk, now) returns picture
+      and result.counts == tally(state.walkers_in(walk), picture.ways)
   }
 
   claim if succeeds {

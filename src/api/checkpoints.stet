@@ -60,7 +60,7 @@ pub fn look_at(state: State, walk: Str, here: Checkpoint, now: Moment) -> Checkp
   claim if succeeds {
     state.walks.row(walk) is some(plan)
       and result.still_to_come
-        == state.walkers_in(walk).count(walker => is_to_come(walker, plan.route, here))
+        == state.walkers_in(walk).count(walker => is_to_come(walker, plan, here))
   }
 
   claim if succeeds { result.is_offline == state.is_offline(walk, here, now) }
@@ -76,10 +76,9 @@ pub fn look_at(state: State, walk: Str, here: Checkpoint, now: Moment) -> Checkp
 
   picture = state.picture(walk, now)
   prove (picture.to_come[here] == 0)
-    == every walker in picture.walkers { not is_to_come(walker, picture.ways.route, here) }
+    == every walker in picture.walkers { not is_to_come(walker, picture.walk(), here) }
   prove every walker: Walker {
-    is_to_come(walker.unnamed(), picture.ways.route, here)
-      == is_to_come(walker, picture.ways.route, here)
+    is_to_come(walker.unnamed(), picture.walk(), here) == is_to_come(walker, picture.walk(), here)
   }
 
   // So the picture and the stored rows agree on what holds the checkpoint open.

@@ -1,19 +1,22 @@
 import ../overdue { alarm }
 import ../pace { Pace }
 import ../route { start }
-import ../samples { Spot, all_paths, minute, walk_of }
+import ../samples { Spot, all_paths, minute, too_soon_until, walk_of }
 import ../state { state_of }
 import ../walker { tally }
 
 // There are few times to choose from, so ties are common.
-type Minute = Int where 0 <= it < 3
-type Heard = seen(Spot, Minute) | withdrew(Spot, Minute) | called(Minute)
+type Tick = Int where 0 <= it < 3
+type Heard = seen(Spot, Tick) | withdrew(Spot, Tick) | called(Tick)
 type History = List<Heard> where it.size > 0
 
 const now = minute(24 * 60)
 
-fn sighting_at(n: Int) -> LoopScans { [LoopScan { badge: 7, at: minute(n) }] }
-fn scan_at(n: Int) -> Scans { [Scan { badge: 7, at: minute(n) }] }
+// On some routes a tick is long enough to finish in, and on others two are too short.
+fn time_of(tick: Int) -> Moment { minute(5 * tick) }
+
+fn sighting_at(n: Int) -> LoopScans { [LoopScan { badge: 7, at: time_of(n) }] }
+fn scan_at(n: Int) -> Scans { [Scan { badge: 7, at: time_of(n) }] }
 
 test "on any route, a walker is only withdrawn by a call, or on a path from their latest sighting" (
   pairs: List<(Spot, Spot)>,
@@ -35,11 +38,17 @@ test "on any route, a walker is only withdrawn by a call, or on a path from thei
           edit state,
           "hills",
           7,
-          :withdrew(Withdrawal { checkpoint: none, at: minute(n) }),
+          :withdrew(Withdrawal { checkpoint: none, at: time_of(n) }),
           now,
         )
       }
     }
+  }
+
+  if sightings.filter(((spot, _)) => spot == start).map(((_, n)) => n).min() is some(first) {
+    sightings.retain(
+      ((spot, n)) => spot != 5 or time_of(n) >= time_of(first) + too_soon_until(walk)
+    )
   }
 
   latest = sightings.filter(((_, n)) => sightings.all(other => other.1 <= n))

@@ -6,6 +6,7 @@ import json { Json }
 import server/http { Request, SignedIn }
 import server/verbs { Verbs }
 import ../access { Coordinator }
+import ../choice { chosen_loop }
 import ../forecast { Window, forecast, likely_stretch }
 import ../overdue { Alarm, alarm, alarm_ignores_names, alarms, is_surely_late, overdue_after }
 import ../pace { Pace }
@@ -55,7 +56,7 @@ fn stretch_ends(at: Size, route: Route) -> StretchEnds {
 }
 
 fn choice_name(walker: Walker, picture: Picture) -> Text? {
-  Text(picture.loops.listed[try walker.loop_history.choice()].name)
+  Text(picture.loops.listed[try chosen_loop(walker, picture.ways)].name)
 }
 
 data OverdueWalker {
@@ -145,7 +146,10 @@ fn overdue_view(
     loop: choice_name(walker, picture),
     likely_stretch: likely_stretch(walker, picture, pace).map(at => stretch_ends(at, route)),
     overdue_since: raised.since,
-    last_sightings: walker.trail().last_items(3).reversed().map(each => sighting_view(each, route)),
+    last_sightings: walker.all_sightings()
+      .last_items(3)
+      .reversed()
+      .map(each => sighting_view(each, route)),
     offline_checkpoints: raised.offline.map(checkpoint => Text(route.names[checkpoint])),
     checkpoint_withdrawals: checkpoint_withdrawals(walker, route),
   }
@@ -283,7 +287,7 @@ WalkerList is Json { writes_null = true }
 
 fn list(_: Coordinator, request: Request, walk: Str, wanted: Wanted) -> WalkerList {
   database.read(request, state => {
-    ways = Ways(error.found(state.walks.get(walk)).route)
+    ways = Ways(error.found(state.walks.get(walk)))
     waiting = wanted.awaited_at.map(name => {
       error.check_field(
         "awaited_at",
@@ -299,8 +303,8 @@ fn list(_: Coordinator, request: Request, walk: Str, wanted: Wanted) -> WalkerLi
         status = walker.status(ways)
         if wanted.status is some(only) and status != only { return none }
         if waiting is some(checkpoint) and not awaited_at(walker, ways)[checkpoint] { return none }
-        if chosen is not none and walker.loop_history.choice() != chosen { return none }
-        last_sighting = walker.last_sighting().map(last => sighting_view(last, ways.route))
+        if chosen is not none and chosen_loop(walker, ways) != chosen { return none }
+        last_sighting = walker.all_sightings().last().map(last => sighting_view(last, ways.route))
         ListedWalker { badge, name: walker.entry?.name, status, last_sighting }
       })
 
@@ -350,7 +354,7 @@ fn walker_view(state: State, walk: Str, badge: Badge, now: Moment) -> WalkerView
     phone: walker.entry?.phone,
     status: walker.status(picture.ways),
     loop: choice_name(walker, picture),
-    sightings: walker.trail().map(sighting => sighting_view(sighting, route)),
+    sightings: walker.all_sightings().map(sighting => sighting_view(sighting, route)),
     withdrawals: Set.of(walker.withdrawals.map(withdrawal => withdrawal.at)).keys().sorted(),
     checkpoint_withdrawals: checkpoint_withdrawals(walker, route),
     missed_scans: missed_scans(walker, picture.ways).map(missed => Text(route.names[missed])),

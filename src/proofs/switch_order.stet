@@ -14,15 +14,16 @@ spec fn Carried.switches(self, walker: Walker) -> Bool {
 spec fn adds_switches(later: LoopHistory, walker: Walker, uploads: [Carried]) -> Bool {
   earlier = walker.loop_history
   later.registered == earlier.registered
-    and every at: Moment {
-      later.has_switch_at(at)
-        == (earlier.has_switch_at(at)
-          or any each in uploads { each.switches(walker) and each.sighting.at == at })
+    and later.call == earlier.call
+    and every sighting: Sighting {
+      later.has_switch(sighting)
+        == (earlier.has_switch(sighting)
+          or any each in uploads { each.switches(walker) and each.sighting == sighting })
     }
-    and every at: Moment, id: LoopId {
-      later.agrees_on(at, id)
-        == (earlier.agrees_on(at, id) and every each in uploads {
-          if each.switches(walker) and each.sighting.at == at { each.loop == id }
+    and every sighting: Sighting, id: LoopId {
+      later.agrees_on(sighting, id)
+        == (earlier.agrees_on(sighting, id) and every each in uploads {
+          if each.switches(walker) and each.sighting == sighting { each.loop == id }
         })
     }
 }
@@ -30,6 +31,14 @@ spec fn adds_switches(later: LoopHistory, walker: Walker, uploads: [Carried]) ->
 // Returns the walker once these sightings have come in, or none if one of them is refused.
 fn after_uploads(walker: Walker, uploads: [Carried]) -> Walker? {
   claim if result is some(later) { adds_switches(later.loop_history, walker, uploads) }
+  claim if result is some(later) {
+    every sighting: Sighting {
+      later.sightings.has(sighting)
+        == (walker.sightings.has(sighting)
+          or (not walker.struck.has(:seen(sighting))
+            and any each in uploads { each.sighting == sighting }))
+    }
+  }
 
   var later = copy walker
   for next in uploads {
@@ -46,20 +55,39 @@ fn after_uploads(walker: Walker, uploads: [Carried]) -> Walker? {
 
 // The same sightings and switches, in any order and with any repeats, give the same choice. That's
 // unless one is refused: see rule 5 in NOTES.md.
-pub proof fn order_keeps_choice(walker: Walker, on_time: [Carried], late: [Carried]) {
+pub proof fn order_keeps_choice(walker: Walker, on_time: [Carried], late: [Carried], ways: Ways) {
   require every each: Carried { on_time.has(each) == late.has(each) }
   claim if after_uploads(walker, on_time) is some(a) and after_uploads(walker, late) is some(b) {
-    a.loop_history.choice() == b.loop_history.choice()
+    chosen_loop(a, ways) == chosen_loop(b, ways)
   }
 
   if after_uploads(walker, on_time) is some(a) and after_uploads(walker, late) is some(b) {
-    only_switches_matter(a.loop_history, b.loop_history)
+    only_switches_matter(a, b, ways)
   }
 }
 
-proof fn only_switches_matter(a: LoopHistory, b: LoopHistory) {
-  require a.registered == b.registered
-  require every at: Moment { a.has_switch_at(at) == b.has_switch_at(at) }
-  require every at: Moment, id: LoopId { a.agrees_on(at, id) == b.agrees_on(at, id) }
-  claim a.choice() == b.choice()
+proof fn only_switches_matter(a: Walker, b: Walker, ways: Ways) {
+  spec first = a.loop_history
+  spec second = b.loop_history
+
+  require first.registered == second.registered and first.call == second.call
+  require every each: Sighting { a.sightings.has(each) == b.sightings.has(each) }
+  require every each: Sighting { first.has_switch(each) == second.has_switch(each) }
+  require every each: Sighting, id: LoopId {
+    first.agrees_on(each, id) == second.agrees_on(each, id)
+  }
+
+  claim chosen_loop(a, ways) == chosen_loop(b, ways)
+
+  prove every each: Sighting {
+    a.is_too_soon(each, ways.walk()) == b.is_too_soon(each, ways.walk())
+  }
+
+  prove every at: Moment {
+    has_switch_at(a, ways.walk(), at) == has_switch_at(b, ways.walk(), at)
+  }
+
+  prove every at: Moment, id: LoopId {
+    agrees_at(a, ways.walk(), at, id) == agrees_at(b, ways.walk(), at, id)
+  }
 }

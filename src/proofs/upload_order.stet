@@ -36,9 +36,9 @@ pub proof fn order_is_ignored(walker: Walker, on_time: [Report], late: [Report],
 
 spec fn are_alike(a: Walker, b: Walker, ways: Ways) -> Bool {
   a.status(ways) == b.status(ways)
-    and a.last_sighting() == b.last_sighting()
+    and a.last_sighting(ways) == b.last_sighting(ways)
     and every checkpoint: Checkpoint {
-      is_to_come(a, ways.route, checkpoint) == is_to_come(b, ways.route, checkpoint)
+      is_to_come(a, ways.walk(), checkpoint) == is_to_come(b, ways.walk(), checkpoint)
     }
 }
 
@@ -49,6 +49,6 @@ proof fn only_members_matter(a: Walker, b: Walker, ways: Ways) {
   claim are_alike(a, b, ways)
 
   prove every sighting: Sighting {
-    is_settled(sighting, a, ways.route) == is_settled(sighting, b, ways.route)
+    is_unsettled(sighting, a, ways.walk()) == is_unsettled(sighting, b, ways.walk())
   }
 }

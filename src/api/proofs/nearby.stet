@@ -5,7 +5,8 @@ part of walkers
 pub spec fn is_near(state: State, walk: Str, badge: Int, here: Checkpoint) -> Bool {
   state.walks.row(walk) is some(plan)
     and state.walkers.row((walk, badge)) is some(walker)
-    and (is_to_come(walker, plan.route, here) or walker.last_sighting()?.checkpoint == here)
+    and (is_to_come(walker, plan, here)
+      or any last in walker.sightings { last.checkpoint == here and walker.is_last(last, plan) })
 }
 
 // A checkpoint counts just those on the walk's list who are near it, and shows the first 100 of
@@ -65,12 +66,27 @@ pub proof fn finish_counts_everyone(state: State, walk: Str, route: Route, role:
   if overdue_list(state, walk, now) returns list {
     prove every listed in list.overdue { is_near(state, walk, listed.badge, route.finish()) } by {
       if state.walkers.row((walk, listed.badge)) is some(walker)
-          and walker.last_sighting() is some(last) {
-        all_lead_to_the_finish(route, last.checkpoint)
+          and state.picture(walk, now) returns picture {
+        finish_is_near(walker, picture, Pace(picture.walk(), picture.walkers))
       }
     }
 
     filter_all(list.overdue, listed => is_near(state, walk, listed.badge, route.finish()))
+  }
+}
+
+proof fn finish_is_near(walker: Walker, picture: Picture, pace: Pace) {
+  spec route = picture.ways.route
+
+  require has_no_dead_end(route)
+  require every sighting in walker.sightings { sighting.checkpoint <= route.finish() }
+
+  claim if alarm(walker, picture, pace) returns found and found is not none {
+    is_to_come(walker, picture.walk(), route.finish())
+  }
+
+  if alarm(walker, picture, pace) returns found and found is some(raised) {
+    all_lead_to_the_finish(route, raised.last.checkpoint)
   }
 }
 
@@ -85,14 +101,18 @@ proof fn alarm_is_near(
   here: Checkpoint,
 ) {
   require state.walkers_in(walk) returns _ and picture.walkers == state.walkers_in(walk)
-  require state.walks.row(walk)?.route == picture.ways.route
+  require state.walks.row(walk) == picture.walk()
   require alarms(picture, pace) returns _ and alarms(picture, pace).has(found)
   require listed.is_for(found, state, walk, picture)
   claim found.1.is_near[here] == is_near(state, walk, listed.badge, here)
 
   key = state.walkers.keys_in(:under(walk))[found.0]
   prove key == (walk, listed.badge)
-  if state.walkers.row(key) is some(stored) { alarm_ignores_names(stored, picture, pace) }
+  if state.walkers.row(key) is some(stored) {
+    alarm_ignores_names(stored, picture, pace)
+    prove alarm(stored, picture, pace) == found.1
+    prove stored.is_last(found.1.last, picture.walk())
+  }
 }
 
 // If two lists match item by item, and two filters keep the same places, what's left matches too.

@@ -17,7 +17,7 @@ pub proof fn nobody_quiet_is_left_off(state: State, walk: Str, badge: Int, now: 
   claim if overdue_list(state, walk, now) returns list
       and state.walks.row(walk) is some(plan)
       and state.walkers.row((walk, badge)) is some(walker)
-      and walker.walking_from(Ways(plan.route)) is some(last)
+      and walker.walking_from(Ways(plan)) is some(last)
       and is_surely_late(last, plan, now) {
     list.overdue.any(listed => listed.badge == badge)
   }
@@ -28,9 +28,11 @@ pub proof fn nobody_is_listed_early(state: State, walk: Str, now: Moment, listed
   claim if overdue_list(state, walk, now) returns list and list.overdue.has(listed) {
     state.walks.row(walk) is some(plan)
       and state.walkers.row((walk, listed.badge)) is some(walker)
-      and not walker.has_finished(plan.route.finish())
-      and not walker.has_withdrawn(plan.route)
-      and every sighting in walker.sightings { now - sighting.at > 1m * plan.timing.grace_minutes }
+      and not walker.has_finished(plan)
+      and not walker.has_withdrawn(plan)
+      and every sighting in walker.sightings {
+        now - sighting.at > 1m * plan.timing.grace_minutes or walker.is_too_soon(sighting, plan)
+      }
   }
 }
 
@@ -48,8 +50,8 @@ pub proof fn offline_is_flagged(
       and state.walkers.row((walk, listed.badge)) is some(walker)
       and plan.route.names.get(checkpoint) is some(name)
       and state.is_offline(walk, checkpoint, now)
-      and (is_to_come(walker, plan.route, checkpoint)
-        or walker.last_sighting()?.checkpoint == checkpoint) {
+      and (is_to_come(walker, plan, checkpoint)
+        or walker.last_sighting(Ways(plan))?.checkpoint == checkpoint) {
     listed.offline_checkpoints.has(name)
   }
 
