@@ -1691,3 +1691,35 @@ test "a finish that's too soon doesn't stop a withdrawal on the way from the sta
     expect status_of(9) == "withdrawn"
   })
 }
+
+test "a withdrawal from behind a walker doesn't count, even with a sighting beside it" {
+  is_ridge_first = each(true, false)
+  with_loops(phones => {
+    ([_, mill, ridge, _], now) = (phones, Clock.now())
+    if is_ridge_first { ridge.saw(7, now - 180m) }
+    mill.saw_withdraw(7, now)
+    if not is_ridge_first { ridge.saw(7, now - 180m) }
+
+    expect status_of(7) == "out" and overdue_after(7) == now + 105m
+    expect page_of(7).json_at("checkpoint_withdrawals") == withdrawals_json([("mill", now)])
+    expect close_each(phones) == ["closed", "closed", waiting, waiting]
+
+    expect withdraw_by_call(7, now).status() == 204 and status_of(7) == "withdrawn"
+    expect close_each(phones) == ["closed", "closed", "closed", "closed"]
+  })
+}
+
+// Uploads a sighting and a withdrawal together.
+fn Marshal.saw_withdraw(self, badge: Int, at: Moment) {
+  scan = json.object().put("badge", badge).put("at", at).finish()
+  body = "\{\"sightings\":[{scan}],\"withdrawals\":[{scan}]}"
+  expect @client.post("{@path}/reports", body).int_at("recorded") == 2
+}
+
+test "a walker who is seen further along may withdraw there" {
+  with_loops(phones => {
+    phones[0].scan([8], ago: 40m)
+    phones[1].saw_withdraw(8, Clock.now())
+    expect status_of(8) == "withdrawn"
+  })
+}
