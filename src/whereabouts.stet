@@ -101,14 +101,14 @@ pub proof fn early_finish_hides_nobody(before: Walker, early: Sighting, ways: Wa
 pub proof fn stray_withdrawal_hides_nobody(
   before: Walker,
   stray: Withdrawal,
-  last: Sighting,
+  origin: Sighting,
   ways: Ways,
   after: Walker,
 ) {
-  require before.is_latest(last, ways.walk())
+  require is_unsettled(origin, before, ways.walk())
   require stray.checkpoint is some(there)
-    and there != last.checkpoint
-    and not is_way(ways.route.stretches, last.checkpoint, there)
+    and there != origin.checkpoint
+    and not is_way(ways.route.stretches, origin.checkpoint, there)
   require after.sightings == before.sightings and after.withdrawals == before.withdrawals + [stray]
   claim after.status(ways) == before.status(ways)
   claim every checkpoint: Checkpoint {

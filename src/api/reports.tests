@@ -18,7 +18,7 @@ fn time_of(tick: Int) -> Moment { minute(5 * tick) }
 fn sighting_at(n: Int) -> LoopScans { [LoopScan { badge: 7, at: time_of(n) }] }
 fn scan_at(n: Int) -> Scans { [Scan { badge: 7, at: time_of(n) }] }
 
-test "on any route, a walker is only withdrawn by a call, or on a path from their latest sighting" (
+test "on any route, a walker is only withdrawn by a call, or on a path from each unsettled sighting" (
   pairs: List<(Spot, Spot)>,
   history: History,
 ) {
@@ -52,11 +52,15 @@ test "on any route, a walker is only withdrawn by a call, or on a path from thei
   }
 
   latest = sightings.filter(((_, n)) => sightings.all(other => other.1 <= n))
+  unsettled = sightings.filter(((spot, n)) => not sightings.any(other => {
+    other.1 > n and other.0 != spot and all_paths(walk.route, spot, other.0) != []
+  }))
+
   has_finished = latest != [] and latest.all(((spot, _)) => spot == 5)
   has_withdrawn = history.any(heard => match heard {
     :seen(_, _) => false
-    :withdrew(spot, n) =>
-      latest.all(last => last.1 <= n and all_paths(walk.route, last.0, spot) != [])
+    :withdrew(spot, n) => latest.all(last => last.1 <= n)
+      and unsettled.all(origin => all_paths(walk.route, origin.0, spot) != [])
     :called(n) => latest.all(last => last.1 <= n)
   })
 
