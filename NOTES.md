@@ -24,8 +24,8 @@ SPEC.md and the tickets leave these open. Each says what the service does for no
 6. A marshal acts only for their own checkpoint. Only the coordinator sees names and phone numbers.
 7. No checkpoint is cleared to close while a refused scan stands there or at one that leads to it, and
    only accepting that scan or the coordinator's dismissal ends it.
-8. A withdrawal made off the way from a walker's latest sighting never takes them off the overdue list
-   or lets a checkpoint close, whichever was uploaded first.
+8. A withdrawal made off the way from a sighting that isn't settled never takes the walker off the
+   overdue list or lets a checkpoint close, whichever was uploaded first.
 9. Walks already saved still open, with every report. Statuses are worked out from those by today's rules.
 10. Loops and switches never change anyone's status, whom a checkpoint waits for, or whether it may
     close. Nobody becomes overdue later than they would with no loop.
@@ -49,11 +49,11 @@ SPEC.md and the tickets leave these open. Each says what the service does for no
 - A walker has finished if their latest sighting is at the finish, even if they also withdrew. A
   sighting elsewhere at that time or later puts them back out.
 - A withdrawal stands until there's a sighting with a later time. It isn't a sighting itself.
-- One that's uploaded to a checkpoint, even by the coordinator, counts only if the walker has no
-  sighting, or their latest is there or at a checkpoint that leads there. Otherwise it's kept and
-  shown, but doesn't change their status. One with no checkpoint needs no such check: that's one from
-  the coordinator's own route, or one that was saved before checkpoints were recorded.
-- If sightings tie for the latest, a checkpoint's withdrawal has to be on the way from each.
+- One that's uploaded to a checkpoint, even by the coordinator, counts only if each of the walker's
+  sightings that isn't settled is there, or at a checkpoint that leads there. Otherwise it's kept and
+  shown, but doesn't change their status. A sighting that came with it still sets their alarm.
+- One with no checkpoint needs no such check: that's one from the coordinator's own route, or one that
+  was saved before checkpoints were recorded. Someone who really turned back takes one of those.
 - An entrant who hasn't been seen is `not_started`. They're never overdue, even if the start missed
   them, but every checkpoint waits for them until the coordinator marks them as a no-show. Any report
   overrides that mark, and someone who has been reported can't be given it. The mark is lifted when the

@@ -255,23 +255,19 @@ pub spec fn Walker.has_finished(self, walk: Walk) -> Bool {
 }
 
 // They withdrew, and haven't been seen since. If that was at a checkpoint, they could have walked
-// there from their latest sighting, or from each of those that tie for the latest.
+// there from each of their sightings. One that's settled asks nothing more than the one that
+// settled it: see `withdrawal_on_the_way_counts`.
 pub spec fn Walker.has_withdrawn(self, walk: Walk) -> Bool {
   any withdrawal in @withdrawals {
     every sighting in @sightings {
       if not @is_too_soon(sighting, walk) {
         sighting.at <= withdrawal.at
-          and if withdrawal.checkpoint is some(there) and @is_latest(sighting, walk) {
+          and if withdrawal.checkpoint is some(there) {
             is_at_or_beyond(walk.route.stretches, sighting.checkpoint, there)
           }
       }
     }
   }
-}
-
-pub spec fn Walker.is_latest(self, sighting: Sighting, walk: Walk) -> Bool {
-  @was_seen(sighting, walk)
-    and every other in @sightings { other.at <= sighting.at or @is_too_soon(other, walk) }
 }
 
 // One that's made off the way from a sighting is likely to be of someone else's badge, mistyped.
@@ -294,9 +290,13 @@ pub fn Walker.status(self, ways: Ways) -> Status {
   if last.checkpoint == ways.route.finish() { return :finished }
   if @withdrawals.is_empty() { return :out }
 
-  latest = @believed(ways).filter(sighting => sighting.at == last.at)
-  has_left =
-    @withdrawals.any(withdrawal => latest.all(sighting => withdrawal.can_follow(sighting, ways)))
+  // The last sighting rules out most that don't count, so it's tried first.
+  believed = @believed(ways)
+  has_left = @withdrawals.any(withdrawal => {
+    withdrawal.can_follow(last, ways)
+      and believed.all(sighting => withdrawal.can_follow(sighting, ways))
+  })
+
   if has_left { :withdrawn } else { :out }
 }
 

@@ -36,6 +36,14 @@ test "if two sightings tie for the latest, a withdrawal has to be on the way fro
   expect withdrew(walker, 40, each(ridge, bridge)).status(hill_ways) == :withdrawn
 }
 
+test "a withdrawal has to be on the way from an earlier sighting that nothing has settled" {
+  walker = seen([(ridge, 10), (mill, 30)])
+  expect withdrew(walker, 40, mill).status(hill_ways) == :out
+  expect withdrew(walker, 40, each(ridge, bridge)).status(hill_ways) == :withdrawn
+  expect withdrew(walker, 40).status(hill_ways) == :withdrawn
+  expect withdrew(seen([(finish, 10), (mill, 30)]), 40, bridge).status(hill_ways) == :out
+}
+
 test "each checkpoint's withdrawal is a report of its own, and one strike covers all with its time" {
   var walker = seen([(start, 0)])
   for report in [left(10, mill), left(10, ridge), left(10), left(11, mill)] {

@@ -1,10 +1,10 @@
 // Where a walker has been, and where they could still go.
-part proofs/upload_order
+part proofs/upload_order, proofs/withdrawals
 
 import ./route { Checkpoint, max_checkpoints, start }
 import ./walk { Walk }
 import ./walker { Report, Sighting, Walker, Withdrawal }
-import ./ways { Ways, is_way }
+import ./ways { Ways, is_at_or_beyond, is_way, ways_join }
 
 // The walker has since been seen further along.
 spec fn is_settled(sighting: Sighting, walker: Walker, walk: Walk) -> Bool {
@@ -80,7 +80,11 @@ pub proof fn later_sighting_settles(walker: Walker, walk: Walk, last: Sighting, 
 // The harm to rule out: a checkpoint ahead of someone's latest sighting stops waiting for them,
 // though they've neither withdrawn nor been seen at the finish.
 pub proof fn nobody_is_left_behind(walker: Walker, ways: Ways, last: Sighting, ahead: Checkpoint) {
-  require walker.is_latest(last, ways.walk())
+  require walker.was_seen(last, ways.walk())
+  require every other in walker.sightings {
+    other.at <= last.at or walker.is_too_soon(other, ways.walk())
+  }
+
   require every withdrawal in walker.withdrawals { withdrawal.at < last.at }
   require last.checkpoint < ways.route.finish()
     and is_way(ways.route.stretches, last.checkpoint, ahead)
