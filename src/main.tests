@@ -1723,3 +1723,45 @@ test "a walker who is seen further along may withdraw there" {
     expect status_of(8) == "withdrawn"
   })
 }
+
+// Returns each refusal in a list, as its badge and its reason.
+fn reasons_in(reply: Reply, list: Str) -> List<Text> {
+  json.parse(reply.body)
+    .at(list)
+    .items()
+    .map(each => "{each.at("badge").int()} {each.at("reason").text()}")
+}
+
+// Uploads sightings and withdrawals of badges that are written in JSON, all at one time.
+fn Marshal.upload(self, seen: [Str], withdrawn: [Str], at: Moment) -> Reply {
+  lists = [seen, withdrawn].map(
+    badges => badges.map(badge => "\{\"badge\":{badge},\"at\":\"{at}\"}").join(",")
+  )
+  @client.post("{@path}/reports", "\{\"sightings\":[{lists[0]}],\"withdrawals\":[{lists[1]}]}")
+}
+
+test "a bad badge is refused alone, and its sighting stands until it's dismissed" {
+  with_loops(phones => {
+    (gate, at) = (phones[0], Clock.now() - 5m)
+    reply = gate.upload(["7", "0", "5012345678900"], ["-1"], at)
+    expect reply.status() == 200 and reply.int_at("recorded") == 1
+    expect reasons_in(reply, "refused")
+      == ["0 bad_badge", "5012345678900 bad_badge", "-1 bad_badge"]
+
+    for _ in 0..2 {
+      expect counts() == [1, 0, 0, 1] and listed("") == [7]
+      expect reasons_in(gate.refusals(), "refusals") == ["0 bad_badge", "5012345678900 bad_badge"]
+      expect gate.look().json_at("is_offline") == "true"
+      kill()
+      start([])
+    }
+
+    for badge in [0, 5012345678900] {
+      expect refusal_of(gate.close()) == "409 scan_was_refused"
+      gate.dismiss([badge], at)
+    }
+
+    expect gate.close().status() == 204
+    expect gate.upload([`"seven"`], [], at).status() == 400
+  })
+}
