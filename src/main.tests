@@ -1765,3 +1765,56 @@ test "a bad badge is refused alone, and its sighting stands until it's dismissed
     expect gate.upload([`"seven"`], [], at).status() == 400
   })
 }
+
+// Whatever a scanner might read: a whole number of up to 15 digits.
+type Barcode = Int where -999_999_999_999_999 <= it <= 999_999_999_999_999
+data Sent { badge: Barcode, is_early: Bool }
+type SentList = List<Sent> where it.size <= 12
+
+fn Sent.reason(self) -> Str? {
+  if not 1 <= @badge <= 999_999_999 { "bad_badge" } else if @is_early { "in_future" } else { none }
+}
+
+fn refusals_among(list: [Sent]) -> List<Text> {
+  list.filter_map(sent => "{sent.badge} {try sent.reason()}")
+}
+
+test "each report in an upload is kept or refused on its own, whatever the others' badges are" (
+  seen: SentList,
+  withdrawn: SentList,
+) {
+  with_phones([], _ => {
+    (mill, now) = (marshal_at("mill"), Clock.now())
+    lists = [seen, withdrawn].map(list => {
+      list
+        .map(
+          sent => json.object()
+            .put("badge", sent.badge)
+            .put("at", if sent.is_early { now + 1h } else { now })
+            .finish()
+        )
+        .join(",")
+    })
+
+    reply = mill.client.post(
+      "{mill.path}/reports",
+      "\{\"sightings\":[{lists[0]}],\"withdrawals\":[{lists[1]}]}",
+    )
+    expect reply.status() == 200
+
+    both: List<Sent> = seen + withdrawn
+    kept = both.filter(sent => sent.reason() is none).map(sent => Int(sent.badge))
+    expect reply.int_at("recorded") + reply.int_at("repeated") == kept.size
+    expect listed("") == Set.of(kept).keys().sorted()
+    expect reasons_in(reply, "refused") == refusals_among(both)
+    expect reasons_in(mill.refusals(), "refusals") == refusals_among(Set.of(seen).keys())
+
+    // The mill's other phone has been heard, so it's online unless this upload says otherwise.
+    for sent in seen {
+      mill.dismiss([sent.badge], if sent.is_early { now + 1h } else { now })
+    }
+
+    expect online_checkpoints("hills").has("mill")
+      == not both.any(sent => sent.reason() == "in_future")
+  })
+}
