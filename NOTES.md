@@ -34,6 +34,7 @@ SPEC.md and the tickets leave these open. Each says what the service does for no
 13. The `total` of the finish's overdue list is always the length of the walk's.
 14. Reading a checkpoint's overdue list changes nothing, and doesn't count as hearing from a phone.
 15. A finish that's too soon never lets a checkpoint close, whichever report was uploaded first.
+16. A bad badge never costs another report in its upload.
 
 ## Other rules
 **Who is where**
@@ -130,9 +131,12 @@ SPEC.md and the tickets leave these open. Each says what the service does for no
 - A walker may be past a checkpoint unseen once three quarters of their expected time to it has gone.
 
 **Uploads and setting up**
-- A report dated over 2 minutes ahead is refused, and its upload doesn't count as hearing from that
+- A report whose badge is a whole number of up to 15 digits, but isn't 1 to 999999999, is refused as
+  `bad_badge`, whatever its time. It makes no walker, and doesn't stop the phone being heard. The rest of
+  the upload is kept. Such a sighting can never be accepted, so it stands until it's dismissed.
+- Any other report dated over 2 minutes ahead is refused, and its upload doesn't count as hearing from that
   phone. The rest of the upload is kept.
-- An upload that's malformed or too large, or has the wrong key, is refused whole. It holds nothing
+- An upload that's otherwise malformed, or too large, or has the wrong key, is refused whole. It holds nothing
   open, and doesn't count as hearing from that phone, but the next good one does, even an empty one.
 - A report that was refused as too far ahead is accepted, with the same time, if it's sent late enough.
 - At a full badge, the coordinator can strike a report, and the phone can send again. A full walk stays

@@ -1818,3 +1818,20 @@ test "each report in an upload is kept or refused on its own, whatever the other
       == not both.any(sent => sent.reason() == "in_future")
   })
 }
+
+test "a badge is kept, refused alone or malformed, by its size and its form" {
+  with_phones([], phones => {
+    (mill, now) = (phones[1], Clock.now())
+    for badge in ["1000000000000000", "-1000000000000000", "1.5", `"7"`, "null"] {
+      expect mill.upload(["7", badge], [], now).status() == 400
+      expect mill.upload(["7"], [badge], now).status() == 400
+    }
+
+    expect listed("") == [] and mill.refused_badges() == []
+
+    bad = ["1000000000", "999999999999999", "-999999999999999"]
+    reply = mill.upload(["1", bad[0], bad[1], bad[2], "999999999"], [], now)
+    expect reasons_in(reply, "refused") == bad.map(badge => "{badge} bad_badge")
+    expect listed("") == [1, 999_999_999]
+  })
+}

@@ -9,7 +9,7 @@ import ./api/walkers
 import ./loops { LoopId }
 import ./route { Checkpoint }
 import ./state { State, marshal_role, renaming_keeps_keys, renaming_keeps_picture }
-import ./walker { Badge, Report }
+import ./walker { Report, ScannedBadge }
 
 type Outcome<T> = replied(T) | refused(error.Error)
 
@@ -104,7 +104,7 @@ pub fn report_tells_nothing(
   edit a: State,
   edit b: State,
   walk: Str,
-  badge: Badge,
+  badge: ScannedBadge,
   report: Report,
   now: Moment,
   chosen: LoopId?,

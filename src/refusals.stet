@@ -1,13 +1,15 @@
 // The sightings that were refused at one checkpoint. Each may be the only sign that someone is on
 // the route, so it stands until it's accepted or the coordinator dismisses it.
-import ./walker { Badge }
+import ./walker { ScannedBadge }
 
 const max_listed = 1000
 
-pub type Reason = in_future | too_many_walkers | too_many_reports
-pub data Refusal { badge: Badge, at: Moment, reason: Reason }
+pub type Reason = in_future | too_many_walkers | too_many_reports | bad_badge
+pub data Refusal { badge: ScannedBadge, at: Moment, reason: Reason }
 
-pub fn Refusal.is_of(self, badge: Badge, at: Moment) -> Bool { @badge == badge and @at == at }
+pub fn Refusal.is_of(self, badge: ScannedBadge, at: Moment) -> Bool {
+  @badge == badge and @at == at
+}
 
 pub data Refusals {
   listed: List<Refusal> = [],  // oldest refusal first
@@ -16,7 +18,7 @@ pub data Refusals {
 
 pub fn Refusals.is_empty(self) -> Bool { @listed.is_empty() and not @has_more }
 
-pub fn Refusals.lists(self, badge: Badge, at: Moment) -> Bool {
+pub fn Refusals.lists(self, badge: ScannedBadge, at: Moment) -> Bool {
   @listed.any(refusal => refusal.is_of(badge, at))
 }
 
@@ -32,7 +34,7 @@ pub fn Refusals.add(edit self, refusal: Refusal) {
   }
 }
 
-pub fn Refusals.remove(edit self, badge: Badge, at: Moment) {
+pub fn Refusals.remove(edit self, badge: ScannedBadge, at: Moment) {
   claim not @lists(badge, at) and @has_more == old @has_more
   claim every earlier in old @listed { earlier.is_of(badge, at) or @listed.has(earlier) }
 

@@ -11,6 +11,9 @@ pub const max_reports = 200  // about one badge
 
 pub type Badge = Int where 1 <= it <= 999_999_999
 
+// What a report gives as its badge. It may be a typo, or some other barcode.
+pub type ScannedBadge = Int where -999_999_999_999_999 <= it <= 999_999_999_999_999
+
 pub type PersonName = Text where 1 <= it.size <= 200
 pub type PhoneNumber = Text where 1 <= it.size <= 40
 pub data Entry { name: PersonName, phone: PhoneNumber? = none }

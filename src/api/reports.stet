@@ -11,7 +11,7 @@ import ../loops { LoopId }
 import ../refusals { Reason, Refusal }
 import ../route { Checkpoint }
 import ../state { database, State }
-import ../walker { Badge, Report, Sighting, Withdrawal }
+import ../walker { Badge, Report, ScannedBadge, Sighting, Withdrawal }
 import ../ways { is_way }
 
 // How far a phone's clock may be ahead. A report from the future would put off a walker's alarm.
@@ -24,14 +24,16 @@ pub fn add_routes(edit router: http.Router<Text>) {
 
 pub type Outcome = recorded | repeated | refused(Reason)
 
+spec fn is_bad(badge: ScannedBadge) -> Bool { not 1 <= badge <= 999_999_999 }
+
 // The report is stored, or was and has been struck.
-pub spec fn is_kept(state: State, walk: Str, badge: Badge, report: Report) -> Bool {
+pub spec fn is_kept(state: State, walk: Str, badge: ScannedBadge, report: Report) -> Bool {
   state.walkers.row((walk, badge)) is some(walker)
     and (walker.has(report) or walker.struck.has(report.struck_by()))
 }
 
 // There's no room for another report about this badge.
-pub spec fn is_full(state: State, walk: Str, badge: Badge) -> Bool {
+pub spec fn is_full(state: State, walk: Str, badge: ScannedBadge) -> Bool {
   match state.walkers.row((walk, badge)) {
     some(walker) => walker.sightings.size + walker.withdrawals.size >= 200
     none => state.walkers.count_in(:under(walk)) >= 20_000
@@ -39,41 +41,49 @@ pub spec fn is_full(state: State, walk: Str, badge: Badge) -> Bool {
 }
 
 // A refusal stands for this sighting, by name or as one of those that there was no room to list.
-spec fn stands(state: State, walk: Str, badge: Badge, sighting: Sighting) -> Bool {
+spec fn stands(state: State, walk: Str, badge: ScannedBadge, sighting: Sighting) -> Bool {
   state.refusals.row((walk, sighting.checkpoint)) is some(refusals)
     and (refusals.has_more or refusals.lists(badge, sighting.at))
 }
 
-spec fn is_kept_or_stands(state: State, walk: Str, badge: Badge, sighting: Sighting) -> Bool {
+spec fn is_kept_or_stands(
+  state: State,
+  walk: Str,
+  badge: ScannedBadge,
+  sighting: Sighting,
+) -> Bool {
   is_kept(state, walk, badge, :seen(sighting)) or stands(state, walk, badge, sighting)
 }
 
 fn try_to_keep(
   edit state: State,
   walk: Str,
-  badge: Badge,
+  badge: ScannedBadge,
   report: Report,
   now: Moment,
   chosen: LoopId?,
 ) -> Outcome {
   claim if result is :recorded | :repeated { is_kept(state, walk, badge, report) }
-  claim every other_badge: Badge, other: Report {
+  claim every other_badge: ScannedBadge, other: Report {
     if is_kept(old state, walk, other_badge, other) { is_kept(state, walk, other_badge, other) }
   }
 
-  claim (result is :refused(:in_future)) == (report.at() > now + 2m)
+  claim (result is :refused(:bad_badge)) == is_bad(badge)
+  claim if is_bad(badge) { identical(state, old state) }
+  claim (result is :refused(:in_future)) == (report.at() > now + 2m and not is_bad(badge))
   claim if result is :refused(:too_many_walkers | :too_many_reports) {
     is_full(state, walk, badge)
       and not is_kept(state, walk, badge, report)
       and (result is :refused(:too_many_walkers)) == (state.walkers.row((walk, badge)) is none)
   }
 
-  claim every other_badge: Badge {
+  claim every other_badge: ScannedBadge {
     if is_full(old state, walk, other_badge) { is_full(state, walk, other_badge) }
   }
 
+  valid = Badge.of(badge) else return :refused(:bad_badge)
   if report.at() > now + clock_tolerance { return :refused(:in_future) }
-  var walker = state.walker_or_new(walk, badge) else return :refused(:too_many_walkers)
+  var walker = state.walker_or_new(walk, valid) else return :refused(:too_many_walkers)
   receipt = walker.record(report)
   has_switched = report is :seen(sighting) and chosen is some(id) and walker.switch_at(sighting, id)
   if receipt is :recorded or has_switched { state.walkers.put((walk, badge), walker) }
@@ -89,7 +99,7 @@ fn try_to_keep(
 pub fn save(
   edit state: State,
   walk: Str,
-  badge: Badge,
+  badge: ScannedBadge,
   report: Report,
   now: Moment,
   chosen: LoopId? = none,
@@ -103,7 +113,7 @@ pub fn save(
     else => identical(state.refusals, old state.refusals)
   }
 
-  claim every other_badge: Badge, other: Sighting {
+  claim every other_badge: ScannedBadge, other: Sighting {
     if is_kept_or_stands(old state, walk, other_badge, other) {
       is_kept_or_stands(state, walk, other_badge, other)
     }
@@ -122,9 +132,9 @@ pub fn save(
   outcome
 }
 
-pub data Scan { badge: Badge, at: Moment }
+pub data Scan { badge: ScannedBadge, at: Moment }
 pub type Scans = List<Scan> where it.size <= 1000, "must have at most 1000 reports"
-data LoopScan { badge: Badge, at: Moment, loop: Text? = none }
+data LoopScan { badge: ScannedBadge, at: Moment, loop: Text? = none }
 type LoopScans = List<LoopScan> where it.size <= 1000, "must have at most 1000 reports"
 data Upload is Json { sightings: LoopScans = [], withdrawals: Scans = [] }
 
@@ -135,7 +145,7 @@ data Uploaded is Json {
   unknown_loops: List<Text> = [],
 }
 
-spec fn Uploaded.refuses(self, badge: Badge, at: Moment) -> Bool {
+spec fn Uploaded.refuses(self, badge: ScannedBadge, at: Moment) -> Bool {
   any refusal in @refused { refusal.badge == badge and refusal.at == at }
 }
 
@@ -163,7 +173,7 @@ fn save_upload(
     is_kept_or_stands(state, walk, scan.badge, Sighting { checkpoint: here, at: scan.at })
   }
 
-  claim every badge: Badge, sighting: Sighting {
+  claim every badge: ScannedBadge, sighting: Sighting {
     if is_kept_or_stands(old state, walk, badge, sighting) {
       is_kept_or_stands(state, walk, badge, sighting)
     }
@@ -171,16 +181,16 @@ fn save_upload(
 
   // And nothing is refused without cause.
   claim every refusal in result.refused {
-    refusal.at > now + 2m or is_full(state, walk, refusal.badge)
+    is_bad(refusal.badge) or refusal.at > now + 2m or is_full(state, walk, refusal.badge)
   }
 
   known = state.loops_in(walk)
-  sightings: List<(Badge, Report, LoopId?)> = body.sightings.map(scan => {
+  sightings: List<(ScannedBadge, Report, LoopId?)> = body.sightings.map(scan => {
     chosen = if scan.loop is some(name) { known.find(name) } else { none }
     (scan.badge, :seen(Sighting { checkpoint: here, at: scan.at }), chosen)
   })
 
-  withdrawals: List<(Badge, Report, LoopId?)> = body.withdrawals.map(
+  withdrawals: List<(ScannedBadge, Report, LoopId?)> = body.withdrawals.map(
     scan => (scan.badge, :withdrew(Withdrawal { checkpoint: here, at: scan.at }), none)
   )
 
