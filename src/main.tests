@@ -1835,3 +1835,32 @@ test "a badge is kept, refused alone or malformed, by its size and its form" {
     expect listed("") == [1, 999_999_999]
   })
 }
+
+// Uploads a badge's sightings at the start and the mill in turn, at these minutes before now.
+fn go_to_and_fro(phones: [Marshal], badge: Int, minutes: [Int], now: Moment) {
+  for i, ago in minutes { phones[i % 2].saw(badge, now - 1m * ago) }
+}
+
+fn usual_seconds_to_mill() -> Int {
+  coordinator().get("/walks/hills").int_at("stretches.0.usual_seconds")
+}
+
+test "a walker who repeats a stretch isn't two of the three that its usual time needs" {
+  with_loops(phones => {
+    now = Clock.now()
+    go_to_and_fro(phones, 1, [400, 320, 260, 180], now)
+    go_to_and_fro(phones, 2, [100, 70], now)
+    go_to_and_fro(phones, 3, [90], now)
+    expect usual_seconds_to_mill() == 1800 and overdue_since(3) == now - 30m
+  })
+}
+
+test "a walker who repeats a stretch counts in its median by their first time" {
+  with_loops(phones => {
+    now = Clock.now()
+    go_to_and_fro(phones, 1, [400, 380, 260, 180], now)
+    go_to_and_fro(phones, 2, [100, 75], now)
+    go_to_and_fro(phones, 3, [100, 60], now)
+    expect usual_seconds_to_mill() == 1500
+  })
+}
