@@ -59,6 +59,13 @@ fn believable_times(direct: Stretch, walk: Walk) -> Believable {
   times
 }
 
+// They were seen at the stretch's start, and no sooner at its end.
+spec fn was_at_both_ends(walker: Walker, stretch: Stretch) -> Bool {
+  any from in walker.sightings, to in walker.sightings {
+    from.checkpoint == stretch.from and to.checkpoint == stretch.to and from.at <= to.at
+  }
+}
+
 data Crossing { stretch: Size, time: Duration }
 
 // Returns the stretches on which a walker was seen at one end and then at the other.
@@ -96,6 +103,13 @@ pub type Pace {
 
 pub fn Pace.new(take walk: Walk, walkers: [Walker]) -> Pace {
   claim result.walk == old walk
+
+  // The harm to rule out: one or two people, whatever they do, move everyone else's alarms.
+  claim every at, stretch in result.walk.route.stretches {
+    if walkers.count(walker => was_at_both_ends(walker, stretch)) < 3 {
+      result.usual[at] == planned_time(stretch, result.walk.timing)
+    }
+  }
 
   Walk { route, timing } = walk
   ways = Ways(walk)

@@ -1,4 +1,4 @@
-import ./route { start }
+import ./route { Checkpoint, start }
 import ./samples {
   Length, Spot, bridge, finish, hills, measured_walk, meters_by_each_way, mill, ridge, seen,
   withdrew,
@@ -130,6 +130,39 @@ test "a time is learned unless it's impossible, or nearer to that of a very diff
         == 1m * usual
     }
   }
+}
+
+// A walker takes these minutes to the mill, turning back each time, and may then set out again.
+data Laps { minutes: List<Took>, is_on_the_way: Bool }
+
+fn Laps.walker(self) -> Walker {
+  var sightings = List<(Checkpoint, Int)>()
+  for lap, took in @minutes {
+    sightings.extend([(start, 500 * lap), (mill, 500 * lap + took)])
+  }
+
+  if @is_on_the_way { sightings.push((start, 500 * @minutes.size)) }
+
+  seen(sightings.reversed())
+}
+
+test "a usual time comes from each walker's first time that isn't ignored" (crowd: List<Laps>) {
+  firsts =
+    crowd.filter_map(laps => min(Int(try laps.minutes.first_where(took => 4 * took >= 30)), 90))
+  median = if firsts.size < 3 { 30 } else { firsts.sorted()[firsts.size / 2] }
+  is_too_early = crowd.count(laps => laps.is_on_the_way) > firsts.size
+  expect usual_to_mill(crowd.map(laps => laps.walker()))
+    == 1m * if is_too_early { max(median, 30) } else { median }
+}
+
+test "a repeat isn't one more who has come out" {
+  twice = Laps { minutes: [10, 10], is_on_the_way: false }.walker()
+  expect usual_to_mill(List.filled(3, twice) + on_the_way(4)) == 30m
+}
+
+test "a walker's own pace uses all of their times" {
+  walker = Laps { minutes: [30, 55], is_on_the_way: false }.walker()
+  expect Pace(hills(), [walker]).times_for(walker)[1] == 80m  // (30 + 55 + 15) / (30 + 30 + 15)
 }
 
 test "a long way is found among millions" {
