@@ -35,6 +35,7 @@ SPEC.md and the tickets leave these open. Each says what the service does for no
 14. Reading a checkpoint's overdue list changes nothing, and doesn't count as hearing from a phone.
 15. A finish that's too soon never lets a checkpoint close, whichever report was uploaded first.
 16. A bad badge never costs another report in its upload.
+17. A stretch's usual time is the planned time until three different walkers have walked it.
 
 ## Other rules
 **Who is where**
@@ -121,8 +122,10 @@ SPEC.md and the tickets leave these open. Each says what the service does for no
   sightings are accepted meanwhile.
 
 **Pace**
-- A stretch's usual time is the planned time until three have walked it, and then their median. While
-  more are still on it than have come out, it's never quicker than planned.
+- Once three have walked a stretch, its usual time is their median. While more are still on it than have
+  come out, it's never quicker than planned.
+- Each walker counts once for the three, the median and how many have come out, with the first of their
+  times on it that isn't ignored. Their own pace uses all of their times.
 - A walker's expected time is the usual time, scaled by their own times against the usual ones, with
   15 minutes added to both. It's always between a quarter of the planned time and three times it.
 - A time under a quarter of the planned time is ignored. So is one that's nearer to the time of another

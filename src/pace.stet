@@ -70,6 +70,11 @@ data Crossing { stretch: Size, time: Duration }
 
 // Returns the stretches on which a walker was seen at one end and then at the other.
 fn crossings(walker: Walker, ways: Ways, believable: [Believable]) -> List<Crossing> {
+  claim every crossing in result {
+    ways.route.stretches.get(crossing.stretch) is some(stretch)
+      and was_at_both_ends(walker, stretch)
+  }
+
   trail = walker.trail(ways)
   var found = List<Crossing>()
   for i in 1..trail.size {
@@ -82,6 +87,21 @@ fn crossings(walker: Walker, ways: Ways, believable: [Believable]) -> List<Cross
   }
 
   found
+}
+
+// Returns the first time on each stretch, since a walker counts only once towards its usual time.
+fn first_times(crossed: [Crossing], route: Route) -> List<Duration?> {
+  claim result.size == route.stretches.size
+  claim every at, first in result {
+    first is none or crossed.any(crossing => crossing.stretch == at)
+  }
+
+  var firsts = List<Duration?>.filled(route.stretches.size, none)
+  for crossing in crossed {
+    if firsts[crossing.stretch] is none { firsts[crossing.stretch] = crossing.time }
+  }
+
+  firsts
 }
 
 // Returns the median of the times. The first to come out of a stretch are the quickest, so while
@@ -116,9 +136,19 @@ pub fn Pace.new(take walk: Walk, walkers: [Walker]) -> Pace {
   believable = route.stretches.map(stretch => believable_times(stretch, walk))
   var times = List.filled(route.stretches.size, List<Duration>())
   var leaving = List.filled(route.names.size, 0)
-  for walker in walkers {
-    for crossing in crossings(walker, ways, believable) {
-      times[crossing.stretch].push(crossing.time)
+  for done, walker in walkers {
+    invariant every at, stretch in route.stretches {
+      times[at].size <= walkers[..done].count(each => was_at_both_ends(each, stretch))
+    }
+
+    firsts = first_times(crossings(walker, ways, believable), route)
+    spec before = times
+    for at, first in firsts {
+      invariant times.size == before.size and every i, each in times {
+        each.size == before[i].size + if i < at and firsts[i] is not none { 1 } else { 0 }
+      }
+
+      if first is some(time) { times[at].push(time) }
     }
 
     if walker.walking_from(ways) is some(last) { leaving[last.checkpoint] += 1 }
