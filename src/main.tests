@@ -1864,3 +1864,33 @@ test "a walker who repeats a stretch counts in its median by their first time" {
     expect usual_seconds_to_mill() == 1500
   })
 }
+
+fn correct_entry(badge: Int, body: Str) -> Reply {
+  coordinator().put("/walks/hills/walkers/{badge}/entry", body)
+}
+
+// Returns their name and phone number, as JSON.
+fn entry_of(badge: Int) -> Text {
+  page = page_of(badge)
+  "{page.json_at("name")} {page.json_at("phone")}"
+}
+
+test "a correction has to say what becomes of a stored phone number" {
+  with_loops(_ => {
+    anne = `{"walkers":[{"badge":7,"name":"Anne","phone":"555 0100"}]}`
+    expect coordinator().post("/walks/hills/walkers", anne).status() == 204
+    expect set_no_show(7, true).status() == 204
+
+    refused = correct_entry(7, `{"name":"Ann"}`)
+    expect entry_of(7) == `"Anne" "555 0100"` and status_of(7) == "no_show"
+    expect refusal_of(refused) == "400 phone_needed"
+
+    for (body, entry) in [
+      (`{"name":"Ann","phone":"555 0100"}`, `"Ann" "555 0100"`),
+      (`{"name":"Bea","phone":null}`, `"Bea" null`),
+      (`{"name":"Bee"}`, `"Bee" null`),
+    ] {
+      expect correct_entry(7, body).status() == 204 and entry_of(7) == entry
+    }
+  })
+}
