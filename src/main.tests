@@ -1894,3 +1894,39 @@ test "a correction has to say what becomes of a stored phone number" {
     }
   })
 }
+
+type PhoneField = left_out | null | home | mobile
+
+table phone_json(field: PhoneField) -> Str {
+  :left_out or :null => "null"
+  :home              => `"555 0100"`
+  :mobile            => `"555 0199"`
+}
+
+// Sends a badge's details, in a registration or a correction.
+fn send_entry(is_by_list: Bool, badge: Int, name: Str, phone: PhoneField) -> Reply {
+  named = "\"name\":\"{name}\""
+  fields = if phone is :left_out { named } else { "{named},\"phone\":{phone_json(phone)}" }
+  if not is_by_list { return correct_entry(badge, "\{{fields}}") }
+  coordinator().post("/walks/hills/walkers", "\{\"walkers\":[\{\"badge\":{badge},{fields}}]}")
+}
+
+test "a phone number is only changed or erased by a request that says so" {
+  (is_by_list, name) = (each(true, false), each("Ann", "Bea"))
+  with_walk([], () => {
+    var badge = 0
+    for stored in PhoneField.all {
+      for sent in PhoneField.all {
+        badge += 1
+        expect send_entry(true, badge, "Ann", stored).status() == 204
+
+        is_taken = send_entry(is_by_list, badge, name, sent).status() == 204
+        phone = if is_taken and sent is not :left_out { sent } else { stored }
+        expect entry_of(badge) == "\"{if is_taken { name } else { "Ann" }}\" {phone_json(phone)}"
+        if not is_by_list {
+          expect is_taken == (sent is not :left_out or stored is :left_out | :null)
+        }
+      }
+    }
+  })
+}
