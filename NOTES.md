@@ -149,6 +149,8 @@ SPEC.md and the tickets leave these open. Each says what the service does for no
   new report. Striking a withdrawal strikes all of that badge's at that time, including any that's
   uploaded afterwards from another checkpoint, which is answered as `repeated`.
 - A struck report stays struck if it's uploaded again. To put it back, enter it with another time.
+- A correction that leaves out `phone`, when a number is stored, gets 400 `phone_needed` and changes
+  nothing, even if the name is the same. `"phone": null` erases the number.
 - Registering a badge under different details refuses the whole list.
 - A route has one start and one finish, and no circles. A place that's passed twice, such as a start
   that's also the finish, is two checkpoints.

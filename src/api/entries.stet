@@ -40,7 +40,8 @@ fn register(coordinator: Coordinator, request: Request, walk: Str, body: Registr
   })
 }
 
-data Correction is Json { name: PersonName, phone: PhoneNumber? = none }
+// `phone` is none if it's left out, and `some(none)` if it's null.
+data Correction is Json { name: PersonName, phone: PhoneNumber?? = none }
 
 fn correct(
   coordinator: Coordinator,
@@ -51,7 +52,16 @@ fn correct(
 ) -> Response {
   database.write(request, coordinator, (state, _) => {
     var walker = error.found(state.walkers.get((walk, badge)))
-    walker.enter(Entry { name: body.name, phone: body.phone })
+
+    // There's no telling whether it's the same person, so their number is neither kept nor erased.
+    if body.phone is none and walker.entry?.phone is not none {
+      fail error.bad_request(
+        "send their phone number again, or null to erase it",
+        code: "phone_needed",
+      )
+    }
+
+    walker.enter(Entry { name: body.name, phone: body.phone else none })
     state.walkers.put((walk, badge), walker)
     http.empty(204)
   })
