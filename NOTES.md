@@ -1,13 +1,7 @@
 # Notes
 
 ## Open questions
-SPEC.md and the tickets leave these open. Each says what the service does for now.
-- **May a marshal see names and phone numbers in their checkpoint's overdue list?** Its ticket asks for
-  the same fields as the walk's list, but doesn't lift rule 6. So for now a marshal gets `name` and `phone`
-  as null, and asks around by badge. The coordinator gets both.
-- **If two branches saw a walker at the same time, which had their last sighting?** For now it's the one
-  that's listed first in the route, as it is for their alarm and its flags. The other's overdue list has
-  them only if it waits for them.
+SPEC.md and the tickets leave this open. It says what the service does for now.
 - **Does a switch count if it came with a finish that's too soon?** The ticket gives that sighting no say
   in arrivals or alarms, and a loop moves both. So for now its switch is kept, but counts only if the
   finish comes to be believed. If the walker did mean to switch, that takes a call.
@@ -98,6 +92,9 @@ SPEC.md and the tickets leave these open. Each says what the service does for no
   hasn't uploaded for 10 minutes (unless that's set). So an idle phone has to send empty uploads.
 - A checkpoint's overdue list is the part of the walk's that it waits for, whatever their loop, or whose
   last sighting was there. It shows the first 100, and answers even if it's closed or offline.
+- There a marshal gets `name` and `phone` as null, and asks around by badge. The coordinator gets both.
+- If two branches saw a walker at the same time, the one that's listed first in the route had their last
+  sighting, for their alarm, its flags and these lists. The other's list has them only if it waits for them.
 
 **Closing**
 - Turning back holds no checkpoint open. One waits for those who could reach it by walking on, so it
@@ -122,12 +119,13 @@ SPEC.md and the tickets leave these open. Each says what the service does for no
   sightings are accepted meanwhile.
 
 **Pace**
-- Once three have walked a stretch, its usual time is their median. While more are still on it than have
-  come out, it's never quicker than planned.
+- Once three have walked a stretch, its usual time is their median, which of an even number is the slower
+  of the middle two. While more are still on it than have come out, it's never quicker than planned.
 - Each walker counts once for the three, the median and how many have come out, with the first of their
   times on it that isn't ignored. Their own pace uses all of their times.
 - A walker's expected time is the usual time, scaled by their own times against the usual ones, with
   15 minutes added to both. It's always between a quarter of the planned time and three times it.
+- A walked time counts as at most three times the planned one.
 - A time under a quarter of the planned time is ignored. So is one that's nearer to the time of another
   way between the same checkpoints, if either way is at least half as long again as the other. Ways
   that differ by under 1% of the stretch's length may count as one.
