@@ -91,9 +91,9 @@ pub fn chosen_loop(walker: Walker, ways: Ways) -> LoopId? {
     each.is_believed(set_out, ways) == not walker.is_too_soon(each, walk)
   }
 
-  var made = switches
-    .filter(each => each.sighting.is_believed(set_out, ways))
-    .map(each => (each.sighting.at, each.loop))
+  var made = switches.filter_map(each => {
+    if each.sighting.is_believed(set_out, ways) { (each.sighting.at, each.loop) } else { none }
+  })
 
   if call is some(called) { made.push((called.at, called.loop)) }
 

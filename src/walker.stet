@@ -222,7 +222,9 @@ pub fn Walker.believed(self, ways: Ways) -> List<Sighting> {
 
 // Returns the believed sightings, from first to last.
 pub fn Walker.trail(self, ways: Ways) -> List<Sighting> {
-  @believed(ways).sorted_by(sighting => sighting.order())
+  var trail = @believed(ways)
+  trail.sort_by(sighting => sighting.order())
+  trail
 }
 
 // Returns the last that's believed.
