@@ -1,5 +1,5 @@
 import ./route { start }
-import ./samples { bridge, finish, hills, mill, minute, ridge, seen, withdrew }
+import ./samples { bridge, finish, hills, mill, minute, ridge, seen, too_soon_until, withdrew }
 
 const hill_ways = Ways(hills())
 
@@ -100,7 +100,13 @@ test "a walker who was saved before withdrawals had a checkpoint is the same as 
     == (saved.entry, saved.sightings, saved.struck, saved.is_no_show)
   expect walker.withdrawals.map(withdrawal => withdrawal.at) == saved.withdrawals
 
-  had_withdrawn = saved.withdrawals.any(at => saved.sightings.all(sighting => sighting.at <= at))
+  // Only a finish that's too soon may have changed their status.
+  first = saved.sightings.filter(each => each.checkpoint == start).map(each => each.at).min()
+  believed = saved.sightings.filter(each => {
+    not (each.checkpoint == finish and first is some(at) and each.at - at < too_soon_until(hills()))
+  })
+
+  had_withdrawn = saved.withdrawals.any(at => believed.all(sighting => sighting.at <= at))
   status = walker.status(hill_ways)
   expect status is :finished or (status is :withdrawn) == had_withdrawn
 }

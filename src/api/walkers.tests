@@ -47,7 +47,11 @@ test "on any route, a checkpoint's list is the part of the walk's that's near it
 
   for here in route.checkpoints() {
     near = everyone.filter(listed => {
-      scans = history.filter(heard => heard.badge + 1 == listed.badge and not heard.is_withdrawal)
+      own = history.filter(heard => heard.badge + 1 == listed.badge and not heard.is_withdrawal)
+
+      // On these routes, a finish half an hour after the start is never too soon.
+      set_out = own.filter(scan => scan.spot == 0).map(scan => Int(scan.half_hours)).min() else -1
+      scans = own.filter(scan => scan.spot != 5 or scan.half_hours > set_out)
       is_awaited = scans.any(
         scan => is_beyond(route, scan.spot, here) and not scans.any(other => {
           other.half_hours > scan.half_hours and is_beyond(route, scan.spot, other.spot)
