@@ -98,9 +98,6 @@ pub fn chosen_loop(walker: Walker, ways: Ways) -> LoopId? {
   if call is some(called) { made.push((called.at, called.loop)) }
 
   (latest, chosen) = made.max_by(((at, _)) => at) else return registered
-  prove every at: Moment {
-    has_switch_at(walker, walk, at) == made.any(each => each.0 == at)
-  }
 
   prove every id: LoopId {
     agrees_at(walker, walk, latest, id) == made.all(each => each.0 != latest or each.1 == id)

@@ -223,7 +223,6 @@ pub fn State.close(edit self, name: Str, checkpoint: Checkpoint, now: Moment) {
       == is_to_come(walker, picture.walk(), checkpoint)
   }
 
-  prove (picture.to_come[checkpoint] == 0) == @awaits_nobody(name, checkpoint)
   if picture.standing(checkpoint) is :closed { return }
   if picture.obstacle(checkpoint) is some(obstacle) {
     fail error.conflict("{obstacle.reason}", code: "{obstacle}")

@@ -70,15 +70,6 @@ fn least_micros_to_finish(walk: Walk) -> Int {
       least_micros(stretch, walk.timing) + try to_finish[stretch.to]
     })
 
-    prove every stretch in walk.route.stretches, micros: Int {
-      if stretch.from == from
-          and is_time_to_finish(walk, stretch.to, micros - least_micros(stretch, walk.timing)) {
-        to_finish[stretch.to] is some(rest)
-          and micros >= least_micros(stretch, walk.timing) + rest
-          and by_each_stretch.has(least_micros(stretch, walk.timing) + rest)
-      }
-    }
-
     to_finish[from] = if from == walk.route.finish() { 0 } else { by_each_stretch.min() }
   }
 

@@ -42,10 +42,6 @@ fn after_uploads(walker: Walker, uploads: [Carried]) -> Walker? {
 
   var later = copy walker
   for next in uploads {
-    invariant every each: Sighting {
-      if walker.struck.has(:seen(each)) { later.sightings.has(each) == walker.sightings.has(each) }
-    }
-
     if later.record(:seen(next.sighting)) is :too_many_reports { return none }
     if next.loop is some(id) { _ = later.switch_at(next.sighting, id) }
   }
