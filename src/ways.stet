@@ -1,4 +1,5 @@
 // Which checkpoints can be reached from which, and how soon the finish can be.
+import ./pace { planned_time }
 import ./route { Checkpoint, Route, Stretch, has_no_dead_end, max_checkpoints, start }
 import ./walk { Timing, Walk }
 
@@ -38,11 +39,6 @@ pub proof fn all_lead_to_the_finish(route: Route, from: Checkpoint) {
   }
 }
 
-// Returns a quarter of a stretch's planned time, in microseconds.
-fn least_micros(stretch: Stretch, timing: Timing) -> Int {
-  stretch.meters * timing.minutes_per_km * 60_000 / 4
-}
-
 // This many microseconds are at least a quarter of the planned time of some way to the finish.
 pub spec fn is_time_to_finish(walk: Walk, from: Checkpoint, micros: Int) -> Bool {
   decreases max_checkpoints - from
@@ -51,7 +47,11 @@ pub spec fn is_time_to_finish(walk: Walk, from: Checkpoint, micros: Int) -> Bool
   if from == walk.route.finish() { return true }
   any stretch in walk.route.stretches {
     stretch.from == from
-      and is_time_to_finish(walk, stretch.to, micros - least_micros(stretch, walk.timing))
+      and is_time_to_finish(
+        walk,
+        stretch.to,
+        micros - stretch.meters * walk.timing.minutes_per_km * 15_000,
+      )
   }
 }
 
@@ -67,7 +67,7 @@ fn least_micros_to_finish(walk: Walk) -> Int {
 
     by_each_stretch = walk.route.stretches.filter_map(stretch => {
       if stretch.from != from { return none }
-      least_micros(stretch, walk.timing) + try to_finish[stretch.to]
+      planned_time(stretch, walk.timing).micros() / 4 + try to_finish[stretch.to]
     })
 
     to_finish[from] = if from == walk.route.finish() { 0 } else { by_each_stretch.min() }
