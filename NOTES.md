@@ -41,7 +41,7 @@ SPEC.md and the tickets leave this open. It says what the service does for now.
   finish counts until the start's is uploaded, and what has closed meanwhile is then `needed_again`.
 - One that's too soon is kept, and is shown in `sightings`, `last_sightings` and `last_sighting`. It
   settles no earlier sighting, and has no say in status, closing, missed scans, paces, arrivals, alarms or
-  whose overdue list they're on. So where these notes speak of a walker's sightings, it isn't one.
+  whose overdue list they're on. So the other rules about those leave it out of a walker's sightings.
 - A walker has finished if their latest sighting is at the finish, even if they also withdrew. A
   sighting elsewhere at that time or later puts them back out.
 - A withdrawal stands until there's a sighting with a later time. It isn't a sighting itself.
