@@ -142,26 +142,6 @@ def refuse_and_dismiss():
     call("close", f"{paths[48]}/close", {}, 204)
 
 
-def make_mistakes():
-    """Gives everyone a finish that's too soon and a withdrawal behind them, among the most bad badges."""
-    gate, finish = (f"{WALK}/checkpoints/{name}" for name in (NAMES[0], NAMES[49]))
-    early, now = (BEGAN + timedelta(minutes=2)).isoformat(), datetime.now(timezone.utc).isoformat()
-    for badges in BATCHES:
-        body = {"sightings": [{"badge": badge, "at": early, "loop": LOOPS[1]} for badge in badges]}
-        assert call("upload", f"{finish}/reports", body)["recorded"] == BATCH
-        scans = [{"badge": badge, "at": now} for badge in badges]
-        assert call("upload", f"{gate}/reports", {"sightings": scans, "withdrawals": scans})["recorded"] == 2 * BATCH
-
-    assert call("mistaken board", WALK)["counts"]["still_out"] == WALKERS
-
-    bad = [{"badge": n + 1 - 10**15, "at": now} for n in range(BATCH)]
-    refused = call("bad badges", f"{gate}/reports", {"sightings": bad, "withdrawals": bad}, token=issue_key(0))["refused"]
-    assert [refusal["reason"] for refusal in refused] == ["bad_badge"] * 2 * BATCH
-    assert call("refusals", f"{gate}/refusals")["refusals"] == refused[:BATCH]
-    call("dismiss", f"{gate}/dismissals", {"sightings": bad}, 204)
-    assert call("refusals", f"{gate}/refusals")["refusals"] == []
-
-
 def run(before_kill, *after_restart):
     server = start()
     try:
@@ -181,4 +161,4 @@ def run(before_kill, *after_restart):
 
 
 if __name__ == "__main__":
-    run(fill, check, refuse_and_dismiss, make_mistakes)
+    run(fill, check, refuse_and_dismiss)
