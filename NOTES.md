@@ -1,35 +1,27 @@
 # Notes
 
-## Open questions
-SPEC.md and the tickets leave this open. It says what the service does for now.
-- **Does a switch count if it came with a finish that's too soon?** The ticket gives that sighting no say
-  in arrivals or alarms, and a loop moves both. So for now its switch is kept, but counts only if the
-  finish comes to be believed. If the walker did mean to switch, that takes a call.
-
 ## Rules that must always hold
-1. Starters always equal finishers plus withdrawals plus people still out.
-2. A checkpoint is never cleared to close while someone who could still reach it is unaccounted for.
-3. A later sighting settles an earlier missed scan, unless it's a finish that's too soon.
-4. Nobody who has gone quiet is left off the overdue list, and an offline checkpoint is flagged
-   beside them.
-5. An upload that's late, repeated or out of order gives the same picture as one that's on time, and
-   a report that was accepted is never lost. At a limit, what was accepted stays, so there the order
-   of uploads decides which report is refused.
+1. Starters always equal finishers plus withdrawals plus people still out, and the stretches' `likely`
+   counts plus `unplaced` equal those still out.
+2. A checkpoint is never cleared to close while someone who could still reach it is unaccounted for, or
+   while a refused scan stands there or at one that leads to it. Only accepting that scan or the
+   coordinator's dismissal ends it.
+3. A later sighting settles an earlier missed scan. But a finish that's too soon settles nothing and never
+   lets a checkpoint close, whichever report was uploaded first.
+4. Nobody who has gone quiet is left off the overdue list, and an offline checkpoint is flagged beside
+   them. The `total` of the finish's overdue list is always the length of the walk's.
+5. Uploads that are late, repeated or out of order give the same picture, and the same choices of loop, as
+   ones that are on time. A report that was accepted is never lost. So the order does matter at a limit,
+   where it decides which report is refused, and for a switch whose loop hasn't been added yet.
 6. A marshal acts only for their own checkpoint. Only the coordinator sees names and phone numbers.
-7. No checkpoint is cleared to close while a refused scan stands there or at one that leads to it, and
-   only accepting that scan or the coordinator's dismissal ends it.
-8. A withdrawal made off the way from a sighting that isn't settled never takes the walker off the
+7. A withdrawal made off the way from a sighting that isn't settled never takes the walker off the
    overdue list or lets a checkpoint close, whichever was uploaded first.
-9. Walks already saved still open, with every report. Statuses are worked out from those by today's rules.
-10. Loops and switches never change anyone's status, whom a checkpoint waits for, or whether it may
-    close. Nobody becomes overdue later than they would with no loop.
-11. Uploads that are late, repeated or out of order give the same choices.
-12. The stretches' `likely` counts plus `unplaced` equal `still_out`.
-13. The `total` of the finish's overdue list is always the length of the walk's.
-14. Reading a checkpoint's overdue list changes nothing, and doesn't count as hearing from a phone.
-15. A finish that's too soon never lets a checkpoint close, whichever report was uploaded first.
-16. A bad badge never costs another report in its upload.
-17. A stretch's usual time is the planned time until three different walkers have walked it.
+8. Loops and switches never change anyone's status, whom a checkpoint waits for, or whether it may
+   close. Nobody becomes overdue later than they would with no loop.
+9. A bad badge never costs another report in its upload.
+10. A stretch's usual time is the planned time until three different walkers have walked it.
+11. Reading a checkpoint's overdue list changes nothing, and doesn't count as hearing from a phone.
+12. Walks already saved still open, with every report. Statuses are worked out from those by today's rules.
 
 ## Other rules
 **Who is where**
@@ -37,11 +29,10 @@ SPEC.md and the tickets leave this open. It says what the service does for now.
 - A badge that nobody registered is tracked like any other, with no name. If all of its reports are
   struck, its status is `struck_off`, and it isn't counted.
 - A finish sighting is too soon if it's dated before the walker's earliest start sighting plus a quarter
-  of the planned time of the shortest way from start to finish. With no start sighting, none is. So a
-  finish counts until the start's is uploaded, and what has closed meanwhile is then `needed_again`.
-- One that's too soon is kept, and is shown in `sightings`, `last_sightings` and `last_sighting`. It
-  settles no earlier sighting, and has no say in status, closing, missed scans, paces, arrivals, alarms or
-  whose overdue list they're on. So the other rules about those leave it out of a walker's sightings.
+  of the planned time of the shortest way from start to finish. It's kept, and is shown in `sightings`,
+  `last_sightings` and `last_sighting`, but every other rule leaves it out. A switch that it carries counts
+  only while the finish is believed. With no start sighting none is too soon, so a finish counts until the
+  start's is uploaded, and what has closed meanwhile is then `needed_again`.
 - A walker has finished if their latest sighting is at the finish, even if they also withdrew. A
   sighting elsewhere at that time or later puts them back out.
 - A withdrawal stands until there's a sighting with a later time. It isn't a sighting itself.
@@ -72,8 +63,8 @@ SPEC.md and the tickets leave this open. It says what the service does for now.
   carries, even at a full badge. Once it has carried two loops, they disagree until it's struck.
 - A sighting whose `loop` names no loop is taken without it. `unknown_loops` has every such name in the
   upload, even that of a sighting that's refused.
-- Adding that loop later doesn't make the switch count, unless it's uploaded again, or late. So rules 5
-  and 11 hold among uploads that find the same loops. Add a loop before marshals offer it.
+- Adding that loop later doesn't make the switch count, unless it's uploaded again, or late. So add a
+  loop before marshals offer it.
 - A badge that goes to someone else keeps its loop and its switches. Registering again changes only the
   registered loop, which any switch outranks, so then it takes a call to change their choice.
 - A call replaces that badge's previous call, even one with a later time. It isn't a report, so it
