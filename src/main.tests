@@ -8,9 +8,9 @@ import server/two_worlds
 
 with scenarios
 
-const token = "the-coordinators-token"
+pub const token = "the-coordinators-token"
 
-fn with_server(scene: fn()) {
+pub fn with_server(scene: fn()) {
   scenarios.run(main, settings: ["COORDINATOR_TOKEN={token}"], scene)
 }
 
@@ -29,18 +29,6 @@ fn plan(name: Str) -> Text {
     """
 }
 
-test "only the coordinator sets up a walk, and it outlasts a crash" {
-  with_server(() => {
-    expect anonymous().post("/walks", plan("hills")).status() == 401
-    created = coordinator().post("/walks", plan("hills"))
-    expect created.status() == 201 and created.int_at("timing.minutes_per_km") == 15
-
-    kill()
-    start([])
-    expect coordinator().post("/walks", plan("hills")).text_at("error") == "taken"
-  })
-}
-
 fn timed_plan(name: Str, pace: Int, grace: Int, offline: Int) -> Text {
   timing = json.object()
     .put("minutes_per_km", pace)
@@ -48,28 +36,6 @@ fn timed_plan(name: Str, pace: Int, grace: Int, offline: Int) -> Text {
     .put("offline_minutes", offline)
     .finish()
   plan(name).replace("]}", "],\"timing\":{timing}}")
-}
-
-test "a timing that's out of range is refused" {
-  with_server(() => {
-    for (pace, grace, offline) in [
-      (2, 1, 1),
-      (61, 1, 1),
-      (3, 0, 1),
-      (3, 241, 1),
-      (3, 1, 0),
-      (3, 1, 241),
-    ] {
-      expect coordinator().post("/walks", timed_plan("hills", pace, grace, offline)).status() == 400
-    }
-  })
-}
-
-test "a route with a dead end is refused" {
-  with_server(() => {
-    reply = coordinator().post("/walks", plan("hills").replace(`"from":"tarn"`, `"from":"ridge"`))
-    expect reply.status() == 400 and reply.text_at("error") == "no_way_on"
-  })
 }
 
 fn register(badges: [Int]) -> Reply {
@@ -198,15 +164,6 @@ test "an upload that meets the revoking of its key is either kept or refused, an
     expect revoked.status() == 204 and mill.report("sightings", [2], Clock.now()).status() == 401
     expect (upload.status(), counts()[0]) is (200, 1) | (401, 0)
     expect coordinator().get("/walks/hills/phones").int_at("phones.size") == 0
-  })
-}
-
-test "a walk has room for 1,000 phones, whatever other walks have" {
-  with_server(() => {
-    for name in ["hills", "hills-2"] { _ = coordinator().post("/walks", plan(name)) }
-    for _ in 0..1000 { expect issue_key("mill").status() == 201 }
-    expect issue_key("start").text_at("error") == "too_many_phones"
-    expect issue_key("start", walk: "hills-2").status() == 201
   })
 }
 
@@ -1192,41 +1149,6 @@ fn with_loops(scene: fn([Marshal; 4])) {
 }
 
 fn refusal_of(reply: Reply) -> Text { "{reply.status()} {reply.text_at("error")}" }
-
-test "the coordinator adds up to 20 loops, each a way from the start to the finish" {
-  with_loops(phones => {
-    expect put_loop("short", "start mill finish").status() == 204
-    expect refusal_of(put_loop("short", "start mill ridge finish")) == "409 taken"
-    for stops in [
-      "start ridge finish", "mill finish", "start mill", "start barn finish", "", "Start",
-    ] {
-      expect refusal_of(put_loop("new", stops)) == "400 bad_loop"
-    }
-
-    expect put_loop("New", "start mill finish").status() == 400
-    body = `{"checkpoints":["start","mill","finish"]}`
-    expect phones[1].client.put("/walks/hills/loops/new", body).status() == 403
-    expect coordinator().put("/walks/coast/loops/new", body).status() == 404
-
-    kill()
-    start([])
-    long = `{"name":"long","checkpoints":["start","mill","ridge","finish"]}`
-    short = `{"name":"short","checkpoints":["start","mill","finish"]}`
-    for view in [coordinator().get("/walks/hills"), phones[1].look()] {
-      expect view.json_at("loops") == "[{long},{short}]"
-    }
-
-    for n in 0..18 {
-      expect put_loop("new-{n}", "start mill finish").status() == 204
-    }
-
-    expect refusal_of(put_loop("new", "start mill finish")) == "409 too_many_loops"
-    expect put_loop("short", "start mill finish").status() == 204
-
-    _ = coordinator().post("/walks", plan("coast"))
-    expect coordinator().get("/walks/coast").json_at("loops") == "[]"
-  })
-}
 
 // Registers each badge under the name Ann, with its loop if it has one.
 fn register_for(entrants: [(Int, Str?)], phone: Str = "555 0100") -> Reply {
