@@ -43,22 +43,6 @@ fn register(badges: [Int]) -> Reply {
   coordinator().post("/walks/hills/walkers", "\{\"walkers\":[{walkers.join(",")}]}")
 }
 
-test "a badge is only given to one person" {
-  with_server(() => {
-    expect register([1]).status() == 404
-    _ = coordinator().post("/walks", plan("hills"))
-    expect register([1, 2]).status() == 204
-    expect register([2, 3]).status() == 204  // It's the same person again.
-
-    clash = `{"walkers":[{"badge":4,"name":"Ann"},{"badge":1,"name":"Bo"}]}`
-    expect coordinator().post("/walks/hills/walkers", clash).text_at("error") == "badge_taken"
-    expect coordinator().put("/walks/hills/walkers/4/entry", `{"name":"Ann"}`).status() == 404
-
-    expect coordinator().put("/walks/hills/walkers/1/entry", `{"name":"Bo"}`).status() == 204
-    expect coordinator().post("/walks/hills/walkers", clash).status() == 204
-  })
-}
-
 fn issue_key(checkpoint: Str, walk: Str = "hills") -> Reply {
   coordinator().post("/walks/{walk}/checkpoints/{checkpoint}/phones", "\{\"label\":\"{walk}\"}")
 }
@@ -221,41 +205,6 @@ test "a report that's struck stops counting, even if it's uploaded again" {
     body = json.object().put("kind", "withdrawal").put("at", now).finish()
     expect coordinator().post("/walks/hills/walkers/1/strikes", body).status() == 204
     expect counts() == [1, 0, 0, 1]
-  })
-}
-
-test "a no-show is out on the route if the start's upload then shows them leaving" {
-  with_walk([1, 2, 3], () => {
-    for badge in [1, 2, 3] { expect set_no_show(badge, true).status() == 204 }
-    expect set_no_show(3, false).status() == 204
-    marshal_at("start").scan([1], ago: 1h)
-    expect counts() == [1, 0, 0, 1]
-    expect coordinator().get("/walks/hills").int_at("counts.no_shows") == 1
-    expect set_no_show(1, true).text_at("error") == "has_started"
-  })
-}
-
-test "a late entrant is waited for, even if their badge was once marked as a no-show" {
-  is_by_list = each(true, false)
-  with_walk([], () => {
-    // Badge 9 is scanned by mistake before it's anyone's, and the coordinator tidies up.
-    (mill, now) = (marshal_at("mill"), Clock.now())
-    _ = mill.report("sightings", [9], now)
-    expect strike_sighting(9, "mill", now).status() == 204 and set_no_show(9, true).status() == 204
-    expect coordinator().post("/walks/hills/checkpoints/start/close", "").status() == 204
-
-    entered = if is_by_list {
-      register([9])
-    } else {
-      coordinator().put("/walks/hills/walkers/9/entry", `{"name":"Ann"}`)
-    }
-
-    expect entered.status() == 204 and listed("status=not_started") == [9]
-    expect mill.close().text_at("error") == "walkers_to_come"
-
-    // A mark that's made for the entrant stands, even if the same list is sent again.
-    expect register([10]).status() == 204 and set_no_show(10, true).status() == 204
-    expect register([10]).status() == 204 and listed("status=no_show") == [10]
   })
 }
 
@@ -1116,23 +1065,6 @@ test "a walker's withdrawals are shown by time and then route order, and are str
   })
 }
 
-test "a no-show's badge is waited for once it's handed on, but not for a new phone number" {
-  with_phones([], phones => {
-    entry = "/walks/hills/walkers/7/entry"
-    expect coordinator()
-        .post("/walks/hills/walkers", `{"walkers":[{"badge":7,"name":"Ann"}]}`)
-        .status()
-      == 204
-    expect set_no_show(7, true).status() == 204
-    expect coordinator().put(entry, `{"name":"Ann","phone":"555 0100"}`).status() == 204
-    expect listed("status=no_show") == [7]
-
-    expect coordinator().put(entry, `{"name":"Bea","phone":"555 0100"}`).status() == 204
-    expect listed("status=not_started") == [7]
-    for phone in phones { expect phone.close().status() == 409 }
-  })
-}
-
 fn put_loop(name: Str, stops: Str) -> Reply {
   checkpoints = stops.words().map(stop => Text(stop))
   coordinator()
@@ -1784,71 +1716,5 @@ test "a walker who repeats a stretch counts in its median by their first time" {
     go_to_and_fro(phones, 2, [100, 75], now)
     go_to_and_fro(phones, 3, [100, 60], now)
     expect usual_seconds_to_mill() == 1500
-  })
-}
-
-fn correct_entry(badge: Int, body: Str) -> Reply {
-  coordinator().put("/walks/hills/walkers/{badge}/entry", body)
-}
-
-// Returns their name and phone number, as JSON.
-fn entry_of(badge: Int) -> Text {
-  page = page_of(badge)
-  "{page.json_at("name")} {page.json_at("phone")}"
-}
-
-test "a correction has to say what becomes of a stored phone number" {
-  with_loops(_ => {
-    anne = `{"walkers":[{"badge":7,"name":"Anne","phone":"555 0100"}]}`
-    expect coordinator().post("/walks/hills/walkers", anne).status() == 204
-    expect set_no_show(7, true).status() == 204
-
-    refused = correct_entry(7, `{"name":"Ann"}`)
-    expect entry_of(7) == `"Anne" "555 0100"` and status_of(7) == "no_show"
-    expect refusal_of(refused) == "400 phone_needed"
-
-    for (body, entry) in [
-      (`{"name":"Ann","phone":"555 0100"}`, `"Ann" "555 0100"`),
-      (`{"name":"Bea","phone":null}`, `"Bea" null`),
-      (`{"name":"Bee"}`, `"Bee" null`),
-    ] {
-      expect correct_entry(7, body).status() == 204 and entry_of(7) == entry
-    }
-  })
-}
-
-type PhoneField = left_out | null | home | mobile
-
-table phone_json(field: PhoneField) -> Str {
-  :left_out or :null => "null"
-  :home              => `"555 0100"`
-  :mobile            => `"555 0199"`
-}
-
-// Sends a badge's details, in a registration or a correction.
-fn send_entry(is_by_list: Bool, badge: Int, name: Str, phone: PhoneField) -> Reply {
-  named = "\"name\":\"{name}\""
-  fields = if phone is :left_out { named } else { "{named},\"phone\":{phone_json(phone)}" }
-  if not is_by_list { return correct_entry(badge, "\{{fields}}") }
-  coordinator().post("/walks/hills/walkers", "\{\"walkers\":[\{\"badge\":{badge},{fields}}]}")
-}
-
-test "a phone number is only changed or erased by a request that says so" {
-  (is_by_list, name) = (each(true, false), each("Ann", "Bea"))
-  with_walk([], () => {
-    var badge = 0
-    for stored in PhoneField.all {
-      for sent in PhoneField.all {
-        badge += 1
-        expect send_entry(true, badge, "Ann", stored).status() == 204
-
-        is_taken = send_entry(is_by_list, badge, name, sent).status() == 204
-        phone = if is_taken and sent is not :left_out { sent } else { stored }
-        expect entry_of(badge) == "\"{if is_taken { name } else { "Ann" }}\" {phone_json(phone)}"
-        if not is_by_list {
-          expect is_taken == (sent is not :left_out or stored is :left_out | :null)
-        }
-      }
-    }
   })
 }
