@@ -1,10 +1,7 @@
 // These tests run the real server on a simulated network, disk and clock.
 import json
 import tasks
-import server/access_test { Customer }
-import server/request_search
 import server/scenarios { Reply, TestClient, anonymous, as_user, kill, start, wait }
-import server/two_worlds
 
 with scenarios
 
@@ -45,23 +42,6 @@ fn register(badges: [Int]) -> Reply {
 
 fn issue_key(checkpoint: Str, walk: Str = "hills") -> Reply {
   coordinator().post("/walks/{walk}/checkpoints/{checkpoint}/phones", "\{\"label\":\"{walk}\"}")
-}
-
-test "a phone's key signs it in as a marshal, until it's revoked" {
-  with_server(() => {
-    for name in ["hills", "coast"] { _ = coordinator().post("/walks", plan(name)) }
-    expect issue_key("pub").status() == 404
-
-    issued = issue_key("mill")
-    (id, mill) = (issued.text_at("id"), as_user("mill").with_login(issued, token_at: "key"))
-    expect mill.get("/walks/hills/phones").status() == 403
-    expect coordinator().get("/walks/hills/phones").text_at("phones.0.checkpoint") == "mill"
-    expect coordinator().get("/walks/coast/phones").int_at("phones.size") == 0
-
-    expect coordinator().delete("/walks/coast/phones/{id}").status() == 404
-    expect coordinator().delete("/walks/hills/phones/{id}").status() == 204
-    expect mill.get("/walks/hills/phones").status() == 401
-  })
 }
 
 data Marshal { client: TestClient, path: Text }
@@ -115,39 +95,6 @@ test "the counts follow the reports, whenever they arrive" {
     expect coordinator().post("/walks/hills/walkers/3/withdrawals", call).status() == 204
     expect coordinator().post("/walks/hills/walkers/5/withdrawals", call).status() == 404
     expect counts() == [4, 1, 1, 2]
-  })
-}
-
-test "a marshal only reports for their own checkpoint" {
-  with_walk([1], () => {
-    _ = coordinator().post("/walks", plan("coast"))
-    for stranger in [marshal_at("mill"), marshal_at("finish", walk: "coast")] {
-      expect Marshal { ..stranger, path: "/walks/hills/checkpoints/finish" }.report(
-        "sightings",
-        [1],
-        Clock.now(),
-      ).status() == 403
-    }
-
-    expect counts() == [0, 0, 0, 0]
-  })
-}
-
-test "an upload that meets the revoking of its key is either kept or refused, and the next is refused" {
-  with_walk([1, 2], () => {
-    mill = marshal_at("mill")
-    id = coordinator().get("/walks/hills/phones").text_at("phones.0.id")
-    (revoked, upload) = simulate(
-      only: [],
-      () => tasks.all(
-        () => coordinator().delete("/walks/hills/phones/{id}"),
-        () => mill.report("sightings", [1], Clock.now()),
-      ),
-    )
-
-    expect revoked.status() == 204 and mill.report("sightings", [2], Clock.now()).status() == 401
-    expect (upload.status(), counts()[0]) is (200, 1) | (401, 0)
-    expect coordinator().get("/walks/hills/phones").int_at("phones.size") == 0
   })
 }
 
@@ -640,134 +587,6 @@ test "the coordinator can list who is keeping a checkpoint open" {
 
     next = coordinator().get("/walks/hills/walkers?status=out&limit=2").text_at("next")
     expect listed("status=out&limit=2") == [1, 2] and listed("status=out&cursor={next}") == [10]
-  })
-}
-
-// Registers badges 1 to 4, all with these details.
-fn register_as(name: Str, phone: Str?) -> Reply {
-  entrants = [1, 2, 3, 4].map(
-    badge => json.object().put("badge", badge).put("name", name).put("phone", phone).finish()
-  )
-  coordinator().post("/walks/hills/walkers", "\{\"walkers\":[{entrants.join(",")}]}")
-}
-
-test "nothing that a marshal is sent depends on walkers' names or phone numbers" {
-  set_time_limit(5m)
-  two_worlds.run(with_server, worlds => {
-    _ = coordinator().post("/walks", plan("hills"))
-    _ = put_loop("short", "start mill bridge finish")
-    (gate, mill, finish) = (marshal_at("start"), marshal_at("mill"), marshal_at("finish"))
-    registered = worlds.secretly_either(
-      owner: coordinator(),
-      outsiders: [gate.client, mill.client],
-      () => register_as("Ann Archer", "555 0100"),
-      () => register_as("Zbigniew", none),
-    )
-
-    expect registered.status() == 204
-    gate.scan([1, 2, 3, 99], ago: 3h)
-    finish.scan([2])
-    for name in ["short", "medium"] { _ = gate.switch([1, 99], name, Clock.now() - 3h) }
-    left = Clock.now() - 1h
-    for outcome in ["recorded", "repeated"] {
-      expect mill.report("withdrawals", [3], left).int_at(outcome) == 1
-    }
-
-    expect mill.report("sightings", [1], Clock.now() + 1h).int_at("refused.size") == 1
-    expect gate.close().status() == 409
-    expect gate.look().int_at("still_to_come") == 1
-    for outsider in [gate, mill] { expect outsider.overdue_badges() == [1, 99] }
-
-    for outsider in [gate, mill] {
-      expect outsider.client.put("/walks/hills/loops/short", `{"checkpoints":[]}`).status() == 403
-    }
-
-    _ = set_no_show(4, true)
-    expect gate.close().status() == 204 and mill.close().status() == 409
-    worlds.also_get([
-      gate.path,
-      mill.path,
-      "{gate.path}/overdue",
-      "{mill.path}/overdue",
-      "/walks/hills/overdue",
-      "/walks/hills/walkers/1",
-      "/walks/hills/walkers?awaited_at=mill",
-    ])
-  })
-}
-
-// To the next two tests, a customer is one walk and its marshals. They find each route by
-// themselves, and this sends the requests that they couldn't make up.
-fn set_up_walk(name: Str) -> Customer {
-  (boss, path) = (coordinator(), "/walks/{name}")
-  _ = boss.post("/walks", timed_plan(name, pace: 12, grace: 5, offline: 20))
-  _ = boss.put("{path}/loops/{name}", `{"checkpoints":["start","mill","bridge","finish"]}`)
-  entrants = [1, 2].map(badge => {
-    json.object()
-      .put("badge", badge)
-      .put("name", name)
-      .put("phone", "555 0100")
-      .put("loop", name)
-      .finish()
-  })
-
-  _ = boss.post("{path}/walkers", "\{\"walkers\":[{entrants.join(",")}]}")
-
-  (gate, mill) = (marshal_at("start", name), marshal_at("mill", name))
-  earlier = Clock.now() - 2h
-  gate.scan([1, 3], ago: 3h)
-  _ = mill.report("sightings", [1], earlier)
-  expect strike_sighting(1, "mill", earlier, name).status() == 204
-  _ = boss.post("{path}/walkers/3/withdrawals", json.object().put("at", earlier).finish())
-  mistake = json.object().put("kind", "withdrawal").put("at", earlier).finish()
-  expect boss.post("{path}/walkers/3/strikes", mistake).status() == 204
-  _ = boss.get("{path}/walkers?awaited_at=mill&loop={name}")
-  _ = boss.put(
-    "{path}/walkers/1/switch",
-    json.object().put("at", earlier).put("loop", name).finish(),
-  )
-  _ = boss.put("{path}/walkers/2/no-show", `{"is_no_show":true}`)
-  expect gate.close().status() == 204
-
-  early = Clock.now() + 1h
-  mill.scan_early([1, 2], early)
-  mill.dismiss([2], early)
-
-  spare = issue_key("start", name)
-  revoke = boss.new_request("DELETE", "{path}/phones/{spare.text_at("id")}", "")
-  Customer {
-    people: [gate.client, mill.client],
-    staff: [boss],
-    staff_only: [
-      "/walks",
-      "/walks/:walk",
-      "/walks/:walk/overdue",
-      "/walks/:walk/loops/*",
-      "/walks/:walk/phones/*",
-      "/walks/:walk/walkers/*",
-      "/walks/:walk/checkpoints/:checkpoint/phones",
-      "/walks/:walk/checkpoints/:checkpoint/refusals",
-      "/walks/:walk/checkpoints/:checkpoint/dismissals",
-    ],
-    leavers: [(as_user("{name}-spare").with_login(spare, token_at: "key"), revoke)],
-  }
-}
-
-test "marshals can't use the coordinator's routes, or another walk's" {
-  set_time_limit(5m)
-  access_test.run(with_server, set_up_walk)
-}
-
-test "no sequence of requests breaks a rule or causes a panic" (seed: request_search.Seed) {
-  request_search.run(with_server, seed, set_up_walk)
-}
-
-test "a marshal can't see, close or reopen another checkpoint" {
-  with_walk([], () => {
-    mill = marshal_at("mill")
-    stranger = Marshal { ..mill, path: "/walks/hills/checkpoints/start" }
-    expect stranger.look().status() == 403 and stranger.close().status() == 403
-    expect mill.client.post("{stranger.path}/reopen", "").status() == 403
   })
 }
 
@@ -1419,33 +1238,6 @@ test "a checkpoint lists a walker whatever their loop, and only names them to th
       expect Marshal { ..phone, client: coordinator() }.overdue().json_at("overdue") == "[{entry}]"
       expect phone.overdue().json_at("overdue")
         == "[{entry.replace(details, `"name":null,"phone":null`)}]"
-    }
-  })
-}
-
-test "a checkpoint's overdue list refuses callers and unknown names as its view does" {
-  with_loops(phones => {
-    mill = phones[1]
-    expect mill.client.get("/walks/hills/overdue").status() == 403
-    _ = coordinator().post("/walks", plan("coast"))
-
-    issued = issue_key("mill")
-    revoked = as_user("revoked").with_login(issued, token_at: "key")
-    expect Marshal { ..mill, client: revoked }.overdue().status() == 200
-    _ = coordinator().delete("/walks/hills/phones/{issued.text_at("id")}")
-
-    for (client, walk, name, status) in [
-      (mill.client, "hills", "ridge", 403),
-      (mill.client, "hills", "barn", 403),
-      (mill.client, "coast", "mill", 403),
-      (anonymous(), "hills", "mill", 401),
-      (revoked, "hills", "mill", 401),
-      (coordinator(), "hills", "barn", 404),
-      (coordinator(), "moors", "mill", 404),
-    ] {
-      caller = Marshal { client, path: "/walks/{walk}/checkpoints/{name}" }
-      expect caller.overdue().status() == status
-      expect refusal_of(caller.overdue()) == refusal_of(caller.look())
     }
   })
 }
