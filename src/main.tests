@@ -81,53 +81,6 @@ fn counts() -> List<Int> {
   ["starters", "finished", "withdrawn", "still_out"].map(name => reply.int_at("counts.{name}"))
 }
 
-test "the counts follow the reports, whenever they arrive" {
-  with_walk([1, 2, 3, 4], () => {
-    marshal_at("finish").scan([1])
-    expect counts() == [1, 1, 0, 0]
-
-    _ = marshal_at("mill").report("withdrawals", [2], Clock.now() - 30m)
-    marshal_at("start").scan([1, 2, 3, 99], ago: 1h)  // Nobody registered 99.
-    expect counts() == [4, 1, 1, 2]
-
-    marshal_at("bridge").scan([2])  // They carried on after all.
-    call = json.object().put("at", Clock.now()).finish()
-    expect coordinator().post("/walks/hills/walkers/3/withdrawals", call).status() == 204
-    expect coordinator().post("/walks/hills/walkers/5/withdrawals", call).status() == 404
-    expect counts() == [4, 1, 1, 2]
-  })
-}
-
-test "a report from the future is refused, and the rest of its upload is kept" {
-  with_walk([1, 2], () => {
-    (near, far) = (Clock.now() + 1m, Clock.now() + 3m)
-    body = "\{\"sightings\":[\{\"badge\":1,\"at\":\"{far}\"},\{\"badge\":2,\"at\":\"{near}\"}]}"
-    reply = marshal_at("mill").client.post("/walks/hills/checkpoints/mill/reports", body)
-    expect reply.int_at("refused.0.badge") == 1 and reply.text_at("refused.0.reason") == "in_future"
-    expect counts() == [1, 0, 0, 1]
-    expect coordinator().get("/walks/hills/phones").json_at("phones.0.last_heard") == "null"
-  })
-}
-
-// This runs many times, each with a different crash, power loss or fault of the disk.
-test "when phones upload at once and anything fails, nothing that was accepted is lost or doubled" {
-  with_walk([1], () => {
-    names = ["start", "mill", "finish"]
-    (phones, began) = (names.map(name => marshal_at(name)), Clock.now() - 1h)
-    first = simulate(() => tasks.map_index(3, i => {
-      phones[i].report("sightings", [1, 10 + i], began + 10m * i)
-    }))
-
-    for i, phone in phones {
-      again = phone.report("sightings", [1, 10 + i], began + 10m * i)
-      expect again.status() == 200
-      if first[i].end is :status(200) { expect again.int_at("repeated") == 2 }
-    }
-
-    expect counts() == [4, 2, 0, 2]
-  })
-}
-
 fn strike_sighting(badge: Int, checkpoint: Str, at: Moment, walk: Str = "hills") -> Reply {
   body = json.object().put("kind", "sighting").put("checkpoint", checkpoint).put("at", at).finish()
   coordinator().post("/walks/{walk}/walkers/{badge}/strikes", body)
@@ -136,105 +89,6 @@ fn strike_sighting(badge: Int, checkpoint: Str, at: Moment, walk: Str = "hills")
 fn set_no_show(badge: Int, is_no_show: Bool) -> Reply {
   body = json.object().put("is_no_show", is_no_show).finish()
   coordinator().put("/walks/hills/walkers/{badge}/no-show", body)
-}
-
-test "a report that's struck stops counting, even if it's uploaded again" {
-  with_walk([1], () => {
-    (finish, now) = (marshal_at("finish"), Clock.now())
-    marshal_at("start").scan([1], ago: 1h)
-    _ = finish.report("sightings", [1], now)
-    _ = finish.report("withdrawals", [1], now)
-    expect strike_sighting(1, "mill", now).status() == 404
-    expect strike_sighting(1, "finish", now).status() == 204
-    expect finish.report("sightings", [1], now).int_at("repeated") == 1
-    expect counts() == [1, 0, 1, 0]
-
-    body = json.object().put("kind", "withdrawal").put("at", now).finish()
-    expect coordinator().post("/walks/hills/walkers/1/strikes", body).status() == 204
-    expect counts() == [1, 0, 0, 1]
-  })
-}
-
-// Sends one report from each of two phones, in the given order, when there's room for just one.
-// Returns which was kept, having checked that the other phone was told, and that repeats agree.
-fn race_for_last_place(order: Order, reason: Str, send: concurrent fn(Int) -> Reply) -> Int {
-  replies: List<Reply> = match order {
-    :forward => [send(0), send(1)]
-    :backward => [send(1), send(0)].reversed()
-    :at_once => simulate(only: [], () => tasks.map_index(2, i => send(i)))
-  }
-
-  kept = if replies[0].int_at("recorded") == 1 { 0 } else { 1 }
-  expect (order, kept) is (:forward, 0) | (:backward, 1) | (:at_once, _)
-  expect replies[kept].int_at("recorded") == 1 and send(kept).int_at("repeated") == 1
-  for refused in [replies[1 - kept], send(1 - kept)] {
-    expect refused.int_at("recorded") == 0 and refused.text_at("refused.0.reason") == reason
-  }
-
-  kept
-}
-
-type Order = forward | backward | at_once
-
-// The next two tests show where the order of uploads does matter: see rule 5 in NOTES.md.
-test "a badge's 200th report is the first to come, and the other gets in once there's room" {
-  order = each(Order.all)
-  with_walk([1], () => {
-    (gate, mill, now) = (marshal_at("start"), marshal_at("mill"), Clock.now())
-    scans =
-      List.filled_by(199, n => json.object().put("badge", 1).put("at", now - 1h - 1s * n).finish())
-    filled = gate.client.post("{gate.path}/reports", "\{\"sightings\":[{scans.join(",")}]}")
-    expect filled.int_at("recorded") == 199
-
-    // They dropped out at the start, and then walked to the mill after all.
-    phones = [(gate, "withdrawals", now - 50m), (mill, "sightings", now)]
-    kept = race_for_last_place(
-      order,
-      "too_many_reports",
-      i => phones[i].0.report(phones[i].1, [1], phones[i].2),
-    )
-    expect counts() == if kept == 0 { [1, 0, 1, 0] } else { [1, 0, 0, 1] }
-
-    // A refused sighting stands, and a refused withdrawal doesn't.
-    expect online_checkpoints("hills") == if kept == 0 { ["start"] } else { ["start", "mill"] }
-    if kept == 0 {
-      expect mill.refusals().text_at("refusals.0.reason") == "too_many_reports"
-    }
-
-    expect strike_sighting(1, "start", now - 1h).status() == 204
-    (phone, list, at) = phones[1 - kept]
-    expect phone.report(list, [1], at).int_at("recorded") == 1
-    expect online_checkpoints("hills") == ["start", "mill"]
-    page = coordinator().get("/walks/hills/walkers/1")
-    expect page.int_at("sightings.size") == 199 and page.int_at("withdrawals.size") == 1
-    expect counts() == [1, 0, 0, 1] and page.text_at("sightings.198.checkpoint") == "mill"
-  })
-}
-
-test "a walk's 20,000th badge is the first to come, and a full walk still takes known badges" {
-  set_time_limit(2m)
-  order = each(Order.forward, :backward)
-  with_walk([], () => {
-    for badges in List.filled_by(19_999, n => n + 1).chunks(1000) {
-      expect register(badges).status() == 204
-    }
-
-    (phones, now) = ([marshal_at("mill"), marshal_at("finish")], Clock.now())
-    kept = race_for_last_place(
-      order,
-      "too_many_walkers",
-      i => phones[i].report("sightings", [30_000 + i], now),
-    )
-    expect listed("status=out") == if kept == 0 { [30_000] } else { List<Int>() }
-    expect listed("status=finished") == if kept == 1 { [30_001] } else { List<Int>() }
-    expect online_checkpoints("hills") == [if kept == 0 { "mill" } else { "finish" }]
-
-    mixed = phones[0].report("sightings", [40_000, 19_999], now)
-    expect mixed.int_at("recorded") == 1 and mixed.int_at("refused.0.badge") == 40_000
-
-    _ = coordinator().post("/walks", plan("hills-2"))
-    marshal_at("mill", walk: "hills-2").scan([40_000])
-  })
 }
 
 fn Marshal.look(self) -> Reply { @client.get(@path) }
@@ -556,19 +410,6 @@ test "the coordinator sees one walker's trail, missed scans and way ahead" {
     expect reply.json_at("possible_stretches") == `[{"from":"ridge","to":"tarn"}]`
     expect reply.text_at("expected.2.checkpoint") == "finish"
     expect reply.is_time_near("expected.2.latest", 75m) and reply.is_time_near("overdue_after", 1h)
-  })
-}
-
-test "a sighting can be struck by the time that's shown for it" {
-  with_walk([1], () => {
-    _ = marshal_at("mill").client.post(
-      "/walks/hills/checkpoints/mill/reports",
-      `{"sightings":[{"badge":1,"at":"2027-03-01T09:30:00.123456+01:00"}]}`,
-    )
-
-    shown = coordinator().get("/walks/hills/walkers/1").text_at("sightings.0.at")
-    body = json.object().put("kind", "sighting").put("checkpoint", "mill").put("at", shown).finish()
-    expect coordinator().post("/walks/hills/walkers/1/strikes", body).status() == 204
   })
 }
 

@@ -1,5 +1,5 @@
 // What the scenes share: two routes, the coordinator's requests and a marshal's.
-import json { Json }
+import json { Json, RawJson }
 import server/scenarios { Reply, TestClient, as_user, kill, start }
 import ../main { token, with_server }
 
@@ -195,11 +195,16 @@ pub fn Marshal.with_idempotency_key(self, key: Str) -> Marshal {
   Marshal { ..self, client: @client.with_header("idempotency-key", key) }
 }
 
-pub data Scan { badge: Int, at: Moment, loop: Text? = none }
+// Its badge and its time are kept as JSON, so that a test can spell them in any way.
+pub data Scan { badge: RawJson, at: RawJson, loop: Text? = none }
 Scan is Json
 
 pub fn scans(badges: [Int], at: Moment, chosen: Text? = none) -> List<Scan> {
-  badges.map(badge => Scan { badge, at, loop: chosen })
+  badges.map(badge => Scan { badge: json.encode_raw(badge), at: json.encode_raw(at), loop: chosen })
+}
+
+pub fn spelled_scan(badge: Str, at: Str) -> Scan {
+  Scan { badge: json.decode<RawJson>(badge), at: json.decode<RawJson>(at) }
 }
 
 data Upload is Json { sightings: List<Scan>?, withdrawals: List<Scan>? }
