@@ -455,201 +455,6 @@ fn Marshal.check_in(self) {
   expect @client.post("{@path}/reports", "\{}").status() == 200
 }
 
-// Uploads sightings that are all refused for being dated too far ahead.
-fn Marshal.scan_early(self, badges: [Int], at: Moment) {
-  expect @report("sightings", badges, at).int_at("refused.size") == badges.size
-}
-
-// The next three are what the coordinator does about this marshal's checkpoint.
-fn Marshal.refusals(self) -> Reply { coordinator().get("{@path}/refusals") }
-
-fn Marshal.refused_badges(self) -> List<Int> {
-  json.parse(@refusals().body).at("refusals").items().map(refusal => refusal.at("badge").int())
-}
-
-fn Marshal.dismiss(self, badges: [Int], at: Moment) {
-  expect coordinator().post("{@path}/dismissals", scans_json("sightings", badges, at)).status()
-    == 204
-}
-
-test "a no-show whose scan was refused keeps every checkpoint open, until it's dismissed" {
-  with_phones([7], phones => {
-    (gate, early) = (phones[0], Clock.now() + 10m)
-    expect set_no_show(7, true).status() == 204
-    gate.scan_early([7], early)
-    gate.check_in()
-    kill()
-    start([])
-
-    for phone in phones {
-      refused = phone.close()
-      expect refused.status() == 409 and refused.text_at("error") == "scan_was_refused"
-    }
-
-    view = gate.look()
-    expect view.text_at("standing") == "open" and view.text_at("open_because") == "scan_was_refused"
-    expect online_checkpoints("hills") == ["mill", "ridge", "finish"] and counts() == [0, 0, 0, 0]
-
-    refusal = json.object().put("badge", 7).put("at", early).put("reason", "in_future").finish()
-    expect gate.refusals().body == "\{\"refusals\":[{refusal}],\"has_more\":false}"
-    expect gate.client.get("{gate.path}/refusals").status() == 403
-    expect gate.client.post("{gate.path}/dismissals", scans_json("sightings", [7], early)).status()
-      == 403
-
-    gate.dismiss([7], early)
-    expect gate.look().json_at("is_offline") == "false"
-    for phone in phones { expect phone.close().status() == 204 }
-  })
-}
-
-test "a refused scan makes closed checkpoints needed again, from there on" {
-  with_phones([], phones => {
-    for phone in phones { expect phone.close().status() == 204 }
-    phones[2].scan_early([9], Clock.now() + 10m)
-    expect phones.map(phone => phone.look().text_at("standing"))
-      == ["closed", "closed", "needed_again", "needed_again"]
-    expect phones.map(phone => phone.look().int_at("still_to_come")) == [0, 0, 0, 0]
-    expect phones.map(phone => phone.close().status()) == [204, 204, 409, 409]
-  })
-}
-
-test "a refused scan is listed once, and ends when it's accepted" {
-  with_phones([], phones => {
-    (mill, early) = (phones[1], Clock.now() + 2m + 6s)
-    for _ in 0..2 { mill.scan_early([7], early) }
-    expect mill.refused_badges() == [7]
-
-    wait(10s)
-    expect mill.report("sightings", [7], early).int_at("recorded") == 1
-    expect mill.refused_badges() == [] and mill.look().json_at("is_offline") == "false"
-    expect listed("status=out") == [7]
-  })
-}
-
-test "a checkpoint lists 1,000 refusals, and any more stand until they're dismissed too" {
-  with_phones([], phones => {
-    (mill, early, thousand) = (phones[1], Clock.now() + 1h, List.filled_by(1000, n => n + 1))
-    expect phones[0].close().status() == 204
-    for _ in 0..2 { mill.scan_early(thousand, early) }
-    expect mill.refusals().json_at("has_more") == "false"
-
-    mill.scan_early([1001], early)
-    expect mill.refused_badges() == thousand and mill.refusals().json_at("has_more") == "true"
-
-    mill.dismiss(thousand, early)
-    expect coordinator().post("{mill.path}/dismissals", "\{}").status() == 204
-    expect mill.refused_badges() == [] and mill.close().status() == 409
-    expect coordinator().post("{mill.path}/dismissals", `{"more":true}`).status() == 204
-    expect mill.close().status() == 204
-  })
-}
-
-test "a scan that's refused again keeps its place, and shows the latest reason" {
-  with_phones([], phones => {
-    (mill, early) = (phones[1], Clock.now() + 3m)
-    for n in 0..200 { mill.scan([7], ago: 1m * n) }
-    mill.scan_early([7, 3], early)
-    wait(2m)
-    expect mill.report("sightings", [7], early).int_at("refused.size") == 1
-    expect mill.refused_badges() == [7, 3]
-    expect mill.refusals().text_at("refusals.0.reason") == "too_many_reports"
-  })
-}
-
-test "a refusal can be dismissed by the time that's shown for it" {
-  at = each(
-    "2027-03-01T12:30:00.123456789+01:00",
-    "9999-12-31T23:59:59Z",
-    "9999-12-31T23:59:59-23:59",
-  )
-  with_phones([], phones => {
-    mill = phones[1]
-    sent =
-      mill.client.post("{mill.path}/reports", "\{\"sightings\":[\{\"badge\":7,\"at\":\"{at}\"}]}")
-    expect sent.int_at("refused.size") == 1
-
-    shown = mill.refusals().json_at("refusals.0.at")
-    body = "\{\"sightings\":[\{\"badge\":7,\"at\":{shown}}]}"
-    expect coordinator().post("{mill.path}/dismissals", body).status() == 204
-    expect mill.refused_badges() == []
-  })
-}
-
-test "refusals that meet a dismissal and a closing all stand, whatever fails" {
-  with_phones([], phones => {
-    (mill, second, finish, early) = (phones[1], marshal_at("mill"), phones[3], Clock.now() + 24h)
-    expect phones[0].close().status() == 204
-    mill.scan_early([1], early)
-    replies = simulate(() => tasks.map_index(4, i => match i {
-      0 => coordinator().post("{mill.path}/dismissals", scans_json("sightings", [1], early))
-      1 => finish.close()
-      2 => mill.report("sightings", [2], early)
-      else => second.report("sightings", [3], early)
-    }))
-
-    standing = mill.refused_badges()
-    if replies[0].end is :status(204) { expect not standing.has(1) }
-    for badge in [2, 3] {
-      if replies[badge].end is :status(200) { expect standing.has(badge) }
-    }
-
-    expect (finish.look().text_at("standing") is "open" | "needed_again") == (standing != [])
-  })
-}
-
-// There are few badges and times, so steps often name the same scan. Both times are too far ahead
-// until the scene has waited.
-type Post = Int where 0 <= it < 4
-data Tried { post: Post, is_seven: Bool, is_later: Bool }
-type Step = by_phone(Tried) | by_radio(Tried) | withdrawal(Tried) | dismissal(Tried) | five_minutes
-type Steps = List<Step> where it.size <= 12
-
-test "the refusals that stand, and what they hold up, agree with a plain list" (steps: Steps) {
-  with_phones([], phones => {
-    began = Clock.now()
-    for phone in phones { expect phone.close().status() == 204 }
-    var standing = List<(Int, Int, Moment)>()
-    for step in steps {
-      :by_phone(tried) | :by_radio(tried) | :withdrawal(tried) | :dismissal(tried) = step else {
-        wait(5m)
-        continue
-      }
-
-      (phone, badge) = (phones[tried.post], if tried.is_seven { 7 } else { 8 })
-      at = began + if tried.is_later { 10m } else { 5m }
-      scan = (Int(tried.post), badge, at)
-      match step {
-        :withdrawal(_) => expect phone.report("withdrawals", [badge], at).status() == 200
-        :dismissal(_) => {
-          phone.dismiss([badge], at)
-          standing.retain(each => each != scan)
-        }
-        else => {
-          sender = if step is :by_phone(_) {
-            phone
-          } else {
-            Marshal { ..phone, client: coordinator() }
-          }
-
-          expect sender.report("sightings", [badge], at).status() == 200
-          if at > Clock.now() + 2m {
-            standing.push_unique(scan)
-          } else {
-            standing.retain(each => each != scan)
-          }
-        }
-      }
-    }
-
-    // On this route, each checkpoint leads to all that are listed after it.
-    for post, phone in phones {
-      expect phone.refused_badges() == standing.filter(scan => scan.0 == post).map(scan => scan.1)
-      is_held = standing.any(scan => scan.0 <= post) or phone.look().int_at("still_to_come") > 0
-      expect phone.close().status() == if is_held { 409 } else { 204 }
-    }
-  })
-}
-
 fn withdraw_by_call(badge: Int, at: Moment) -> Reply {
   coordinator()
     .post("/walks/hills/walkers/{badge}/withdrawals", json.object().put("at", at).finish())
@@ -1208,118 +1013,6 @@ test "a walker who is seen further along may withdraw there" {
     phones[0].scan([8], ago: 40m)
     phones[1].saw_withdraw(8, Clock.now())
     expect status_of(8) == "withdrawn"
-  })
-}
-
-// Returns each refusal in a list, as its badge and its reason.
-fn reasons_in(reply: Reply, list: Str) -> List<Text> {
-  json.parse(reply.body)
-    .at(list)
-    .items()
-    .map(each => "{each.at("badge").int()} {each.at("reason").text()}")
-}
-
-// Uploads sightings and withdrawals of badges that are written in JSON, all at one time.
-fn Marshal.upload(self, seen: [Str], withdrawn: [Str], at: Moment) -> Reply {
-  lists = [seen, withdrawn].map(
-    badges => badges.map(badge => "\{\"badge\":{badge},\"at\":\"{at}\"}").join(",")
-  )
-  @client.post("{@path}/reports", "\{\"sightings\":[{lists[0]}],\"withdrawals\":[{lists[1]}]}")
-}
-
-test "a bad badge is refused alone, and its sighting stands until it's dismissed" {
-  with_loops(phones => {
-    (gate, at) = (phones[0], Clock.now() - 5m)
-    reply = gate.upload(["7", "0", "5012345678900"], ["-1"], at)
-    expect reply.status() == 200 and reply.int_at("recorded") == 1
-    expect reasons_in(reply, "refused")
-      == ["0 bad_badge", "5012345678900 bad_badge", "-1 bad_badge"]
-
-    for _ in 0..2 {
-      expect counts() == [1, 0, 0, 1] and listed("") == [7]
-      expect reasons_in(gate.refusals(), "refusals") == ["0 bad_badge", "5012345678900 bad_badge"]
-      expect gate.look().json_at("is_offline") == "true"
-      kill()
-      start([])
-    }
-
-    for badge in [0, 5012345678900] {
-      expect refusal_of(gate.close()) == "409 scan_was_refused"
-      gate.dismiss([badge], at)
-    }
-
-    expect gate.close().status() == 204
-    expect gate.upload([`"seven"`], [], at).status() == 400
-  })
-}
-
-// Whatever a scanner might read: a whole number of up to 15 digits.
-type Barcode = Int where -999_999_999_999_999 <= it <= 999_999_999_999_999
-data Sent { badge: Barcode, is_early: Bool }
-type SentList = List<Sent> where it.size <= 12
-
-fn Sent.reason(self) -> Str? {
-  if not 1 <= @badge <= 999_999_999 { "bad_badge" } else if @is_early { "in_future" } else { none }
-}
-
-fn refusals_among(list: [Sent]) -> List<Text> {
-  list.filter_map(sent => "{sent.badge} {try sent.reason()}")
-}
-
-test "each report in an upload is kept or refused on its own, whatever the others' badges are" (
-  seen: SentList,
-  withdrawn: SentList,
-) {
-  with_phones([], _ => {
-    (mill, now) = (marshal_at("mill"), Clock.now())
-    lists = [seen, withdrawn].map(list => {
-      list
-        .map(
-          sent => json.object()
-            .put("badge", sent.badge)
-            .put("at", if sent.is_early { now + 1h } else { now })
-            .finish()
-        )
-        .join(",")
-    })
-
-    reply = mill.client.post(
-      "{mill.path}/reports",
-      "\{\"sightings\":[{lists[0]}],\"withdrawals\":[{lists[1]}]}",
-    )
-    expect reply.status() == 200
-
-    both: List<Sent> = seen + withdrawn
-    kept = both.filter(sent => sent.reason() is none).map(sent => Int(sent.badge))
-    expect reply.int_at("recorded") + reply.int_at("repeated") == kept.size
-    expect listed("") == Set.of(kept).keys().sorted()
-    expect reasons_in(reply, "refused") == refusals_among(both)
-    expect reasons_in(mill.refusals(), "refusals") == refusals_among(Set.of(seen).keys())
-
-    // The mill's other phone has been heard, so it's online unless this upload says otherwise.
-    for sent in seen {
-      mill.dismiss([sent.badge], if sent.is_early { now + 1h } else { now })
-    }
-
-    expect online_checkpoints("hills").has("mill")
-      == not both.any(sent => sent.reason() == "in_future")
-  })
-}
-
-test "a badge is kept, refused alone or malformed, by its size and its form" {
-  with_phones([], phones => {
-    (mill, now) = (phones[1], Clock.now())
-    for badge in ["1000000000000000", "-1000000000000000", "1.5", `"7"`, "null"] {
-      expect mill.upload(["7", badge], [], now).status() == 400
-      expect mill.upload(["7"], [badge], now).status() == 400
-    }
-
-    expect listed("") == [] and mill.refused_badges() == []
-
-    bad = ["1000000000", "999999999999999", "-999999999999999"]
-    reply = mill.upload(["1", bad[0], bad[1], bad[2], "999999999"], [], now)
-    expect reasons_in(reply, "refused") == bad.map(badge => "{badge} bad_badge")
-    expect listed("") == [1, 999_999_999]
   })
 }
 

@@ -280,6 +280,8 @@ pub data Phones { start: Marshal, mill: Marshal, ridge: Marshal, finish: Marshal
 
 pub fn Phones.in_order(self) -> List<Marshal> { [@start, @mill, @ridge, @finish] }
 
+pub fn Phones.standings(self) -> List<Text> { @in_order().map(phone => phone.standing()) }
+
 // Tries to close each checkpoint in route order, and returns "closed" or the error for each.
 pub fn Phones.close_each(self) -> List<Text> {
   @in_order().map(phone => {

@@ -1,5 +1,4 @@
 // What becomes of the reports in an upload: counted, struck, or refused.
-import json
 import tasks
 import server/scenarios { Reply }
 import ./helpers { ago, numbered, other_lakes, reasons_in, scans, set_up, spelled_scan, with_lakes }
