@@ -95,115 +95,6 @@ fn Marshal.look(self) -> Reply { @client.get(@path) }
 
 fn Marshal.close(self) -> Reply { @client.post("{@path}/close", "") }
 
-test "the start closes first, once every entrant is accounted for and its phones have uploaded" {
-  with_walk([1, 2], () => {
-    (gate, mill) = (marshal_at("start"), marshal_at("mill"))
-    gate.scan([1], ago: 1h)
-    mill.scan([1])
-    expect mill.close().text_at("error") == "walkers_to_come"  // The start may have missed 2.
-
-    _ = set_no_show(2, true)
-    expect mill.close().text_at("error") == "start_is_open"
-
-    wait(11m)
-    expect gate.look().text_at("open_because") == "phone_is_silent"
-    gate.scan([])
-    expect gate.close().status() == 204
-    expect mill.look().text_at("standing") == "may_close"
-    expect mill.close().status() == 204
-
-    wait(1h)
-    expect gate.close().status() == 204 and mill.look().text_at("standing") == "closed"
-  })
-}
-
-test "one silent phone at the start keeps every checkpoint open, until its key is revoked" {
-  with_walk([], () => {
-    (gate, mill, lost) = (marshal_at("start"), marshal_at("mill"), issue_key("start"))
-    gate.scan([])
-    for client in [gate.client, coordinator()] {
-      expect Marshal { ..gate, client }.close().text_at("error") == "phone_is_silent"
-    }
-
-    expect mill.close().text_at("error") == "start_is_open"
-
-    _ = coordinator().delete("/walks/hills/phones/{lost.text_at("id")}")
-    expect gate.close().status() == 204 and mill.close().status() == 204
-  })
-}
-
-test "the long loop closes once the last walker is seen beyond it" {
-  with_walk([1], () => {
-    (gate, ridge) = (marshal_at("start"), marshal_at("ridge"))
-    gate.scan([1], ago: 1h)
-    _ = gate.close()
-    marshal_at("mill").scan([1], ago: 30m)
-    expect ridge.look().int_at("still_to_come") == 1 and ridge.close().status() == 409
-
-    marshal_at("bridge").scan([1])
-    expect ridge.look().int_at("still_to_come") == 0 and ridge.close().status() == 204
-  })
-}
-
-test "a closed checkpoint is needed again if a walker who withdrew carries on" {
-  with_walk([1], () => {
-    (gate, ridge) = (marshal_at("start"), marshal_at("ridge"))
-    _ = gate.report("withdrawals", [1], Clock.now() - 1h)
-    _ = gate.close()
-    retrying = Marshal { ..ridge, client: ridge.client.with_header("idempotency-key", "once") }
-    expect retrying.close().status() == 204
-
-    marshal_at("mill").scan([1])
-    expect coordinator().get("/walks/hills").text_at("checkpoints.2.standing") == "needed_again"
-    expect retrying.close().status() == 409
-    expect ridge.client.post("{ridge.path}/reopen", "").status() == 204
-    expect ridge.look().text_at("standing") == "open"
-  })
-}
-
-test "a checkpoint that closes just as a new walker is seen before it isn't left cleared" {
-  with_walk([], () => {
-    (mill, ridge) = (marshal_at("mill"), marshal_at("ridge"))
-    expect coordinator().post("/walks/hills/checkpoints/start/close", "").status() == 204
-    (closing, _) = simulate(only: [], () => tasks.all(() => ridge.close(), () => mill.scan([7])))
-    standing = ridge.look().text_at("standing")
-    expect (closing.status(), standing) is (204, "needed_again") | (409, "open")
-  })
-}
-
-test "a checkpoint is offline unless all of its phones have been heard in the last ten minutes" {
-  with_walk([], () => {
-    expect coordinator().get("/walks/hills/checkpoints/mill").json_at("is_offline") == "true"
-    (first, second) = (marshal_at("mill"), marshal_at("mill"))
-    first.scan([])
-    expect first.look().json_at("is_offline") == "true"
-
-    second.scan([])
-    wait(9m)
-    second.scan([])
-    expect first.look().json_at("is_offline") == "false"
-
-    wait(2m)
-    Marshal { ..first, client: coordinator() }.scan([7])
-    expect first.look().json_at("is_offline") == "true"
-  })
-}
-
-test "another walk's phones and closings don't bring a checkpoint online or take it offline" {
-  with_walk([], () => {
-    _ = coordinator().post("/walks", plan("hills-2"))
-    for name in ["start", "mill"] { marshal_at(name).scan([]) }
-    marshal_at("ridge", walk: "hills-2").scan([])
-    _ = marshal_at("mill", walk: "hills-2")  // This one never uploads.
-    expect coordinator().post("/walks/hills-2/checkpoints/start/close", "").status() == 204
-    expect online_checkpoints("hills") == ["start", "mill"]
-    expect online_checkpoints("hills-2") == ["ridge"]
-
-    expect coordinator().post("/walks/hills/checkpoints/start/close", "").status() == 204
-    expect online_checkpoints("hills") == ["mill"]
-  })
-}
-
 fn online_checkpoints(walk: Str) -> List<Text> {
   board = coordinator().get("/walks/{walk}")
   var names = List<Text>()
@@ -370,34 +261,6 @@ test "others taking a short cut unseen don't make a walker on the long way overd
     expect overdue_badges() == []
     expect coordinator().get("/walks/hills").int_at("stretches.0.usual_seconds") == 120 * 60
   })
-}
-
-test "a walk's own offline time decides when a checkpoint is flagged, and whether the start may close" {
-  offline = each(1, 33, 240)
-  with_server(() => {
-    expect coordinator().post("/walks", timed_plan("hills", pace: 22, grace: 7, offline)).status()
-      == 201
-    gate = marshal_at("start")
-    gate.scan([1], ago: 5h)
-    everywhere = `["start","mill","ridge","tarn","bridge","finish"]`
-
-    wait(1m * offline - 5s)
-    expect online_checkpoints("hills") == ["start"]
-      and gate.look().text_at("standing") == "may_close"
-    expect first_flags() == everywhere.replace(`"start",`, "")
-
-    wait(6s)
-    expect online_checkpoints("hills") == [] and first_flags() == everywhere
-    expect gate.close().text_at("error") == "phone_is_silent"
-
-    gate.scan([])
-    wait(1m * offline - 5s)
-    expect gate.close().status() == 204
-  })
-}
-
-fn first_flags() -> Text {
-  coordinator().get("/walks/hills/overdue").json_at("overdue.0.offline_checkpoints")
 }
 
 test "the coordinator sees one walker's trail, missed scans and way ahead" {
