@@ -323,76 +323,6 @@ fn withdraw_by_call(badge: Int, at: Moment) -> Reply {
     .post("/walks/hills/walkers/{badge}/withdrawals", json.object().put("at", at).finish())
 }
 
-fn withdrawals_json(withdrawals: [(Str, Moment)]) -> Text {
-  items = withdrawals.map(
-    ((checkpoint, at)) => json.object().put("checkpoint", checkpoint).put("at", at).finish()
-  )
-  "[{items.join(",")}]"
-}
-
-test "a withdrawal from behind a walker leaves them overdue, in any order of uploads" {
-  picks = [each(0..4), each(0..3), each(0..2), 0]
-  with_phones([], phones => {
-    ([gate, mill, ridge, finish], now) = (phones, Clock.now())
-    var uploads: List<(Marshal, Str, Duration)> = [
-      (gate, "sightings", 5h),
-      (mill, "sightings", 4h),
-      (ridge, "sightings", 3h),
-      (mill, "withdrawals", 0s),
-    ]
-    for pick in picks {
-      (phone, list, ago) = uploads.remove(pick)
-      expect phone.report(list, [7], now - ago).int_at("recorded") == 1
-    }
-
-    expect listed("status=out") == [7] and overdue_badges() == [7]
-    expect gate.close().status() == 204 and finish.close().status() == 409
-
-    shown = withdrawals_json([("mill", now)])
-    expect coordinator().get("/walks/hills/overdue").json_at("overdue.0.checkpoint_withdrawals")
-      == shown
-    expect coordinator().get("/walks/hills/walkers/7").json_at("checkpoint_withdrawals") == shown
-
-    expect withdraw_by_call(7, now).status() == 204
-    page = coordinator().get("/walks/hills/walkers/7")
-    expect page.text_at("status") == "withdrawn"
-      and page.json_at("withdrawals") == json.encode([now])
-    expect finish.close().status() == 204
-  })
-}
-
-test "a walker who was last seen at the mill can be withdrawn there or further on" {
-  post = each(0..4)
-  with_phones([], phones => {
-    phones[1].scan([7], ago: 4h)
-    expect phones[post].report("withdrawals", [7], Clock.now()).int_at("recorded") == 1
-    expect listed(if post == 0 { "status=out" } else { "status=withdrawn" }) == [7]
-  })
-}
-
-test "a walker's withdrawals are shown by time and then route order, and are struck by their time" {
-  with_phones([7], phones => {
-    ([gate, mill, _, finish], now) = (phones, Clock.now())
-    earlier = now - 1h
-    for (phone, at) in [(finish, now), (gate, now), (mill, earlier)] {
-      expect phone.report("withdrawals", [7], at).int_at("recorded") == 1
-    }
-
-    expect withdraw_by_call(7, now).status() == 204
-    page = coordinator().get("/walks/hills/walkers/7")
-    expect page.json_at("withdrawals") == json.encode([earlier, now])
-    expect page.json_at("checkpoint_withdrawals")
-      == withdrawals_json([("mill", earlier), ("start", now), ("finish", now)])
-
-    mistake = json.object().put("kind", "withdrawal").put("at", now).finish()
-    expect coordinator().post("/walks/hills/walkers/7/strikes", mistake).status() == 204
-    expect mill.report("withdrawals", [7], now).int_at("repeated") == 1
-    after = coordinator().get("/walks/hills/walkers/7")
-    expect after.json_at("withdrawals") == json.encode([earlier])
-    expect after.json_at("checkpoint_withdrawals") == withdrawals_json([("mill", earlier)])
-  })
-}
-
 fn put_loop(name: Str, stops: Str) -> Reply {
   checkpoints = stops.words().map(stop => Text(stop))
   coordinator()
@@ -787,96 +717,6 @@ test "a closed or offline checkpoint has its overdue list, and reading it isn't 
 // Uploads one sighting of a badge.
 fn Marshal.saw(self, badge: Int, at: Moment) {
   expect @report("sightings", [badge], at).int_at("recorded") == 1
-}
-
-fn status_of(badge: Int) -> Text { page_of(badge).text_at("status") }
-
-// Tries to close each checkpoint in turn, and returns "closed" or the refusal for each.
-fn close_each(phones: [Marshal]) -> List<Text> {
-  phones.map(phone => {
-    reply = phone.close()
-    if reply.status() == 204 { Text("closed") } else { refusal_of(reply) }
-  })
-}
-
-const waiting = "409 walkers_to_come"
-
-test "a finish that's too soon is shown, but leaves the walker out until they really finish" {
-  order = each([0, 1], [1, 0])
-  with_loops(phones => {
-    ([gate, _, _, finish], now) = (phones, Clock.now())
-    uploads = [(gate, now - 240m), (finish, now - 239m)]
-    for i in order { uploads[i].0.saw(7, uploads[i].1) }
-
-    page = page_of(7)
-    expect page.text_at("status") == "out" and page.json_at("missed_scans") == "[]"
-    expect [0, 1].map(i => page.text_at("sightings.{i}.checkpoint")) == ["start", "finish"]
-    expect overdue_since(7) == now - 180m
-    expect finish.overdue().text_at("overdue.0.last_sightings.0.checkpoint") == "finish"
-    expect coordinator().get("/walks/hills/walkers").text_at("walkers.0.last_sighting.checkpoint")
-      == "finish"
-
-    for phone in phones { expect phone.overdue_badges() == [7] }
-    expect close_each(phones) == ["closed", waiting, waiting, waiting]
-
-    finish.saw(7, now - 170m)
-    expect status_of(7) == "finished" and page_of(7).json_at("missed_scans") == `["mill"]`
-    expect close_each(phones) == ["closed", "closed", "closed", "closed"]
-  })
-}
-
-test "a finish is believed from a quarter of the shortest way's time, or with no start sighting" {
-  with_loops(phones => {
-    ([gate, _, _, finish], now) = (phones, Clock.now())
-    for badge in [8, 9] { gate.saw(badge, now - 240m) }
-    for (badge, ago) in [(8, 225m), (9, 225m + 1s), (10, 239m)] { finish.saw(badge, now - ago) }
-    expect listed("status=finished") == [8, 10] and listed("status=out") == [9]
-
-    expect strike_sighting(9, "start", now - 240m).status() == 204
-    expect status_of(9) == "finished"
-  })
-}
-
-test "a finish that's too soon doesn't stop a withdrawal on the way from the start" {
-  with_loops(phones => {
-    ([gate, mill, _, finish], now) = (phones, Clock.now())
-    gate.saw(9, now - 240m)
-    finish.saw(9, now - 239m)
-    expect mill.report("withdrawals", [9], now - 200m).int_at("recorded") == 1
-    expect status_of(9) == "withdrawn"
-  })
-}
-
-test "a withdrawal from behind a walker doesn't count, even with a sighting beside it" {
-  is_ridge_first = each(true, false)
-  with_loops(phones => {
-    ([_, mill, ridge, _], now) = (phones, Clock.now())
-    if is_ridge_first { ridge.saw(7, now - 180m) }
-    mill.saw_withdraw(7, now)
-    if not is_ridge_first { ridge.saw(7, now - 180m) }
-
-    expect status_of(7) == "out" and overdue_after(7) == now + 105m
-    expect page_of(7).json_at("checkpoint_withdrawals") == withdrawals_json([("mill", now)])
-    expect close_each(phones) == ["closed", "closed", waiting, waiting]
-
-    expect withdraw_by_call(7, now).status() == 204 and status_of(7) == "withdrawn"
-    expect close_each(phones) == ["closed", "closed", "closed", "closed"]
-  })
-}
-
-// Uploads a sighting and a withdrawal together.
-fn Marshal.saw_withdraw(self, badge: Int, at: Moment) {
-  scan = json.object().put("badge", badge).put("at", at).finish()
-  body = "\{\"sightings\":[{scan}],\"withdrawals\":[{scan}]}"
-  expect @client.post("{@path}/reports", body).int_at("recorded") == 2
-}
-
-test "a walker who is seen further along may withdraw there" {
-  with_loops(phones => {
-    phones[0].scan([8], ago: 40m)
-    phones[1].saw_withdraw(8, Clock.now())
-    expect status_of(8) == "withdrawn"
-  })
 }
 
 // Uploads a badge's sightings at the start and the mill in turn, at these minutes before now.

@@ -291,6 +291,7 @@ pub fn Phones.close_each(self) -> List<Text> {
 }
 
 pub const all_closed: List<Text> = List.filled(4, Text("closed"))
+pub const waiting = "409 walkers_to_come"
 
 // Runs a scene on the hills, with README.md's two loops and nobody registered. Each checkpoint has
 // one phone, which has just been heard.
