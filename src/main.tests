@@ -75,22 +75,6 @@ fn Marshal.scan(self, badges: [Int], ago: Duration = 0s) {
   expect reply.int_at("recorded") == badges.size
 }
 
-// Returns the starters, the finishers, the withdrawals and those who are still out.
-fn counts() -> List<Int> {
-  reply = coordinator().get("/walks/hills")
-  ["starters", "finished", "withdrawn", "still_out"].map(name => reply.int_at("counts.{name}"))
-}
-
-fn strike_sighting(badge: Int, checkpoint: Str, at: Moment, walk: Str = "hills") -> Reply {
-  body = json.object().put("kind", "sighting").put("checkpoint", checkpoint).put("at", at).finish()
-  coordinator().post("/walks/{walk}/walkers/{badge}/strikes", body)
-}
-
-fn set_no_show(badge: Int, is_no_show: Bool) -> Reply {
-  body = json.object().put("is_no_show", is_no_show).finish()
-  coordinator().put("/walks/hills/walkers/{badge}/no-show", body)
-}
-
 fn Marshal.look(self) -> Reply { @client.get(@path) }
 
 fn Marshal.close(self) -> Reply { @client.post("{@path}/close", "") }
@@ -318,11 +302,6 @@ fn Marshal.check_in(self) {
   expect @client.post("{@path}/reports", "\{}").status() == 200
 }
 
-fn withdraw_by_call(badge: Int, at: Moment) -> Reply {
-  coordinator()
-    .post("/walks/hills/walkers/{badge}/withdrawals", json.object().put("at", at).finish())
-}
-
 fn put_loop(name: Str, stops: Str) -> Reply {
   checkpoints = stops.words().map(stop => Text(stop))
   coordinator()
@@ -354,42 +333,6 @@ fn page_of(badge: Int) -> Reply { coordinator().get("/walks/hills/walkers/{badge
 
 fn loop_of(badge: Int) -> Text? { json.parse(page_of(badge).body).at("loop").opt_text() }
 
-test "walkers are registered for a loop and listed by it, and an unknown one refuses the list" {
-  with_loops(phones => {
-    expect refusal_of(register_for([(1, "short"), (2, "medium")])) == "400 unknown_loop"
-    expect listed("") == []
-
-    expect register_for([(1, "short"), (2, "long"), (3, none)]).status() == 204
-    expect loop_of(1) == "short" and page_of(3).json_at("loop") == "null"
-    expect listed("loop=long") == [2] and listed("loop=long&status=out") == []
-    expect coordinator().get("/walks/hills/walkers?loop=medium").status() == 400
-
-    phones[1].scan([2], ago: 5h)
-    expect coordinator().get("/walks/hills/overdue").text_at("overdue.0.loop") == "long"
-  })
-}
-
-test "a registered loop is only changed by registering the same person for another" {
-  with_loops(_ => {
-    for chosen in [some("short"), none] { expect register_for([(7, chosen)]).status() == 204 }
-    expect loop_of(7) == "short"
-
-    correction = `{"name":"Ann","phone":"555 0199"}`
-    expect coordinator().put("/walks/hills/walkers/7/entry", correction).status() == 204
-    expect refusal_of(register_for([(7, "long")])) == "409 badge_taken"
-    expect loop_of(7) == "short"
-
-    expect register_for([(7, "long")], phone: "555 0199").status() == 204 and loop_of(7) == "long"
-  })
-}
-
-// Uploads sightings that each carry this loop.
-fn Marshal.switch(self, badges: [Int], name: Str, at: Moment) -> Reply {
-  scans =
-    badges.map(badge => json.object().put("badge", badge).put("at", at).put("loop", name).finish())
-  @client.post("{@path}/reports", "\{\"sightings\":[{scans.join(",")}]}")
-}
-
 // Returns none unless they're on the overdue list.
 fn overdue_since(badge: Int) -> Moment? {
   place = try overdue_badges().find(badge)
@@ -398,132 +341,9 @@ fn overdue_since(badge: Int) -> Moment? {
   )
 }
 
-test "the latest switch counts in either order of upload, until its sighting is struck" {
-  order = each([0, 1], [1, 0])
-  with_loops(phones => {
-    now = Clock.now()
-    uploads = [("long", now - 100m), ("short", now - 70m)]
-    for i in order {
-      expect phones[i].switch([7], uploads[i].0, uploads[i].1).int_at("recorded") == 1
-    }
-
-    for _ in 0..2 {
-      expect loop_of(7) == "short" and overdue_since(7) == now - 10m
-      kill()
-      start([])
-    }
-
-    expect strike_sighting(7, "mill", now - 70m).status() == 204
-    expect loop_of(7) == "long" and overdue_since(7) == now - 40m
-    expect likely_of(7) == "start to mill"
-
-    before = page_of(7).body
-    expect phones[1].switch([7], "short", now - 70m).int_at("repeated") == 1
-    expect page_of(7).body == before
-  })
-}
-
-test "a repeated sighting adds its switch, and switches that tie and disagree leave no choice" {
-  with_loops(phones => {
-    (mill, now) = (phones[1], Clock.now())
-    _ = register_for([(7, "long")])
-    expect mill.report("sightings", [7], now - 70m).int_at("recorded") == 1
-    expect loop_of(7) == "long" and overdue_since(7) is none
-
-    expect mill.switch([7], "short", now - 70m).int_at("repeated") == 1
-    expect loop_of(7) == "short" and overdue_since(7) == now - 10m
-
-    for name in ["long", "short"] {
-      expect mill.switch([7], name, now - 70m).int_at("repeated") == 1
-      expect loop_of(7) is none and overdue_since(7) is none
-    }
-
-    expect switch_by_call(7, "short", now).status() == 204 and overdue_since(7) == now - 10m
-    expect switch_by_call(7, "short", now - 80m).status() == 204 and loop_of(7) is none
-  })
-}
-
 fn switch_by_call(badge: Int, chosen: Str?, at: Moment) -> Reply {
   body = "\{\"at\":\"{at}\",\"loop\":{chosen.map(name => json.quote(name)) else "null"}}"
   coordinator().put("/walks/hills/walkers/{badge}/switch", body)
-}
-
-test "a call is refused as a withdrawal is, or for an unknown loop, and isn't a report" {
-  with_loops(phones => {
-    now = Clock.now()
-    _ = register_for([(7, "short")])
-    expect switch_by_call(7, "long", now + 2m).status() == 204
-    expect refusal_of(switch_by_call(8, "short", now)) == refusal_of(withdraw_by_call(8, now))
-    expect refusal_of(switch_by_call(7, "short", now + 3m)) == "409 in_future"
-    expect refusal_of(switch_by_call(7, "medium", now)) == "400 unknown_loop"
-
-    body = json.object().put("at", now).put("loop", "short").finish()
-    expect phones[1].client.put("/walks/hills/walkers/7/switch", body).status() == 403
-    expect listed("loop=long&status=not_started") == [7] and counts() == [0, 0, 0, 0]
-
-    expect set_no_show(7, true).status() == 204 and switch_by_call(7, none, now).status() == 204
-    expect loop_of(7) is none and listed("status=no_show") == [7]
-  })
-}
-
-test "when switches and a call arrive at once and anything fails, none that was accepted is lost" {
-  with_loops(phones => {
-    now = Clock.now()
-    _ = register_for([(7, none)])
-    replies = simulate(() => tasks.map_index(3, i => match i {
-      0 => phones[0].switch([7], "short", now - 1h)
-      1 => phones[1].switch([7], "long", now - 30m)
-      else => switch_by_call(7, "short", now - 45m)
-    }))
-
-    if replies[1].end is :status(200) { expect loop_of(7) == "long" }
-    _ = strike_sighting(7, "mill", now - 30m)
-    if replies[0].end is :status(200) { expect loop_of(7) == "short" }
-    _ = strike_sighting(7, "start", now - 1h)
-    if replies[2].end is :status(204) { expect loop_of(7) == "short" }
-  })
-}
-
-test "a sighting with an unknown loop is taken without it" {
-  with_loops(phones => {
-    (mill, at) = (phones[1], Clock.now() - 10m)
-    wait(11m)
-    expect mill.switch([8, 9], "medium", at).body
-      == `{"recorded":2,"repeated":0,"refused":[],"unknown_loops":["medium"]}`
-    expect listed("status=out") == [8, 9] and loop_of(8) is none and loop_of(9) is none
-    expect online_checkpoints("hills") == ["mill"]
-
-    scans = ["The long one", "short", "", "medium", ""].map(
-      name => json.object().put("badge", 7).put("at", at).put("loop", name).finish()
-    )
-    mixed = mill.client.post("{mill.path}/reports", "\{\"sightings\":[{scans.join(",")}]}")
-    expect mixed.json_at("unknown_loops") == `["","The long one","medium"]`
-      and loop_of(7) == "short"
-
-    // Once the loop is there, it takes another upload for the switch to count.
-    _ = put_loop("medium", "start mill finish")
-    expect mill.switch([8], "medium", at).json_at("unknown_loops") == "[]"
-    expect listed("loop=medium") == [8]
-  })
-}
-
-test "a switch is refused with its sighting, but needs no room of its own" {
-  with_loops(phones => {
-    (mill, now) = (phones[1], Clock.now())
-    for n in 1..=200 { _ = mill.report("sightings", [7], now - 1m * n) }
-    expect mill.switch([7], "long", now + 1h).text_at("refused.0.reason") == "in_future"
-    expect mill.switch([7], "long", now).text_at("refused.0.reason") == "too_many_reports"
-    expect loop_of(7) is none
-    expect mill.switch([7], "short", now - 1h).int_at("repeated") == 1 and loop_of(7) == "short"
-  })
-}
-
-test "a withdrawal can't carry a loop" {
-  with_loops(phones => {
-    scan = json.object().put("badge", 7).put("at", Clock.now()).put("loop", "short").finish()
-    expect phones[1].client.post("{phones[1].path}/reports", "\{\"withdrawals\":[{scan}]}").status()
-      == 400
-  })
 }
 
 fn arrivals_json(arrivals: [(Str, Moment)]) -> Text {

@@ -92,6 +92,12 @@ pub fn Walk.loop_of(self, badge: Int) -> Text? {
   json.parse(@page_of(badge).body).at("loop").opt_text()
 }
 
+pub fn Walk.likely_of(self, badge: Int) -> Text? {
+  page = @page_of(badge)
+  if page.json_at("likely_stretch") == "null" { return none }
+  "{page.text_at("likely_stretch.from")} to {page.text_at("likely_stretch.to")}"
+}
+
 pub fn Walk.overdue_after(self, badge: Int) -> Moment {
   json.decode<Moment>(@page_of(badge).json_at("overdue_after"))
 }
