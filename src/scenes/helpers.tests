@@ -255,7 +255,7 @@ pub fn Marshal.overdue_badges(self) -> List<Int> {
   badges_in(reply, "overdue")
 }
 
-// The next three are what the coordinator does about this marshal's checkpoint.
+// The next three are what the coordinator does about this checkpoint, unless `by` names a caller.
 pub fn Marshal.refusals(self, by: TestClient? = none) -> Reply {
   (by else coordinator()).get("{@path}/refusals")
 }
