@@ -1,7 +1,7 @@
 // When a checkpoint may close, and when it's needed again.
 import tasks
 import server/scenarios { wait }
-import ./helpers { ago, with_lakes }
+import ./helpers { ago, all_closed, ann, with_hills, with_lakes }
 
 with scenarios
 
@@ -78,5 +78,16 @@ test "a checkpoint that closes just as a new walker is seen before it isn't left
     (closing, _) =
       simulate(only: [], () => tasks.all(() => ridge.close(), () => mill.scan([7], Clock.now())))
     expect (closing.status(), ridge.standing()) is (204, "needed_again") | (409, "open")
+  })
+}
+
+test "reopening the start leaves the others closed, until someone new is registered" {
+  with_hills((walk, phones) => {
+    expect phones.close_each() == all_closed and phones.start.reopen().status() == 204
+    expect phones.standings() == ["may_close", "closed", "closed", "closed"]
+    expect phones.mill.close().status() == 204
+
+    expect walk.register([ann(7)]).status() == 204
+    expect phones.standings() == ["open", "needed_again", "needed_again", "needed_again"]
   })
 }

@@ -128,3 +128,18 @@ test "a phone number is only changed or erased by a request that says so" {
     }
   })
 }
+
+test "a withdrawn badge that's handed on is only waited for once the withdrawal is struck" {
+  with_hills((walk, phones) => {
+    at = ago(5m)
+    expect walk.register([Entrant { badge: 7, name: "Ann" }]).status() == 204
+    phones.start.withdraw([7], at)
+    expect walk.correct_entry(7, "Bea").status() == 204
+    expect entry_of(walk, 7) == `"Bea" null` and walk.status_of(7) == "withdrawn"
+    expect phones.finish.look().int_at("still_to_come") == 0
+
+    expect walk.strike_withdrawal(7, at).status() == 204
+    expect walk.status_of(7) == "not_started" and walk.counts() == [0, 0, 0, 0]
+    for phone in phones.in_order() { expect phone.look().int_at("still_to_come") == 1 }
+  })
+}

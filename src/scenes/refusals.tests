@@ -104,6 +104,22 @@ test "a refusal can be dismissed by the time that's shown for it" {
   })
 }
 
+test "a dismissed refusal stands again if it's sent again, but not with the same idempotency key" {
+  with_hills((_, phones) => {
+    (mill, sighting) = (phones.mill, scans([0], ago(5m)))
+    retrying = mill.with_idempotency_key("once")
+    first = retrying.upload(sighting)
+    expect reasons_in(first, "refused") == ["0 bad_badge"] and mill.refused_badges() == [0]
+    expect mill.dismiss(sighting).status() == 204
+
+    again = retrying.upload(sighting)
+    expect (again.status(), again.body) == (200, first.body) and mill.refused_badges() == []
+
+    scan_in_vain(mill, sighting)
+    expect mill.refused_badges() == [0]
+  })
+}
+
 test "refusals that meet a dismissal and a closing all stand, whatever fails" {
   with_hills((walk, phones) => {
     (mill, second, ahead) = (phones.mill, walk.marshal_at("mill"), Clock.now() + 24h)

@@ -1,6 +1,6 @@
 // A finish that's too soon after the start to be believed.
 import server/scenarios
-import ./helpers { ago, all_closed, waiting, with_hills }
+import ./helpers { ago, all_closed, ann, scans, waiting, with_hills }
 
 with scenarios
 
@@ -49,5 +49,32 @@ test "a finish that's too soon doesn't stop a withdrawal on the way from the sta
     phones.finish.scan([9], ago(239m))
     phones.mill.withdraw([9], ago(200m))
     expect walk.status_of(9) == "withdrawn"
+  })
+}
+
+test "a finish counts until the start's sighting is uploaded, and what closed is then needed again" {
+  with_hills((walk, phones) => {
+    now = Clock.now()
+    phones.finish.scan([7], now - 239m)
+    expect walk.status_of(7) == "finished" and phones.close_each() == all_closed
+
+    phones.start.scan([7], now - 240m)
+    expect walk.status_of(7) == "out" and walk.overdue_since(7) == now - 180m
+    expect phones.standings() == ["closed", "needed_again", "needed_again", "needed_again"]
+  })
+}
+
+test "a switch at the finish counts only while that finish is believed" {
+  with_hills((walk, phones) => {
+    now = Clock.now()
+    expect walk.register([ann(7, "short")]).status() == 204
+    phones.start.scan([7], now - 240m)
+    expect phones.finish.upload(scans([7], now - 239m, "long")).int_at("recorded") == 1
+    expect walk.status_of(7) == "out" and walk.loop_of(7) == "short"
+    expect walk.listed("loop=long") == []
+
+    expect walk.strike_sighting(7, "start", now - 240m).status() == 204
+    expect walk.status_of(7) == "finished" and walk.loop_of(7) == "long"
+    expect walk.listed("loop=long") == [7]
   })
 }

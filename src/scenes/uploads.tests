@@ -1,7 +1,10 @@
 // What becomes of the reports in an upload: counted, struck, or refused.
 import tasks
 import server/scenarios { Reply }
-import ./helpers { ago, numbered, other_lakes, reasons_in, scans, set_up, spelled_scan, with_lakes }
+import ./helpers {
+  ago, badges_in, numbered, other_lakes, reasons_in, scans, set_up, spelled_scan, with_hills,
+  with_lakes,
+}
 
 with scenarios
 
@@ -144,5 +147,22 @@ test "a walk's 20,000th badge is the first to come, and a full walk still takes 
     expect mixed.int_at("recorded") == 1 and mixed.int_at("refused.0.badge") == 40_000
 
     set_up(other_lakes).marshal_at("mill").scan([40_000], Clock.now())
+  })
+}
+
+test "an upload of 1,001 sightings is refused whole, and 201 walkers take two pages" {
+  with_hills((walk, phones) => {
+    expect walk.revoke(phones.mill.phone_id).status() == 204
+    (mill, badges) = (walk.marshal_at("mill"), List.filled_by(1001, n => n + 1))
+    expect mill.upload(scans(badges, ago(5m))).status() == 400
+    expect walk.counts() == [0, 0, 0, 0] and mill.refused_badges() == [] and mill.is_offline()
+
+    mill.scan(badges[..201], ago(5m))
+    first = walk.get("walkers")
+    expect badges_in(first, "walkers") == badges[..200]
+
+    second = walk.get("walkers?cursor={first.text_at("next")}")
+    expect badges_in(second, "walkers") == [201] and second.json_at("next") == "null"
+    for limit in [0, 1001] { expect walk.get("walkers?limit={limit}").status() == 400 }
   })
 }

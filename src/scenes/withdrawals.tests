@@ -1,7 +1,9 @@
 // Which withdrawals count, and how they're shown.
 import json
 import server/scenarios
-import ./helpers { ago, all_closed, numbered, reports_json, scans, waiting, with_hills }
+import ./helpers {
+  ago, all_closed, error_of, hills, numbered, reports_json, scans, waiting, with_hills,
+}
 
 with scenarios
 
@@ -86,5 +88,20 @@ test "a walker's withdrawals are shown by time and then route order, and are str
     after = walk.page_of(7)
     expect after.json_at("withdrawals") == json.encode([earlier])
     expect after.json_at("checkpoint_withdrawals") == reports_json([("mill", earlier)])
+  })
+}
+
+test "the coordinator's own withdrawal is refused if it's dated ahead or the badge is full" {
+  with_hills((walk, phones) => {
+    now = Clock.now()
+    phones.start.scan([7], now - 30m)
+    expect error_of(walk.withdraw_by_call(7, now + 10m)) == "409 in_future"
+    expect walk.status_of(7) == "out" and walk.page_of(7).json_at("withdrawals") == "[]"
+    expect walk.online_checkpoints() == hills.checkpoints
+
+    more = List.filled_by(199, n => now - 1m * (31 + n)).flat_map(at => scans([7], at))
+    expect phones.start.upload(more).int_at("recorded") == 199
+    expect error_of(walk.withdraw_by_call(7, now)) == "409 too_many_reports"
+    expect walk.status_of(7) == "out"
   })
 }
