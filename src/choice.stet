@@ -4,7 +4,7 @@ part proofs/switch_order
 
 import ./loops { Loop, LoopId, Loops }
 import ./route { Checkpoint }
-import ./walk { Walk }
+import ./plan { Plan }
 import ./walker { Report, Sighting, Walker }
 import ./ways { Ways }
 
@@ -58,28 +58,28 @@ pub fn LoopHistory.add(edit self, sighting: Sighting, chosen: LoopId) -> Bool {
 }
 
 // They switched at this time, by a call or at a sighting that isn't too soon.
-spec fn has_switch_at(walker: Walker, walk: Walk, at: Moment) -> Bool {
+spec fn has_switch_at(walker: Walker, plan: Plan, at: Moment) -> Bool {
   walker.loop_history.call?.at == at or any each in walker.loop_history.switches {
-    each.sighting.at == at and not walker.is_too_soon(each.sighting, walk)
+    each.sighting.at == at and not walker.is_too_soon(each.sighting, plan)
   }
 }
 
 // None of the switches at this time was to anything but this loop.
-spec fn agrees_at(walker: Walker, walk: Walk, at: Moment, id: LoopId) -> Bool {
+spec fn agrees_at(walker: Walker, plan: Plan, at: Moment, id: LoopId) -> Bool {
   (walker.loop_history.call?.at != at or walker.loop_history.call?.loop == id)
     and every each in walker.loop_history.switches {
-      each.sighting.at != at or each.loop == id or walker.is_too_soon(each.sighting, walk)
+      each.sighting.at != at or each.loop == id or walker.is_too_soon(each.sighting, plan)
     }
 }
 
 // A finish that's too soon has no say in arrivals or alarms, so its switch doesn't count.
 pub fn chosen_loop(walker: Walker, ways: Ways) -> LoopId? {
-  spec walk = ways.walk()
-  claim if any at: Moment { has_switch_at(walker, walk, at) } {
+  spec plan = ways.plan()
+  claim if any at: Moment { has_switch_at(walker, plan, at) } {
     any at: Moment {
-      has_switch_at(walker, walk, at)
-        and (every other: Moment { other <= at or not has_switch_at(walker, walk, other) })
-        and every id: LoopId { (result == id) == agrees_at(walker, walk, at, id) }
+      has_switch_at(walker, plan, at)
+        and (every other: Moment { other <= at or not has_switch_at(walker, plan, other) })
+        and every id: LoopId { (result == id) == agrees_at(walker, plan, at, id) }
     }
   } else {
     result == walker.loop_history.registered
@@ -88,7 +88,7 @@ pub fn chosen_loop(walker: Walker, ways: Ways) -> LoopId? {
   LoopHistory { registered, switches, call } = walker.loop_history
   set_out = walker.set_out()
   prove every each: Sighting {
-    each.is_believed(set_out, ways) == not walker.is_too_soon(each, walk)
+    each.is_believed(set_out, ways) == not walker.is_too_soon(each, plan)
   }
 
   var made = switches.filter_map(each => {
@@ -100,10 +100,10 @@ pub fn chosen_loop(walker: Walker, ways: Ways) -> LoopId? {
   (latest, chosen) = made.max_by(((at, _)) => at) else return registered
 
   prove every id: LoopId {
-    agrees_at(walker, walk, latest, id) == made.all(each => each.0 != latest or each.1 == id)
+    agrees_at(walker, plan, latest, id) == made.all(each => each.0 != latest or each.1 == id)
   }
 
-  prove has_switch_at(walker, walk, latest)
+  prove has_switch_at(walker, plan, latest)
   if made.any(((at, other)) => at == latest and other != chosen) { none } else { chosen }
 }
 

@@ -48,7 +48,7 @@ fn likely_among(legs: [Leg], picture: Picture) -> Size? {
 pub fn likely_stretch(walker: Walker, picture: Picture, pace: Pace) -> Size? {
   followed = try followed_loop(walker, picture.loops, picture.ways)
   last = try walker.walking_from(picture.ways)
-  likely_among(legs_after(last, followed, pace.walk.route, pace.times_for(walker)), picture)
+  likely_among(legs_after(last, followed, pace.plan.route, pace.times_for(walker)), picture)
 }
 
 // `stretches` has the positions of those that the walker may be on, whatever loop they chose.
@@ -59,7 +59,7 @@ pub data Forecast { last: Sighting, stretches: List<Size>, arrivals: Arrivals, l
 pub fn forecast(walker: Walker, picture: Picture, pace: Pace) -> Forecast? {
   claim (result is not none) == (walker.status(picture.ways) is :out)
 
-  route = pace.walk.route
+  route = pace.plan.route
   last = try walker.walking_from(picture.ways)
   times = pace.times_for(walker)
 

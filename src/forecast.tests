@@ -5,7 +5,7 @@ import ./samples {
 
 fn forecast_at(now: Int, walker: Walker) -> Forecast? {
   picture = picture_at(now, [walker])
-  forecast(walker, picture, Pace(picture.walk(), []))
+  forecast(walker, picture, Pace(picture.plan(), []))
 }
 
 fn possible(now: Int, walker: Walker) -> List<(Int, Int)> {
@@ -42,7 +42,7 @@ test "beyond a fork, an arrival runs from the short loop's time to the long loop
 
 test "a walker at a fork is only a maybe on each branch" {
   picture = picture_at(35, [seen([(start, 30)]), seen([(start, 0), (mill, 30)]), seen([])])
-  all = outlook(picture, Pace(picture.walk(), picture.walkers))
+  all = outlook(picture, Pace(picture.plan(), picture.walkers))
   expect all.headcounts.map(count => count.at_least) == [1, 0, 0, 0, 0, 0]
   expect all.headcounts.map(count => count.at_most) == [1, 1, 1, 0, 0, 0]
   expect all.arrivals[ridge] == between(90, 120)

@@ -1,10 +1,10 @@
-import ./samples { Spot, all_paths, walk_of }
+import ./samples { Spot, all_paths, plan_of }
 
 test "on any route, the loops are just its paths from the start to the finish" (
   pairs: List<(Spot, Spot)>,
   middle: List<Spot>,
 ) {
-  route = walk_of(pairs).route
+  route = plan_of(pairs).route
   paths = all_paths(route, 0, 5)
   spots = middle.map(spot => Int(spot))
   near_misses = paths.flat_map(path => [copy path[1..], copy path[..path.size - 1], path + [5]])

@@ -3,17 +3,17 @@ import ./choice { followed_loop }
 import ./pace { Pace, planned_time }
 import ./picture { Picture }
 import ./route { Checkpoint, max_checkpoints }
-import ./walk { Walk }
+import ./plan { Plan }
 import ./walker { Sighting, Walker }
 import ./whereabouts { awaited_at, is_to_come }
 
 // Even on the slowest ground and at the slowest pace that's believed, this is too long for any way
 // on from the sighting: four and a half times its planned time, and the grace period.
-pub spec fn is_surely_late(last: Sighting, walk: Walk, now: Moment) -> Bool {
-  late_by = now.micros() - last.at.micros() - walk.timing.grace_minutes * 60_000_000
-  late_by > 0 and every stretch in walk.route.stretches {
+pub spec fn is_surely_late(last: Sighting, plan: Plan, now: Moment) -> Bool {
+  late_by = now.micros() - last.at.micros() - plan.timing.grace_minutes * 60_000_000
+  late_by > 0 and every stretch in plan.route.stretches {
     if stretch.from == last.checkpoint {
-      2 * late_by > 9 * stretch.meters * walk.timing.minutes_per_km * 60_000
+      2 * late_by > 9 * stretch.meters * plan.timing.minutes_per_km * 60_000
     }
   }
 }
@@ -31,21 +31,21 @@ fn heading(walker: Walker, last: Sighting, picture: Picture) -> Checkpoint? {
 // Returns how long a walker may go unseen after this sighting, on their way to `next`. If that's
 // none they may take any way on, so they get the time for the slowest.
 fn allowance(walker: Walker, last: Sighting, next: Checkpoint?, pace: Pace) -> Duration {
-  claim result >= 1m * pace.walk.timing.grace_minutes
+  claim result >= 1m * pace.plan.timing.grace_minutes
   claim every now: Moment {
-    if is_surely_late(last, pace.walk, now) { now - last.at > result }
+    if is_surely_late(last, pace.plan, now) { now - last.at > result }
   }
 
   // It's one and a half times the longest that they're expected to take, and the grace period.
   spec expected = pace.times_for(walker)
-  spec grace = 1m * pace.walk.timing.grace_minutes
-  claim every at, stretch in pace.walk.route.stretches {
+  spec grace = 1m * pace.plan.timing.grace_minutes
+  claim every at, stretch in pace.plan.route.stretches {
     if stretch.from == last.checkpoint and (next is none or next == stretch.to) {
       result >= expected[at] * 3 / 2 + grace
     }
   }
 
-  claim result == grace or any at, stretch in pace.walk.route.stretches {
+  claim result == grace or any at, stretch in pace.plan.route.stretches {
     stretch.from == last.checkpoint
       and (next is none or next == stretch.to)
       and result == expected[at] * 3 / 2 + grace
@@ -53,13 +53,13 @@ fn allowance(walker: Walker, last: Sighting, next: Checkpoint?, pace: Pace) -> D
 
   times = pace.times_for(walker)
   var slowest = 0s
-  for at, stretch in pace.walk.route.stretches {
+  for at, stretch in pace.plan.route.stretches {
     if stretch.from == last.checkpoint and stretch.to == (next else stretch.to) {
       slowest = max(slowest, times[at])
     }
   }
 
-  slowest * 3 / 2 + 1m * pace.walk.timing.grace_minutes
+  slowest * 3 / 2 + 1m * pace.plan.timing.grace_minutes
 }
 
 // Returns the last moment at which a walker isn't overdue, or none unless they're still out.
@@ -91,7 +91,7 @@ pub data Alarm {
 // Returns none unless the walker is overdue. An offline checkpoint never holds back an alarm, since
 // a walker can be in trouble just as well while a phone has no signal.
 pub fn alarm(walker: Walker, picture: Picture, pace: Pace) -> Alarm? {
-  claim if pace.walk.route == picture.ways.route {
+  claim if pace.plan.route == picture.ways.route {
     match overdue_after(walker, picture, pace) {
       some(deadline) if picture.now > deadline => result?.since == deadline
       else => result is none
@@ -99,7 +99,7 @@ pub fn alarm(walker: Walker, picture: Picture, pace: Pace) -> Alarm? {
   }
 
   claim if walker.walking_from(picture.ways) is some(last) {
-    if is_surely_late(last, pace.walk, picture.now) { result is not none }
+    if is_surely_late(last, pace.plan, picture.now) { result is not none }
   }
 
   claim if result is some(raised) {
@@ -111,14 +111,14 @@ pub fn alarm(walker: Walker, picture: Picture, pace: Pace) -> Alarm? {
       raised.offline.has(checkpoint)
         == (picture.offline.has(checkpoint)
           and (checkpoint == raised.last.checkpoint
-            or is_to_come(walker, picture.walk(), checkpoint)))
+            or is_to_come(walker, picture.plan(), checkpoint)))
     }
   }
 
   claim if result is some(raised) {
     every checkpoint: Checkpoint {
       raised.is_near[checkpoint]
-        == (checkpoint == raised.last.checkpoint or is_to_come(walker, picture.walk(), checkpoint))
+        == (checkpoint == raised.last.checkpoint or is_to_come(walker, picture.plan(), checkpoint))
     }
   }
 

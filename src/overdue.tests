@@ -1,12 +1,12 @@
 import ./phone { Phone }
 import ./route { start }
 import ./samples {
-  bridge, finish, hills, long, mill, minute, picture_at, registered_for, ridge, seen, short, tarn,
+  bridge, finish, lakes, long, mill, minute, picture_at, registered_for, ridge, seen, short, tarn,
   withdrew,
 }
 
 fn is_overdue(now: Int, walker: Walker, others: [Walker] = []) -> Bool {
-  alarm(walker, picture_at(now, [walker]), Pace(hills(), others)) is not none
+  alarm(walker, picture_at(now, [walker]), Pace(lakes(), others)) is not none
 }
 
 // Returns whether this is the last minute at which the walker isn't overdue.
@@ -62,10 +62,10 @@ test "the checkpoints that are flagged are those offline at their last sighting 
   walker = seen([(start, 0), (ridge, 90)])
   phones = [start, tarn, bridge, finish].map(checkpoint => {
     last_heard = minute(if checkpoint == tarn { 189 } else { 190 })
-    Phone { walk: "hills", checkpoint, label: "phone", key_hash: "", last_heard }
+    Phone { walk: "lakes", checkpoint, label: "phone", key_hash: "", last_heard }
   })
 
-  picture = Picture(hills(), [walker], phones, [finish], [], minute(200))
+  picture = Picture(lakes(), [walker], phones, [finish], [], minute(200))
   expect picture.offline == [mill, ridge, tarn, finish]
-  expect alarm(walker, picture, Pace(hills(), []))?.offline == [ridge, tarn, finish]
+  expect alarm(walker, picture, Pace(lakes(), []))?.offline == [ridge, tarn, finish]
 }

@@ -1,6 +1,6 @@
 // How long each stretch takes: as planned, for the walkers in general, and for one of them.
 import ./route { Route, Stretch }
-import ./walk { Timing, Walk }
+import ./plan { Plan, Timing }
 import ./walker { Walker }
 import ./ways { Ways }
 
@@ -47,10 +47,10 @@ fn Believable.has(self, time: Duration) -> Bool { @least <= time <= (@most else 
 // A time that's too short comes from a wrong clock or a lift in a car. One that's more like a much
 // longer or shorter way's comes from taking that way unseen, as everyone on it does while its
 // checkpoint is offline.
-fn believable_times(direct: Stretch, walk: Walk) -> Believable {
-  planned = planned_time(direct, walk.timing)
+fn believable_times(direct: Stretch, plan: Plan) -> Believable {
+  planned = planned_time(direct, plan.timing)
   var times = Believable { least: shortest(planned) }
-  for meters in way_lengths(direct, walk.route) {
+  for meters in way_lengths(direct, plan.route) {
     halfway = (planned + planned / direct.meters * meters) / 2
     if 2 * meters >= 3 * direct.meters { times.most = min(times.most else halfway, halfway) }
     if 2 * direct.meters >= 3 * meters { times.least = max(times.least, halfway) }
@@ -114,26 +114,26 @@ fn usual_time(times: [Duration], still_on_it: Int, planned: Duration) -> Duratio
 
 // `usual` and `believable` have an item for each of the route's stretches.
 pub type Pace {
-  pub readonly walk: Walk,
+  pub readonly plan: Plan,
   pub readonly usual: List<Duration>,
   believable: List<Believable>,
   ways: Ways,
 }
-  claim @usual.size == @walk.route.stretches.size
+  claim @usual.size == @plan.route.stretches.size
 
-pub fn Pace.new(take walk: Walk, walkers: [Walker]) -> Pace {
-  claim result.walk == old walk
+pub fn Pace.new(take plan: Plan, walkers: [Walker]) -> Pace {
+  claim result.plan == old plan
 
   // The harm to rule out: one or two people, whatever they do, move everyone else's alarms.
-  claim every at, stretch in result.walk.route.stretches {
+  claim every at, stretch in result.plan.route.stretches {
     if walkers.count(walker => was_at_both_ends(walker, stretch)) < 3 {
-      result.usual[at] == planned_time(stretch, result.walk.timing)
+      result.usual[at] == planned_time(stretch, result.plan.timing)
     }
   }
 
-  Walk { route, timing } = walk
-  ways = Ways(walk)
-  believable = route.stretches.map(stretch => believable_times(stretch, walk))
+  Plan { route, timing } = plan
+  ways = Ways(plan)
+  believable = route.stretches.map(stretch => believable_times(stretch, plan))
   var times = List.filled(route.stretches.size, List<Duration>())
   var leaving = List.filled(route.names.size, 0)
   for done, walker in walkers {
@@ -159,15 +159,15 @@ pub fn Pace.new(take walk: Walk, walkers: [Walker]) -> Pace {
     usual_time(times[at], leaving[stretch.from], planned_time(stretch, timing))
   })
 
-  Pace { walk, usual, believable, ways }
+  Pace { plan, usual, believable, ways }
 }
 
 // Returns how long this walker is expected to take on each stretch. That's its usual time, scaled
 // by how they've compared with the usual times on the ground that they've covered.
 pub fn Pace.times_for(self, walker: Walker) -> List<Duration> {
-  claim result.size == @walk.route.stretches.size
-  claim every at, stretch in @walk.route.stretches {
-    planned_time(stretch, @walk.timing) / 4 <= result[at] <= planned_time(stretch, @walk.timing) * 3
+  claim result.size == @plan.route.stretches.size
+  claim every at, stretch in @plan.route.stretches {
+    planned_time(stretch, @plan.timing) / 4 <= result[at] <= planned_time(stretch, @plan.timing) * 3
   }
 
   var own = starting_credit, others = starting_credit
@@ -177,7 +177,7 @@ pub fn Pace.times_for(self, walker: Walker) -> List<Duration> {
   }
 
   List.filled_by(@usual.size, at => {
-    planned = planned_time(@walk.route.stretches[at], @walk.timing)
+    planned = planned_time(@plan.route.stretches[at], @plan.timing)
     scaled = @usual[at].ms().mul_div(own.ms(), others.ms(), :half_even)
       else panic("no crossing is more than twelve times its usual time")
 

@@ -3,7 +3,7 @@ import ./choice { followed_loop }
 import ./loops { Loops }
 import ./phone { Phone }
 import ./route { Checkpoint, max_checkpoints, start }
-import ./walk { Walk }
+import ./plan { Plan }
 import ./walker { Walker }
 import ./ways { Ways }
 import ./whereabouts { awaited_at, is_to_come }
@@ -21,11 +21,11 @@ pub type Picture {
   pub readonly likely_to_come: [Int; max_checkpoints],  // This has no say in closing.
 }
   claim every checkpoint: Checkpoint {
-    @to_come[checkpoint] == @walkers.count(walker => is_to_come(walker, @ways.walk(), checkpoint))
+    @to_come[checkpoint] == @walkers.count(walker => is_to_come(walker, @ways.plan(), checkpoint))
   }
 
 pub fn Picture.new(
-  walk: Walk,
+  plan: Plan,
   take walkers: List<Walker>,
   phones: [Phone],
   take closed: List<Checkpoint>,
@@ -33,33 +33,33 @@ pub fn Picture.new(
   now: Moment,
   take loops: Loops = Loops {},
 ) -> Picture {
-  claim result.walk() == walk and result.walkers == old walkers
+  claim result.plan() == plan and result.walkers == old walkers
   claim result.now == now and result.loops == old loops
   claim result.closed == old closed and result.refused == old refused
   claim every phone in phones {
-    if phone.checkpoint < walk.route.names.size and not result.offline.has(phone.checkpoint) {
-      phone.last_heard is some(heard) and now - heard <= 1m * walk.timing.offline_minutes
+    if phone.checkpoint < plan.route.names.size and not result.offline.has(phone.checkpoint) {
+      phone.last_heard is some(heard) and now - heard <= 1m * plan.timing.offline_minutes
     }
   }
 
   claim every checkpoint: Checkpoint {
     result.silent.has(checkpoint)
-      == (checkpoint < walk.route.names.size and any phone in phones {
+      == (checkpoint < plan.route.names.size and any phone in phones {
         phone.checkpoint == checkpoint
-          and not phone.was_heard_within(walk.timing.offline_minutes, now)
+          and not phone.was_heard_within(plan.timing.offline_minutes, now)
       })
   }
 
   claim every checkpoint: Checkpoint {
     result.offline.has(checkpoint)
-      == (checkpoint < walk.route.names.size
+      == (checkpoint < plan.route.names.size
         and (result.closed.has(checkpoint)
           or result.refused.has(checkpoint)
           or result.silent.has(checkpoint)
           or every phone in phones { phone.checkpoint != checkpoint }))
   }
 
-  ways = Ways(walk)
+  ways = Ways(plan)
   awaited = walkers.map(walker => awaited_at(walker, ways))
   var to_come = [0; max_checkpoints]
   for checkpoint in 0..max_checkpoints {
@@ -75,11 +75,11 @@ pub fn Picture.new(
   }
 
   // One silent phone is enough, since it may be holding scans that the others don't have.
-  silent = walk.route.checkpoints().filter(checkpoint => phones.any(phone => {
-    phone.checkpoint == checkpoint and phone.is_silent(now, 1m * walk.timing.offline_minutes)
+  silent = plan.route.checkpoints().filter(checkpoint => phones.any(phone => {
+    phone.checkpoint == checkpoint and phone.is_silent(now, 1m * plan.timing.offline_minutes)
   }))
 
-  offline = walk.route.checkpoints().filter(checkpoint => {
+  offline = plan.route.checkpoints().filter(checkpoint => {
     closed.has(checkpoint)
       or refused.has(checkpoint)
       or silent.has(checkpoint)
@@ -89,7 +89,7 @@ pub fn Picture.new(
   Picture { ways, loops, walkers, closed, refused, silent, offline, now, to_come, likely_to_come }
 }
 
-pub fn Picture.walk(self) -> Walk { @ways.walk() }
+pub fn Picture.plan(self) -> Plan { @ways.plan() }
 
 // Returns whether a refused scan stands at this checkpoint, or at one that leads to it.
 pub fn Picture.is_held(self, checkpoint: Checkpoint) -> Bool {
@@ -106,7 +106,7 @@ pub table Obstacle | reason: Literal {
 // Returns why a checkpoint may not close, or none if it's cleared to.
 pub fn Picture.obstacle(self, checkpoint: Checkpoint) -> Obstacle? {
   claim (result == :walkers_to_come)
-    == @walkers.any(walker => is_to_come(walker, @ways.walk(), checkpoint))
+    == @walkers.any(walker => is_to_come(walker, @ways.plan(), checkpoint))
   claim (result == :scan_was_refused) == (@to_come[checkpoint] == 0 and @is_held(checkpoint))
   claim if @to_come[checkpoint] == 0 and not @is_held(checkpoint) {
     (result is none)
@@ -129,7 +129,7 @@ pub type Standing = open | may_close | closed | needed_again
 pub fn Picture.standing(self, checkpoint: Checkpoint) -> Standing {
   claim if result is :may_close | :closed {
     not @is_held(checkpoint)
-      and every walker in @walkers { not is_to_come(walker, @ways.walk(), checkpoint) }
+      and every walker in @walkers { not is_to_come(walker, @ways.plan(), checkpoint) }
   }
 
   claim (result is :closed | :needed_again) == @closed.has(checkpoint)

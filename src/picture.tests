@@ -3,15 +3,15 @@
 import ./forecast { Window, forecast, likely_stretch, outlook }
 import ./overdue { alarm, overdue_after }
 import ./pace { Pace }
-import ./samples { Spot, all_paths, every_loop, minute, registered_for, walk_of }
+import ./samples { Spot, all_paths, every_loop, minute, registered_for, plan_of }
 import ./walker { Entry, Report, Sighting, Withdrawal, tally }
 import ./whereabouts { missed_scans }
 
 type SmallCount = Int where 0 <= it <= 90
 
 test "the ways agree with a list of every path" (pairs: List<(Spot, Spot)>) {
-  route = walk_of(pairs).route
-  ways = Ways(walk_of(pairs))
+  route = plan_of(pairs).route
+  ways = Ways(plan_of(pairs))
   for from in 0..6 {
     for to in 0..6 {
       paths = if from == to { List<List<Int>>() } else { all_paths(route, from, to) }
@@ -32,8 +32,8 @@ test "no checkpoint is cleared ahead of anyone, whichever scans are missing" (
   person: Person,
   progress: Spot,
 ) {
-  walk = walk_of(pairs)
-  paths = all_paths(walk.route, 0, 5)
+  plan = plan_of(pairs)
+  paths = all_paths(plan.route, 0, 5)
   path = paths[person.choice % paths.size]
   passed = path.first_items(progress + 1)
 
@@ -45,11 +45,11 @@ test "no checkpoint is cleared ahead of anyone, whichever scans are missing" (
     }
   }
 
-  picture = Picture(walk, [walker], [], [start], [], minute(clock + 24 * 60))
+  picture = Picture(plan, [walker], [], [start], [], minute(clock + 24 * 60))
   for ahead in path[passed.size..] { expect picture.standing(ahead) == :open }
   expect missed_scans(walker, picture.ways).all(missed => passed.has(missed))
   if passed.size < path.size and walker.has_started() {
-    expect alarm(walker, picture, Pace(walk, [walker])) is not none
+    expect alarm(walker, picture, Pace(plan, [walker])) is not none
   }
 }
 
@@ -62,7 +62,7 @@ data Scan {
   delay: SmallCount,
 }
 
-fn picture_of(walk: Walk, scans: [Scan]) -> Picture {
+fn picture_of(plan: Plan, scans: [Scan]) -> Picture {
   var walkers = List.filled(6, Walker {})
   for scan in scans {
     at = minute(30 * scan.half_hour)
@@ -75,17 +75,17 @@ fn picture_of(walk: Walk, scans: [Scan]) -> Picture {
     _ = walkers[scan.badge].record(report)
   }
 
-  Picture(walk, walkers, [], [], [], minute(160))
+  Picture(plan, walkers, [], [], [], minute(160))
 }
 
 test "late and repeated uploads give the same picture" (
   pairs: List<(Spot, Spot)>,
   scans: List<Scan>,
 ) {
-  walk = walk_of(pairs)
-  on_time = picture_of(walk, scans.sorted_by(scan => scan.half_hour))
-  late = picture_of(walk, scans.sorted_by(scan => scan.delay) + scans)
-  (pace, late_pace) = (Pace(walk, on_time.walkers), Pace(walk, late.walkers))
+  plan = plan_of(pairs)
+  on_time = picture_of(plan, scans.sorted_by(scan => scan.half_hour))
+  late = picture_of(plan, scans.sorted_by(scan => scan.delay) + scans)
+  (pace, late_pace) = (Pace(plan, on_time.walkers), Pace(plan, late.walkers))
   expect tally(late.walkers, late.ways) == tally(on_time.walkers, on_time.ways)
     and late.to_come == on_time.to_come
   expect outlook(late, late_pace) == outlook(on_time, pace)
@@ -105,14 +105,14 @@ test "a refused scan holds up just the checkpoints on a path from it" (
   origin: Spot,
   is_closed: Bool,
 ) {
-  walk = walk_of(pairs)
-  closed = if is_closed { walk.route.checkpoints() } else { List<Checkpoint>() }
+  plan = plan_of(pairs)
+  closed = if is_closed { plan.route.checkpoints() } else { List<Checkpoint>() }
   (before, after) = (
-    Picture(walk, [], [], closed, [], minute(0)),
-    Picture(walk, [], [], closed, [origin], minute(0)),
+    Picture(plan, [], [], closed, [], minute(0)),
+    Picture(plan, [], [], closed, [origin], minute(0)),
   )
   for checkpoint in 0..6 {
-    if all_paths(walk.route, origin, checkpoint).is_empty() {
+    if all_paths(plan.route, origin, checkpoint).is_empty() {
       expect after.standing(checkpoint) == before.standing(checkpoint)
     } else {
       expect after.obstacle(checkpoint) == :scan_was_refused
@@ -123,12 +123,12 @@ test "a refused scan holds up just the checkpoints on a path from it" (
 
 // Returns the walk with no loops and then with them, where these checkpoints are online.
 fn without_and_with_loops(
-  walk: Walk,
+  plan: Plan,
   scans: [Scan],
   picks: [SmallCount?; 6],
   online: [Spot],
 ) -> (Picture, Picture) {
-  (known, now) = (every_loop(walk), minute(160))
+  (known, now) = (every_loop(plan), minute(160))
   phones = online.map(checkpoint => Phone {
     walk: "",
     checkpoint,
@@ -138,15 +138,15 @@ fn without_and_with_loops(
   })
 
   plain =
-    picture_of(walk, scans).walkers.map(walker => Walker { ..walker, entry: Entry { name: "Ann" } })
+    picture_of(plan, scans).walkers.map(walker => Walker { ..walker, entry: Entry { name: "Ann" } })
   choosers = List.filled_by(6, i => match picks[i] {
     some(pick) => registered_for(pick % known.listed.size, plain[i])
     none => plain[i]
   })
 
   (
-    Picture(walk, plain, phones, [start], [], now),
-    Picture(walk, choosers, phones, [start], [], now, known),
+    Picture(plan, plain, phones, [start], [], now),
+    Picture(plan, choosers, phones, [start], [], now, known),
   )
 }
 
@@ -156,9 +156,9 @@ test "loops only bring alarms forward, and change no count, standing, pace, flag
   picks: [SmallCount?; 6],
   online: List<Spot>,
 ) {
-  walk = walk_of(pairs)
-  (before, after) = without_and_with_loops(walk, scans, picks, online)
-  (pace, new_pace) = (Pace(walk, before.walkers), Pace(walk, after.walkers))
+  plan = plan_of(pairs)
+  (before, after) = without_and_with_loops(plan, scans, picks, online)
+  (pace, new_pace) = (Pace(plan, before.walkers), Pace(plan, after.walkers))
   counts = tally(after.walkers, after.ways)
   expect counts == tally(before.walkers, before.ways) and new_pace.usual == pace.usual
   expect after.to_come == before.to_come and after.offline == before.offline
@@ -189,11 +189,11 @@ test "on any route, a walker's alarm, arrivals and likely stretch agree with a w
   picks: [SmallCount?; 6],
   online: List<Spot>,
 ) {
-  var walk = walk_of(pairs)
-  for at, edit stretch in walk.route.stretches { stretch.meters = 100 + 100 * lengths[at] }
+  var plan = plan_of(pairs)
+  for at, edit stretch in plan.route.stretches { stretch.meters = 100 + 100 * lengths[at] }
 
-  (before, after) = without_and_with_loops(walk, scans, picks, online)
-  pace = Pace(walk, after.walkers)
+  (before, after) = without_and_with_loops(plan, scans, picks, online)
+  pace = Pace(plan, after.walkers)
   var likely_to_come = [0; 6]
   for i, walker in after.walkers {
     chosen =
@@ -219,7 +219,7 @@ test "on any route, a walker's alarm, arrivals and likely stretch agree with a w
     (stops, times) = (chosen.filter(stop => stop >= last.checkpoint), pace.times_for(walker))
     legs = List.filled_by(
       stops.size - 1,
-      n => walk.route.find_stretch(stops[n], stops[n + 1]) else panic("it's a path"),
+      n => plan.route.find_stretch(stops[n], stops[n + 1]) else panic("it's a path"),
     )
     due = List.filled_by(legs.size, n => last.at + 1us * legs[..=n].sum(leg => times[leg].micros()))
     expect overdue_after(walker, after, pace) == last.at + times[legs[0]] * 3 / 2 + 15m

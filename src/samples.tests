@@ -3,7 +3,7 @@ import ./choice { LoopHistory }
 import ./loops { Loop, LoopId, Loops }
 import ./picture { Picture }
 import ./route { Checkpoint, Name, NamedStretch, Route, Stretch, start }
-import ./walk { Timing, Walk }
+import ./plan { Plan, Timing }
 import ./walker { Entry, Sighting, Walker, Withdrawal }
 
 pub const mill: Checkpoint = 1
@@ -14,7 +14,7 @@ pub const finish: Checkpoint = 5
 
 // start ─2 km─ mill ─4 km─ ridge ─2 km─ tarn ─2 km─ bridge ─1 km─ finish
 //                └────────────────2 km────────────────┘
-pub fn hills() -> Walk {
+pub fn lakes() -> Plan {
   route = Route {
     names: ["start", "mill", "ridge", "tarn", "bridge", "finish"],
     stretches: [
@@ -27,13 +27,13 @@ pub fn hills() -> Walk {
     ],
   }
 
-  Walk { route, timing: Timing {} }
+  Plan { route, timing: Timing {} }
 }
 
 pub const short: LoopId = 0
 pub const long: LoopId = 1
 
-pub fn hill_loops() -> Loops {
+pub fn lake_loops() -> Loops {
   Loops {
     listed: [
       Loop { name: "short", checkpoints: [start, mill, bridge, finish] },
@@ -60,9 +60,9 @@ pub fn registered_for(chosen: LoopId, take walker: Walker) -> Walker {
   Walker { ..walker, loop_history: LoopHistory { registered: chosen } }
 }
 
-// Returns the hills at this minute, with no phones and nothing closed.
+// Returns the lakes at this minute, with no phones and nothing closed.
 pub fn picture_at(n: Int, take walkers: List<Walker>) -> Picture {
-  Picture(hills(), walkers, [], [], [], minute(n), hill_loops())
+  Picture(lakes(), walkers, [], [], [], minute(n), lake_loops())
 }
 
 const names: List<Name> = ["a", "b", "c", "d", "e", "f"]
@@ -70,7 +70,7 @@ const names: List<Name> = ["a", "b", "c", "d", "e", "f"]
 pub type Spot = Int where 0 <= it < 6
 
 // Joins these pairs, and adds a stretch from the start or to the finish wherever one is needed.
-pub fn walk_of(pairs: [(Spot, Spot)]) -> Walk {
+pub fn plan_of(pairs: [(Spot, Spot)]) -> Plan {
   var joined =
     Set.of(pairs.filter(((a, b)) => a != b).map(((a, b)) => (Int(min(a, b)), Int(max(a, b)))))
   for spot in 1..6 {
@@ -83,7 +83,7 @@ pub fn walk_of(pairs: [(Spot, Spot)]) -> Walk {
 
   stretches =
     joined.map(((from, to)) => NamedStretch { from: names[from], to: names[to], meters: 1000 })
-  Walk { route: Route(names, stretches), timing: Timing {} }
+  Plan { route: Route(names, stretches), timing: Timing {} }
 }
 
 pub fn all_paths(route: Route, from: Int, to: Int) -> List<List<Int>> {
@@ -97,8 +97,8 @@ pub fn all_paths(route: Route, from: Int, to: Int) -> List<List<Int>> {
 }
 
 // Returns a loop for each of the route's paths. Six checkpoints have at most 16.
-pub fn every_loop(walk: Walk) -> Loops {
-  paths = all_paths(walk.route, 0, 5)
+pub fn every_loop(plan: Plan) -> Loops {
+  paths = all_paths(plan.route, 0, 5)
   Loops {
     listed: List.filled_by(paths.size, n => Loop {
       name: Name.of("loop-{n}") else panic("it's a name"),
@@ -110,11 +110,11 @@ pub fn every_loop(walk: Walk) -> Loops {
 // A stretch takes a whole number of these at the planned pace: 400 m, or 6 minutes.
 pub type Length = Int where 1 <= it <= 20
 
-pub fn measured_walk(pairs: [(Spot, Spot)], lengths: [Length; 15]) -> Walk {
-  var walk = walk_of(pairs)
-  for at in 0..walk.route.stretches.size { walk.route.stretches[at].meters = 400 * lengths[at] }
+pub fn measured_plan(pairs: [(Spot, Spot)], lengths: [Length; 15]) -> Plan {
+  var plan = plan_of(pairs)
+  for at in 0..plan.route.stretches.size { plan.route.stretches[at].meters = 400 * lengths[at] }
 
-  walk
+  plan
 }
 
 pub fn meters_by_each_way(route: Route, from: Int, to: Int) -> List<Int> {
@@ -127,7 +127,7 @@ pub fn meters_by_each_way(route: Route, from: Int, to: Int) -> List<Int> {
 }
 
 // Returns a quarter of the planned time of the shortest path from the start to the finish.
-pub fn too_soon_until(walk: Walk) -> Duration {
-  meters = meters_by_each_way(walk.route, 0, 5).min() else panic("a path leads to the finish")
-  1m * walk.timing.minutes_per_km * meters / 1000 / 4
+pub fn too_soon_until(plan: Plan) -> Duration {
+  meters = meters_by_each_way(plan.route, 0, 5).min() else panic("a path leads to the finish")
+  1m * plan.timing.minutes_per_km * meters / 1000 / 4
 }

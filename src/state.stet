@@ -9,7 +9,7 @@ import ./phone { Phone }
 import ./picture { Picture }
 import ./refusals { Refusals }
 import ./route { Checkpoint, Route, start }
-import ./walk { Walk }
+import ./plan { Plan }
 import ./walker { Badge, Sighting, Walker }
 import ./ways { is_at_or_beyond }
 import ./whereabouts { is_to_come }
@@ -29,7 +29,7 @@ pub PhoneIndexes is store.Indexes<Text, Phone> {
 }
 
 pub type State {
-  pub walks: store.Table<Text, Walk> = store.Table(),  // by name
+  pub walks: store.Table<Text, Plan> = store.Table(),  // by name
   pub walkers: store.Table<(Text, Int), Walker> = store.Table(),  // by walk and badge
   pub phones: store.Table<Text, Phone, store.InMemory, PhoneIndexes> = store.Table(),  // by id
   pub refusals: store.Table<(Text, Int), Refusals> = store.Table(),  // by walk and checkpoint
@@ -43,104 +43,104 @@ pub State is store.Tables
 
 pub const database = saved_state.Database<State>.new()
 
-spec fn State.has_phone(self, name: Str, checkpoint: Checkpoint) -> Bool {
+spec fn State.has_phone(self, walk: Str, checkpoint: Checkpoint) -> Bool {
   any id: Text {
-    @phones.row(id) is some(phone) and phone.walk == name and phone.checkpoint == checkpoint
+    @phones.row(id) is some(phone) and phone.walk == walk and phone.checkpoint == checkpoint
   }
 }
 
 // One of this checkpoint's phones hasn't uploaded within the walk's own offline time.
-spec fn State.has_silent_phone(self, name: Str, checkpoint: Checkpoint, now: Moment) -> Bool {
-  @walks.row(name) is some(walk) and any id: Text {
+spec fn State.has_silent_phone(self, walk: Str, checkpoint: Checkpoint, now: Moment) -> Bool {
+  @walks.row(walk) is some(plan) and any id: Text {
     @phones.row(id) is some(phone)
-      and phone.walk == name
+      and phone.walk == walk
       and phone.checkpoint == checkpoint
-      and not phone.was_heard_within(walk.timing.offline_minutes, now)
+      and not phone.was_heard_within(plan.timing.offline_minutes, now)
   }
 }
 
-pub spec fn State.is_closed(self, name: Str, checkpoint: Checkpoint) -> Bool {
-  @closings.row((name, checkpoint)) is not none
+pub spec fn State.is_closed(self, walk: Str, checkpoint: Checkpoint) -> Bool {
+  @closings.row((walk, checkpoint)) is not none
 }
 
 // A refused scan stands against the checkpoint.
-pub spec fn State.has_refusal(self, name: Str, checkpoint: Checkpoint) -> Bool {
-  @refusals.row((name, checkpoint)) is some(refusals)
+pub spec fn State.has_refusal(self, walk: Str, checkpoint: Checkpoint) -> Bool {
+  @refusals.row((walk, checkpoint)) is some(refusals)
     and (refusals.listed != [] or refusals.has_more)
 }
 
 // What "offline" means, in terms of the stored rows.
-pub spec fn State.is_offline(self, name: Str, checkpoint: Checkpoint, now: Moment) -> Bool {
-  @is_closed(name, checkpoint)
-    or @has_refusal(name, checkpoint)
-    or not @has_phone(name, checkpoint)
-    or @has_silent_phone(name, checkpoint, now)
+pub spec fn State.is_offline(self, walk: Str, checkpoint: Checkpoint, now: Moment) -> Bool {
+  @is_closed(walk, checkpoint)
+    or @has_refusal(walk, checkpoint)
+    or not @has_phone(walk, checkpoint)
+    or @has_silent_phone(walk, checkpoint, now)
 }
 
 // No stored walker who could still reach the checkpoint is unaccounted for.
-pub spec fn State.awaits_nobody(self, name: Str, checkpoint: Checkpoint) -> Bool {
-  @walks.row(name) is some(walk) and every badge: Int {
-    if @walkers.row((name, badge)) is some(walker) { not is_to_come(walker, walk, checkpoint) }
+pub spec fn State.awaits_nobody(self, walk: Str, checkpoint: Checkpoint) -> Bool {
+  @walks.row(walk) is some(plan) and every badge: Int {
+    if @walkers.row((walk, badge)) is some(walker) { not is_to_come(walker, plan, checkpoint) }
   }
 }
 
 // No refused scan stands at the checkpoint, or at one that leads to it.
-pub spec fn State.awaits_no_scan(self, name: Str, checkpoint: Checkpoint) -> Bool {
-  @walks.row(name) is some(walk) and every origin: Checkpoint {
-    if origin < walk.route.names.size
-        and is_at_or_beyond(walk.route.stretches, origin, checkpoint) {
-      not @has_refusal(name, origin)
+pub spec fn State.awaits_no_scan(self, walk: Str, checkpoint: Checkpoint) -> Bool {
+  @walks.row(walk) is some(plan) and every origin: Checkpoint {
+    if origin < plan.route.names.size
+        and is_at_or_beyond(plan.route.stretches, origin, checkpoint) {
+      not @has_refusal(walk, origin)
     }
   }
 }
 
-pub spec fn State.awaits_nothing(self, name: Str, checkpoint: Checkpoint) -> Bool {
-  @awaits_nobody(name, checkpoint) and @awaits_no_scan(name, checkpoint)
+pub spec fn State.awaits_nothing(self, walk: Str, checkpoint: Checkpoint) -> Bool {
+  @awaits_nobody(walk, checkpoint) and @awaits_no_scan(walk, checkpoint)
 }
 
 // Nobody else can set out, or has done so on a phone that's gone silent. The start waits for its
 // phones, and every other checkpoint waits for the start.
-pub spec fn State.knows_its_starters(self, name: Str, checkpoint: Checkpoint, now: Moment) -> Bool {
+pub spec fn State.knows_its_starters(self, walk: Str, checkpoint: Checkpoint, now: Moment) -> Bool {
   if checkpoint == start {
-    not @has_silent_phone(name, start, now)
+    not @has_silent_phone(walk, start, now)
   } else {
-    @is_closed(name, start)
+    @is_closed(walk, start)
   }
 }
 
 // Returns the walk's walkers, in the order of their badges. Marshals' replies are made from these,
 // so their names and phone numbers are left out.
-pub fn State.walkers_in(self, name: Str) -> List<Walker> {
-  claim result.size == @walkers.count_in(:under(name))
-  claim @walkers.keys_in(:under(name)) returns _
-    and every at, key in @walkers.keys_in(:under(name)) {
+pub fn State.walkers_in(self, walk: Str) -> List<Walker> {
+  claim result.size == @walkers.count_in(:under(walk))
+  claim @walkers.keys_in(:under(walk)) returns _
+    and every at, key in @walkers.keys_in(:under(walk)) {
       @walkers.row(key) is some(stored) and result[at] == stored.unnamed()
     }
 
   claim every badge: Int {
-    if @walkers.row((name, badge)) is some(walker) { result.has(walker.unnamed()) }
+    if @walkers.row((walk, badge)) is some(walker) { result.has(walker.unnamed()) }
   }
 
   claim every walker in result {
     any badge: Int {
-      @walkers.row((name, badge)) is some(stored) and stored.unnamed() == walker
+      @walkers.row((walk, badge)) is some(stored) and stored.unnamed() == walker
     }
   }
 
-  @walkers.keys_in(:under(name))
+  @walkers.keys_in(:under(walk))
     .map(key => (@walkers.get(key) else panic("its key was just listed")).unnamed())
 }
 
-fn State.phones_in(self, name: Str) -> List<Phone> {
+fn State.phones_in(self, walk: Str) -> List<Phone> {
   claim every phone in result {
-    phone.walk == name and any id: Text { @phones.row(id) == phone }
+    phone.walk == walk and any id: Text { @phones.row(id) == phone }
   }
 
   claim every id: Text {
-    if @phones.row(id) is some(phone) and phone.walk == name { result.has(phone) }
+    if @phones.row(id) is some(phone) and phone.walk == walk { result.has(phone) }
   }
 
-  @phones.all_with_key(it => it.walk, name).values()
+  @phones.all_with_key(it => it.walk, walk).values()
 }
 
 pub fn State.refusals_at(self, walk: Str, checkpoint: Checkpoint) -> Refusals {
@@ -150,31 +150,31 @@ pub fn State.refusals_at(self, walk: Str, checkpoint: Checkpoint) -> Refusals {
 pub fn State.loops_in(self, walk: Str) -> Loops { @loops.get(walk) else Loops {} }
 
 // Returns the checkpoints that a refused scan stands against.
-fn State.with_refusals(self, name: Str, route: Route) -> List<Checkpoint> {
+fn State.with_refusals(self, walk: Str, route: Route) -> List<Checkpoint> {
   claim every checkpoint: Checkpoint {
-    result.has(checkpoint) == (checkpoint < route.names.size and @has_refusal(name, checkpoint))
+    result.has(checkpoint) == (checkpoint < route.names.size and @has_refusal(walk, checkpoint))
   }
 
-  route.checkpoints().filter(checkpoint => not @refusals_at(name, checkpoint).is_empty())
+  route.checkpoints().filter(checkpoint => not @refusals_at(walk, checkpoint).is_empty())
 }
 
 // Fails with 404 if there's no such walk.
-pub fn State.picture(self, name: Str, now: Moment) -> Picture {
-  claim fails == (@walks.row(name) is none)
-  claim if succeeds { @walks.row(name) == result.walk() and result.now == now }
-  claim if succeeds { result.walkers.size == @walkers.count_in(:under(name)) }
-  claim if succeeds { result.walkers == @walkers_in(name) }
-  claim if succeeds { result.loops == @loops_in(name) }
+pub fn State.picture(self, walk: Str, now: Moment) -> Picture {
+  claim fails == (@walks.row(walk) is none)
+  claim if succeeds { @walks.row(walk) == result.plan() and result.now == now }
+  claim if succeeds { result.walkers.size == @walkers.count_in(:under(walk)) }
+  claim if succeeds { result.walkers == @walkers_in(walk) }
+  claim if succeeds { result.loops == @loops_in(walk) }
   claim if succeeds {
     every badge: Int {
-      if @walkers.row((name, badge)) is some(walker) { result.walkers.has(walker.unnamed()) }
+      if @walkers.row((walk, badge)) is some(walker) { result.walkers.has(walker.unnamed()) }
     }
   }
 
   claim if succeeds {
     every walker in result.walkers {
       any badge: Int {
-        @walkers.row((name, badge)) is some(stored) and stored.unnamed() == walker
+        @walkers.row((walk, badge)) is some(stored) and stored.unnamed() == walker
       }
     }
   }
@@ -182,10 +182,10 @@ pub fn State.picture(self, name: Str, now: Moment) -> Picture {
   claim if succeeds {
     every checkpoint: Checkpoint {
       if checkpoint < result.ways.route.names.size {
-        result.closed.has(checkpoint) == @is_closed(name, checkpoint)
-          and result.refused.has(checkpoint) == @has_refusal(name, checkpoint)
-          and result.silent.has(checkpoint) == @has_silent_phone(name, checkpoint, now)
-          and result.offline.has(checkpoint) == @is_offline(name, checkpoint, now)
+        result.closed.has(checkpoint) == @is_closed(walk, checkpoint)
+          and result.refused.has(checkpoint) == @has_refusal(walk, checkpoint)
+          and result.silent.has(checkpoint) == @has_silent_phone(walk, checkpoint, now)
+          and result.offline.has(checkpoint) == @is_offline(walk, checkpoint, now)
       }
     }
   }
@@ -194,33 +194,33 @@ pub fn State.picture(self, name: Str, now: Moment) -> Picture {
     every checkpoint in result.refused { checkpoint < result.ways.route.names.size }
   }
 
-  walk = error.found(@walks.get(name))
-  walkers = @walkers_in(name)
-  phones = @phones_in(name)
-  closed = walk.route.checkpoints().filter(checkpoint => @closings.has((name, checkpoint)))
-  Picture(walk, walkers, phones, closed, @with_refusals(name, walk.route), now, @loops_in(name))
+  plan = error.found(@walks.get(walk))
+  walkers = @walkers_in(walk)
+  phones = @phones_in(walk)
+  closed = plan.route.checkpoints().filter(checkpoint => @closings.has((walk, checkpoint)))
+  Picture(plan, walkers, phones, closed, @with_refusals(walk, plan.route), now, @loops_in(walk))
 }
 
 // Fails with 409 unless the checkpoint is cleared to close.
-pub fn State.close(edit self, name: Str, checkpoint: Checkpoint, now: Moment) {
+pub fn State.close(edit self, walk: Str, checkpoint: Checkpoint, now: Moment) {
   claim if succeeds {
-    @awaits_nothing(name, checkpoint) and @is_closed(name, checkpoint)
+    @awaits_nothing(walk, checkpoint) and @is_closed(walk, checkpoint)
   }
 
-  claim if succeeds and not (old self).is_closed(name, checkpoint) {
-    (old self).knows_its_starters(name, checkpoint, now)
+  claim if succeeds and not (old self).is_closed(walk, checkpoint) {
+    (old self).knows_its_starters(walk, checkpoint, now)
   }
 
   // Nothing else holds it up.
-  claim if (old self).awaits_nothing(name, checkpoint)
-      and (old self).knows_its_starters(name, checkpoint, now) {
+  claim if (old self).awaits_nothing(walk, checkpoint)
+      and (old self).knows_its_starters(walk, checkpoint, now) {
     succeeds
   }
 
-  picture = @picture(name, now)
+  picture = @picture(walk, now)
   prove every walker: Walker {
-    is_to_come(walker.unnamed(), picture.walk(), checkpoint)
-      == is_to_come(walker, picture.walk(), checkpoint)
+    is_to_come(walker.unnamed(), picture.plan(), checkpoint)
+      == is_to_come(walker, picture.plan(), checkpoint)
   }
 
   if picture.standing(checkpoint) is :closed { return }
@@ -228,7 +228,7 @@ pub fn State.close(edit self, name: Str, checkpoint: Checkpoint, now: Moment) {
     fail error.conflict("{obstacle.reason}", code: "{obstacle}")
   }
 
-  @closings.put((name, checkpoint), now)
+  @closings.put((walk, checkpoint), now)
 }
 
 pub fn State.reopen(edit self, walk: Str, checkpoint: Checkpoint) {
@@ -247,9 +247,9 @@ fn is_own_work(before: State, after: State, id: Str) -> Bool {
   State { walks, walkers, phones, refusals, loops, closings } = after
   own = before.phones.get(id) else return false
 
-  only_reports = walkers.all_changes(before.walkers, ((name, _), was, now) => {
+  only_reports = walkers.all_changes(before.walkers, ((walk, _), was, now) => {
     (earlier, later) = (was else Walker {}, now else return false)
-    name == own.walk
+    walk == own.walk
       and later.entry == earlier.entry
       and later.is_no_show == earlier.is_no_show
       and later.loop_history.differs_only_at(own.checkpoint, earlier.loop_history)
@@ -271,11 +271,11 @@ fn is_own_work(before: State, after: State, id: Str) -> Bool {
     and loops.all_changes(before.loops, (_, _, _) => false)
     and refusals.all_changes(
       before.refusals,
-      ((name, checkpoint), _, _) => name == own.walk and checkpoint == own.checkpoint,
+      ((walk, checkpoint), _, _) => walk == own.walk and checkpoint == own.checkpoint,
     )
     and closings.all_changes(
       before.closings,
-      ((name, checkpoint), _, _) => name == own.walk and checkpoint == own.checkpoint,
+      ((walk, checkpoint), _, _) => walk == own.walk and checkpoint == own.checkpoint,
     )
 }
 
@@ -319,11 +319,11 @@ pub State is saved_state.Stored {
       tx.keeps_rule("a report is kept unless the coordinator strikes it", reports_are_kept)
     proved require kept_reports_are_kept
 
-    refusals_stand = refusals.all_changes(before.refusals, ((name, checkpoint), was, now) => {
+    refusals_stand = refusals.all_changes(before.refusals, ((walk, checkpoint), was, now) => {
       (earlier, later) = (was else return true, now else Refusals {})
       (later.has_more or not earlier.has_more) and earlier.listed.all(refusal => {
         later.lists(refusal.badge, refusal.at)
-          or (walkers.get((name, refusal.badge)) is some(walker)
+          or (walkers.get((walk, refusal.badge)) is some(walker)
             and Checkpoint.of(checkpoint) is some(here)
             and walker.has_taken(:seen(Sighting { checkpoint: here, at: refusal.at })))
       })
@@ -345,11 +345,11 @@ pub State is saved_state.Stored {
       tx.keeps_rule("a new entrant is never a no-show", entrants_are_expected)
     proved require kept_entrants_are_expected
 
-    start_closes_first = closings.all_changes(before.closings, ((name, checkpoint), was, now) => {
+    start_closes_first = closings.all_changes(before.closings, ((walk, checkpoint), was, now) => {
       if was is not none or now is none { return true }
-      if checkpoint != start { return closings.has((name, start)) }
-      limit = 1m * (walks.get(name) else return false).timing.offline_minutes
-      phones.all_with_key(it => it.walk, name).values().all(phone => {
+      if checkpoint != start { return closings.has((walk, start)) }
+      limit = 1m * (walks.get(walk) else return false).timing.offline_minutes
+      phones.all_with_key(it => it.walk, walk).values().all(phone => {
         phone.checkpoint != start or not phone.is_silent(tx.now, limit)
       })
     })

@@ -4,15 +4,15 @@ import ./choice { Call }
 import ./loops { Loop }
 import ./refusals { Refusal }
 import ./route { start }
-import ./samples { hill_loops, hills, long, mill, minute, ridge, seen, withdrew }
+import ./samples { lake_loops, lakes, long, mill, minute, ridge, seen, withdrew }
 import ./walker { Entry, Sighting, Withdrawal }
 
-const key = ("hills", 1)
+const key = ("lakes", 1)
 
-// Returns a state with just this walk, named "hills".
-pub fn state_of(walk: Walk) -> State {
+// Returns a state with just this walk, named "lakes".
+pub fn state_of(plan: Plan) -> State {
   var state = State {}
-  state.walks.insert("hills", walk)
+  state.walks.insert("lakes", plan)
   state
 }
 
@@ -20,19 +20,19 @@ pub fn state_of(walk: Walk) -> State {
 // then withdrew. The caller's phone is at the mill, where their scan was refused, along with too
 // many to list.
 fn is_allowed(role: Int, make_edit: fn(edit State)) -> Bool {
-  var before = state_of(hills())
-  before.loops.insert("hills", hill_loops())
+  var before = state_of(lakes())
+  before.loops.insert("lakes", lake_loops())
   var walker = withdrew(seen([(start, 0)]), 10)
   _ = walker.switch_at(walker.sightings[0], long)
   before.walkers.insert(key, walker)
   before.phones.insert("someone", Phone {
-    walk: "hills",
+    walk: "lakes",
     checkpoint: mill,
     label: "Cy",
     key_hash: "cy",
   })
 
-  before.refusals.insert(("hills", mill), Refusals {
+  before.refusals.insert(("lakes", mill), Refusals {
     listed: [Refusal { badge: 1, at: minute(25), reason: :in_future }],
     has_more: true,
   })
@@ -48,13 +48,13 @@ fn may_edit_walker(role: Int, make_edit: fn(edit Walker)) -> Bool {
 }
 
 test "a walk is never changed or removed" {
-  expect is_allowed(coordinator_role, state => state.walks.insert("coast", hills()))
-  expect not is_allowed(coordinator_role, state => state.walks.remove("hills"))
+  expect is_allowed(coordinator_role, state => state.walks.insert("coast", lakes()))
+  expect not is_allowed(coordinator_role, state => state.walks.remove("lakes"))
 }
 
 fn may_edit_loops(role: Int, make_edit: fn(edit List<Loop>)) -> Bool {
   is_allowed(role, state => {
-    _ = state.loops.update("hills", known => make_edit(edit known.listed))
+    _ = state.loops.update("lakes", known => make_edit(edit known.listed))
   })
 }
 
@@ -64,7 +64,7 @@ test "only the coordinator adds a loop, and it's never changed or removed" {
     == (role == coordinator_role)
   expect not may_edit_loops(role, listed => listed.reverse())
   expect not may_edit_loops(role, listed => listed.truncate(1))
-  expect not is_allowed(role, state => state.loops.remove("hills"))
+  expect not is_allowed(role, state => state.loops.remove("lakes"))
 }
 
 test "a walker is never removed" {
@@ -83,7 +83,7 @@ test "a report is kept unless the coordinator strikes it" {
 test "a new entrant is never a no-show" {
   is_no_show = each(true, false)
   may_enter = is_allowed(coordinator_role, state => {
-    state.walkers.insert(("hills", 2), Walker { ..seen([]), is_no_show })
+    state.walkers.insert(("lakes", 2), Walker { ..seen([]), is_no_show })
   })
 
   expect may_enter == not is_no_show
@@ -102,23 +102,23 @@ fn may_close_start(walk: Str, checkpoint: Checkpoint, heard: Int) -> Bool {
   is_allowed(coordinator_role, state => {
     phone = Phone { walk, checkpoint, label: "Bo", key_hash: "", last_heard: minute(heard) }
     state.phones.insert("bo", phone)
-    state.closings.put(("hills", start), minute(20))
+    state.closings.put(("lakes", start), minute(20))
   })
 }
 
 test "the start closes first, and not while a phone there is silent" {
-  expect may_close_start("hills", start, heard: 10)
-  expect not may_close_start("hills", start, heard: 9)
-  expect may_close_start("hills", mill, heard: 9) and may_close_start("coast", start, heard: 9)
+  expect may_close_start("lakes", start, heard: 10)
+  expect not may_close_start("lakes", start, heard: 9)
+  expect may_close_start("lakes", mill, heard: 9) and may_close_start("coast", start, heard: 9)
 
-  first = each("hills", "coast")
+  first = each("lakes", "coast")
   may_close_mill = is_allowed(coordinator_role, state => {
-    if first == "coast" { state.walks.insert("coast", hills()) }
+    if first == "coast" { state.walks.insert("coast", lakes()) }
     state.closings.put((first, start), minute(20))
-    state.closings.put(("hills", mill), minute(20))
+    state.closings.put(("lakes", mill), minute(20))
   })
 
-  expect may_close_mill == (first == "hills")
+  expect may_close_mill == (first == "lakes")
 }
 
 fn is_only_for_coordinator(make_edit: fn(edit State)) -> Bool {
@@ -126,17 +126,17 @@ fn is_only_for_coordinator(make_edit: fn(edit State)) -> Bool {
 }
 
 test "a refused scan stands until it's accepted or the coordinator dismisses it" {
-  expect is_only_for_coordinator(state => state.refusals.remove(("hills", mill)))
+  expect is_only_for_coordinator(state => state.refusals.remove(("lakes", mill)))
   expect is_only_for_coordinator(state => {
-    _ = state.refusals.update(("hills", mill), refusals => { refusals.has_more = false })
+    _ = state.refusals.update(("lakes", mill), refusals => { refusals.has_more = false })
   })
 
   (badge, n) = (each(1, 2), each(24, 25))
   may_end = is_allowed(marshal_role, state => {
-    var walker = state.walkers.get(("hills", badge)) else Walker {}
+    var walker = state.walkers.get(("lakes", badge)) else Walker {}
     walker.sightings.push(Sighting { checkpoint: mill, at: minute(n) })
-    state.walkers.put(("hills", badge), walker)
-    _ = state.refusals.update(("hills", mill), refusals => refusals.listed.clear())
+    state.walkers.put(("lakes", badge), walker)
+    _ = state.refusals.update(("lakes", mill), refusals => refusals.listed.clear())
   })
 
   expect may_end == (badge == 1 and n == 25)
@@ -164,12 +164,12 @@ test "a marshal acts only for their own checkpoint" {
     _ = state.phones.update("someone", phone => { phone.last_heard = minute(20) })
   })
 
-  expect is_only_for_coordinator(state => state.walks.insert("coast", hills()))
+  expect is_only_for_coordinator(state => state.walks.insert("coast", lakes()))
   expect is_only_for_coordinator(state => state.walkers.insert(("coast", 1), Walker {
     withdrawals: [Withdrawal { checkpoint: mill, at: minute(15) }],
   }))
 
-  expect is_only_for_coordinator(state => state.walkers.insert(("hills", 2), Walker {
+  expect is_only_for_coordinator(state => state.walkers.insert(("lakes", 2), Walker {
     entry: Entry { name: "Bo" },
   }))
 
@@ -186,8 +186,8 @@ test "a marshal acts only for their own checkpoint" {
     _ = state.walkers.update(key, walker => { walker.loop_history.call = call })
   })
 
-  expect is_only_for_coordinator(state => state.closings.put(("hills", start), minute(20)))
-  expect is_only_for_coordinator(state => state.refusals.put(("hills", ridge), Refusals {
+  expect is_only_for_coordinator(state => state.closings.put(("lakes", start), minute(20)))
+  expect is_only_for_coordinator(state => state.refusals.put(("lakes", ridge), Refusals {
     has_more: true,
   }))
 
@@ -198,7 +198,7 @@ test "a marshal acts only for their own checkpoint" {
 
   expect is_only_for_coordinator(state => {
     state.phones.insert("bo", Phone {
-      walk: "hills",
+      walk: "lakes",
       checkpoint: mill,
       label: "Cy",
       key_hash: "bo",

@@ -4,7 +4,7 @@ import server/store
 import ./choice { LoopHistory }
 import ./loops { LoopId }
 import ./route { Checkpoint, start }
-import ./walk { Walk }
+import ./plan { Plan }
 import ./ways { Ways, is_at_or_beyond, is_time_to_finish }
 
 pub const max_reports = 200  // about one badge
@@ -176,18 +176,18 @@ pub fn Walker.all_sightings(self) -> List<Sighting> {
 }
 
 // It's at the finish, and sooner after each of their sightings at the start than anyone could walk.
-pub spec fn Walker.is_too_soon(self, sighting: Sighting, walk: Walk) -> Bool {
-  sighting.checkpoint == walk.route.finish()
+pub spec fn Walker.is_too_soon(self, sighting: Sighting, plan: Plan) -> Bool {
+  sighting.checkpoint == plan.route.finish()
     and (any first in @sightings { first.checkpoint == start })
     and every first in @sightings {
       if first.checkpoint == start {
-        not is_time_to_finish(walk, start, sighting.at.micros() - first.at.micros())
+        not is_time_to_finish(plan, start, sighting.at.micros() - first.at.micros())
       }
     }
 }
 
-pub spec fn Walker.was_seen(self, sighting: Sighting, walk: Walk) -> Bool {
-  @sightings.has(sighting) and not @is_too_soon(sighting, walk)
+pub spec fn Walker.was_seen(self, sighting: Sighting, plan: Plan) -> Bool {
+  @sightings.has(sighting) and not @is_too_soon(sighting, plan)
 }
 
 // Returns the time of their earliest sighting at the start.
@@ -214,7 +214,7 @@ pub fn Sighting.is_believed(self, set_out: Moment?, ways: Ways) -> Bool {
 
 // Returns the sightings that have a say in where they are.
 pub fn Walker.believed(self, ways: Ways) -> List<Sighting> {
-  claim every sighting: Sighting { result.has(sighting) == @was_seen(sighting, ways.walk()) }
+  claim every sighting: Sighting { result.has(sighting) == @was_seen(sighting, ways.plan()) }
 
   set_out = @set_out()
   @sightings.filter(sighting => sighting.is_believed(set_out, ways))
@@ -230,7 +230,7 @@ pub fn Walker.trail(self, ways: Ways) -> List<Sighting> {
 // Returns the last that's believed.
 pub fn Walker.last_sighting(self, ways: Ways) -> Sighting? {
   claim (result is none) == @sightings.is_empty()
-  claim if result is some(last) { @is_last(last, ways.walk()) }
+  claim if result is some(last) { @is_last(last, ways.plan()) }
 
   // Only a finish can be too soon, so for most walkers nothing has to be copied.
   last = try @sightings.max_by(sighting => sighting.order())
@@ -238,11 +238,11 @@ pub fn Walker.last_sighting(self, ways: Ways) -> Sighting? {
   try @believed(ways).max_by(sighting => sighting.order())
 }
 
-pub spec fn Walker.is_last(self, last: Sighting, walk: Walk) -> Bool {
-  @was_seen(last, walk) and every other in @sightings {
+pub spec fn Walker.is_last(self, last: Sighting, plan: Plan) -> Bool {
+  @was_seen(last, plan) and every other in @sightings {
     other.at < last.at
       or (other.at == last.at and other.checkpoint >= last.checkpoint)
-      or @is_too_soon(other, walk)
+      or @is_too_soon(other, plan)
   }
 }
 
@@ -253,22 +253,22 @@ pub type Status = not_started | no_show | struck_off | out | finished | withdraw
 pub fn Walker.has_started(self) -> Bool { @sightings.size + @withdrawals.size > 0 }
 
 // They were seen at the finish, not too soon, and later than anywhere else.
-pub spec fn Walker.has_finished(self, walk: Walk) -> Bool {
+pub spec fn Walker.has_finished(self, plan: Plan) -> Bool {
   any last in @sightings {
-    last.checkpoint == walk.route.finish() and @is_last(last, walk)
+    last.checkpoint == plan.route.finish() and @is_last(last, plan)
   }
 }
 
 // They withdrew, and haven't been seen since. If that was at a checkpoint, they could have walked
 // there from each of their sightings. One that's settled asks nothing more than the one that
 // settled it: see `withdrawal_on_the_way_counts`.
-pub spec fn Walker.has_withdrawn(self, walk: Walk) -> Bool {
+pub spec fn Walker.has_withdrawn(self, plan: Plan) -> Bool {
   any withdrawal in @withdrawals {
     every sighting in @sightings {
-      if not @is_too_soon(sighting, walk) {
+      if not @is_too_soon(sighting, plan) {
         sighting.at <= withdrawal.at
           and if withdrawal.checkpoint is some(there) {
-            is_at_or_beyond(walk.route.stretches, sighting.checkpoint, there)
+            is_at_or_beyond(plan.route.stretches, sighting.checkpoint, there)
           }
       }
     }
@@ -283,8 +283,8 @@ fn Withdrawal.can_follow(self, sighting: Sighting, ways: Ways) -> Bool {
 
 pub fn Walker.status(self, ways: Ways) -> Status {
   claim (result is :out | :finished | :withdrawn) == @has_started()
-  claim (result is :finished) == @has_finished(ways.walk())
-  claim (result is :withdrawn) == (@has_withdrawn(ways.walk()) and not @has_finished(ways.walk()))
+  claim (result is :finished) == @has_finished(ways.plan())
+  claim (result is :withdrawn) == (@has_withdrawn(ways.plan()) and not @has_finished(ways.plan()))
   claim (result is :not_started) == (not @has_started() and @entry is not none and not @is_no_show)
 
   if not @has_started() {
@@ -323,11 +323,11 @@ pub data Tally {
 
 pub fn tally(walkers: [Walker], ways: Ways) -> Tally {
   claim result.starters == result.finished + result.withdrawn + result.still_out
-  claim result.finished == walkers.count(walker => walker.has_finished(ways.walk()))
+  claim result.finished == walkers.count(walker => walker.has_finished(ways.plan()))
   claim result.still_out == walkers.count(walker => {
     walker.has_started()
-      and not walker.has_finished(ways.walk())
-      and not walker.has_withdrawn(ways.walk())
+      and not walker.has_finished(ways.plan())
+      and not walker.has_withdrawn(ways.plan())
   })
 
   claim result.starters

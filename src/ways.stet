@@ -1,7 +1,7 @@
 // Which checkpoints can be reached from which, and how soon the finish can be.
 import ./pace { planned_time }
 import ./route { Checkpoint, Route, Stretch, has_no_dead_end, max_checkpoints, start }
-import ./walk { Timing, Walk }
+import ./plan { Plan, Timing }
 
 // One or more stretches lead from one checkpoint to the other.
 pub spec fn is_way(stretches: [Stretch], from: Checkpoint, to: Checkpoint) -> Bool {
@@ -40,37 +40,37 @@ pub proof fn all_lead_to_the_finish(route: Route, from: Checkpoint) {
 }
 
 // This many microseconds are at least a quarter of the planned time of some way to the finish.
-pub spec fn is_time_to_finish(walk: Walk, from: Checkpoint, micros: Int) -> Bool {
+pub spec fn is_time_to_finish(plan: Plan, from: Checkpoint, micros: Int) -> Bool {
   decreases max_checkpoints - from
 
   if micros < 0 { return false }
-  if from == walk.route.finish() { return true }
-  any stretch in walk.route.stretches {
+  if from == plan.route.finish() { return true }
+  any stretch in plan.route.stretches {
     stretch.from == from
       and is_time_to_finish(
-        walk,
+        plan,
         stretch.to,
-        micros - stretch.meters * walk.timing.minutes_per_km * 15_000,
+        micros - stretch.meters * plan.timing.minutes_per_km * 15_000,
       )
   }
 }
 
 // Returns a quarter of the planned time of the shortest way from the start to the finish.
-fn least_micros_to_finish(walk: Walk) -> Int {
-  claim every micros: Int { is_time_to_finish(walk, start, micros) == (micros >= result) }
+fn least_micros_to_finish(plan: Plan) -> Int {
+  claim every micros: Int { is_time_to_finish(plan, start, micros) == (micros >= result) }
 
   var to_finish: [Size?; max_checkpoints] = [none; max_checkpoints]
   for from in reverse 0..max_checkpoints {
     invariant every done in from..max_checkpoints, micros: Int {
-      is_time_to_finish(walk, done, micros) == (to_finish[done] is some(least) and micros >= least)
+      is_time_to_finish(plan, done, micros) == (to_finish[done] is some(least) and micros >= least)
     }
 
-    by_each_stretch = walk.route.stretches.filter_map(stretch => {
+    by_each_stretch = plan.route.stretches.filter_map(stretch => {
       if stretch.from != from { return none }
-      planned_time(stretch, walk.timing).micros() / 4 + try to_finish[stretch.to]
+      planned_time(stretch, plan.timing).micros() / 4 + try to_finish[stretch.to]
     })
 
-    to_finish[from] = if from == walk.route.finish() { 0 } else { by_each_stretch.min() }
+    to_finish[from] = if from == plan.route.finish() { 0 } else { by_each_stretch.min() }
   }
 
   to_finish[start] else panic("a route has no dead end")
@@ -88,14 +88,14 @@ pub type Ways {
   }
 
   claim every micros: Int {
-    is_time_to_finish(Walk { route: @route, timing: @timing }, start, micros)
+    is_time_to_finish(Plan { route: @route, timing: @timing }, start, micros)
       == (micros >= @least_micros)
   }
 
-pub fn Ways.new(walk: Walk) -> Ways {
-  claim result.walk() == walk
+pub fn Ways.new(plan: Plan) -> Ways {
+  claim result.plan() == plan
 
-  Walk { route, timing } = walk
+  Plan { route, timing } = plan
   var onward = [[false; max_checkpoints]; max_checkpoints]
   for from in reverse 0..max_checkpoints {
     invariant every done in from..max_checkpoints, to: Checkpoint {
@@ -114,10 +114,10 @@ pub fn Ways.new(walk: Walk) -> Ways {
     onward[from] = row
   }
 
-  Ways { route, timing, least_micros: least_micros_to_finish(walk), onward }
+  Ways { route, timing, least_micros: least_micros_to_finish(plan), onward }
 }
 
-pub fn Ways.walk(self) -> Walk { Walk { route: @route, timing: @timing } }
+pub fn Ways.plan(self) -> Plan { Plan { route: @route, timing: @timing } }
 
 pub fn Ways.leads(self, from: Checkpoint, to: Checkpoint) -> Bool {
   claim result == is_way(@route.stretches, from, to)

@@ -2,31 +2,31 @@
 part proofs/upload_order, proofs/withdrawals
 
 import ./route { Checkpoint, max_checkpoints, start }
-import ./walk { Walk }
+import ./plan { Plan }
 import ./walker { Report, Sighting, Walker, Withdrawal }
 import ./ways { Ways, is_at_or_beyond, is_way, ways_join }
 
 // The walker has since been seen further along.
-spec fn is_settled(sighting: Sighting, walker: Walker, walk: Walk) -> Bool {
+spec fn is_settled(sighting: Sighting, walker: Walker, plan: Plan) -> Bool {
   any other in walker.sightings {
     other.at > sighting.at
-      and is_way(walk.route.stretches, sighting.checkpoint, other.checkpoint)
-      and not walker.is_too_soon(other, walk)
+      and is_way(plan.route.stretches, sighting.checkpoint, other.checkpoint)
+      and not walker.is_too_soon(other, plan)
   }
 }
 
-spec fn is_unsettled(sighting: Sighting, walker: Walker, walk: Walk) -> Bool {
-  walker.was_seen(sighting, walk) and not is_settled(sighting, walker, walk)
+spec fn is_unsettled(sighting: Sighting, walker: Walker, plan: Plan) -> Bool {
+  walker.was_seen(sighting, plan) and not is_settled(sighting, walker, plan)
 }
 
 // The walker isn't accounted for, and could reach the checkpoint. One who hasn't been seen at all
 // could be anywhere, since the start may have missed them.
-pub spec fn is_to_come(walker: Walker, walk: Walk, checkpoint: Checkpoint) -> Bool {
+pub spec fn is_to_come(walker: Walker, plan: Plan, checkpoint: Checkpoint) -> Bool {
   if not walker.has_started() { return walker.entry is not none and not walker.is_no_show }
-  if walker.has_finished(walk) or walker.has_withdrawn(walk) { return false }
+  if walker.has_finished(plan) or walker.has_withdrawn(plan) { return false }
   any sighting in walker.sightings {
-    is_unsettled(sighting, walker, walk)
-      and is_way(walk.route.stretches, sighting.checkpoint, checkpoint)
+    is_unsettled(sighting, walker, plan)
+      and is_way(plan.route.stretches, sighting.checkpoint, checkpoint)
   }
 }
 
@@ -35,7 +35,7 @@ pub spec fn is_to_come(walker: Walker, walk: Walk, checkpoint: Checkpoint) -> Bo
 // mistake, so both count.
 pub fn unsettled(walker: Walker, ways: Ways) -> List<Sighting> {
   claim every sighting: Sighting {
-    result.has(sighting) == is_unsettled(sighting, walker, ways.walk())
+    result.has(sighting) == is_unsettled(sighting, walker, ways.plan())
   }
 
   believed = walker.believed(ways)
@@ -47,7 +47,7 @@ pub fn unsettled(walker: Walker, ways: Ways) -> List<Sighting> {
 // Returns whether each checkpoint has to wait for this walker.
 pub fn awaited_at(walker: Walker, ways: Ways) -> [Bool; max_checkpoints] {
   claim every checkpoint: Checkpoint {
-    result[checkpoint] == is_to_come(walker, ways.walk(), checkpoint)
+    result[checkpoint] == is_to_come(walker, ways.plan(), checkpoint)
   }
 
   status = walker.status(ways)
@@ -64,25 +64,25 @@ pub fn awaited_at(walker: Walker, ways: Ways) -> [Bool; max_checkpoints] {
 
 // Once a walker is seen beyond everywhere that they were seen before, only the checkpoints ahead of
 // them wait for them, whichever scans they missed on the way.
-pub proof fn later_sighting_settles(walker: Walker, walk: Walk, last: Sighting, other: Checkpoint) {
-  require walker.was_seen(last, walk)
+pub proof fn later_sighting_settles(walker: Walker, plan: Plan, last: Sighting, other: Checkpoint) {
+  require walker.was_seen(last, plan)
   require every earlier in walker.sightings {
     earlier == last
-      or walker.is_too_soon(earlier, walk)
+      or walker.is_too_soon(earlier, plan)
       or (earlier.at < last.at
-        and is_way(walk.route.stretches, earlier.checkpoint, last.checkpoint))
+        and is_way(plan.route.stretches, earlier.checkpoint, last.checkpoint))
   }
 
-  claim if is_to_come(walker, walk, other) { is_way(walk.route.stretches, last.checkpoint, other) }
-  claim if other <= last.checkpoint { not is_to_come(walker, walk, other) }
+  claim if is_to_come(walker, plan, other) { is_way(plan.route.stretches, last.checkpoint, other) }
+  claim if other <= last.checkpoint { not is_to_come(walker, plan, other) }
 }
 
 // The harm to rule out: a checkpoint ahead of someone's latest sighting stops waiting for them,
 // though they've neither withdrawn nor been seen at the finish.
 pub proof fn nobody_is_left_behind(walker: Walker, ways: Ways, last: Sighting, ahead: Checkpoint) {
-  require walker.was_seen(last, ways.walk())
+  require walker.was_seen(last, ways.plan())
   require every other in walker.sightings {
-    other.at <= last.at or walker.is_too_soon(other, ways.walk())
+    other.at <= last.at or walker.is_too_soon(other, ways.plan())
   }
 
   require every withdrawal in walker.withdrawals { withdrawal.at < last.at }
@@ -94,7 +94,7 @@ pub proof fn nobody_is_left_behind(walker: Walker, ways: Ways, last: Sighting, a
 // The harm to rule out: the finish scans someone who is only setting out, and that gets them
 // counted as safe. By `order_is_ignored`, it doesn't matter which report came first.
 pub proof fn early_finish_hides_nobody(before: Walker, early: Sighting, ways: Ways, after: Walker) {
-  require before.is_too_soon(early, ways.walk())
+  require before.is_too_soon(early, ways.plan())
   require after == Walker { ..before, sightings: after.sightings }
     and after.sightings == before.sightings + [early]
   claim are_alike(before, after, ways)
@@ -109,14 +109,14 @@ pub proof fn stray_withdrawal_hides_nobody(
   ways: Ways,
   after: Walker,
 ) {
-  require is_unsettled(origin, before, ways.walk())
+  require is_unsettled(origin, before, ways.plan())
   require stray.checkpoint is some(there)
     and there != origin.checkpoint
     and not is_way(ways.route.stretches, origin.checkpoint, there)
   require after.sightings == before.sightings and after.withdrawals == before.withdrawals + [stray]
   claim after.status(ways) == before.status(ways)
   claim every checkpoint: Checkpoint {
-    is_to_come(after, ways.walk(), checkpoint) == is_to_come(before, ways.walk(), checkpoint)
+    is_to_come(after, ways.plan(), checkpoint) == is_to_come(before, ways.plan(), checkpoint)
   }
 }
 

@@ -1,12 +1,12 @@
-import ./samples { bridge, finish, hills, mill, ridge, seen, tarn, withdrew }
+import ./samples { bridge, finish, lakes, mill, ridge, seen, tarn, withdrew }
 
 fn waiting_for(walker: Walker) -> List<Checkpoint> {
-  ways = Ways(hills())
+  ways = Ways(lakes())
   ways.route.checkpoints().filter(checkpoint => awaited_at(walker, ways)[checkpoint])
 }
 
 fn missed(sightings: [(Checkpoint, Int)]) -> List<Checkpoint> {
-  missed_scans(seen(sightings), Ways(hills()))
+  missed_scans(seen(sightings), Ways(lakes()))
 }
 
 expect waiting_for(seen([])) == [start, mill, ridge, tarn, bridge, finish]

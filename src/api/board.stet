@@ -41,7 +41,7 @@ fn board(state: State, walk: Str, now: Moment) -> Board {
 
   picture = state.picture(walk, now)
   route = picture.ways.route
-  pace = Pace(picture.walk(), picture.walkers)
+  pace = Pace(picture.plan(), picture.walkers)
   ahead = outlook(picture, pace)
   stretches = List.filled_by(route.stretches.size, at => StretchView {
     from: route.names[route.stretches[at].from],

@@ -76,15 +76,15 @@ pub fn look_at(state: State, walk: Str, here: Checkpoint, now: Moment) -> Checkp
 
   picture = state.picture(walk, now)
   prove (picture.to_come[here] == 0)
-    == every walker in picture.walkers { not is_to_come(walker, picture.walk(), here) }
+    == every walker in picture.walkers { not is_to_come(walker, picture.plan(), here) }
   prove every walker: Walker {
-    is_to_come(walker.unnamed(), picture.walk(), here) == is_to_come(walker, picture.walk(), here)
+    is_to_come(walker.unnamed(), picture.plan(), here) == is_to_come(walker, picture.plan(), here)
   }
 
   // So the picture and the stored rows agree on what holds the checkpoint open.
   prove (picture.to_come[here] == 0) == state.awaits_nobody(walk, here)
   prove picture.is_held(here) == not state.awaits_no_scan(walk, here)
-  view(picture, outlook(picture, Pace(picture.walk(), picture.walkers)), here)
+  view(picture, outlook(picture, Pace(picture.plan(), picture.walkers)), here)
 }
 
 // A repeat is checked afresh, since an earlier "yes" may no longer be true.

@@ -1,7 +1,7 @@
 import ../overdue { alarm }
 import ../pace { Pace }
 import ../route { start }
-import ../samples { Spot, all_paths, minute, too_soon_until, walk_of }
+import ../samples { Spot, all_paths, minute, too_soon_until, plan_of }
 import ../state { state_of }
 import ../walker { tally }
 
@@ -22,21 +22,21 @@ test "on any route, a walker is only withdrawn by a call, or on a path from each
   pairs: List<(Spot, Spot)>,
   history: History,
 ) {
-  walk = walk_of(pairs)
-  var state = state_of(walk), sightings = List<(Int, Int)>()
+  plan = plan_of(pairs)
+  var state = state_of(plan), sightings = List<(Int, Int)>()
   for heard in history {
     match heard {
       :seen(spot, n) => {
-        _ = save_upload(edit state, "hills", spot, Upload { sightings: sighting_at(n) }, now)
+        _ = save_upload(edit state, "lakes", spot, Upload { sightings: sighting_at(n) }, now)
         sightings.push((spot, n))
       }
       :withdrew(spot, n) => {
-        _ = save_upload(edit state, "hills", spot, Upload { withdrawals: scan_at(n) }, now)
+        _ = save_upload(edit state, "lakes", spot, Upload { withdrawals: scan_at(n) }, now)
       }
       :called(n) => {
         _ = save(
           edit state,
-          "hills",
+          "lakes",
           7,
           :withdrew(Withdrawal { checkpoint: none, at: time_of(n) }),
           now,
@@ -47,27 +47,27 @@ test "on any route, a walker is only withdrawn by a call, or on a path from each
 
   if sightings.filter(((spot, _)) => spot == start).map(((_, n)) => n).min() is some(first) {
     sightings.retain(
-      ((spot, n)) => spot != 5 or time_of(n) >= time_of(first) + too_soon_until(walk)
+      ((spot, n)) => spot != 5 or time_of(n) >= time_of(first) + too_soon_until(plan)
     )
   }
 
   latest = sightings.filter(((_, n)) => sightings.all(other => other.1 <= n))
   unsettled = sightings.filter(((spot, n)) => not sightings.any(other => {
-    other.1 > n and other.0 != spot and all_paths(walk.route, spot, other.0) != []
+    other.1 > n and other.0 != spot and all_paths(plan.route, spot, other.0) != []
   }))
 
   has_finished = latest != [] and latest.all(((spot, _)) => spot == 5)
   has_withdrawn = history.any(heard => match heard {
     :seen(_, _) => false
     :withdrew(spot, n) => latest.all(last => last.1 <= n)
-      and unsettled.all(origin => all_paths(walk.route, origin.0, spot) != [])
+      and unsettled.all(origin => all_paths(plan.route, origin.0, spot) != [])
     :called(n) => latest.all(last => last.1 <= n)
   })
 
   is_out = not has_finished and not has_withdrawn
-  state.close("hills", start, now)
-  picture = state.picture("hills", now)
-  expect (alarm(picture.walkers[0], picture, Pace(walk, picture.walkers)) is not none) == is_out
+  state.close("lakes", start, now)
+  picture = state.picture("lakes", now)
+  expect (alarm(picture.walkers[0], picture, Pace(plan, picture.walkers)) is not none) == is_out
   expect picture.standing(5) == if is_out { :open } else { :may_close }
 
   counts = tally(picture.walkers, picture.ways)

@@ -192,14 +192,14 @@ fn overdue_list(state: State, walk: Str, now: Moment) -> OverdueList {
   claim fails == (state.walks.row(walk) is none)
   claim if succeeds {
     state.picture(walk, now) returns picture
-      and result.has_just_the_overdue(state, walk, picture, Pace(picture.walk(), picture.walkers))
+      and result.has_just_the_overdue(state, walk, picture, Pace(picture.plan(), picture.walkers))
   }
 
   claim if succeeds {
     state.picture(walk, now) returns picture
       and are_for(
         result.overdue,
-        alarms(picture, Pace(picture.walk(), picture.walkers)),
+        alarms(picture, Pace(picture.plan(), picture.walkers)),
         state,
         walk,
         picture,
@@ -207,7 +207,7 @@ fn overdue_list(state: State, walk: Str, now: Moment) -> OverdueList {
   }
 
   picture = state.picture(walk, now)
-  pace = Pace(picture.walk(), picture.walkers)
+  pace = Pace(picture.plan(), picture.walkers)
   found = alarms(picture, pace)
   var overdue = overdue_views(state, walk, found, picture, pace)
   add_names(edit overdue, state, walk)
@@ -252,7 +252,7 @@ pub fn nearby_list(
   claim if succeeds {
     state.picture(walk, now) returns picture
       and result.is_drawn_from(
-        alarms(picture, Pace(picture.walk(), picture.walkers)),
+        alarms(picture, Pace(picture.plan(), picture.walkers)),
         here,
         state,
         walk,
@@ -261,7 +261,7 @@ pub fn nearby_list(
   }
 
   picture = state.picture(walk, now)
-  pace = Pace(picture.walk(), picture.walkers)
+  pace = Pace(picture.plan(), picture.walkers)
   near = alarms(picture, pace).filter(((_, raised)) => raised.is_near[here])
   var overdue = overdue_views(state, walk, near.first_items(max_nearby), picture, pace)
   if access.sees_names(role) { add_names(edit overdue, state, walk) }
@@ -342,7 +342,7 @@ fn walker_view(state: State, walk: Str, badge: Badge, now: Moment) -> WalkerView
     state.walkers.row((walk, badge)) is some(walker)
       and state.picture(walk, now) returns picture
       and result.overdue_after
-        == overdue_after(walker, picture, Pace(picture.walk(), picture.walkers))
+        == overdue_after(walker, picture, Pace(picture.plan(), picture.walkers))
   }
 
   walker = error.found(state.walkers.get((walk, badge)))
@@ -360,7 +360,7 @@ fn walker_view(state: State, walk: Str, badge: Badge, now: Moment) -> WalkerView
     missed_scans: missed_scans(walker, picture.ways).map(missed => Text(route.names[missed])),
   }
 
-  pace = Pace(picture.walk(), picture.walkers)
+  pace = Pace(picture.plan(), picture.walkers)
   view.overdue_after = overdue_after(walker, picture, pace)
   ahead = forecast(walker, picture, pace) else return view
   view.possible_stretches = ahead.stretches.map(at => stretch_ends(at, route))

@@ -1,8 +1,8 @@
 import ../samples {
-  Length, Spot, all_paths, every_loop, measured_walk, minute, too_soon_until, walk_of,
+  Length, Spot, all_paths, every_loop, measured_plan, minute, too_soon_until, plan_of,
 }
 import ../state { coordinator_role, marshal_role, state_of }
-import ../walk { MinutesPerKm, Walk }
+import ../plan as plan { MinutesPerKm, Plan }
 import ../walker { Entry, Withdrawal }
 import ./checkpoints { look_at }
 import ./reports { save }
@@ -15,9 +15,9 @@ data Heard { badge: Few, spot: Spot, half_hours: Few, is_withdrawal: Bool }
 const now = minute(90)
 
 fn state_after(pairs: [(Spot, Spot)], history: [Heard]) -> State {
-  var state = state_of(walk_of(pairs))
+  var state = state_of(plan_of(pairs))
   for heard in history {
-    key = ("hills", heard.badge + 1)
+    key = ("lakes", heard.badge + 1)
     at = minute(30 * heard.half_hours)
     var walker = state.walkers.get(key)
       else Walker { entry: Entry { name: "Walker {key.1}", phone: "555 010{key.1}" } }
@@ -39,11 +39,11 @@ test "on any route, a checkpoint's list is the part of the walk's that's near it
   pairs: List<(Spot, Spot)>,
   history: List<Heard>,
 ) {
-  (state, route) = (state_after(pairs, history), walk_of(pairs).route)
-  everyone = overdue_list(state, "hills", now).overdue
+  (state, route) = (state_after(pairs, history), plan_of(pairs).route)
+  everyone = overdue_list(state, "lakes", now).overdue
   expect everyone.map(listed => (listed.overdue_since, listed.badge)).is_sorted()
   expect everyone.all(listed => listed.name == "Walker {listed.badge}")
-  expect nearby_list(state, "hills", route.finish(), marshal_role, now).total == everyone.size
+  expect nearby_list(state, "lakes", route.finish(), marshal_role, now).total == everyone.size
 
   for here in route.checkpoints() {
     near = everyone.filter(listed => {
@@ -63,7 +63,7 @@ test "on any route, a checkpoint's list is the part of the walk's that's near it
 
     unnamed = near.map(listed => OverdueWalker { ..listed, name: none, phone: none })
     for (role, overdue) in [(coordinator_role, near), (marshal_role, unnamed)] {
-      expect nearby_list(state, "hills", here, role, now)
+      expect nearby_list(state, "lakes", here, role, now)
         == NearbyList { overdue, total: near.size }
     }
   }
@@ -78,7 +78,7 @@ test "of two branches that saw a walker at once, the one that's listed first saw
   history = spots.map(spot => Heard { badge: 0, spot, half_hours: 0, is_withdrawal: false })
   state = state_after([(2, 3)], history)
   totals =
-    [0, 1, 2, 3, 4, 5].map(here => nearby_list(state, "hills", here, marshal_role, now).total)
+    [0, 1, 2, 3, 4, 5].map(here => nearby_list(state, "lakes", here, marshal_role, now).total)
   expect totals == [0, 1, 0, 1, 0, 1]
 }
 
@@ -93,15 +93,15 @@ fn Timed.is_too_soon(self, history: [Timed]) -> Bool {
   @is_seen_at(5) and starts.map(other => other.thirds).min() is some(first) and @thirds < first + 3
 }
 
-fn state_with(walk: Walk, history: [Timed], third: Duration) -> State {
-  var state = state_of(walk)
-  loops = every_loop(walk)
-  state.loops.insert("hills", loops)
+fn state_with(plan: Plan, history: [Timed], third: Duration) -> State {
+  var state = state_of(plan)
+  loops = every_loop(plan)
+  state.loops.insert("lakes", loops)
   for timed in history {
     (checkpoint, at) = (timed.spot, minute(0) + third * timed.thirds)
     _ = save(
       edit state,
-      "hills",
+      "lakes",
       timed.badge + 1,
       if timed.is_withdrawal {
         :withdrew(Withdrawal { checkpoint, at })
@@ -133,23 +133,23 @@ test "on any route, a finish that's too soon is listed and changes nothing else,
     Timed { ..ends[i], badge: 0, spot: if i == 0 { 0 } else { 5 }, is_withdrawal: false }
   })
 
-  var walk = measured_walk(pairs, lengths)
-  walk.timing.minutes_per_km = minutes_per_km
-  third = too_soon_until(walk) / 3
+  var plan = measured_plan(pairs, lengths)
+  plan.timing.minutes_per_km = minutes_per_km
+  third = too_soon_until(plan) / 3
   believed = history.filter(timed => not timed.is_too_soon(history))
-  (state, plain) = (state_with(walk, history, third), state_with(walk, believed, third))
+  (state, plain) = (state_with(plan, history, third), state_with(plan, believed, third))
   later = minute(0) + third * Int(thirds_gone)
 
-  for here in walk.route.checkpoints() {
-    expect look_at(state, "hills", here, later) == look_at(plain, "hills", here, later)
-    expect without_sightings(nearby_list(state, "hills", here, marshal_role, later))
-      == without_sightings(nearby_list(plain, "hills", here, marshal_role, later))
+  for here in plan.route.checkpoints() {
+    expect look_at(state, "lakes", here, later) == look_at(plain, "lakes", here, later)
+    expect without_sightings(nearby_list(state, "lakes", here, marshal_role, later))
+      == without_sightings(nearby_list(plain, "lakes", here, marshal_role, later))
   }
 
   for badge in Set.of(history.map(timed => timed.badge)) {
-    view = walker_view(state, "hills", badge + 1, later)
+    view = walker_view(state, "lakes", badge + 1, later)
     expect view
-      == WalkerView { ..walker_view(plain, "hills", badge + 1, later), sightings: view.sightings }
+      == WalkerView { ..walker_view(plain, "lakes", badge + 1, later), sightings: view.sightings }
 
     scans = history.filter(timed => timed.badge == badge and not timed.is_withdrawal)
     expect view.sightings.size == Set.of(scans.map(scan => (scan.spot, scan.thirds))).size

@@ -6,25 +6,25 @@ import server/verbs { Verbs }
 import ../access { Coordinator }
 import ../route { Name, NamedStretch, Route }
 import ../state { database }
-import ../walk { Timing, Walk }
+import ../plan { Plan, Timing }
 
 pub fn add_routes(edit router: http.Router<Text>) { router.write("POST /walks", create) }
 
-data Plan is Json {
+data NewWalk is Json {
   name: Name,
   checkpoints: List<Name>,
   stretches: List<NamedStretch>,
   timing: Timing = Timing {},
 }
 
-fn create(coordinator: Coordinator, request: Request, plan: Plan) -> Response {
-  route = Route(plan.checkpoints, plan.stretches) catch problem {
+fn create(coordinator: Coordinator, request: Request, new: NewWalk) -> Response {
+  route = Route(new.checkpoints, new.stretches) catch problem {
     fail error.bad_request("{problem.reason}", code: "{problem}")
   }
 
   database.write(request, coordinator, (state, _) => {
-    if state.walks.has(plan.name) { fail error.conflict("a walk has that name", code: "taken") }
-    state.walks.insert(plan.name, Walk { route, timing: plan.timing })
-    Created(plan).respond()
+    if state.walks.has(new.name) { fail error.conflict("a walk has that name", code: "taken") }
+    state.walks.insert(new.name, Plan { route, timing: new.timing })
+    Created(new).respond()
   })
 }

@@ -13,31 +13,31 @@ pub spec fn State.is_renaming_of(self, other: State) -> Bool {
   }
 }
 
-pub proof fn renaming_keeps_keys(a: State, b: State, name: Str) {
+pub proof fn renaming_keeps_keys(a: State, b: State, walk: Str) {
   require a.is_renaming_of(b)
-  claim a.walkers.keys_in(:under(name)) == b.walkers.keys_in(:under(name))
+  claim a.walkers.keys_in(:under(walk)) == b.walkers.keys_in(:under(walk))
 
   same_members_sorted(
-    a.walkers.keys_in(:under(name)),
-    b.walkers.keys_in(:under(name)),
+    a.walkers.keys_in(:under(walk)),
+    b.walkers.keys_in(:under(walk)),
     (x, y) => x < y,
   )
 }
 
-proof fn renaming_keeps_walkers(a: State, b: State, name: Str) {
+proof fn renaming_keeps_walkers(a: State, b: State, walk: Str) {
   require a.is_renaming_of(b)
-  claim if a.walkers_in(name) returns x {
-    if b.walkers_in(name) returns y { x == y }
+  claim if a.walkers_in(walk) returns x {
+    if b.walkers_in(walk) returns y { x == y }
   }
 
-  renaming_keeps_keys(a, b, name)
+  renaming_keeps_keys(a, b, walk)
 }
 
-pub proof fn renaming_keeps_picture(a: State, b: State, name: Str, now: Moment) {
+pub proof fn renaming_keeps_picture(a: State, b: State, walk: Str, now: Moment) {
   require a.is_renaming_of(b)
-  claim if a.picture(name, now) returns x {
-    if b.picture(name, now) returns y { identical(x, y) }
+  claim if a.picture(walk, now) returns x {
+    if b.picture(walk, now) returns y { identical(x, y) }
   }
 
-  renaming_keeps_walkers(a, b, name)
+  renaming_keeps_walkers(a, b, walk)
 }

@@ -76,14 +76,14 @@ proof fn only_switches_matter(a: Walker, b: Walker, ways: Ways) {
   claim chosen_loop(a, ways) == chosen_loop(b, ways)
 
   prove every each: Sighting {
-    a.is_too_soon(each, ways.walk()) == b.is_too_soon(each, ways.walk())
+    a.is_too_soon(each, ways.plan()) == b.is_too_soon(each, ways.plan())
   }
 
   prove every at: Moment {
-    has_switch_at(a, ways.walk(), at) == has_switch_at(b, ways.walk(), at)
+    has_switch_at(a, ways.plan(), at) == has_switch_at(b, ways.plan(), at)
   }
 
   prove every at: Moment, id: LoopId {
-    agrees_at(a, ways.walk(), at, id) == agrees_at(b, ways.walk(), at, id)
+    agrees_at(a, ways.plan(), at, id) == agrees_at(b, ways.plan(), at, id)
   }
 }

@@ -38,7 +38,7 @@ spec fn are_alike(a: Walker, b: Walker, ways: Ways) -> Bool {
   a.status(ways) == b.status(ways)
     and a.last_sighting(ways) == b.last_sighting(ways)
     and every checkpoint: Checkpoint {
-      is_to_come(a, ways.walk(), checkpoint) == is_to_come(b, ways.walk(), checkpoint)
+      is_to_come(a, ways.plan(), checkpoint) == is_to_come(b, ways.plan(), checkpoint)
     }
 }
 
@@ -49,6 +49,6 @@ proof fn only_members_matter(a: Walker, b: Walker, ways: Ways) {
   claim are_alike(a, b, ways)
 
   prove every sighting: Sighting {
-    is_unsettled(sighting, a, ways.walk()) == is_unsettled(sighting, b, ways.walk())
+    is_unsettled(sighting, a, ways.plan()) == is_unsettled(sighting, b, ways.plan())
   }
 }

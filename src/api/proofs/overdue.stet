@@ -62,7 +62,7 @@ pub proof fn offline_is_flagged(
       and state.walkers.row((walk, listed.badge)) is some(walker)
       and checkpoint < picture.ways.route.names.size {
     prove picture.offline.has(checkpoint) == state.is_offline(walk, checkpoint, now)
-    prove alarm(walker, picture, Pace(picture.walk(), picture.walkers)) is some(raised)
+    prove alarm(walker, picture, Pace(picture.plan(), picture.walkers)) is some(raised)
       and listed.shows(raised, picture.ways.route)
       and if raised.offline.has(checkpoint) {
         listed.offline_checkpoints.has(picture.ways.route.names[checkpoint])

@@ -10,4 +10,5 @@ pub data Timing {
   offline_minutes: Minutes = 10,      // How long a phone may be silent.
 }
 
-pub data Walk { route: Route, timing: Timing }
+// A walk is known by its name, which the code calls `walk`. This is what's stored under that name.
+pub data Plan { route: Route, timing: Timing }
