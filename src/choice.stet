@@ -6,7 +6,7 @@ import ./loops { Loop, LoopId, Loops }
 import ./route { Checkpoint }
 import ./plan { Plan }
 import ./walker { Report, Sighting, Walker }
-import ./ways { Ways }
+import ./course { Course }
 
 // `loop` is none once the sighting has carried two different loops, since those tie and disagree.
 pub data Switch { sighting: Sighting, loop: LoopId? }
@@ -73,8 +73,8 @@ spec fn agrees_at(walker: Walker, plan: Plan, at: Moment, id: LoopId) -> Bool {
 }
 
 // A finish that's too soon has no say in arrivals or alarms, so its switch doesn't count.
-pub fn chosen_loop(walker: Walker, ways: Ways) -> LoopId? {
-  spec plan = ways.plan()
+pub fn chosen_loop(walker: Walker, course: Course) -> LoopId? {
+  spec plan = course.plan
   claim if any at: Moment { has_switch_at(walker, plan, at) } {
     any at: Moment {
       has_switch_at(walker, plan, at)
@@ -88,11 +88,11 @@ pub fn chosen_loop(walker: Walker, ways: Ways) -> LoopId? {
   LoopHistory { registered, switches, call } = walker.loop_history
   set_out = walker.set_out()
   prove every each: Sighting {
-    each.is_believed(set_out, ways) == not walker.is_too_soon(each, plan)
+    each.is_believed(set_out, course) == not walker.is_too_soon(each, plan)
   }
 
   var made = switches.filter_map(each => {
-    if each.sighting.is_believed(set_out, ways) { (each.sighting.at, each.loop) } else { none }
+    if each.sighting.is_believed(set_out, course) { (each.sighting.at, each.loop) } else { none }
   })
 
   if call is some(called) { made.push((called.at, called.loop)) }
@@ -108,18 +108,18 @@ pub fn chosen_loop(walker: Walker, ways: Ways) -> LoopId? {
 }
 
 // Returns the walker's choice, unless their last sighting is off it.
-pub fn followed_loop(walker: Walker, known: Loops, ways: Ways) -> read Loop? {
-  claim match chosen_loop(walker, ways) {
+pub fn followed_loop(walker: Walker, known: Loops, course: Course) -> read Loop? {
+  claim match chosen_loop(walker, course) {
     some(id)
       if known.listed.get(id) is some(way)
         and (walker.sightings == []
-          or walker.last_sighting(ways) is some(last) and way.checkpoints.has(last.checkpoint)) =>
+          or walker.last_sighting(course) is some(last) and way.checkpoints.has(last.checkpoint)) =>
             result == way
     else => result is none
   }
 
-  chosen = known.listed[try chosen_loop(walker, ways)]
-  if walker.last_sighting(ways) is some(last) and not chosen.checkpoints.has(last.checkpoint) {
+  chosen = known.listed[try chosen_loop(walker, course)]
+  if walker.last_sighting(course) is some(last) and not chosen.checkpoints.has(last.checkpoint) {
     return none
   }
 

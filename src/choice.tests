@@ -1,4 +1,4 @@
-import ./samples { lakes, minute }
+import ./samples { lake_course, minute }
 import ./walker { Walker }
 
 // There are few of each, so ties and repeats are common.
@@ -40,6 +40,6 @@ test "a walker's choice agrees with a plain list of every switch" (
       else => none
     }
 
-    expect chosen_loop(walker, Ways(lakes())) == expected.map(id => LoopId(id))
+    expect chosen_loop(walker, lake_course) == expected.map(id => LoopId(id))
   }
 }

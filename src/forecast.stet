@@ -46,9 +46,12 @@ fn likely_among(legs: [Leg], picture: Picture) -> Size? {
 // Returns none unless the walker is still out, and follows a loop. It's the same as their
 // forecast's `likely`, for less work.
 pub fn likely_stretch(walker: Walker, picture: Picture, pace: Pace) -> Size? {
-  followed = try followed_loop(walker, picture.loops, picture.ways)
-  last = try walker.walking_from(picture.ways)
-  likely_among(legs_after(last, followed, pace.plan.route, pace.times_for(walker)), picture)
+  followed = try followed_loop(walker, picture.loops, picture.course)
+  last = try walker.walking_from(picture.course)
+  likely_among(
+    legs_after(last, followed, picture.route(), pace.times_for(walker, picture.course)),
+    picture,
+  )
 }
 
 // `stretches` has the positions of those that the walker may be on, whatever loop they chose.
@@ -57,11 +60,11 @@ pub data Forecast { last: Sighting, stretches: List<Size>, arrivals: Arrivals, l
 
 // Returns none unless the walker is still out.
 pub fn forecast(walker: Walker, picture: Picture, pace: Pace) -> Forecast? {
-  claim (result is not none) == (walker.status(picture.ways) is :out)
+  claim (result is not none) == (walker.status(picture.course) is :out)
 
-  route = pace.plan.route
-  last = try walker.walking_from(picture.ways)
-  times = pace.times_for(walker)
+  route = picture.route()
+  last = try walker.walking_from(picture.course)
+  times = pace.times_for(walker, picture.course)
 
   // Stretches are in the order of their starts, so the ways in come before the ways on.
   var arrivals: Arrivals = [none; max_checkpoints]
@@ -78,7 +81,7 @@ pub fn forecast(walker: Walker, picture: Picture, pace: Pace) -> Forecast? {
 
   // A scan can be missed or late, so they may be past a checkpoint once three quarters of the time
   // to it has gone. A sighting that conflicts with their last puts them anywhere beyond it.
-  origins = unsettled(walker, picture.ways).map(sighting => sighting.checkpoint)
+  origins = unsettled(walker, picture.course).map(sighting => sighting.checkpoint)
   conflicting = Set.of(origins).filter(checkpoint => checkpoint != last.checkpoint)
   var stretches = List<Size>()
   for at, stretch in route.stretches {
@@ -88,13 +91,13 @@ pub fn forecast(walker: Walker, picture: Picture, pace: Pace) -> Forecast? {
     if stretch.from == last.checkpoint
         or could_be_past
         or conflicting.any(
-          origin => origin == stretch.from or picture.ways.leads(origin, stretch.from)
+          origin => origin == stretch.from or picture.course.leads(origin, stretch.from)
         ) {
       stretches.push(at)
     }
   }
 
-  followed = followed_loop(walker, picture.loops, picture.ways)
+  followed = followed_loop(walker, picture.loops, picture.course)
     else return Forecast { last, stretches, arrivals, likely: none }
 
   legs = legs_after(last, followed, route, times)
@@ -115,11 +118,11 @@ pub data Headcount { at_least: Int = 0, at_most: Int = 0, likely: Int = 0 }
 pub data Outlook { headcounts: List<Headcount>, unplaced: Int, arrivals: Arrivals }
 
 pub fn outlook(picture: Picture, pace: Pace) -> Outlook {
-  claim result.headcounts.size == pace.usual.size
+  claim result.headcounts.size == picture.route().stretches.size
   claim result.headcounts.sum(count => count.likely) + result.unplaced
-    == picture.walkers.count(walker => walker.status(picture.ways) is :out)
+    == picture.walkers.count(walker => walker.status(picture.course) is :out)
 
-  var headcounts = List.filled(pace.usual.size, Headcount {}), unplaced = 0
+  var headcounts = List.filled(picture.route().stretches.size, Headcount {}), unplaced = 0
   var arrivals: Arrivals = [none; max_checkpoints]
   for walker in picture.walkers {
     one = forecast(walker, picture, pace) else continue

@@ -5,11 +5,11 @@ import ./samples {
 
 fn forecast_at(now: Int, walker: Walker) -> Forecast? {
   picture = picture_at(now, [walker])
-  forecast(walker, picture, Pace(picture.plan(), []))
+  forecast(walker, picture, Pace(picture.course, []))
 }
 
 fn possible(now: Int, walker: Walker) -> List<(Int, Int)> {
-  stretches = picture_at(now, []).ways.route.stretches
+  stretches = picture_at(now, []).route().stretches
   found = forecast_at(now, walker) else return []
   found.stretches.map(at => (Int(stretches[at].from), Int(stretches[at].to)))
 }
@@ -42,7 +42,7 @@ test "beyond a fork, an arrival runs from the short loop's time to the long loop
 
 test "a walker at a fork is only a maybe on each branch" {
   picture = picture_at(35, [seen([(start, 30)]), seen([(start, 0), (mill, 30)]), seen([])])
-  all = outlook(picture, Pace(picture.plan(), picture.walkers))
+  all = outlook(picture, picture.pace())
   expect all.headcounts.map(count => count.at_least) == [1, 0, 0, 0, 0, 0]
   expect all.headcounts.map(count => count.at_most) == [1, 1, 1, 0, 0, 0]
   expect all.arrivals[ridge] == between(90, 120)
@@ -52,5 +52,5 @@ test "with every checkpoint offline, a walker moves along their loop as each tim
   (now, from) =
     each((30, start), (31, mill), (90, mill), (91, ridge), (151, bridge), (9999, bridge))
   likely = forecast_at(now, registered_for(long, seen([(start, 0)])))?.likely
-  expect likely.map(at => picture_at(now, []).ways.route.stretches[at].from) == from
+  expect likely.map(at => picture_at(now, []).route().stretches[at].from) == from
 }

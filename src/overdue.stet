@@ -1,6 +1,7 @@
 // Who is overdue.
 import ./choice { followed_loop }
-import ./pace { Pace, planned_time }
+import ./course { Course }
+import ./pace { Pace }
 import ./picture { Picture }
 import ./route { Checkpoint, max_checkpoints }
 import ./plan { Plan }
@@ -20,63 +21,72 @@ pub spec fn is_surely_late(last: Sighting, plan: Plan, now: Moment) -> Bool {
 
 // Returns the checkpoint that comes after this sighting on the walker's loop, if they follow one.
 fn heading(walker: Walker, last: Sighting, picture: Picture) -> Checkpoint? {
-  claim match followed_loop(walker, picture.loops, picture.ways) {
+  claim match followed_loop(walker, picture.loops, picture.course) {
     some(followed) => result == followed.next_after(last.checkpoint)
     none => result is none
   }
 
-  (try followed_loop(walker, picture.loops, picture.ways)).next_after(last.checkpoint)
+  (try followed_loop(walker, picture.loops, picture.course)).next_after(last.checkpoint)
 }
 
 // Returns how long a walker may go unseen after this sighting, on their way to `next`. If that's
 // none they may take any way on, so they get the time for the slowest.
-fn allowance(walker: Walker, last: Sighting, next: Checkpoint?, pace: Pace) -> Duration {
-  claim result >= 1m * pace.plan.timing.grace_minutes
+fn allowance(
+  walker: Walker,
+  last: Sighting,
+  next: Checkpoint?,
+  course: Course,
+  pace: Pace,
+) -> Duration {
+  claim result >= 1m * course.plan.timing.grace_minutes
   claim every now: Moment {
-    if is_surely_late(last, pace.plan, now) { now - last.at > result }
+    if is_surely_late(last, course.plan, now) { now - last.at > result }
   }
 
   // It's one and a half times the longest that they're expected to take, and the grace period.
-  spec expected = pace.times_for(walker)
-  spec grace = 1m * pace.plan.timing.grace_minutes
-  claim every at, stretch in pace.plan.route.stretches {
+  spec expected = pace.times_for(walker, course)
+  spec grace = 1m * course.plan.timing.grace_minutes
+  claim every at, stretch in course.plan.route.stretches {
     if stretch.from == last.checkpoint and (next is none or next == stretch.to) {
       result >= expected[at] * 3 / 2 + grace
     }
   }
 
-  claim result == grace or any at, stretch in pace.plan.route.stretches {
+  claim result == grace or any at, stretch in course.plan.route.stretches {
     stretch.from == last.checkpoint
       and (next is none or next == stretch.to)
       and result == expected[at] * 3 / 2 + grace
   }
 
-  times = pace.times_for(walker)
+  times = pace.times_for(walker, course)
   var slowest = 0s
-  for at, stretch in pace.plan.route.stretches {
+  for at, stretch in course.plan.route.stretches {
     if stretch.from == last.checkpoint and stretch.to == (next else stretch.to) {
       slowest = max(slowest, times[at])
     }
   }
 
-  slowest * 3 / 2 + 1m * pace.plan.timing.grace_minutes
+  slowest * 3 / 2 + 1m * course.plan.timing.grace_minutes
 }
 
 // Returns the last moment at which a walker isn't overdue, or none unless they're still out.
 pub fn overdue_after(walker: Walker, picture: Picture, pace: Pace) -> Moment? {
-  claim (result is not none) == (walker.status(picture.ways) is :out)
+  claim (result is not none) == (walker.status(picture.course) is :out)
   claim if result is some(deadline) {
-    walker.last_sighting(picture.ways) is some(last)
-      and deadline == last.at + allowance(walker, last, heading(walker, last, picture), pace)
+    walker.last_sighting(picture.course) is some(last)
+      and deadline
+        == last.at + allowance(walker, last, heading(walker, last, picture), picture.course, pace)
   }
 
   // The harm to rule out: a loop gives someone longer than they'd have with none.
-  claim if result is some(deadline) and walker.last_sighting(picture.ways) is some(last) {
-    if allowance(walker, last, none, pace) returns longest { deadline <= last.at + longest }
+  claim if result is some(deadline) and walker.last_sighting(picture.course) is some(last) {
+    if allowance(walker, last, none, picture.course, pace) returns longest {
+      deadline <= last.at + longest
+    }
   }
 
-  last = try walker.walking_from(picture.ways)
-  last.at + allowance(walker, last, heading(walker, last, picture), pace)
+  last = try walker.walking_from(picture.course)
+  last.at + allowance(walker, last, heading(walker, last, picture), picture.course, pace)
 }
 
 // A walker is near the checkpoints that they could still reach, and the one where they were last
@@ -91,19 +101,17 @@ pub data Alarm {
 // Returns none unless the walker is overdue. An offline checkpoint never holds back an alarm, since
 // a walker can be in trouble just as well while a phone has no signal.
 pub fn alarm(walker: Walker, picture: Picture, pace: Pace) -> Alarm? {
-  claim if pace.plan.route == picture.ways.route {
-    match overdue_after(walker, picture, pace) {
-      some(deadline) if picture.now > deadline => result?.since == deadline
-      else => result is none
-    }
+  claim match overdue_after(walker, picture, pace) {
+    some(deadline) if picture.now > deadline => result?.since == deadline
+    else => result is none
   }
 
-  claim if walker.walking_from(picture.ways) is some(last) {
-    if is_surely_late(last, pace.plan, picture.now) { result is not none }
+  claim if walker.walking_from(picture.course) is some(last) {
+    if is_surely_late(last, picture.course.plan, picture.now) { result is not none }
   }
 
   claim if result is some(raised) {
-    walker.status(picture.ways) is :out and raised.last == walker.last_sighting(picture.ways)
+    walker.status(picture.course) is :out and raised.last == walker.last_sighting(picture.course)
   }
 
   claim if result is some(raised) {
@@ -111,22 +119,23 @@ pub fn alarm(walker: Walker, picture: Picture, pace: Pace) -> Alarm? {
       raised.offline.has(checkpoint)
         == (picture.offline.has(checkpoint)
           and (checkpoint == raised.last.checkpoint
-            or is_to_come(walker, picture.plan(), checkpoint)))
+            or is_to_come(walker, picture.course.plan, checkpoint)))
     }
   }
 
   claim if result is some(raised) {
     every checkpoint: Checkpoint {
       raised.is_near[checkpoint]
-        == (checkpoint == raised.last.checkpoint or is_to_come(walker, picture.plan(), checkpoint))
+        == (checkpoint == raised.last.checkpoint
+          or is_to_come(walker, picture.course.plan, checkpoint))
     }
   }
 
-  last = try walker.walking_from(picture.ways)
-  allowed = allowance(walker, last, heading(walker, last, picture), pace)
+  last = try walker.walking_from(picture.course)
+  allowed = allowance(walker, last, heading(walker, last, picture), picture.course, pace)
   if picture.now - last.at <= allowed { return none }
 
-  var is_near = awaited_at(walker, picture.ways)
+  var is_near = awaited_at(walker, picture.course)
   is_near[last.checkpoint] = true
   offline = picture.offline.filter(checkpoint => is_near[checkpoint])
   Alarm { last, since: last.at + allowed, is_near, offline }

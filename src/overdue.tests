@@ -1,12 +1,12 @@
 import ./phone { Phone }
 import ./route { start }
 import ./samples {
-  bridge, finish, lakes, long, mill, minute, picture_at, registered_for, ridge, seen, short, tarn,
-  withdrew,
+  bridge, finish, lake_course, lakes, long, mill, minute, picture_at, registered_for, ridge, seen,
+  short, tarn, withdrew,
 }
 
 fn is_overdue(now: Int, walker: Walker, others: [Walker] = []) -> Bool {
-  alarm(walker, picture_at(now, [walker]), Pace(lakes(), others)) is not none
+  alarm(walker, picture_at(now, [walker]), Pace(lake_course, others)) is not none
 }
 
 // Returns whether this is the last minute at which the walker isn't overdue.
@@ -67,5 +67,5 @@ test "the checkpoints that are flagged are those offline at their last sighting 
 
   picture = Picture(lakes(), [walker], phones, [finish], [], minute(200))
   expect picture.offline == [mill, ridge, tarn, finish]
-  expect alarm(walker, picture, Pace(lakes(), []))?.offline == [ridge, tarn, finish]
+  expect alarm(walker, picture, Pace(lake_course, []))?.offline == [ridge, tarn, finish]
 }

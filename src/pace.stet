@@ -1,8 +1,8 @@
 // How long each stretch takes: as planned, for the walkers in general, and for one of them.
 import ./route { Route, Stretch }
-import ./plan { Plan, Timing }
+import ./plan { Plan, planned_time }
 import ./walker { Walker }
-import ./ways { Ways }
+import ./course { Course }
 
 // A stretch's usual time isn't taken from fewer walkers than this.
 const min_crossings = 3
@@ -10,12 +10,6 @@ const min_crossings = 3
 // Each walker is credited with this much walking at the usual pace, so that a queue on one short
 // stretch doesn't set their pace for a long one.
 const starting_credit = 15m
-
-pub fn planned_time(stretch: Stretch, timing: Timing) -> Duration {
-  claim result.micros() == stretch.meters * timing.minutes_per_km * 60_000
-
-  60ms * (stretch.meters * timing.minutes_per_km)
-}
 
 // No time is believed or predicted outside these, so a wrong clock can't put off an alarm for long.
 fn shortest(planned: Duration) -> Duration { planned / 4 }
@@ -69,18 +63,19 @@ spec fn was_at_both_ends(walker: Walker, stretch: Stretch) -> Bool {
 data Crossing { stretch: Size, time: Duration }
 
 // Returns the stretches on which a walker was seen at one end and then at the other.
-fn crossings(walker: Walker, ways: Ways, believable: [Believable]) -> List<Crossing> {
+fn crossings(walker: Walker, course: Course, believable: [Believable]) -> List<Crossing> {
   claim every crossing in result {
-    ways.route.stretches.get(crossing.stretch) is some(stretch)
+    course.plan.route.stretches.get(crossing.stretch) is some(stretch)
       and was_at_both_ends(walker, stretch)
   }
 
-  trail = walker.trail(ways)
+  trail = walker.trail(course)
   var found = List<Crossing>()
   for i in 1..trail.size {
     (from, to) = (trail[i - 1], trail[i])
-    stretch = ways.route.find_stretch(from.checkpoint, to.checkpoint) else continue
-    (time, planned) = (to.at - from.at, planned_time(ways.route.stretches[stretch], ways.timing))
+    stretch = course.plan.route.find_stretch(from.checkpoint, to.checkpoint) else continue
+    (time, planned) =
+      (to.at - from.at, planned_time(course.plan.route.stretches[stretch], course.plan.timing))
     if believable[stretch].has(time) {
       found.push(Crossing { stretch, time: min(time, longest(planned)) })
     }
@@ -112,28 +107,21 @@ fn usual_time(times: [Duration], still_on_it: Int, planned: Duration) -> Duratio
   if still_on_it > times.size { max(median, planned) } else { median }
 }
 
-// `usual` and `believable` have an item for each of the route's stretches.
-pub type Pace {
-  pub readonly plan: Plan,
-  pub readonly usual: List<Duration>,
-  believable: List<Believable>,
-  ways: Ways,
-}
-  claim @usual.size == @plan.route.stretches.size
+// What the walkers have shown of one course. Each list has an item for each of its stretches.
+pub type Pace { pub readonly usual: List<Duration>, believable: List<Believable> }
 
-pub fn Pace.new(take plan: Plan, walkers: [Walker]) -> Pace {
-  claim result.plan == old plan
+pub fn Pace.new(course: Course, walkers: [Walker]) -> Pace {
+  claim result.usual.size == course.plan.route.stretches.size
 
   // The harm to rule out: one or two people, whatever they do, move everyone else's alarms.
-  claim every at, stretch in result.plan.route.stretches {
+  claim every at, stretch in course.plan.route.stretches {
     if walkers.count(walker => was_at_both_ends(walker, stretch)) < 3 {
-      result.usual[at] == planned_time(stretch, result.plan.timing)
+      result.usual[at] == planned_time(stretch, course.plan.timing)
     }
   }
 
-  Plan { route, timing } = plan
-  ways = Ways(plan)
-  believable = route.stretches.map(stretch => believable_times(stretch, plan))
+  Plan { route, timing } = course.plan
+  believable = route.stretches.map(stretch => believable_times(stretch, course.plan))
   var times = List.filled(route.stretches.size, List<Duration>())
   var leaving = List.filled(route.names.size, 0)
   for done, walker in walkers {
@@ -141,7 +129,7 @@ pub fn Pace.new(take plan: Plan, walkers: [Walker]) -> Pace {
       times[at].size <= walkers[..done].count(each => was_at_both_ends(each, stretch))
     }
 
-    firsts = first_times(crossings(walker, ways, believable), route)
+    firsts = first_times(crossings(walker, course, believable), route)
     spec before = times
     for at, first in firsts {
       invariant times.size == before.size and every i, each in times {
@@ -151,7 +139,7 @@ pub fn Pace.new(take plan: Plan, walkers: [Walker]) -> Pace {
       if first is some(time) { times[at].push(time) }
     }
 
-    if walker.walking_from(ways) is some(last) { leaving[last.checkpoint] += 1 }
+    if walker.walking_from(course) is some(last) { leaving[last.checkpoint] += 1 }
   }
 
   usual = List.filled_by(route.stretches.size, at => {
@@ -159,25 +147,27 @@ pub fn Pace.new(take plan: Plan, walkers: [Walker]) -> Pace {
     usual_time(times[at], leaving[stretch.from], planned_time(stretch, timing))
   })
 
-  Pace { plan, usual, believable, ways }
+  Pace { usual, believable }
 }
 
 // Returns how long this walker is expected to take on each stretch. That's its usual time, scaled
 // by how they've compared with the usual times on the ground that they've covered.
-pub fn Pace.times_for(self, walker: Walker) -> List<Duration> {
-  claim result.size == @plan.route.stretches.size
-  claim every at, stretch in @plan.route.stretches {
-    planned_time(stretch, @plan.timing) / 4 <= result[at] <= planned_time(stretch, @plan.timing) * 3
+pub fn Pace.times_for(self, walker: Walker, course: Course) -> List<Duration> {
+  claim result.size == course.plan.route.stretches.size
+  claim every at, stretch in course.plan.route.stretches {
+    planned_time(stretch, course.plan.timing) / 4
+      <= result[at]
+      <= planned_time(stretch, course.plan.timing) * 3
   }
 
   var own = starting_credit, others = starting_credit
-  for crossing in crossings(walker, @ways, @believable) {
+  for crossing in crossings(walker, course, @believable) {
     own += crossing.time
     others += @usual[crossing.stretch]
   }
 
-  List.filled_by(@usual.size, at => {
-    planned = planned_time(@plan.route.stretches[at], @plan.timing)
+  List.filled_by(course.plan.route.stretches.size, at => {
+    planned = planned_time(course.plan.route.stretches[at], course.plan.timing)
     scaled = @usual[at].ms().mul_div(own.ms(), others.ms(), :half_even)
       else panic("no crossing is more than twelve times its usual time")
 

@@ -1,7 +1,8 @@
+import ./plan { Timing }
 import ./route { Checkpoint, start }
 import ./samples {
-  Length, Spot, bridge, finish, lakes, measured_plan, meters_by_each_way, mill, ridge, seen,
-  withdrew,
+  Length, Spot, bridge, finish, lake_course, lakes, measured_plan, meters_by_each_way, mill, ridge,
+  seen, withdrew,
 }
 
 // Returns walkers who took these minutes on the first stretch, which is planned to take 30.
@@ -9,7 +10,7 @@ fn arrived(minutes: [Int]) -> List<Walker> { minutes.map(n => seen([(start, 0), 
 
 fn on_the_way(count: Size) -> List<Walker> { List.filled(count, seen([(start, 0)])) }
 
-fn usual_to_mill(walkers: [Walker]) -> Duration { Pace(lakes(), walkers).usual[0] }
+fn usual_to_mill(walkers: [Walker]) -> Duration { Pace(lake_course, walkers).usual[0] }
 
 test "a stretch takes the planned time until three have walked it, and then their median" {
   expect usual_to_mill([]) == 30m and usual_to_mill(arrived([50, 50])) == 30m
@@ -34,40 +35,43 @@ test "impossible times are left out, and very long ones are capped" {
 
 test "a finish that's too soon neither hides a time nor gives one" {
   expect usual_to_mill(List.filled(3, seen([(start, 0), (finish, 1), (mill, 40)]))) == 40m
-  expect Pace(lakes(), List.filled(3, seen([(start, 0), (bridge, 8), (finish, 18)]))).usual[5]
+  expect Pace(lake_course, List.filled(3, seen([(start, 0), (bridge, 8), (finish, 18)]))).usual[5]
     == 15m
 }
 
 test "a walker's own pace carries over to the ground ahead" {
   others = List.filled(3, seen([(start, 0), (mill, 25), (ridge, 105)]))
-  pace = Pace(lakes(), others)
-  expect pace.times_for(seen([(start, 0)]))[1] == 80m
-  expect pace.times_for(seen([(start, 0), (mill, 45)]))[1] == 120m  // (45 + 15) / (25 + 15)
-  expect pace.times_for(seen([(start, 0), (mill, 15)]))[1] == 60m
+  pace = Pace(lake_course, others)
+  expect pace.times_for(seen([(start, 0)]), lake_course)[1] == 80m
+
+  // (45 + 15) / (25 + 15)
+  expect pace.times_for(seen([(start, 0), (mill, 45)]), lake_course)[1] == 120m
+  expect pace.times_for(seen([(start, 0), (mill, 15)]), lake_course)[1] == 60m
 }
 
 test "a rest between two scans, or a missed scan, doesn't count as slow walking" {
-  pace = Pace(lakes(), [])
-  expect pace.times_for(seen([(start, -60), (start, 0), (mill, 30), (mill, 70)]))[1] == 60m
-  expect pace.times_for(seen([(start, 0), (ridge, 90)]))[2] == 30m
+  pace = Pace(lake_course, [])
+  expect pace.times_for(seen([(start, -60), (start, 0), (mill, 30), (mill, 70)]), lake_course)[1]
+    == 60m
+  expect pace.times_for(seen([(start, 0), (ridge, 90)]), lake_course)[2] == 30m
 }
 
 test "walking the long loop unseen isn't taken for walking the short one slowly" {
   (short, long) = (seen([(mill, 0), (bridge, 40)]), seen([(mill, 0), (bridge, 120)]))
-  pace = Pace(lakes(), List.filled(3, short) + List.filled(9, long))
-  expect pace.usual[2] == 40m and pace.times_for(long) == pace.usual
+  pace = Pace(lake_course, List.filled(3, short) + List.filled(9, long))
+  expect pace.usual[2] == 40m and pace.times_for(long, lake_course) == pace.usual
 }
 
 test "the planned pace sets what's believed of a walker, and where their time is capped" {
   minutes_per_km = each(4, 40)
-  plan = Plan { ..lakes(), timing: Timing { minutes_per_km } }
+  course = Course(Plan { ..lakes(), timing: Timing { minutes_per_km } })
   planned = 2 * minutes_per_km
   for (took, usual) in [
     (planned / 4 - 1, planned),
     (planned / 4, planned / 4),
     (9999, 3 * planned),
   ] {
-    expect Pace(plan, arrived([took, took, took])).usual[0] == 1m * usual
+    expect Pace(course, arrived([took, took, took])).usual[0] == 1m * usual
   }
 
   // From the mill to the bridge is 2 km, or 8 km by the ridge.
@@ -75,7 +79,7 @@ test "the planned pace sets what's believed of a walker, and where their time is
     (5 * minutes_per_km, 5 * minutes_per_km),
     (5 * minutes_per_km + 1, planned),
   ] {
-    expect Pace(plan, List.filled(3, seen([(mill, 0), (bridge, took)]))).usual[2] == 1m * usual
+    expect Pace(course, List.filled(3, seen([(mill, 0), (bridge, took)]))).usual[2] == 1m * usual
   }
 }
 
@@ -91,11 +95,12 @@ test "keeping to the plan unseen, by any way, never puts anyone's times far from
   lengths: [Length; 15],
 ) {
   plan = measured_plan(pairs, lengths)
+  course = Course(plan)
   for ends in plan.route.stretches {
     for minutes in minutes_by_each_way(ends, plan) {
       walker = seen([(ends.from, 0), (ends.to, minutes)])
       for crowd in [1, 3] {
-        times = Pace(plan, List.filled(crowd, walker)).times_for(walker)
+        times = Pace(course, List.filled(crowd, walker)).times_for(walker, course)
         for at, stretch in plan.route.stretches {
           planned = planned_time(stretch, plan.timing)
           expect planned * 2 / 3 < times[at] < planned * 3 / 2
@@ -113,6 +118,7 @@ test "a time is learned unless it's impossible, or nearer to that of a very diff
   times: List<Took>,
 ) {
   plan = measured_plan(pairs, lengths)
+  course = Course(plan)
   for at, ends in plan.route.stretches {
     (planned, ways) = (ends.meters * 15 / 1000, minutes_by_each_way(ends, plan))
     halfway = ways.map(other => (planned + other) / 2)
@@ -126,7 +132,7 @@ test "a time is learned unless it's impossible, or nearer to that of a very diff
       })
 
       usual = if 4 * took < planned or is_other_way { planned } else { min(took, 3 * planned) }
-      expect Pace(plan, List.filled(3, seen([(ends.from, 0), (ends.to, took)]))).usual[at]
+      expect Pace(course, List.filled(3, seen([(ends.from, 0), (ends.to, took)]))).usual[at]
         == 1m * usual
     }
   }
@@ -162,7 +168,9 @@ test "a repeat isn't one more who has come out" {
 
 test "a walker's own pace uses all of their times" {
   walker = Laps { minutes: [30, 55], is_on_the_way: false }.walker()
-  expect Pace(lakes(), [walker]).times_for(walker)[1] == 80m  // (30 + 55 + 15) / (30 + 30 + 15)
+
+  // (30 + 55 + 15) / (30 + 30 + 15)
+  expect Pace(lake_course, [walker]).times_for(walker, lake_course)[1] == 80m
 }
 
 test "a long way is found among millions" {
@@ -175,13 +183,11 @@ test "a long way is found among millions" {
     stretches.push(Stretch { from: 2 * fork + 1, to: 2 * fork + 2, meters: 100 + 199 * fork })
   }
 
-  plan = Plan {
-    route: Route { names: List.filled_by(49, n => "c{n}"), stretches },
-    timing: Timing {},
-  }
+  route = Route { names: List.filled_by(49, n => "c{n}"), stretches }
+  course = Course(Plan { route, timing: Timing {} })
 
   // The direct way takes 450 minutes, and a way of 45 km takes 675.
   for (took, usual) in [(560, 560), (570, 450)] {
-    expect Pace(plan, List.filled(3, seen([(0, 0), (48, took)]))).usual[0] == 1m * usual
+    expect Pace(course, List.filled(3, seen([(0, 0), (48, took)]))).usual[0] == 1m * usual
   }
 }

@@ -1,15 +1,16 @@
 // A whole walk at one moment, and what that means for each checkpoint.
 import ./choice { followed_loop }
 import ./loops { Loops }
+import ./pace { Pace }
 import ./phone { Phone }
-import ./route { Checkpoint, max_checkpoints, start }
+import ./route { Checkpoint, Route, max_checkpoints, start }
 import ./plan { Plan }
 import ./walker { Walker }
-import ./ways { Ways }
+import ./course { Course }
 import ./whereabouts { awaited_at, is_to_come }
 
 pub type Picture {
-  pub readonly ways: Ways,
+  pub readonly course: Course,
   pub readonly loops: Loops,
   pub readonly walkers: List<Walker>,  // `State.picture` leaves out their names and phone numbers.
   pub readonly closed: List<Checkpoint>,
@@ -21,7 +22,7 @@ pub type Picture {
   pub readonly likely_to_come: [Int; max_checkpoints],  // This has no say in closing.
 }
   claim every checkpoint: Checkpoint {
-    @to_come[checkpoint] == @walkers.count(walker => is_to_come(walker, @ways.plan(), checkpoint))
+    @to_come[checkpoint] == @walkers.count(walker => is_to_come(walker, @course.plan, checkpoint))
   }
 
 pub fn Picture.new(
@@ -33,7 +34,7 @@ pub fn Picture.new(
   now: Moment,
   take loops: Loops = Loops {},
 ) -> Picture {
-  claim result.plan() == plan and result.walkers == old walkers
+  claim result.course.plan == plan and result.walkers == old walkers
   claim result.now == now and result.loops == old loops
   claim result.closed == old closed and result.refused == old refused
   claim every phone in phones {
@@ -59,8 +60,8 @@ pub fn Picture.new(
           or every phone in phones { phone.checkpoint != checkpoint }))
   }
 
-  ways = Ways(plan)
-  awaited = walkers.map(walker => awaited_at(walker, ways))
+  course = Course(plan)
+  awaited = walkers.map(walker => awaited_at(walker, course))
   var to_come = [0; max_checkpoints]
   for checkpoint in 0..max_checkpoints {
     to_come[checkpoint] = awaited.count(is_awaited => is_awaited[checkpoint])
@@ -68,7 +69,7 @@ pub fn Picture.new(
 
   var likely_to_come = to_come
   for at, walker in walkers {
-    followed = followed_loop(walker, loops, ways) else continue
+    followed = followed_loop(walker, loops, course) else continue
     for checkpoint, is_awaited in awaited[at] {
       if is_awaited and not followed.checkpoints.has(checkpoint) { likely_to_come[checkpoint] -= 1 }
     }
@@ -86,14 +87,17 @@ pub fn Picture.new(
       or not phones.any(phone => phone.checkpoint == checkpoint)
   })
 
-  Picture { ways, loops, walkers, closed, refused, silent, offline, now, to_come, likely_to_come }
+  Picture { course, loops, walkers, closed, refused, silent, offline, now, to_come, likely_to_come }
 }
 
-pub fn Picture.plan(self) -> Plan { @ways.plan() }
+pub fn Picture.route(self) -> read Route { @course.plan.route }
+
+// This is worked out only when it's asked for, since closing a checkpoint doesn't need it.
+pub fn Picture.pace(self) -> Pace { Pace(@course, @walkers) }
 
 // Returns whether a refused scan stands at this checkpoint, or at one that leads to it.
 pub fn Picture.is_held(self, checkpoint: Checkpoint) -> Bool {
-  @refused.any(origin => @ways.is_or_leads_to(origin, checkpoint))
+  @refused.any(origin => @course.is_or_leads_to(origin, checkpoint))
 }
 
 pub table Obstacle | reason: Literal {
@@ -106,7 +110,7 @@ pub table Obstacle | reason: Literal {
 // Returns why a checkpoint may not close, or none if it's cleared to.
 pub fn Picture.obstacle(self, checkpoint: Checkpoint) -> Obstacle? {
   claim (result == :walkers_to_come)
-    == @walkers.any(walker => is_to_come(walker, @ways.plan(), checkpoint))
+    == @walkers.any(walker => is_to_come(walker, @course.plan, checkpoint))
   claim (result == :scan_was_refused) == (@to_come[checkpoint] == 0 and @is_held(checkpoint))
   claim if @to_come[checkpoint] == 0 and not @is_held(checkpoint) {
     (result is none)
@@ -129,7 +133,7 @@ pub type Standing = open | may_close | closed | needed_again
 pub fn Picture.standing(self, checkpoint: Checkpoint) -> Standing {
   claim if result is :may_close | :closed {
     not @is_held(checkpoint)
-      and every walker in @walkers { not is_to_come(walker, @ways.plan(), checkpoint) }
+      and every walker in @walkers { not is_to_come(walker, @course.plan, checkpoint) }
   }
 
   claim (result is :closed | :needed_again) == @closed.has(checkpoint)

@@ -2,7 +2,6 @@
 // happened.
 import ./forecast { Window, forecast, likely_stretch, outlook }
 import ./overdue { alarm, overdue_after }
-import ./pace { Pace }
 import ./samples { Spot, all_paths, every_loop, minute, registered_for, plan_of }
 import ./walker { Entry, Report, Sighting, Withdrawal, tally }
 import ./whereabouts { missed_scans }
@@ -11,14 +10,14 @@ type SmallCount = Int where 0 <= it <= 90
 
 test "the ways agree with a list of every path" (pairs: List<(Spot, Spot)>) {
   route = plan_of(pairs).route
-  ways = Ways(plan_of(pairs))
+  course = Course(plan_of(pairs))
   for from in 0..6 {
     for to in 0..6 {
       paths = if from == to { List<List<Int>>() } else { all_paths(route, from, to) }
-      expect ways.leads(from, to) == not paths.is_empty()
+      expect course.leads(from, to) == not paths.is_empty()
       for middle in from + 1..to {
         is_on_all = not paths.is_empty() and paths.all(path => path.has(middle))
-        expect ways.must_pass(from, middle, to) == is_on_all
+        expect course.must_pass(from, middle, to) == is_on_all
       }
     }
   }
@@ -47,9 +46,9 @@ test "no checkpoint is cleared ahead of anyone, whichever scans are missing" (
 
   picture = Picture(plan, [walker], [], [start], [], minute(clock + 24 * 60))
   for ahead in path[passed.size..] { expect picture.standing(ahead) == :open }
-  expect missed_scans(walker, picture.ways).all(missed => passed.has(missed))
+  expect missed_scans(walker, picture.course).all(missed => passed.has(missed))
   if passed.size < path.size and walker.has_started() {
-    expect alarm(walker, picture, Pace(plan, [walker])) is not none
+    expect alarm(walker, picture, picture.pace()) is not none
   }
 }
 
@@ -85,8 +84,8 @@ test "late and repeated uploads give the same picture" (
   plan = plan_of(pairs)
   on_time = picture_of(plan, scans.sorted_by(scan => scan.half_hour))
   late = picture_of(plan, scans.sorted_by(scan => scan.delay) + scans)
-  (pace, late_pace) = (Pace(plan, on_time.walkers), Pace(plan, late.walkers))
-  expect tally(late.walkers, late.ways) == tally(on_time.walkers, on_time.ways)
+  (pace, late_pace) = (on_time.pace(), late.pace())
+  expect tally(late.walkers, late.course) == tally(on_time.walkers, on_time.course)
     and late.to_come == on_time.to_come
   expect outlook(late, late_pace) == outlook(on_time, pace)
   for i, walker in on_time.walkers {
@@ -95,7 +94,7 @@ test "late and repeated uploads give the same picture" (
 
   // Everyone who is out is awaited at the finish, and is counted on some stretch.
   (out, headcounts) =
-    (tally(late.walkers, late.ways).still_out, outlook(late, late_pace).headcounts)
+    (tally(late.walkers, late.course).still_out, outlook(late, late_pace).headcounts)
   expect late.to_come[5] == out
   expect headcounts.sum(count => count.at_least) <= out <= headcounts.sum(count => count.at_most)
 }
@@ -158,9 +157,9 @@ test "loops only bring alarms forward, and change no count, standing, pace, flag
 ) {
   plan = plan_of(pairs)
   (before, after) = without_and_with_loops(plan, scans, picks, online)
-  (pace, new_pace) = (Pace(plan, before.walkers), Pace(plan, after.walkers))
-  counts = tally(after.walkers, after.ways)
-  expect counts == tally(before.walkers, before.ways) and new_pace.usual == pace.usual
+  (pace, new_pace) = (before.pace(), after.pace())
+  counts = tally(after.walkers, after.course)
+  expect counts == tally(before.walkers, before.course) and new_pace.usual == pace.usual
   expect after.to_come == before.to_come and after.offline == before.offline
   for checkpoint in 0..6 {
     expect after.standing(checkpoint) == before.standing(checkpoint)
@@ -168,7 +167,7 @@ test "loops only bring alarms forward, and change no count, standing, pace, flag
 
   for i, walker in after.walkers {
     plain = before.walkers[i]
-    expect missed_scans(walker, after.ways) == missed_scans(plain, before.ways)
+    expect missed_scans(walker, after.course) == missed_scans(plain, before.course)
     expect forecast(walker, after, new_pace)?.stretches == forecast(plain, before, pace)?.stretches
     raised = alarm(plain, before, pace) else continue
     expect alarm(walker, after, new_pace) is some(sooner)
@@ -193,15 +192,15 @@ test "on any route, a walker's alarm, arrivals and likely stretch agree with a w
   for at, edit stretch in plan.route.stretches { stretch.meters = 100 + 100 * lengths[at] }
 
   (before, after) = without_and_with_loops(plan, scans, picks, online)
-  pace = Pace(plan, after.walkers)
+  pace = after.pace()
   var likely_to_come = [0; 6]
   for i, walker in after.walkers {
     chosen =
       picks[i].map(pick => after.loops.listed[pick % after.loops.listed.size].checkpoints) else []
     is_following =
-      chosen != [] and chosen.has(walker.last_sighting(after.ways)?.checkpoint else start)
+      chosen != [] and chosen.has(walker.last_sighting(after.course)?.checkpoint else start)
     for checkpoint in 0..6 {
-      if awaited_at(walker, after.ways)[checkpoint]
+      if awaited_at(walker, after.course)[checkpoint]
           and (chosen.has(checkpoint) or not is_following) {
         likely_to_come[checkpoint] += 1
       }
@@ -215,8 +214,9 @@ test "on any route, a walker's alarm, arrivals and likely stretch agree with a w
       continue
     }
 
-    last = walker.last_sighting(after.ways) else panic("they're out")
-    (stops, times) = (chosen.filter(stop => stop >= last.checkpoint), pace.times_for(walker))
+    last = walker.last_sighting(after.course) else panic("they're out")
+    (stops, times) =
+      (chosen.filter(stop => stop >= last.checkpoint), pace.times_for(walker, after.course))
     legs = List.filled_by(
       stops.size - 1,
       n => plan.route.find_stretch(stops[n], stops[n + 1]) else panic("it's a path"),

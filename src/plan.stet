@@ -1,5 +1,5 @@
 // What the coordinator decides about a walk before it begins.
-import ./route { Route }
+import ./route { Route, Stretch }
 
 pub type MinutesPerKm = Int where 3 <= it <= 60
 pub type Minutes = Int where 1 <= it <= 240
@@ -12,3 +12,9 @@ pub data Timing {
 
 // A walk is known by its name, which the code calls `walk`. This is what's stored under that name.
 pub data Plan { route: Route, timing: Timing }
+
+pub fn planned_time(stretch: Stretch, timing: Timing) -> Duration {
+  claim result.micros() == stretch.meters * timing.minutes_per_km * 60_000
+
+  60ms * (stretch.meters * timing.minutes_per_km)
+}

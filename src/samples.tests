@@ -1,5 +1,6 @@
 // Routes and walkers for tests.
 import ./choice { LoopHistory }
+import ./course { Course }
 import ./loops { Loop, LoopId, Loops }
 import ./picture { Picture }
 import ./route { Checkpoint, Name, NamedStretch, Route, Stretch, start }
@@ -29,6 +30,8 @@ pub fn lakes() -> Plan {
 
   Plan { route, timing: Timing {} }
 }
+
+pub const lake_course = Course(lakes())
 
 pub const short: LoopId = 0
 pub const long: LoopId = 1

@@ -11,7 +11,7 @@ import ./refusals { Refusals }
 import ./route { Checkpoint, Route, start }
 import ./plan { Plan }
 import ./walker { Badge, Sighting, Walker }
-import ./ways { is_at_or_beyond }
+import ./course { is_at_or_beyond }
 import ./whereabouts { is_to_come }
 
 pub const max_walkers = 20_000  // in one walk
@@ -161,7 +161,7 @@ fn State.with_refusals(self, walk: Str, route: Route) -> List<Checkpoint> {
 // Fails with 404 if there's no such walk.
 pub fn State.picture(self, walk: Str, now: Moment) -> Picture {
   claim fails == (@walks.row(walk) is none)
-  claim if succeeds { @walks.row(walk) == result.plan() and result.now == now }
+  claim if succeeds { @walks.row(walk) == result.course.plan and result.now == now }
   claim if succeeds { result.walkers.size == @walkers.count_in(:under(walk)) }
   claim if succeeds { result.walkers == @walkers_in(walk) }
   claim if succeeds { result.loops == @loops_in(walk) }
@@ -181,7 +181,7 @@ pub fn State.picture(self, walk: Str, now: Moment) -> Picture {
 
   claim if succeeds {
     every checkpoint: Checkpoint {
-      if checkpoint < result.ways.route.names.size {
+      if checkpoint < result.route().names.size {
         result.closed.has(checkpoint) == @is_closed(walk, checkpoint)
           and result.refused.has(checkpoint) == @has_refusal(walk, checkpoint)
           and result.silent.has(checkpoint) == @has_silent_phone(walk, checkpoint, now)
@@ -191,7 +191,7 @@ pub fn State.picture(self, walk: Str, now: Moment) -> Picture {
   }
 
   claim if succeeds {
-    every checkpoint in result.refused { checkpoint < result.ways.route.names.size }
+    every checkpoint in result.refused { checkpoint < result.route().names.size }
   }
 
   plan = error.found(@walks.get(walk))
@@ -219,8 +219,8 @@ pub fn State.close(edit self, walk: Str, checkpoint: Checkpoint, now: Moment) {
 
   picture = @picture(walk, now)
   prove every walker: Walker {
-    is_to_come(walker.unnamed(), picture.plan(), checkpoint)
-      == is_to_come(walker, picture.plan(), checkpoint)
+    is_to_come(walker.unnamed(), picture.course.plan, checkpoint)
+      == is_to_come(walker, picture.course.plan, checkpoint)
   }
 
   if picture.standing(checkpoint) is :closed { return }

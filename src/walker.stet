@@ -5,7 +5,7 @@ import ./choice { LoopHistory }
 import ./loops { LoopId }
 import ./route { Checkpoint, start }
 import ./plan { Plan }
-import ./ways { Ways, is_at_or_beyond, is_time_to_finish }
+import ./course { Course, is_at_or_beyond, is_time_to_finish }
 
 pub const max_reports = 200  // about one badge
 
@@ -207,35 +207,38 @@ pub fn Walker.set_out(self) -> Moment? {
 }
 
 // Where the start and the finish share a field, the finish may scan someone who is setting out.
-pub fn Sighting.is_believed(self, set_out: Moment?, ways: Ways) -> Bool {
-  @checkpoint != ways.route.finish()
-    or (@at - (set_out else return true)).micros() >= ways.least_micros
+pub fn Sighting.is_believed(self, set_out: Moment?, course: Course) -> Bool {
+  @checkpoint != course.plan.route.finish()
+    or (@at - (set_out else return true)).micros() >= course.least_micros
 }
 
 // Returns the sightings that have a say in where they are.
-pub fn Walker.believed(self, ways: Ways) -> List<Sighting> {
-  claim every sighting: Sighting { result.has(sighting) == @was_seen(sighting, ways.plan()) }
+pub fn Walker.believed(self, course: Course) -> List<Sighting> {
+  claim every sighting: Sighting { result.has(sighting) == @was_seen(sighting, course.plan) }
 
   set_out = @set_out()
-  @sightings.filter(sighting => sighting.is_believed(set_out, ways))
+  @sightings.filter(sighting => sighting.is_believed(set_out, course))
 }
 
 // Returns the believed sightings, from first to last.
-pub fn Walker.trail(self, ways: Ways) -> List<Sighting> {
-  var trail = @believed(ways)
+pub fn Walker.trail(self, course: Course) -> List<Sighting> {
+  var trail = @believed(course)
   trail.sort_by(sighting => sighting.order())
   trail
 }
 
 // Returns the last that's believed.
-pub fn Walker.last_sighting(self, ways: Ways) -> Sighting? {
+pub fn Walker.last_sighting(self, course: Course) -> Sighting? {
   claim (result is none) == @sightings.is_empty()
-  claim if result is some(last) { @is_last(last, ways.plan()) }
+  claim if result is some(last) { @is_last(last, course.plan) }
 
   // Only a finish can be too soon, so for most walkers nothing has to be copied.
   last = try @sightings.max_by(sighting => sighting.order())
-  if last.checkpoint != ways.route.finish() or last.is_believed(@set_out(), ways) { return last }
-  try @believed(ways).max_by(sighting => sighting.order())
+  if last.checkpoint != course.plan.route.finish() or last.is_believed(@set_out(), course) {
+    return last
+  }
+
+  try @believed(course).max_by(sighting => sighting.order())
 }
 
 pub spec fn Walker.is_last(self, last: Sighting, plan: Plan) -> Bool {
@@ -276,40 +279,40 @@ pub spec fn Walker.has_withdrawn(self, plan: Plan) -> Bool {
 }
 
 // One that's made off the way from a sighting is likely to be of someone else's badge, mistyped.
-fn Withdrawal.can_follow(self, sighting: Sighting, ways: Ways) -> Bool {
+fn Withdrawal.can_follow(self, sighting: Sighting, course: Course) -> Bool {
   @at >= sighting.at
-    and ways.is_or_leads_to(sighting.checkpoint, @checkpoint else sighting.checkpoint)
+    and course.is_or_leads_to(sighting.checkpoint, @checkpoint else sighting.checkpoint)
 }
 
-pub fn Walker.status(self, ways: Ways) -> Status {
+pub fn Walker.status(self, course: Course) -> Status {
   claim (result is :out | :finished | :withdrawn) == @has_started()
-  claim (result is :finished) == @has_finished(ways.plan())
-  claim (result is :withdrawn) == (@has_withdrawn(ways.plan()) and not @has_finished(ways.plan()))
+  claim (result is :finished) == @has_finished(course.plan)
+  claim (result is :withdrawn) == (@has_withdrawn(course.plan) and not @has_finished(course.plan))
   claim (result is :not_started) == (not @has_started() and @entry is not none and not @is_no_show)
 
   if not @has_started() {
     return if @entry is none { :struck_off } else if @is_no_show { :no_show } else { :not_started }
   }
 
-  last = @last_sighting(ways) else return :withdrawn
-  if last.checkpoint == ways.route.finish() { return :finished }
+  last = @last_sighting(course) else return :withdrawn
+  if last.checkpoint == course.plan.route.finish() { return :finished }
   if @withdrawals.is_empty() { return :out }
 
   // The last sighting rules out most that don't count, so it's tried first.
-  believed = @believed(ways)
+  believed = @believed(course)
   has_left = @withdrawals.any(withdrawal => {
-    withdrawal.can_follow(last, ways)
-      and believed.all(sighting => withdrawal.can_follow(sighting, ways))
+    withdrawal.can_follow(last, course)
+      and believed.all(sighting => withdrawal.can_follow(sighting, course))
   })
 
   if has_left { :withdrawn } else { :out }
 }
 
 // Returns their last sighting if they're still out, and otherwise none.
-pub fn Walker.walking_from(self, ways: Ways) -> Sighting? {
-  claim (result is not none) == (@status(ways) is :out)
+pub fn Walker.walking_from(self, course: Course) -> Sighting? {
+  claim (result is not none) == (@status(course) is :out)
 
-  if @status(ways) is :out { @last_sighting(ways) } else { none }
+  if @status(course) is :out { @last_sighting(course) } else { none }
 }
 
 pub data Tally {
@@ -321,13 +324,13 @@ pub data Tally {
   no_shows: Int,
 }
 
-pub fn tally(walkers: [Walker], ways: Ways) -> Tally {
+pub fn tally(walkers: [Walker], course: Course) -> Tally {
   claim result.starters == result.finished + result.withdrawn + result.still_out
-  claim result.finished == walkers.count(walker => walker.has_finished(ways.plan()))
+  claim result.finished == walkers.count(walker => walker.has_finished(course.plan))
   claim result.still_out == walkers.count(walker => {
     walker.has_started()
-      and not walker.has_finished(ways.plan())
-      and not walker.has_withdrawn(ways.plan())
+      and not walker.has_finished(course.plan)
+      and not walker.has_withdrawn(course.plan)
   })
 
   claim result.starters
@@ -335,10 +338,10 @@ pub fn tally(walkers: [Walker], ways: Ways) -> Tally {
 
   Tally {
     starters: walkers.count(walker => walker.has_started()),
-    finished: walkers.count(walker => walker.status(ways) is :finished),
-    withdrawn: walkers.count(walker => walker.status(ways) is :withdrawn),
-    still_out: walkers.count(walker => walker.status(ways) is :out),
-    not_started: walkers.count(walker => walker.status(ways) is :not_started),
-    no_shows: walkers.count(walker => walker.status(ways) is :no_show),
+    finished: walkers.count(walker => walker.status(course) is :finished),
+    withdrawn: walkers.count(walker => walker.status(course) is :withdrawn),
+    still_out: walkers.count(walker => walker.status(course) is :out),
+    not_started: walkers.count(walker => walker.status(course) is :not_started),
+    no_shows: walkers.count(walker => walker.status(course) is :no_show),
   }
 }

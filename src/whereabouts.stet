@@ -4,7 +4,7 @@ part proofs/upload_order, proofs/withdrawals
 import ./route { Checkpoint, max_checkpoints, start }
 import ./plan { Plan }
 import ./walker { Report, Sighting, Walker, Withdrawal }
-import ./ways { Ways, is_at_or_beyond, is_way, ways_join }
+import ./course { Course, is_at_or_beyond, is_way, ways_join }
 
 // The walker has since been seen further along.
 spec fn is_settled(sighting: Sighting, walker: Walker, plan: Plan) -> Bool {
@@ -33,30 +33,30 @@ pub spec fn is_to_come(walker: Walker, plan: Plan, checkpoint: Checkpoint) -> Bo
 // Returns the sightings that a walker may be walking on from. That's usually just their last one.
 // But if sightings conflict, as when they're on two branches, there's no telling which is a
 // mistake, so both count.
-pub fn unsettled(walker: Walker, ways: Ways) -> List<Sighting> {
+pub fn unsettled(walker: Walker, course: Course) -> List<Sighting> {
   claim every sighting: Sighting {
-    result.has(sighting) == is_unsettled(sighting, walker, ways.plan())
+    result.has(sighting) == is_unsettled(sighting, walker, course.plan)
   }
 
-  believed = walker.believed(ways)
+  believed = walker.believed(course)
   believed.filter(sighting => not believed.any(other => {
-    other.at > sighting.at and ways.leads(sighting.checkpoint, other.checkpoint)
+    other.at > sighting.at and course.leads(sighting.checkpoint, other.checkpoint)
   }))
 }
 
 // Returns whether each checkpoint has to wait for this walker.
-pub fn awaited_at(walker: Walker, ways: Ways) -> [Bool; max_checkpoints] {
+pub fn awaited_at(walker: Walker, course: Course) -> [Bool; max_checkpoints] {
   claim every checkpoint: Checkpoint {
-    result[checkpoint] == is_to_come(walker, ways.plan(), checkpoint)
+    result[checkpoint] == is_to_come(walker, course.plan, checkpoint)
   }
 
-  status = walker.status(ways)
+  status = walker.status(course)
   if status is not :out { return [status is :not_started; max_checkpoints] }
 
-  origins = unsettled(walker, ways)
+  origins = unsettled(walker, course)
   var is_awaited = [false; max_checkpoints]
   for checkpoint in 0..max_checkpoints {
-    is_awaited[checkpoint] = origins.any(origin => ways.leads(origin.checkpoint, checkpoint))
+    is_awaited[checkpoint] = origins.any(origin => course.leads(origin.checkpoint, checkpoint))
   }
 
   is_awaited
@@ -79,25 +79,35 @@ pub proof fn later_sighting_settles(walker: Walker, plan: Plan, last: Sighting, 
 
 // The harm to rule out: a checkpoint ahead of someone's latest sighting stops waiting for them,
 // though they've neither withdrawn nor been seen at the finish.
-pub proof fn nobody_is_left_behind(walker: Walker, ways: Ways, last: Sighting, ahead: Checkpoint) {
-  require walker.was_seen(last, ways.plan())
+pub proof fn nobody_is_left_behind(
+  walker: Walker,
+  course: Course,
+  last: Sighting,
+  ahead: Checkpoint,
+) {
+  require walker.was_seen(last, course.plan)
   require every other in walker.sightings {
-    other.at <= last.at or walker.is_too_soon(other, ways.plan())
+    other.at <= last.at or walker.is_too_soon(other, course.plan)
   }
 
   require every withdrawal in walker.withdrawals { withdrawal.at < last.at }
-  require last.checkpoint < ways.route.finish()
-    and is_way(ways.route.stretches, last.checkpoint, ahead)
-  claim awaited_at(walker, ways)[ahead]
+  require last.checkpoint < course.plan.route.finish()
+    and is_way(course.plan.route.stretches, last.checkpoint, ahead)
+  claim awaited_at(walker, course)[ahead]
 }
 
 // The harm to rule out: the finish scans someone who is only setting out, and that gets them
 // counted as safe. By `order_is_ignored`, it doesn't matter which report came first.
-pub proof fn early_finish_hides_nobody(before: Walker, early: Sighting, ways: Ways, after: Walker) {
-  require before.is_too_soon(early, ways.plan())
+pub proof fn early_finish_hides_nobody(
+  before: Walker,
+  early: Sighting,
+  course: Course,
+  after: Walker,
+) {
+  require before.is_too_soon(early, course.plan)
   require after == Walker { ..before, sightings: after.sightings }
     and after.sightings == before.sightings + [early]
-  claim are_alike(before, after, ways)
+  claim are_alike(before, after, course)
 }
 
 // The harm to rule out: a mistyped badge, withdrawn somewhere that its wearer can't have walked to,
@@ -106,32 +116,32 @@ pub proof fn stray_withdrawal_hides_nobody(
   before: Walker,
   stray: Withdrawal,
   origin: Sighting,
-  ways: Ways,
+  course: Course,
   after: Walker,
 ) {
-  require is_unsettled(origin, before, ways.plan())
+  require is_unsettled(origin, before, course.plan)
   require stray.checkpoint is some(there)
     and there != origin.checkpoint
-    and not is_way(ways.route.stretches, origin.checkpoint, there)
+    and not is_way(course.plan.route.stretches, origin.checkpoint, there)
   require after.sightings == before.sightings and after.withdrawals == before.withdrawals + [stray]
-  claim after.status(ways) == before.status(ways)
+  claim after.status(course) == before.status(course)
   claim every checkpoint: Checkpoint {
-    is_to_come(after, ways.plan(), checkpoint) == is_to_come(before, ways.plan(), checkpoint)
+    is_to_come(after, course.plan, checkpoint) == is_to_come(before, course.plan, checkpoint)
   }
 }
 
 // The harm to rule out: someone names one loop and walks another, and it stops waiting for them.
-pub proof fn loops_hide_nobody(plain: Walker, chooser: Walker, ways: Ways) {
+pub proof fn loops_hide_nobody(plain: Walker, chooser: Walker, course: Course) {
   require chooser == Walker { ..plain, loop_history: chooser.loop_history }
-  claim are_alike(plain, chooser, ways)
+  claim are_alike(plain, chooser, course)
 }
 
 // Returns the checkpoints that a walker must have passed, but wasn't scanned at.
-pub fn missed_scans(walker: Walker, ways: Ways) -> List<Checkpoint> {
-  stops = [start] + walker.trail(ways).map(sighting => sighting.checkpoint)
-  ways.route.checkpoints().filter(checkpoint => {
+pub fn missed_scans(walker: Walker, course: Course) -> List<Checkpoint> {
+  stops = [start] + walker.trail(course).map(sighting => sighting.checkpoint)
+  course.plan.route.checkpoints().filter(checkpoint => {
     if walker.sightings.any(sighting => sighting.checkpoint == checkpoint) { return false }
     if checkpoint == start { return stops.size > 1 }
-    any i in 1..stops.size { ways.must_pass(stops[i - 1], checkpoint, stops[i]) }
+    any i in 1..stops.size { course.must_pass(stops[i - 1], checkpoint, stops[i]) }
   })
 }

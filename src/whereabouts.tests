@@ -1,12 +1,12 @@
-import ./samples { bridge, finish, lakes, mill, ridge, seen, tarn, withdrew }
+import ./samples { bridge, finish, lake_course, mill, ridge, seen, tarn, withdrew }
 
 fn waiting_for(walker: Walker) -> List<Checkpoint> {
-  ways = Ways(lakes())
-  ways.route.checkpoints().filter(checkpoint => awaited_at(walker, ways)[checkpoint])
+  lake_course.plan.route.checkpoints()
+    .filter(checkpoint => awaited_at(walker, lake_course)[checkpoint])
 }
 
 fn missed(sightings: [(Checkpoint, Int)]) -> List<Checkpoint> {
-  missed_scans(seen(sightings), Ways(lakes()))
+  missed_scans(seen(sightings), lake_course)
 }
 
 expect waiting_for(seen([])) == [start, mill, ridge, tarn, bridge, finish]

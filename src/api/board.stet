@@ -31,7 +31,7 @@ fn board(state: State, walk: Str, now: Moment) -> Board {
   claim fails == (state.walks.row(walk) is none)
   claim if succeeds {
     state.picture(walk, now) returns picture
-      and result.counts == tally(state.walkers_in(walk), picture.ways)
+      and result.counts == tally(state.walkers_in(walk), picture.course)
   }
 
   claim if succeeds {
@@ -40,8 +40,8 @@ fn board(state: State, walk: Str, now: Moment) -> Board {
   }
 
   picture = state.picture(walk, now)
-  route = picture.ways.route
-  pace = Pace(picture.plan(), picture.walkers)
+  route = picture.route()
+  pace = picture.pace()
   ahead = outlook(picture, pace)
   stretches = List.filled_by(route.stretches.size, at => StretchView {
     from: route.names[route.stretches[at].from],
@@ -52,7 +52,7 @@ fn board(state: State, walk: Str, now: Moment) -> Board {
   })
 
   Board {
-    counts: tally(picture.walkers, picture.ways),
+    counts: tally(picture.walkers, picture.course),
     checkpoints: route.checkpoints()
       .map(checkpoint => checkpoints.view(picture, ahead, checkpoint)),
     stretches,

@@ -35,14 +35,14 @@ pub CheckpointView is Json { writes_null = true }
 pub fn view(picture: Picture, ahead: Outlook, checkpoint: Checkpoint) -> CheckpointView {
   standing = picture.standing(checkpoint)
   CheckpointView {
-    name: picture.ways.route.names[checkpoint],
+    name: picture.route().names[checkpoint],
     standing,
     open_because: if standing is :open { picture.obstacle(checkpoint) } else { none },
     still_to_come: picture.to_come[checkpoint],
     likely_to_come: picture.likely_to_come[checkpoint],
     expected: ahead.arrivals[checkpoint],
     is_offline: picture.offline.has(checkpoint),
-    loops: loop_views(picture.loops, picture.ways.route),
+    loops: loop_views(picture.loops, picture.route()),
   }
 }
 
@@ -76,15 +76,16 @@ pub fn look_at(state: State, walk: Str, here: Checkpoint, now: Moment) -> Checkp
 
   picture = state.picture(walk, now)
   prove (picture.to_come[here] == 0)
-    == every walker in picture.walkers { not is_to_come(walker, picture.plan(), here) }
+    == every walker in picture.walkers { not is_to_come(walker, picture.course.plan, here) }
   prove every walker: Walker {
-    is_to_come(walker.unnamed(), picture.plan(), here) == is_to_come(walker, picture.plan(), here)
+    is_to_come(walker.unnamed(), picture.course.plan, here)
+      == is_to_come(walker, picture.course.plan, here)
   }
 
   // So the picture and the stored rows agree on what holds the checkpoint open.
   prove (picture.to_come[here] == 0) == state.awaits_nobody(walk, here)
   prove picture.is_held(here) == not state.awaits_no_scan(walk, here)
-  view(picture, outlook(picture, Pace(picture.plan(), picture.walkers)), here)
+  view(picture, outlook(picture, picture.pace()), here)
 }
 
 // A repeat is checked afresh, since an earlier "yes" may no longer be true.

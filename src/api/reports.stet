@@ -12,7 +12,7 @@ import ../refusals { Reason, Refusal }
 import ../route { Checkpoint }
 import ../state { database, State }
 import ../walker { Badge, Report, ScannedBadge, Sighting, Withdrawal }
-import ../ways { is_way }
+import ../course { is_way }
 
 // How far a phone's clock may be ahead. A report from the future would put off a walker's alarm.
 pub const clock_tolerance = 2m

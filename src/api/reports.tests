@@ -1,5 +1,4 @@
 import ../overdue { alarm }
-import ../pace { Pace }
 import ../route { start }
 import ../samples { Spot, all_paths, minute, too_soon_until, plan_of }
 import ../state { state_of }
@@ -67,10 +66,10 @@ test "on any route, a walker is only withdrawn by a call, or on a path from each
   is_out = not has_finished and not has_withdrawn
   state.close("lakes", start, now)
   picture = state.picture("lakes", now)
-  expect (alarm(picture.walkers[0], picture, Pace(plan, picture.walkers)) is not none) == is_out
+  expect (alarm(picture.walkers[0], picture, picture.pace()) is not none) == is_out
   expect picture.standing(5) == if is_out { :open } else { :may_close }
 
-  counts = tally(picture.walkers, picture.ways)
+  counts = tally(picture.walkers, picture.course)
   expect counts.starters == 1
     and (counts.still_out == 1) == is_out
     and (counts.finished == 1) == has_finished

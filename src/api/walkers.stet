@@ -14,7 +14,7 @@ import ../picture { Picture }
 import ../route { Checkpoint, Route, has_no_dead_end }
 import ../state { database, State }
 import ../walker { Badge, Sighting, Status, Walker }
-import ../ways { Ways, all_lead_to_the_finish }
+import ../course { Course, all_lead_to_the_finish }
 import ../whereabouts { awaited_at, is_to_come, missed_scans }
 import ./loops { loop_named }
 
@@ -56,7 +56,7 @@ fn stretch_ends(at: Size, route: Route) -> StretchEnds {
 }
 
 fn choice_name(walker: Walker, picture: Picture) -> Text? {
-  Text(picture.loops.listed[try chosen_loop(walker, picture.ways)].name)
+  Text(picture.loops.listed[try chosen_loop(walker, picture.course)].name)
 }
 
 data OverdueWalker {
@@ -93,7 +93,7 @@ spec fn OverdueWalker.is_for(
 ) -> Bool {
   state.walkers.keys_in(:under(walk)).get(found.0) is some(key)
     and @badge == key.1
-    and @shows(found.1, picture.ways.route)
+    and @shows(found.1, picture.route())
 }
 
 spec fn are_for(
@@ -125,7 +125,7 @@ spec fn OverdueList.has_just_the_overdue(
   has_all and every listed in @overdue {
     state.walkers.row((walk, listed.badge)) is some(walker)
       and alarm(walker, picture, pace) is some(raised)
-      and listed.shows(raised, picture.ways.route)
+      and listed.shows(raised, picture.route())
   }
 }
 
@@ -136,9 +136,9 @@ fn overdue_view(
   picture: Picture,
   pace: Pace,
 ) -> OverdueWalker {
-  claim result.badge == badge and result.shows(raised, picture.ways.route)
+  claim result.badge == badge and result.shows(raised, picture.route())
 
-  route = picture.ways.route
+  route = picture.route()
   OverdueWalker {
     badge,
     name: none,
@@ -192,22 +192,16 @@ fn overdue_list(state: State, walk: Str, now: Moment) -> OverdueList {
   claim fails == (state.walks.row(walk) is none)
   claim if succeeds {
     state.picture(walk, now) returns picture
-      and result.has_just_the_overdue(state, walk, picture, Pace(picture.plan(), picture.walkers))
+      and result.has_just_the_overdue(state, walk, picture, picture.pace())
   }
 
   claim if succeeds {
     state.picture(walk, now) returns picture
-      and are_for(
-        result.overdue,
-        alarms(picture, Pace(picture.plan(), picture.walkers)),
-        state,
-        walk,
-        picture,
-      )
+      and are_for(result.overdue, alarms(picture, picture.pace()), state, walk, picture)
   }
 
   picture = state.picture(walk, now)
-  pace = Pace(picture.plan(), picture.walkers)
+  pace = picture.pace()
   found = alarms(picture, pace)
   var overdue = overdue_views(state, walk, found, picture, pace)
   add_names(edit overdue, state, walk)
@@ -251,17 +245,11 @@ pub fn nearby_list(
   claim fails == (state.walks.row(walk) is none)
   claim if succeeds {
     state.picture(walk, now) returns picture
-      and result.is_drawn_from(
-        alarms(picture, Pace(picture.plan(), picture.walkers)),
-        here,
-        state,
-        walk,
-        picture,
-      )
+      and result.is_drawn_from(alarms(picture, picture.pace()), here, state, walk, picture)
   }
 
   picture = state.picture(walk, now)
-  pace = Pace(picture.plan(), picture.walkers)
+  pace = picture.pace()
   near = alarms(picture, pace).filter(((_, raised)) => raised.is_near[here])
   var overdue = overdue_views(state, walk, near.first_items(max_nearby), picture, pace)
   if access.sees_names(role) { add_names(edit overdue, state, walk) }
@@ -287,11 +275,11 @@ WalkerList is Json { writes_null = true }
 
 fn list(_: Coordinator, request: Request, walk: Str, wanted: Wanted) -> WalkerList {
   database.read(request, state => {
-    ways = Ways(error.found(state.walks.get(walk)))
+    course = Course(error.found(state.walks.get(walk)))
     waiting = wanted.awaited_at.map(name => {
       error.check_field(
         "awaited_at",
-        ways.route.find(name),
+        course.plan.route.find(name),
         "must be one of the walk's checkpoints",
       )
     })
@@ -300,11 +288,15 @@ fn list(_: Coordinator, request: Request, walk: Str, wanted: Wanted) -> WalkerLi
     page = state.walkers.all()
       .under(walk)
       .page(wanted.cursor, wanted.limit, ((_, badge), walker) => {
-        status = walker.status(ways)
+        status = walker.status(course)
         if wanted.status is some(only) and status != only { return none }
-        if waiting is some(checkpoint) and not awaited_at(walker, ways)[checkpoint] { return none }
-        if chosen is not none and chosen_loop(walker, ways) != chosen { return none }
-        last_sighting = walker.all_sightings().last().map(last => sighting_view(last, ways.route))
+        if waiting is some(checkpoint) and not awaited_at(walker, course)[checkpoint] {
+          return none
+        }
+
+        if chosen is not none and chosen_loop(walker, course) != chosen { return none }
+        last_sighting =
+          walker.all_sightings().last().map(last => sighting_view(last, course.plan.route))
         ListedWalker { badge, name: walker.entry?.name, status, last_sighting }
       })
 
@@ -341,26 +333,25 @@ fn walker_view(state: State, walk: Str, badge: Badge, now: Moment) -> WalkerView
   claim if succeeds {
     state.walkers.row((walk, badge)) is some(walker)
       and state.picture(walk, now) returns picture
-      and result.overdue_after
-        == overdue_after(walker, picture, Pace(picture.plan(), picture.walkers))
+      and result.overdue_after == overdue_after(walker, picture, picture.pace())
   }
 
   walker = error.found(state.walkers.get((walk, badge)))
   picture = state.picture(walk, now)
-  route = picture.ways.route
+  route = picture.route()
   var view = WalkerView {
     badge,
     name: walker.entry?.name,
     phone: walker.entry?.phone,
-    status: walker.status(picture.ways),
+    status: walker.status(picture.course),
     loop: choice_name(walker, picture),
     sightings: walker.all_sightings().map(sighting => sighting_view(sighting, route)),
     withdrawals: Set.of(walker.withdrawals.map(withdrawal => withdrawal.at)).keys().sorted(),
     checkpoint_withdrawals: checkpoint_withdrawals(walker, route),
-    missed_scans: missed_scans(walker, picture.ways).map(missed => Text(route.names[missed])),
+    missed_scans: missed_scans(walker, picture.course).map(missed => Text(route.names[missed])),
   }
 
-  pace = Pace(picture.plan(), picture.walkers)
+  pace = picture.pace()
   view.overdue_after = overdue_after(walker, picture, pace)
   ahead = forecast(walker, picture, pace) else return view
   view.possible_stretches = ahead.stretches.map(at => stretch_ends(at, route))

@@ -2,7 +2,7 @@ import ../samples {
   Length, Spot, all_paths, every_loop, measured_plan, minute, too_soon_until, plan_of,
 }
 import ../state { coordinator_role, marshal_role, state_of }
-import ../plan as plan { MinutesPerKm, Plan }
+import ../plan { MinutesPerKm, Plan }
 import ../walker { Entry, Withdrawal }
 import ./checkpoints { look_at }
 import ./reports { save }

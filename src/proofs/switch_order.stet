@@ -51,18 +51,23 @@ fn after_uploads(walker: Walker, uploads: [Carried]) -> Walker? {
 
 // The same sightings and switches, in any order and with any repeats, give the same choice. That's
 // unless one is refused: see rule 5 in NOTES.md.
-pub proof fn order_keeps_choice(walker: Walker, on_time: [Carried], late: [Carried], ways: Ways) {
+pub proof fn order_keeps_choice(
+  walker: Walker,
+  on_time: [Carried],
+  late: [Carried],
+  course: Course,
+) {
   require every each: Carried { on_time.has(each) == late.has(each) }
   claim if after_uploads(walker, on_time) is some(a) and after_uploads(walker, late) is some(b) {
-    chosen_loop(a, ways) == chosen_loop(b, ways)
+    chosen_loop(a, course) == chosen_loop(b, course)
   }
 
   if after_uploads(walker, on_time) is some(a) and after_uploads(walker, late) is some(b) {
-    only_switches_matter(a, b, ways)
+    only_switches_matter(a, b, course)
   }
 }
 
-proof fn only_switches_matter(a: Walker, b: Walker, ways: Ways) {
+proof fn only_switches_matter(a: Walker, b: Walker, course: Course) {
   spec first = a.loop_history
   spec second = b.loop_history
 
@@ -73,17 +78,17 @@ proof fn only_switches_matter(a: Walker, b: Walker, ways: Ways) {
     first.agrees_on(each, id) == second.agrees_on(each, id)
   }
 
-  claim chosen_loop(a, ways) == chosen_loop(b, ways)
+  claim chosen_loop(a, course) == chosen_loop(b, course)
 
   prove every each: Sighting {
-    a.is_too_soon(each, ways.plan()) == b.is_too_soon(each, ways.plan())
+    a.is_too_soon(each, course.plan) == b.is_too_soon(each, course.plan)
   }
 
   prove every at: Moment {
-    has_switch_at(a, ways.plan(), at) == has_switch_at(b, ways.plan(), at)
+    has_switch_at(a, course.plan, at) == has_switch_at(b, course.plan, at)
   }
 
   prove every at: Moment, id: LoopId {
-    agrees_at(a, ways.plan(), at, id) == agrees_at(b, ways.plan(), at, id)
+    agrees_at(a, course.plan, at, id) == agrees_at(b, course.plan, at, id)
   }
 }

@@ -21,34 +21,34 @@ fn after_reports(walker: Walker, reports: [Report]) -> Walker? {
 
 // The same reports, in any order and with any repeats, give the same status and last sighting, and
 // keep the same checkpoints waiting. That's unless one is refused: see rule 5 in NOTES.md.
-pub proof fn order_is_ignored(walker: Walker, on_time: [Report], late: [Report], ways: Ways) {
+pub proof fn order_is_ignored(walker: Walker, on_time: [Report], late: [Report], course: Course) {
   require every report: Report { on_time.has(report) == late.has(report) }
   claim if after_reports(walker, on_time) is some(a) and after_reports(walker, late) is some(b) {
-    are_alike(a, b, ways)
+    are_alike(a, b, course)
   }
 
   if after_reports(walker, on_time) is some(a) and after_reports(walker, late) is some(b) {
     prove every sighting: Sighting { a.has(:seen(sighting)) == b.has(:seen(sighting)) }
     prove every each: Withdrawal { a.has(:withdrew(each)) == b.has(:withdrew(each)) }
-    only_members_matter(a, b, ways)
+    only_members_matter(a, b, course)
   }
 }
 
-spec fn are_alike(a: Walker, b: Walker, ways: Ways) -> Bool {
-  a.status(ways) == b.status(ways)
-    and a.last_sighting(ways) == b.last_sighting(ways)
+spec fn are_alike(a: Walker, b: Walker, course: Course) -> Bool {
+  a.status(course) == b.status(course)
+    and a.last_sighting(course) == b.last_sighting(course)
     and every checkpoint: Checkpoint {
-      is_to_come(a, ways.plan(), checkpoint) == is_to_come(b, ways.plan(), checkpoint)
+      is_to_come(a, course.plan, checkpoint) == is_to_come(b, course.plan, checkpoint)
     }
 }
 
-proof fn only_members_matter(a: Walker, b: Walker, ways: Ways) {
+proof fn only_members_matter(a: Walker, b: Walker, course: Course) {
   require a.entry == b.entry and a.is_no_show == b.is_no_show
   require every sighting: Sighting { a.sightings.has(sighting) == b.sightings.has(sighting) }
   require every each: Withdrawal { a.withdrawals.has(each) == b.withdrawals.has(each) }
-  claim are_alike(a, b, ways)
+  claim are_alike(a, b, course)
 
   prove every sighting: Sighting {
-    is_unsettled(sighting, a, ways.plan()) == is_unsettled(sighting, b, ways.plan())
+    is_unsettled(sighting, a, course.plan) == is_unsettled(sighting, b, course.plan)
   }
 }

@@ -29,7 +29,7 @@ pub proof fn nearby_is_part_of_the_list(
   if overdue_list(state, walk, now) returns list
       and nearby_list(state, walk, here, role, now) returns _
       and state.picture(walk, now) returns picture {
-    pace = Pace(picture.plan(), picture.walkers)
+    pace = picture.pace()
     found = alarms(picture, pace)
     keys = state.walkers.keys_in(:under(walk))
     prove every i, listed in list.overdue {
@@ -67,7 +67,7 @@ pub proof fn finish_counts_everyone(state: State, walk: Str, route: Route, role:
     prove every listed in list.overdue { is_near(state, walk, listed.badge, route.finish()) } by {
       if state.walkers.row((walk, listed.badge)) is some(walker)
           and state.picture(walk, now) returns picture {
-        finish_is_near(walker, picture, Pace(picture.plan(), picture.walkers))
+        finish_is_near(walker, picture, picture.pace())
       }
     }
 
@@ -76,13 +76,13 @@ pub proof fn finish_counts_everyone(state: State, walk: Str, route: Route, role:
 }
 
 proof fn finish_is_near(walker: Walker, picture: Picture, pace: Pace) {
-  spec route = picture.ways.route
+  spec route = picture.route()
 
   require has_no_dead_end(route)
   require every sighting in walker.sightings { sighting.checkpoint <= route.finish() }
 
   claim if alarm(walker, picture, pace) returns found and found is not none {
-    is_to_come(walker, picture.plan(), route.finish())
+    is_to_come(walker, picture.course.plan, route.finish())
   }
 
   if alarm(walker, picture, pace) returns found and found is some(raised) {
@@ -101,7 +101,7 @@ proof fn alarm_is_near(
   here: Checkpoint,
 ) {
   require state.walkers_in(walk) returns _ and picture.walkers == state.walkers_in(walk)
-  require state.walks.row(walk) == picture.plan()
+  require state.walks.row(walk) == picture.course.plan
   require alarms(picture, pace) returns _ and alarms(picture, pace).has(found)
   require listed.is_for(found, state, walk, picture)
   claim found.1.is_near[here] == is_near(state, walk, listed.badge, here)
@@ -111,7 +111,7 @@ proof fn alarm_is_near(
   if state.walkers.row(key) is some(stored) {
     alarm_ignores_names(stored, picture, pace)
     prove alarm(stored, picture, pace) == found.1
-    prove stored.is_last(found.1.last, picture.plan())
+    prove stored.is_last(found.1.last, picture.course.plan)
   }
 }
 

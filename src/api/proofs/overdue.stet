@@ -17,7 +17,7 @@ pub proof fn nobody_quiet_is_left_off(state: State, walk: Str, badge: Int, now: 
   claim if overdue_list(state, walk, now) returns list
       and state.walks.row(walk) is some(plan)
       and state.walkers.row((walk, badge)) is some(walker)
-      and walker.walking_from(Ways(plan)) is some(last)
+      and walker.walking_from(Course(plan)) is some(last)
       and is_surely_late(last, plan, now) {
     list.overdue.any(listed => listed.badge == badge)
   }
@@ -51,7 +51,7 @@ pub proof fn offline_is_flagged(
       and plan.route.names.get(checkpoint) is some(name)
       and state.is_offline(walk, checkpoint, now)
       and (is_to_come(walker, plan, checkpoint)
-        or walker.last_sighting(Ways(plan))?.checkpoint == checkpoint) {
+        or walker.last_sighting(Course(plan))?.checkpoint == checkpoint) {
     listed.offline_checkpoints.has(name)
   }
 
@@ -60,12 +60,12 @@ pub proof fn offline_is_flagged(
       and list.overdue.has(listed)
       and state.picture(walk, now) returns picture
       and state.walkers.row((walk, listed.badge)) is some(walker)
-      and checkpoint < picture.ways.route.names.size {
+      and checkpoint < picture.route().names.size {
     prove picture.offline.has(checkpoint) == state.is_offline(walk, checkpoint, now)
-    prove alarm(walker, picture, Pace(picture.plan(), picture.walkers)) is some(raised)
-      and listed.shows(raised, picture.ways.route)
+    prove alarm(walker, picture, picture.pace()) is some(raised)
+      and listed.shows(raised, picture.route())
       and if raised.offline.has(checkpoint) {
-        listed.offline_checkpoints.has(picture.ways.route.names[checkpoint])
+        listed.offline_checkpoints.has(picture.route().names[checkpoint])
       }
   }
 }
@@ -106,6 +106,6 @@ proof fn alarms_are_of_stored_walkers(
   prove every listed in list.overdue {
     state.walkers.row((walk, listed.badge)) is some(walker)
       and alarm(walker, picture, pace) is some(raised)
-      and listed.shows(raised, picture.ways.route)
+      and listed.shows(raised, picture.route())
   }
 }

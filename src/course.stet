@@ -1,7 +1,6 @@
-// Which checkpoints can be reached from which, and how soon the finish can be.
-import ./pace { planned_time }
+// A walk's course: which checkpoints can be reached from which, and how soon the finish can be.
 import ./route { Checkpoint, Route, Stretch, has_no_dead_end, max_checkpoints, start }
-import ./plan { Plan, Timing }
+import ./plan { Plan, planned_time }
 
 // One or more stretches lead from one checkpoint to the other.
 pub spec fn is_way(stretches: [Stretch], from: Checkpoint, to: Checkpoint) -> Bool {
@@ -76,26 +75,24 @@ fn least_micros_to_finish(plan: Plan) -> Int {
   to_finish[start] else panic("a route has no dead end")
 }
 
-// A walk, with the answers about its ways worked out in advance.
-pub type Ways {
-  pub readonly route: Route,
-  pub readonly timing: Timing,
+// A plan, with the answers about its ways worked out in advance.
+pub type Course {
+  pub readonly plan: Plan,
   pub readonly least_micros: Int,  // Nobody gets from the start to the finish in less.
   onward: [[Bool; max_checkpoints]; max_checkpoints],
 }
   claim every from: Checkpoint, to: Checkpoint {
-    @onward[from][to] == is_way(@route.stretches, from, to)
+    @onward[from][to] == is_way(@plan.route.stretches, from, to)
   }
 
   claim every micros: Int {
-    is_time_to_finish(Plan { route: @route, timing: @timing }, start, micros)
-      == (micros >= @least_micros)
+    is_time_to_finish(@plan, start, micros) == (micros >= @least_micros)
   }
 
-pub fn Ways.new(plan: Plan) -> Ways {
-  claim result.plan() == plan
+pub fn Course.new(plan: Plan) -> Course {
+  claim result.plan == plan
 
-  Plan { route, timing } = plan
+  route = plan.route
   var onward = [[false; max_checkpoints]; max_checkpoints]
   for from in reverse 0..max_checkpoints {
     invariant every done in from..max_checkpoints, to: Checkpoint {
@@ -114,27 +111,25 @@ pub fn Ways.new(plan: Plan) -> Ways {
     onward[from] = row
   }
 
-  Ways { route, timing, least_micros: least_micros_to_finish(plan), onward }
+  Course { plan, least_micros: least_micros_to_finish(plan), onward }
 }
 
-pub fn Ways.plan(self) -> Plan { Plan { route: @route, timing: @timing } }
-
-pub fn Ways.leads(self, from: Checkpoint, to: Checkpoint) -> Bool {
-  claim result == is_way(@route.stretches, from, to)
+pub fn Course.leads(self, from: Checkpoint, to: Checkpoint) -> Bool {
+  claim result == is_way(@plan.route.stretches, from, to)
 
   @onward[from][to]
 }
 
-pub fn Ways.is_or_leads_to(self, from: Checkpoint, to: Checkpoint) -> Bool {
-  claim result == is_at_or_beyond(@route.stretches, from, to)
+pub fn Course.is_or_leads_to(self, from: Checkpoint, to: Checkpoint) -> Bool {
+  claim result == is_at_or_beyond(@plan.route.stretches, from, to)
 
   from == to or @leads(from, to)
 }
 
 // Returns whether every way from `from` to `to` goes through `middle`. It does if it's on one of
 // them, and none of them has a stretch that jumps over its place in the list.
-pub fn Ways.must_pass(self, from: Checkpoint, middle: Checkpoint, to: Checkpoint) -> Bool {
-  @leads(from, middle) and @leads(middle, to) and not @route.stretches.any(stretch => {
+pub fn Course.must_pass(self, from: Checkpoint, middle: Checkpoint, to: Checkpoint) -> Bool {
+  @leads(from, middle) and @leads(middle, to) and not @plan.route.stretches.any(stretch => {
     stretch.from < middle < stretch.to
       and (stretch.from == from or @leads(from, stretch.from))
       and (stretch.to == to or @leads(stretch.to, to))
