@@ -5,6 +5,7 @@ import ./loops { Loop }
 import ./pace { Pace }
 import ./picture { Picture }
 import ./route { Checkpoint, Route, max_checkpoints }
+import ./status { status_of, walking_from }
 import ./walker { Sighting, Walker }
 import ./whereabouts { unsettled }
 
@@ -47,7 +48,7 @@ fn likely_among(legs: [Leg], picture: Picture) -> Size? {
 // forecast's `likely`, for less work.
 pub fn likely_stretch(walker: Walker, picture: Picture, pace: Pace) -> Size? {
   followed = try followed_loop(walker, picture.loops, picture.course)
-  last = try walker.walking_from(picture.course)
+  last = try walking_from(walker, picture.course)
   likely_among(
     legs_after(last, followed, picture.route(), pace.times_for(walker, picture.course)),
     picture,
@@ -60,10 +61,10 @@ pub data Forecast { last: Sighting, stretches: List<Size>, arrivals: Arrivals, l
 
 // Returns none unless the walker is still out.
 pub fn forecast(walker: Walker, picture: Picture, pace: Pace) -> Forecast? {
-  claim (result is not none) == (walker.status(picture.course) is :out)
+  claim (result is not none) == (status_of(walker, picture.course) is :out)
 
   route = picture.route()
-  last = try walker.walking_from(picture.course)
+  last = try walking_from(walker, picture.course)
   times = pace.times_for(walker, picture.course)
 
   // Stretches are in the order of their starts, so the ways in come before the ways on.
@@ -120,7 +121,7 @@ pub data Outlook { headcounts: List<Headcount>, unplaced: Int, arrivals: Arrival
 pub fn outlook(picture: Picture, pace: Pace) -> Outlook {
   claim result.headcounts.size == picture.route().stretches.size
   claim result.headcounts.sum(count => count.likely) + result.unplaced
-    == picture.walkers.count(walker => walker.status(picture.course) is :out)
+    == picture.walkers.count(walker => status_of(walker, picture.course) is :out)
 
   var headcounts = List.filled(picture.route().stretches.size, Headcount {}), unplaced = 0
   var arrivals: Arrivals = [none; max_checkpoints]

@@ -5,6 +5,7 @@ import ./pace { Pace }
 import ./picture { Picture }
 import ./route { Checkpoint, max_checkpoints }
 import ./plan { Plan }
+import ./status { status_of, walking_from }
 import ./walker { Sighting, Walker }
 import ./whereabouts { awaited_at, is_to_come }
 
@@ -61,9 +62,12 @@ fn allowance(
   times = pace.times_for(walker, course)
   var slowest = 0s
   for at, stretch in course.plan.route.stretches {
-    if stretch.from == last.checkpoint and stretch.to == (next else stretch.to) {
-      slowest = max(slowest, times[at])
+    may_be_their_way = match next {
+      some(checkpoint) => stretch.to == checkpoint
+      none => true  // With no loop to follow, they could be heading anywhere.
     }
+
+    if stretch.from == last.checkpoint and may_be_their_way { slowest = max(slowest, times[at]) }
   }
 
   slowest * 3 / 2 + 1m * course.plan.timing.grace_minutes
@@ -71,7 +75,7 @@ fn allowance(
 
 // Returns the last moment at which a walker isn't overdue, or none unless they're still out.
 pub fn overdue_after(walker: Walker, picture: Picture, pace: Pace) -> Moment? {
-  claim (result is not none) == (walker.status(picture.course) is :out)
+  claim (result is not none) == (status_of(walker, picture.course) is :out)
   claim if result is some(deadline) {
     walker.last_sighting(picture.course) is some(last)
       and deadline
@@ -85,7 +89,7 @@ pub fn overdue_after(walker: Walker, picture: Picture, pace: Pace) -> Moment? {
     }
   }
 
-  last = try walker.walking_from(picture.course)
+  last = try walking_from(walker, picture.course)
   last.at + allowance(walker, last, heading(walker, last, picture), picture.course, pace)
 }
 
@@ -106,12 +110,13 @@ pub fn alarm(walker: Walker, picture: Picture, pace: Pace) -> Alarm? {
     else => result is none
   }
 
-  claim if walker.walking_from(picture.course) is some(last) {
+  claim if walking_from(walker, picture.course) is some(last) {
     if is_surely_late(last, picture.course.plan, picture.now) { result is not none }
   }
 
   claim if result is some(raised) {
-    walker.status(picture.course) is :out and raised.last == walker.last_sighting(picture.course)
+    status_of(walker, picture.course) is :out
+      and raised.last == walker.last_sighting(picture.course)
   }
 
   claim if result is some(raised) {
@@ -131,7 +136,7 @@ pub fn alarm(walker: Walker, picture: Picture, pace: Pace) -> Alarm? {
     }
   }
 
-  last = try walker.walking_from(picture.course)
+  last = try walking_from(walker, picture.course)
   allowed = allowance(walker, last, heading(walker, last, picture), picture.course, pace)
   if picture.now - last.at <= allowed { return none }
 

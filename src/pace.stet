@@ -1,6 +1,7 @@
 // How long each stretch takes: as planned, for the walkers in general, and for one of them.
 import ./route { Route, Stretch }
 import ./plan { Plan, planned_time }
+import ./status { walking_from }
 import ./walker { Walker }
 import ./course { Course }
 
@@ -139,7 +140,7 @@ pub fn Pace.new(course: Course, walkers: [Walker]) -> Pace {
       if first is some(time) { times[at].push(time) }
     }
 
-    if walker.walking_from(course) is some(last) { leaving[last.checkpoint] += 1 }
+    if walking_from(walker, course) is some(last) { leaving[last.checkpoint] += 1 }
   }
 
   usual = List.filled_by(route.stretches.size, at => {

@@ -3,7 +3,8 @@
 import ./forecast { Window, forecast, likely_stretch, outlook }
 import ./overdue { alarm, overdue_after }
 import ./samples { Spot, all_paths, every_loop, minute, registered_for, plan_of }
-import ./walker { Entry, Report, Sighting, Withdrawal, tally }
+import ./status { tally }
+import ./walker { Entry, Report, Sighting, Withdrawal }
 import ./whereabouts { missed_scans }
 
 type SmallCount = Int where 0 <= it <= 90

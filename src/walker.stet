@@ -1,11 +1,10 @@
-// What has been reported about one badge, and what that says about its wearer. A status is never
-// stored. It's worked out from the times in the reports, so they may arrive in any order.
+// What is stored about one badge: who wears it, and what has been reported of them.
 import server/store
 import ./choice { LoopHistory }
 import ./loops { LoopId }
 import ./route { Checkpoint, start }
 import ./plan { Plan }
-import ./course { Course, is_at_or_beyond, is_time_to_finish }
+import ./course { Course, is_time_to_finish }
 
 pub const max_reports = 200  // about one badge
 
@@ -249,99 +248,5 @@ pub spec fn Walker.is_last(self, last: Sighting, plan: Plan) -> Bool {
   }
 }
 
-// A badge is `struck_off` if nobody registered it, and every report about it has been struck.
-pub type Status = not_started | no_show | struck_off | out | finished | withdrawn
-
 // Any report shows that they set out, even if the start missed them.
 pub fn Walker.has_started(self) -> Bool { @sightings.size + @withdrawals.size > 0 }
-
-// They were seen at the finish, not too soon, and later than anywhere else.
-pub spec fn Walker.has_finished(self, plan: Plan) -> Bool {
-  any last in @sightings {
-    last.checkpoint == plan.route.finish() and @is_last(last, plan)
-  }
-}
-
-// They withdrew, and haven't been seen since. If that was at a checkpoint, they could have walked
-// there from each of their sightings. One that's settled asks nothing more than the one that
-// settled it: see `withdrawal_on_the_way_counts`.
-pub spec fn Walker.has_withdrawn(self, plan: Plan) -> Bool {
-  any withdrawal in @withdrawals {
-    every sighting in @sightings {
-      if not @is_too_soon(sighting, plan) {
-        sighting.at <= withdrawal.at
-          and if withdrawal.checkpoint is some(there) {
-            is_at_or_beyond(plan.route.stretches, sighting.checkpoint, there)
-          }
-      }
-    }
-  }
-}
-
-// One that's made off the way from a sighting is likely to be of someone else's badge, mistyped.
-fn Withdrawal.can_follow(self, sighting: Sighting, course: Course) -> Bool {
-  @at >= sighting.at
-    and course.is_or_leads_to(sighting.checkpoint, @checkpoint else sighting.checkpoint)
-}
-
-pub fn Walker.status(self, course: Course) -> Status {
-  claim (result is :out | :finished | :withdrawn) == @has_started()
-  claim (result is :finished) == @has_finished(course.plan)
-  claim (result is :withdrawn) == (@has_withdrawn(course.plan) and not @has_finished(course.plan))
-  claim (result is :not_started) == (not @has_started() and @entry is not none and not @is_no_show)
-
-  if not @has_started() {
-    return if @entry is none { :struck_off } else if @is_no_show { :no_show } else { :not_started }
-  }
-
-  last = @last_sighting(course) else return :withdrawn
-  if last.checkpoint == course.plan.route.finish() { return :finished }
-  if @withdrawals.is_empty() { return :out }
-
-  // The last sighting rules out most that don't count, so it's tried first.
-  believed = @believed(course)
-  has_left = @withdrawals.any(withdrawal => {
-    withdrawal.can_follow(last, course)
-      and believed.all(sighting => withdrawal.can_follow(sighting, course))
-  })
-
-  if has_left { :withdrawn } else { :out }
-}
-
-// Returns their last sighting if they're still out, and otherwise none.
-pub fn Walker.walking_from(self, course: Course) -> Sighting? {
-  claim (result is not none) == (@status(course) is :out)
-
-  if @status(course) is :out { @last_sighting(course) } else { none }
-}
-
-pub data Tally {
-  starters: Int,
-  finished: Int,
-  withdrawn: Int,
-  still_out: Int,
-  not_started: Int,
-  no_shows: Int,
-}
-
-pub fn tally(walkers: [Walker], course: Course) -> Tally {
-  claim result.starters == result.finished + result.withdrawn + result.still_out
-  claim result.finished == walkers.count(walker => walker.has_finished(course.plan))
-  claim result.still_out == walkers.count(walker => {
-    walker.has_started()
-      and not walker.has_finished(course.plan)
-      and not walker.has_withdrawn(course.plan)
-  })
-
-  claim result.starters
-    == walkers.count(walker => walker.sightings != [] or walker.withdrawals != [])
-
-  Tally {
-    starters: walkers.count(walker => walker.has_started()),
-    finished: walkers.count(walker => walker.status(course) is :finished),
-    withdrawn: walkers.count(walker => walker.status(course) is :withdrawn),
-    still_out: walkers.count(walker => walker.status(course) is :out),
-    not_started: walkers.count(walker => walker.status(course) is :not_started),
-    no_shows: walkers.count(walker => walker.status(course) is :no_show),
-  }
-}

@@ -3,6 +3,7 @@ part proofs/upload_order, proofs/withdrawals
 
 import ./route { Checkpoint, max_checkpoints, start }
 import ./plan { Plan }
+import ./status { has_finished, has_withdrawn, status_of }
 import ./walker { Report, Sighting, Walker, Withdrawal }
 import ./course { Course, is_at_or_beyond, is_way, ways_join }
 
@@ -23,7 +24,7 @@ spec fn is_unsettled(sighting: Sighting, walker: Walker, plan: Plan) -> Bool {
 // could be anywhere, since the start may have missed them.
 pub spec fn is_to_come(walker: Walker, plan: Plan, checkpoint: Checkpoint) -> Bool {
   if not walker.has_started() { return walker.entry is not none and not walker.is_no_show }
-  if walker.has_finished(plan) or walker.has_withdrawn(plan) { return false }
+  if has_finished(walker, plan) or has_withdrawn(walker, plan) { return false }
   any sighting in walker.sightings {
     is_unsettled(sighting, walker, plan)
       and is_way(plan.route.stretches, sighting.checkpoint, checkpoint)
@@ -50,7 +51,7 @@ pub fn awaited_at(walker: Walker, course: Course) -> [Bool; max_checkpoints] {
     result[checkpoint] == is_to_come(walker, course.plan, checkpoint)
   }
 
-  status = walker.status(course)
+  status = status_of(walker, course)
   if status is not :out { return [status is :not_started; max_checkpoints] }
 
   origins = unsettled(walker, course)
@@ -124,7 +125,7 @@ pub proof fn stray_withdrawal_hides_nobody(
     and there != origin.checkpoint
     and not is_way(course.plan.route.stretches, origin.checkpoint, there)
   require after.sightings == before.sightings and after.withdrawals == before.withdrawals + [stray]
-  claim after.status(course) == before.status(course)
+  claim status_of(after, course) == status_of(before, course)
   claim every checkpoint: Checkpoint {
     is_to_come(after, course.plan, checkpoint) == is_to_come(before, course.plan, checkpoint)
   }

@@ -2,7 +2,7 @@ import ../overdue { alarm }
 import ../route { start }
 import ../samples { Spot, all_paths, minute, too_soon_until, plan_of }
 import ../state { state_of }
-import ../walker { tally }
+import ../status { tally }
 
 // There are few times to choose from, so ties are common.
 type Tick = Int where 0 <= it < 3

@@ -13,7 +13,8 @@ import ../pace { Pace }
 import ../picture { Picture }
 import ../route { Checkpoint, Route, has_no_dead_end }
 import ../state { database, State }
-import ../walker { Badge, Sighting, Status, Walker }
+import ../status { Status, has_finished, has_withdrawn, status_of, walking_from }
+import ../walker { Badge, Sighting, Walker }
 import ../course { Course, all_lead_to_the_finish }
 import ../whereabouts { awaited_at, is_to_come, missed_scans }
 import ./loops { loop_named }
@@ -288,7 +289,7 @@ fn list(_: Coordinator, request: Request, walk: Str, wanted: Wanted) -> WalkerLi
     page = state.walkers.all()
       .under(walk)
       .page(wanted.cursor, wanted.limit, ((_, badge), walker) => {
-        status = walker.status(course)
+        status = status_of(walker, course)
         if wanted.status is some(only) and status != only { return none }
         if waiting is some(checkpoint) and not awaited_at(walker, course)[checkpoint] {
           return none
@@ -343,7 +344,7 @@ fn walker_view(state: State, walk: Str, badge: Badge, now: Moment) -> WalkerView
     badge,
     name: walker.entry?.name,
     phone: walker.entry?.phone,
-    status: walker.status(picture.course),
+    status: status_of(walker, picture.course),
     loop: choice_name(walker, picture),
     sightings: walker.all_sightings().map(sighting => sighting_view(sighting, route)),
     withdrawals: Set.of(walker.withdrawals.map(withdrawal => withdrawal.at)).keys().sorted(),

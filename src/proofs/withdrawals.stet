@@ -14,7 +14,7 @@ pub proof fn withdrawal_on_the_way_counts(
   }
 
   require is_on_the_way(there, walker, plan)
-  claim walker.has_withdrawn(plan)
+  claim has_withdrawn(walker, plan)
 
   prove every sighting in walker.sightings {
     if walker.was_seen(sighting, plan) {

@@ -17,7 +17,7 @@ pub proof fn nobody_quiet_is_left_off(state: State, walk: Str, badge: Int, now: 
   claim if overdue_list(state, walk, now) returns list
       and state.walks.row(walk) is some(plan)
       and state.walkers.row((walk, badge)) is some(walker)
-      and walker.walking_from(Course(plan)) is some(last)
+      and walking_from(walker, Course(plan)) is some(last)
       and is_surely_late(last, plan, now) {
     list.overdue.any(listed => listed.badge == badge)
   }
@@ -28,8 +28,8 @@ pub proof fn nobody_is_listed_early(state: State, walk: Str, now: Moment, listed
   claim if overdue_list(state, walk, now) returns list and list.overdue.has(listed) {
     state.walks.row(walk) is some(plan)
       and state.walkers.row((walk, listed.badge)) is some(walker)
-      and not walker.has_finished(plan)
-      and not walker.has_withdrawn(plan)
+      and not has_finished(walker, plan)
+      and not has_withdrawn(walker, plan)
       and every sighting in walker.sightings {
         now - sighting.at > 1m * plan.timing.grace_minutes or walker.is_too_soon(sighting, plan)
       }
