@@ -5,6 +5,7 @@ part proofs/switch_order
 import ./loops { Loop, LoopId, Loops }
 import ./route { Checkpoint }
 import ./plan { Plan }
+import ./too_soon { comes_too_soon, is_too_soon, last_believed, set_out_at }
 import ./walker { Report, Sighting, Walker }
 import ./course { Course }
 
@@ -60,7 +61,7 @@ pub fn LoopHistory.add(edit self, sighting: Sighting, chosen: LoopId) -> Bool {
 // They switched at this time, by a call or at a sighting that isn't too soon.
 spec fn has_switch_at(walker: Walker, plan: Plan, at: Moment) -> Bool {
   walker.loop_history.call?.at == at or any each in walker.loop_history.switches {
-    each.sighting.at == at and not walker.is_too_soon(each.sighting, plan)
+    each.sighting.at == at and not is_too_soon(walker, each.sighting, plan)
   }
 }
 
@@ -68,7 +69,7 @@ spec fn has_switch_at(walker: Walker, plan: Plan, at: Moment) -> Bool {
 spec fn agrees_at(walker: Walker, plan: Plan, at: Moment, id: LoopId) -> Bool {
   (walker.loop_history.call?.at != at or walker.loop_history.call?.loop == id)
     and every each in walker.loop_history.switches {
-      each.sighting.at != at or each.loop == id or walker.is_too_soon(each.sighting, plan)
+      each.sighting.at != at or each.loop == id or is_too_soon(walker, each.sighting, plan)
     }
 }
 
@@ -86,13 +87,14 @@ pub fn chosen_loop(walker: Walker, course: Course) -> LoopId? {
   }
 
   LoopHistory { registered, switches, call } = walker.loop_history
-  set_out = walker.set_out()
+  set_out = set_out_at(walker)
   prove every each: Sighting {
-    each.is_believed(set_out, course) == not walker.is_too_soon(each, plan)
+    comes_too_soon(each, set_out, course) == is_too_soon(walker, each, plan)
   }
 
   var made = switches.filter_map(each => {
-    if each.sighting.is_believed(set_out, course) { (each.sighting.at, each.loop) } else { none }
+    if comes_too_soon(each.sighting, set_out, course) { return none }
+    (each.sighting.at, each.loop)
   })
 
   if call is some(called) { made.push((called.at, called.loop)) }
@@ -113,13 +115,13 @@ pub fn followed_loop(walker: Walker, known: Loops, course: Course) -> read Loop?
     some(id)
       if known.listed.get(id) is some(way)
         and (walker.sightings == []
-          or walker.last_sighting(course) is some(last) and way.checkpoints.has(last.checkpoint)) =>
-            result == way
+          or last_believed(walker, course) is some(last)
+            and way.checkpoints.has(last.checkpoint)) => result == way
     else => result is none
   }
 
   chosen = known.listed[try chosen_loop(walker, course)]
-  if walker.last_sighting(course) is some(last) and not chosen.checkpoints.has(last.checkpoint) {
+  if last_believed(walker, course) is some(last) and not chosen.checkpoints.has(last.checkpoint) {
     return none
   }
 

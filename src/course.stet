@@ -38,7 +38,8 @@ pub proof fn all_lead_to_the_finish(route: Route, from: Checkpoint) {
   }
 }
 
-// This many microseconds are at least a quarter of the planned time of some way to the finish.
+// At the planned pace, this many microseconds are enough for some way to the finish. A meter takes
+// 60,000 of them for each minute per kilometer.
 pub spec fn is_time_to_finish(plan: Plan, from: Checkpoint, micros: Int) -> Bool {
   decreases max_checkpoints - from
 
@@ -49,13 +50,13 @@ pub spec fn is_time_to_finish(plan: Plan, from: Checkpoint, micros: Int) -> Bool
       and is_time_to_finish(
         plan,
         stretch.to,
-        micros - stretch.meters * plan.timing.minutes_per_km * 15_000,
+        micros - stretch.meters * plan.timing.minutes_per_km * 60_000,
       )
   }
 }
 
-// Returns a quarter of the planned time of the shortest way from the start to the finish.
-fn least_micros_to_finish(plan: Plan) -> Int {
+// Returns the planned time of the shortest way from the start to the finish.
+fn time_shortest_way(plan: Plan) -> Int {
   claim every micros: Int { is_time_to_finish(plan, start, micros) == (micros >= result) }
 
   var to_finish: [Size?; max_checkpoints] = [none; max_checkpoints]
@@ -66,7 +67,7 @@ fn least_micros_to_finish(plan: Plan) -> Int {
 
     by_each_stretch = plan.route.stretches.filter_map(stretch => {
       if stretch.from != from { return none }
-      planned_time(stretch, plan.timing).micros() / 4 + try to_finish[stretch.to]
+      planned_time(stretch, plan.timing).micros() + try to_finish[stretch.to]
     })
 
     to_finish[from] = if from == plan.route.finish() { 0 } else { by_each_stretch.min() }
@@ -78,7 +79,7 @@ fn least_micros_to_finish(plan: Plan) -> Int {
 // A plan, with the answers about its ways worked out in advance.
 pub type Course {
   pub readonly plan: Plan,
-  pub readonly least_micros: Int,  // Nobody gets from the start to the finish in less.
+  pub readonly shortest_way_micros: Int,  // from the start to the finish, as planned
   onward: [[Bool; max_checkpoints]; max_checkpoints],
 }
   claim every from: Checkpoint, to: Checkpoint {
@@ -86,7 +87,7 @@ pub type Course {
   }
 
   claim every micros: Int {
-    is_time_to_finish(@plan, start, micros) == (micros >= @least_micros)
+    is_time_to_finish(@plan, start, micros) == (micros >= @shortest_way_micros)
   }
 
 pub fn Course.new(plan: Plan) -> Course {
@@ -111,7 +112,7 @@ pub fn Course.new(plan: Plan) -> Course {
     onward[from] = row
   }
 
-  Course { plan, least_micros: least_micros_to_finish(plan), onward }
+  Course { plan, shortest_way_micros: time_shortest_way(plan), onward }
 }
 
 pub fn Course.leads(self, from: Checkpoint, to: Checkpoint) -> Bool {

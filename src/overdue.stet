@@ -6,10 +6,11 @@ import ./picture { Picture }
 import ./route { Checkpoint, max_checkpoints }
 import ./plan { Plan }
 import ./status { status_of, walking_from }
+import ./too_soon { last_believed }
 import ./walker { Sighting, Walker }
 import ./whereabouts { awaited_at, is_to_come }
 
-// Even on the slowest ground and at the slowest pace that's believed, this is too long for any way
+// Even on the slowest ground and at the slowest pace that's predicted, this is too long for any way
 // on from the sighting: four and a half times its planned time, and the grace period.
 pub spec fn is_surely_late(last: Sighting, plan: Plan, now: Moment) -> Bool {
   late_by = now.micros() - last.at.micros() - plan.timing.grace_minutes * 60_000_000
@@ -77,13 +78,13 @@ fn allowance(
 pub fn overdue_after(walker: Walker, picture: Picture, pace: Pace) -> Moment? {
   claim (result is not none) == (status_of(walker, picture.course) is :out)
   claim if result is some(deadline) {
-    walker.last_sighting(picture.course) is some(last)
+    last_believed(walker, picture.course) is some(last)
       and deadline
         == last.at + allowance(walker, last, heading(walker, last, picture), picture.course, pace)
   }
 
   // The harm to rule out: a loop gives someone longer than they'd have with none.
-  claim if result is some(deadline) and walker.last_sighting(picture.course) is some(last) {
+  claim if result is some(deadline) and last_believed(walker, picture.course) is some(last) {
     if allowance(walker, last, none, picture.course, pace) returns longest {
       deadline <= last.at + longest
     }
@@ -116,7 +117,7 @@ pub fn alarm(walker: Walker, picture: Picture, pace: Pace) -> Alarm? {
 
   claim if result is some(raised) {
     status_of(walker, picture.course) is :out
-      and raised.last == walker.last_sighting(picture.course)
+      and raised.last == last_believed(walker, picture.course)
   }
 
   claim if result is some(raised) {

@@ -2,7 +2,8 @@
 import ./route { Route, Stretch }
 import ./plan { Plan, planned_time }
 import ./status { walking_from }
-import ./walker { Walker }
+import ./too_soon { believed_sightings }
+import ./walker { Walker, in_time_order }
 import ./course { Course }
 
 // A stretch's usual time isn't taken from fewer walkers than this.
@@ -12,7 +13,7 @@ const min_crossings = 3
 // stretch doesn't set their pace for a long one.
 const starting_credit = 15m
 
-// No time is believed or predicted outside these, so a wrong clock can't put off an alarm for long.
+// No time is learned or predicted outside these, so a wrong clock can't put off an alarm for long.
 fn shortest(planned: Duration) -> Duration { planned / 4 }
 fn longest(planned: Duration) -> Duration { planned * 3 }
 
@@ -35,16 +36,16 @@ fn way_lengths(direct: Stretch, route: Route) -> List<Int> {
 }
 
 // The times between sightings at a stretch's ends that show how long it took to walk.
-data Believable { least: Duration, most: Duration? = none }
+data UsableTimes { least: Duration, most: Duration? = none }
 
-fn Believable.has(self, time: Duration) -> Bool { @least <= time <= (@most else time) }
+fn UsableTimes.has(self, time: Duration) -> Bool { @least <= time <= (@most else time) }
 
 // A time that's too short comes from a wrong clock or a lift in a car. One that's more like a much
 // longer or shorter way's comes from taking that way unseen, as everyone on it does while its
 // checkpoint is offline.
-fn believable_times(direct: Stretch, plan: Plan) -> Believable {
+fn usable_times(direct: Stretch, plan: Plan) -> UsableTimes {
   planned = planned_time(direct, plan.timing)
-  var times = Believable { least: shortest(planned) }
+  var times = UsableTimes { least: shortest(planned) }
   for meters in way_lengths(direct, plan.route) {
     halfway = (planned + planned / direct.meters * meters) / 2
     if 2 * meters >= 3 * direct.meters { times.most = min(times.most else halfway, halfway) }
@@ -64,20 +65,20 @@ spec fn was_at_both_ends(walker: Walker, stretch: Stretch) -> Bool {
 data Crossing { stretch: Size, time: Duration }
 
 // Returns the stretches on which a walker was seen at one end and then at the other.
-fn crossings(walker: Walker, course: Course, believable: [Believable]) -> List<Crossing> {
+fn crossings(walker: Walker, course: Course, usable: [UsableTimes]) -> List<Crossing> {
   claim every crossing in result {
     course.plan.route.stretches.get(crossing.stretch) is some(stretch)
       and was_at_both_ends(walker, stretch)
   }
 
-  trail = walker.trail(course)
+  trail = in_time_order(believed_sightings(walker, course))
   var found = List<Crossing>()
   for i in 1..trail.size {
     (from, to) = (trail[i - 1], trail[i])
     stretch = course.plan.route.find_stretch(from.checkpoint, to.checkpoint) else continue
     (time, planned) =
       (to.at - from.at, planned_time(course.plan.route.stretches[stretch], course.plan.timing))
-    if believable[stretch].has(time) {
+    if usable[stretch].has(time) {
       found.push(Crossing { stretch, time: min(time, longest(planned)) })
     }
   }
@@ -109,7 +110,7 @@ fn usual_time(times: [Duration], still_on_it: Int, planned: Duration) -> Duratio
 }
 
 // What the walkers have shown of one course. Each list has an item for each of its stretches.
-pub type Pace { pub readonly usual: List<Duration>, believable: List<Believable> }
+pub type Pace { pub readonly usual: List<Duration>, usable: List<UsableTimes> }
 
 pub fn Pace.new(course: Course, walkers: [Walker]) -> Pace {
   claim result.usual.size == course.plan.route.stretches.size
@@ -122,7 +123,7 @@ pub fn Pace.new(course: Course, walkers: [Walker]) -> Pace {
   }
 
   Plan { route, timing } = course.plan
-  believable = route.stretches.map(stretch => believable_times(stretch, course.plan))
+  usable = route.stretches.map(stretch => usable_times(stretch, course.plan))
   var times = List.filled(route.stretches.size, List<Duration>())
   var leaving = List.filled(route.names.size, 0)
   for done, walker in walkers {
@@ -130,7 +131,7 @@ pub fn Pace.new(course: Course, walkers: [Walker]) -> Pace {
       times[at].size <= walkers[..done].count(each => was_at_both_ends(each, stretch))
     }
 
-    firsts = first_times(crossings(walker, course, believable), route)
+    firsts = first_times(crossings(walker, course, usable), route)
     spec before = times
     for at, first in firsts {
       invariant times.size == before.size and every i, each in times {
@@ -148,7 +149,7 @@ pub fn Pace.new(course: Course, walkers: [Walker]) -> Pace {
     usual_time(times[at], leaving[stretch.from], planned_time(stretch, timing))
   })
 
-  Pace { usual, believable }
+  Pace { usual, usable }
 }
 
 // Returns how long this walker is expected to take on each stretch. That's its usual time, scaled
@@ -162,7 +163,7 @@ pub fn Pace.times_for(self, walker: Walker, course: Course) -> List<Duration> {
   }
 
   var own = starting_credit, others = starting_credit
-  for crossing in crossings(walker, course, @believable) {
+  for crossing in crossings(walker, course, @usable) {
     own += crossing.time
     others += @usual[crossing.stretch]
   }

@@ -4,6 +4,7 @@ import ./forecast { Window, forecast, likely_stretch, outlook }
 import ./overdue { alarm, overdue_after }
 import ./samples { Spot, all_paths, every_loop, minute, registered_for, plan_of }
 import ./status { tally }
+import ./too_soon { last_believed }
 import ./walker { Entry, Report, Sighting, Withdrawal }
 import ./whereabouts { missed_scans }
 
@@ -199,7 +200,7 @@ test "on any route, a walker's alarm, arrivals and likely stretch agree with a w
     chosen =
       picks[i].map(pick => after.loops.listed[pick % after.loops.listed.size].checkpoints) else []
     is_following =
-      chosen != [] and chosen.has(walker.last_sighting(after.course)?.checkpoint else start)
+      chosen != [] and chosen.has(last_believed(walker, after.course)?.checkpoint else start)
     for checkpoint in 0..6 {
       if awaited_at(walker, after.course)[checkpoint]
           and (chosen.has(checkpoint) or not is_following) {
@@ -215,7 +216,7 @@ test "on any route, a walker's alarm, arrivals and likely stretch agree with a w
       continue
     }
 
-    last = walker.last_sighting(after.course) else panic("they're out")
+    last = last_believed(walker, after.course) else panic("they're out")
     (stops, times) =
       (chosen.filter(stop => stop >= last.checkpoint), pace.times_for(walker, after.course))
     legs = List.filled_by(

@@ -2,6 +2,7 @@
 // the times in their reports, so those may arrive in any order.
 import ./course { Course, is_at_or_beyond }
 import ./plan { Plan }
+import ./too_soon { believed_sightings, is_last_believed, is_too_soon, last_believed }
 import ./walker { Sighting, Walker, Withdrawal }
 
 // A badge is `struck_off` if nobody registered it, and every report about it has been struck.
@@ -10,7 +11,7 @@ pub type Status = not_started | no_show | struck_off | out | finished | withdraw
 // They were seen at the finish, not too soon, and later than anywhere else.
 pub spec fn has_finished(walker: Walker, plan: Plan) -> Bool {
   any last in walker.sightings {
-    last.checkpoint == plan.route.finish() and walker.is_last(last, plan)
+    last.checkpoint == plan.route.finish() and is_last_believed(walker, last, plan)
   }
 }
 
@@ -20,7 +21,7 @@ pub spec fn has_finished(walker: Walker, plan: Plan) -> Bool {
 pub spec fn has_withdrawn(walker: Walker, plan: Plan) -> Bool {
   any withdrawal in walker.withdrawals {
     every sighting in walker.sightings {
-      if not walker.is_too_soon(sighting, plan) {
+      if not is_too_soon(walker, sighting, plan) {
         sighting.at <= withdrawal.at
           and if withdrawal.checkpoint is some(there) {
             is_at_or_beyond(plan.route.stretches, sighting.checkpoint, there)
@@ -58,12 +59,12 @@ pub fn status_of(walker: Walker, course: Course) -> Status {
     }
   }
 
-  last = walker.last_sighting(course) else return :withdrawn
+  last = last_believed(walker, course) else return :withdrawn
   if last.checkpoint == course.plan.route.finish() { return :finished }
   if walker.withdrawals.is_empty() { return :out }
 
   // The last sighting rules out most that don't count, so it's tried first.
-  believed = walker.believed(course)
+  believed = believed_sightings(walker, course)
   has_left = walker.withdrawals.any(withdrawal => {
     can_follow(withdrawal, last, course)
       and believed.all(sighting => can_follow(withdrawal, sighting, course))
@@ -76,7 +77,7 @@ pub fn status_of(walker: Walker, course: Course) -> Status {
 pub fn walking_from(walker: Walker, course: Course) -> Sighting? {
   claim (result is not none) == (status_of(walker, course) is :out)
 
-  if status_of(walker, course) is :out { walker.last_sighting(course) } else { none }
+  if status_of(walker, course) is :out { last_believed(walker, course) } else { none }
 }
 
 pub data Tally {

@@ -2,9 +2,7 @@
 import server/store
 import ./choice { LoopHistory }
 import ./loops { LoopId }
-import ./route { Checkpoint, start }
-import ./plan { Plan }
-import ./course { Course, is_time_to_finish }
+import ./route { Checkpoint }
 
 pub const max_reports = 200  // about one badge
 
@@ -18,6 +16,16 @@ pub type PhoneNumber = Text where 1 <= it.size <= 40
 pub data Entry { name: PersonName, phone: PhoneNumber? = none }
 
 pub data Sighting { checkpoint: Checkpoint, at: Moment }
+
+// Of two sightings at the same time, the one nearer the start counts as the later. That's the
+// cautious reading, since it leaves the walker with further to go.
+pub fn Sighting.order(self) -> (Int, Int) { (@at.micros(), -@checkpoint) }
+
+pub fn in_time_order(take sightings: List<Sighting>) -> List<Sighting> {
+  var sorted = sightings
+  sorted.sort_by(sighting => sighting.order())
+  sorted
+}
 
 // It has no checkpoint if the coordinator took it by a call, or it was saved before they were kept.
 pub data Withdrawal { checkpoint: Checkpoint?, at: Moment }
@@ -44,7 +52,7 @@ pub fn Report.struck_by(self) -> Strike {
 // A badge that's scanned is tracked even if it has no entry, since someone may be wearing it.
 pub data Walker {
   entry: Entry? = none,
-  sightings: List<Sighting> = [],
+  sightings: List<Sighting> = [],  // as they came, with any that too_soon.stet doesn't believe
   withdrawals: List<Withdrawal> = [],
   struck: List<Strike> = [],  // These are kept so that uploading one again doesn't bring it back.
   is_no_show: Bool = false,   // This is only the coordinator's belief, so any report overrides it.
@@ -162,90 +170,6 @@ pub fn Walker.strike(edit self, strike: Strike) -> Bool {
 
   @struck.push(strike)
   true
-}
-
-// Of two sightings at the same time, the one nearer the start counts as the later. That's the
-// cautious reading, since it leaves the walker with further to go.
-fn Sighting.order(self) -> (Int, Int) { (@at.micros(), -@checkpoint) }
-
-// Returns all of their sightings, from first to last. That includes any that isn't believed, so
-// it's only for showing.
-pub fn Walker.all_sightings(self) -> List<Sighting> {
-  @sightings.sorted_by(sighting => sighting.order())
-}
-
-// It's at the finish, and sooner after each of their sightings at the start than anyone could walk.
-pub spec fn Walker.is_too_soon(self, sighting: Sighting, plan: Plan) -> Bool {
-  sighting.checkpoint == plan.route.finish()
-    and (any first in @sightings { first.checkpoint == start })
-    and every first in @sightings {
-      if first.checkpoint == start {
-        not is_time_to_finish(plan, start, sighting.at.micros() - first.at.micros())
-      }
-    }
-}
-
-pub spec fn Walker.was_seen(self, sighting: Sighting, plan: Plan) -> Bool {
-  @sightings.has(sighting) and not @is_too_soon(sighting, plan)
-}
-
-// Returns the time of their earliest sighting at the start.
-pub fn Walker.set_out(self) -> Moment? {
-  claim match result {
-    some(at) => @sightings.has(Sighting { checkpoint: start, at })
-      and every other in @sightings { other.checkpoint != start or at <= other.at }
-    none => every other in @sightings { other.checkpoint != start }
-  }
-
-  var earliest: Moment? = none
-  for sighting in @sightings {
-    if sighting.checkpoint == start { earliest = min(sighting.at, earliest else sighting.at) }
-  }
-
-  earliest
-}
-
-// Where the start and the finish share a field, the finish may scan someone who is setting out.
-pub fn Sighting.is_believed(self, set_out: Moment?, course: Course) -> Bool {
-  @checkpoint != course.plan.route.finish()
-    or (@at - (set_out else return true)).micros() >= course.least_micros
-}
-
-// Returns the sightings that have a say in where they are.
-pub fn Walker.believed(self, course: Course) -> List<Sighting> {
-  claim every sighting: Sighting { result.has(sighting) == @was_seen(sighting, course.plan) }
-
-  set_out = @set_out()
-  @sightings.filter(sighting => sighting.is_believed(set_out, course))
-}
-
-// Returns the believed sightings, from first to last.
-pub fn Walker.trail(self, course: Course) -> List<Sighting> {
-  var trail = @believed(course)
-  trail.sort_by(sighting => sighting.order())
-  trail
-}
-
-// Returns the last that's believed.
-pub fn Walker.last_sighting(self, course: Course) -> Sighting? {
-  claim (result is none) == @sightings.is_empty()
-  claim if result is some(last) { @is_last(last, course.plan) }
-
-  // Only a finish can be too soon, so for most walkers nothing has to be copied.
-  last = try @sightings.max_by(sighting => sighting.order())
-  if last.checkpoint != course.plan.route.finish() or last.is_believed(@set_out(), course) {
-    return last
-  }
-
-  try @believed(course).max_by(sighting => sighting.order())
-}
-
-pub spec fn Walker.is_last(self, last: Sighting, plan: Plan) -> Bool {
-  @was_seen(last, plan) and every other in @sightings {
-    other.at < last.at
-      or (other.at == last.at and other.checkpoint >= last.checkpoint)
-      or @is_too_soon(other, plan)
-  }
 }
 
 // Any report shows that they set out, even if the start missed them.

@@ -4,7 +4,8 @@ part proofs/upload_order, proofs/withdrawals
 import ./route { Checkpoint, max_checkpoints, start }
 import ./plan { Plan }
 import ./status { has_finished, has_withdrawn, status_of }
-import ./walker { Report, Sighting, Walker, Withdrawal }
+import ./too_soon { believed_sightings, is_believed, is_too_soon, last_believed }
+import ./walker { Report, Sighting, Walker, Withdrawal, in_time_order }
 import ./course { Course, is_at_or_beyond, is_way, ways_join }
 
 // The walker has since been seen further along.
@@ -12,12 +13,12 @@ spec fn is_settled(sighting: Sighting, walker: Walker, plan: Plan) -> Bool {
   any other in walker.sightings {
     other.at > sighting.at
       and is_way(plan.route.stretches, sighting.checkpoint, other.checkpoint)
-      and not walker.is_too_soon(other, plan)
+      and not is_too_soon(walker, other, plan)
   }
 }
 
 spec fn is_unsettled(sighting: Sighting, walker: Walker, plan: Plan) -> Bool {
-  walker.was_seen(sighting, plan) and not is_settled(sighting, walker, plan)
+  is_believed(walker, sighting, plan) and not is_settled(sighting, walker, plan)
 }
 
 // The walker isn't accounted for, and could reach the checkpoint. One who hasn't been seen at all
@@ -39,7 +40,7 @@ pub fn unsettled(walker: Walker, course: Course) -> List<Sighting> {
     result.has(sighting) == is_unsettled(sighting, walker, course.plan)
   }
 
-  believed = walker.believed(course)
+  believed = believed_sightings(walker, course)
   believed.filter(sighting => not believed.any(other => {
     other.at > sighting.at and course.leads(sighting.checkpoint, other.checkpoint)
   }))
@@ -66,10 +67,10 @@ pub fn awaited_at(walker: Walker, course: Course) -> [Bool; max_checkpoints] {
 // Once a walker is seen beyond everywhere that they were seen before, only the checkpoints ahead of
 // them wait for them, whichever scans they missed on the way.
 pub proof fn later_sighting_settles(walker: Walker, plan: Plan, last: Sighting, other: Checkpoint) {
-  require walker.was_seen(last, plan)
+  require is_believed(walker, last, plan)
   require every earlier in walker.sightings {
     earlier == last
-      or walker.is_too_soon(earlier, plan)
+      or is_too_soon(walker, earlier, plan)
       or (earlier.at < last.at
         and is_way(plan.route.stretches, earlier.checkpoint, last.checkpoint))
   }
@@ -86,9 +87,9 @@ pub proof fn nobody_is_left_behind(
   last: Sighting,
   ahead: Checkpoint,
 ) {
-  require walker.was_seen(last, course.plan)
+  require is_believed(walker, last, course.plan)
   require every other in walker.sightings {
-    other.at <= last.at or walker.is_too_soon(other, course.plan)
+    other.at <= last.at or is_too_soon(walker, other, course.plan)
   }
 
   require every withdrawal in walker.withdrawals { withdrawal.at < last.at }
@@ -105,7 +106,7 @@ pub proof fn early_finish_hides_nobody(
   course: Course,
   after: Walker,
 ) {
-  require before.is_too_soon(early, course.plan)
+  require is_too_soon(before, early, course.plan)
   require after == Walker { ..before, sightings: after.sightings }
     and after.sightings == before.sightings + [early]
   claim are_alike(before, after, course)
@@ -139,7 +140,8 @@ pub proof fn loops_hide_nobody(plain: Walker, chooser: Walker, course: Course) {
 
 // Returns the checkpoints that a walker must have passed, but wasn't scanned at.
 pub fn missed_scans(walker: Walker, course: Course) -> List<Checkpoint> {
-  stops = [start] + walker.trail(course).map(sighting => sighting.checkpoint)
+  stops =
+    [start] + in_time_order(believed_sightings(walker, course)).map(sighting => sighting.checkpoint)
   course.plan.route.checkpoints().filter(checkpoint => {
     if walker.sightings.any(sighting => sighting.checkpoint == checkpoint) { return false }
     if checkpoint == start { return stops.size > 1 }

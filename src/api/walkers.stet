@@ -14,7 +14,8 @@ import ../picture { Picture }
 import ../route { Checkpoint, Route, has_no_dead_end }
 import ../state { database, State }
 import ../status { Status, has_finished, has_withdrawn, status_of, walking_from }
-import ../walker { Badge, Sighting, Walker }
+import ../too_soon { is_last_believed, is_too_soon, last_believed }
+import ../walker { Badge, Sighting, Walker, in_time_order }
 import ../course { Course, all_lead_to_the_finish }
 import ../whereabouts { awaited_at, is_to_come, missed_scans }
 import ./loops { loop_named }
@@ -147,7 +148,7 @@ fn overdue_view(
     loop: choice_name(walker, picture),
     likely_stretch: likely_stretch(walker, picture, pace).map(at => stretch_ends(at, route)),
     overdue_since: raised.since,
-    last_sightings: walker.all_sightings()
+    last_sightings: in_time_order(walker.sightings)
       .last_items(3)
       .reversed()
       .map(each => sighting_view(each, route)),
@@ -297,7 +298,7 @@ fn list(_: Coordinator, request: Request, walk: Str, wanted: Wanted) -> WalkerLi
 
         if chosen is not none and chosen_loop(walker, course) != chosen { return none }
         last_sighting =
-          walker.all_sightings().last().map(last => sighting_view(last, course.plan.route))
+          in_time_order(walker.sightings).last().map(last => sighting_view(last, course.plan.route))
         ListedWalker { badge, name: walker.entry?.name, status, last_sighting }
       })
 
@@ -346,7 +347,7 @@ fn walker_view(state: State, walk: Str, badge: Badge, now: Moment) -> WalkerView
     phone: walker.entry?.phone,
     status: status_of(walker, picture.course),
     loop: choice_name(walker, picture),
-    sightings: walker.all_sightings().map(sighting => sighting_view(sighting, route)),
+    sightings: in_time_order(walker.sightings).map(sighting => sighting_view(sighting, route)),
     withdrawals: Set.of(walker.withdrawals.map(withdrawal => withdrawal.at)).keys().sorted(),
     checkpoint_withdrawals: checkpoint_withdrawals(walker, route),
     missed_scans: missed_scans(walker, picture.course).map(missed => Text(route.names[missed])),

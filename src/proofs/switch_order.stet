@@ -81,7 +81,7 @@ proof fn only_switches_matter(a: Walker, b: Walker, course: Course) {
   claim chosen_loop(a, course) == chosen_loop(b, course)
 
   prove every each: Sighting {
-    a.is_too_soon(each, course.plan) == b.is_too_soon(each, course.plan)
+    is_too_soon(a, each, course.plan) == is_too_soon(b, each, course.plan)
   }
 
   prove every at: Moment {

@@ -36,7 +36,7 @@ pub proof fn order_is_ignored(walker: Walker, on_time: [Report], late: [Report],
 
 spec fn are_alike(a: Walker, b: Walker, course: Course) -> Bool {
   status_of(a, course) == status_of(b, course)
-    and a.last_sighting(course) == b.last_sighting(course)
+    and last_believed(a, course) == last_believed(b, course)
     and every checkpoint: Checkpoint {
       is_to_come(a, course.plan, checkpoint) == is_to_come(b, course.plan, checkpoint)
     }

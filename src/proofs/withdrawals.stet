@@ -10,14 +10,14 @@ pub proof fn withdrawal_on_the_way_counts(
 ) {
   require walker.withdrawals.has(Withdrawal { checkpoint: there, at })
   require every sighting in walker.sightings {
-    sighting.at <= at or walker.is_too_soon(sighting, plan)
+    sighting.at <= at or is_too_soon(walker, sighting, plan)
   }
 
   require is_on_the_way(there, walker, plan)
   claim has_withdrawn(walker, plan)
 
   prove every sighting in walker.sightings {
-    if walker.was_seen(sighting, plan) {
+    if is_believed(walker, sighting, plan) {
       is_at_or_beyond(plan.route.stretches, sighting.checkpoint, there)
     }
   } by {
@@ -39,12 +39,12 @@ proof fn settled_leads_there_too(
   sighting: Sighting,
   there: Checkpoint,
 ) {
-  require is_on_the_way(there, walker, plan) and walker.was_seen(sighting, plan)
+  require is_on_the_way(there, walker, plan) and is_believed(walker, sighting, plan)
   claim is_at_or_beyond(plan.route.stretches, sighting.checkpoint, there)
   decreases max_checkpoints - sighting.checkpoint
 
   prove every other in walker.sightings {
-    if walker.was_seen(other, plan)
+    if is_believed(walker, other, plan)
         and is_way(plan.route.stretches, sighting.checkpoint, other.checkpoint) {
       is_way(plan.route.stretches, sighting.checkpoint, there)
     }

@@ -5,8 +5,9 @@ part of walkers
 pub spec fn is_near(state: State, walk: Str, badge: Int, here: Checkpoint) -> Bool {
   state.walks.row(walk) is some(plan)
     and state.walkers.row((walk, badge)) is some(walker)
-    and (is_to_come(walker, plan, here)
-      or any last in walker.sightings { last.checkpoint == here and walker.is_last(last, plan) })
+    and (is_to_come(walker, plan, here) or any last in walker.sightings {
+      last.checkpoint == here and is_last_believed(walker, last, plan)
+    })
 }
 
 // A checkpoint counts just those on the walk's list who are near it, and shows the first 100 of
@@ -111,7 +112,7 @@ proof fn alarm_is_near(
   if state.walkers.row(key) is some(stored) {
     alarm_ignores_names(stored, picture, pace)
     prove alarm(stored, picture, pace) == found.1
-    prove stored.is_last(found.1.last, picture.course.plan)
+    prove is_last_believed(stored, found.1.last, picture.course.plan)
   }
 }
 

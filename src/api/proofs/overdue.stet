@@ -31,7 +31,7 @@ pub proof fn nobody_is_listed_early(state: State, walk: Str, now: Moment, listed
       and not has_finished(walker, plan)
       and not has_withdrawn(walker, plan)
       and every sighting in walker.sightings {
-        now - sighting.at > 1m * plan.timing.grace_minutes or walker.is_too_soon(sighting, plan)
+        now - sighting.at > 1m * plan.timing.grace_minutes or is_too_soon(walker, sighting, plan)
       }
   }
 }
@@ -51,7 +51,7 @@ pub proof fn offline_is_flagged(
       and plan.route.names.get(checkpoint) is some(name)
       and state.is_offline(walk, checkpoint, now)
       and (is_to_come(walker, plan, checkpoint)
-        or walker.last_sighting(Course(plan))?.checkpoint == checkpoint) {
+        or last_believed(walker, Course(plan))?.checkpoint == checkpoint) {
     listed.offline_checkpoints.has(name)
   }
 
