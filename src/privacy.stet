@@ -4,11 +4,11 @@
 import error
 import ./access
 import ./api/checkpoints
-import ./api/reports
 import ./api/walkers
 import ./loops { LoopId }
 import ./route { Checkpoint }
 import ./state { State, marshal_role, renaming_keeps_keys, renaming_keeps_picture }
+import ./uploads
 import ./walker { Report, ScannedBadge }
 
 type Outcome<T> = replied(T) | refused(error.Error)
@@ -116,8 +116,8 @@ pub fn report_tells_nothing(
   proof renaming_keeps_keys(a, b, walk)
   if a.walkers.keys_in(:under(walk)) != b.walkers.keys_in(:under(walk)) { return proof_only(false) }
 
-  first = reports.save(edit a, walk, badge, report, now, chosen)
-  second = reports.save(edit b, walk, badge, report, now, chosen)
+  first = uploads.save(edit a, walk, badge, report, now, chosen)
+  second = uploads.save(edit b, walk, badge, report, now, chosen)
   prove first == second
   proof_only(first == second and a.is_renaming_of(b))
 }

@@ -8,8 +8,8 @@ import ../choice { Call }
 import ../loops { Loop, LoopId, Loops }
 import ../route { Name, Route }
 import ../state { database, State }
+import ../uploads { is_in_future }
 import ../walker { Badge }
-import ./reports { clock_tolerance }
 
 pub fn add_routes(edit router: http.Router<Text>) {
   router.write("PUT /walks/:walk/loops/:name", add)
@@ -45,19 +45,19 @@ fn add(
   })
 }
 
-data NewCall is Json { at: Moment, loop: Text? = none }
+data NewSwitch is Json { at: Moment, loop: Text? = none }
 
 fn switch(
   coordinator: Coordinator,
   request: Request,
   walk: Str,
   badge: Badge,
-  body: NewCall,
+  body: NewSwitch,
 ) -> Response {
   database.write(request, coordinator, (state, tx) => {
     var walker = error.found(state.walkers.get((walk, badge)))
     chosen = body.loop.map(name => loop_named(state, walk, name))
-    if body.at > tx.now + clock_tolerance { fail error.conflict(code: "in_future") }
+    if is_in_future(body.at, tx.now) { fail error.conflict(code: "in_future") }
 
     walker.loop_history.call = Call { at: body.at, loop: chosen }
     state.walkers.put((walk, badge), walker)

@@ -6,7 +6,7 @@ import server/verbs { Verbs }
 import ../access { Coordinator }
 import ../refusals { Refusal, Refusals }
 import ../state { database }
-import ./reports { Scans }
+import ../uploads { Scans }
 
 pub fn add_routes(edit router: http.Router<Text>) {
   router.read("GET /walks/:walk/checkpoints/:checkpoint/refusals", list)

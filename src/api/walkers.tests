@@ -3,9 +3,9 @@ import ../samples {
 }
 import ../state { coordinator_role, marshal_role, state_of }
 import ../plan { MinutesPerKm, Plan }
+import ../uploads { save }
 import ../walker { Entry, Withdrawal }
 import ./checkpoints { look_at }
-import ./reports { save }
 
 // There are few badges and times to choose from, so conflicts and ties are common. By now,
 // everyone who was last seen at minute 0 is overdue, and most who were seen at 60 aren't.

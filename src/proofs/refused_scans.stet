@@ -1,5 +1,5 @@
 // What an upload says about closing, whether or not its scans got in. Nothing calls this.
-part of reports
+part of uploads
 
 // The harm to rule out: someone is scanned, the service doesn't keep the scan, and a checkpoint
 // that they're at or walking towards closes. That's whatever is uploaded in between.

@@ -1,8 +1,8 @@
-import ../overdue { alarm }
-import ../route { start }
-import ../samples { Spot, all_paths, minute, too_soon_until, plan_of }
-import ../state { state_of }
-import ../status { tally }
+import ./overdue { alarm }
+import ./route { start }
+import ./samples { Spot, all_paths, minute, too_soon_until, plan_of }
+import ./state { state_of }
+import ./status { tally }
 
 // There are few times to choose from, so ties are common.
 type Tick = Int where 0 <= it < 3
