@@ -10,6 +10,7 @@ import server/http
 import server/saved_state
 import ./access
 import ./api/board
+import ./api/checkpoint_overdue
 import ./api/checkpoints
 import ./api/corrections
 import ./api/entries
@@ -17,7 +18,9 @@ import ./api/loops
 import ./api/phones
 import ./api/refusals
 import ./api/reports
-import ./api/walkers
+import ./api/walk_overdue
+import ./api/walker_list
+import ./api/walker_page
 import ./api/walks
 import ./privacy
 import ./state { coordinator_role, database }
@@ -36,7 +39,10 @@ fn add_routes(edit router: http.Router<Text>) {
   router.with(http.Options { cpu: 10s }, group => {
     checkpoints.add_routes(edit group)
     board.add_routes(edit group)
-    walkers.add_routes(edit group)
+    walk_overdue.add_routes(edit group)
+    checkpoint_overdue.add_routes(edit group)
+    walker_list.add_routes(edit group)
+    walker_page.add_routes(edit group)
   })
 
   router.health("/healthz", () => true)

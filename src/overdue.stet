@@ -94,12 +94,12 @@ pub fn overdue_after(walker: Walker, picture: Picture, pace: Pace) -> Moment? {
   last.at + allowance(walker, last, heading(walker, last, picture), picture.course, pace)
 }
 
-// A walker is near the checkpoints that they could still reach, and the one where they were last
-// seen, at which they may have withdrawn. `offline` has those whose silence might explain it.
+// An alarm concerns the checkpoints that its walker could still reach, and the one where they were
+// last seen, at which they may have withdrawn. `offline` has those whose silence might explain it.
 pub data Alarm {
   last: Sighting,
   since: Moment,
-  is_near: [Bool; max_checkpoints],
+  concerns: [Bool; max_checkpoints],
   offline: List<Checkpoint>,
 }
 
@@ -131,7 +131,7 @@ pub fn alarm(walker: Walker, picture: Picture, pace: Pace) -> Alarm? {
 
   claim if result is some(raised) {
     every checkpoint: Checkpoint {
-      raised.is_near[checkpoint]
+      raised.concerns[checkpoint]
         == (checkpoint == raised.last.checkpoint
           or is_to_come(walker, picture.course.plan, checkpoint))
     }
@@ -141,10 +141,10 @@ pub fn alarm(walker: Walker, picture: Picture, pace: Pace) -> Alarm? {
   allowed = allowance(walker, last, heading(walker, last, picture), picture.course, pace)
   if picture.now - last.at <= allowed { return none }
 
-  var is_near = awaited_at(walker, picture.course)
-  is_near[last.checkpoint] = true
-  offline = picture.offline.filter(checkpoint => is_near[checkpoint])
-  Alarm { last, since: last.at + allowed, is_near, offline }
+  var concerns = awaited_at(walker, picture.course)
+  concerns[last.checkpoint] = true
+  offline = picture.offline.filter(checkpoint => concerns[checkpoint])
+  Alarm { last, since: last.at + allowed, concerns, offline }
 }
 
 // Returns each overdue walker's position in the picture, and their alarm. The longest overdue is

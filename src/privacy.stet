@@ -3,8 +3,8 @@
 // answers, or the refusals. Nothing calls this code.
 import error
 import ./access
+import ./api/checkpoint_overdue { checkpoint_overdue_list }
 import ./api/checkpoints
-import ./api/walkers
 import ./loops { LoopId }
 import ./route { Checkpoint }
 import ./state { State, marshal_role, renaming_keeps_keys, renaming_keeps_picture }
@@ -49,7 +49,7 @@ pub fn view_tells_nothing(
   proof_only(identical(first, second))
 }
 
-pub fn nearby_list_tells_nothing(
+pub fn overdue_list_tells_nothing(
   a: State,
   b: State,
   walk: Str,
@@ -63,8 +63,8 @@ pub fn nearby_list_tells_nothing(
   if a.walkers.keys_in(:under(walk)) != b.walkers.keys_in(:under(walk)) { return proof_only(false) }
 
   proof renaming_keeps_picture(a, b, walk, now)
-  first = outcome(() => walkers.nearby_list(a, walk, here, marshal_role, now))
-  second = outcome(() => walkers.nearby_list(b, walk, here, marshal_role, now))
+  first = outcome(() => checkpoint_overdue_list(a, walk, here, marshal_role, now))
+  second = outcome(() => checkpoint_overdue_list(b, walk, here, marshal_role, now))
   proof_only(identical(first, second))
 }
 

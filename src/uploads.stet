@@ -234,8 +234,8 @@ pub fn receive(
   reply
 }
 
-// Only this stops a phone being heard, since none of its times can then be trusted. A bad badge, or
-// a full walk or badge, says nothing against the phone.
+// Only this stops a phone being heard, so that its checkpoint is flagged until the clock is put
+// right. A bad badge, or a full walk or badge, says nothing against the phone.
 fn Uploaded.shows_wrong_clock(self) -> Bool {
   @refused.any(refusal => refusal.reason is :in_future)
 }

@@ -4,8 +4,9 @@ import ../samples {
 import ../state { coordinator_role, marshal_role, state_of }
 import ../plan { MinutesPerKm, Plan }
 import ../uploads { save }
-import ../walker { Entry, Withdrawal }
+import ../walker { Entry, Sighting, Withdrawal }
 import ./checkpoints { look_at }
+import ./walker_page { WalkerView, walker_view }
 
 // There are few badges and times to choose from, so conflicts and ties are common. By now,
 // everyone who was last seen at minute 0 is overdue, and most who were seen at 60 aren't.
@@ -35,7 +36,7 @@ fn state_after(pairs: [(Spot, Spot)], history: [Heard]) -> State {
   state
 }
 
-test "on any route, a checkpoint's list is the part of the walk's that's near it" (
+test "on any route, a checkpoint's list is the part of the walk's that concerns it" (
   pairs: List<(Spot, Spot)>,
   history: List<Heard>,
 ) {
@@ -43,10 +44,11 @@ test "on any route, a checkpoint's list is the part of the walk's that's near it
   everyone = overdue_list(state, "lakes", now).overdue
   expect everyone.map(listed => (listed.overdue_since, listed.badge)).is_sorted()
   expect everyone.all(listed => listed.name == "Walker {listed.badge}")
-  expect nearby_list(state, "lakes", route.finish(), marshal_role, now).total == everyone.size
+  expect checkpoint_overdue_list(state, "lakes", route.finish(), marshal_role, now).total
+    == everyone.size
 
   for here in route.checkpoints() {
-    near = everyone.filter(listed => {
+    concerning = everyone.filter(listed => {
       own = history.filter(heard => heard.badge + 1 == listed.badge and not heard.is_withdrawal)
 
       // On these routes, a finish half an hour after the start is never too soon.
@@ -61,10 +63,10 @@ test "on any route, a checkpoint's list is the part of the walk's that's near it
       is_awaited or listed.last_sightings[0].checkpoint == route.names[here]
     })
 
-    unnamed = near.map(listed => OverdueWalker { ..listed, name: none, phone: none })
-    for (role, overdue) in [(coordinator_role, near), (marshal_role, unnamed)] {
-      expect nearby_list(state, "lakes", here, role, now)
-        == NearbyList { overdue, total: near.size }
+    unnamed = concerning.map(listed => OverdueWalker { ..listed, name: none, phone: none })
+    for (role, overdue) in [(coordinator_role, concerning), (marshal_role, unnamed)] {
+      expect checkpoint_overdue_list(state, "lakes", here, role, now)
+        == CheckpointOverdueList { overdue, total: concerning.size }
     }
   }
 }
@@ -77,8 +79,9 @@ test "of two branches that saw a walker at once, the one that's listed first saw
   spots: List<Spot> = each([1, 2], [2, 1])
   history = spots.map(spot => Heard { badge: 0, spot, half_hours: 0, is_withdrawal: false })
   state = state_after([(2, 3)], history)
-  totals =
-    [0, 1, 2, 3, 4, 5].map(here => nearby_list(state, "lakes", here, marshal_role, now).total)
+  totals = [0, 1, 2, 3, 4, 5].map(
+    here => checkpoint_overdue_list(state, "lakes", here, marshal_role, now).total
+  )
   expect totals == [0, 1, 0, 1, 0, 1]
 }
 
@@ -116,7 +119,7 @@ fn state_with(plan: Plan, history: [Timed], third: Duration) -> State {
   state
 }
 
-fn without_sightings(list: NearbyList) -> List<OverdueWalker> {
+fn without_sightings(list: CheckpointOverdueList) -> List<OverdueWalker> {
   list.overdue.map(listed => OverdueWalker { ..listed, last_sightings: [] })
 }
 
@@ -142,8 +145,8 @@ test "on any route, a finish that's too soon is listed and changes nothing else,
 
   for here in plan.route.checkpoints() {
     expect look_at(state, "lakes", here, later) == look_at(plain, "lakes", here, later)
-    expect without_sightings(nearby_list(state, "lakes", here, marshal_role, later))
-      == without_sightings(nearby_list(plain, "lakes", here, marshal_role, later))
+    expect without_sightings(checkpoint_overdue_list(state, "lakes", here, marshal_role, later))
+      == without_sightings(checkpoint_overdue_list(plain, "lakes", here, marshal_role, later))
   }
 
   for badge in Set.of(history.map(timed => timed.badge)) {

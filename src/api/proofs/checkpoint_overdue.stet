@@ -1,8 +1,28 @@
 // How a checkpoint's overdue list compares with the walk's.
-part of walkers
+part of checkpoint_overdue
+
+// It counts the alarms that concern the checkpoint, and shows the first 100.
+spec fn CheckpointOverdueList.is_drawn_from(
+  self,
+  found: [(Size, Alarm)],
+  here: Checkpoint,
+  state: State,
+  walk: Str,
+  picture: Picture,
+) -> Bool {
+  concerning = found.filter(each => each.1.concerns[here])
+  @total == concerning.size
+    and show_just_these_alarms(
+      @overdue,
+      concerning[..min(concerning.size, 100)],
+      state,
+      walk,
+      picture,
+    )
+}
 
 // The checkpoint waits for this stored walker, or their last sighting was there.
-pub spec fn is_near(state: State, walk: Str, badge: Int, here: Checkpoint) -> Bool {
+pub spec fn concerns_checkpoint(state: State, walk: Str, badge: Int, here: Checkpoint) -> Bool {
   state.walks.row(walk) is some(plan)
     and state.walkers.row((walk, badge)) is some(walker)
     and (is_to_come(walker, plan, here) or any last in walker.sightings {
@@ -10,9 +30,9 @@ pub spec fn is_near(state: State, walk: Str, badge: Int, here: Checkpoint) -> Bo
     })
 }
 
-// A checkpoint counts just those on the walk's list who are near it, and shows the first 100 of
+// A checkpoint counts just those on the walk's list who concern it, and shows the first 100 of
 // them in the same order.
-pub proof fn nearby_is_part_of_the_list(
+pub proof fn is_part_of_the_walks_list(
   state: State,
   walk: Str,
   here: Checkpoint,
@@ -20,30 +40,30 @@ pub proof fn nearby_is_part_of_the_list(
   now: Moment,
 ) {
   claim if overdue_list(state, walk, now) returns list
-      and nearby_list(state, walk, here, role, now) returns nearby {
-    near = list.overdue.filter(listed => is_near(state, walk, listed.badge, here))
-    nearby.total == near.size
-      and nearby.overdue.size == min(near.size, 100)
-      and every i, listed in nearby.overdue { listed.badge == near[i].badge }
+      and checkpoint_overdue_list(state, walk, here, role, now) returns own_list {
+    concerning = list.overdue.filter(listed => concerns_checkpoint(state, walk, listed.badge, here))
+    own_list.total == concerning.size
+      and own_list.overdue.size == min(concerning.size, 100)
+      and every i, listed in own_list.overdue { listed.badge == concerning[i].badge }
   }
 
   if overdue_list(state, walk, now) returns list
-      and nearby_list(state, walk, here, role, now) returns _
+      and checkpoint_overdue_list(state, walk, here, role, now) returns _
       and state.picture(walk, now) returns picture {
     pace = picture.pace()
     found = alarms(picture, pace)
     keys = state.walkers.keys_in(:under(walk))
     prove every i, listed in list.overdue {
-      found[i].1.is_near[here] == is_near(state, walk, listed.badge, here)
+      found[i].1.concerns[here] == concerns_checkpoint(state, walk, listed.badge, here)
     } by {
-      alarm_is_near(state, walk, picture, pace, found[i], listed, here)
+      alarm_concerns_the_same_checkpoints(state, walk, picture, pace, found[i], listed, here)
     }
 
     filters_line_up(
       found,
       list.overdue,
-      each => each.1.is_near[here],
-      listed => is_near(state, walk, listed.badge, here),
+      each => each.1.concerns[here],
+      listed => concerns_checkpoint(state, walk, listed.badge, here),
       (each, listed) => keys.get(each.0)?.1 == listed.badge,
     )
   }
@@ -59,24 +79,29 @@ pub proof fn finish_counts_everyone(state: State, walk: Str, route: Route, role:
   }
 
   claim if overdue_list(state, walk, now) returns list
-      and nearby_list(state, walk, route.finish(), role, now) returns nearby {
-    nearby.total == list.overdue.size
+      and checkpoint_overdue_list(state, walk, route.finish(), role, now) returns own_list {
+    own_list.total == list.overdue.size
   }
 
-  nearby_is_part_of_the_list(state, walk, route.finish(), role, now)
+  is_part_of_the_walks_list(state, walk, route.finish(), role, now)
   if overdue_list(state, walk, now) returns list {
-    prove every listed in list.overdue { is_near(state, walk, listed.badge, route.finish()) } by {
+    prove every listed in list.overdue {
+      concerns_checkpoint(state, walk, listed.badge, route.finish())
+    } by {
       if state.walkers.row((walk, listed.badge)) is some(walker)
           and state.picture(walk, now) returns picture {
-        finish_is_near(walker, picture, picture.pace())
+        alarm_concerns_the_finish(walker, picture, picture.pace())
       }
     }
 
-    filter_all(list.overdue, listed => is_near(state, walk, listed.badge, route.finish()))
+    filter_all(
+      list.overdue,
+      listed => concerns_checkpoint(state, walk, listed.badge, route.finish()),
+    )
   }
 }
 
-proof fn finish_is_near(walker: Walker, picture: Picture, pace: Pace) {
+proof fn alarm_concerns_the_finish(walker: Walker, picture: Picture, pace: Pace) {
   spec route = picture.route()
 
   require has_no_dead_end(route)
@@ -91,8 +116,8 @@ proof fn finish_is_near(walker: Walker, picture: Picture, pace: Pace) {
   }
 }
 
-// An alarm is made from the picture, but is near the same checkpoints as its stored walker.
-proof fn alarm_is_near(
+// An alarm is made from the picture, but concerns the same checkpoints as its stored walker.
+proof fn alarm_concerns_the_same_checkpoints(
   state: State,
   walk: Str,
   picture: Picture,
@@ -104,8 +129,8 @@ proof fn alarm_is_near(
   require state.walkers_in(walk) returns _ and picture.walkers == state.walkers_in(walk)
   require state.walks.row(walk) == picture.course.plan
   require alarms(picture, pace) returns _ and alarms(picture, pace).has(found)
-  require listed.is_for(found, state, walk, picture)
-  claim found.1.is_near[here] == is_near(state, walk, listed.badge, here)
+  require listed.shows_badge_and_alarm(found, state, walk, picture)
+  claim found.1.concerns[here] == concerns_checkpoint(state, walk, listed.badge, here)
 
   key = state.walkers.keys_in(:under(walk))[found.0]
   prove key == (walk, listed.badge)

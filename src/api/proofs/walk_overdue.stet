@@ -1,5 +1,61 @@
 // What the overdue list's reply says about the stored data.
-part of walkers
+part of walk_overdue
+
+// It has the alarm's time, and the names of just the checkpoints that the alarm flags.
+spec fn OverdueWalker.shows(self, raised: Alarm, route: Route) -> Bool {
+  @overdue_since == raised.since
+    and @offline_checkpoints.size == raised.offline.size
+    and every at, checkpoint in raised.offline {
+      route.names.get(checkpoint) is some(name) and name == @offline_checkpoints[at]
+    }
+}
+
+// It has the badge of the walker at this position in the picture, and shows this alarm.
+pub spec fn OverdueWalker.shows_badge_and_alarm(
+  self,
+  found: (Size, Alarm),
+  state: State,
+  walk: Str,
+  picture: Picture,
+) -> Bool {
+  state.walkers.keys_in(:under(walk)).get(found.0) is some(key)
+    and @badge == key.1
+    and @shows(found.1, picture.route())
+}
+
+// There is one entry for each of these alarms, in the same order.
+pub spec fn show_just_these_alarms(
+  entries: [OverdueWalker],
+  found: [(Size, Alarm)],
+  state: State,
+  walk: Str,
+  picture: Picture,
+) -> Bool {
+  entries.size == found.size
+    and every i, listed in entries { listed.shows_badge_and_alarm(found[i], state, walk, picture) }
+}
+
+// It has just the stored walkers who have an alarm.
+spec fn OverdueList.has_just_the_overdue(
+  self,
+  state: State,
+  walk: Str,
+  picture: Picture,
+  pace: Pace,
+) -> Bool {
+  has_all = every badge: Int {
+    if state.walkers.row((walk, badge)) is some(walker) {
+      alarm(walker, picture, pace) returns _
+        and (alarm(walker, picture, pace) is none or @overdue.any(listed => listed.badge == badge))
+    }
+  }
+
+  has_all and every listed in @overdue {
+    state.walkers.row((walk, listed.badge)) is some(walker)
+      and alarm(walker, picture, pace) is some(raised)
+      and listed.shows(raised, picture.route())
+  }
+}
 
 // The overdue list has everyone who is past the `overdue_after` on their own page, and nobody
 // sooner.
@@ -81,7 +137,7 @@ proof fn alarms_are_of_stored_walkers(
 ) {
   require state.walkers_in(walk) returns _ and picture.walkers == state.walkers_in(walk)
   require alarms(picture, pace) returns _ and found == alarms(picture, pace)
-  require are_for(list.overdue, found, state, walk, picture)
+  require show_just_these_alarms(list.overdue, found, state, walk, picture)
   claim list.has_just_the_overdue(state, walk, picture, pace)
 
   keys = state.walkers.keys_in(:under(walk))
