@@ -1,4 +1,6 @@
 // A walk's course: which checkpoints can be reached from which, and how soon the finish can be.
+part proofs/ways
+
 import ./route { Checkpoint, Route, Stretch, has_no_dead_end, max_checkpoints, start }
 import ./plan { Plan, planned_time }
 
@@ -15,27 +17,6 @@ pub spec fn is_way(stretches: [Stretch], from: Checkpoint, to: Checkpoint) -> Bo
 // `to` is `from` itself, or can be reached from it.
 pub spec fn is_at_or_beyond(stretches: [Stretch], from: Checkpoint, to: Checkpoint) -> Bool {
   from == to or is_way(stretches, from, to)
-}
-
-pub proof fn ways_join(stretches: [Stretch], from: Checkpoint, middle: Checkpoint, to: Checkpoint) {
-  require is_way(stretches, from, middle) and is_at_or_beyond(stretches, middle, to)
-  claim is_way(stretches, from, to)
-  decreases max_checkpoints - from
-
-  if stretches.first_where(each => each.from == from and is_way(stretches, each.to, middle))
-      is some(next) {
-    ways_join(stretches, next.to, middle, to)
-  }
-}
-
-pub proof fn all_lead_to_the_finish(route: Route, from: Checkpoint) {
-  require has_no_dead_end(route) and from <= route.finish()
-  claim is_at_or_beyond(route.stretches, from, route.finish())
-  decreases max_checkpoints - from
-
-  if route.stretches.first_where(stretch => stretch.from == from) is some(next) {
-    all_lead_to_the_finish(route, next.to)
-  }
 }
 
 // At the planned pace, this many microseconds are enough for some way to the finish. A meter takes

@@ -1,4 +1,6 @@
 // Who is overdue.
+part proofs/unnamed_alarm
+
 import ./choice { followed_loop }
 import ./course { Course }
 import ./pace { Pace }
@@ -172,10 +174,4 @@ pub fn alarms(picture: Picture, pace: Pace) -> List<(Size, Alarm)> {
 
   found.sort_by(((_, raised)) => raised.since)
   found
-}
-
-pub proof fn alarm_ignores_names(walker: Walker, picture: Picture, pace: Pace) {
-  claim if alarm(walker.unnamed(), picture, pace) returns raised {
-    alarm(walker, picture, pace) returns _ and alarm(walker, picture, pace) == raised
-  }
 }

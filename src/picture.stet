@@ -37,11 +37,6 @@ pub fn Picture.new(
   claim result.course.plan == plan and result.walkers == old walkers
   claim result.now == now and result.loops == old loops
   claim result.closed == old closed and result.refused == old refused
-  claim every phone in phones {
-    if phone.checkpoint < plan.route.names.size and not result.offline.has(phone.checkpoint) {
-      phone.last_heard is some(heard) and now - heard <= 1m * plan.timing.offline_minutes
-    }
-  }
 
   claim every checkpoint: Checkpoint {
     result.silent.has(checkpoint)

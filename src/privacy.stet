@@ -59,9 +59,8 @@ pub fn overdue_list_tells_nothing(
   proved require a.is_renaming_of(b)
   claim result
 
+  // The list takes its badges from the keys, and all else from the picture.
   proof renaming_keeps_keys(a, b, walk)
-  if a.walkers.keys_in(:under(walk)) != b.walkers.keys_in(:under(walk)) { return proof_only(false) }
-
   proof renaming_keeps_picture(a, b, walk, now)
   first = outcome(() => checkpoint_overdue_list(a, walk, here, marshal_role, now))
   second = outcome(() => checkpoint_overdue_list(b, walk, here, marshal_role, now))
@@ -112,9 +111,11 @@ pub fn report_tells_nothing(
   proved require a.is_renaming_of(b)
   claim result
 
-  // One walk is as full as the other.
+  // One walk is as full as the other. The lemma only covers calls that return, so they're made
+  // here.
   proof renaming_keeps_keys(a, b, walk)
-  if a.walkers.keys_in(:under(walk)) != b.walkers.keys_in(:under(walk)) { return proof_only(false) }
+  is_as_full = a.walkers.keys_in(:under(walk)) == b.walkers.keys_in(:under(walk))
+  prove is_as_full
 
   first = uploads.save(edit a, walk, badge, report, now, chosen)
   second = uploads.save(edit b, walk, badge, report, now, chosen)

@@ -1,5 +1,5 @@
 // Where a walker has been, and where they could still go.
-part proofs/upload_order, proofs/withdrawals
+part proofs/no_difference, proofs/waiting, proofs/withdrawals
 
 import ./route { Checkpoint, max_checkpoints, start }
 import ./plan { Plan }
@@ -62,80 +62,6 @@ pub fn awaited_at(walker: Walker, course: Course) -> [Bool; max_checkpoints] {
   }
 
   is_awaited
-}
-
-// Once a walker is seen beyond everywhere that they were seen before, only the checkpoints ahead of
-// them wait for them, whichever scans they missed on the way.
-pub proof fn later_sighting_settles(walker: Walker, plan: Plan, last: Sighting, other: Checkpoint) {
-  require is_believed(walker, last, plan)
-  require every earlier in walker.sightings {
-    earlier == last
-      or is_too_soon(walker, earlier, plan)
-      or (earlier.at < last.at
-        and is_way(plan.route.stretches, earlier.checkpoint, last.checkpoint))
-  }
-
-  claim if is_to_come(walker, plan, other) { is_way(plan.route.stretches, last.checkpoint, other) }
-  claim if other <= last.checkpoint { not is_to_come(walker, plan, other) }
-}
-
-// The harm to rule out: a checkpoint ahead of someone's latest sighting stops waiting for them,
-// though they've neither withdrawn nor been seen at the finish.
-pub proof fn nobody_is_left_behind(
-  walker: Walker,
-  course: Course,
-  last: Sighting,
-  ahead: Checkpoint,
-) {
-  require is_believed(walker, last, course.plan)
-  require every other in walker.sightings {
-    other.at <= last.at or is_too_soon(walker, other, course.plan)
-  }
-
-  require every withdrawal in walker.withdrawals { withdrawal.at < last.at }
-  require last.checkpoint < course.plan.route.finish()
-    and is_way(course.plan.route.stretches, last.checkpoint, ahead)
-  claim awaited_at(walker, course)[ahead]
-}
-
-// The harm to rule out: the finish scans someone who is only setting out, and that gets them
-// counted as safe. By `order_is_ignored`, it doesn't matter which report came first.
-pub proof fn early_finish_hides_nobody(
-  before: Walker,
-  early: Sighting,
-  course: Course,
-  after: Walker,
-) {
-  require is_too_soon(before, early, course.plan)
-  require after == Walker { ..before, sightings: after.sightings }
-    and after.sightings == before.sightings + [early]
-  claim are_alike(before, after, course)
-}
-
-// The harm to rule out: a mistyped badge, withdrawn somewhere that its wearer can't have walked to,
-// gets them counted as safe. By `order_is_ignored`, it doesn't matter which report came first.
-pub proof fn stray_withdrawal_hides_nobody(
-  before: Walker,
-  stray: Withdrawal,
-  origin: Sighting,
-  course: Course,
-  after: Walker,
-) {
-  require is_unsettled(origin, before, course.plan)
-  require stray.checkpoint is some(there)
-    and there != origin.checkpoint
-    and not is_way(course.plan.route.stretches, origin.checkpoint, there)
-  require after.sightings == before.sightings and after.withdrawals == before.withdrawals + [stray]
-  claim status_of(after, course) == status_of(before, course)
-  claim every checkpoint: Checkpoint {
-    is_to_come(after, course.plan, checkpoint) == is_to_come(before, course.plan, checkpoint)
-  }
-}
-
-// The harm to rule out: someone names one loop and walks another, and it stops waiting for them.
-pub proof fn loops_hide_nobody(plain: Walker, chooser: Walker, course: Course) {
-  require chooser == Walker { ..plain, loop_history: chooser.loop_history }
-  claim are_alike(plain, chooser, course)
 }
 
 // Returns the checkpoints that a walker must have passed, but wasn't scanned at.

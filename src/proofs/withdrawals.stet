@@ -1,5 +1,26 @@
-// Proves that only the sightings that aren't settled can rule out a withdrawal. Nothing calls this.
+// Proves that a withdrawal is ruled out by just the sightings that aren't settled. Nothing calls
+// this code.
 part of whereabouts
+
+// The harm to rule out: a mistyped badge, withdrawn somewhere that its wearer can't have walked to,
+// gets them counted as safe. By `order_is_ignored`, it doesn't matter which report came first.
+pub proof fn stray_withdrawal_hides_nobody(
+  before: Walker,
+  stray: Withdrawal,
+  origin: Sighting,
+  course: Course,
+  after: Walker,
+) {
+  require is_unsettled(origin, before, course.plan)
+  require stray.checkpoint is some(there)
+    and there != origin.checkpoint
+    and not is_way(course.plan.route.stretches, origin.checkpoint, there)
+  require after.sightings == before.sightings and after.withdrawals == before.withdrawals + [stray]
+  claim status_of(after, course) == status_of(before, course)
+  claim every checkpoint: Checkpoint {
+    is_to_come(after, course.plan, checkpoint) == is_to_come(before, course.plan, checkpoint)
+  }
+}
 
 // The harm to rule out: someone really drops out on their way, and is still searched for.
 pub proof fn withdrawal_on_the_way_counts(
