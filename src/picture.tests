@@ -1,11 +1,12 @@
 // These walk made-up people round made-up routes, and compare the picture with what really
 // happened.
 import ./forecast { Window, forecast, likely_stretch, outlook }
+import ./histories { Drawn, state_after, walk }
 import ./overdue { alarm, overdue_after }
-import ./samples { Spot, all_paths, every_loop, minute, registered_for, plan_of }
+import ./samples { Spot, all_paths, every_loop, minute, plan_of, registered_for }
 import ./status { tally }
 import ./too_soon { last_believed }
-import ./walker { Entry, Report, Sighting, Withdrawal }
+import ./walker { Entry, Sighting }
 import ./whereabouts { missed_scans }
 
 type SmallCount = Int where 0 <= it <= 90
@@ -54,38 +55,21 @@ test "no checkpoint is cleared ahead of anyone, whichever scans are missing" (
   }
 }
 
-// With no checkpoint, it's a withdrawal by a call. There are few times, so ties are common.
-data Scan {
-  badge: Spot,
-  checkpoint: Spot?,
-  is_withdrawal: Bool,
-  half_hour: Spot,
-  delay: SmallCount,
-}
-
-fn picture_of(plan: Plan, scans: [Scan]) -> Picture {
-  var walkers = List.filled(6, Walker {})
-  for scan in scans {
-    at = minute(30 * scan.half_hour)
-    report: Report = if scan.checkpoint is some(checkpoint) and not scan.is_withdrawal {
-      :seen(Sighting { checkpoint, at })
-    } else {
-      :withdrew(Withdrawal { checkpoint: scan.checkpoint.map(spot => Checkpoint(spot)), at })
-    }
-
-    _ = walkers[scan.badge].record(report)
-  }
-
+// It has a walker for each of the six badges, even if nothing was reported of them.
+fn picture_of(plan: Plan, history: [Drawn]) -> Picture {
+  state = state_after(plan, history, tick: 30m)
+  walkers = List.filled_by(6, i => state.walkers.get((walk, i + 1)) else Walker {})
   Picture(plan, walkers, [], [], [], minute(160))
 }
 
 test "late and repeated uploads give the same picture" (
   pairs: List<(Spot, Spot)>,
-  scans: List<Scan>,
+  delayed: List<(Drawn, SmallCount)>,
 ) {
-  plan = plan_of(pairs)
-  on_time = picture_of(plan, scans.sorted_by(scan => scan.half_hour))
-  late = picture_of(plan, scans.sorted_by(scan => scan.delay) + scans)
+  (plan, history) = (plan_of(pairs), delayed.map(((drawn, _)) => drawn))
+  as_uploaded = delayed.sorted_by(((_, delay)) => delay).map(((drawn, _)) => drawn)
+  on_time = picture_of(plan, history.sorted_by(drawn => drawn.ticks))
+  late = picture_of(plan, as_uploaded + history)
   (pace, late_pace) = (on_time.pace(), late.pace())
   expect tally(late.walkers, late.course) == tally(on_time.walkers, on_time.course)
     and late.to_come == on_time.to_come
@@ -125,7 +109,7 @@ test "a refused scan holds up just the checkpoints on a path from it" (
 // Returns the walk with no loops and then with them, where these checkpoints are online.
 fn without_and_with_loops(
   plan: Plan,
-  scans: [Scan],
+  history: [Drawn],
   picks: [SmallCount?; 6],
   online: [Spot],
 ) -> (Picture, Picture) {
@@ -138,8 +122,8 @@ fn without_and_with_loops(
     last_heard: now,
   })
 
-  plain =
-    picture_of(plan, scans).walkers.map(walker => Walker { ..walker, entry: Entry { name: "Ann" } })
+  plain = picture_of(plan, history).walkers
+    .map(walker => Walker { ..walker, entry: Entry { name: "Ann" } })
   choosers = List.filled_by(6, i => match picks[i] {
     some(pick) => registered_for(pick % known.listed.size, plain[i])
     none => plain[i]
@@ -153,12 +137,12 @@ fn without_and_with_loops(
 
 test "loops only bring alarms forward, and change no count, standing, pace, flag or possibility" (
   pairs: List<(Spot, Spot)>,
-  scans: List<Scan>,
+  history: List<Drawn>,
   picks: [SmallCount?; 6],
   online: List<Spot>,
 ) {
   plan = plan_of(pairs)
-  (before, after) = without_and_with_loops(plan, scans, picks, online)
+  (before, after) = without_and_with_loops(plan, history, picks, online)
   (pace, new_pace) = (before.pace(), after.pace())
   counts = tally(after.walkers, after.course)
   expect counts == tally(before.walkers, before.course) and new_pace.usual == pace.usual
@@ -186,14 +170,14 @@ test "loops only bring alarms forward, and change no count, standing, pace, flag
 test "on any route, a walker's alarm, arrivals and likely stretch agree with a walk along their loop" (
   pairs: List<(Spot, Spot)>,
   lengths: [SmallCount; 15],
-  scans: List<Scan>,
+  history: List<Drawn>,
   picks: [SmallCount?; 6],
   online: List<Spot>,
 ) {
   var plan = plan_of(pairs)
   for at, edit stretch in plan.route.stretches { stretch.meters = 100 + 100 * lengths[at] }
 
-  (before, after) = without_and_with_loops(plan, scans, picks, online)
+  (before, after) = without_and_with_loops(plan, history, picks, online)
   pace = after.pace()
   var likely_to_come = [0; 6]
   for i, walker in after.walkers {

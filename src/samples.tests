@@ -134,3 +134,11 @@ pub fn too_soon_until(plan: Plan) -> Duration {
   meters = meters_by_each_way(plan.route, 0, 5).min() else panic("a path leads to the finish")
   1m * plan.timing.minutes_per_km * meters / 1000 / 4
 }
+
+// The tests' one model of the too-soon rule, which shares nothing with too_soon.stet. `own` has all
+// of the walker's sightings.
+pub fn is_too_soon_by_model(sighting: Sighting, own: [Sighting], plan: Plan) -> Bool {
+  set_out =
+    own.filter(each => each.checkpoint == start).map(each => each.at).min() else return false
+  sighting.checkpoint == finish and sighting.at - set_out < too_soon_until(plan)
+}

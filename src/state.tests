@@ -9,10 +9,10 @@ import ./walker { Entry, Sighting, Withdrawal }
 
 const key = ("lakes", 1)
 
-// Returns a state with just this walk, named "lakes".
-pub fn state_of(plan: Plan) -> State {
+// Returns a state with just this walk.
+pub fn state_of(walk: Str, plan: Plan) -> State {
   var state = State {}
-  state.walks.insert("lakes", plan)
+  state.walks.insert(walk, plan)
   state
 }
 
@@ -20,7 +20,7 @@ pub fn state_of(plan: Plan) -> State {
 // then withdrew. The caller's phone is at the mill, where their scan was refused, along with too
 // many to list.
 fn is_allowed(role: Int, make_edit: fn(edit State)) -> Bool {
-  var before = state_of(lakes())
+  var before = state_of("lakes", lakes())
   before.loops.insert("lakes", lake_loops())
   var walker = withdrew(seen([(start, 0)]), 10)
   _ = walker.switch_at(walker.sightings[0], long)

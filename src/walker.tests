@@ -1,6 +1,6 @@
 import ./route { start }
 import ./samples {
-  bridge, finish, lake_course, lakes, mill, minute, ridge, seen, too_soon_until, withdrew,
+  bridge, is_too_soon_by_model, lake_course, lakes, mill, minute, ridge, seen, withdrew,
 }
 import ./status { status_of }
 
@@ -48,10 +48,8 @@ test "a walker who was saved before withdrawals had a checkpoint is the same as 
   expect walker.withdrawals.map(withdrawal => withdrawal.at) == saved.withdrawals
 
   // Only a finish that's too soon may have changed their status.
-  first = saved.sightings.filter(each => each.checkpoint == start).map(each => each.at).min()
-  believed = saved.sightings.filter(each => {
-    not (each.checkpoint == finish and first is some(at) and each.at - at < too_soon_until(lakes()))
-  })
+  believed =
+    saved.sightings.filter(each => not is_too_soon_by_model(each, saved.sightings, lakes()))
 
   had_withdrawn = saved.withdrawals.any(at => believed.all(sighting => sighting.at <= at))
   status = status_of(walker, lake_course)
