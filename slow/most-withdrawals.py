@@ -8,7 +8,7 @@ from datetime import timedelta
 from pathlib import Path
 
 sys.path.insert(0, str(Path(__file__).resolve().parent.parent / "test"))
-from largest import BATCH, BATCHES, BEGAN, NAMES, WALK, WALKERS, call, issue_key, read_nearby_lists, run, set_up, upload
+from big_walk import BATCH, BATCHES, BEGAN, NAMES, WALK, WALKERS, call, issue_key, read_overdue_lists, run, set_up, upload
 
 WITHDRAWALS = 199
 
@@ -30,7 +30,7 @@ def check():
     call("close", f"{WALK}/checkpoints/{NAMES[49]}/close", {}, 409)
     overdue = call("overdue", f"{WALK}/overdue")["overdue"]
     assert [len(walker["checkpoint_withdrawals"]) for walker in overdue] == [WITHDRAWALS] * WALKERS
-    assert read_nearby_lists()[1:] == [{"overdue": overdue[:100], "total": WALKERS}] * 49
+    assert read_overdue_lists()[1:] == [{"overdue": overdue[:100], "total": WALKERS}] * 49
 
 
 run(fill, check)

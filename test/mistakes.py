@@ -4,10 +4,10 @@ the most bad badges that an upload can hold. After a kill, everyone must still b
 """
 from datetime import timedelta
 
-from largest import BATCH, BATCHES, BEGAN, LOOPS, NAMES, WALK, WALKERS, call, issue_key, run, set_up, upload
+from big_walk import BATCH, BATCHES, BEGAN, LOOPS, NAMES, WALK, WALKERS, call, issue_key, run, set_up, upload
 
 GATE, FINISH = (f"{WALK}/checkpoints/{name}" for name in (NAMES[0], NAMES[49]))
-EARLY, LATE = ((BEGAN + after).isoformat() for after in (timedelta(minutes=2), timedelta(days=1)))
+TOO_SOON, LATE = ((BEGAN + after).isoformat() for after in (timedelta(minutes=2), timedelta(days=1)))
 BAD = [{"badge": n + 1 - 10**15, "at": LATE} for n in range(BATCH)]
 
 
@@ -16,7 +16,7 @@ def fill():
     for badges in BATCHES:
         for checkpoint in (0, 48):
             upload(checkpoint, badges)
-        finishes = [{"badge": badge, "at": EARLY, "loop": LOOPS[1]} for badge in badges]
+        finishes = [{"badge": badge, "at": TOO_SOON, "loop": LOOPS[1]} for badge in badges]
         assert call("upload", f"{FINISH}/reports", {"sightings": finishes})["recorded"] == BATCH
         strays = [{"badge": badge, "at": LATE} for badge in badges]
         assert call("upload", f"{GATE}/reports", {"sightings": strays, "withdrawals": strays})["recorded"] == 2 * BATCH
