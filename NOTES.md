@@ -1,4 +1,5 @@
 # Notes
+README.md explains the words used here, and gives the main rules.
 
 ## Rules that must always hold
 1. Starters always equal finishers plus withdrawals plus people still out, and the stretches' `likely`
@@ -25,121 +26,89 @@
 
 ## Other rules
 **Who is where**
-- Any sighting or withdrawal makes a walker a starter, even if the start missed them.
 - A badge that nobody registered is tracked like any other, with no name. If all of its reports are
   struck, its status is `struck_off`, and it isn't counted.
-- A finish sighting is too soon if it's dated before the walker's earliest start sighting plus a quarter
-  of the planned time of the shortest way from start to finish. It's kept, and is shown in `sightings`,
-  `last_sightings` and `last_sighting`, but every other rule leaves it out. A switch that it carries counts
-  only while the finish is believed. With no start sighting none is too soon, so a finish counts until the
-  start's is uploaded, and what has closed meanwhile is then `needed_again`.
+- A finish that's too soon is shown in `sightings`, `last_sightings` and `last_sighting`, but every other
+  rule leaves it out, and a switch that it carries counts only while it's believed. With no start sighting
+  none is too soon, so a finish counts until the start's is uploaded.
 - A walker has finished if their latest sighting is at the finish, even if they also withdrew. A
   sighting elsewhere at that time or later puts them back out.
-- A withdrawal stands until there's a sighting with a later time. It isn't a sighting itself.
-- One that's uploaded to a checkpoint, even by the coordinator, counts only if each of the walker's
-  sightings that isn't settled is there, or at a checkpoint that leads there. Otherwise it's kept and
-  shown, but doesn't change their status. A sighting that came with it still sets their alarm.
-- One with no checkpoint needs no such check: that's one from the coordinator's own route, or one that
-  was saved before checkpoints were recorded. Someone who really turned back takes one of those.
-- An entrant who hasn't been seen is `not_started`. They're never overdue, even if the start missed
-  them, but every checkpoint waits for them until the coordinator marks them as a no-show. Any report
-  overrides that mark, and someone who has been reported can't be given it. The mark is lifted when the
-  badge is first registered, or its name is changed in any way, but not when only its phone number is.
-- A badge keeps its reports when its name is changed. So if it had withdrawn or finished, nobody waits
-  for a new wearer until they're seen, or the coordinator strikes those reports.
-- After a fork a walker could be on any branch until they're seen again, whatever loop they chose.
-- A sighting is only settled by one that's both later and further along. If sightings conflict, the
-  checkpoints ahead of each of them wait, but arrivals and the alarm go by the latest alone.
+- A withdrawal counts until there's a sighting with a later time. It isn't a sighting itself.
+- One that's uploaded to a checkpoint has to be on the way even if the coordinator uploads it. If it isn't,
+  it's kept and shown, and a sighting that came with it still sets their alarm. One that was saved before
+  checkpoints were recorded needs no such check.
+- An entrant who hasn't been seen is `not_started`, and is never overdue, even if the start missed them.
+- Any report overrides a no-show mark, and someone who has been reported can't be given one. The mark is
+  lifted when the badge is first registered or its name changes, but not for a new phone number.
+- A badge that goes to someone else keeps its reports, loop and switches. So if it had withdrawn or
+  finished, nobody waits for the new wearer until they're seen or those reports are struck, and if it had
+  switched, it takes a call to change their choice.
+- If sightings conflict, the checkpoints ahead of each of them wait, but arrivals and the alarm go by the
+  latest alone. Of sightings that tie, the one that's listed first in the route counts as the latest, for
+  their alarm, its flags, the overdue lists and whether they follow their loop.
 - A scan is listed as missed only if every way between the walker's sightings passes that checkpoint.
 
 **Loops**
-- A loop is a way from the start to the finish. It can be added at any time, but not changed or removed.
+- A loop can be added at any time, but not changed or removed.
 - A walker's choice is the loop of their latest switch by time, or with no switch, the registered one.
   If the latest switches tie and disagree, or the latest is a call for no loop, they have none.
-- They follow their choice while their last sighting is on it, or they have no sighting. Of sightings
-  that tie for the last, the one nearest the start decides that, as it does their alarm.
+- They follow their choice while their last sighting is on it, or they have no sighting.
 - Registering the same name and phone again changes the registered loop, if one is given.
 - A sighting's switch is refused or struck with it. A repeat of the sighting adds any switch that it now
   carries, even at a full badge. Once it has carried two loops, they disagree until it's struck.
-- A sighting whose `loop` names no loop is taken without it. `unknown_loops` has every such name in the
-  upload, even that of a sighting that's refused.
-- Adding that loop later doesn't make the switch count, unless it's uploaded again, or late. So add a
-  loop before marshals offer it.
-- A badge that goes to someone else keeps its loop and its switches. Registering again changes only the
-  registered loop, which any switch outranks, so then it takes a call to change their choice.
+- A sighting whose `loop` names no loop is taken without it, and adding that loop later doesn't make the
+  switch count unless it's uploaded again. `unknown_loops` has every such name in the upload, even that of a
+  sighting that's refused.
 - A call replaces that badge's previous call, even one with a later time. It isn't a report, so it
   starts nobody, and takes none of the badge's 200 places. Leaving out its `loop` is the same as null.
 - Someone who is out and follows a loop is expected only at its checkpoints, timed along it. Their
   likely stretch is its next. That moves on while the checkpoint at its end is offline and their expected
   time there has passed, but never beyond the last stretch. Nobody else has one.
 - A checkpoint's `likely_to_come` is those it waits for who follow a loop through it, or follow none.
-- Loops have no say in paces, possible stretches, `at_least`, `at_most`, missed scans or offline flags.
-
-**Overdue and offline**
-- A walker is overdue once they've been unseen for one and a half times the expected time to the next
-  checkpoint, plus the walk's grace period, which is 15 minutes unless it's set. That's by their loop's
-  next stretch if they follow one, and otherwise by the slowest way on.
-- A checkpoint is offline if it's closed, has a refusal standing, has no phone, or has any phone that
-  hasn't uploaded for 10 minutes (unless that's set). So an idle phone has to send empty uploads.
-- A checkpoint's overdue list is the part of the walk's that it waits for, whatever their loop, or whose
-  last sighting was there. It shows the first 100, and answers even if it's closed or offline.
-- There a marshal gets `name` and `phone` as null, and asks around by badge. The coordinator gets both.
-- If two branches saw a walker at the same time, the one that's listed first in the route had their last
-  sighting, for their alarm, its flags and these lists. The other's list has them only if it waits for them.
+- After a fork a walker could be on any branch until they're seen again. So loops have no say in paces,
+  possible stretches, `at_least`, `at_most`, missed scans, offline flags or whose overdue list they're on.
 
 **Closing**
-- Turning back holds no checkpoint open. One waits for those who could reach it by walking on, so it
-  can close while a walker who passed it is overdue further along.
-- The start closes first, since more walkers could set out until then. It can't close while one of
-  its phones is silent. Revoke the key of a phone that's lost or no longer in use.
-- The start may close once its phones were heard within the offline time. A scan may still be on one,
-  and the checkpoints that close meanwhile are `needed_again` only once it's uploaded.
+- The key of a phone that's lost or no longer in use has to be revoked, or it counts as silent.
 - Reopening the start leaves the others `closed`, and closing one again succeeds, until someone new is
   registered or scanned.
-- A closed checkpoint still takes uploads, and walkers can still be registered. If someone could then
-  reach it, it's `needed_again` until they're accounted for or it's reopened.
+- A closed checkpoint still takes uploads and answers for its overdue list, as an offline one does. Walkers
+  can still be registered.
 
 **Refused scans**
-- A sighting that's refused, for any reason and from any caller, stands against its checkpoint. If it's
-  refused again after a dismissal, it stands again, unless the upload only repeats an idempotency key.
-  A refused withdrawal doesn't stand.
-- While one stands, its checkpoint is offline, and neither that nor any beyond it can close. Any that
-  were closed are `needed_again`. It changes no count of walkers.
-- A sighting that's refused again keeps its place in the list, and shows the latest reason.
-- A checkpoint lists 1,000. Any more set `has_more`, which stands until it's dismissed, even if those
-  sightings are accepted meanwhile.
+- A refused sighting stands whoever uploaded it, and changes no count of walkers. A refused withdrawal
+  doesn't stand.
+- A sighting that's refused again keeps its place in the list, and shows the latest reason. After a
+  dismissal it stands again, unless the upload only repeats an idempotency key.
+- `has_more` stands until it's dismissed, even if the sightings that didn't fit are accepted meanwhile.
 
 **Pace**
-- Once three have walked a stretch, its usual time is their median, which of an even number is the slower
-  of the middle two. While more are still on it than have come out, it's never quicker than planned.
+- A timing that isn't set is 15 for `minutes_per_km`, 15 for `grace_minutes` and 10 for `offline_minutes`.
+- A stretch's usual time is the median of its walkers' times, which of an even number is the slower of the
+  middle two. While more are still on it than have come out, it's never quicker than planned.
 - Each walker counts once for the three, the median and how many have come out, with the first of their
   times on it that isn't ignored. Their own pace uses all of their times.
-- A walker's expected time is the usual time, scaled by their own times against the usual ones, with
-  15 minutes added to both. It's always between a quarter of the planned time and three times it.
-- A walked time counts as at most three times the planned one.
-- A time under a quarter of the planned time is ignored. So is one that's nearer to the time of another
-  way between the same checkpoints, if either way is at least half as long again as the other. Ways
-  that differ by under 1% of the stretch's length may count as one.
+- A walker's own pace is their times against the usual ones, with 15 minutes added to both. Their expected
+  time is always between a quarter of the planned time and three times it.
+- A walked time counts as at most three times the planned one, and is ignored if it's under a quarter of it.
+  So is one that's nearer to the time of another way between the same checkpoints, if either way is at least
+  half as long again as the other. Ways that differ by under 1% of the stretch's length may count as one.
 - A walker may be past a checkpoint unseen once three quarters of their expected time to it has gone.
 
 **Uploads and setting up**
-- A report whose badge is a whole number of up to 15 digits, but isn't 1 to 999999999, is refused as
-  `bad_badge`, whatever its time. It makes no walker, and doesn't stop the phone being heard. The rest of
-  the upload is kept. Such a sighting can never be accepted, so it stands until it's dismissed.
-- Any other report dated over 2 minutes ahead is refused, and its upload doesn't count as hearing from that
-  phone. The rest of the upload is kept.
-- An upload that's otherwise malformed, or too large, or has the wrong key, is refused whole. It holds nothing
-  open, and doesn't count as hearing from that phone, but the next good one does, even an empty one.
-- A report that was refused as too far ahead is accepted, with the same time, if it's sent late enough.
-- At a full badge, the coordinator can strike a report, and the phone can send again. A full walk stays
-  full. An upload counts as heard even if some of it is refused for those reasons.
-- What the coordinator enters for a checkpoint doesn't bring it online.
+- A badge is bad if it's a whole number of up to 15 digits, but isn't 1 to 999999999. Its report is refused
+  as `bad_badge`, whatever its time, and makes no walker.
+- Any other report dated over 2 minutes ahead is refused as `in_future`, but is accepted with the same time
+  if it's sent late enough. The rest of an upload is kept, whichever of its reports are refused.
+- An upload that's otherwise malformed, or too large, or has the wrong key, is refused whole.
+- An upload counts as hearing from its phone unless it's refused whole, or has an `in_future` refusal. What
+  the coordinator enters for a checkpoint doesn't bring it online.
+- At a full badge, the coordinator can strike a report, and the phone can send again.
 - A withdrawal with the same badge and time from another checkpoint, or by the coordinator's route, is a
-  new report. Striking a withdrawal strikes all of that badge's at that time, including any that's
-  uploaded afterwards from another checkpoint, which is answered as `repeated`.
-- A struck report stays struck if it's uploaded again. To put it back, enter it with another time.
-- A correction that leaves out `phone`, when a number is stored, gets 400 `phone_needed` and changes
-  nothing, even if the name is the same. `"phone": null` erases the number.
+  new report.
+- A struck report stays struck if it's uploaded again, and is answered as `repeated`. So is a withdrawal
+  with a struck time from any checkpoint. To put one back, enter it with another time.
+- A correction that gets `phone_needed` changes nothing, and gets that even if the name is the same.
 - Registering a badge under different details refuses the whole list.
 - A route has one start and one finish, and no circles. A place that's passed twice, such as a start
   that's also the finish, is two checkpoints.
