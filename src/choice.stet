@@ -2,12 +2,12 @@
 // of their switches, so those may arrive in any order.
 part proofs/switch_order
 
+import ./course { Course }
 import ./loops { Loop, LoopId, Loops }
-import ./route { Checkpoint }
 import ./plan { Plan }
+import ./route { Checkpoint }
 import ./too_soon { comes_too_soon, is_too_soon, last_believed, set_out_at }
 import ./walker { Report, Sighting, Walker }
-import ./course { Course }
 
 // `loop` is none once the sighting has carried two different loops, since those tie and disagree.
 pub data Switch { sighting: Sighting, loop: LoopId? }

@@ -1,8 +1,8 @@
 // A walk's course: which checkpoints can be reached from which, and how soon the finish can be.
 part proofs/ways
 
-import ./route { Checkpoint, Route, Stretch, has_no_dead_end, max_checkpoints, start }
 import ./plan { Plan, planned_time }
+import ./route { Checkpoint, Route, Stretch, has_no_dead_end, max_checkpoints, start }
 
 // One or more stretches lead from one checkpoint to the other.
 pub spec fn is_way(stretches: [Stretch], from: Checkpoint, to: Checkpoint) -> Bool {

@@ -5,8 +5,8 @@ import ./choice { followed_loop }
 import ./course { Course }
 import ./pace { Pace }
 import ./picture { Picture }
-import ./route { Checkpoint, max_checkpoints }
 import ./plan { Plan }
+import ./route { Checkpoint, max_checkpoints }
 import ./status { status_of, walking_from }
 import ./too_soon { last_believed }
 import ./walker { Sighting, Walker }

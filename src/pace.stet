@@ -1,10 +1,10 @@
 // How long each stretch takes: as planned, for the walkers in general, and for one of them.
-import ./route { Route, Stretch }
+import ./course { Course }
 import ./plan { Plan, planned_time }
+import ./route { Route, Stretch }
 import ./status { walking_from }
 import ./too_soon { believed_sightings }
 import ./walker { Walker, in_time_order }
-import ./course { Course }
 
 // A stretch's usual time isn't taken from fewer walkers than this.
 const min_crossings = 3

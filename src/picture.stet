@@ -1,12 +1,12 @@
 // A whole walk at one moment, and what that means for each checkpoint.
 import ./choice { followed_loop }
+import ./course { Course }
 import ./loops { Loops }
 import ./pace { Pace }
 import ./phone { Phone }
-import ./route { Checkpoint, Route, max_checkpoints, start }
 import ./plan { Plan }
+import ./route { Checkpoint, Route, max_checkpoints, start }
 import ./walker { Walker }
-import ./course { Course }
 import ./whereabouts { awaited_at, is_to_come }
 
 pub type Picture {

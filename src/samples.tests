@@ -3,8 +3,8 @@ import ./choice { LoopHistory }
 import ./course { Course }
 import ./loops { Loop, LoopId, Loops }
 import ./picture { Picture }
-import ./route { Checkpoint, Name, NamedStretch, Route, Stretch, start }
 import ./plan { Plan, Timing }
+import ./route { Checkpoint, Name, NamedStretch, Route, Stretch, start }
 import ./walker { Entry, Sighting, Walker, Withdrawal }
 
 pub const mill: Checkpoint = 1

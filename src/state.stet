@@ -4,14 +4,14 @@ part proofs/renaming
 import error
 import server/saved_state { Tx }
 import server/store
+import ./course { is_at_or_beyond }
 import ./loops { Loops }
 import ./phone { Phone }
 import ./picture { Picture }
+import ./plan { Plan }
 import ./refusals { Refusals }
 import ./route { Checkpoint, Route, start }
-import ./plan { Plan }
 import ./walker { Badge, Sighting, Walker }
-import ./course { is_at_or_beyond }
 import ./whereabouts { is_to_come }
 
 pub const max_walkers = 20_000  // in one walk

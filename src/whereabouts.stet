@@ -1,12 +1,12 @@
 // Where a walker has been, and where they could still go.
 part proofs/no_difference, proofs/waiting, proofs/withdrawals
 
-import ./route { Checkpoint, max_checkpoints, start }
+import ./course { Course, is_at_or_beyond, is_way, ways_join }
 import ./plan { Plan }
+import ./route { Checkpoint, max_checkpoints, start }
 import ./status { has_finished, has_withdrawn, status_of }
 import ./too_soon { believed_sightings, is_believed, is_too_soon, last_believed }
 import ./walker { Report, Sighting, Walker, Withdrawal, in_time_order }
-import ./course { Course, is_at_or_beyond, is_way, ways_join }
 
 // The walker has since been seen further along.
 spec fn is_settled(sighting: Sighting, walker: Walker, plan: Plan) -> Bool {

@@ -62,8 +62,8 @@ def check():
 
 def refuse_and_dismiss():
     """Overfills each checkpoint's list of refusals, takes a full upload beside it, and empties it."""
-    early = (BEGAN + timedelta(days=3)).isoformat()
-    sightings = [{"badge": badge, "at": early} for badge in range(1, BATCH + 2)]
+    ahead = (BEGAN + timedelta(days=3)).isoformat()
+    sightings = [{"badge": badge, "at": ahead} for badge in range(1, BATCH + 2)]
     paths = [f"{WALK}/checkpoints/{name}" for name in NAMES]
     keys = [issue_key(checkpoint) for checkpoint in range(50)]
     for path, key in zip(paths, keys):

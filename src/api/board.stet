@@ -6,9 +6,9 @@ import ../access { Coordinator }
 import ../forecast { Headcount, outlook }
 import ../pace { Pace }
 import ../state { database, State }
+import ../status { Tally, tally }
 import ./checkpoints { CheckpointView }
 import ./loops { LoopView, loop_views }
-import ../status { Tally, tally }
 
 pub fn add_routes(edit router: http.Router<Text>) { router.read("GET /walks/:walk", show) }
 

@@ -4,9 +4,9 @@ import json { Json }
 import server/http { Created, Reply, Request, Response }
 import server/verbs { Verbs }
 import ../access { Coordinator }
+import ../plan { Plan, Timing }
 import ../route { Name, NamedStretch, Route }
 import ../state { database }
-import ../plan { Plan, Timing }
 
 pub fn add_routes(edit router: http.Router<Text>) { router.write("POST /walks", create) }
 
