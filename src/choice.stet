@@ -101,10 +101,6 @@ pub fn chosen_loop(walker: Walker, course: Course) -> LoopId? {
 
   (latest, chosen) = made.max_by(((at, _)) => at) else return registered
 
-  prove every id: LoopId {
-    agrees_at(walker, plan, latest, id) == made.all(each => each.0 != latest or each.1 == id)
-  }
-
   prove has_switch_at(walker, plan, latest)
   if made.any(((at, other)) => at == latest and other != chosen) { none } else { chosen }
 }

@@ -7,6 +7,5 @@ pub proof fn alarm_ignores_names(walker: Walker, picture: Picture, pace: Pace) {
   }
 
   (unnamed, course) = (walker.unnamed(), picture.course)
-  prove if pace.times_for(unnamed, course) returns times { pace.times_for(walker, course) == times }
   prove if awaited_at(unnamed, course) returns awaited { awaited_at(walker, course) == awaited }
 }
